@@ -1,0 +1,16 @@
+# Notes
+
+## Open questions about the spec
+- **Is an item that has none of the query's terms a result?** The spec only rules out an item that
+  misses a required term, so it is one, and scores by its distance alone.
+- **What's the blend?** The spec gives no formula. It asks for separate contributions, so the score
+  is their sum.
+
+## Rules that must always hold
+1. A search gives me what I'd get by scoring every item and sorting them: nothing is missing,
+   repeated or out of order, whatever I've inserted or removed.
+2. A branch is never skipped if something in it is better than the result that I'm given.
+3. Of two items with the same terms and weights, the nearer never ranks lower.
+4. An item that's missing a required term is never returned, however close it is.
+5. A result's text and distance contributions add up to its score.
+6. If my item is refused, the index is as it was.
