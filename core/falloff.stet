@@ -1,0 +1,52 @@
+// Turns a distance into a closeness, which is 1 at no distance and falls toward 0.
+//
+// Ranking relies on a greater distance never giving a greater closeness, even in the last digit. So
+// each curve uses only operations whose rounding keeps their order.
+
+import ./geometry { Distance }
+
+pub type Curve = linear | reciprocal | exponential | gaussian
+
+// The limits keep a distance divided by this from overflowing.
+pub type HalfDistance = F64 where 1e-20 <= it <= 1e20
+
+pub type Closeness = F64 where 0.0 <= it <= 1.0
+
+// Every curve has fallen to one half at `half_distance`.
+pub data Falloff { curve: Curve, half_distance: HalfDistance }
+
+type Ratio = F64 where 0.0 <= it <= 1e41
+
+// One half to this power is too small for an F64, and rounds to 0.
+const vanishing_power = 1100.0
+
+type Power = F64 where 0.0 <= it <= vanishing_power
+
+const ln_2 = 0.6931471805599453
+
+pub fn Falloff.closeness(self, distance: Distance) -> Closeness {
+  ratio: Ratio = distance / @half_distance
+  match @curve {
+    :linear => max(1.0 - ratio * 0.5, 0.0)
+    :reciprocal => 1.0 / (1.0 + ratio)
+    :exponential => half_to_the(capped(ratio))
+    :gaussian => half_to_the(capped(capped(ratio) * capped(ratio)))
+  }
+}
+
+fn capped(power: Ratio) -> Power { min(power, vanishing_power) }
+
+// Returns 2^-power, to within 1e-12. `exp2` is more exact, but doesn't promise to keep its
+// arguments' order. This sums a series for a 1024th of the power, and raises that to the 1024th.
+fn half_to_the(power: Power) -> Closeness {
+  to_the_32nd(to_the_32nd(1.0 / exp_series(power * (ln_2 / 1024.0))))
+}
+
+// The first terms of the series for e^x.
+fn exp_series(x: F64) -> F64 {
+  1.0 + x * (1.0 + x * (0.5 + x * (1.0 / 6.0 + x * (1.0 / 24.0))))
+}
+
+fn to_the_32nd(base: Closeness) -> Closeness { squared(squared(squared(squared(squared(base))))) }
+
+fn squared(base: Closeness) -> Closeness { base * base }

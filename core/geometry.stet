@@ -1,0 +1,46 @@
+// Positions in the plane, and the rectangles that enclose them.
+
+// The limit keeps the squares of distances far from overflowing. It also rules out a NaN.
+pub const max_coordinate = 1e20
+
+pub type Coordinate = F64 where -max_coordinate <= it <= max_coordinate
+
+// The longest possible distance is a little under this limit.
+pub type Distance = F64 where 0.0 <= it <= 3e20
+
+pub data Position { x: Coordinate, y: Coordinate }
+
+// A rectangle that includes its edges.
+pub data Area { low: Position, high: Position }
+
+// Its corners are inside out, so that joining it to an area gives that area.
+pub fn Area.empty() -> Area {
+  Area {
+    low: Position { x: max_coordinate, y: max_coordinate },
+    high: Position { x: -max_coordinate, y: -max_coordinate },
+  }
+}
+
+pub fn Area.at(position: Position) -> Area { Area { low: position, high: position } }
+
+// Returns the smallest area that encloses both.
+pub fn Area.joined(self, other: Area) -> Area {
+  Area {
+    low: Position { x: min(@low.x, other.low.x), y: min(@low.y, other.low.y) },
+    high: Position { x: max(@high.x, other.high.x), y: max(@high.y, other.high.y) },
+  }
+}
+
+// Returns the distance to the area's nearest point. Items and branches are both measured by this,
+// so that rounding can't put a branch further away than an item inside it. It doesn't use `hypot`,
+// which isn't known to grow with its arguments in the last digit.
+pub fn Area.distance_from(self, origin: Position) -> Distance {
+  across = gap(origin.x, @low.x, @high.x)
+  up = gap(origin.y, @low.y, @high.y)
+  (across * across + up * up).sqrt()
+}
+
+// Returns how far a coordinate is outside a range.
+fn gap(at: Coordinate, low: Coordinate, high: Coordinate) -> F64 {
+  max(max(low - at, at - high), 0.0)
+}
