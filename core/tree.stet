@@ -1,0 +1,123 @@
+// A k-d tree in which every node has a summary of the entries beneath it.
+//
+// A fork cuts its entries into equal slabs along their longer side. A node that a change leaves
+// out of shape is rebuilt, as in a scapegoat tree, so the depth is logarithmic in whatever order
+// the changes come.
+
+import sorted
+import ./geometry { Area, Position }
+import ./summary { Entry, Summary }
+
+const leaf_capacity = 48
+const fanout = 6
+
+pub type Node {
+  pub readonly summary: Summary,
+  pub readonly size: Size,
+  pub readonly contents: Contents,
+}
+
+pub type Contents = leaf(List<Entry>) | fork(Cuts, List<Node>)
+
+// Says which child of a fork an entry belongs to. Each child but the first starts at one of the
+// keys.
+pub type Cuts { axis: Axis, keys: List<SortKey> }
+
+type Axis = x | y
+
+// The id is part of the key, so that entries at one position can be divided too.
+type SortKey = (F64, F64, Int)
+
+fn Axis.key(self, position: Position, id: Int) -> SortKey {
+  match self {
+    :x => (position.x, position.y, id)
+    :y => (position.y, position.x, id)
+  }
+}
+
+fn Cuts.child_for(self, position: Position, id: Int) -> Size {
+  key = @axis.key(position, id)
+  @keys.count(start => start <= key)
+}
+
+pub fn Node.empty() -> Node {
+  Node { summary: Summary.empty(), size: 0, contents: :leaf([]) }
+}
+
+// Adds an entry, whose id mustn't be in the tree already.
+pub fn Node.insert(edit self, take entry: Entry) {
+  @summary.include(Area.at(entry.position), entry.id, entry.weights)
+  @size += 1
+  match edit @contents {
+    :leaf(entries) => entries.push(entry)
+    :fork(cuts, children) => children[cuts.child_for(entry.position, entry.id)].insert(entry)
+  }
+
+  if @is_out_of_shape() { @rebuild() }
+}
+
+fn Node.is_out_of_shape(self) -> Bool {
+  match @contents {
+    :leaf(_) => @size > leaf_capacity
+    :fork(_, children) => children.any(child => child.size > @size / 2)
+  }
+}
+
+fn Node.rebuild(edit self) {
+  var entries = List<Entry>()
+  move_entries(replace(edit self, Node.empty()), edit entries)
+  self = build(entries)
+}
+
+fn move_entries(take node: Node, edit into: List<Entry>) {
+  match take node.contents {
+    :leaf(entries) => into.append(entries)
+    :fork(_, children) => for child in take children { move_entries(child, edit into) }
+  }
+}
+
+// Returns a balanced tree of the entries.
+fn build(take entries: List<Entry>) -> Node {
+  size = entries.size
+  contents: Contents = if size <= leaf_capacity { :leaf(entries) } else { divide(entries) }
+  Node { summary: contents.summarize(), size, contents }
+}
+
+// Cuts the slabs off one at a time, starting with the last.
+fn divide(take entries: List<Entry>) -> Contents {
+  axis = longer_axis(entries)
+  var keys = List<SortKey>(), children = List<Node>()
+  for slabs in reverse 2..fanout + 1 {
+    start = entries.size - entries.size / slabs
+    sorted.select_nth(edit entries, start, (a, b) => {
+      axis.key(a.position, a.id) < axis.key(b.position, b.id)
+    })
+
+    keys.insert(0, axis.key(entries[start].position, entries[start].id))
+    children.insert(0, build(entries.split_off(start)))
+  }
+
+  entries.shrink_to_fit()
+  children.insert(0, build(entries))
+  :fork(Cuts { axis, keys }, children)
+}
+
+fn longer_axis(entries: [Entry]) -> Axis {
+  var area = Area.empty()
+  for entry in entries { area = area.joined(Area.at(entry.position)) }
+  if area.high.x - area.low.x >= area.high.y - area.low.y { :x } else { :y }
+}
+
+fn Contents.summarize(self) -> Summary {
+  var all = Summary.empty()
+  match self {
+    :leaf(entries) => for entry in entries {
+      all.include(Area.at(entry.position), entry.id, entry.weights)
+    }
+    :fork(_, children) => for child in children {
+      all.include(child.summary.area, child.summary.least_id, child.summary.weights)
+    }
+  }
+
+  all
+}
