@@ -6,7 +6,7 @@
 
 import sorted
 import ./geometry { Area, Position }
-import ./summary { Entry, Summary }
+import ./summary { Entry, Summary, TermId, Weight }
 
 const leaf_capacity = 48
 const fanout = 6
@@ -56,10 +56,73 @@ pub fn Node.insert(edit self, take entry: Entry) {
   if @is_out_of_shape() { @rebuild() }
 }
 
+// Takes out the entry that was inserted with this position and id, if there is one.
+pub fn Node.remove(edit self, position: Position, id: Int) -> Entry? {
+  entry = match edit @contents {
+    :leaf(entries) => entries.swap_remove(try entries.find_where(each => each.id == id))
+    :fork(cuts, children) => try children[cuts.child_for(position, id)].remove(position, id)
+  }
+
+  @size -= 1
+  tighten(edit @summary, @contents, entry)
+  if @is_out_of_shape() { @rebuild() }
+  entry
+}
+
+// Narrows a summary to the contents that are left. Only the removed entry's terms can have changed,
+// so the cost doesn't depend on the size of the vocabulary.
+fn tighten(edit summary: Summary, contents: Contents, removed: Entry) {
+  (summary.area, summary.least_id) = contents.extent()
+  for term, weight in removed.weights {
+    if summary.weights.get(term) is some(top) and top > weight { continue }
+    match contents.top_weight(term) {
+      some(top) => summary.weights[term] = top
+      none => summary.weights.swap_remove(term)
+    }
+  }
+}
+
+// Returns the area that the contents lie in, and their least id.
+fn Contents.extent(self) -> (Area, Int) {
+  var area = Area.empty(), least_id = Int.max_value()
+  match self {
+    :leaf(entries) => for entry in entries {
+      area = area.joined(Area.at(entry.position))
+      least_id = min(least_id, entry.id)
+    }
+    :fork(_, children) => for child in children {
+      area = area.joined(child.summary.area)
+      least_id = min(least_id, child.summary.least_id)
+    }
+  }
+
+  (area, least_id)
+}
+
+fn Contents.top_weight(self, term: TermId) -> Weight? {
+  var top: Weight? = none
+  match self {
+    :leaf(entries) => for entry in entries { top = greater(top, entry.weights.get(term)) }
+    :fork(_, children) => for child in children {
+      top = greater(top, child.summary.weights.get(term))
+    }
+  }
+
+  top
+}
+
+fn greater(top: Weight?, other: Weight?) -> Weight? {
+  weight = other else return top
+  max(top else weight, weight)
+}
+
+// A fork lasts until it's well under a leaf's capacity, so that adding and removing one entry
+// doesn't rebuild it each time.
 fn Node.is_out_of_shape(self) -> Bool {
   match @contents {
     :leaf(_) => @size > leaf_capacity
-    :fork(_, children) => children.any(child => child.size > @size / 2)
+    :fork(_, children) =>
+      @size <= leaf_capacity / 2 or children.any(child => child.size > @size / 2)
   }
 }
 

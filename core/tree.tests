@@ -10,7 +10,7 @@ fn entry_for(layout: Layout, id: Int, edit rng: random.Rng) -> Entry {
     :along_a_line => (F64(id), 0.0)
     :one_spot => (if rng.chance(0.5) { 0.0 } else { -0.0 }, 5.0)
     :small_grid => (F64(rng.below(3)), F64(rng.below(3)))
-    :spreading_out => (1.05.powi(id), -(1.05.powi(id)))
+    :spreading_out => (1.02.powi(id), -(1.02.powi(id)))
   }
 
   var weights = Weights()
@@ -67,4 +67,30 @@ test "a growing tree keeps its entries, its balance and exact summaries" {
       expect checked_entries(tree).sorted_by(each => each.id) == model
     }
   }
+}
+
+test "a tree stays in shape while it's thinned, refilled and emptied" {
+  layout = each(Layout.all)
+  is_oldest_first = each(true, false)
+  var rng = random.new(2), tree = Node.empty(), model = List<Entry>(), next_id = 0
+  for target in [500, 100, 400, 0] {
+    while model.size != target {
+      // Four steps in five go toward the target.
+      if model.is_empty() or rng.chance(0.8) == (model.size < target) {
+        model.push(entry_for(layout, next_id, edit rng))
+        tree.insert(model[model.size - 1])
+        next_id += 1
+      } else {
+        entry = model.remove(if is_oldest_first { 0 } else { rng.below(model.size) })
+        expect tree.remove(entry.position, entry.id) == entry
+        expect tree.remove(entry.position, entry.id) is none
+      }
+
+      if rng.chance(0.03) {
+        expect checked_entries(tree).sorted_by(each => each.id) == model
+      }
+    }
+  }
+
+  expect tree.contents is :leaf([]) and tree.summary == Summary.empty()
 }
