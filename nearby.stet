@@ -5,7 +5,10 @@
 
 pub module
 
+import ./core/falloff as curves { Curve, HalfDistance }
 import ./core/geometry { Coordinate, Position }
+import ./core/scoring { Scorer, Wanted }
+import ./core/search
 import ./core/summary { Entry, Weight, Weights }
 import ./core/tree { Node }
 import ./core/vocabulary { Vocabulary }
@@ -16,8 +19,46 @@ pub data Point { x: F64, y: F64 }
 // Each term is a word and its weight, which has to be from 0 to 1e20. Words are compared exactly.
 pub data Item { id: Int, position: Point, terms: List<(Text, F64)> }
 
+pub data Query {
+  near: Point,
+  terms: List<QueryTerm>,
+  falloff: Falloff,
+  // What an item scores for being exactly at `near`. It has to be from 0 to 1e20.
+  distance_weight: F64 = 1.0,
+}
+
+// An item that has the word scores its own weight for it times this one, which has to be from 0 to
+// 1e20.
+pub data QueryTerm { word: Text, weight: F64, is_required: Bool }
+
+// A term that adds to the score of the items that have it.
+pub fn preferred(word: Str, weight: F64 = 1.0) -> QueryTerm {
+  QueryTerm { word, weight, is_required: false }
+}
+
+// A term that adds to the score, and also rules out the items that don't have it.
+pub fn required(word: Str, weight: F64 = 1.0) -> QueryTerm {
+  QueryTerm { word, weight, is_required: true }
+}
+
+// How the distance score falls. Each case holds the distance at which it has halved, which has to
+// be from 1e-20 to 1e20. At r times that distance, what's left of it is:
+// - linear: 1 - r / 2, or 0 once r is over 2
+// - reciprocal: 1 / (1 + r)
+// - exponential: 2^-r
+// - gaussian: 2^-(r * r)
+pub type Falloff = linear(F64) | reciprocal(F64) | exponential(F64) | gaussian(F64)
+
+pub type Hit = scoring.Hit
+pub type Results = search.Results
+
 // Why an item or a query was refused.
-pub type Problem = bad_position | bad_weight(Text) | repeated_word(Text)
+pub type Problem =
+  | bad_position
+  | bad_weight(Text)
+  | repeated_word(Text)
+  | bad_falloff
+  | bad_distance_weight
 
 pub Problem is Shown {
   fn text(self) -> Text {
@@ -25,6 +66,8 @@ pub Problem is Shown {
       :bad_position => "a coordinate has to be from -1e20 to 1e20"
       :bad_weight(word) => "the weight of \"{word}\" has to be from 0 to 1e20"
       :repeated_word(word) => "the item has \"{word}\" more than once"
+      :bad_falloff => "a falloff's distance has to be from 1e-20 to 1e20"
+      :bad_distance_weight => "the distance weight has to be from 0 to 1e20"
     }
   }
 }
@@ -65,6 +108,38 @@ pub fn Index.remove(edit self, id: Int) -> Item? {
   }
 
   Item { id, position: Point { x: position.x, y: position.y }, terms }
+}
+
+// Starts a search. Its results are the items that have every required term, by falling score. Ties
+// go to the nearer item, and then to the smaller id.
+pub fn Index.search(self, query: Query) -> Results fails Problem {
+  from self
+
+  search.start(@root, scorer_for(query, @vocabulary))
+}
+
+fn scorer_for(query: Query, known: Vocabulary) -> Scorer fails Problem {
+  Scorer {
+    origin: checked_position(query.near),
+    terms: query.terms.map(term => Wanted {
+      term: known.find(term.word),
+      weight: checked_weight(term.word, term.weight),
+      is_required: term.is_required,
+    }),
+    falloff: checked_falloff(query.falloff),
+    distance_weight: Weight.of(query.distance_weight) else fail :bad_distance_weight,
+  }
+}
+
+fn checked_falloff(falloff: Falloff) -> curves.Falloff fails Problem {
+  (curve, distance) = match falloff {
+    :linear(half) => (Curve.linear, half)
+    :reciprocal(half) => (Curve.reciprocal, half)
+    :exponential(half) => (Curve.exponential, half)
+    :gaussian(half) => (Curve.gaussian, half)
+  }
+
+  curves.Falloff { curve, half_distance: HalfDistance.of(distance) else fail :bad_falloff }
 }
 
 fn checked_position(point: Point) -> Position fails Problem {

@@ -56,3 +56,57 @@ test "a word is forgotten with the last item that has it" {
   _ = index.remove(2)
   expect index.vocabulary.find("late") is none
 }
+
+fn query_for(take terms: List<QueryTerm>) -> Query {
+  Query { near: here, terms, falloff: :linear(100.0) }
+}
+
+fn ids_for(index: Index, query: Query) -> List<Int> { index.search(query).map(hit => hit.id) }
+
+test "the falloff decides between a good match across town and a fair one next door" {
+  var index = Index.new()
+  index.put(Item { id: 1, position: here, terms: [("bakery", 1.0)] })
+  index.put(bakery(2, 150.0))
+  query = query_for([preferred("late"), required("bakery")])
+  expect index.search(query).list() == [
+    Hit { id: 1, score: 2.0, text_score: 1.0, distance_score: 1.0, distance: 0.0 },
+    Hit { id: 2, score: 1.75, text_score: 1.5, distance_score: 0.25, distance: 150.0 },
+  ]
+  expect ids_for(index, Query { ..query, falloff: :linear(1000.0) }) == [2, 1]
+  expect ids_for(index, Query { ..query, distance_weight: 0.5 }) == [2, 1]
+}
+
+test "an item without a required word isn't returned, even from the very spot" {
+  var index = Index.new()
+  index.put(Item { id: 1, position: here, terms: [("late", 1e20), ("Bakery", 1.0)] })
+  index.put(bakery(2, 1e20))
+  expect ids_for(index, query_for([preferred("late"), required("bakery", 0.0)])) == [2]
+  expect ids_for(index, query_for([required("unheard of")])) == []
+  expect ids_for(index, query_for([preferred("unheard of")])) == [1, 2]
+}
+
+test "an empty index has no results" { expect ids_for(Index.new(), query_for([])) == [] }
+
+test "a query with a number that's out of range is refused" {
+  index = Index.new()
+  query = query_for([])
+  bad = each(F64.nan(), F64.infinity(), 2e20, -2e20)
+  expect ids_for(index, Query { ..query, near: Point { x: bad, y: 0.0 } }) fails :bad_position
+  expect ids_for(index, query_for([preferred("odd", bad)])) fails :bad_weight("odd")
+  expect ids_for(index, Query { ..query, falloff: :gaussian(bad) }) fails :bad_falloff
+  expect ids_for(index, Query { ..query, falloff: :linear(0.0) }) fails :bad_falloff
+  expect ids_for(index, Query { ..query, distance_weight: bad }) fails :bad_distance_weight
+}
+
+test "the largest numbers that are allowed give a finite score" {
+  var index = Index.new()
+  index.put(Item { id: 1, position: Point { x: 1e20, y: 1e20 }, terms: [("all", 1e20)] })
+  query = Query {
+    near: Point { x: -1e20, y: -1e20 },
+    terms: [required("all", 1e20)],
+    falloff: each(Falloff.linear(1e-20), :reciprocal(1e-20), :exponential(1e-20), :gaussian(1e-20)),
+    distance_weight: 1e20,
+  }
+
+  expect index.search(query).map(hit => hit.score) == [1e40]
+}
