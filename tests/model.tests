@@ -1,0 +1,128 @@
+// Compares the index with a plain Map of items, each of which is scored for every query.
+
+import nearby { Falloff, Hit, Index, Item, Point, Query, QueryTerm }
+import random
+
+type Model = Map<Int, Item>
+
+fn weight_of(item: Item, word: Str) -> F64? { item.terms.first_where(term => term.0 == word)?.1 }
+
+fn is_result(item: Item, query: Query) -> Bool {
+  query.terms.all(term => not term.is_required or weight_of(item, term.word) is not none)
+}
+
+fn closeness(falloff: Falloff, distance: F64) -> F64 {
+  match falloff {
+    :linear(half) => max(0.0, 1.0 - distance / half / 2.0)
+    :reciprocal(half) => half / (half + distance)
+    :exponential(half) => 0.5.pow(distance / half)
+    :gaussian(half) => 0.5.pow((distance / half).powi(2))
+  }
+}
+
+fn check_parts(hit: Hit, item: Item, query: Query) {
+  var text = 0.0
+  for term in query.terms { text += term.weight * (weight_of(item, term.word) else 0.0) }
+  distance = (item.position.x - query.near.x).hypot(item.position.y - query.near.y)
+  nearness = query.distance_weight * closeness(query.falloff, distance)
+
+  expect hit.text_score == text
+  expect (hit.distance - distance).abs() <= distance * 1e-15
+  expect (hit.distance_score - nearness).abs() <= query.distance_weight * 1e-12
+  expect hit.score == hit.text_score + hit.distance_score
+}
+
+fn check_search(index: Index, model: Model, query: Query) {
+  hits = index.search(query).list()
+  wanted = model.values().filter(item => is_result(item, query))
+  expect hits.map(hit => hit.id).sorted() == wanted.map(item => item.id).sorted()
+  expect hits == hits.sorted_by(hit => (-hit.score, hit.distance, hit.id))
+
+  // Among items with the same terms, the distances never fall as the results go on.
+  var furthest = Map<Text, F64>()
+  for hit in hits {
+    item = model[hit.id]
+    check_parts(hit, item, query)
+    earlier = furthest.put("{item.terms.sorted_by(term => term.0[..])}", hit.distance)
+    expect (earlier else 0.0) <= hit.distance
+  }
+}
+
+// The coarse scale makes ties common, and the wild one makes sums round away their smaller part.
+type Scale = coarse | fine | wild
+
+fn some_size(scale: Scale, edit rng: random.Rng) -> F64 {
+  match scale {
+    :coarse => F64(rng.below(4))
+    :fine => rng.float() * 4.0
+    :wild => rng.float() * 10.0.powi(rng.between(-19, 19))
+  }
+}
+
+fn some_point(scale: Scale, edit rng: random.Rng) -> Point {
+  [x, y] = [some_size(scale, edit rng), some_size(scale, edit rng)]
+  Point { x: if rng.chance(0.5) { x } else { -x }, y: if rng.chance(0.5) { y } else { -y } }
+}
+
+// A few words are common, and the rest are rare enough to drop out of the index and come back.
+fn some_word(edit rng: random.Rng) -> Text { "w{rng.below(if rng.chance(0.8) { 4 } else { 150 })}" }
+
+fn some_item(id: Int, scale: Scale, edit rng: random.Rng) -> Item {
+  var terms = Map<Text, F64>()
+  for _ in 0..rng.below(4) { terms.put(some_word(edit rng), some_size(scale, edit rng)) }
+  Item { id, position: some_point(scale, edit rng), terms: terms.into_list() }
+}
+
+fn some_query(scale: Scale, edit rng: random.Rng) -> Query {
+  terms = List.filled_by(rng.below(4), _ => QueryTerm {
+    word: some_word(edit rng),
+    weight: some_size(scale, edit rng),
+    is_required: rng.chance(0.25),
+  })
+
+  half = some_size(scale, edit rng) + 1e-20
+  falloffs: [Falloff; 4] = [:linear(half), :reciprocal(half), :exponential(half), :gaussian(half)]
+  Query {
+    near: some_point(scale, edit rng),
+    terms,
+    falloff: falloffs[rng.below(4)],
+    distance_weight: some_size(scale, edit rng),
+  }
+}
+
+// Each step makes up to 255 changes, so that a few steps give a tree of several levels.
+type Step = put(u8) | remove(u8) | clear_the_west
+type Steps = List<Step> where it.size <= 10
+
+fn check_steps(steps: [Step], scale: Scale, seed: Int) {
+  var rng = random.new(seed), index = Index.new(), model = Model()
+  for step in steps {
+    match step {
+      :put(count) => for _ in 0..count {
+        item = some_item(rng.between(-600, 600), scale, edit rng)
+        index.put(item)
+        model[item.id] = item
+      }
+      :remove(count) => for id in rng.sample(model.keys() + [9999], count) {
+        expect index.remove(id) == model.swap_remove(id)
+      }
+      :clear_the_west => for item in model.values().filter(item => item.position.x < 0.0) {
+        expect index.remove(item.id) == model.swap_remove(item.id)
+      }
+    }
+
+    expect index.size() == model.size
+    for _ in 0..2 { check_search(index, model, some_query(scale, edit rng)) }
+  }
+}
+
+test "results match scoring every item, after any changes" (steps: Steps, scale: Scale, seed: Int) {
+  set_time_limit(120s)
+  check_steps(steps, scale, seed)
+}
+
+test "results match scoring every item, as a deep tree grows and is emptied" {
+  grow = List.filled(8, Step.put(255))
+  shrink = List.filled(5, Step.remove(255))
+  check_steps(grow + [Step.clear_the_west] + grow + shrink, each(Scale.all), each(0..3))
+}
