@@ -3,6 +3,8 @@
 // Ranking relies on a greater distance never giving a greater closeness, even in the last digit. So
 // each curve uses only operations whose rounding keeps their order.
 
+part lemmas/falloff
+
 import ./geometry { Distance }
 
 pub type Curve = linear | reciprocal | exponential | gaussian
@@ -25,6 +27,8 @@ type Power = F64 where 0.0 <= it <= vanishing_power
 const ln_2 = 0.6931471805599453
 
 pub fn Falloff.closeness(self, distance: Distance) -> Closeness {
+  claim never panics
+
   ratio: Ratio = distance / @half_distance
   match @curve {
     :linear => max(1.0 - ratio * 0.5, 0.0)
@@ -50,3 +54,15 @@ fn exp_series(x: F64) -> F64 {
 fn to_the_32nd(base: Closeness) -> Closeness { squared(squared(squared(squared(squared(base))))) }
 
 fn squared(base: Closeness) -> Closeness { base * base }
+
+// No curve ever rises with distance, even by rounding.
+pub proof fn nearer_is_no_less_close(falloff: Falloff, near: Distance, far: Distance) {
+  require near <= far
+  claim falloff.closeness(near) >= falloff.closeness(far)
+
+  near_ratio = near / falloff.half_distance
+  far_ratio = far / falloff.half_distance
+  ratio_rises(near, far, falloff.half_distance)
+  simple_curves_fall(near_ratio, far_ratio)
+  steep_curves_fall(near_ratio, far_ratio)
+}

@@ -1,5 +1,7 @@
 // Positions in the plane, and the rectangles that enclose them.
 
+part lemmas/geometry
+
 // The limit keeps the squares of distances far from overflowing. It also rules out a NaN.
 pub const max_coordinate = 1e20
 
@@ -25,6 +27,8 @@ pub fn Area.at(position: Position) -> Area { Area { low: position, high: positio
 
 // Returns the smallest area that encloses both.
 pub fn Area.joined(self, other: Area) -> Area {
+  claim result.encloses(self) and result.encloses(other)
+
   Area {
     low: Position { x: min(@low.x, other.low.x), y: min(@low.y, other.low.y) },
     high: Position { x: max(@high.x, other.high.x), y: max(@high.y, other.high.y) },
@@ -35,6 +39,8 @@ pub fn Area.joined(self, other: Area) -> Area {
 // so that rounding can't put a branch further away than an item inside it. It doesn't use `hypot`,
 // which isn't known to grow with its arguments in the last digit.
 pub fn Area.distance_from(self, origin: Position) -> Distance {
+  claim never panics
+
   across = gap(origin.x, @low.x, @high.x)
   up = gap(origin.y, @low.y, @high.y)
   (across * across + up * up).sqrt()
@@ -43,4 +49,26 @@ pub fn Area.distance_from(self, origin: Position) -> Distance {
 // Returns how far a coordinate is outside a range.
 fn gap(at: Coordinate, low: Coordinate, high: Coordinate) -> F64 {
   max(max(low - at, at - high), 0.0)
+}
+
+pub spec fn Area.encloses(self, inner: Area) -> Bool {
+  @low.x <= inner.low.x
+    and inner.high.x <= @high.x
+    and @low.y <= inner.low.y
+    and inner.high.y <= @high.y
+}
+
+// Even after rounding, an area is no further away than anything inside it.
+pub proof fn enclosing_is_no_further(outer: Area, inner: Area, origin: Position) {
+  require outer.encloses(inner)
+  claim outer.distance_from(origin) <= inner.distance_from(origin)
+
+  wider_is_no_further(origin.x, outer.low.x, outer.high.x, inner.low.x, inner.high.x)
+  wider_is_no_further(origin.y, outer.low.y, outer.high.y, inner.low.y, inner.high.y)
+  length_rises(
+    gap(origin.x, outer.low.x, outer.high.x),
+    gap(origin.y, outer.low.y, outer.high.y),
+    gap(origin.x, inner.low.x, inner.high.x),
+    gap(origin.y, inner.low.y, inner.high.y),
+  )
 }

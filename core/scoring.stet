@@ -1,8 +1,10 @@
 // Scores an item for a query, and bounds the scores in a branch.
 
+part lemmas/scoring
+
 import ./falloff { Falloff }
 import ./geometry { Area, Position }
-import ./summary { Entry, Summary, TermId, Weight, Weights }
+import ./summary { Entry, Summary, TermId, Weight, Weights, outweighs }
 
 // One of a query's terms. Its id is none if no item has the word.
 pub data Wanted { term: TermId?, weight: Weight, is_required: Bool }
@@ -31,17 +33,34 @@ pub fn Hit.ranks_above(self, other: Hit) -> Bool {
 
 // Returns none if the item isn't a result.
 pub fn Scorer.hit(self, entry: Entry) -> Hit? {
+  claim never panics
+  claim terminates
+  claim (result is not none) == has_required(@terms, entry.weights)
+  claim if result is some(hit) {
+    hit.id == entry.id
+      and hit.score == hit.text_score + hit.distance_score
+      and hit.text_score == weighted_sum(@terms, entry.weights)
+  }
+
   @rate(Area.at(entry.position), entry.id, entry.weights)
 }
 
 // Returns a hit that nothing in the summary ranks above, or none if nothing in it can be a result.
 pub fn Scorer.bound(self, summary: Summary) -> Hit? {
+  claim never panics
+  claim terminates
+
   @rate(summary.area, summary.least_id, summary.weights)
 }
 
 // Items and summaries go through the same operations in the same order, and each operation keeps
 // the order of its arguments as it rounds. So a bound needs no margin for error.
 fn Scorer.rate(self, area: Area, id: Int, weights: Weights) -> Hit? {
+  claim never panics
+  claim terminates
+  claim if result is some(hit) { hit.is_ordered() }
+
+  proof heavier_sums_more(@terms, weights, weights)
   text_score = try text_score_of(@terms, weights)
   distance = area.distance_from(@origin)
   distance_score = @distance_weight * @falloff.closeness(distance)
@@ -50,8 +69,16 @@ fn Scorer.rate(self, area: Area, id: Int, weights: Weights) -> Hit? {
 
 // Returns none if a required term is missing.
 fn text_score_of(terms: [Wanted], weights: Weights) -> F64? {
+  claim never panics
+  claim terminates
+  claim (result is not none) == has_required(terms, weights)
+  claim if result is some(sum) { identical(sum, weighted_sum(terms, weights)) }
+
   var total = 0.0
-  for wanted in terms {
+  for at, wanted in terms {
+    invariant has_required(terms[..at], weights)
+    invariant identical(total, weighted_sum(terms[..at], weights))
+
     if wanted.weight_in(weights) is some(weight) {
       total += wanted.weight * weight
     } else if wanted.is_required {
@@ -63,3 +90,69 @@ fn text_score_of(terms: [Wanted], weights: Weights) -> F64? {
 }
 
 fn Wanted.weight_in(self, weights: Weights) -> Weight? { try weights.get(try @term) }
+
+// The order of results, as the claims state it.
+pub spec fn Hit.is_no_worse_than(self, other: Hit) -> Bool {
+  @score > other.score
+    or (@score == other.score and @distance < other.distance)
+    or (@score == other.score and @distance == other.distance and @id <= other.id)
+}
+
+// It has no NaN that would keep it from being ranked.
+pub spec fn Hit.is_ordered(self) -> Bool { @score >= 0.0 and @distance >= 0.0 }
+
+pub spec fn has_required(terms: [Wanted], weights: Weights) -> Bool {
+  every wanted in terms {
+    if wanted.is_required { wanted.term is some(term) and weights.has(term) }
+  }
+}
+
+spec fn weighted_sum(terms: [Wanted], weights: Weights) -> F64 {
+  last = terms.last() else return 0.0
+  earlier = weighted_sum(terms[..terms.size - 1], weights)
+  if last.term is some(term) and weights.get(term) is some(weight) {
+    earlier + last.weight * weight
+  } else {
+    earlier
+  }
+}
+
+// Of two items with the same terms and weights, the nearer ranks higher.
+pub proof fn nearer_ranks_higher(scorer: Scorer, a: Entry, b: Entry) {
+  require a.weights == b.weights
+  claim (scorer.hit(a) is none) == (scorer.hit(b) is none)
+  claim if scorer.hit(a) is some(near)
+      and scorer.hit(b) is some(far)
+      and near.distance < far.distance {
+    near.score >= far.score and near.ranks_above(far) and not far.ranks_above(near)
+  }
+
+  prove outweighs(a.weights, b.weights) and outweighs(b.weights, a.weights)
+
+  if Area.at(a.position).distance_from(scorer.origin)
+      <= Area.at(b.position).distance_from(scorer.origin) {
+    better_rates_no_lower(
+      scorer,
+      Area.at(a.position),
+      a.weights,
+      Area.at(b.position),
+      b.weights,
+      a.id,
+      b.id,
+    )
+  }
+}
+
+// A summary's bound is no worse than any item that it covers, and is only none if they all are.
+pub proof fn bounds_an_entry(scorer: Scorer, summary: Summary, entry: Entry) {
+  require summary.covers_entry(entry)
+  claim if scorer.hit(entry) is some(hit) {
+    scorer.bound(summary) is some(best) and best.is_no_worse_than(hit)
+  }
+
+  spot = Area.at(entry.position)
+  geometry.enclosing_is_no_further(summary.area, spot, scorer.origin)
+  better_rates_no_lower(
+    scorer, summary.area, summary.weights, spot, entry.weights, summary.least_id, entry.id,
+  )
+}

@@ -23,10 +23,33 @@ pub fn Summary.empty() -> Summary {
 
 // Widens the summary to cover an item or another summary, given the parts of it.
 pub fn Summary.include(edit self, area: Area, least_id: Int, weights: Weights) {
+  claim @covers(area, least_id, weights)
+  claim @covers(old @area, old @least_id, old @weights)
+
   @area = @area.joined(area)
   @least_id = min(@least_id, least_id)
   for term, weight in weights {
+    invariant outweighs(@weights, old @weights)
+    invariant every done, its in weights { _rest.has(done) or has_at_least(@weights, done, its) }
+
     edit top = @weights.get_or_insert(term, weight)
     top = max(top, weight)
   }
+}
+
+pub spec fn Summary.covers(self, area: Area, least_id: Int, weights: Weights) -> Bool {
+  @area.encloses(area) and @least_id <= least_id and outweighs(@weights, weights)
+}
+
+pub spec fn Summary.covers_entry(self, entry: Entry) -> Bool {
+  @covers(Area.at(entry.position), entry.id, entry.weights)
+}
+
+// The first has every term of the second, at no less a weight.
+pub spec fn outweighs(heavier: Weights, lighter: Weights) -> Bool {
+  every term, weight in lighter { has_at_least(heavier, term, weight) }
+}
+
+pub spec fn has_at_least(weights: Weights, term: TermId, weight: Weight) -> Bool {
+  weights.get(term) is some(top) and weight <= top
 }
