@@ -85,6 +85,9 @@ pub fn Index.has(self, id: Int) -> Bool { @positions.has(id) }
 
 // Stores an item, in place of any that has its id. If it's refused, nothing changes.
 pub fn Index.put(edit self, item: Item) fails Problem {
+  claim succeeds == (is_in_the_plane(item.position) and are_valid(item.terms))
+  claim if fails { identical(self, old self) } else { @has(item.id) }
+
   position = checked_position(item.position)
   terms = checked_terms(item.terms)
 
@@ -114,11 +117,28 @@ pub fn Index.remove(edit self, id: Int) -> Item? {
 // go to the nearer item, and then to the smaller id.
 pub fn Index.search(self, query: Query) -> Results fails Problem {
   from self
+  claim succeeds == (scorer_for(query, @vocabulary) succeeds)
+  claim if succeeds and scorer_for(query, @vocabulary) returns scorer {
+    every hit: Hit {
+      result.owed(hit) == search.hits_in(scorer, @root.contents, hit)
+    }
+  }
 
   search.start(@root, scorer_for(query, @vocabulary))
 }
 
 fn scorer_for(query: Query, known: Vocabulary) -> Scorer fails Problem {
+  // No term is dropped, and a required one stays required, even if no item has its word.
+  claim if succeeds {
+    result.terms.size == query.terms.size and every at, term in query.terms {
+      result.terms[at] == Wanted {
+        term: known.find(term.word),
+        weight: term.weight,
+        is_required: term.is_required,
+      }
+    }
+  }
+
   Scorer {
     origin: checked_position(query.near),
     terms: query.terms.map(term => Wanted {
@@ -154,10 +174,27 @@ fn checked_weight(word: Str, weight: F64) -> Weight fails Problem {
 
 // A repeated word is refused, since it could mean the sum of its weights, the greatest or the last.
 fn checked_terms(terms: [(Text, F64)]) -> Map<Str, Weight> fails Problem {
+  claim succeeds == are_valid(terms)
+
   var checked = Map<Str, Weight>()
-  for (word, weight) in terms {
+  for at, (word, weight) in terms {
+    invariant are_valid(terms[..at])
+    invariant every i in 0..at { checked.has(terms[i].0) }
+    invariant every seen, _ in checked {
+      any i in 0..at { terms[i].0 == seen }
+    }
+
     if checked.put(word, checked_weight(word, weight)) is not none { fail :repeated_word(word) }
   }
 
   checked
+}
+
+spec fn is_in_the_plane(point: Point) -> Bool { point.x.abs() <= 1e20 and point.y.abs() <= 1e20 }
+
+// Every weight is in range, and no word is there twice.
+spec fn are_valid(terms: [(Text, F64)]) -> Bool {
+  every j in 0..terms.size {
+    0.0 <= terms[j].1 <= 1e20 and every i in 0..j { terms[i].0 != terms[j].0 }
+  }
 }
