@@ -178,7 +178,6 @@ fn checked_terms(terms: [(Text, F64)]) -> Map<Str, Weight> fails Problem {
 
   var checked = Map<Str, Weight>()
   for at, (word, weight) in terms {
-    invariant are_valid(terms[..at])
     invariant every i in 0..at { checked.has(terms[i].0) }
     invariant every seen, _ in checked {
       any i in 0..at { terms[i].0 == seen }

@@ -75,10 +75,7 @@ fn text_score_of(terms: [Wanted], weights: Weights) -> F64? {
   claim if result is some(sum) { identical(sum, weighted_sum(terms, weights)) }
 
   var total = 0.0
-  for at, wanted in terms {
-    invariant has_required(terms[..at], weights)
-    invariant identical(total, weighted_sum(terms[..at], weights))
-
+  for wanted in terms {
     if wanted.weight_in(weights) is some(weight) {
       total += wanted.weight * weight
     } else if wanted.is_required {

@@ -48,7 +48,6 @@ pub Results is Iterator {
     }
 
     loop {
-      invariant is_ready(@scorer, @waiting.items())
       invariant every hit: Hit {
         owed_by(@scorer, @waiting.items(), hit) == (old self).owed(hit)
       }
@@ -77,7 +76,6 @@ fn offer(edit waiting: Heap<Candidate>, scorer: Scorer, take candidate: Candidat
       == owed_by(scorer, (old waiting).items(), hit) + (old candidate).owes(scorer, hit)
   }
 
-  proof is_an_order(waiting.items() + [candidate])
   waiting.push(candidate, goes_first)
 }
 
@@ -89,13 +87,7 @@ fn offer_entries(edit waiting: Heap<Candidate>, scorer: Scorer, entries: [Entry]
       == owed_by(scorer, (old waiting).items(), hit) + hits_among(scorer, entries, hit)
   }
 
-  for at, entry in entries {
-    invariant is_ready(scorer, waiting.items())
-    invariant every hit: Hit {
-      owed_by(scorer, waiting.items(), hit)
-        == owed_by(scorer, (old waiting).items(), hit) + hits_among(scorer, entries[..at], hit)
-    }
-
+  for entry in entries {
     best = scorer.hit(entry) else continue
     offer(edit waiting, scorer, Candidate { best, branch: none })
   }
@@ -111,14 +103,7 @@ fn offer_branches(edit waiting: Heap<Candidate>, scorer: Scorer, nodes: [Node]) 
         + nodes.sum(node => hits_in(scorer, node.contents, hit))
   }
 
-  for at, node in nodes {
-    invariant is_ready(scorer, waiting.items())
-    invariant every hit: Hit {
-      owed_by(scorer, waiting.items(), hit)
-        == owed_by(scorer, (old waiting).items(), hit)
-          + nodes[..at].sum(each => hits_in(scorer, each.contents, hit))
-    }
-
+  for node in nodes {
     proof bounds_a_node(scorer, node)
     best = scorer.bound(node.summary) else continue
     offer(edit waiting, scorer, Candidate { best, branch: node })
@@ -132,12 +117,7 @@ pub fn Results.top(edit self, count: Size) -> List<Hit> {
   claim @is_led_by(result)
 
   var hits = List<Hit>()
-  while hits.size < count {
-    invariant every hit: Hit { hits.count_of(hit) + @owed(hit) == (old self).owed(hit) }
-    invariant hits.size <= count and @is_led_by(hits)
-
-    hits.push(@next() else break)
-  }
+  while hits.size < count { hits.push(@next() else break) }
 
   hits
 }

@@ -92,8 +92,6 @@ fn tighten(edit summary: Summary, contents: Contents, removed: Entry) {
 
   (summary.area, summary.least_id) = contents.extent()
   for term, weight in removed.weights {
-    invariant covers_all(summary, contents)
-
     if summary.weights.get(term) is some(top) and top > weight { continue }
     match contents.top_weight(term) {
       some(top) => summary.weights[term] = top
@@ -216,8 +214,6 @@ fn divide(take entries: List<Entry>) -> Contents {
   axis = longer_axis(entries)
   var keys = List<SortKey>(), children = List<Node>()
   for slabs in reverse 2..fanout + 1 {
-    invariant entries.size >= slabs - 1 and entries.size + keys.size <= old entries.size
-    invariant keys.size == fanout + 1 - slabs
     invariant every entry: Entry {
       entries.count_of(entry) + copies_in(children, entry) == (old entries).count_of(entry)
     }

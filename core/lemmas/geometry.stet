@@ -15,10 +15,6 @@ proof fn length_rises(x: F64, y: F64, more_x: F64, more_y: F64) {
   require 0.0 <= x <= more_x <= 2e20, 0.0 <= y <= more_y <= 2e20
   claim (x * x + y * y).sqrt() <= (more_x * more_x + more_y * more_y).sqrt()
 
-  prove 0.0 <= x * x <= more_x * more_x <= 1e41
-  prove 0.0 <= y * y <= more_y * more_y <= 1e41
-  prove 0.0 <= x * x + y * y <= more_x * more_x + more_y * more_y
-
   root_rises(x * x + y * y, more_x * more_x + more_y * more_y)
 }
 

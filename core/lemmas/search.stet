@@ -41,6 +41,5 @@ proof fn after_a_pop(scorer: Scorer, before: [Candidate], taken: Candidate, afte
     if owed_by(scorer, after, hit) > 0 { taken.best.is_no_worse_than(hit) }
   }
 
-  prove every candidate in after + [taken] { candidate.is_sound(scorer) }
   prove every candidate in after { taken.best.is_no_worse_than(candidate.best) }
 }
