@@ -117,7 +117,7 @@ pub fn Index.remove(edit self, id: Int) -> Item? {
 // go to the nearer item, and then to the smaller id.
 pub fn Index.search(self, query: Query) -> Results fails Problem {
   from self
-  claim succeeds == (scorer_for(query, @vocabulary) succeeds)
+  claim succeeds == is_in_range(query)
   claim if succeeds and scorer_for(query, @vocabulary) returns scorer {
     every hit: Hit {
       result.owed(hit) == search.hits_in(scorer, @root.contents, hit)
@@ -128,6 +128,13 @@ pub fn Index.search(self, query: Query) -> Results fails Problem {
 }
 
 fn scorer_for(query: Query, known: Vocabulary) -> Scorer fails Problem {
+  claim succeeds == is_in_range(query)
+  claim if succeeds {
+    result.origin.x == query.near.x
+      and result.origin.y == query.near.y
+      and result.distance_weight == query.distance_weight
+  }
+
   // No term is dropped, and a required one stays required, even if no item has its word.
   claim if succeeds {
     result.terms.size == query.terms.size and every at, term in query.terms {
@@ -190,6 +197,17 @@ fn checked_terms(terms: [(Text, F64)]) -> Map<Str, Weight> fails Problem {
 }
 
 spec fn is_in_the_plane(point: Point) -> Bool { point.x.abs() <= 1e20 and point.y.abs() <= 1e20 }
+
+spec fn is_in_range(query: Query) -> Bool {
+  half_distance = match query.falloff {
+    :linear(half) | :reciprocal(half) | :exponential(half) | :gaussian(half) => half
+  }
+
+  is_in_the_plane(query.near)
+    and 1e-20 <= half_distance <= 1e20
+    and 0.0 <= query.distance_weight <= 1e20
+    and every term in query.terms { 0.0 <= term.weight <= 1e20 }
+}
 
 // Every weight is in range, and no word is there twice.
 spec fn are_valid(terms: [(Text, F64)]) -> Bool {

@@ -110,3 +110,8 @@ test "the largest numbers that are allowed give a finite score" {
 
   expect index.search(query).map(hit => hit.score) == [1e40]
 }
+
+test "a problem says what's wrong" {
+  expect "{Problem.bad_weight("late")}" == `the weight of "late" has to be from 0 to 1e20`
+  expect "{Problem.repeated_word("late")}" == `the item has "late" more than once`
+}
