@@ -5,6 +5,8 @@
   misses a required term, so it is one, and scores by its distance alone.
 - **What's the blend?** The spec gives no formula. It asks for separate contributions, so the score
   is their sum.
+- **How exact is "nearer"?** It goes by a hit's `distance`, which is an F64. Two distances that
+  agree to about 15 digits, or are both under about 1e-154, may tie or come out in either order.
 
 ## Rules that must always hold
 1. A search gives me what I'd get by scoring every item and sorting them: nothing is missing,
@@ -14,3 +16,11 @@
 4. An item that's missing a required term is never returned, however close it is.
 5. A result's text and distance contributions add up to its score.
 6. If my item is refused, the index is as it was.
+
+## Other rules
+- A term of weight 0 adds nothing to a score, but still meets a requirement for its word.
+- A word that's twice in a query scores twice.
+- A query with no terms ranks every item by distance, and an item may have no terms.
+- An item past the end of a linear falloff is still a result, with a distance score of 0.
+- Changing an index while its results are still in use is a compile error.
+- A removed item comes back with its terms in the order in which they were given.

@@ -56,3 +56,29 @@ Words are compared exactly, so fold their case and split your text first. Distan
 lines, so project latitudes and longitudes first. So that no score overflows, coordinates are from
 -1e20 to 1e20, weights from 0 to 1e20, and a falloff's distance from 1e-20 to 1e20. `put` and
 `search` fail with a `Problem` on any other number, and `put` also does if an item repeats a word.
+
+## Speed
+On a million items of six terms each, a search for the top ten takes 1 to 2 ms and scores about
+2,000 of them. A `put` or a `remove` takes 5 to 16 µs on average, and the index takes about 1.3 GB.
+Now and then a change rebuilds a lopsided branch, which at that size can take a second. To time it
+yourself, run `stet build bench/main.stet -o tmp/bench && tmp/bench 1000000`.
+
+## What's proved
+These hold for the floating-point numbers that the code really computes, with no tolerance.
+- A search returns exactly what scoring every item in the tree would, each once, best first. No
+  skipped branch holds anything better than the result that you're given.
+- Inserting into the tree adds just that item, and removing from it takes out at most one, with the
+  id that was asked for. After either, every branch's summary covers all that's beneath it.
+- Of two items with the same terms and weights, the one with the smaller `distance` ranks higher.
+- An item is a result exactly when it has every required term.
+- A score is the sum of its two parts, and the text part is the weighted sum above.
+- An item or a query is refused exactly when a number is out of range or an item repeats a word,
+  and a refused item changes nothing.
+
+The proofs are about the tree, which knows each word by a number. The rest is only tested, mostly
+against a plain Map whose items are all scored, through generated changes:
+- that words get the right numbers, and that `put` and `remove` pass the right item to the tree;
+- that distances and falloffs follow their formulas, the falloffs to within 1e-12;
+- that the tree stays balanced, and that searches end and skip as much as they should.
+
+That a removal finds its item in the tree is tested, and also checked on every call.
