@@ -2,6 +2,7 @@
 
 import nearby { Falloff, Hit, Index, Item, Point, Query, QueryTerm }
 import random
+import ./plain
 
 type Model = Map<Int, Item>
 
@@ -37,6 +38,7 @@ fn check_search(index: Index, model: Model, query: Query) {
   wanted = model.values().filter(item => is_result(item, query))
   expect hits.map(hit => hit.id).sorted() == wanted.map(item => item.id).sorted()
   expect hits == hits.sorted_by(hit => (-hit.score, hit.distance, hit.id))
+  expect hits == plain.search(wanted, query)
 
   // Among items with the same terms, the distances never fall as the results go on.
   var furthest = Map<Text, F64>()

@@ -1,0 +1,33 @@
+// The plain version of a search, which scores every item and sorts them. The index has to give
+// these very hits, to the last bit.
+
+import nearby { Falloff, Hit, Item, Query }
+import /core/falloff as curves
+
+pub fn search(items: [Item], query: Query) -> List<Hit> {
+  items.filter_map(item => hit_of(item, query)).sorted_by(hit => (-hit.score, hit.distance, hit.id))
+}
+
+fn hit_of(item: Item, query: Query) -> Hit? {
+  var text_score = 0.0
+  for term in query.terms {
+    match item.terms.first_where(each => each.0 == term.word) {
+      some((_, weight)) => text_score += term.weight * weight
+      none => if term.is_required { return none }
+    }
+  }
+
+  (across, up) = (item.position.x - query.near.x, item.position.y - query.near.y)
+  distance = (across * across + up * up).sqrt()
+  distance_score = query.distance_weight * curve_of(query.falloff).closeness(distance)
+  Hit { id: item.id, score: text_score + distance_score, text_score, distance_score, distance }
+}
+
+fn curve_of(falloff: Falloff) -> curves.Falloff {
+  match falloff {
+    :linear(half) => curves.Falloff { curve: :linear, half_distance: half }
+    :reciprocal(half) => curves.Falloff { curve: :reciprocal, half_distance: half }
+    :exponential(half) => curves.Falloff { curve: :exponential, half_distance: half }
+    :gaussian(half) => curves.Falloff { curve: :gaussian, half_distance: half }
+  }
+}

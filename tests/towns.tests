@@ -1,0 +1,122 @@
+// Compares the index with the plain search on thousands of items, laid out and weighted in the ways
+// that a fast search could get wrong. It reads only the first results, since that's when a search
+// skips the most.
+
+import nearby { Falloff, Hit, Index, Item, Point, Query, QueryTerm }
+import random
+import ./plain
+
+type Layout = towns | along_a_line | one_spot | small_grid | spreading_out
+
+// Weights of 0.7 tie, and aren't round in binary. The extreme ones don't fit in an F32, and nor do
+// their products.
+type Weighting = even | all_alike | few_values | extreme
+
+type World { layout: Layout, weighting: Weighting, rng: random.Rng, items: Map<Int, Item> = Map() }
+
+fn World.some_point(edit self) -> Point {
+  step = F64(@items.size)
+  (x, y) = match @layout {
+    :towns => {
+      town = F64(@rng.below(1 + @rng.below(6)))
+      (town * 40.0 + @rng.normal() * 3.0, town * town * 9.0 + @rng.normal() * 3.0)
+    }
+    :along_a_line => (step / 50.0, 0.0)
+    :one_spot => (if @rng.chance(0.5) { 0.0 } else { -0.0 }, 5.0)
+    :small_grid => (F64(@rng.below(3)), F64(@rng.below(3)))
+    :spreading_out => (1.004.pow(step), -(1.004.pow(step)))
+  }
+
+  Point { x, y }
+}
+
+fn World.some_weight(edit self) -> F64 {
+  match @weighting {
+    :even => @rng.float()
+    :all_alike => 0.7
+    :few_values => [0.0, 0.1, 0.5, 0.7, 1.0][@rng.below(5)]
+    :extreme => [0.0, 5e-324, 1e-300, 1e-45, 1e-25, 0.9, 1e19, 1e20][@rng.below(8)]
+  }
+}
+
+// The nth word is used about 1/n as often as the first. Some words are long.
+fn World.some_word(edit self) -> Text {
+  rank = 2000.0.pow(@rng.float()).to_int_clamped()
+  if rank % 7 == 0 { "a rather long word {rank}" } else { "w{rank}" }
+}
+
+fn World.put(edit self, edit index: Index, id: Int) {
+  var terms = Map<Text, F64>()
+  for _ in 0..@rng.below(7) { terms.put(@some_word(), @some_weight()) }
+  item = Item { id, position: @some_point(), terms: terms.into_list() }
+  index.put(item)
+  @items[id] = item
+}
+
+fn World.some_query(edit self) -> Query {
+  terms = List.filled_by(@rng.below(6), _ => QueryTerm {
+    word: @some_word(),
+    weight: if @rng.chance(0.5) { 1.0 } else { @some_weight() },
+    is_required: @rng.chance(0.2),
+  })
+
+  half = 0.1 * 1000.0.pow(@rng.float())
+  falloffs: [Falloff; 4] = [:linear(half), :reciprocal(half), :exponential(half), :gaussian(half)]
+  at = @rng.below(@items.size + 1)
+  Query {
+    near: if at < @items.size { @items.value_at(at).position } else { @some_point() },
+    terms,
+    falloff: falloffs[@rng.below(4)],
+    distance_weight: if @rng.chance(0.6) { 1.0 } else { @some_weight() },
+  }
+}
+
+// Reads the results in pieces of several sizes, and then one at a time.
+fn first_hits(index: Index, query: Query, first: Int) -> List<Hit> {
+  var results = index.search(query)
+  var hits = results.top(first) + results.top(7)
+  while hits.size < 120 { hits.push(results.next() else break) }
+  hits
+}
+
+fn World.check_searches(edit self, index: Index, count: Int) {
+  expect index.size() == @items.size
+
+  items = @items.values()
+  for _ in 0..count {
+    query = @some_query()
+    expect first_hits(index, query, @rng.below(12)) == plain.search(items, query).first_items(120)
+  }
+}
+
+// Grows to each size in turn or shrinks to it, with a few changes of the other kinds on the way.
+fn check_sizes(layout: Layout, weighting: Weighting, seed: Int, sizes: [Int]) {
+  var world = World { layout, weighting, rng: random.new(seed) }, index = Index.new()
+  for size in sizes {
+    while world.items.size != size {
+      if world.items.is_empty() or world.rng.chance(0.9) == (world.items.size < size) {
+        world.put(edit index, world.rng.between(-20_000, 20_000))
+      } else {
+        id = world.items.key_at(world.rng.below(world.items.size))
+        expect index.remove(id) == world.items.swap_remove(id)
+      }
+    }
+
+    world.check_searches(index, 10)
+  }
+}
+
+test "the first results are the plain search's, in every layout" {
+  set_time_limit(120s)
+  check_sizes(each(Layout.all), each(Weighting.all), 1, [900, 6000, 2500, 40, 0])
+}
+
+test "the first results are the plain search's, in generated worlds" (
+  layout: Layout,
+  weighting: Weighting,
+  seed: Int,
+  sizes: [u8; 2],
+) {
+  set_time_limit(120s)
+  check_sizes(layout, weighting, seed, sizes.map(size => Int(size) * 12))
+}
