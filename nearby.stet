@@ -5,6 +5,7 @@
 
 pub module
 
+import masks
 import ./core/falloff as curves { Curve, HalfDistance }
 import ./core/geometry { Coordinate, Position }
 import ./core/scoring { Scorer, Wanted }
@@ -85,15 +86,15 @@ pub fn Index.has(self, id: Int) -> Bool { @positions.has(id) }
 
 // Stores an item, in place of any that has its id. If it's refused, nothing changes.
 pub fn Index.put(edit self, item: Item) fails Problem {
-  claim succeeds == (is_in_the_plane(item.position) and are_valid(item.terms))
-  claim if fails { identical(self, old self) } else { @has(item.id) }
+  tested claim succeeds == (is_in_the_plane(item.position) and are_valid(item.terms))
+  tested claim if fails { identical(self, old self) } else { @has(item.id) }
 
   position = checked_position(item.position)
-  terms = checked_terms(item.terms)
+  if not are_plainly_valid(item.terms, @vocabulary) { check_terms(item.terms) }
 
   _ = @remove(item.id)
   var weights = Weights()
-  for word, weight in terms { weights[@vocabulary.intern(word)] = weight }
+  for (word, weight) in item.terms { weights[@vocabulary.intern(word)] = weight }
   @root.insert(Entry { id: item.id, position, weights })
   @positions[item.id] = position
 }
@@ -179,8 +180,28 @@ fn checked_weight(word: Str, weight: F64) -> Weight fails Problem {
   Weight.of(weight) else fail :bad_weight(word)
 }
 
+// A quick test that nearly every valid item passes. It also starts loading the item's words.
+simd fn are_plainly_valid(terms: [(Text, F64)], known: Vocabulary) -> Bool {
+  tested claim if result { are_valid(terms) }
+
+  var hashes = [u32(0); 32], are_in_range = true
+  if terms.size > hashes.size { return false }
+  for at, (word, weight) in terms {
+    hashes[at] = known.prefetch(word)
+    are_in_range &= (0.0 <= weight) & (weight <= 1e20)
+  }
+
+  // Words with different hashes are different, so each hash should first be found in its own place.
+  for at in 0..terms.size {
+    hash = hashes[at]
+    if masks.bitmask_x32(lane => hashes[lane] == hash).trailing_zeros() < at { return false }
+  }
+
+  are_in_range
+}
+
 // A repeated word is refused, since it could mean the sum of its weights, the greatest or the last.
-fn checked_terms(terms: [(Text, F64)]) -> Map<Str, Weight> fails Problem {
+fn check_terms(terms: [(Text, F64)]) fails Problem {
   claim succeeds == are_valid(terms)
 
   var checked = Map<Str, Weight>()
@@ -192,8 +213,6 @@ fn checked_terms(terms: [(Text, F64)]) -> Map<Str, Weight> fails Problem {
 
     if checked.put(word, checked_weight(word, weight)) is not none { fail :repeated_word(word) }
   }
-
-  checked
 }
 
 spec fn is_in_the_plane(point: Point) -> Bool { point.x.abs() <= 1e20 and point.y.abs() <= 1e20 }

@@ -115,3 +115,16 @@ test "a problem says what's wrong" {
   expect "{Problem.bad_weight("late")}" == `the weight of "late" has to be from 0 to 1e20`
   expect "{Problem.repeated_word("late")}" == `the item has "late" more than once`
 }
+
+test "an item of any length is refused for its first bad term" {
+  size = each(2, 31, 32, 33, 200)
+  good = List.filled_by(size, n => ("words that share both ends: {n} of a few hundred", 1.0))
+  terms = each(good, List.filled_by(size, n => ("w{n}", 1.0)))
+  var index = Index.new(), item = Item { id: 1, position: here, terms }
+  index.put(item)
+  item.terms[size - 1] = terms[0]
+  expect index.put(item) fails :repeated_word(_)
+  item.terms[size - 2].1 = -1.0
+  expect index.put(item) fails :bad_weight(_)
+  expect index.remove(1)?.terms == terms
+}

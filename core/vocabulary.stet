@@ -1,29 +1,122 @@
 // Gives each word that's in use a small id.
+//
+// Most words are short enough to be compared as two numbers, and are found in one cache line. A
+// long word, or one whose bucket is full, goes in a Map. So words that were chosen to collide only
+// slow this down to a Map's speed.
 
+import hint
 import ./summary { TermId }
 
+const longest_short_word = 15
+const bucket_size = 3
+const words_per_bucket = 2
+
+// A word's first 15 bytes, and then its size plus one. So no word's key is all zeros.
+data Key { low: u64, high: u64 }
+
+type Bucket {
+  keys: [Key; bucket_size] = [Key { low: 0, high: 0 }; bucket_size],
+  terms: [TermId; bucket_size] = [0; bucket_size],
+}
+
 // An id that has been released keeps its place in `words` until it's used again.
-pub type Vocabulary { ids: Map<Text, TermId>, words: List<Text>, released: List<TermId> }
+pub type Vocabulary {
+  buckets: List<Bucket>,
+  others: Map<Text, TermId>,
+  words: List<Text>,
+  released: List<TermId>,
+}
 
-pub fn Vocabulary.new() -> Vocabulary { Vocabulary { ids: Map(), words: [], released: [] } }
+pub fn Vocabulary.new() -> Vocabulary {
+  Vocabulary { buckets: [Bucket {}], others: Map(), words: [], released: [] }
+}
 
-pub fn Vocabulary.find(self, word: Str) -> TermId? { try @ids.get(word) }
+// Only a short word has a key to itself. A long one's is made of its two ends.
+inline fn key_of(word: Str) -> Key {
+  bytes = word.bytes
+  mark = u64(min(bytes.size, longest_short_word + 1) + 1) << 56
+  if bytes.size < 8 { return Key { low: bytes.load_le64_padded(), high: mark } }
+
+  // The last eight bytes overlap the first eight, and the shifts drop those that do.
+  overlap = max(longest_short_word - bytes.size, 0)
+  rest = (bytes.load_le64(bytes.size - 8) >> 8) >> (8 * overlap)
+  Key { low: bytes.load_le64(0), high: rest | mark }
+}
+
+fn Key.hash(self) -> u64 {
+  ((@low *% 0x9e37_79b9_7f4a_7c15).rotate_left(29) ^ @high) *% 0xd6e8_feb8_6659_fd93
+}
+
+fn Vocabulary.bucket_for(self, key: Key) -> Int { Int(key.hash().mul_high(u64(@buckets.size))) }
+
+// Returns `bucket_size` if the key isn't there. It has no branch, since none could be predicted.
+inline fn Bucket.place_of(self, key: Key) -> Int {
+  var matches: u32 = 1 << bucket_size
+  for at in 0..bucket_size {
+    matches |= u32((@keys[at].low ^ key.low) | (@keys[at].high ^ key.high) == 0) << at
+  }
+
+  matches.trailing_zeros()
+}
+
+pub inline fn Vocabulary.find(self, word: Str) -> TermId? {
+  key = key_of(word)
+  bucket = @buckets[@bucket_for(key)]
+  at = bucket.place_of(key)
+  if at < bucket_size { bucket.terms[at] } else { try @others.get(word) }
+}
+
+// Starts loading what `find` will need, and returns a hash of the word.
+pub inline fn Vocabulary.prefetch(self, word: Str) -> u32 {
+  key = key_of(word)
+  @buckets.prefetch(@bucket_for(key))
+  u32(key.hash() >> 32)
+}
 
 pub fn Vocabulary.word(self, term: TermId) -> Str { @words[term] }
 
 // Returns the word's id, giving it one if it has none.
-pub fn Vocabulary.intern(edit self, word: Str) -> TermId {
-  if @find(word) is some(known) { return known }
+pub inline fn Vocabulary.intern(edit self, word: Str) -> TermId { @find(word) else @add(word) }
 
-  // A Map holds fewer than 2^32 entries, so the ids don't run out before it does.
+fn Vocabulary.add(edit self, word: Str) -> TermId {
+  hint.no_inline()
+
+  if @words.size >= @buckets.size * words_per_bucket and @released.is_empty() { @grow() }
   term = @released.pop() else TermId(@words.size)
   if term == @words.size { @words.push(word) } else { @words[term] = word }
-  @ids[word] = term
+  @place(term)
   term
+}
+
+// Every id has to be in use. The oldest words tend to be the commonest, and are placed first.
+fn Vocabulary.grow(edit self) {
+  @buckets = List.filled(@buckets.size * 2, Bucket {})
+  @others.clear()
+  for term in 0..@words.size { @place(TermId(term)) }
+}
+
+fn Vocabulary.place(edit self, term: TermId) {
+  key = key_of(@words[term])
+  edit bucket = @buckets[@bucket_for(key)]
+  at = bucket.place_of(Key { low: 0, high: 0 })
+  if at < bucket_size and @words[term].size <= longest_short_word {
+    (bucket.keys[at], bucket.terms[at]) = (key, term)
+  } else {
+    @others[@words[term]] = term
+  }
 }
 
 // Forgets a word, so that its id can be given to another.
 pub fn Vocabulary.release(edit self, term: TermId) {
-  @ids.swap_remove(replace(edit @words[term], ""))
+  word = replace(edit @words[term], "")
+  key = key_of(word)
+  edit bucket = @buckets[@bucket_for(key)]
+  at = bucket.place_of(key)
+  if at < bucket_size {
+    bucket.keys[at] = Key { low: 0, high: 0 }
+  } else {
+    @others.swap_remove(word)
+  }
+
   @released.push(term)
 }
