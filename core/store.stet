@@ -1,0 +1,145 @@
+// Keeps the items' ids, terms and weights in a few long lists, and finds an item by its id.
+
+import masks
+import ./summary { TermId, Weight }
+
+// Items are numbered as they arrive. No number is used twice, so the tree can go on mentioning an
+// item that has been removed.
+pub type Number = u32
+
+// The item's terms and weights are `size` places in the store's lists, from `start` on.
+data Record { id: Int, start: Size, size: u32, is_removed: Bool }
+
+// Each bucket is one cache line. A tag is a byte of the id's hash, or 0 in an empty place. Only the
+// first `bucket_size` are used, except that the last says whether the bucket has ever been full.
+type Bucket { tags: [u8; 16] = [0; 16], numbers: [Number; bucket_size] = [0; bucket_size] }
+
+const bucket_size = 12
+const ids_per_bucket = 9
+const has_spilled = 15
+
+pub type Store {
+  records: List<Record>,
+  terms: List<TermId>,
+  weights: List<Weight>,
+  // The starts of the runs that removed items have left in those two lists, by their sizes.
+  vacant: Map<Int, List<Size>>,
+  buckets: List<Bucket>,
+  // The ids whose buckets were full. Ids that were chosen to collide only cost a Map's time.
+  spilled: Map<Int, Number>,
+  pub readonly size: Size,
+}
+
+pub fn Store.new() -> Store {
+  Store {
+    records: [],
+    terms: [],
+    weights: [],
+    vacant: Map(),
+    buckets: [Bucket {}],
+    spilled: Map(),
+    size: 0,
+  }
+}
+
+pub fn Store.id_of(self, number: Number) -> Int { @records[number].id }
+
+pub fn Store.terms_of(self, number: Number) -> [TermId] {
+  record = @records[number]
+  @terms[record.start..record.start + record.size]
+}
+
+pub fn Store.weights_of(self, number: Number) -> [Weight] {
+  record = @records[number]
+  @weights[record.start..record.start + record.size]
+}
+
+// Returns the id's bucket and its tag.
+fn Store.home_of(self, id: Int) -> (Int, u8) {
+  mixed = u64.wrap(id) *% 0x9e37_79b9_7f4a_7c15
+  hash = (mixed ^ (mixed >> 32)) *% 0xd6e8_feb8_6659_fd93
+  (Int(hash.mul_high(u64(@buckets.size))), max(u8.wrap(hash >> 24), 1))
+}
+
+inline fn Bucket.places_tagged(self, tag: u8) -> u16 {
+  masks.bitmask_x16(at => @tags[at] == tag) & ((1 << bucket_size) - 1)
+}
+
+pub fn Store.prefetch_id(self, id: Int) { @buckets.prefetch(@home_of(id).0) }
+
+pub fn Store.find(self, id: Int) -> Number? {
+  (home, tag) = @home_of(id)
+  bucket = @buckets[home]
+  var places = bucket.places_tagged(tag)
+  while places != 0 {
+    number = bucket.numbers[places.trailing_zeros()]
+    if @id_of(number) == id { return number }
+    places &= places - 1
+  }
+
+  if bucket.tags[has_spilled] == 0 { none } else { try @spilled.get(id) }
+}
+
+// Adds an item whose id isn't in the store. It asks `term_at` for each of its `size` terms in turn.
+pub inline fn Store.add(
+  edit self,
+  id: Int,
+  size: Size,
+  term_at: fn(Int) -> (TermId, Weight),
+) -> Number {
+  start = @room_for(size)
+  edit terms = @terms[start..start + size]
+  edit weights = @weights[start..start + size]
+  for at in 0..size { (terms[at], weights[at]) = term_at(at) }
+
+  if @size >= @buckets.size * ids_per_bucket { @grow() }
+  number = Number(@records.size)
+  @records.push(Record { id, start, size: u32(size), is_removed: false })
+  @place(id, number)
+  @size += 1
+  number
+}
+
+fn Store.room_for(edit self, size: Size) -> Size {
+  if edit @vacant.get(size) is some(starts) and starts.pop() is some(start) { return start }
+  start = @terms.size
+  @terms.grow_by(size, 0)
+  @weights.grow_by(size, 0.0)
+  start
+}
+
+fn Store.place(edit self, id: Int, number: Number) {
+  (home, tag) = @home_of(id)
+  edit bucket = @buckets[home]
+  at = bucket.places_tagged(0).trailing_zeros()
+  if at < bucket_size {
+    (bucket.tags[at], bucket.numbers[at]) = (tag, number)
+  } else {
+    bucket.tags[has_spilled] = 1
+    @spilled[id] = number
+  }
+}
+
+fn Store.grow(edit self) {
+  @buckets = List.filled(@buckets.size * 2, Bucket {})
+  @spilled.clear()
+  for number in 0..@records.size {
+    if @records.get(number + 16) is some(later) { @prefetch_id(later.id) }
+    if not @records[number].is_removed { @place(@records[number].id, Number(number)) }
+  }
+}
+
+// Removes an item that's in the store. Its terms can still be read until the next `add`.
+pub fn Store.remove(edit self, number: Number) {
+  record = @records[number]
+  edit bucket = @buckets[@home_of(record.id).0]
+  if bucket.tags[has_spilled] == 0 or @spilled.swap_remove(record.id) is none {
+    for at in 0..bucket_size {
+      bucket.tags[at] = if bucket.numbers[at] == number { 0 } else { bucket.tags[at] }
+    }
+  }
+
+  @vacant.get_or_insert(record.size, []).push(record.start)
+  @records[number].is_removed = true
+  @size -= 1
+}
