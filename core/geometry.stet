@@ -12,6 +12,10 @@ pub type Distance = F64 where 0.0 <= it <= 3e20
 
 pub data Position { x: Coordinate, y: Coordinate }
 
+pub type Axis = x | y
+
+pub fn Position.along(self, axis: Axis) -> Coordinate { [@x, @y][Int(axis)] }
+
 // A rectangle that includes its edges.
 pub data Area { low: Position, high: Position }
 
@@ -33,6 +37,10 @@ pub fn Area.joined(self, other: Area) -> Area {
     low: Position { x: min(@low.x, other.low.x), y: min(@low.y, other.low.y) },
     high: Position { x: max(@high.x, other.high.x), y: max(@high.y, other.high.y) },
   }
+}
+
+pub fn Area.longer_axis(self) -> Axis {
+  if @high.x - @low.x >= @high.y - @low.y { :x } else { :y }
 }
 
 // Returns the distance to the area's nearest point. Items and branches are both measured by this,
