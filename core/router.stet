@@ -59,6 +59,9 @@ pub fn Router.among(centers: [Position]) -> Router {
 
 // allow(deep-input): each level halves the districts.
 fn Router.separate(edit self, edit districts: [(Position, Link)]) -> Link {
+  require not districts.is_empty()
+  decreases districts.size
+
   if districts.size == 1 { return districts[0].1 }
 
   var area = Area.empty()

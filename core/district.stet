@@ -1,0 +1,120 @@
+// A branch of the tree, which has up to 64 leaves of 32 items each.
+//
+// A district starts with its items arranged into compact leaves. Those that join it later fill the
+// next leaves in order of arrival, until it's full and is built again.
+
+import sorted/numbers { sort_u64s }
+import ./geometry { Area, Axis, Position }
+import ./level { Level }
+import ./store { Number }
+
+pub const leaf_size = 32
+pub const leaf_count = 64
+pub const capacity = leaf_size * leaf_count
+
+// An item's place in its district. Its leaf is `place / leaf_size`, and the remainder is its lane.
+pub type Place = Int where 0 <= it < capacity
+
+// A bit for each lane of a leaf.
+pub type Lanes = u32
+
+// What's left in the place of an item that has been removed.
+pub const nobody: Number = 0xffff_ffff
+
+// The area that a branch's items lie in, and their least id.
+pub data Extent { area: Area, least_id: Int }
+
+// What a district's leaves have of one term: which of their items have it, and its top weight.
+pub data Column {
+  tops: [Level; leaf_count] = [0; leaf_count],
+  lanes: [Lanes; leaf_count] = [0; leaf_count],
+}
+
+pub data Member { position: Position, number: Number }
+
+// A removal leaves the extents and columns as they were, since they still cover what's left.
+pub type District {
+  pub readonly positions: List<Position> = [],
+  pub readonly numbers: List<Number> = [],
+  pub readonly extents: List<Extent> = [],
+  pub columns: List<Column> = [],
+  removed: Size = 0,
+}
+
+pub fn Extent.empty() -> Extent { Extent { area: Area.empty(), least_id: Int.max_value() } }
+
+pub inline fn Extent.include(edit self, position: Position, id: Int) {
+  @area = @area.joined(Area.at(position))
+  @least_id = min(@least_id, id)
+}
+
+pub inline fn Column.include(edit self, place: Place, level: Level) {
+  leaf = place / leaf_size
+  @tops[leaf] = max(@tops[leaf], level)
+  @lanes[leaf] |= 1 << (place % leaf_size)
+}
+
+pub fn District.new(column_count: Size) -> District {
+  District { columns: List.filled(column_count, Column {}) }
+}
+
+pub fn District.is_full(self) -> Bool { @numbers.size == capacity }
+
+pub fn District.is_mostly_removed(self) -> Bool { @removed * 2 > @numbers.size }
+
+// Gives an item the next place. The caller has to add its terms to the columns.
+pub inline fn District.add(edit self, member: Member, id: Int) -> Place {
+  place = Place(@numbers.size)
+  if place % leaf_size == 0 { @extents.push(Extent.empty()) }
+  @extents[place / leaf_size].include(member.position, id)
+  @positions.push(member.position)
+  @numbers.push(member.number)
+  place
+}
+
+pub fn District.remove(edit self, place: Place) {
+  @numbers[place] = nobody
+  @removed += 1
+}
+
+pub fn District.members(self) -> List<Member> {
+  var members = List<Member>()
+  members.reserve(@numbers.size)
+  for place, number in @numbers {
+    if number != nobody { members.push(Member { position: @positions[place], number }) }
+  }
+
+  members
+}
+
+// Sorts members along the longer side of their area, and returns that side.
+pub fn sort_lengthwise(edit members: [Member]) -> Axis {
+  var area = Area.empty()
+  for member in members { area = area.joined(Area.at(member.position)) }
+  axis = area.longer_axis()
+  sort_along(edit members, axis)
+  axis
+}
+
+// Given members that are sorted along an axis, orders them so that each leaf is compact. It cuts
+// them into slabs, and sorts each slab the other way.
+pub fn arrange_in_leaves(edit members: [Member], sorted_along: Axis) {
+  slab_size = 8 * leaf_size
+  for start in 0..members.size by slab_size {
+    end = min(start + slab_size, members.size)
+    sort_along(edit members[start..end], if sorted_along is :x { :y } else { :x })
+  }
+}
+
+// The last bits of each coordinate give way to its index, so very close ones keep their order.
+fn sort_along(edit members: [Member], axis: Axis) {
+  require members.size <= capacity
+
+  index_bits = u64(capacity - 1)
+  var keys = List.filled_by(members.size, at => {
+    (members[at].position.along(axis).ordered_bits() & ~index_bits) | u64(at)
+  })
+
+  sort_u64s(edit keys)
+  members.copy_from(keys.map(key => members[key & index_bits]))
+}
