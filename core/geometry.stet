@@ -39,6 +39,10 @@ pub fn Area.joined(self, other: Area) -> Area {
   }
 }
 
+pub fn Area.center(self) -> Position {
+  Position { x: (@low.x + @high.x) / 2.0, y: (@low.y + @high.y) / 2.0 }
+}
+
 pub fn Area.longer_axis(self) -> Axis {
   if @high.x - @low.x >= @high.y - @low.y { :x } else { :y }
 }

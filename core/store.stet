@@ -54,6 +54,19 @@ pub fn Store.weights_of(self, number: Number) -> [Weight] {
   @weights[record.start..record.start + record.size]
 }
 
+pub fn Store.prefetch_record(self, number: Number) { @records.prefetch(number) }
+
+// Starts loading the item's terms and weights, or at least the first of them.
+pub inline fn Store.prefetch_terms(self, number: Number) {
+  record = @records[number]
+  last = record.start + record.size - 1
+  @terms.prefetch(record.start)
+  @terms.prefetch(last)
+  @weights.prefetch(record.start)
+  @weights.prefetch(min(record.start + 8, last))
+  @weights.prefetch(min(record.start + 16, last))
+}
+
 // Returns the id's bucket and its tag.
 fn Store.home_of(self, id: Int) -> (Int, u8) {
   mixed = u64.wrap(id) *% 0x9e37_79b9_7f4a_7c15

@@ -1,0 +1,309 @@
+// The top of a tree of three wide levels: the root has districts, a district has leaves, and a leaf
+// has items. Every district and leaf has a summary of its extent and of each term's top weight.
+//
+// The summaries are kept by term, so that a search reads only those of its own terms. A common term
+// has a column in every district. A rare one would leave those nearly empty, so it just has a list
+// of postings, from which a search fills in the columns that it needs.
+
+import hint
+import ./district as branches {
+  Column, District, Extent, Member, Place, arrange_in_leaves, capacity, leaf_size, nobody,
+  sort_lengthwise,
+}
+import ./geometry { Axis, Position }
+import ./level { Level, level_of }
+import ./router { Router }
+import ./store { Number, Store }
+import ./summary { TermId, Weight }
+
+// An item's district times `capacity`, plus its place there.
+pub type Slot = u32
+
+// The slot of an item that has been removed, or is still among the arrivals.
+pub const nowhere: Slot = 0xffff_ffff
+
+// Items enter the tree this many at a time, so that their cache misses overlap.
+const batch_size = 32
+
+// How far ahead of its work a loop starts loading memory.
+const lookahead = 16
+
+// A term is common once one item in this many has it, and at least `least_common` do.
+const common_share = 128
+const least_common = 64
+
+// Says that an item has a rare term. The number is in halves so that there's no padding.
+pub type Posting { low: u16, high: u16, pub readonly level: Level }
+
+// `count` and `heaviest` include items that have been removed since.
+pub data Common { term: TermId, count: Size, heaviest: Weight, district_tops: List<Level> }
+
+// One term of an arriving item. For a common term, `key` is its column and `item` is a slot. For a
+// rare one, they're its id and a number.
+data Mention { key: u32, item: u32, weight: Weight }
+
+pub type Root {
+  pub readonly districts: List<District>,
+  pub readonly extents: List<Extent>,
+  // The newest items, which are in no district yet.
+  pub readonly arrivals: List<Member>,
+  // By item number.
+  pub readonly slots: List<Slot>,
+  // By term. Every rare term has column 0, which nothing reads, so that loops needn't branch.
+  pub readonly column_of: List<u32>,
+  pub readonly postings: List<List<Posting>>,
+  // By column.
+  pub readonly commons: List<Common>,
+  router: Router,
+  scratch: List<Mention>,
+}
+
+fn Posting.new(number: Number, level: Level) -> Posting {
+  Posting { low: u16.wrap(number), high: u16(number >> 16), level }
+}
+
+pub fn Posting.number(self) -> Number { (u32(@high) << 16) | u32(@low) }
+
+pub fn district_of(slot: Slot) -> Int { Int(slot) / capacity }
+
+pub fn place_of(slot: Slot) -> Place { Int(slot) % capacity }
+
+pub fn Root.new() -> Root {
+  Root {
+    districts: [District.new(1)],
+    extents: [Extent.empty()],
+    arrivals: [],
+    slots: [],
+    column_of: [],
+    postings: [],
+    commons: [Common { term: 0, count: 0, heaviest: 0.0, district_tops: [0] }],
+    router: Router.new(),
+    scratch: [],
+  }
+}
+
+// Makes room for every term id below `count`.
+pub fn Root.expect_terms(edit self, count: Size) {
+  if count <= @column_of.size { return }
+  @column_of.grow_to(count, 0)
+  @postings.grow_to(count, [])
+}
+
+// Adds the item that was last added to the store.
+pub fn Root.insert(edit self, store: Store, number: Number, position: Position) {
+  require number == @slots.size
+
+  @slots.push(nowhere)
+  @arrivals.push(Member { position, number })
+  if @arrivals.size == batch_size { @settle_arrivals(store) }
+}
+
+// Takes out an item that's in the tree, and returns its position.
+pub fn Root.remove(edit self, store: Store, number: Number) -> Position {
+  slot = replace(edit @slots[number], nowhere)
+  if slot == nowhere {
+    at = @arrivals.find_where(each => each.number == number) else panic("it's in no other place")
+    return @arrivals.remove(at).position
+  }
+
+  edit district = @districts[district_of(slot)]
+  position = district.positions[place_of(slot)]
+  district.remove(place_of(slot))
+  if district.is_mostly_removed() { @rebuild(store, district_of(slot), district.members()) }
+  position
+}
+
+// Forgets a term that no item has any more.
+pub fn Root.forget(edit self, term: TermId) {
+  if @column_of[term] != 0 { @drop_column(@column_of[term]) }
+  @postings[term] = []
+}
+
+fn Root.settle_arrivals(edit self, store: Store) {
+  hint.no_inline()
+
+  var mention_count = 0
+  for at in 0..@arrivals.size {
+    member = @arrivals[at]
+    @admit(store, member)
+    mention_count += store.terms_of(member.number).size
+  }
+
+  // The common terms go at the front of the list, and the rare ones at its back. Each is
+  // written to both ends, to save a branch, so there's a spare place between them.
+  var mentions = @scratch.take(), front = 0, back = mention_count
+  mentions.grow_to(mention_count + 1, Mention { key: 0, item: 0, weight: 0.0 })
+  for member in @arrivals {
+    slot = @slots[member.number]
+    weights = store.weights_of(member.number)
+    for at, term in store.terms_of(member.number) {
+      column = @column_of[term]
+      mentions[front] = Mention { key: column, item: slot, weight: weights[at] }
+      mentions[back] = Mention { key: term, item: member.number, weight: weights[at] }
+      front += Int(column != 0)
+      back -= Int(column == 0)
+    }
+  }
+
+  @arrivals.clear()
+  @add_to_columns(mentions[..front])
+  for term in @add_postings(mentions[back + 1..=mention_count]) { @make_common(store, term) }
+  @scratch = mentions
+}
+
+fn Root.admit(edit self, store: Store, member: Member) {
+  var home = @router.district_for(member.position)
+  while @districts[home].is_full() {
+    @make_room(store, home, member.position)
+    home = @router.district_for(member.position)
+  }
+
+  id = store.id_of(member.number)
+  @slots[member.number] = Slot(home * capacity + @districts[home].add(member, id))
+  @extents[home].include(member.position, id)
+}
+
+fn Root.add_to_columns(edit self, mentions: [Mention]) {
+  for mention in mentions {
+    column = @districts[district_of(mention.item)].columns[mention.key]
+    column.tops.prefetch(place_of(mention.item) / leaf_size)
+    column.lanes.prefetch(place_of(mention.item) / leaf_size)
+  }
+
+  for mention in mentions { @add_to_column(mention.key, mention.item, mention.weight) }
+}
+
+inline fn Root.add_to_column(edit self, column: Int, slot: Slot, weight: Weight) {
+  level = level_of(weight)
+  @districts[district_of(slot)].columns[column].include(place_of(slot), level)
+  edit common = @commons[column]
+  common.count += 1
+  common.heaviest = max(common.heaviest, weight)
+  edit top = common.district_tops[district_of(slot)]
+  top = max(top, level)
+}
+
+// Returns the terms that have become common.
+fn Root.add_postings(edit self, mentions: [Mention]) -> List<TermId> {
+  for mention in mentions { @postings.prefetch(mention.key) }
+  for mention in mentions { @postings[mention.key].prefetch(@postings[mention.key].size) }
+
+  common_count = @common_count()
+  var now_common = List<TermId>()
+  for mention in mentions {
+    edit postings = @postings[mention.key]
+    postings.push(Posting.new(mention.item, level_of(mention.weight)))
+    if postings.size >= common_count { now_common.push_unique(mention.key) }
+  }
+
+  now_common
+}
+
+fn Root.common_count(self) -> Size { max(@slots.size / common_share, least_common) }
+
+fn Root.make_common(edit self, store: Store, term: TermId) {
+  column = @commons.size
+  @column_of[term] = u32(column)
+  @commons.push(Common {
+    term,
+    count: 0,
+    heaviest: 0.0,
+    district_tops: List.filled(@districts.size, 0),
+  })
+
+  for edit district in @districts {
+    district.columns.reserve_exact(8 - column % 8)
+    district.columns.push(Column {})
+  }
+
+  for posting in @postings[term].take() {
+    slot = @slots[posting.number()]
+    if slot == nowhere { continue }
+    at = store.terms_of(posting.number()).find(term) else panic("a posting's item has its term")
+    @add_to_column(column, slot, store.weights_of(posting.number())[at])
+  }
+}
+
+// Turns a column back into postings, each of which has its leaf's top level.
+fn Root.make_rare(edit self, column: Int) {
+  edit postings = @postings[@commons[column].term]
+  for district in @districts {
+    summary = district.columns[column]
+    for leaf in 0..district.extents.size {
+      var lanes = summary.lanes[leaf]
+      while lanes != 0 {
+        number = district.numbers[leaf * leaf_size + lanes.trailing_zeros()]
+        if number != nobody { postings.push(Posting.new(number, summary.tops[leaf])) }
+        lanes &= lanes - 1
+      }
+    }
+  }
+
+  @drop_column(column)
+}
+
+// The last column takes its place.
+fn Root.drop_column(edit self, column: Int) {
+  @column_of[@commons[@commons.size - 1].term] = u32(column)
+  @column_of[@commons.swap_remove(column).term] = 0
+  for edit district in @districts { district.columns.swap_remove(column) }
+}
+
+// Builds a full district again, as two unless many of its items have been removed. The router has
+// to send `inside` to it.
+fn Root.make_room(edit self, store: Store, full: Int, inside: Position) {
+  hint.no_inline()
+
+  for column in reverse 1..@commons.size {
+    if @commons[column].count < @common_count() / 2 { @make_rare(column) }
+  }
+
+  var members = @districts[full].members()
+  if members.size <= capacity * 3 / 4 { return @rebuild(store, full, members) }
+
+  axis = sort_lengthwise(edit members)
+  half = (members.size / 2).round_up(leaf_size)
+  is_balanced = @router.divide(inside, axis, members[half].position.along(axis))
+  @districts.push(District.new(0))
+  @extents.push(Extent.empty())
+  for edit common in @commons { common.district_tops.push(0) }
+  @build(store, full, edit members[..half], axis)
+  @build(store, @districts.size - 1, edit members[half..], axis)
+  if not is_balanced {
+    @router = Router.among(@extents.map(extent => extent.area.center()))
+  }
+}
+
+fn Root.rebuild(edit self, store: Store, index: Int, take members: List<Member>) {
+  axis = sort_lengthwise(edit members)
+  @build(store, index, edit members, axis)
+}
+
+// Replaces a district by one with exact summaries of some members, which are sorted along `axis`.
+fn Root.build(edit self, store: Store, index: Int, edit members: [Member], axis: Axis) {
+  arrange_in_leaves(edit members, axis)
+  for member in members { store.prefetch_record(member.number) }
+
+  var district = District.new(@commons.size), extent = Extent.empty()
+  for at, member in members {
+    if members.get(at + lookahead) is some(later) {
+      store.prefetch_terms(later.number)
+      @slots.prefetch(later.number)
+    }
+
+    id = store.id_of(member.number)
+    place = district.add(member, id)
+    extent.include(member.position, id)
+    @slots[member.number] = Slot(index * capacity + place)
+    weights = store.weights_of(member.number)
+    for nth, term in store.terms_of(member.number) {
+      district.columns[@column_of[term]].include(place, level_of(weights[nth]))
+    }
+  }
+
+  for column, summary in district.columns {
+    @commons[column].district_tops[index] = summary.tops.max() else 0
+  }
+
+  (@districts[index], @extents[index]) = (district, extent)
+}
