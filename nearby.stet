@@ -6,12 +6,13 @@
 pub module
 
 import masks
+import ./core/entry { Weight }
 import ./core/falloff as curves { Curve, HalfDistance }
 import ./core/geometry { Coordinate, Position }
+import ./core/root { Root }
 import ./core/scoring { Scorer, Wanted }
 import ./core/search
-import ./core/summary { Entry, Weight, Weights }
-import ./core/tree { Node }
+import ./core/store { Number, Store }
 import ./core/vocabulary { Vocabulary }
 
 // A place in the plane, in any unit. Each coordinate has to be from -1e20 to 1e20.
@@ -73,16 +74,15 @@ pub Problem is Shown {
   }
 }
 
-// The tree finds an entry by its position, so `positions` has that for each id.
-pub type Index { root: Node, positions: Map<Int, Position>, vocabulary: Vocabulary }
+pub type Index { root: Root, store: Store, vocabulary: Vocabulary }
 
 pub fn Index.new() -> Index {
-  Index { root: Node.empty(), positions: Map(), vocabulary: Vocabulary.new() }
+  Index { root: Root.new(), store: Store.new(), vocabulary: Vocabulary.new() }
 }
 
-pub fn Index.size(self) -> Size { @positions.size }
+pub fn Index.size(self) -> Size { @store.size }
 
-pub fn Index.has(self, id: Int) -> Bool { @positions.has(id) }
+pub fn Index.has(self, id: Int) -> Bool { @store.find(id) is not none }
 
 // Stores an item, in place of any that has its id. If it's refused, nothing changes.
 pub fn Index.put(edit self, item: Item) fails Problem {
@@ -90,28 +90,39 @@ pub fn Index.put(edit self, item: Item) fails Problem {
   tested claim if fails { identical(self, old self) } else { @has(item.id) }
 
   position = checked_position(item.position)
+  @store.prefetch_id(item.id)
   if not are_plainly_valid(item.terms, @vocabulary) { check_terms(item.terms) }
 
-  _ = @remove(item.id)
-  var weights = Weights()
-  for (word, weight) in item.terms { weights[@vocabulary.intern(word)] = weight }
-  @root.insert(Entry { id: item.id, position, weights })
-  @positions[item.id] = position
+  if @store.find(item.id) is some(number) { _ = @discard(number) }
+  edit vocabulary = @vocabulary
+  number = @store.add(item.id, item.terms.size, at => {
+    (vocabulary.acquire(item.terms[at].0), item.terms[at].1)
+  })
+
+  @root.expect_terms(@vocabulary.id_count())
+  @root.insert(@store, number, position)
 }
 
 // Removes an item and returns it, or returns none if no item has this id.
 pub fn Index.remove(edit self, id: Int) -> Item? {
-  position = try @positions.swap_remove(id)
-  entry = @root.remove(position, id) else panic("every id that has a position is in the tree")
-  var terms = List<(Text, F64)>()
-  for term, weight in entry.weights {
-    terms.push((@vocabulary.word(term), weight))
+  number = try @store.find(id)
+  @store.prefetch_terms(number)
+  ids = @store.terms_of(number)
+  weights = @store.weights_of(number)
+  terms = List.filled_by(ids.size, at => (copy @vocabulary.word(ids[at]), F64(weights[at])))
+  position = @discard(number)
+  Item { id, position: Point { x: position.x, y: position.y }, terms }
+}
 
-    // The root's summary has exactly the terms that some item still uses.
-    if not @root.summary.weights.has(term) { @vocabulary.release(term) }
+// Takes out an item, and the words that no other has. Returns where it was.
+fn Index.discard(edit self, number: Number) -> Position {
+  position = @root.remove(@store, number)
+  for term in @store.terms_of(number) {
+    if @vocabulary.release(term) { @root.forget(term) }
   }
 
-  Item { id, position: Point { x: position.x, y: position.y }, terms }
+  @store.remove(number)
+  position
 }
 
 // Starts a search. Its results are the items that have every required term, by falling score. Ties
@@ -119,13 +130,8 @@ pub fn Index.remove(edit self, id: Int) -> Item? {
 pub fn Index.search(self, query: Query) -> Results fails Problem {
   from self
   claim succeeds == is_in_range(query)
-  claim if succeeds and scorer_for(query, @vocabulary) returns scorer {
-    every hit: Hit {
-      result.owed(hit) == search.hits_in(scorer, @root.contents, hit)
-    }
-  }
 
-  search.start(@root, scorer_for(query, @vocabulary))
+  search.start(@root, @store, scorer_for(query, @vocabulary))
 }
 
 fn scorer_for(query: Query, known: Vocabulary) -> Scorer fails Problem {

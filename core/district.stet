@@ -54,6 +54,12 @@ pub inline fn Column.include(edit self, place: Place, level: Level) {
   @lanes[leaf] |= 1 << (place % leaf_size)
 }
 
+// Returns the top level of an item's leaf, or 0 if the item doesn't have the term.
+pub inline fn Column.top_at(self, place: Place) -> Level {
+  leaf = place / leaf_size
+  @tops[leaf] * Level((@lanes[leaf] >> (place % leaf_size)) & 1)
+}
+
 pub fn District.new(column_count: Size) -> District {
   District { columns: List.filled(column_count, Column {}) }
 }

@@ -14,7 +14,7 @@ import ./geometry { Axis, Position }
 import ./level { Level, level_of }
 import ./router { Router }
 import ./store { Number, Store }
-import ./summary { TermId, Weight }
+import ./entry { TermId, Weight }
 
 // An item's district times `capacity`, plus its place there.
 pub type Slot = u32
@@ -119,7 +119,8 @@ pub fn Root.forget(edit self, term: TermId) {
   @postings[term] = []
 }
 
-fn Root.settle_arrivals(edit self, store: Store) {
+// Moves the arrivals into districts.
+pub fn Root.settle_arrivals(edit self, store: Store) {
   hint.no_inline()
 
   var mention_count = 0

@@ -3,8 +3,8 @@
 part lemmas/scoring
 
 import ./falloff { Falloff }
-import ./geometry { Area, Position }
-import ./summary { Entry, Summary, TermId, Weight, Weights, outweighs }
+import ./geometry { Area, Distance, Position }
+import ./entry { Entry, TermId, Weight, Weights, outweighs }
 
 // One of a query's terms. Its id is none if no item has the word.
 pub data Wanted { term: TermId?, weight: Weight, is_required: Bool }
@@ -45,14 +45,6 @@ pub fn Scorer.hit(self, entry: Entry) -> Hit? {
   @rate(Area.at(entry.position), entry.id, entry.weights)
 }
 
-// Returns a hit that nothing in the summary ranks above, or none if nothing in it can be a result.
-pub fn Scorer.bound(self, summary: Summary) -> Hit? {
-  claim never panics
-  claim terminates
-
-  @rate(summary.area, summary.least_id, summary.weights)
-}
-
 // Items and summaries go through the same operations in the same order, and each operation keeps
 // the order of its arguments as it rounds. So a bound needs no margin for error.
 fn Scorer.rate(self, area: Area, id: Int, weights: Weights) -> Hit? {
@@ -63,8 +55,12 @@ fn Scorer.rate(self, area: Area, id: Int, weights: Weights) -> Hit? {
   proof heavier_sums_more(@terms, weights, weights)
   text_score = try text_score_of(@terms, weights)
   distance = area.distance_from(@origin)
-  distance_score = @distance_weight * @falloff.closeness(distance)
+  distance_score = @distance_score(distance)
   Hit { id, score: text_score + distance_score, text_score, distance_score, distance }
+}
+
+pub inline fn Scorer.distance_score(self, distance: Distance) -> F64 {
+  @distance_weight * @falloff.closeness(distance)
 }
 
 // Returns none if a required term is missing.
@@ -140,16 +136,21 @@ pub proof fn nearer_ranks_higher(scorer: Scorer, a: Entry, b: Entry) {
   }
 }
 
-// A summary's bound is no worse than any item that it covers, and is only none if they all are.
-pub proof fn bounds_an_entry(scorer: Scorer, summary: Summary, entry: Entry) {
-  require summary.covers_entry(entry)
+// A branch rates no worse than any item beneath it, and is only ruled out if they all are.
+pub proof fn bounds_an_entry(
+  scorer: Scorer,
+  area: Area,
+  least_id: Int,
+  tops: Weights,
+  entry: Entry,
+) {
+  require area.encloses(Area.at(entry.position)), least_id <= entry.id
+  require outweighs(tops, entry.weights)
   claim if scorer.hit(entry) is some(hit) {
-    scorer.bound(summary) is some(best) and best.is_no_worse_than(hit)
+    scorer.rate(area, least_id, tops) is some(best) and best.is_no_worse_than(hit)
   }
 
   spot = Area.at(entry.position)
-  geometry.enclosing_is_no_further(summary.area, spot, scorer.origin)
-  better_rates_no_lower(
-    scorer, summary.area, summary.weights, spot, entry.weights, summary.least_id, entry.id,
-  )
+  geometry.enclosing_is_no_further(area, spot, scorer.origin)
+  better_rates_no_lower(scorer, area, tops, spot, entry.weights, least_id, entry.id)
 }

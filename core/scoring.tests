@@ -14,47 +14,26 @@ fn late_bakery() -> Scorer {
   }
 }
 
-fn shop(id: Int, x: F64, y: F64, take weights: List<(TermId, Weight)>) -> Entry {
-  Entry { id, position: Position { x, y }, weights: Map.of_pairs(weights) }
-}
-
-fn summary_of(entries: [Entry]) -> Summary {
-  var all = Summary.empty()
-  for entry in entries {
-    all.include(Area.at(entry.position), entry.id, entry.weights)
-  }
-
-  all
+fn rated(id: Int, x: F64, y: F64, terms: [(TermId, Weight)]) -> Hit? {
+  (ids, values) = (terms.map(term => term.0), terms.map(term => term.1))
+  weights = Weights { terms: ids, values }
+  late_bakery().hit(Entry { id, position: Position { x, y }, weights })
 }
 
 test "a score is the sum of a text part and a distance part" {
-  expect late_bakery().hit(shop(7, 3.0, 4.0, [(late, 0.25), (bakery, 1.0), (9, 5.0)]))
+  expect rated(7, 3.0, 4.0, [(late, 0.25), (bakery, 1.0), (9, 5.0)])
     == Hit { id: 7, score: 4.5, text_score: 1.5, distance_score: 3.0, distance: 5.0 }
 }
 
 test "a required term has to be there, but may weigh nothing" {
-  expect late_bakery().hit(shop(1, 0.0, 0.0, [(late, 9.0)])) is none
-  expect late_bakery().hit(shop(1, 0.0, 0.0, [(bakery, 0.0)])) is not none
+  expect rated(1, 0.0, 0.0, [(late, 9.0)]) is none
+  expect rated(1, 0.0, 0.0, [(bakery, 0.0)]) is not none
 }
 
 test "equal scores are ranked by distance, and then by id" {
-  near = try late_bakery().hit(shop(2, 30.0, 0.0, [(bakery, 1.0)]))
-  twin = try late_bakery().hit(shop(3, 0.0, 30.0, [(bakery, 1.0)]))
-  far = try late_bakery().hit(shop(1, 40.0, 0.0, [(bakery, 1.0)]))
+  near = try rated(2, 30.0, 0.0, [(bakery, 1.0)])
+  twin = try rated(3, 0.0, 30.0, [(bakery, 1.0)])
+  far = try rated(1, 40.0, 0.0, [(bakery, 1.0)])
   expect near.score == far.score
   expect near.ranks_above(twin) and twin.ranks_above(far) and not far.ranks_above(near)
-}
-
-test "a bound takes the best of each part from different items" {
-  shops = [shop(5, 3.0, 9.0, [(late, 1.0), (bakery, 0.5)]), shop(2, 8.0, 4.0, [(bakery, 1.0)])]
-  expect late_bakery().bound(summary_of(shops))
-    == Hit { id: 2, score: 6.0, text_score: 3.0, distance_score: 3.0, distance: 5.0 }
-}
-
-test "no item ranks above its summary's bound" (scorer: Scorer, entries: List<Entry>) {
-  bound = scorer.bound(summary_of(entries))
-  for entry in entries {
-    hit = scorer.hit(entry) else continue
-    expect bound is some(best) and not hit.ranks_above(best)
-  }
 }

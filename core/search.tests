@@ -1,23 +1,24 @@
 import ./falloff { Falloff }
 import ./geometry { Position }
 import ./scoring { Wanted }
-import ./summary { Entry, TermId }
+import ./entry { TermId, Weight }
 
 const common: TermId = 0
 const rare: TermId = 1
 const unused: TermId = 2
 
 // A grid of 60 by 60 entries, of which only the last has the rare term.
-fn town(spacing: F64) -> Node {
-  var root = Node.empty()
+fn town(spacing: F64) -> (Root, Store) {
+  var root = Root.new(), store = Store.new()
+  root.expect_terms(3)
   for id in 0..3600 {
     position = Position { x: F64(id % 60) * spacing, y: F64(id / 60) * spacing }
-    var entry = Entry { id, position, weights: Map.of_pairs([(common, 1.0)]) }
-    if id == 3599 { entry.weights[rare] = 1.0 }
-    root.insert(entry)
+    number = store.add(id, if id == 3599 { 2 } else { 1 }, at => ([common, rare][at], Weight(1.0)))
+    root.insert(store, number, position)
   }
 
-  root
+  root.settle_arrivals(store)
+  (root, store)
 }
 
 fn from_the_corner(term: TermId, is_required: Bool) -> Scorer {
@@ -32,8 +33,8 @@ fn from_the_corner(term: TermId, is_required: Bool) -> Scorer {
 fn ids(hits: [Hit]) -> List<Int> { hits.map(hit => hit.id) }
 
 test "the nearest come first, and a search carries on where it stopped" {
-  root = town(1.0)
-  var results = start(root, from_the_corner(common, false))
+  (root, store) = town(1.0)
+  var results = start(root, store, from_the_corner(common, false))
   expect results.items_scored == 0
   expect ids(results.top(3)) == [0, 1, 60]
   expect ids(results.top(3)) == [61, 2, 120]
@@ -43,22 +44,22 @@ test "the nearest come first, and a search carries on where it stopped" {
 }
 
 test "a good match across town is found without scoring what's between" {
-  root = town(1.0)
-  var results = start(root, from_the_corner(rare, false))
+  (root, store) = town(1.0)
+  var results = start(root, store, from_the_corner(rare, false))
   expect ids(results.top(2)) == [3599, 0]
   expect results.items_scored <= 200
 }
 
 test "branches without a required term are never opened" {
-  root = town(1.0)
-  var one = start(root, from_the_corner(rare, true))
+  (root, store) = town(1.0)
+  var one = start(root, store, from_the_corner(rare, true))
   expect ids(one.top(5)) == [3599] and one.items_scored <= 48
-  var nothing = start(root, from_the_corner(unused, true))
+  var nothing = start(root, store, from_the_corner(unused, true))
   expect nothing.next() is none and nothing.items_scored == 0
 }
 
 test "a tie among all the entries doesn't have them all scored" {
-  root = town(0.0)
-  var results = start(root, from_the_corner(common, false))
+  (root, store) = town(0.0)
+  var results = start(root, store, from_the_corner(common, false))
   expect ids(results.top(3)) == [0, 1, 2] and results.items_scored <= 48
 }

@@ -1,7 +1,7 @@
 // Keeps the items' ids, terms and weights in a few long lists, and finds an item by its id.
 
 import masks
-import ./summary { TermId, Weight }
+import ./entry { TermId, Weight }
 
 // Items are numbered as they arrive. No number is used twice, so the tree can go on mentioning an
 // item that has been removed.

@@ -5,7 +5,7 @@
 // slow this down to a Map's speed.
 
 import hint
-import ./summary { TermId }
+import ./entry { TermId }
 
 const longest_short_word = 15
 const bucket_size = 3
@@ -24,11 +24,13 @@ pub type Vocabulary {
   buckets: List<Bucket>,
   others: Map<Text, TermId>,
   words: List<Text>,
+  // How many items have each word.
+  uses: List<u32>,
   released: List<TermId>,
 }
 
 pub fn Vocabulary.new() -> Vocabulary {
-  Vocabulary { buckets: [Bucket {}], others: Map(), words: [], released: [] }
+  Vocabulary { buckets: [Bucket {}], others: Map(), words: [], uses: [], released: [] }
 }
 
 // Only a short word has a key to itself. A long one's is made of its two ends.
@@ -75,8 +77,15 @@ pub inline fn Vocabulary.prefetch(self, word: Str) -> u32 {
 
 pub fn Vocabulary.word(self, term: TermId) -> Str { @words[term] }
 
-// Returns the word's id, giving it one if it has none.
-pub inline fn Vocabulary.intern(edit self, word: Str) -> TermId { @find(word) else @add(word) }
+// Every id is less than this.
+pub fn Vocabulary.id_count(self) -> Size { @words.size }
+
+// Counts a use of the word and returns its id, giving it one if it has none.
+pub inline fn Vocabulary.acquire(edit self, word: Str) -> TermId {
+  term = @find(word) else @add(word)
+  @uses[term] += 1
+  term
+}
 
 fn Vocabulary.add(edit self, word: Str) -> TermId {
   hint.no_inline()
@@ -84,6 +93,7 @@ fn Vocabulary.add(edit self, word: Str) -> TermId {
   if @words.size >= @buckets.size * words_per_bucket and @released.is_empty() { @grow() }
   term = @released.pop() else TermId(@words.size)
   if term == @words.size { @words.push(word) } else { @words[term] = word }
+  @uses.grow_to(@words.size, 0)
   @place(term)
   term
 }
@@ -106,8 +116,14 @@ fn Vocabulary.place(edit self, term: TermId) {
   }
 }
 
-// Forgets a word, so that its id can be given to another.
-pub fn Vocabulary.release(edit self, term: TermId) {
+// Ends a use of a word. After the last, it returns true, and the id can be given to another word.
+pub inline fn Vocabulary.release(edit self, term: TermId) -> Bool {
+  @uses[term] -= 1
+  if @uses[term] == 0 { @forget(term) }
+  @uses[term] == 0
+}
+
+fn Vocabulary.forget(edit self, term: TermId) {
   word = replace(edit @words[term], "")
   key = key_of(word)
   edit bucket = @buckets[@bucket_for(key)]

@@ -1,12 +1,12 @@
 test "a word keeps its id until it's released, and then another word gets it" {
   var vocabulary = Vocabulary.new()
-  late = vocabulary.intern("late")
-  bakery = vocabulary.intern("bakery")
-  expect late != bakery and vocabulary.intern("late") == late
+  late = vocabulary.acquire("late")
+  bakery = vocabulary.acquire("bakery")
+  expect late != bakery and vocabulary.acquire("late") == late
 
-  vocabulary.release(late)
+  expect not vocabulary.release(late) and vocabulary.release(late)
   expect vocabulary.find("late") is none and vocabulary.find("bakery") == bakery
-  expect vocabulary.intern("early") == late and vocabulary.word(late) == "early"
+  expect vocabulary.acquire("early") == late and vocabulary.word(late) == "early"
 }
 
 test "words that differ only in one byte, or in their size, have different ids" {
@@ -19,7 +19,7 @@ test "words that differ only in one byte, or in their size, have different ids" 
   }
 
   var vocabulary = Vocabulary.new()
-  for at, word in words { expect vocabulary.intern(word) == at }
+  for at, word in words { expect vocabulary.acquire(word) == at }
   for at, word in words { expect vocabulary.find(word) == TermId(at) }
 }
 
@@ -29,8 +29,8 @@ test "it agrees with a Map as words come and go" (words: List<Text>, picks: List
   for pick in List.filled_by(80, n => u8(n)) + picks {
     word = all[Int(pick) % all.size]
     match model.swap_remove(word) {
-      some(term) => vocabulary.release(term)
-      none => model[word] = vocabulary.intern(word)
+      some(term) => expect vocabulary.release(term)
+      none => model[word] = vocabulary.acquire(word)
     }
   }
 
