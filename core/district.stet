@@ -54,12 +54,6 @@ pub inline fn Column.include(edit self, place: Place, level: Level) {
   @lanes[leaf] |= 1 << (place % leaf_size)
 }
 
-// Returns the top level of an item's leaf, or 0 if the item doesn't have the term.
-pub inline fn Column.top_at(self, place: Place) -> Level {
-  leaf = place / leaf_size
-  @tops[leaf] * Level((@lanes[leaf] >> (place % leaf_size)) & 1)
-}
-
 pub fn District.new(column_count: Size) -> District {
   District { columns: List.filled(column_count, Column {}) }
 }
@@ -67,6 +61,10 @@ pub fn District.new(column_count: Size) -> District {
 pub fn District.is_full(self) -> Bool { @numbers.size == capacity }
 
 pub fn District.is_mostly_removed(self) -> Bool { @removed * 2 > @numbers.size }
+
+pub inline fn District.lanes_in_use(self, leaf: Int) -> Lanes {
+  Lanes((1 << min(@numbers.size - leaf * leaf_size, leaf_size)) - 1)
+}
 
 // Gives an item the next place. The caller has to add its terms to the columns.
 pub inline fn District.add(edit self, member: Member, id: Int) -> Place {

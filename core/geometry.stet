@@ -58,6 +58,22 @@ pub fn Area.distance_from(self, origin: Position) -> Distance {
   (across * across + up * up).sqrt()
 }
 
+// The square of `distance_from`, without the steps that `max` takes for a NaN or a negative zero.
+pub inline fn Area.squared_distance_from(self, origin: Position) -> F64 {
+  across = quick_gap(origin.x, @low.x, @high.x)
+  up = quick_gap(origin.y, @low.y, @high.y)
+  across * across + up * up
+}
+
+inline fn quick_gap(at: F64, low: F64, high: F64) -> F64 {
+  outside = if low - at > at - high { low - at } else { at - high }
+  if outside > 0.0 { outside } else { 0.0 }
+}
+
+pub inline fn Position.squared_distance_from(self, origin: Position) -> F64 {
+  (@x - origin.x) * (@x - origin.x) + (@y - origin.y) * (@y - origin.y)
+}
+
 // Returns how far a coordinate is outside a range.
 fn gap(at: Coordinate, low: Coordinate, high: Coordinate) -> F64 {
   max(max(low - at, at - high), 0.0)

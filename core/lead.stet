@@ -1,7 +1,8 @@
 // What a search knows of one of its terms: the term's part of each branch's summary.
 
-import ./district { Column, Place }
+import ./district { Column, District, Place }
 import ./entry { TermId, Weight }
+import ./estimate { factor_of }
 import ./level { Level, ceiling_of }
 import ./root { Root, district_of, place_of }
 import ./scoring { Wanted }
@@ -10,7 +11,8 @@ import ./scoring { Wanted }
 data Link { next: u32, place: u16, level: Level }
 
 pub type Lead {
-  pub readonly weight: Weight,
+  weight: Weight,
+  factor: F32,
   pub readonly is_required: Bool,
   // No item has the term at a greater weight. A bound is exact at this one, so ties can be skipped.
   heaviest: Weight,
@@ -25,7 +27,8 @@ pub type Lead {
 pub fn Lead.new(root: Root, wanted: Wanted, term: TermId) -> Lead {
   column = root.column_of[term]
   heaviest = if column == 0 { 1e20 } else { root.commons[column].heaviest }
-  var lead = Lead { weight: wanted.weight, is_required: wanted.is_required, heaviest, column }
+  Wanted { weight, is_required, .. } = wanted
+  var lead = Lead { weight, factor: factor_of(weight), is_required, heaviest, column }
   if column == 0 { lead.sort_postings(root, term) }
   lead
 }
@@ -65,13 +68,15 @@ pub inline fn Lead.enter(edit self, index: Int) {
   }
 }
 
-pub inline fn Lead.prefetch(self, root: Root, index: Int) {
-  if @column != 0 { root.districts[index].columns.prefetch(@column) }
+pub inline fn Lead.prefetch(self, district: District) {
+  if @column != 0 { district.columns.prefetch(@column) }
 }
 
-pub inline fn Lead.column_in(self, root: Root, index: Int) -> read Column {
-  if @column == 0 { @rare_column } else { root.districts[index].columns[@column] }
+pub inline fn Lead.column_in(self, district: District) -> read Column {
+  if @column == 0 { @rare_column } else { district.columns[@column] }
 }
+
+pub inline fn Lead.estimate(self, top: Level) -> F32 { @factor * ceiling_of(top) }
 
 // Returns the most that the term adds to a score in a branch whose top level is this.
 pub inline fn Lead.bound(self, top: Level) -> F64 {
