@@ -5,8 +5,9 @@
 
 pub module
 
+import hint
 import masks
-import ./core/entry { Weight }
+import ./core/entry { TermId, Weight }
 import ./core/falloff as curves { Curve, HalfDistance }
 import ./core/geometry { Coordinate, Position }
 import ./core/root { Root }
@@ -96,33 +97,53 @@ pub fn Index.put(edit self, item: Item) fails Problem {
   if @store.find(item.id) is some(number) { _ = @discard(number) }
   edit vocabulary = @vocabulary
   number = @store.add(item.id, item.terms.size, at => {
-    (vocabulary.acquire(item.terms[at].0), item.terms[at].1)
+    (vocabulary.intern(item.terms[at].0), item.terms[at].1)
   })
 
-  @root.expect_terms(@vocabulary.id_count())
+  @root.expect_terms(@vocabulary.size())
   @root.insert(@store, number, position)
+  if @store.is_wasteful() { @compact() }
 }
 
 // Removes an item and returns it, or returns none if no item has this id.
 pub fn Index.remove(edit self, id: Int) -> Item? {
   number = try @store.find(id)
   @store.prefetch_terms(number)
-  ids = @store.terms_of(number)
-  weights = @store.weights_of(number)
-  terms = List.filled_by(ids.size, at => (copy @vocabulary.word(ids[at]), F64(weights[at])))
   position = @discard(number)
+
+  (ids, weights) = (@store.terms_of(number), @store.weights_of(number))
+  for term in ids { @vocabulary.prefetch_word(term) }
+  terms = List.filled_by(ids.size, at => (copy @vocabulary.word(ids[at]), F64(weights[at])))
+  if @store.is_wasteful() { @compact() }
   Item { id, position: Point { x: position.x, y: position.y }, terms }
 }
 
-// Takes out an item, and the words that no other has. Returns where it was.
+// Takes out an item, and returns where it was.
 fn Index.discard(edit self, number: Number) -> Position {
-  position = @root.remove(@store, number)
-  for term in @store.terms_of(number) {
-    if @vocabulary.release(term) { @root.forget(term) }
-  }
-
   @store.remove(number)
-  position
+  @root.remove(@store, number)
+}
+
+// Builds the index again, without the words, postings and room that removed items have left.
+fn Index.compact(edit self) {
+  hint.no_inline()
+
+  members = replace(edit @root, Root.new()).members()
+  old_store = replace(edit @store, Store.new())
+  old_vocabulary = replace(edit @vocabulary, Vocabulary.new())
+  var new_ids = List<TermId?>.filled(old_vocabulary.size(), none)
+  for member in members {
+    (ids, weights) = (old_store.terms_of(member.number), old_store.weights_of(member.number))
+    edit vocabulary = @vocabulary
+    number = @store.add(old_store.id_of(member.number), ids.size, at => {
+      term = new_ids[ids[at]] else vocabulary.intern(old_vocabulary.word(ids[at]))
+      new_ids[ids[at]] = term
+      (term, weights[at])
+    })
+
+    @root.expect_terms(@vocabulary.size())
+    @root.insert(@store, number, member.position)
+  }
 }
 
 // Starts a search. Its results are the items that have every required term, by falling score. Ties

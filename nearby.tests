@@ -57,6 +57,17 @@ test "a word is forgotten with the last item that has it" {
   expect index.vocabulary.find("late") is none
 }
 
+test "the words of removed items don't pile up" {
+  var index = Index.new()
+  index.put(bakery(1, 5.0))
+  for n in 0..10_000 {
+    index.put(Item { id: 2, position: here, terms: [("w{n}", 1.0)] })
+  }
+
+  expect index.vocabulary.size() < 2500 and index.root.slots.size < 2500
+  expect index.remove(1) == bakery(1, 5.0) and index.remove(2)?.terms[0].0 == "w9999"
+}
+
 fn query_for(take terms: List<QueryTerm>) -> Query {
   Query { near: here, terms, falloff: :linear(100.0) }
 }

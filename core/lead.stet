@@ -25,7 +25,7 @@ pub type Lead {
 }
 
 pub fn Lead.new(root: Root, wanted: Wanted, term: TermId) -> Lead {
-  column = root.column_of[term]
+  column = root.column_of(term)
   heaviest = if column == 0 { 1e20 } else { root.commons[column].heaviest }
   Wanted { weight, is_required, .. } = wanted
   var lead = Lead { weight, factor: factor_of(weight), is_required, heaviest, column }

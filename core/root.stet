@@ -49,8 +49,10 @@ pub type Root {
   pub readonly arrivals: List<Member>,
   // By item number.
   pub readonly slots: List<Slot>,
-  // By term. Every rare term has column 0, which nothing reads, so that loops needn't branch.
-  pub readonly column_of: List<u32>,
+  // By term, but only as far as the last common one and one more. Common terms tend to be among
+  // the first, so this stays in the cache.
+  columns: List<u32>,
+  // By term.
   pub readonly postings: List<List<Posting>>,
   // By column.
   pub readonly commons: List<Common>,
@@ -74,7 +76,7 @@ pub fn Root.new() -> Root {
     extents: [Extent.empty()],
     arrivals: [],
     slots: [],
-    column_of: [],
+    columns: [0],
     postings: [],
     commons: [Common { term: 0, count: 0, heaviest: 0.0, district_tops: [0] }],
     router: Router.new(),
@@ -84,9 +86,12 @@ pub fn Root.new() -> Root {
 
 // Makes room for every term id below `count`.
 pub fn Root.expect_terms(edit self, count: Size) {
-  if count <= @column_of.size { return }
-  @column_of.grow_to(count, 0)
-  @postings.grow_to(count, [])
+  if count > @postings.size { @postings.grow_to(count, []) }
+}
+
+// Every rare term has column 0, which nothing reads, so that loops needn't branch.
+pub inline fn Root.column_of(self, term: TermId) -> u32 {
+  @columns[min(Int(term), @columns.size - 1)]
 }
 
 // Adds the item that was last added to the store.
@@ -113,10 +118,16 @@ pub fn Root.remove(edit self, store: Store, number: Number) -> Position {
   position
 }
 
-// Forgets a term that no item has any more.
-pub fn Root.forget(edit self, term: TermId) {
-  if @column_of[term] != 0 { @drop_column(@column_of[term]) }
-  @postings[term] = []
+// Returns every item's number and position, in the order in which they arrived.
+pub fn Root.members(self) -> List<Member> {
+  var members = List<Member>()
+  for number, slot in @slots {
+    if slot == nowhere { continue }
+    position = @districts[district_of(slot)].positions[place_of(slot)]
+    members.push(Member { position, number: Number(number) })
+  }
+
+  members + @arrivals
 }
 
 // Moves the arrivals into districts.
@@ -138,7 +149,7 @@ pub fn Root.settle_arrivals(edit self, store: Store) {
     slot = @slots[member.number]
     weights = store.weights_of(member.number)
     for at, term in store.terms_of(member.number) {
-      column = @column_of[term]
+      column = @column_of(term)
       mentions[front] = Mention { key: column, item: slot, weight: weights[at] }
       mentions[back] = Mention { key: term, item: member.number, weight: weights[at] }
       front += Int(column != 0)
@@ -204,7 +215,8 @@ fn Root.common_count(self) -> Size { max(@slots.size / common_share, least_commo
 
 fn Root.make_common(edit self, store: Store, term: TermId) {
   column = @commons.size
-  @column_of[term] = u32(column)
+  @columns.grow_to(Int(term) + 2, 0)
+  @columns[term] = u32(column)
   @commons.push(Common {
     term,
     count: 0,
@@ -240,13 +252,9 @@ fn Root.make_rare(edit self, column: Int) {
     }
   }
 
-  @drop_column(column)
-}
-
-// The last column takes its place.
-fn Root.drop_column(edit self, column: Int) {
-  @column_of[@commons[@commons.size - 1].term] = u32(column)
-  @column_of[@commons.swap_remove(column).term] = 0
+  // The last column takes its place.
+  @columns[@commons[@commons.size - 1].term] = u32(column)
+  @columns[@commons.swap_remove(column).term] = 0
   for edit district in @districts { district.columns.swap_remove(column) }
 }
 
@@ -298,7 +306,7 @@ fn Root.build(edit self, store: Store, index: Int, edit members: [Member], axis:
     @slots[member.number] = Slot(index * capacity + place)
     weights = store.weights_of(member.number)
     for nth, term in store.terms_of(member.number) {
-      district.columns[@column_of[term]].include(place, level_of(weights[nth]))
+      district.columns[@column_of(term)].include(place, level_of(weights[nth]))
     }
   }
 

@@ -59,6 +59,7 @@ fn covers(extent: Extent, position: Position, id: Int) -> Bool {
 fn Rig.check(self) {
   all = @root.arrivals + @root.districts.flat_map(district => district.members())
   expect all.size == @model.size and Map.of(all, each => (each.number, each.position)) == @model
+  expect @root.members() == all.sorted_by(each => each.number)
   expect @root.districts.all(district => not district.is_mostly_removed())
   expect @root.slots.count(slot => slot != nowhere) == @model.size - @root.arrivals.size
 
@@ -76,7 +77,7 @@ fn Rig.check(self) {
 }
 
 fn Rig.check_term(self, number: Number, slot: Slot, term: TermId, weight: F64) {
-  column = @root.column_of[term]
+  column = @root.column_of(term)
   if column == 0 {
     postings = @root.postings[term].filter(posting => posting.number() == number)
     expect postings.size == 1 and F64(ceiling_of(postings[0].level)) >= weight
@@ -131,14 +132,11 @@ test "a term has a column only while it's common" {
   set_time_limit(120s)
   var rig = Rig { layout: :scattered }
   for _ in 0..64 { rig.insert([1, 2, 3]) }
-  expect rig.root.column_of[1..4].sorted() == [1, 2, 3]
+  expect rig.root.columns[1..4].sorted() == [1, 2, 3]
 
   rig.remove(5)
   for _ in 0..34_000 { rig.insert([3]) }
-  expect rig.root.column_of[1..4] == [0, 0, 1] and rig.root.postings[1].size == 63
+  expect rig.root.columns[1..4] == [0, 0, 1] and rig.root.postings[1].size == 63
   rig.check()
-
-  for term in [u32(1), 3] { rig.root.forget(term) }
-  expect rig.root.column_of[3] == 0 and rig.root.postings[1].is_empty()
-  expect rig.root.districts.all(district => district.columns.size == 1)
+  expect rig.root.districts.all(district => district.columns.size == 2)
 }

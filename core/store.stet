@@ -18,6 +18,8 @@ const bucket_size = 12
 const ids_per_bucket = 9
 const has_spilled = 15
 
+const tolerated_waste = 4096
+
 pub type Store {
   records: List<Record>,
   terms: List<TermId>,
@@ -28,6 +30,9 @@ pub type Store {
   // The ids whose buckets were full. Ids that were chosen to collide only cost a Map's time.
   spilled: Map<Int, Number>,
   pub readonly size: Size,
+  // The items and terms that are in the store, and those that have been removed from it.
+  bulk: Size,
+  waste: Size,
 }
 
 pub fn Store.new() -> Store {
@@ -39,6 +44,8 @@ pub fn Store.new() -> Store {
     buckets: [Bucket {}],
     spilled: Map(),
     size: 0,
+    bulk: 0,
+    waste: 0,
   }
 }
 
@@ -110,6 +117,7 @@ pub inline fn Store.add(
   @records.push(Record { id, start, size: u32(size), is_removed: false })
   @place(id, number)
   @size += 1
+  @bulk += 1 + size
   number
 }
 
@@ -155,4 +163,9 @@ pub fn Store.remove(edit self, number: Number) {
   @vacant.get_or_insert(record.size, []).push(record.start)
   @records[number].is_removed = true
   @size -= 1
+  @bulk -= 1 + record.size
+  @waste += 1 + record.size
 }
+
+// Says whether enough has been removed to pay for building the index again.
+pub fn Store.is_wasteful(self) -> Bool { @size == 0 or @waste > @bulk / 2 + tolerated_waste }

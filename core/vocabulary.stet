@@ -1,4 +1,4 @@
-// Gives each word that's in use a small id.
+// Gives each word a small id.
 //
 // Most words are short enough to be compared as two numbers, and are found in one cache line. A
 // long word, or one whose bucket is full, goes in a Map. So words that were chosen to collide only
@@ -19,18 +19,10 @@ type Bucket {
   terms: [TermId; bucket_size] = [0; bucket_size],
 }
 
-// An id that has been released keeps its place in `words` until it's used again.
-pub type Vocabulary {
-  buckets: List<Bucket>,
-  others: Map<Text, TermId>,
-  words: List<Text>,
-  // How many items have each word.
-  uses: List<u32>,
-  released: List<TermId>,
-}
+pub type Vocabulary { buckets: List<Bucket>, others: Map<Text, TermId>, words: List<Text> }
 
 pub fn Vocabulary.new() -> Vocabulary {
-  Vocabulary { buckets: [Bucket {}], others: Map(), words: [], uses: [], released: [] }
+  Vocabulary { buckets: [Bucket {}], others: Map(), words: [] }
 }
 
 // Only a short word has a key to itself. A long one's is made of its two ends.
@@ -75,30 +67,26 @@ pub inline fn Vocabulary.prefetch(self, word: Str) -> u32 {
   u32(key.hash() >> 32)
 }
 
+pub fn Vocabulary.prefetch_word(self, term: TermId) { @words.prefetch(term) }
+
 pub fn Vocabulary.word(self, term: TermId) -> Str { @words[term] }
 
-// Every id is less than this.
-pub fn Vocabulary.id_count(self) -> Size { @words.size }
+pub fn Vocabulary.size(self) -> Size { @words.size }
 
-// Counts a use of the word and returns its id, giving it one if it has none.
-pub inline fn Vocabulary.acquire(edit self, word: Str) -> TermId {
-  term = @find(word) else @add(word)
-  @uses[term] += 1
-  term
-}
+// Returns the word's id, giving it the next one if it has none.
+pub inline fn Vocabulary.intern(edit self, word: Str) -> TermId { @find(word) else @add(word) }
 
 fn Vocabulary.add(edit self, word: Str) -> TermId {
   hint.no_inline()
 
-  if @words.size >= @buckets.size * words_per_bucket and @released.is_empty() { @grow() }
-  term = @released.pop() else TermId(@words.size)
-  if term == @words.size { @words.push(word) } else { @words[term] = word }
-  @uses.grow_to(@words.size, 0)
+  if @words.size >= @buckets.size * words_per_bucket { @grow() }
+  term = TermId(@words.size)
+  @words.push(word)
   @place(term)
   term
 }
 
-// Every id has to be in use. The oldest words tend to be the commonest, and are placed first.
+// The oldest words tend to be the commonest, and are placed first.
 fn Vocabulary.grow(edit self) {
   @buckets = List.filled(@buckets.size * 2, Bucket {})
   @others.clear()
@@ -114,25 +102,4 @@ fn Vocabulary.place(edit self, term: TermId) {
   } else {
     @others[@words[term]] = term
   }
-}
-
-// Ends a use of a word. After the last, it returns true, and the id can be given to another word.
-pub inline fn Vocabulary.release(edit self, term: TermId) -> Bool {
-  @uses[term] -= 1
-  if @uses[term] == 0 { @forget(term) }
-  @uses[term] == 0
-}
-
-fn Vocabulary.forget(edit self, term: TermId) {
-  word = replace(edit @words[term], "")
-  key = key_of(word)
-  edit bucket = @buckets[@bucket_for(key)]
-  at = bucket.place_of(key)
-  if at < bucket_size {
-    bucket.keys[at] = Key { low: 0, high: 0 }
-  } else {
-    @others.swap_remove(word)
-  }
-
-  @released.push(term)
 }

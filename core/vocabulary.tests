@@ -1,12 +1,9 @@
-test "a word keeps its id until it's released, and then another word gets it" {
+test "a word keeps its id" {
   var vocabulary = Vocabulary.new()
-  late = vocabulary.acquire("late")
-  bakery = vocabulary.acquire("bakery")
-  expect late != bakery and vocabulary.acquire("late") == late
-
-  expect not vocabulary.release(late) and vocabulary.release(late)
-  expect vocabulary.find("late") is none and vocabulary.find("bakery") == bakery
-  expect vocabulary.acquire("early") == late and vocabulary.word(late) == "early"
+  late = vocabulary.intern("late")
+  bakery = vocabulary.intern("bakery")
+  expect late != bakery and vocabulary.intern("late") == late
+  expect vocabulary.find("early") is none and vocabulary.word(late) == "late"
 }
 
 test "words that differ only in one byte, or in their size, have different ids" {
@@ -19,19 +16,16 @@ test "words that differ only in one byte, or in their size, have different ids" 
   }
 
   var vocabulary = Vocabulary.new()
-  for at, word in words { expect vocabulary.acquire(word) == at }
+  for at, word in words { expect vocabulary.intern(word) == at }
   for at, word in words { expect vocabulary.find(word) == TermId(at) }
 }
 
-test "it agrees with a Map as words come and go" (words: List<Text>, picks: List<u8>) {
+test "it agrees with a Map as words are added" (words: List<Text>, picks: List<u8>) {
   all = words + List.filled_by(100, n => "w".repeat(n % 20) + "{n}")
   var vocabulary = Vocabulary.new(), model = Map<Text, TermId>()
   for pick in List.filled_by(80, n => u8(n)) + picks {
     word = all[Int(pick) % all.size]
-    match model.swap_remove(word) {
-      some(term) => expect vocabulary.release(term)
-      none => model[word] = vocabulary.acquire(word)
-    }
+    expect vocabulary.intern(word) == model.get_or_insert(word, TermId(model.size))
   }
 
   for word in all { expect vocabulary.find(word) == model.get(word) }
