@@ -54,6 +54,19 @@ pub inline fn Column.include(edit self, place: Place, level: Level) {
   @lanes[leaf] |= 1 << (place % leaf_size)
 }
 
+pub inline fn Column.has(self, place: Place) -> Bool {
+  (@lanes[place / leaf_size] >> (place % leaf_size)) & 1 == 1
+}
+
+// Calls `visit` with the index of each bit that's set in a mask of lanes or leaves.
+pub inline fn each_bit(mask: u64, visit: fn(Int)) {
+  var rest = mask
+  while rest != 0 {
+    visit(rest.trailing_zeros())
+    rest &= rest - 1
+  }
+}
+
 pub fn District.new(column_count: Size) -> District {
   District { columns: List.filled(column_count, Column {}) }
 }
@@ -62,8 +75,8 @@ pub fn District.is_full(self) -> Bool { @numbers.size == capacity }
 
 pub fn District.is_mostly_removed(self) -> Bool { @removed * 2 > @numbers.size }
 
-pub inline fn District.lanes_in_use(self, leaf: Int) -> Lanes {
-  Lanes((1 << min(@numbers.size - leaf * leaf_size, leaf_size)) - 1)
+pub inline fn District.prefetch_positions(self, leaf: Int) {
+  for lane in 0..=leaf_size by 4 { @positions.prefetch(leaf * leaf_size + lane) }
 }
 
 // Gives an item the next place. The caller has to add its terms to the columns.

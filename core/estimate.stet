@@ -50,6 +50,8 @@ pub fn Estimator.is_well_above(self, estimate: F32, score: F64) -> Bool {
   F64(estimate) - 0.01 * (F64(estimate) + F64(@distance_weight)) > score + least_trusted
 }
 
+pub fn Estimator.best_distance_score(self) -> F32 { @distance_weight }
+
 // Estimates the distance score at each of some squared distances.
 pub inline fn Estimator.distance_scores(self, squares: [F64; row_size]) -> Row {
   var row = [F32(0); row_size]

@@ -7,7 +7,7 @@
 
 import hint
 import ./district as branches {
-  Column, District, Extent, Member, Place, arrange_in_leaves, capacity, leaf_size, nobody,
+  Column, District, Extent, Member, Place, arrange_in_leaves, capacity, each_bit, leaf_size, nobody,
   sort_lengthwise,
 }
 import ./geometry { Axis, Position }
@@ -52,7 +52,7 @@ pub type Root {
   // By term, but only as far as the last common one and one more. Common terms tend to be among
   // the first, so this stays in the cache.
   columns: List<u32>,
-  // By term.
+  // By term, and each in order of number.
   pub readonly postings: List<List<Posting>>,
   // By column.
   pub readonly commons: List<Common>,
@@ -195,14 +195,14 @@ inline fn Root.add_to_column(edit self, column: Int, slot: Slot, weight: Weight)
   top = max(top, level)
 }
 
-// Returns the terms that have become common.
+// Takes the mentions with the newest first, and returns the terms that have become common.
 fn Root.add_postings(edit self, mentions: [Mention]) -> List<TermId> {
   for mention in mentions { @postings.prefetch(mention.key) }
   for mention in mentions { @postings[mention.key].prefetch(@postings[mention.key].size) }
 
   common_count = @common_count()
   var now_common = List<TermId>()
-  for mention in mentions {
+  for mention in reverse mentions {
     edit postings = @postings[mention.key]
     postings.push(Posting.new(mention.item, level_of(mention.weight)))
     if postings.size >= common_count { now_common.push_unique(mention.key) }
@@ -243,14 +243,14 @@ fn Root.make_rare(edit self, column: Int) {
   for district in @districts {
     summary = district.columns[column]
     for leaf in 0..district.extents.size {
-      var lanes = summary.lanes[leaf]
-      while lanes != 0 {
-        number = district.numbers[leaf * leaf_size + lanes.trailing_zeros()]
+      each_bit(summary.lanes[leaf], lane => {
+        number = district.numbers[leaf * leaf_size + lane]
         if number != nobody { postings.push(Posting.new(number, summary.tops[leaf])) }
-        lanes &= lanes - 1
-      }
+      })
     }
   }
+
+  postings.sort_by_int(posting => Int(posting.number()))
 
   // The last column takes its place.
   @columns[@commons[@commons.size - 1].term] = u32(column)

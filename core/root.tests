@@ -79,6 +79,7 @@ fn Rig.check(self) {
 fn Rig.check_term(self, number: Number, slot: Slot, term: TermId, weight: F64) {
   column = @root.column_of(term)
   if column == 0 {
+    expect @root.postings[term].is_sorted_by(posting => posting.number())
     postings = @root.postings[term].filter(posting => posting.number() == number)
     expect postings.size == 1 and F64(ceiling_of(postings[0].level)) >= weight
     return

@@ -1,7 +1,7 @@
 // Rules out most of a district's items by its columns alone, a row of leaves at a time.
 
 import masks
-import ./district { District, Lanes, leaf_count }
+import ./district { District, Lanes, Place, capacity, leaf_count, leaf_size }
 import ./estimate { greater, lesser, row_size }
 import ./lead { Lead }
 
@@ -15,8 +15,7 @@ pub data Sifted {
 
 const all_lanes: Lanes = 0xffff_ffff
 
-// Keeps each item whose text estimate, plus `nearness`, could reach the threshold. It may keep
-// empty lanes of the last leaf.
+// Keeps each item whose text estimate, plus `nearness`, could reach the threshold.
 pub inline fn Sifted.sift(
   edit self,
   district: District,
@@ -72,5 +71,24 @@ pub inline fn Sifted.sift(
     @leaves |= u64(masks.bitmask_x16(k => kept[k] != 0)) << start
   }
 
-  if district.extents.size < leaf_count { @leaves &= (1 << district.extents.size) - 1 }
+  // The places past the last item have no terms, which may not have ruled them out.
+  size = district.numbers.size
+  if size < capacity {
+    @lanes[size / leaf_size] &= (1 << (size % leaf_size)) - 1
+    if district.extents.size < leaf_count { @leaves &= (1 << district.extents.size) - 1 }
+  }
+}
+
+pub inline fn Sifted.leave_out(edit self, place: Place) {
+  @lanes[place / leaf_size] &= ~(1 << (place % leaf_size))
+}
+
+pub inline fn Sifted.has_more_than(self, limit: Int) -> Bool {
+  var leaves = @leaves, count = 0
+  while leaves != 0 and count <= limit {
+    count += @lanes[leaves.trailing_zeros()].count_ones()
+    leaves &= leaves - 1
+  }
+
+  count > limit
 }

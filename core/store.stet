@@ -18,10 +18,14 @@ const bucket_size = 12
 const ids_per_bucket = 9
 const has_spilled = 15
 
+const row_size = 16
+
 const tolerated_waste = 4096
 
 pub type Store {
   records: List<Record>,
+  // These have a row to spare at the end, so that one can be read from anywhere. They start with a
+  // weight of 0 that belongs to no item.
   terms: List<TermId>,
   weights: List<Weight>,
   // The starts of the runs that removed items have left in those two lists, by their sizes.
@@ -38,8 +42,8 @@ pub type Store {
 pub fn Store.new() -> Store {
   Store {
     records: [],
-    terms: [],
-    weights: [],
+    terms: List.filled(1 + row_size, 0),
+    weights: List.filled(1 + row_size, 0.0),
     vacant: Map(),
     buckets: [Bucket {}],
     spilled: Map(),
@@ -61,6 +65,20 @@ pub fn Store.weights_of(self, number: Number) -> [Weight] {
   @weights[record.start..record.start + record.size]
 }
 
+// Returns the item's weight for a term, or 0 if it has none. It compares a row of terms at once.
+pub inline fn Store.weight_or_zero(self, number: Number, term: TermId) -> F64 {
+  record = @records[number]
+  var at = 0
+  while at < record.size {
+    row = @terms[record.start + at..][..row_size]
+    lane = masks.bitmask_x16(k => row[k] == term).trailing_zeros()
+    at += lane
+    if lane < row_size { break }
+  }
+
+  @weights[if at < record.size { record.start + at } else { 0 }]
+}
+
 pub fn Store.prefetch_record(self, number: Number) { @records.prefetch(number) }
 
 // Starts loading the item's terms and weights, or at least the first of them.
@@ -68,7 +86,7 @@ pub inline fn Store.prefetch_terms(self, number: Number) {
   record = @records[number]
   last = record.start + record.size - 1
   @terms.prefetch(record.start)
-  @terms.prefetch(last)
+  @terms.prefetch(record.start + row_size - 1)
   @weights.prefetch(record.start)
   @weights.prefetch(min(record.start + 8, last))
   @weights.prefetch(min(record.start + 16, last))
@@ -123,7 +141,7 @@ pub inline fn Store.add(
 
 fn Store.room_for(edit self, size: Size) -> Size {
   if edit @vacant.get(size) is some(starts) and starts.pop() is some(start) { return start }
-  start = @terms.size
+  start = @terms.size - row_size
   @terms.grow_by(size, 0)
   @weights.grow_by(size, 0.0)
   start

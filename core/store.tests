@@ -20,6 +20,8 @@ fn check(store: Store, model: Model) {
     expect store.id_of(number) == id
     expect store.terms_of(number) == terms.map(term => term.0)
     expect store.weights_of(number) == terms.map(term => term.1)
+    for (term, weight) in terms { expect store.weight_or_zero(number, term) == weight }
+    expect store.weight_or_zero(number, ~u32.wrap(id)) == 0.0
   }
 }
 
@@ -28,7 +30,7 @@ test "it agrees with a Map as items come and go" (ids: List<Int>, picks: List<u8
   var store = Store.new(), model = Model()
   for id in all { toggle(edit store, edit model, id, id & 3) }
   for pick in picks {
-    toggle(edit store, edit model, all[Int(pick) % all.size], pick % 5)
+    toggle(edit store, edit model, all[Int(pick) % all.size], pick % 40)
   }
 
   check(store, model)
@@ -52,5 +54,5 @@ test "ids that all want one bucket are kept too" {
 test "a removed item's room goes to the next one of its size" {
   var store = Store.new(), model = Model()
   for id in [1, 2, 1, 3] { toggle(edit store, edit model, id, 4) }
-  expect store.terms.size == 8
+  expect store.terms.size == Store.new().terms.size + 8
 }
