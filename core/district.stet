@@ -5,12 +5,16 @@
 
 import sorted/numbers { sort_u64s }
 import ./geometry { Area, Axis, Position }
+import ./grades { Grades }
 import ./level { Level }
 import ./store { Number }
 
 pub const leaf_size = 32
 pub const leaf_count = 64
 pub const capacity = leaf_size * leaf_count
+
+// A district makes room for this many members at a time.
+const growth_step = 256
 
 // An item's place in its district. Its leaf is `place / leaf_size`, and the remainder is its lane.
 pub type Place = Int where 0 <= it < capacity
@@ -30,12 +34,12 @@ pub data Column {
   lanes: [Lanes; leaf_count] = [0; leaf_count],
 }
 
-pub data Member { position: Position, number: Number }
+pub data Member { position: Position, number: Number, grades: Grades = Grades.new() }
 
 // A removal leaves the extents and columns as they were, since they still cover what's left.
 pub type District {
-  pub readonly positions: List<Position> = [],
-  pub readonly numbers: List<Number> = [],
+  // By place.
+  pub members: List<Member> = [],
   pub readonly extents: List<Extent> = [],
   pub columns: List<Column> = [],
   removed: Size = 0,
@@ -71,38 +75,26 @@ pub fn District.new(column_count: Size) -> District {
   District { columns: List.filled(column_count, Column {}) }
 }
 
-pub fn District.is_full(self) -> Bool { @numbers.size == capacity }
+pub fn District.is_full(self) -> Bool { @members.size == capacity }
 
-pub fn District.is_mostly_removed(self) -> Bool { @removed * 2 > @numbers.size }
-
-pub inline fn District.prefetch_positions(self, leaf: Int) {
-  for lane in 0..=leaf_size by 4 { @positions.prefetch(leaf * leaf_size + lane) }
-}
+pub fn District.is_mostly_removed(self) -> Bool { @removed * 2 > @members.size }
 
 // Gives an item the next place. The caller has to add its terms to the columns.
 pub inline fn District.add(edit self, member: Member, id: Int) -> Place {
-  place = Place(@numbers.size)
+  place = Place(@members.size)
   if place % leaf_size == 0 { @extents.push(Extent.empty()) }
   @extents[place / leaf_size].include(member.position, id)
-  @positions.push(member.position)
-  @numbers.push(member.number)
+  if place % growth_step == 0 { @members.reserve_exact(growth_step) }
+  @members.push(member)
   place
 }
 
 pub fn District.remove(edit self, place: Place) {
-  @numbers[place] = nobody
+  @members[place].number = nobody
   @removed += 1
 }
 
-pub fn District.members(self) -> List<Member> {
-  var members = List<Member>()
-  members.reserve(@numbers.size)
-  for place, number in @numbers {
-    if number != nobody { members.push(Member { position: @positions[place], number }) }
-  }
-
-  members
-}
+pub fn District.remaining(self) -> List<Member> { @members.filter(each => each.number != nobody) }
 
 // Sorts members along the longer side of their area, and returns that side.
 pub fn sort_lengthwise(edit members: [Member]) -> Axis {

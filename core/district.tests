@@ -20,7 +20,7 @@ test "a removed item is no longer a member" {
   members = List.filled_by(4, n => member_at(0.0, 0.0, n))
   var district = district_of(members)
   for place in [0, 1] { district.remove(place) }
-  expect district.members() == members[2..] and not district.is_mostly_removed()
+  expect district.remaining() == members[2..] and not district.is_mostly_removed()
   district.remove(3)
   expect district.is_mostly_removed()
 }

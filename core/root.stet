@@ -11,6 +11,7 @@ import ./district as branches {
   sort_lengthwise,
 }
 import ./geometry { Axis, Position }
+import ./grades { grade_of, graded_columns, top_grade }
 import ./level { Level, level_of }
 import ./router { Router }
 import ./store { Number, Store }
@@ -112,9 +113,9 @@ pub fn Root.remove(edit self, store: Store, number: Number) -> Position {
   }
 
   edit district = @districts[district_of(slot)]
-  position = district.positions[place_of(slot)]
+  position = district.members[place_of(slot)].position
   district.remove(place_of(slot))
-  if district.is_mostly_removed() { @rebuild(store, district_of(slot), district.members()) }
+  if district.is_mostly_removed() { @rebuild(store, district_of(slot), district.remaining()) }
   position
 }
 
@@ -123,7 +124,7 @@ pub fn Root.members(self) -> List<Member> {
   var members = List<Member>()
   for number, slot in @slots {
     if slot == nowhere { continue }
-    position = @districts[district_of(slot)].positions[place_of(slot)]
+    position = @districts[district_of(slot)].members[place_of(slot)].position
     members.push(Member { position, number: Number(number) })
   }
 
@@ -191,6 +192,10 @@ inline fn Root.add_to_column(edit self, column: Int, slot: Slot, weight: Weight)
   edit common = @commons[column]
   common.count += 1
   common.heaviest = max(common.heaviest, weight)
+  @districts[district_of(slot)].members[place_of(slot)].grades.set(
+    column,
+    grade_of(weight, common.heaviest),
+  )
   edit top = common.district_tops[district_of(slot)]
   top = max(top, level)
 }
@@ -244,7 +249,7 @@ fn Root.make_rare(edit self, column: Int) {
     summary = district.columns[column]
     for leaf in 0..district.extents.size {
       each_bit(summary.lanes[leaf], lane => {
-        number = district.numbers[leaf * leaf_size + lane]
+        number = district.members[leaf * leaf_size + lane].number
         if number != nobody { postings.push(Posting.new(number, summary.tops[leaf])) }
       })
     }
@@ -255,7 +260,14 @@ fn Root.make_rare(edit self, column: Int) {
   // The last column takes its place.
   @columns[@commons[@commons.size - 1].term] = u32(column)
   @columns[@commons.swap_remove(column).term] = 0
-  for edit district in @districts { district.columns.swap_remove(column) }
+  for edit district in @districts {
+    district.columns.swap_remove(column)
+    if column >= graded_columns { continue }
+    for place, edit member in district.members {
+      has_it = column < district.columns.size and district.columns[column].has(Place(place))
+      member.grades.set(column, if has_it { top_grade } else { 0 })
+    }
+  }
 }
 
 // Builds a full district again, as two unless many of its items have been removed. The router has
@@ -267,7 +279,7 @@ fn Root.make_room(edit self, store: Store, full: Int, inside: Position) {
     if @commons[column].count < @common_count() / 2 { @make_rare(column) }
   }
 
-  var members = @districts[full].members()
+  var members = @districts[full].remaining()
   if members.size <= capacity * 3 / 4 { return @rebuild(store, full, members) }
 
   axis = sort_lengthwise(edit members)

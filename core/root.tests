@@ -1,5 +1,6 @@
 import random
 import ./geometry { Area }
+import ./grades { part_of_heaviest }
 import ./level { ceiling_of }
 
 // Orders of arrival that tend to unbalance a tree, or to give it ties.
@@ -57,9 +58,10 @@ fn covers(extent: Extent, position: Position, id: Int) -> Bool {
 
 // Checks that the tree has just the model's items, and that every summary covers those beneath it.
 fn Rig.check(self) {
-  all = @root.arrivals + @root.districts.flat_map(district => district.members())
+  all = @root.arrivals + @root.districts.flat_map(district => district.remaining())
   expect all.size == @model.size and Map.of(all, each => (each.number, each.position)) == @model
-  expect @root.members() == all.sorted_by(each => each.number)
+  expect @root.members().map(each => (each.number, each.position))
+    == @model.entry_list().map(each => (each.key, each.value)).sorted_by(each => each.0)
   expect @root.districts.all(district => not district.is_mostly_removed())
   expect @root.slots.count(slot => slot != nowhere) == @model.size - @root.arrivals.size
 
@@ -67,7 +69,7 @@ fn Rig.check(self) {
     slot = @root.slots[number]
     if slot == nowhere { continue }
     district = @root.districts[district_of(slot)]
-    expect district.numbers[place_of(slot)] == number
+    expect district.members[place_of(slot)].number == number
     expect covers(@root.extents[district_of(slot)], position, @store.id_of(number))
     expect covers(district.extents[place_of(slot) / leaf_size], position, @store.id_of(number))
     for at, term in @store.terms_of(number) {
@@ -91,7 +93,11 @@ fn Rig.check_term(self, number: Number, slot: Slot, term: TermId, weight: F64) {
   expect common.term == term and common.heaviest >= weight
   expect common.district_tops[district_of(slot)] >= summary.tops[leaf]
   expect F64(ceiling_of(summary.tops[leaf])) >= weight
-  expect (summary.lanes[leaf] >> (place_of(slot) % leaf_size)) & 1 == 1
+  expect summary.has(place_of(slot))
+  if column < graded_columns {
+    grade = @root.districts[district_of(slot)].members[place_of(slot)].grades.get(column)
+    expect grade > 0 and F64(part_of_heaviest(grade)) * common.heaviest >= weight
+  }
 }
 
 test "a growing tree keeps its entries, in districts that are at least half full" {
@@ -103,7 +109,7 @@ test "a growing tree keeps its entries, in districts that are at least half full
   }
 
   rig.check()
-  expect rig.root.districts.all(district => district.numbers.size >= capacity / 2)
+  expect rig.root.districts.all(district => district.members.size >= capacity / 2)
 }
 
 test "a tree stays in shape while it's thinned, refilled and emptied" {

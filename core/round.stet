@@ -6,7 +6,6 @@
 // That goes through the same operations as a score, in the same order, and each keeps the order of
 // its arguments as it rounds. So it needs no margin for error.
 
-import masks
 import sorted/numbers { sort_u64s }
 import ./district { Extent, each_bit, leaf_count, leaf_size }
 import ./estimate { Estimator, row_size }
@@ -23,12 +22,8 @@ import ./store { Store }
 // How many districts ahead a round starts loading columns.
 const lookahead = 4
 
-// With no more items than this left in a district or a leaf, it isn't worth measuring to its parts.
+// With no more items than this left in a district, it isn't worth measuring to its leaves.
 const few_in_a_district = 12
-const few_in_a_leaf = 3
-
-// How many leaves are loaded together.
-const leaves_at_once = 4
 
 // What every round of a search starts from. The lists are by district.
 pub type Survey {
@@ -41,10 +36,12 @@ pub type Survey {
 }
 
 pub fn Survey.new(root: Root, store: Store, take scorer: Scorer) -> Survey {
-  leads = scorer.terms.filter_map(wanted => Lead.of(root, wanted))
+  leads =
+    scorer.terms.filter_map(wanted => Lead.of(root, wanted)).sorted_by(lead => not lead.is_graded())
+  graded = leads.count(lead => lead.is_graded())
   rare = RareItems.new(root, scorer.terms)
   var survey = Survey {
-    inquiry: Inquiry { root, store, estimator: Estimator.new(scorer), scorer, leads },
+    inquiry: Inquiry { root, store, estimator: Estimator.new(scorer), scorer, leads, graded },
     rare,
   }
 
@@ -167,12 +164,7 @@ inline fn Survey.take_rare_items(self, edit shortlist: Shortlist, index: Int) {
   (rest, nearness) = (@estimates[index], @nearness[index])
   @rare.each_in(index, (place, text) => {
     if text + rest >= shortlist.threshold {
-      shortlist.add_rare(@inquiry, Candidate {
-        district: u32(index),
-        place: u32(place),
-        text,
-        nearness,
-      })
+      shortlist.add_rare(@inquiry, index, place, text, nearness)
     }
   })
 }
@@ -239,38 +231,18 @@ simd fn Survey.open_best_leaves(self, edit shortlist: Shortlist, sifted: Sifted,
   }
 
   loop {
-    var next = [Rank(0); leaves_at_once], count = 0
-    while count < leaves_at_once {
-      var best: Rank = 0
-      for rank in ranks { best = max(best, rank) }
-      if best == 0 or estimate_of(best) < shortlist.threshold { break }
-      ranks[index_of(best)] = 0
-      if sifted.lanes[index_of(best)].count_ones() > few_in_a_leaf {
-        district.prefetch_positions(index_of(best))
-      }
-
-      next[count] = best
-      count += 1
-    }
-
-    if count == 0 { return }
-    for rank in next[..count] {
-      leaf = index_of(rank)
-      if not @is_worth_opening(
-        shortlist.floor,
-        estimate_of(rank),
-        district.extents[leaf],
-        lead => lead.column_in(district).tops[leaf],
-      ) {
-        continue
-      }
-
-      if sifted.lanes[leaf].count_ones() > few_in_a_leaf {
-        @take_nearest_items(edit shortlist, index, leaf, sifted.lanes[leaf])
-      } else {
-        @take_items(edit shortlist, index, leaf, sifted.lanes[leaf], nearness[leaf])
-      }
-
+    var best: Rank = 0
+    for rank in ranks { best = max(best, rank) }
+    if best == 0 or estimate_of(best) < shortlist.threshold { return }
+    leaf = index_of(best)
+    ranks[leaf] = 0
+    if @is_worth_opening(
+      shortlist.floor,
+      estimate_of(best),
+      district.extents[leaf],
+      lead => lead.column_in(district).tops[leaf],
+    ) {
+      @take_items(edit shortlist, index, leaf, sifted.lanes[leaf], nearness[leaf])
       shortlist.catch_up_if_due(@inquiry)
     }
   }
@@ -287,58 +259,21 @@ inline fn Survey.take_items(
 ) {
   district = @inquiry.root.districts[index]
   each_bit(lanes, lane => {
-    var text = F32(0)
-    for lead in @inquiry.leads {
+    var graded = F32(0), ungraded = F32(0)
+    for at, lead in @inquiry.leads {
       column = lead.column_in(district)
-      text += lead.estimate(column.tops[leaf] * Level((column.lanes[leaf] >> lane) & 1))
+      part = lead.estimate(column.tops[leaf] * Level((column.lanes[leaf] >> lane) & 1))
+      if at < @inquiry.graded { graded += part } else { ungraded += part }
     }
 
-    if text + nearness >= shortlist.threshold {
+    if graded + ungraded + nearness >= shortlist.threshold {
+      place = u32(leaf * leaf_size + lane)
       shortlist.add(district, Candidate {
         district: u32(index),
-        place: u32(leaf * leaf_size + lane),
-        text,
-        nearness,
+        place,
+        text: graded + ungraded,
+        ungraded,
       })
     }
   })
-}
-
-// The same, but it takes each item's own distance into account, a row at a time.
-inline fn Survey.take_nearest_items(
-  self,
-  edit shortlist: Shortlist,
-  index: Int,
-  leaf: Int,
-  lanes: u32,
-) {
-  district = @inquiry.root.districts[index]
-  for start in 0..leaf_size by row_size {
-    wanted = u16.wrap(lanes >> start)
-    if wanted == 0 { continue }
-
-    var texts = [F32(0); row_size], squares = [0.0; row_size]
-    for lead in @inquiry.leads {
-      column = lead.column_in(district)
-      (part, having) = (lead.estimate(column.tops[leaf]), column.lanes[leaf] >> start)
-      for k in 0..row_size {
-        texts[k] += if (having >> k) & 1 == 1 { part } else { 0.0 }
-      }
-    }
-
-    first = leaf * leaf_size + start
-    for k, position in district.positions[first..].first_items(row_size) {
-      squares[k] = position.squared_distance_from(@inquiry.scorer.origin)
-    }
-
-    nearness = @inquiry.estimator.distance_scores(squares)
-    each_bit(wanted & masks.bitmask_x16(k => texts[k] + nearness[k] >= shortlist.threshold), k => {
-      shortlist.add(district, Candidate {
-        district: u32(index),
-        place: u32(first + k),
-        text: texts[k],
-        nearness: nearness[k],
-      })
-    })
-  }
 }

@@ -1,13 +1,15 @@
 // Keeps the best hits of a round. The items that are put forward wait in queues, so that their
 // cache misses overlap, and each queue's test spares some of them from the next.
 
-import ./district { District, Member, Place, leaf_size, nobody }
+import masks
+import ./district { District, Place, each_bit, leaf_size, nobody }
 import ./entry { Entry, Weights }
-import ./estimate { Estimator, row_size }
+import ./estimate { Estimator, lesser, row_size }
+import ./geometry { Position }
 import ./lead { Lead }
 import ./root { Root }
 import ./scoring { Hit, Scorer }
-import ./store { Store }
+import ./store { Number, Store }
 
 // A query, and the index that it's put to.
 pub data Inquiry {
@@ -15,14 +17,19 @@ pub data Inquiry {
   store: read Store,
   scorer: Scorer,
   estimator: Estimator,
+  // The first `graded` of these are graded.
   leads: List<Lead>,
+  graded: Size,
 }
 
-// An item, with estimates of its text score and of the best distance score in its district.
-pub data Candidate { district: u32, place: u32, text: F32, nearness: F32 }
+// An item, with estimates of its text score, and of the part of that which no grade tells of.
+pub data Candidate { district: u32, place: u32, text: F32, ungraded: F32 }
+
+// An item with a rare term. `rest` estimates all of its score but those and the ungraded terms.
+data RareCandidate { district: u32, place: u32, rare: F32, rest: F32 }
 
 // An item, with an estimate of its own distance score.
-data Finalist { member: Member, nearness: F32 }
+data Finalist { position: Position, number: Number, nearness: F32 }
 
 pub type Shortlist {
   after: Hit?,
@@ -38,8 +45,7 @@ pub type Shortlist {
     distance: 0.0,
   },
   pub readonly threshold: F32 = -1.0,
-  // The text estimates of these leave out the common terms.
-  unprobed: List<Candidate> = [],
+  unprobed: List<RareCandidate> = [],
   candidates: List<Candidate> = [],
   finalists: List<Finalist> = [],
   pub readonly scored: Int = 0,
@@ -55,27 +61,44 @@ pub fn Shortlist.new(after: Hit?, count: Size) -> Shortlist {
 }
 
 pub inline fn Shortlist.add(edit self, district: District, candidate: Candidate) {
-  district.positions.prefetch(candidate.place)
-  district.numbers.prefetch(candidate.place)
+  district.members.prefetch(candidate.place)
   @candidates.push(candidate)
 }
 
-// Adds an item whose text estimate is only that of its rare terms.
-pub inline fn Shortlist.add_rare(edit self, inquiry: Inquiry, candidate: Candidate) {
-  district = inquiry.root.districts[candidate.district]
-  if inquiry.leads.is_empty() { return @add(district, candidate) }
-  for lead in inquiry.leads {
-    lead.column_in(district).lanes.prefetch(candidate.place / leaf_size)
+// Adds an item, given estimates of its rare terms' part and of the best distance score near it.
+pub inline fn Shortlist.add_rare(
+  edit self,
+  inquiry: Inquiry,
+  index: Int,
+  place: Place,
+  rare: F32,
+  nearness: F32,
+) {
+  district = inquiry.root.districts[index]
+  if inquiry.graded == inquiry.leads.size {
+    return @add(district, Candidate {
+      district: u32(index),
+      place: u32(place),
+      text: F32.infinity(),
+      ungraded: rare,
+    })
   }
 
-  @unprobed.push(candidate)
+  var rest = nearness
+  for lead in inquiry.leads[..inquiry.graded] { rest += lead.estimate(lead.district_tops[index]) }
+  for lead in inquiry.leads[inquiry.graded..] {
+    lead.column_in(district).lanes.prefetch(place / leaf_size)
+  }
+
+  @unprobed.push(RareCandidate { district: u32(index), place: u32(place), rare, rest })
 }
 
 // The floor rises fast at first, so batches start small.
 pub inline fn Shortlist.catch_up_if_due(edit self, inquiry: Inquiry) {
-  batch_size = if @scored < 2 * @count { 12 } else { 32 }
+  batch_size = if @scored < 2 * @count { 8 } else { 16 }
   if @unprobed.size >= batch_size { @probe(inquiry) }
-  if @candidates.size >= batch_size { @catch_up(inquiry) }
+  if @candidates.size >= 2 * batch_size { @locate(inquiry) }
+  if @finalists.size >= batch_size { @score(inquiry) }
 }
 
 // Deals with every item that's waiting.
@@ -89,7 +112,11 @@ pub fn Shortlist.catch_up(edit self, inquiry: Inquiry) {
 pub fn Shortlist.finish(edit self, inquiry: Inquiry) -> List<Hit> {
   @catch_up(inquiry)
   for member in inquiry.root.arrivals {
-    @finalists.push(Finalist { member, nearness: inquiry.estimator.best_distance_score() })
+    @finalists.push(Finalist {
+      position: member.position,
+      number: member.number,
+      nearness: inquiry.estimator.best_distance_score(),
+    })
   }
 
   @score(inquiry)
@@ -98,47 +125,56 @@ pub fn Shortlist.finish(edit self, inquiry: Inquiry) -> List<Hit> {
   hits
 }
 
-// Asks the columns which of the common terms each item has.
+// Asks the columns which of the ungraded common terms each item has.
 fn Shortlist.probe(edit self, inquiry: Inquiry) {
   for at in 0..@unprobed.size {
-    var candidate = copy @unprobed[at], has_required = true
-    district = inquiry.root.districts[candidate.district]
-    place = Place(candidate.place)
-    for lead in inquiry.leads {
-      has_it = lead.column_in(district).has(place)
-      candidate.text += lead.estimate(lead.district_tops[candidate.district] * u16(has_it))
+    RareCandidate { district: index, place, rare, rest } = @unprobed[at]
+    district = inquiry.root.districts[index]
+    var ungraded = rare, has_required = true
+    for lead in inquiry.leads[inquiry.graded..] {
+      has_it = lead.column_in(district).has(Place(place))
+      ungraded += lead.estimate(lead.district_tops[index] * u16(has_it))
       has_required &= has_it | (not lead.is_required)
     }
 
-    if has_required & (candidate.text + candidate.nearness >= @threshold) {
-      @add(district, candidate)
+    if has_required & (ungraded + rest >= @threshold) {
+      @add(district, Candidate { district: index, place, text: F32.infinity(), ungraded })
     }
   }
 
   @unprobed.clear()
 }
 
-// Estimates each item's own distance score.
+// Estimates each item's score by its own position and grades.
 simd fn Shortlist.locate(edit self, inquiry: Inquiry) {
   districts = inquiry.root.districts
   for start in 0..@candidates.size by row_size {
     row = @candidates[start..].first_items(row_size)
-    var squares = [0.0; row_size]
+    var squares = [0.0; row_size], texts = [F32(0); row_size], possible: u16 = 0
     for k, each in row {
-      squares[k] =
-        districts[each.district].positions[each.place].squared_distance_from(inquiry.scorer.origin)
+      member = districts[each.district].members[each.place]
+      var text = each.ungraded, is_possible = member.number != nobody
+      for lead in inquiry.leads[..inquiry.graded] {
+        grade = lead.grade_in(member.grades)
+        text += lead.estimate_by_grade(grade)
+        is_possible &= (grade != 0) | (not lead.is_required)
+      }
+
+      squares[k] = member.position.squared_distance_from(inquiry.scorer.origin)
+      texts[k] = lesser(text, each.text)
+      possible |= u16(is_possible) << k
     }
 
     nearness = inquiry.estimator.distance_scores(squares)
-    for k, each in row {
-      district = districts[each.district]
-      number = district.numbers[each.place]
-      if (number != nobody) & (each.text + nearness[k] >= @threshold) {
-        inquiry.store.prefetch_record(number)
-        member = Member { position: district.positions[each.place], number }
-        @finalists.push(Finalist { member, nearness: nearness[k] })
-      }
-    }
+    each_bit(possible & masks.bitmask_x16(k => texts[k] + nearness[k] >= @threshold), k => {
+      member = districts[row[k].district].members[row[k].place]
+      inquiry.store.prefetch_record(member.number)
+      @finalists.push(Finalist {
+        position: member.position,
+        number: member.number,
+        nearness: nearness[k],
+      })
+    })
   }
 
   @candidates.clear()
@@ -147,23 +183,18 @@ simd fn Shortlist.locate(edit self, inquiry: Inquiry) {
 // Reads each item's own weights.
 simd fn Shortlist.score(edit self, inquiry: Inquiry) {
   store = inquiry.store
-  for each in @finalists { store.prefetch_terms(each.member.number) }
+  for each in @finalists { store.prefetch_terms(each.number) }
   for at in 0..@finalists.size {
-    Finalist { member, nearness } = @finalists[at]
+    Finalist { position, number, nearness } = @finalists[at]
     var text = 0.0
     for wanted in inquiry.scorer.terms {
-      if wanted.term is some(term) {
-        text += wanted.weight * store.weight_or_zero(member.number, term)
-      }
+      if wanted.term is some(term) { text += wanted.weight * store.weight_or_zero(number, term) }
     }
 
     if F32(text) + nearness < @threshold { continue }
-    weights = Weights {
-      terms: store.terms_of(member.number),
-      values: store.weights_of(member.number),
-    }
+    weights = Weights { terms: store.terms_of(number), values: store.weights_of(number) }
 
-    entry = Entry { id: store.id_of(member.number), position: member.position, weights }
+    entry = Entry { id: store.id_of(number), position, weights }
     if inquiry.scorer.hit(entry) is some(hit) { @offer(hit, inquiry.estimator) }
   }
 

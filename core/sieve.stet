@@ -72,7 +72,7 @@ pub inline fn Sifted.sift(
   }
 
   // The places past the last item have no terms, which may not have ruled them out.
-  size = district.numbers.size
+  size = district.members.size
   if size < capacity {
     @lanes[size / leaf_size] &= (1 << (size % leaf_size)) - 1
     if district.extents.size < leaf_count { @leaves &= (1 << district.extents.size) - 1 }
