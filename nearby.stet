@@ -95,13 +95,16 @@ pub fn Index.put(edit self, item: Item) fails Problem {
   if not are_plainly_valid(item.terms, @vocabulary) { check_terms(item.terms) }
 
   if @store.find(item.id) is some(number) { _ = @discard(number) }
+
+  // This comes before the words are looked up, so that it's done while they're being loaded.
+  home = @root.home_for(position)
   edit vocabulary = @vocabulary
   number = @store.add(item.id, item.terms.size, at => {
     (vocabulary.intern(item.terms[at].0), item.terms[at].1)
   })
 
   @root.expect_terms(@vocabulary.size())
-  @root.insert(@store, number, position)
+  @root.insert(@store, number, position, home)
   if @store.is_wasteful() { @compact() }
 }
 
@@ -142,7 +145,7 @@ fn Index.compact(edit self) {
     })
 
     @root.expect_terms(@vocabulary.size())
-    @root.insert(@store, number, member.position)
+    @root.insert(@store, number, member.position, @root.home_for(member.position))
   }
 }
 

@@ -58,6 +58,11 @@ pub inline fn Column.include(edit self, place: Place, level: Level) {
   @lanes[leaf] |= 1 << (place % leaf_size)
 }
 
+pub inline fn Column.prefetch(self, place: Place) {
+  @tops.prefetch(place / leaf_size)
+  @lanes.prefetch(place / leaf_size)
+}
+
 pub inline fn Column.has(self, place: Place) -> Bool {
   (@lanes[place / leaf_size] >> (place % leaf_size)) & 1 == 1
 }
@@ -78,6 +83,11 @@ pub fn District.new(column_count: Size) -> District {
 pub fn District.is_full(self) -> Bool { @members.size == capacity }
 
 pub fn District.is_mostly_removed(self) -> Bool { @removed * 2 > @members.size }
+
+pub inline fn District.prefetch_next_place(self) {
+  @members.prefetch(@members.size)
+  @extents.prefetch(@members.size / leaf_size)
+}
 
 // Gives an item the next place. The caller has to add its terms to the columns.
 pub inline fn District.add(edit self, member: Member, id: Int) -> Place {

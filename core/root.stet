@@ -58,6 +58,8 @@ pub type Root {
   // By column.
   pub readonly commons: List<Common>,
   router: Router,
+  // The district that each of the arrivals will join.
+  homes: List<Int>,
   scratch: List<Mention>,
 }
 
@@ -81,6 +83,7 @@ pub fn Root.new() -> Root {
     postings: [],
     commons: [Common { term: 0, count: 0, heaviest: 0.0, district_tops: [0] }],
     router: Router.new(),
+    homes: [],
     scratch: [],
   }
 }
@@ -95,12 +98,22 @@ pub inline fn Root.column_of(self, term: TermId) -> u32 {
   @columns[min(Int(term), @columns.size - 1)]
 }
 
+// Returns the district for a new item, and starts loading it.
+pub fn Root.home_for(self, position: Position) -> Int {
+  home = @router.district_for(position)
+  @districts.prefetch(home)
+  @extents.prefetch(home)
+  home
+}
+
 // Adds the item that was last added to the store.
-pub fn Root.insert(edit self, store: Store, number: Number, position: Position) {
+pub fn Root.insert(edit self, store: Store, number: Number, position: Position, home: Int) {
   require number == @slots.size
 
+  if @homes.last() is some(earlier) { @districts[earlier].prefetch_next_place() }
   @slots.push(nowhere)
   @arrivals.push(Member { position, number })
+  @homes.push(home)
   if @arrivals.size == batch_size { @settle_arrivals(store) }
 }
 
@@ -109,6 +122,7 @@ pub fn Root.remove(edit self, store: Store, number: Number) -> Position {
   slot = replace(edit @slots[number], nowhere)
   if slot == nowhere {
     at = @arrivals.find_where(each => each.number == number) else panic("it's in no other place")
+    @homes.remove(at)
     return @arrivals.remove(at).position
   }
 
@@ -137,9 +151,13 @@ pub fn Root.settle_arrivals(edit self, store: Store) {
 
   var mention_count = 0
   for at in 0..@arrivals.size {
-    member = @arrivals[at]
-    @admit(store, member)
-    mention_count += store.terms_of(member.number).size
+    while @districts[@homes[at]].is_full() {
+      @make_room(store, @homes[at], @arrivals[at].position)
+      @homes = @arrivals.map(member => @router.district_for(member.position))
+    }
+
+    @admit(store, @arrivals[at], @homes[at])
+    mention_count += store.terms_of(@arrivals[at].number).size
   }
 
   // The common terms go at the front of the list, and the rare ones at its back. Each is
@@ -153,37 +171,32 @@ pub fn Root.settle_arrivals(edit self, store: Store) {
       column = @column_of(term)
       mentions[front] = Mention { key: column, item: slot, weight: weights[at] }
       mentions[back] = Mention { key: term, item: member.number, weight: weights[at] }
+      @postings.prefetch(term)
       front += Int(column != 0)
       back -= Int(column == 0)
     }
   }
 
   @arrivals.clear()
+  @homes.clear()
   @add_to_columns(mentions[..front])
   for term in @add_postings(mentions[back + 1..=mention_count]) { @make_common(store, term) }
   @scratch = mentions
 }
 
-fn Root.admit(edit self, store: Store, member: Member) {
-  var home = @router.district_for(member.position)
-  while @districts[home].is_full() {
-    @make_room(store, home, member.position)
-    home = @router.district_for(member.position)
-  }
-
+inline fn Root.admit(edit self, store: Store, member: Member, home: Int) {
   id = store.id_of(member.number)
   @slots[member.number] = Slot(home * capacity + @districts[home].add(member, id))
   @extents[home].include(member.position, id)
 }
 
 fn Root.add_to_columns(edit self, mentions: [Mention]) {
-  for mention in mentions {
-    column = @districts[district_of(mention.item)].columns[mention.key]
-    column.tops.prefetch(place_of(mention.item) / leaf_size)
-    column.lanes.prefetch(place_of(mention.item) / leaf_size)
+  for at, mention in mentions {
+    later = mentions[min(at + lookahead, mentions.size - 1)]
+    @districts[district_of(later.item)].columns[later.key].prefetch(place_of(later.item))
+    @commons[later.key].district_tops.prefetch(district_of(later.item))
+    @add_to_column(mention.key, mention.item, mention.weight)
   }
-
-  for mention in mentions { @add_to_column(mention.key, mention.item, mention.weight) }
 }
 
 inline fn Root.add_to_column(edit self, column: Int, slot: Slot, weight: Weight) {
@@ -202,12 +215,11 @@ inline fn Root.add_to_column(edit self, column: Int, slot: Slot, weight: Weight)
 
 // Takes the mentions with the newest first, and returns the terms that have become common.
 fn Root.add_postings(edit self, mentions: [Mention]) -> List<TermId> {
-  for mention in mentions { @postings.prefetch(mention.key) }
-  for mention in mentions { @postings[mention.key].prefetch(@postings[mention.key].size) }
-
   common_count = @common_count()
   var now_common = List<TermId>()
-  for mention in reverse mentions {
+  for at, mention in reverse mentions {
+    later = mentions[max(at - lookahead, 0)].key
+    @postings[later].prefetch(@postings[later].size)
     edit postings = @postings[mention.key]
     postings.push(Posting.new(mention.item, level_of(mention.weight)))
     if postings.size >= common_count { now_common.push_unique(mention.key) }

@@ -34,7 +34,7 @@ fn Rig.insert(edit self, terms: [TermId]) {
   position = @some_position(id)
   number = @store.add(id, terms.size, at => (terms[at], Weight(F64(@rng.below(9)) * 0.7)))
   @root.expect_terms(term_count)
-  @root.insert(@store, number, position)
+  @root.insert(@store, number, position, @root.home_for(position))
   @model[number] = position
 }
 

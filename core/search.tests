@@ -14,7 +14,7 @@ fn town(spacing: F64) -> (Root, Store) {
   for id in 0..3600 {
     position = Position { x: F64(id % 60) * spacing, y: F64(id / 60) * spacing }
     number = store.add(id, if id == 3599 { 2 } else { 1 }, at => ([common, rare][at], Weight(1.0)))
-    root.insert(store, number, position)
+    root.insert(store, number, position, root.home_for(position))
   }
 
   root.settle_arrivals(store)

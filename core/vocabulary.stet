@@ -1,8 +1,8 @@
 // Gives each word a small id.
 //
 // Most words are short enough to be compared as two numbers, and are found in one cache line. A
-// long word, or one whose bucket is full, goes in a Map. So words that were chosen to collide only
-// slow this down to a Map's speed.
+// long word, or one whose bucket and the next are full, goes in a Map. So words that were chosen to
+// collide only slow this down to a Map's speed.
 
 import hint
 import ./entry { TermId }
@@ -14,15 +14,17 @@ const words_per_bucket = 2
 // A word's first 15 bytes, and then its size plus one. So no word's key is all zeros.
 data Key { low: u64, high: u64 }
 
+const no_key = Key { low: 0, high: 0 }
+
 type Bucket {
-  keys: [Key; bucket_size] = [Key { low: 0, high: 0 }; bucket_size],
+  keys: [Key; bucket_size] = [no_key; bucket_size],
   terms: [TermId; bucket_size] = [0; bucket_size],
 }
 
 pub type Vocabulary { buckets: List<Bucket>, others: Map<Text, TermId>, words: List<Text> }
 
 pub fn Vocabulary.new() -> Vocabulary {
-  Vocabulary { buckets: [Bucket {}], others: Map(), words: [] }
+  Vocabulary { buckets: [Bucket {}, Bucket {}], others: Map(), words: [] }
 }
 
 // Only a short word has a key to itself. A long one's is made of its two ends.
@@ -41,7 +43,8 @@ fn Key.hash(self) -> u64 {
   ((@low *% 0x9e37_79b9_7f4a_7c15).rotate_left(29) ^ @high) *% 0xd6e8_feb8_6659_fd93
 }
 
-fn Vocabulary.bucket_for(self, key: Key) -> Int { Int(key.hash().mul_high(u64(@buckets.size))) }
+// It's never the last, so that there's always a next one.
+fn Vocabulary.bucket_for(self, key: Key) -> Int { Int(key.hash().mul_high(u64(@buckets.size - 1))) }
 
 // Returns `bucket_size` if the key isn't there. It has no branch, since none could be predicted.
 inline fn Bucket.place_of(self, key: Key) -> Int {
@@ -57,7 +60,22 @@ pub inline fn Vocabulary.find(self, word: Str) -> TermId? {
   key = key_of(word)
   bucket = @buckets[@bucket_for(key)]
   at = bucket.place_of(key)
-  if at < bucket_size { bucket.terms[at] } else { try @others.get(word) }
+  if at < bucket_size { bucket.terms[at] } else { @find_further(word) }
+}
+
+fn Vocabulary.find_further(self, word: Str) -> TermId? {
+  hint.no_inline()
+
+  if word.size <= longest_short_word {
+    key = key_of(word)
+    home = @bucket_for(key)
+    for bucket in @buckets[home..home + 2] {
+      if bucket.terms.get(bucket.place_of(key)) is some(term) { return term }
+      if bucket.place_of(no_key) < bucket_size { return none }
+    }
+  }
+
+  try @others.get(word)
 }
 
 // Starts loading what `find` will need, and returns a hash of the word.
@@ -94,12 +112,16 @@ fn Vocabulary.grow(edit self) {
 }
 
 fn Vocabulary.place(edit self, term: TermId) {
-  key = key_of(@words[term])
-  edit bucket = @buckets[@bucket_for(key)]
-  at = bucket.place_of(Key { low: 0, high: 0 })
-  if at < bucket_size and @words[term].size <= longest_short_word {
-    (bucket.keys[at], bucket.terms[at]) = (key, term)
-  } else {
-    @others[@words[term]] = term
+  if @words[term].size <= longest_short_word {
+    key = key_of(@words[term])
+    home = @bucket_for(key)
+    for edit bucket in @buckets[home..home + 2] {
+      at = bucket.place_of(no_key)
+      if at == bucket_size { continue }
+      (bucket.keys[at], bucket.terms[at]) = (key, term)
+      return
+    }
   }
+
+  @others[@words[term]] = term
 }
