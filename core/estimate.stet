@@ -8,8 +8,8 @@ pub const row_size = 16
 
 pub type Row = [F32; row_size]
 
-// A bit for each place in a row.
-pub type RowMask = u16
+// The estimate for a branch that has no result. No sum that it's in is at least 0.
+pub const nothing = -F32.infinity()
 
 // This is more than all the rounding in a falloff's estimate, and the falloff's own 1e-12.
 const falloff_margin = 1.0001

@@ -1,7 +1,7 @@
 // Turns the postings of a query's rare terms into their part of each district's summary.
 
 import ./district { Place }
-import ./estimate { factor_of, greater }
+import ./estimate { factor_of, greater, nothing, row_size }
 import ./level { ceiling_of }
 import ./root { Posting, Root, district_of, place_of }
 import ./scoring { Wanted }
@@ -15,14 +15,12 @@ data Match { number: Number, estimate: F32 }
 // The same, in a chain of those in one district. `next` counts from 1, and is 0 at the end.
 data Link { next: u32, place: u32, estimate: F32 }
 
-// A district's best estimate is negative if it has no such item.
-pub data Chain { first: u32 = 0, best: F32 = -1.0 }
-
 // The items that have one of the rare terms, and every one that's required.
 pub type RareItems {
   pub readonly is_any_required: Bool,
-  // By district, with a spare one at the end for the items that have been removed.
-  pub readonly chains: List<Chain>,
+  // By district, padded to whole rows.
+  pub readonly best_estimates: List<F32>,
+  first_links: List<u32>,
   links: List<Link>,
 }
 
@@ -46,18 +44,24 @@ pub fn RareItems.new(root: Root, terms: [Wanted]) -> RareItems {
     }
   }
 
-  spare = root.districts.size
-  var chains = List.filled(spare + 1, Chain {})
+  // The items that have been removed go to a spare district past the end.
+  spare = root.districts.size.round_up(row_size)
+  var best_estimates = List.filled(spare + 1, nothing), first_links = List.filled(spare + 1, u32(0))
+  for each in matches.first_items(lookahead) { root.slots.prefetch(each.number) }
   links = List.filled_by(matches.size, at => {
     root.slots.prefetch(matches[min(at + lookahead, matches.size - 1)].number)
     Match { number, estimate } = matches[at]
     slot = root.slots[number]
-    edit chain = chains[min(district_of(slot), spare)]
-    chain.best = greater(chain.best, estimate)
-    Link { next: replace(edit chain.first, u32(at + 1)), place: u32(place_of(slot)), estimate }
+    index = min(district_of(slot), spare)
+    best_estimates[index] = greater(best_estimates[index], estimate)
+    Link {
+      next: replace(edit first_links[index], u32(at + 1)),
+      place: u32(place_of(slot)),
+      estimate,
+    }
   })
 
-  RareItems { is_any_required, chains, links }
+  RareItems { is_any_required, best_estimates, first_links, links }
 }
 
 // Merges two lists that are in order of number. No branch could be predicted, so it has none.
@@ -119,7 +123,7 @@ inline fn from_number(postings: [Posting], number: Number) -> [Posting] {
 
 // Calls `visit` with the place and the estimate of each of the items in a district.
 pub inline fn RareItems.each_in(self, index: Int, visit: fn(Place, F32)) {
-  var next = @chains[index].first
+  var next = @first_links[index]
   while next != 0 {
     link = @links[next - 1]
     visit(Place(link.place), link.estimate)

@@ -10,6 +10,7 @@ import ./district as branches {
   Column, District, Extent, Member, Place, arrange_in_leaves, capacity, each_bit, leaf_size, nobody,
   sort_lengthwise,
 }
+import ./estimate { row_size }
 import ./geometry { Axis, Position }
 import ./grades { grade_of, graded_columns, top_grade }
 import ./level { Level, level_of }
@@ -36,7 +37,8 @@ const least_common = 64
 // Says that an item has a rare term. The number is in halves so that there's no padding.
 pub type Posting { low: u16, high: u16, pub readonly level: Level }
 
-// `count` and `heaviest` include items that have been removed since.
+// `count` and `heaviest` include items that have been removed since. `district_tops` is padded to
+// whole rows.
 pub data Common { term: TermId, count: Size, heaviest: Weight, district_tops: List<Level> }
 
 // One term of an arriving item. For a common term, `key` is its column and `item` is a slot. For a
@@ -81,7 +83,7 @@ pub fn Root.new() -> Root {
     slots: [],
     columns: [0],
     postings: [],
-    commons: [Common { term: 0, count: 0, heaviest: 0.0, district_tops: [0] }],
+    commons: [Common { term: 0, count: 0, heaviest: 0.0, district_tops: List.filled(row_size, 0) }],
     router: Router.new(),
     homes: [],
     scratch: [],
@@ -238,7 +240,7 @@ fn Root.make_common(edit self, store: Store, term: TermId) {
     term,
     count: 0,
     heaviest: 0.0,
-    district_tops: List.filled(@districts.size, 0),
+    district_tops: List.filled(@districts.size.round_up(row_size), 0),
   })
 
   for edit district in @districts {
@@ -299,7 +301,10 @@ fn Root.make_room(edit self, store: Store, full: Int, inside: Position) {
   is_balanced = @router.divide(inside, axis, members[half].position.along(axis))
   @districts.push(District.new(0))
   @extents.push(Extent.empty())
-  for edit common in @commons { common.district_tops.push(0) }
+  for edit common in @commons {
+    common.district_tops.grow_to(@districts.size.round_up(row_size), 0)
+  }
+
   @build(store, full, edit members[..half], axis)
   @build(store, @districts.size - 1, edit members[half..], axis)
   if not is_balanced {

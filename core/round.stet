@@ -6,9 +6,10 @@
 // That goes through the same operations as a score, in the same order, and each keeps the order of
 // its arguments as it rounds. So it needs no margin for error.
 
+import masks
 import sorted/numbers { sort_u64s }
 import ./district { Extent, each_bit, leaf_count, leaf_size }
-import ./estimate { Estimator, row_size }
+import ./estimate { Estimator, Row, greater, nothing, row_size }
 import ./geometry { Position }
 import ./lead { Lead }
 import ./level { Level }
@@ -25,14 +26,14 @@ const lookahead = 4
 // With no more items than this left in a district, it isn't worth measuring to its leaves.
 const few_in_a_district = 12
 
-// What every round of a search starts from. The lists are by district.
+// What every round of a search starts from. The rows have a place for each district.
 pub type Survey {
   inquiry: Inquiry,
   rare: RareItems,
-  squared_distances: List<F32> = [],
-  nearness: List<F32> = [],
+  squared_distances: List<Row> = [],
+  nearness: List<Row> = [],
   // The nearness plus the common terms' parts. It isn't at least 0 if a required one is missing.
-  estimates: List<F32> = [],
+  estimates: List<Row> = [],
 }
 
 pub fn Survey.new(root: Root, store: Store, take scorer: Scorer) -> Survey {
@@ -51,25 +52,32 @@ pub fn Survey.new(root: Root, store: Store, take scorer: Scorer) -> Survey {
 
 simd fn Survey.estimate_districts(edit self) {
   extents = @inquiry.root.extents
-  var nearness = List<F32>(), squared_distances = List<F32>()
-  nearness.reserve(extents.size + row_size)
-  squared_distances.reserve(extents.size + row_size)
+  row_count = extents.size.ceil_div(row_size)
+  @squared_distances.reserve(row_count)
+  @nearness.reserve(row_count)
+  @estimates.reserve(row_count)
   for start in 0..extents.size by row_size {
     squares = squared_distances_of(extents[start..].first_items(row_size), @inquiry.scorer.origin)
-    nearness.extend(@inquiry.estimator.distance_scores(squares))
-    for square in squares { squared_distances.push(F32(square)) }
-  }
+    var row = [F32(0); row_size]
+    for k in 0..row_size { row[k] = F32(squares[k]) }
+    @squared_distances.push(row)
 
-  var estimates = copy nearness[..extents.size]
-  for lead in @inquiry.leads {
-    tops = lead.district_tops[..estimates.size]
-    if_missing = if lead.is_required { -F32.infinity() } else { 0.0 }
-    for index in 0..estimates.size {
-      estimates[index] += if tops[index] == 0 { if_missing } else { lead.estimate(tops[index]) }
+    row = @inquiry.estimator.distance_scores(squares)
+    @nearness.push(row)
+    for lead in @inquiry.leads {
+      tops = lead.district_tops[start..start + row_size]
+      if_missing = if lead.is_required { nothing } else { 0.0 }
+      for k in 0..row_size {
+        row[k] += if tops[k] == 0 { if_missing } else { lead.estimate(tops[k]) }
+      }
     }
+
+    @estimates.push(row)
   }
 
-  (@estimates, @nearness, @squared_distances) = (estimates, nearness, squared_distances)
+  for index in extents.size..row_count * row_size {
+    @estimates[row_count - 1][index % row_size] = nothing
+  }
 }
 
 inline fn squared_distances_of(extents: [Extent], origin: Position) -> [F64; row_size] {
@@ -132,13 +140,17 @@ pub simd fn Survey.best_after(self, after: Hit?, count: Size) -> (List<Hit>, Int
 }
 
 inline fn Survey.best_district(self) -> Int? {
-  squared_distances = @squared_distances[..@estimates.size]
-  var best: Rank = 0
-  for index, estimate in @estimates {
-    best = max(
-      best,
-      if estimate >= 0.0 { rank_of(estimate, squared_distances[index], index) } else { 0 },
-    )
+  var tops = [F32(0); row_size]
+  for row in @estimates {
+    for k in 0..row_size { tops[k] = greater(row[k], tops[k]) }
+  }
+
+  var top = F32(0), best: Rank = 0
+  for each in tops { top = greater(each, top) }
+  for at, row in @estimates {
+    each_bit(masks.bitmask_x16(k => row[k] == top), k => {
+      best = max(best, rank_of(top, @squared_distances[at][k], at * row_size + k))
+    })
   }
 
   if best == 0 { none } else { index_of(best) }
@@ -146,22 +158,30 @@ inline fn Survey.best_district(self) -> Int? {
 
 // Returns the ranks whose estimates reach the threshold, with the best last.
 inline fn Survey.districts_in_order(self, threshold: F32) -> List<Rank> {
-  var order = List.filled(2 * @estimates.size + 1, Rank(0)), count = 0
-  for index, estimate in @estimates {
-    order[count] = rank_of(estimate.abs(), @squared_distances[index], 2 * index)
-    count += Int((estimate >= threshold) & (not @rare.is_any_required))
-    best_rare = @rare.chains[index].best
-    order[count] = rank_of((estimate + best_rare).abs(), @squared_distances[index], 2 * index + 1)
-    count += Int((best_rare >= 0.0) & (estimate + best_rare >= threshold))
+  var order = List<Rank>()
+  order.reserve(256)
+  for at, row in @estimates {
+    (squares, start) = (@squared_distances[at], at * row_size)
+    if not @rare.is_any_required {
+      each_bit(masks.bitmask_x16(k => row[k] >= threshold), k => {
+        order.push(rank_of(row[k], squares[k], 2 * (start + k)))
+      })
+    }
+
+    rare = @rare.best_estimates[start..start + row_size]
+    each_bit(masks.bitmask_x16(k => row[k] + rare[k] >= threshold), k => {
+      order.push(rank_of(row[k] + rare[k], squares[k], 2 * (start + k) + 1))
+    })
   }
 
-  order.truncate(count)
   sort_u64s(edit order)
   order
 }
 
+inline fn at_district(rows: [Row], index: Int) -> F32 { rows[index / row_size][index % row_size] }
+
 inline fn Survey.take_rare_items(self, edit shortlist: Shortlist, index: Int) {
-  (rest, nearness) = (@estimates[index], @nearness[index])
+  (rest, nearness) = (at_district(@estimates, index), at_district(@nearness, index))
   @rare.each_in(index, (place, text) => {
     if text + rest >= shortlist.threshold {
       shortlist.add_rare(@inquiry, index, place, text, nearness)
@@ -192,7 +212,7 @@ simd fn Survey.open(self, edit shortlist: Shortlist, edit sifted: Sifted, index:
   extent = @inquiry.root.extents[index]
   if not @is_worth_opening(
     shortlist.floor,
-    @estimates[index],
+    at_district(@estimates, index),
     extent,
     lead => lead.district_tops[index],
   ) {
@@ -200,7 +220,7 @@ simd fn Survey.open(self, edit shortlist: Shortlist, edit sifted: Sifted, index:
   }
 
   district = @inquiry.root.districts[index]
-  sifted.sift(district, @inquiry.leads, @nearness[index], shortlist.threshold)
+  sifted.sift(district, @inquiry.leads, at_district(@nearness, index), shortlist.threshold)
   if sifted.leaves == 0 { return }
   @rare.each_in(index, (place, _) => sifted.leave_out(place))
 
@@ -209,7 +229,13 @@ simd fn Survey.open(self, edit shortlist: Shortlist, edit sifted: Sifted, index:
   } else {
     each_bit(
       sifted.leaves,
-      leaf => @take_items(edit shortlist, index, leaf, sifted.lanes[leaf], @nearness[index]),
+      leaf => @take_items(
+        edit shortlist,
+        index,
+        leaf,
+        sifted.lanes[leaf],
+        at_district(@nearness, index),
+      ),
     )
   }
 }
@@ -258,22 +284,25 @@ inline fn Survey.take_items(
   nearness: F32,
 ) {
   district = @inquiry.root.districts[index]
-  each_bit(lanes, lane => {
-    var graded = F32(0), ungraded = F32(0)
-    for at, lead in @inquiry.leads {
-      column = lead.column_in(district)
-      part = lead.estimate(column.tops[leaf] * Level((column.lanes[leaf] >> lane) & 1))
-      if at < @inquiry.graded { graded += part } else { ungraded += part }
+  var texts = [F32(0); leaf_size], ungraded = [F32(0); leaf_size]
+  for at, lead in @inquiry.leads {
+    column = lead.column_in(district)
+    (part, having) = (lead.estimate(column.tops[leaf]), column.lanes[leaf])
+    ungraded_part = if at < @inquiry.graded { 0.0 } else { part }
+    for lane in 0..leaf_size {
+      has_it = having & (1 << lane) != 0
+      texts[lane] += if has_it { part } else { 0.0 }
+      ungraded[lane] += if has_it { ungraded_part } else { 0.0 }
     }
+  }
 
-    if graded + ungraded + nearness >= shortlist.threshold {
-      place = u32(leaf * leaf_size + lane)
-      shortlist.add(district, Candidate {
-        district: u32(index),
-        place,
-        text: graded + ungraded,
-        ungraded,
-      })
-    }
+  threshold = shortlist.threshold
+  each_bit(lanes & masks.bitmask_x32(lane => texts[lane] + nearness >= threshold), lane => {
+    shortlist.add(district, Candidate {
+      district: u32(index),
+      place: u32(leaf * leaf_size + lane),
+      text: texts[lane],
+      ungraded: ungraded[lane],
+    })
   })
 }
