@@ -14,7 +14,7 @@ pub const leaf_count = 64
 pub const capacity = leaf_size * leaf_count
 
 // A district makes room for this many members at a time.
-const growth_step = 256
+pub const growth_step = 256
 
 // An item's place in its district. Its leaf is `place / leaf_size`, and the remainder is its lane.
 pub type Place = Int where 0 <= it < capacity

@@ -7,8 +7,8 @@
 
 import hint
 import ./district as branches {
-  Column, District, Extent, Member, Place, arrange_in_leaves, capacity, each_bit, leaf_size, nobody,
-  sort_lengthwise,
+  Column, District, Extent, Member, Place, arrange_in_leaves, capacity, each_bit, growth_step,
+  leaf_size, nobody, sort_lengthwise,
 }
 import ./estimate { row_size }
 import ./geometry { Axis, Position }
@@ -223,11 +223,18 @@ fn Root.add_postings(edit self, mentions: [Mention]) -> List<TermId> {
     later = mentions[max(at - lookahead, 0)].key
     @postings[later].prefetch(@postings[later].size)
     edit postings = @postings[mention.key]
+    grow_gently(edit postings)
     postings.push(Posting.new(mention.item, level_of(mention.weight)))
     if postings.size >= common_count { now_common.push_unique(mention.key) }
   }
 
   now_common
+}
+
+// Makes room for a push. A list grows by at most a half at a time, where `push` would double it.
+inline fn grow_gently(edit postings: List<Posting>) {
+  step = max(1 << u64(postings.size / 4).bit_width(), 8)
+  if postings.size & (step - 1) == 0 { postings.reserve_exact(step) }
 }
 
 fn Root.common_count(self) -> Size { max(@slots.size / common_share, least_common) }
@@ -323,6 +330,7 @@ fn Root.build(edit self, store: Store, index: Int, edit members: [Member], axis:
   for member in members { store.prefetch_record(member.number) }
 
   var district = District.new(@commons.size), extent = Extent.empty()
+  district.members.reserve_exact((members.size + 1).round_up(growth_step))
   for at, member in members {
     if members.get(at + lookahead) is some(later) {
       store.prefetch_terms(later.number)

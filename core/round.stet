@@ -24,7 +24,7 @@ import ./store { Store }
 const lookahead = 4
 
 // With no more items than this left in a district, it isn't worth measuring to its leaves.
-const few_in_a_district = 12
+const few_in_a_district = 32
 
 // What every round of a search starts from. The rows have a place for each district.
 pub type Survey {

@@ -1,5 +1,6 @@
 // Keeps the items' ids, terms and weights in a few long lists, and finds an item by its id.
 
+import hint
 import masks
 import ./entry { TermId, Weight }
 
@@ -7,8 +8,12 @@ import ./entry { TermId, Weight }
 // item that has been removed.
 pub type Number = u32
 
-// The item's terms and weights are `size` places in the store's lists, from `start` on.
-data Record { id: Int, start: Size, size: u32, is_removed: Bool }
+// The item's terms and weights are a run of places in the store's lists. `run` packs its start, its
+// size and whether the item has been removed. A size of `long` or more is kept in `long_sizes`.
+data Record { id: Int, run: u64 }
+
+const long = 0x7fff
+const removed_bit: u64 = 0x8000
 
 // Each bucket is one cache line. A tag is a byte of the id's hash, or 0 in an empty place. Only the
 // first `bucket_size` are used, except that the last says whether the bucket has ever been full.
@@ -30,6 +35,7 @@ pub type Store {
   weights: List<Weight>,
   // The starts of the runs that removed items have left in those two lists, by their sizes.
   vacant: Map<Int, List<Size>>,
+  long_sizes: Map<Number, Size>,
   buckets: List<Bucket>,
   // The ids whose buckets were full. Ids that were chosen to collide only cost a Map's time.
   spilled: Map<Int, Number>,
@@ -45,6 +51,7 @@ pub fn Store.new() -> Store {
     terms: List.filled(1 + row_size, 0),
     weights: List.filled(1 + row_size, 0.0),
     vacant: Map(),
+    long_sizes: Map(),
     buckets: [Bucket {}],
     spilled: Map(),
     size: 0,
@@ -55,41 +62,53 @@ pub fn Store.new() -> Store {
 
 pub fn Store.id_of(self, number: Number) -> Int { @records[number].id }
 
-pub fn Store.terms_of(self, number: Number) -> [TermId] {
-  record = @records[number]
-  @terms[record.start..record.start + record.size]
+// Returns the start and the size of the item's run.
+inline fn Store.run_of(self, number: Number) -> (Size, Size) {
+  run = @records[number].run
+  size = Size(run & long)
+  (Size(run >> 16), if size < long { size } else { @long_size_of(number) })
 }
 
-pub fn Store.weights_of(self, number: Number) -> [Weight] {
-  record = @records[number]
-  @weights[record.start..record.start + record.size]
+fn Store.long_size_of(self, number: Number) -> Size {
+  hint.no_inline()
+  @long_sizes[number]
+}
+
+pub inline fn Store.terms_of(self, number: Number) -> [TermId] {
+  (start, size) = @run_of(number)
+  @terms[start..start + size]
+}
+
+pub inline fn Store.weights_of(self, number: Number) -> [Weight] {
+  (start, size) = @run_of(number)
+  @weights[start..start + size]
 }
 
 // Returns the item's weight for a term, or 0 if it has none. It compares a row of terms at once.
 pub inline fn Store.weight_or_zero(self, number: Number, term: TermId) -> F64 {
-  record = @records[number]
+  (start, size) = @run_of(number)
   var at = 0
-  while at < record.size {
-    row = @terms[record.start + at..][..row_size]
+  while at < size {
+    row = @terms[start + at..][..row_size]
     lane = masks.bitmask_x16(k => row[k] == term).trailing_zeros()
     at += lane
     if lane < row_size { break }
   }
 
-  @weights[if at < record.size { record.start + at } else { 0 }]
+  @weights[if at < size { start + at } else { 0 }]
 }
 
 pub fn Store.prefetch_record(self, number: Number) { @records.prefetch(number) }
 
 // Starts loading the item's terms and weights, or at least the first of them.
 pub inline fn Store.prefetch_terms(self, number: Number) {
-  record = @records[number]
-  last = record.start + record.size - 1
-  @terms.prefetch(record.start)
-  @terms.prefetch(record.start + row_size - 1)
-  @weights.prefetch(record.start)
-  @weights.prefetch(min(record.start + 8, last))
-  @weights.prefetch(min(record.start + 16, last))
+  (start, size) = @run_of(number)
+  last = start + size - 1
+  @terms.prefetch(start)
+  @terms.prefetch(start + row_size - 1)
+  @weights.prefetch(start)
+  @weights.prefetch(min(start + 8, last))
+  @weights.prefetch(min(start + 16, last))
 }
 
 // Returns the id's bucket and its tag.
@@ -132,7 +151,8 @@ pub inline fn Store.add(
 
   if @size >= @buckets.size * ids_per_bucket { @grow() }
   number = Number(@records.size)
-  @records.push(Record { id, start, size: u32(size), is_removed: false })
+  @records.push(Record { id, run: (u64(start) << 16) | u64(min(size, long)) })
+  if size >= long { @long_sizes[number] = size }
   @place(id, number)
   @size += 1
   @bulk += 1 + size
@@ -164,25 +184,26 @@ fn Store.grow(edit self) {
   @spilled.clear()
   for number in 0..@records.size {
     if @records.get(number + 16) is some(later) { @prefetch_id(later.id) }
-    if not @records[number].is_removed { @place(@records[number].id, Number(number)) }
+    if @records[number].run & removed_bit == 0 { @place(@records[number].id, Number(number)) }
   }
 }
 
 // Removes an item that's in the store. Its terms can still be read until the next `add`.
 pub fn Store.remove(edit self, number: Number) {
-  record = @records[number]
-  edit bucket = @buckets[@home_of(record.id).0]
-  if bucket.tags[has_spilled] == 0 or @spilled.swap_remove(record.id) is none {
+  id = @id_of(number)
+  edit bucket = @buckets[@home_of(id).0]
+  if bucket.tags[has_spilled] == 0 or @spilled.swap_remove(id) is none {
     for at in 0..bucket_size {
       bucket.tags[at] = if bucket.numbers[at] == number { 0 } else { bucket.tags[at] }
     }
   }
 
-  @vacant.get_or_insert(record.size, []).push(record.start)
-  @records[number].is_removed = true
+  (start, size) = @run_of(number)
+  @vacant.get_or_insert(size, []).push(start)
+  @records[number].run |= removed_bit
   @size -= 1
-  @bulk -= 1 + record.size
-  @waste += 1 + record.size
+  @bulk -= 1 + size
+  @waste += 1 + size
 }
 
 // Says whether enough has been removed to pay for building the index again.

@@ -56,3 +56,13 @@ test "a removed item's room goes to the next one of its size" {
   for id in [1, 2, 1, 3] { toggle(edit store, edit model, id, 4) }
   expect store.terms.size == Store.new().terms.size + 8
 }
+
+test "an item may have more terms than its record can count" {
+  var store = Store.new(), model = Model()
+  for id, size in [long - 1, long, 3 * long, 2] { toggle(edit store, edit model, id, size) }
+  for id, terms in model {
+    number = store.find(id) else panic("the id is missing")
+    expect store.terms_of(number) == terms.map(term => term.0)
+    expect store.weight_or_zero(number, terms[terms.size - 1].0) == terms[terms.size - 1].1
+  }
+}
