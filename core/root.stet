@@ -13,7 +13,7 @@ import ./district as branches {
 import ./estimate { row_size }
 import ./geometry { Axis, Position }
 import ./grades { grade_of, graded_columns, top_grade }
-import ./level { Level, level_of }
+import ./level { Level, ceiling_of, level_of }
 import ./router { Router }
 import ./store { Number, Store }
 import ./entry { TermId, Weight }
@@ -26,6 +26,10 @@ pub const nowhere: Slot = 0xffff_ffff
 
 // Items enter the tree this many at a time, so that their cache misses overlap.
 const batch_size = 32
+
+// An item with this many terms doesn't wait for the rest of its batch, since every search reads the
+// arrivals.
+const long_item = 128
 
 // How far ahead of its work a loop starts loading memory.
 const lookahead = 16
@@ -116,7 +120,9 @@ pub fn Root.insert(edit self, store: Store, number: Number, position: Position, 
   @slots.push(nowhere)
   @arrivals.push(Member { position, number })
   @homes.push(home)
-  if @arrivals.size == batch_size { @settle_arrivals(store) }
+  if @arrivals.size == batch_size or store.terms_of(number).size >= long_item {
+    @settle_arrivals(store)
+  }
 }
 
 // Takes out an item that's in the tree, and returns its position.
@@ -182,7 +188,10 @@ pub fn Root.settle_arrivals(edit self, store: Store) {
   @arrivals.clear()
   @homes.clear()
   @add_to_columns(mentions[..front])
-  for term in @add_postings(mentions[back + 1..=mention_count]) { @make_common(store, term) }
+  for term in @add_postings(mentions[back + 1..=mention_count]) {
+    if @column_of(term) == 0 { @make_common(store, term) }
+  }
+
   @scratch = mentions
 }
 
@@ -215,7 +224,8 @@ inline fn Root.add_to_column(edit self, column: Int, slot: Slot, weight: Weight)
   top = max(top, level)
 }
 
-// Takes the mentions with the newest first, and returns the terms that have become common.
+// Takes the mentions with the newest first, and returns the terms that have become common. One
+// may be there more than once.
 fn Root.add_postings(edit self, mentions: [Mention]) -> List<TermId> {
   common_count = @common_count()
   var now_common = List<TermId>()
@@ -225,7 +235,7 @@ fn Root.add_postings(edit self, mentions: [Mention]) -> List<TermId> {
     edit postings = @postings[mention.key]
     grow_gently(edit postings)
     postings.push(Posting.new(mention.item, level_of(mention.weight)))
-    if postings.size >= common_count { now_common.push_unique(mention.key) }
+    if postings.size >= common_count { now_common.push(mention.key) }
   }
 
   now_common
@@ -258,8 +268,15 @@ fn Root.make_common(edit self, store: Store, term: TermId) {
   for posting in @postings[term].take() {
     slot = @slots[posting.number()]
     if slot == nowhere { continue }
-    at = store.terms_of(posting.number()).find(term) else panic("a posting's item has its term")
-    @add_to_column(column, slot, store.weights_of(posting.number())[at])
+
+    // The exact weight only helps with ties, which isn't worth a search through a long item.
+    weight = if store.terms_of(posting.number()).size < long_item {
+      store.weight_or_zero(posting.number(), term)
+    } else {
+      min(F64(ceiling_of(posting.level)), 1e20)
+    }
+
+    @add_to_column(column, slot, weight)
   }
 }
 

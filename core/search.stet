@@ -1,5 +1,5 @@
 // Gives a search's results one at a time. They're worked out in rounds, each of which finds the
-// next few, and there are ten times as many after each.
+// next few. The rounds grow, so that reading every result takes only a few.
 
 import ./round { Survey }
 import ./root { Root }
@@ -52,7 +52,7 @@ pub fn Results.top(edit self, count: Size) -> List<Hit> {
 fn Results.find_more(edit self, at_least: Size) {
   if @is_exhausted { return }
 
-  count = max(at_least, 9 * @found_in_all)
+  count = max(at_least, min(9 * @found_in_all, 3 * @found_in_all + 60))
   (hits, scored) = @survey.best_after(@hits.last(), count)
   (@taken, @is_exhausted) = (0, hits.size < count)
   @found_in_all += hits.size

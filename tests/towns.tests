@@ -45,9 +45,9 @@ fn World.some_word(edit self) -> Text {
   if rank % 7 == 0 { "a rather long word {rank}" } else { "w{rank}" }
 }
 
-fn World.put(edit self, edit index: Index, id: Int) {
+fn World.put(edit self, edit index: Index, id: Int, most_words: Int = 6) {
   var terms = Map<Text, F64>()
-  for _ in 0..@rng.below(7) { terms.put(@some_word(), @some_weight()) }
+  for _ in 0..@rng.below(most_words + 1) { terms.put(@some_word(), @some_weight()) }
   item = Item { id, position: @some_point(), terms: terms.into_list() }
   index.put(item)
   @items[id] = item
@@ -119,4 +119,12 @@ test "the first results are the plain search's, in generated worlds" (
 ) {
   set_time_limit(120s)
   check_sizes(layout, weighting, seed, sizes.map(size => Int(size) * 12))
+}
+
+test "the first results are the plain search's, among items with hundreds of words" {
+  set_time_limit(120s)
+  var world = World { layout: :towns, weighting: each(Weighting.all), rng: random.new(2) }
+  var index = Index.new()
+  for id in 0..150 { world.put(edit index, id, 600) }
+  world.check_searches(index, 10)
 }
