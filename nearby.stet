@@ -87,8 +87,9 @@ pub fn Index.has(self, id: Int) -> Bool { @store.find(id) is not none }
 
 // Stores an item, in place of any that has its id. If it's refused, nothing changes.
 pub fn Index.put(edit self, item: Item) fails Problem {
-  tested claim succeeds == (is_in_the_plane(item.position) and are_valid(item.terms))
-  tested claim if fails { identical(self, old self) } else { @has(item.id) }
+  claim succeeds == (is_in_the_plane(item.position) and are_valid(item.terms))
+  claim if fails { identical(self, old self) }
+  tested claim if succeeds { @has(item.id) }
 
   position = checked_position(item.position)
   @store.prefetch_id(item.id)
@@ -115,7 +116,7 @@ pub fn Index.remove(edit self, id: Int) -> Item? {
   position = @discard(number)
 
   (ids, weights) = (@store.terms_of(number), @store.weights_of(number))
-  for term in ids { @vocabulary.prefetch_word(term) }
+  @vocabulary.prefetch_words(ids)
   terms = List.filled_by(ids.size, at => (copy @vocabulary.word(ids[at]), F64(weights[at])))
   if @store.is_wasteful() { @compact() }
   Item { id, position: Point { x: position.x, y: position.y }, terms }
@@ -212,7 +213,7 @@ fn checked_weight(word: Str, weight: F64) -> Weight fails Problem {
 
 // A quick test that nearly every valid item passes. It also starts loading the item's words.
 simd fn are_plainly_valid(terms: [(Text, F64)], known: Vocabulary) -> Bool {
-  tested claim if result { are_valid(terms) }
+  claim if result { are_valid(terms) }
 
   var hashes = [u32(0); 32], are_in_range = true
   if terms.size > hashes.size { return false }

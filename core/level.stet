@@ -12,7 +12,7 @@ const exponent_gap = (1023 - 127) << 8
 
 pub inline fn level_of(weight: F64) -> Level {
   require 0.0 <= weight <= 1e20
-  tested claim result > 0 and F64(ceiling_of(result)) >= weight
+  claim result > 0 and F64(ceiling_of(result)) >= weight
 
   rounded_up = (weight.abs().bits() + ((1 << dropped_bits) - 1)) >> dropped_bits
   Level(max(Int(rounded_up) - exponent_gap, least_level))

@@ -85,7 +85,9 @@ pub inline fn Vocabulary.prefetch(self, word: Str) -> u32 {
   u32(key.hash() >> 32)
 }
 
-pub fn Vocabulary.prefetch_word(self, term: TermId) { @words.prefetch(term) }
+pub fn Vocabulary.prefetch_words(self, terms: [TermId]) {
+  for term in terms { @words[term].bytes.prefetch(0) }
+}
 
 pub fn Vocabulary.word(self, term: TermId) -> Str { @words[term] }
 
