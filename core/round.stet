@@ -9,7 +9,7 @@
 import masks
 import sorted/numbers { sort_u64s }
 import ./district { Extent, each_bit, leaf_count, leaf_size }
-import ./estimate { Estimator, Row, greater, nothing, row_size }
+import ./estimate { Row, greater, nothing, row_size }
 import ./geometry { Position }
 import ./lead { Lead }
 import ./level { Level }
@@ -37,13 +37,9 @@ pub type Survey {
 }
 
 pub fn Survey.new(root: Root, store: Store, take scorer: Scorer) -> Survey {
-  leads =
-    scorer.terms.filter_map(wanted => Lead.of(root, wanted)).sorted_by(lead => not lead.is_graded())
-  graded = leads.count(lead => lead.is_graded())
-  rare = RareItems.new(root, scorer.terms)
   var survey = Survey {
-    inquiry: Inquiry { root, store, estimator: Estimator.new(scorer), scorer, leads, graded },
-    rare,
+    rare: RareItems.new(root, scorer.terms),
+    inquiry: Inquiry.new(root, store, scorer),
   }
 
   survey.estimate_districts()
@@ -285,10 +281,10 @@ inline fn Survey.take_items(
 ) {
   district = @inquiry.root.districts[index]
   var texts = [F32(0); leaf_size], ungraded = [F32(0); leaf_size]
-  for at, lead in @inquiry.leads {
+  for lead in @inquiry.leads {
     column = lead.column_in(district)
     (part, having) = (lead.estimate(column.tops[leaf]), column.lanes[leaf])
-    ungraded_part = if at < @inquiry.graded { 0.0 } else { part }
+    ungraded_part = if lead.is_graded() { 0.0 } else { part }
     for lane in 0..leaf_size {
       has_it = having & (1 << lane) != 0
       texts[lane] += if has_it { part } else { 0.0 }

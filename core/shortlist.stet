@@ -17,9 +17,18 @@ pub data Inquiry {
   store: read Store,
   scorer: Scorer,
   estimator: Estimator,
-  // The first `graded` of these are graded.
+  // The common terms. An exact bound has to add them in this order, which is the query's.
   leads: List<Lead>,
-  graded: Size,
+  // The same, in two parts.
+  graded: List<Lead>,
+  ungraded: List<Lead>,
+}
+
+pub fn Inquiry.new(root: Root, store: Store, take scorer: Scorer) -> Inquiry {
+  leads = scorer.terms.filter_map(wanted => Lead.of(root, wanted))
+  graded = leads.filter(lead => lead.is_graded())
+  ungraded = leads.filter(lead => not lead.is_graded())
+  Inquiry { root, store, estimator: Estimator.new(scorer), scorer, leads, graded, ungraded }
 }
 
 // An item, with estimates of its text score, and of the part of that which no grade tells of.
@@ -75,7 +84,7 @@ pub inline fn Shortlist.add_rare(
   nearness: F32,
 ) {
   district = inquiry.root.districts[index]
-  if inquiry.graded == inquiry.leads.size {
+  if inquiry.ungraded.is_empty() {
     return @add(district, Candidate {
       district: u32(index),
       place: u32(place),
@@ -85,10 +94,8 @@ pub inline fn Shortlist.add_rare(
   }
 
   var rest = nearness
-  for lead in inquiry.leads[..inquiry.graded] { rest += lead.estimate(lead.district_tops[index]) }
-  for lead in inquiry.leads[inquiry.graded..] {
-    lead.column_in(district).lanes.prefetch(place / leaf_size)
-  }
+  for lead in inquiry.graded { rest += lead.estimate(lead.district_tops[index]) }
+  for lead in inquiry.ungraded { lead.column_in(district).lanes.prefetch(place / leaf_size) }
 
   @unprobed.push(RareCandidate { district: u32(index), place: u32(place), rare, rest })
 }
@@ -131,7 +138,7 @@ fn Shortlist.probe(edit self, inquiry: Inquiry) {
     RareCandidate { district: index, place, rare, rest } = @unprobed[at]
     district = inquiry.root.districts[index]
     var ungraded = rare, has_required = true
-    for lead in inquiry.leads[inquiry.graded..] {
+    for lead in inquiry.ungraded {
       has_it = lead.column_in(district).has(Place(place))
       ungraded += lead.estimate(lead.district_tops[index] * u16(has_it))
       has_required &= has_it | (not lead.is_required)
@@ -154,7 +161,7 @@ simd fn Shortlist.locate(edit self, inquiry: Inquiry) {
     for k, each in row {
       member = districts[each.district].members[each.place]
       var text = each.ungraded, is_possible = member.number != nobody
-      for lead in inquiry.leads[..inquiry.graded] {
+      for lead in inquiry.graded {
         grade = lead.grade_in(member.grades)
         text += lead.estimate_by_grade(grade)
         is_possible &= (grade != 0) | (not lead.is_required)

@@ -2,7 +2,7 @@
 // that a fast search could get wrong. It reads only the first results, since that's when a search
 // skips the most.
 
-import nearby { Falloff, Hit, Index, Item, Point, Query, QueryTerm }
+import nearby { Falloff, Hit, Index, Item, Point, Query, QueryTerm, preferred, required }
 import random
 import ./plain
 
@@ -127,4 +127,40 @@ test "the first results are the plain search's, among items with hundreds of wor
   var index = Index.new()
   for id in 0..150 { world.put(edit index, id, 600) }
   world.check_searches(index, 10)
+}
+
+test "a bound adds its terms in the query's order, since a sum in another could round lower" {
+  set_time_limit(120s)
+  var world = World { layout: :towns, weighting: :even, rng: random.new(3) }, index = Index.new()
+  terms = List.filled_by(40, n => ("w{n}", world.rng.float()))
+  for id in 0..200 {
+    world.items[id] = Item { id, position: world.some_point(), terms }
+    index.put(world.items[id])
+  }
+
+  for _ in 0..40 {
+    wanted = world.rng.sample(terms, 5).map(((word, _)) => preferred(word))
+    query = Query { near: world.some_point(), terms: wanted, falloff: :linear(1e-9) }
+    expect first_hits(index, query, 10)
+      == plain.search(world.items.values(), query).first_items(120)
+  }
+}
+
+test "the first results are the plain search's, after the common words have become rare" {
+  set_time_limit(120s)
+  var world = World { layout: :towns, weighting: :even, rng: random.new(4) }, index = Index.new()
+  for id in 0..70 {
+    terms = List.filled_by(30, n => ("w{1999 - n}", world.rng.float()))
+    world.items[id] = Item { id, position: world.some_point(), terms }
+    index.put(world.items[id])
+  }
+
+  for id in 70..22_000 { world.put(edit index, id) }
+  world.check_searches(index, 20)
+  query = Query {
+    ..world.some_query(),
+    terms: [required("w1999"), preferred("w1980"), preferred("w1")],
+  }
+
+  expect first_hits(index, query, 10) == plain.search(world.items.values(), query)
 }
