@@ -3,20 +3,20 @@
 //
 // The summaries are kept by term, so that a search reads only those of its own terms. A common term
 // has a column in every district. A rare one would leave those nearly empty, so it just has a list
-// of postings, from which a search fills in the columns that it needs.
+// of postings, which a search sorts into the districts.
 
 import hint
 import ./district as branches {
   Column, District, Extent, Member, Place, arrange_in_leaves, capacity, each_bit, growth_step,
   leaf_size, nobody, sort_lengthwise,
 }
+import ./entry { TermId, Weight }
 import ./estimate { row_size }
 import ./geometry { Axis, Position }
 import ./grades { grade_of, graded_columns, top_grade }
 import ./level { Level, ceiling_of, level_of }
 import ./router { Router }
 import ./store { Number, Store }
-import ./entry { TermId, Weight }
 
 // An item's district times `capacity`, plus its place there.
 pub type Slot = u32
@@ -158,6 +158,7 @@ pub fn Root.settle_arrivals(edit self, store: Store) {
   hint.no_inline()
 
   var mention_count = 0
+  district_count = @districts.size
   for at in 0..@arrivals.size {
     while @districts[@homes[at]].is_full() {
       @make_room(store, @homes[at], @arrivals[at].position)
@@ -193,6 +194,7 @@ pub fn Root.settle_arrivals(edit self, store: Store) {
   }
 
   @scratch = mentions
+  if @districts.size > district_count { @drop_thin_columns() }
 }
 
 inline fn Root.admit(edit self, store: Store, member: Member, home: Int) {
@@ -280,6 +282,13 @@ fn Root.make_common(edit self, store: Store, term: TermId) {
   }
 }
 
+// A term that was common while the index was small may not be any more.
+fn Root.drop_thin_columns(edit self) {
+  for column in reverse 1..@commons.size {
+    if @commons[column].count < @common_count() / 2 { @make_rare(column) }
+  }
+}
+
 // Turns a column back into postings, each of which has its leaf's top level.
 fn Root.make_rare(edit self, column: Int) {
   edit postings = @postings[@commons[column].term]
@@ -312,10 +321,6 @@ fn Root.make_rare(edit self, column: Int) {
 // to send `inside` to it.
 fn Root.make_room(edit self, store: Store, full: Int, inside: Position) {
   hint.no_inline()
-
-  for column in reverse 1..@commons.size {
-    if @commons[column].count < @common_count() / 2 { @make_rare(column) }
-  }
 
   var members = @districts[full].remaining()
   if members.size <= capacity * 3 / 4 { return @rebuild(store, full, members) }

@@ -13,6 +13,7 @@ import ./estimate { Row, greater, nothing, row_size }
 import ./geometry { Position }
 import ./lead { Lead }
 import ./level { Level }
+import ./rank { Rank, estimate_of, index_of, rank_of }
 import ./rare { RareItems }
 import ./root { Root }
 import ./scoring { Hit, Scorer }
@@ -83,21 +84,6 @@ inline fn squared_distances_of(extents: [Extent], origin: Position) -> [F64; row
   for k, extent in extents { squares[k] = extent.area.squared_distance_from(origin) }
   squares
 }
-
-// A branch's estimate, its squared distance and an index, packed so that the more promising of two
-// is the greater.
-type Rank = u64
-
-const index_bits = 22
-
-inline fn rank_of(estimate: F32, squared_distance: F32, index: Int) -> Rank {
-  remoteness = (u64(squared_distance.bits() >> 20) << index_bits) | u64(index)
-  (u64(estimate.bits()) << 33) | (remoteness ^ ((1 << 33) - 1))
-}
-
-inline fn estimate_of(rank: Rank) -> F32 { F32.from_bits(u32(rank >> 33)) }
-
-inline fn index_of(rank: Rank) -> Int { Int(~rank & ((1 << index_bits) - 1)) }
 
 // Returns the best `count` hits that rank below `after`, in order, and how many items it scored.
 pub simd fn Survey.best_after(self, after: Hit?, count: Size) -> (List<Hit>, Int) {
@@ -188,51 +174,40 @@ inline fn Survey.take_rare_items(self, edit shortlist: Shortlist, index: Int) {
 // Says whether a branch's items that have no rare term may include one that's above the floor.
 inline fn Survey.is_worth_opening(
   self,
-  floor: Hit,
+  shortlist: Shortlist,
   estimate: F32,
   extent: Extent,
   top_of: fn(Lead) -> Level,
 ) -> Bool {
-  if @inquiry.estimator.is_well_above(estimate, floor.score) { return true }
+  if @inquiry.estimator.is_well_above(estimate, shortlist.floor.score) { return true }
 
   var text_score = 0.0
   for lead in @inquiry.leads { text_score += lead.bound(top_of(lead)) }
   distance = extent.area.distance_from(@inquiry.scorer.origin)
   distance_score = @inquiry.scorer.distance_score(distance)
   score = text_score + distance_score
-  Hit { id: extent.least_id, score, text_score, distance_score, distance }.ranks_above(floor)
+  bound = Hit { id: extent.least_id, score, text_score, distance_score, distance }
+  bound.ranks_above(shortlist.floor)
 }
 
 // Looks among a district's items that have no rare term.
 simd fn Survey.open(self, edit shortlist: Shortlist, edit sifted: Sifted, index: Int) {
+  (estimate, nearness) = (at_district(@estimates, index), at_district(@nearness, index))
   extent = @inquiry.root.extents[index]
-  if not @is_worth_opening(
-    shortlist.floor,
-    at_district(@estimates, index),
-    extent,
-    lead => lead.district_tops[index],
-  ) {
+  if not @is_worth_opening(shortlist, estimate, extent, lead => lead.district_tops[index]) {
     return
   }
 
-  district = @inquiry.root.districts[index]
-  sifted.sift(district, @inquiry.leads, at_district(@nearness, index), shortlist.threshold)
+  sifted.sift(@inquiry.root.districts[index], @inquiry.leads, nearness, shortlist.threshold)
   if sifted.leaves == 0 { return }
   @rare.each_in(index, (place, _) => sifted.leave_out(place))
 
   if sifted.has_more_than(few_in_a_district) {
     @open_best_leaves(edit shortlist, sifted, index)
   } else {
-    each_bit(
-      sifted.leaves,
-      leaf => @take_items(
-        edit shortlist,
-        index,
-        leaf,
-        sifted.lanes[leaf],
-        at_district(@nearness, index),
-      ),
-    )
+    each_bit(sifted.leaves, leaf => {
+      @take_items(edit shortlist, index, leaf, sifted.lanes[leaf], nearness)
+    })
   }
 }
 
@@ -258,12 +233,8 @@ simd fn Survey.open_best_leaves(self, edit shortlist: Shortlist, sifted: Sifted,
     if best == 0 or estimate_of(best) < shortlist.threshold { return }
     leaf = index_of(best)
     ranks[leaf] = 0
-    if @is_worth_opening(
-      shortlist.floor,
-      estimate_of(best),
-      district.extents[leaf],
-      lead => lead.column_in(district).tops[leaf],
-    ) {
+    (estimate, extent) = (estimate_of(best), district.extents[leaf])
+    if @is_worth_opening(shortlist, estimate, extent, lead => lead.column_in(district).tops[leaf]) {
       @take_items(edit shortlist, index, leaf, sifted.lanes[leaf], nearness[leaf])
       shortlist.catch_up_if_due(@inquiry)
     }

@@ -1,10 +1,10 @@
-// Scores an item for a query, and bounds the scores in a branch.
+// Scores an item for a query.
 
 part lemmas/scoring
 
 import ./falloff { Falloff }
-import ./geometry { Area, Distance, Position }
 import ./entry { Entry, TermId, Weight, Weights, outweighs }
+import ./geometry { Area, Distance, Position }
 
 // One of a query's terms. Its id is none if no item has the word.
 pub data Wanted { term: TermId?, weight: Weight, is_required: Bool }
@@ -45,8 +45,8 @@ pub fn Scorer.hit(self, entry: Entry) -> Hit? {
   @rate(Area.at(entry.position), entry.id, entry.weights)
 }
 
-// Items and summaries go through the same operations in the same order, and each operation keeps
-// the order of its arguments as it rounds. So a bound needs no margin for error.
+// Rates an item, or a branch as if it were one. Each operation keeps the order of its arguments as
+// it rounds, so a branch's rating is a bound that needs no margin for error.
 fn Scorer.rate(self, area: Area, id: Int, weights: Weights) -> Hit? {
   claim never panics
   claim terminates
