@@ -1,5 +1,6 @@
 import ./falloff { Falloff }
 import ./geometry { Distance, Position }
+import ./level { ceiling_of, level_of }
 
 fn check_estimate(scorer: Scorer, distance: Distance) -> F32 {
   estimator = Estimator.new(scorer)
@@ -19,5 +20,17 @@ test "an estimate is just above the score, along the whole of each curve" {
   for step in 0..3000 {
     distance = half * F64(step * step) / 9000.0
     expect F64(check_estimate(scorer, distance)) <= scorer.distance_score(distance) + 0.003 * 1e9
+  }
+}
+
+test "an estimate of a product reaches its threshold, though it may underflow or overflow" {
+  falloff = Falloff { curve: :linear, half_distance: 1.0 }
+  scorer = Scorer { origin: Position { x: 0.0, y: 0.0 }, terms: [], falloff, distance_weight: 1.0 }
+  weight = each(5e-324, 1.3e-44, 1.1e-22, 0.7, 1e20)
+  var other = 1e20
+  while other > 1e-50 {
+    threshold = Estimator.new(scorer).threshold_for(weight * other)
+    expect threshold.is_finite() and factor_of(weight) * ceiling_of(level_of(other)) >= threshold
+    other *= 0.93
   }
 }

@@ -8,12 +8,12 @@ const rare: TermId = 1
 const unused: TermId = 2
 
 // A grid of 60 by 60 entries, of which only the last has the rare term.
-fn town(spacing: F64) -> (Root, Store) {
+fn town(spacing: F64, weight: Weight = 1.0) -> (Root, Store) {
   var root = Root.new(), store = Store.new()
   root.expect_terms(3)
   for id in 0..3600 {
     position = Position { x: F64(id % 60) * spacing, y: F64(id / 60) * spacing }
-    number = store.add(id, if id == 3599 { 2 } else { 1 }, at => ([common, rare][at], Weight(1.0)))
+    number = store.add(id, if id == 3599 { 2 } else { 1 }, at => ([common, rare][at], weight))
     root.insert(store, number, position, root.home_for(position))
   }
 
@@ -59,7 +59,7 @@ test "branches without a required term are never opened" {
 }
 
 test "a tie among all the entries doesn't have them all scored" {
-  (root, store) = town(0.0)
+  (root, store) = town(0.0, each(1.0, 0.7))
   var results = start(root, store, from_the_corner(common, false))
   expect ids(results.top(3)) == [0, 1, 2] and results.items_scored <= 48
 }
