@@ -5,7 +5,6 @@
 
 pub module
 
-import hint
 import masks
 import ./core/entry { TermId, Weight }
 import ./core/falloff as curves { Curve, HalfDistance }
@@ -130,8 +129,6 @@ fn Index.discard(edit self, number: Number) -> Position {
 
 // Builds the index again, without the words, postings and room that removed items have left.
 fn Index.compact(edit self) {
-  hint.no_inline()
-
   members = replace(edit @root, Root.new()).members()
   old_store = replace(edit @store, Store.new())
   old_vocabulary = replace(edit @vocabulary, Vocabulary.new())

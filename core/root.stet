@@ -5,7 +5,6 @@
 // has a column in every district. A rare one would leave those nearly empty, so it just has a list
 // of postings, which a search sorts into the districts.
 
-import hint
 import ./district as branches {
   Column, District, Extent, Member, Place, arrange_in_leaves, capacity, each_bit, growth_step,
   leaf_size, nobody, sort_lengthwise,
@@ -155,8 +154,6 @@ pub fn Root.members(self) -> List<Member> {
 
 // Moves the arrivals into districts.
 pub fn Root.settle_arrivals(edit self, store: Store) {
-  hint.no_inline()
-
   var mention_count = 0
   district_count = @districts.size
   for at in 0..@arrivals.size {
@@ -320,8 +317,6 @@ fn Root.make_rare(edit self, column: Int) {
 // Builds a full district again, as two unless many of its items have been removed. The router has
 // to send `inside` to it.
 fn Root.make_room(edit self, store: Store, full: Int, inside: Position) {
-  hint.no_inline()
-
   var members = @districts[full].remaining()
   if members.size <= capacity * 3 / 4 { return @rebuild(store, full, members) }
 

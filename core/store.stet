@@ -1,6 +1,5 @@
 // Keeps the items' ids, terms and weights in a few long lists, and finds an item by its id.
 
-import hint
 import masks
 import ./entry { TermId, Weight }
 
@@ -69,10 +68,7 @@ inline fn Store.run_of(self, number: Number) -> (Size, Size) {
   (Size(run >> 16), if size < long { size } else { @long_size_of(number) })
 }
 
-fn Store.long_size_of(self, number: Number) -> Size {
-  hint.no_inline()
-  @long_sizes[number]
-}
+fn Store.long_size_of(self, number: Number) -> Size { @long_sizes[number] }
 
 pub inline fn Store.terms_of(self, number: Number) -> [TermId] {
   (start, size) = @run_of(number)

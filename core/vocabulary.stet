@@ -4,7 +4,6 @@
 // long word, or one whose bucket and the next are full, goes in a Map. So words that were chosen to
 // collide only slow this down to a Map's speed.
 
-import hint
 import ./entry { TermId }
 
 const longest_short_word = 15
@@ -64,8 +63,6 @@ pub inline fn Vocabulary.find(self, word: Str) -> TermId? {
 }
 
 fn Vocabulary.find_further(self, word: Str) -> TermId? {
-  hint.no_inline()
-
   if word.size <= longest_short_word {
     key = key_of(word)
     home = @bucket_for(key)
@@ -97,8 +94,6 @@ pub fn Vocabulary.size(self) -> Size { @words.size }
 pub inline fn Vocabulary.intern(edit self, word: Str) -> TermId { @find(word) else @add(word) }
 
 fn Vocabulary.add(edit self, word: Str) -> TermId {
-  hint.no_inline()
-
   if @words.size >= @buckets.size * words_per_bucket { @grow() }
   term = TermId(@words.size)
   @words.push(word)
