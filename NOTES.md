@@ -23,4 +23,5 @@
 - A query with no terms ranks every item by distance, and an item may have no terms.
 - An item past the end of a linear falloff is still a result, with a distance score of 0.
 - Changing an index while its results are still in use is a compile error.
+- A search works out a few more results than were asked for, so `items_scored` rises in steps.
 - A removed item comes back with its terms in the order in which they were given.

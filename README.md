@@ -1,8 +1,8 @@
 # nearby
 A Stet package that ranks items by a blend of word relevance and distance, so that a search for
 "late bakery" can weigh a good match across town against a fair one next door. It keeps the items in
-a k-d tree whose branches summarize their vocabulary, and skips each branch that can't hold the next
-result.
+a wide spatial tree whose branches summarize their vocabulary, and skips each branch that can't hold
+the next results.
 
 Add it to your project with `stet add PATH_TO_THIS_FOLDER local/nearby`.
 
@@ -34,7 +34,7 @@ That prints `2: 1.90 + 0.29` and then `1: 0.80 + 0.87`. demo/main.stet is a long
 | `index.remove(id)` | Takes an item out and returns it, or returns none. |
 | `index.has(id)`, `index.size()` | Say whether an id is stored, and how many are. |
 | `index.search(query)` | Starts a search, which borrows the index. |
-| `results.next()`, `for hit in results` | Work out one result at a time, best first. |
+| `results.next()`, `for hit in results` | Return one result at a time, best first. |
 | `results.top(n)` | Returns the next `n` results, or as many as there are. |
 | `results.items_scored` | Says how many items the search has looked at so far. |
 
@@ -58,27 +58,45 @@ lines, so project latitudes and longitudes first. So that no score overflows, co
 `search` fail with a `Problem` on any other number, and `put` also does if an item repeats a word.
 
 ## Speed
-On a million items of six terms each, a search for the top ten takes 1 to 2 ms and scores about
-2,000 of them. A `put` or a `remove` takes 5 to 16 µs on average, and the index takes about 1.3 GB.
-Now and then a change rebuilds a lopsided branch, which at that size can take a second. To time it
-yourself, run `stet build bench/main.stet -o tmp/bench && tmp/bench 1000000`.
+bench/day.stet puts a million items of 3 to 20 words in 300 towns, and then mixes 20,000 searches
+with 200,000 changes. On one core of a shared 2 GHz server, that takes 5 to 6 s and 350 MB:
+
+| A `put` | A change | A search for the top ten | One that reads on to a hundred |
+|-|-|-|-|
+| 1.7 µs | 3.5 µs | 120 µs | 350 µs |
+
+To time it yourself, run `stet build bench/day.stet -o tmp/day && tmp/day`. bench/odd.stet times
+tiny indexes, ties, sorted arrivals and other loads that are unlike it.
+- Once half as much has been removed or replaced as is left, that change builds the index again. It
+  takes about as long as putting the items did, and needs room for a second copy of their terms.
+- Scoring an item reads through its words, so items of thousands of words are slower to search.
+
+## How it works
+The tree has three levels: a root, districts of up to 2,048 items, and leaves of 32. Each district
+and leaf knows its area, and the summaries of their vocabulary are kept by word, so that a search
+reads only its own words'. In core/:
+
+| To | Read |
+|-|-|
+| Turn words into numbers, and keep each item's weights | vocabulary, store |
+| Place an item, and keep the summaries | root, router, district, level, grades |
+| Bound the branches for a query, and open the best | round, lead, rare, sieve, estimate, rank |
+| Score the items that are left, and hand out the hits | shortlist, scoring, falloff, search |
 
 ## What's proved
 These hold for the floating-point numbers that the code really computes, with no tolerance.
-- A search returns exactly what scoring every item in the tree would, each once, best first. No
-  skipped branch holds anything better than the result that you're given.
-- Inserting into the tree adds just that item, and removing from it takes out at most one, with the
-  id that was asked for. After either, every branch's summary covers all that's beneath it.
-- Of two items with the same terms and weights, the one with the smaller `distance` ranks higher.
-- An item is a result exactly when it has every required term.
+- Of two items with the same terms and weights, the one with the smaller `distance` gets the hit
+  that ranks higher.
+- Scoring an item gives a hit exactly when it has every required term.
 - A score is the sum of its two parts, and the text part is the weighted sum above.
 - An item or a query is refused exactly when a number is out of range or an item repeats a word,
   and a refused item changes nothing.
 
-The proofs are about the tree, which knows each word by a number. The rest is only tested, mostly
-against a plain Map whose items are all scored, through generated changes:
-- that words get the right numbers, and that `put` and `remove` pass the right item to the tree;
+Those are about one item's score, in which each word is a number. **That a search finds the right
+items is only tested,** against a plain version that scores and sorts every item (tests/plain.tests),
+through generated changes. So these are tested and not proved:
+- that a search returns exactly what scoring every item would, each once, best first;
+- that `put` and `remove` change just that item, and every summary still covers all beneath it;
+- that words get the right numbers, and an item is scored by its own weights;
 - that distances and falloffs follow their formulas, the falloffs to within 1e-12;
-- that the tree stays balanced, and that searches end and skip as much as they should.
-
-That a removal finds its item in the tree is tested, and also checked on every call.
+- that searches end, and skip as much as they should.
