@@ -234,6 +234,7 @@ fn check_terms(terms: [(Text, F64)]) fails Problem {
 
   var checked = Map<Str, Weight>()
   for at, (word, weight) in terms {
+    // The map has just the words so far.
     invariant every i in 0..at { checked.has(terms[i].0) }
     invariant every seen, _ in checked {
       any i in 0..at { terms[i].0 == seen }

@@ -120,8 +120,6 @@ pub proof fn nearer_ranks_higher(scorer: Scorer, a: Entry, b: Entry) {
     near.score >= far.score and near.ranks_above(far) and not far.ranks_above(near)
   }
 
-  prove outweighs(a.weights, b.weights) and outweighs(b.weights, a.weights)
-
   if Area.at(a.position).distance_from(scorer.origin)
       <= Area.at(b.position).distance_from(scorer.origin) {
     better_rates_no_lower(
