@@ -162,6 +162,8 @@ fn scorer_for(query: Query, known: Vocabulary) -> Scorer fails Problem {
     result.origin.x == query.near.x
       and result.origin.y == query.near.y
       and result.distance_weight == query.distance_weight
+      and result.falloff.curve == query.falloff.curve()
+      and result.falloff.half_distance == query.falloff.half_distance()
   }
 
   // No term is dropped, and a required one stays required, even if no item has its word.
@@ -246,13 +248,24 @@ fn check_terms(terms: [(Text, F64)]) fails Problem {
 
 spec fn is_in_the_plane(point: Point) -> Bool { point.x.abs() <= 1e20 and point.y.abs() <= 1e20 }
 
-spec fn is_in_range(query: Query) -> Bool {
-  half_distance = match query.falloff {
+spec fn Falloff.curve(self) -> Curve {
+  match self {
+    :linear(_) => :linear
+    :reciprocal(_) => :reciprocal
+    :exponential(_) => :exponential
+    :gaussian(_) => :gaussian
+  }
+}
+
+spec fn Falloff.half_distance(self) -> F64 {
+  match self {
     :linear(half) | :reciprocal(half) | :exponential(half) | :gaussian(half) => half
   }
+}
 
+spec fn is_in_range(query: Query) -> Bool {
   is_in_the_plane(query.near)
-    and 1e-20 <= half_distance <= 1e20
+    and 1e-20 <= query.falloff.half_distance() <= 1e20
     and 0.0 <= query.distance_weight <= 1e20
     and every term in query.terms { 0.0 <= term.weight <= 1e20 }
 }

@@ -28,6 +28,8 @@ const ln_2 = 0.6931471805599453
 
 pub fn Falloff.closeness(self, distance: Distance) -> Closeness {
   claim never panics
+  claim if @curve is :linear { result == max(1.0 - distance / @half_distance / 2.0, 0.0) }
+  claim if @curve is :reciprocal { result == 1.0 / (1.0 + distance / @half_distance) }
 
   ratio: Ratio = distance / @half_distance
   match @curve {

@@ -79,11 +79,31 @@ fn gap(at: Coordinate, low: Coordinate, high: Coordinate) -> F64 {
   max(max(low - at, at - high), 0.0)
 }
 
+pub spec fn Position.straight_line_to(self, other: Position) -> Distance {
+  (across, up) = (apart(@x, other.x), apart(@y, other.y))
+  (across * across + up * up).sqrt()
+}
+
+spec fn apart(a: Coordinate, b: Coordinate) -> F64 {
+  if a > b { a - b } else { b - a }
+}
+
 pub spec fn Area.encloses(self, inner: Area) -> Bool {
   @low.x <= inner.low.x
     and inner.high.x <= @high.x
     and @low.y <= inner.low.y
     and inner.high.y <= @high.y
+}
+
+// The distance to an area that's a single point is the straight line to it.
+pub proof fn distance_to_a_point(position: Position, origin: Position) {
+  claim Area.at(position).distance_from(origin) == position.straight_line_to(origin)
+
+  gap_to_a_point(origin.x, position.x)
+  gap_to_a_point(origin.y, position.y)
+  (across, up) = (gap(origin.x, position.x, position.x), gap(origin.y, position.y, position.y))
+  length_rises(across, up, apart(position.x, origin.x), apart(position.y, origin.y))
+  length_rises(apart(position.x, origin.x), apart(position.y, origin.y), across, up)
 }
 
 // Even after rounding, an area is no further away than anything inside it.

@@ -40,8 +40,11 @@ pub fn Scorer.hit(self, entry: Entry) -> Hit? {
     hit.id == entry.id
       and hit.score == hit.text_score + hit.distance_score
       and hit.text_score == weighted_sum(@terms, entry.weights)
+      and hit.distance == entry.position.straight_line_to(@origin)
+      and hit.distance_score == @distance_weight * @falloff.closeness(hit.distance)
   }
 
+  proof geometry.distance_to_a_point(entry.position, @origin)
   @rate(Area.at(entry.position), entry.id, entry.weights)
 }
 

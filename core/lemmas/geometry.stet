@@ -22,3 +22,7 @@ proof fn root_rises(low: F64, high: F64) {
   require 0.0 <= low <= high
   claim low.sqrt() <= high.sqrt()
 }
+
+proof fn gap_to_a_point(at: Coordinate, point: Coordinate) {
+  claim gap(at, point, point) == apart(point, at)
+}
