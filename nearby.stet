@@ -13,7 +13,7 @@ import ./core/root { Root }
 import ./core/scoring { Scorer, Wanted }
 import ./core/search
 import ./core/store { Number, Store }
-import ./core/vocabulary { Vocabulary }
+import ./core/vocabulary { Vocabulary, is_term_for }
 
 // A place in the plane, in any unit. Each coordinate has to be from -1e20 to 1e20.
 pub data Point { x: F64, y: F64 }
@@ -74,7 +74,14 @@ pub Problem is Shown {
   }
 }
 
-pub type Index { root: Root, store: Store, vocabulary: Vocabulary }
+pub type Index {
+  root: Root,
+  store: Store,
+  vocabulary: Vocabulary,
+  // The terms of the item that's being added. It's kept so that a put needn't allocate.
+  incoming: List<(TermId, Weight)> = [],
+}
+  claim @vocabulary.is_valid()
 
 pub fn Index.new() -> Index {
   Index { root: Root.new(), store: Store.new(), vocabulary: Vocabulary.new() }
@@ -98,11 +105,14 @@ pub fn Index.put(edit self, item: Item) fails Problem {
 
   // This comes before the words are looked up, so that it's done while they're being loaded.
   home = @root.home_for(position)
-  edit vocabulary = @vocabulary
-  number = @store.add(item.id, item.terms.size, at => {
-    (vocabulary.intern(item.terms[at].0), item.terms[at].1)
-  })
+  @incoming.clear()
+  for (word, weight) in item.terms {
+    invariant @vocabulary.is_valid()
 
+    @incoming.push((@vocabulary.intern(word), weight))
+  }
+
+  number = @store.add(item.id, @incoming)
   @root.expect_terms(@vocabulary.size())
   @root.insert(@store, number, position, home)
   if @store.is_wasteful() { @compact() }
@@ -134,14 +144,19 @@ fn Index.compact(edit self) {
   old_vocabulary = replace(edit @vocabulary, Vocabulary.new())
   var new_ids = List<TermId?>.filled(old_vocabulary.size(), none)
   for member in members {
-    (ids, weights) = (old_store.terms_of(member.number), old_store.weights_of(member.number))
-    edit vocabulary = @vocabulary
-    number = @store.add(old_store.id_of(member.number), ids.size, at => {
-      term = new_ids[ids[at]] else vocabulary.intern(old_vocabulary.word(ids[at]))
-      new_ids[ids[at]] = term
-      (term, weights[at])
-    })
+    invariant @vocabulary.is_valid()
 
+    (ids, weights) = (old_store.terms_of(member.number), old_store.weights_of(member.number))
+    @incoming.clear()
+    for at, old_id in ids {
+      invariant @vocabulary.is_valid()
+
+      term = new_ids[old_id] else @vocabulary.intern(old_vocabulary.word(old_id))
+      new_ids[old_id] = term
+      @incoming.push((term, weights[at]))
+    }
+
+    number = @store.add(old_store.id_of(member.number), @incoming)
     @root.expect_terms(@vocabulary.size())
     @root.insert(@store, number, member.position, @root.home_for(member.position))
   }
@@ -157,6 +172,7 @@ pub fn Index.search(self, query: Query) -> Results fails Problem {
 }
 
 fn scorer_for(query: Query, known: Vocabulary) -> Scorer fails Problem {
+  proved require known.is_valid()
   claim succeeds == is_in_range(query)
   claim if succeeds {
     result.origin.x == query.near.x
@@ -169,11 +185,9 @@ fn scorer_for(query: Query, known: Vocabulary) -> Scorer fails Problem {
   // No term is dropped, and a required one stays required, even if no item has its word.
   claim if succeeds {
     result.terms.size == query.terms.size and every at, term in query.terms {
-      result.terms[at] == Wanted {
-        term: known.find(term.word),
-        weight: term.weight,
-        is_required: term.is_required,
-      }
+      is_term_for(known.words, term.word, result.terms[at].term)
+        and identical(F64(result.terms[at].weight), term.weight)
+        and result.terms[at].is_required == term.is_required
     }
   }
 

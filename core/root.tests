@@ -32,7 +32,7 @@ fn Rig.some_position(edit self, id: Int) -> Position {
 fn Rig.insert(edit self, terms: [TermId]) {
   id = @root.slots.size
   position = @some_position(id)
-  number = @store.add(id, terms.size, at => (terms[at], Weight(F64(@rng.below(9)) * 0.7)))
+  number = @store.add(id, terms.map(term => (term, Weight(F64(@rng.below(9)) * 0.7))))
   @root.expect_terms(term_count)
   @root.insert(@store, number, position, @root.home_for(position))
   @model[number] = position

@@ -13,7 +13,8 @@ fn town(spacing: F64, weight: Weight = 1.0) -> (Root, Store) {
   root.expect_terms(3)
   for id in 0..3600 {
     position = Position { x: F64(id % 60) * spacing, y: F64(id / 60) * spacing }
-    number = store.add(id, if id == 3599 { 2 } else { 1 }, at => ([common, rare][at], weight))
+    terms = [(common, weight), (rare, weight)]
+    number = store.add(id, terms[..if id == 3599 { 2 } else { 1 }])
     root.insert(store, number, position, root.home_for(position))
   }
 

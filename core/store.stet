@@ -133,17 +133,13 @@ pub fn Store.find(self, id: Int) -> Number? {
   if bucket.tags[has_spilled] == 0 { none } else { try @spilled.get(id) }
 }
 
-// Adds an item whose id isn't in the store. It asks `term_at` for each of its `size` terms in turn.
-pub inline fn Store.add(
-  edit self,
-  id: Int,
-  size: Size,
-  term_at: fn(Int) -> (TermId, Weight),
-) -> Number {
+// Adds an item whose id isn't in the store.
+pub inline fn Store.add(edit self, id: Int, given: [(TermId, Weight)]) -> Number {
+  size = given.size
   start = @room_for(size)
   edit terms = @terms[start..start + size]
   edit weights = @weights[start..start + size]
-  for at in 0..size { (terms[at], weights[at]) = term_at(at) }
+  for at in 0..size { (terms[at], weights[at]) = given[at] }
 
   if @size >= @buckets.size * ids_per_bucket { @grow() }
   number = Number(@records.size)

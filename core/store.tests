@@ -7,7 +7,7 @@ fn toggle(edit store: Store, edit model: Model, id: Int, size: Size) {
   } else {
     terms = List.filled_by(size, at => (u32.wrap(id) ^ u32(at), Weight(F64(model.size + at))))
     expect store.find(id) is none
-    number = store.add(id, size, at => terms[at])
+    number = store.add(id, terms)
     expect store.find(id) == number
     model[id] = terms
   }

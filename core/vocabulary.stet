@@ -4,6 +4,8 @@
 // long word, or one whose bucket and the next are full, goes in a Map. So words that were chosen to
 // collide only slow this down to a Map's speed.
 
+part lemmas/vocabulary
+
 import ./entry { TermId }
 
 const longest_short_word = 15
@@ -20,14 +22,45 @@ type Bucket {
   terms: [TermId; bucket_size] = [0; bucket_size],
 }
 
-pub type Vocabulary { buckets: List<Bucket>, others: Map<Text, TermId>, words: List<Text> }
+pub type Vocabulary {
+  buckets: List<Bucket>,
+  others: Map<Text, TermId>,
+  pub readonly words: List<Text>,
+}
+
+// Each word has a number of its own, by which it can be found.
+pub spec fn Vocabulary.is_valid(self) -> Bool {
+  opaque
+  @has_placed(@words.size) and has_no_repeats(@words)
+}
+
+pub spec fn has_no_repeats(words: [Text]) -> Bool {
+  every a in 0..words.size {
+    every b in 0..words.size {
+      if words[a] == words[b] { a == b }
+    }
+  }
+}
+
+// The term is the word's place in the list, or none if it isn't there.
+pub spec fn is_term_for(words: [Text], word: Str, term: TermId?) -> Bool {
+  if term is some(at) {
+    at < words.size and words[at] == word
+  } else {
+    every each in words { each != word }
+  }
+}
 
 pub fn Vocabulary.new() -> Vocabulary {
+  claim result.is_valid() and result.words.size == 0
+
   Vocabulary { buckets: [Bucket {}, Bucket {}], others: Map(), words: [] }
 }
 
 // Only a short word has a key to itself. A long one's is made of its two ends.
 inline fn key_of(word: Str) -> Key {
+  claim never panics
+
   bytes = word.bytes
   mark = u64(min(bytes.size, longest_short_word + 1) + 1) << 56
   if bytes.size < 8 { return Key { low: bytes.load_le64_padded(), high: mark } }
@@ -38,24 +71,50 @@ inline fn key_of(word: Str) -> Key {
   Key { low: bytes.load_le64(0), high: rest | mark }
 }
 
+inline fn Key.equals(self, other: Key) -> Bool {
+  claim result == (self == other)
+
+  (@low ^ other.low) | (@high ^ other.high) == 0
+}
+
 fn Key.hash(self) -> u64 {
   ((@low *% 0x9e37_79b9_7f4a_7c15).rotate_left(29) ^ @high) *% 0xd6e8_feb8_6659_fd93
 }
 
 // It's never the last, so that there's always a next one.
-fn Vocabulary.bucket_for(self, key: Key) -> Int { Int(key.hash().mul_high(u64(@buckets.size - 1))) }
+fn Vocabulary.bucket_for(self, key: Key) -> Int { key.home_among(@buckets.size) }
+
+fn Key.home_among(self, bucket_count: Size) -> Int {
+  require bucket_count >= 2
+  claim never panics
+  claim 0 <= result < bucket_count - 1
+
+  Int(@hash().mul_high(u64(bucket_count - 1)))
+}
 
 // Returns `bucket_size` if the key isn't there. It has no branch, since none could be predicted.
 inline fn Bucket.place_of(self, key: Key) -> Int {
+  claim 0 <= result <= bucket_size
+  claim result == bucket_size or @keys[result] == key
+  claim every at in 0..result { @keys[at] != key }
+
   var matches: u32 = 1 << bucket_size
   for at in 0..bucket_size {
-    matches |= u32((@keys[at].low ^ key.low) | (@keys[at].high ^ key.high) == 0) << at
+    invariant every k in 0..=bucket_size {
+      has_bit(matches, k) == (k == bucket_size or (k < at and @keys[k] == key))
+    }
+
+    matches |= u32(@keys[at].equals(key)) << at
   }
 
   matches.trailing_zeros()
 }
 
 pub inline fn Vocabulary.find(self, word: Str) -> TermId? {
+  proved require @is_valid()
+  claim is_term_for(@words, word, result)
+
+  proof keys_tell_words_apart(@words, word)
   key = key_of(word)
   bucket = @buckets[@bucket_for(key)]
   at = bucket.place_of(key)
@@ -63,6 +122,10 @@ pub inline fn Vocabulary.find(self, word: Str) -> TermId? {
 }
 
 fn Vocabulary.find_further(self, word: Str) -> TermId? {
+  proved require @is_valid()
+  claim is_term_for(@words, word, result)
+
+  proof keys_tell_words_apart(@words, word)
   if word.size <= longest_short_word {
     key = key_of(word)
     home = @bucket_for(key)
@@ -91,9 +154,19 @@ pub fn Vocabulary.word(self, term: TermId) -> Str { @words[term] }
 pub fn Vocabulary.size(self) -> Size { @words.size }
 
 // Returns the word's id, giving it the next one if it has none.
-pub inline fn Vocabulary.intern(edit self, word: Str) -> TermId { @find(word) else @add(word) }
+pub inline fn Vocabulary.intern(edit self, word: Str) -> TermId {
+  proved require @is_valid()
+  claim @is_valid() and is_term_for(@words, word, result)
+  claim (old @words).is_prefix_of(@words)
+
+  @find(word) else @add(word)
+}
 
 fn Vocabulary.add(edit self, word: Str) -> TermId {
+  proved require @is_valid() and is_term_for(@words, word, none)
+  claim @is_valid() and is_term_for(@words, word, result)
+  claim (old @words).is_prefix_of(@words)
+
   if @words.size >= @buckets.size * words_per_bucket { @grow() }
   term = TermId(@words.size)
   @words.push(word)
@@ -103,16 +176,27 @@ fn Vocabulary.add(edit self, word: Str) -> TermId {
 
 // The oldest words tend to be the commonest, and are placed first.
 fn Vocabulary.grow(edit self) {
+  proved require @is_valid()
+  claim @is_valid() and @words == old @words
+
   @buckets = List.filled(@buckets.size * 2, Bucket {})
   @others.clear()
-  for term in 0..@words.size { @place(TermId(term)) }
+  for term in 0..@words.size {
+    invariant @has_placed(term) and @words == old @words
+
+    @place(TermId(term))
+  }
 }
 
 fn Vocabulary.place(edit self, term: TermId) {
+  proved require term < @words.size and @has_placed(term) and has_no_repeats(@words)
+  claim @has_placed(Int(term) + 1) and @words == old @words
+
   if @words[term].size <= longest_short_word {
     key = key_of(@words[term])
     home = @bucket_for(key)
-    for edit bucket in @buckets[home..home + 2] {
+    for index in home..home + 2 {
+      edit bucket = @buckets[index]
       at = bucket.place_of(no_key)
       if at == bucket_size { continue }
       (bucket.keys[at], bucket.terms[at]) = (key, term)
