@@ -12,7 +12,7 @@ import ./core/geometry { Coordinate, Position }
 import ./core/root { Root }
 import ./core/scoring { Scorer, Wanted }
 import ./core/search
-import ./core/store { Number, Store }
+import ./core/store { Store }
 import ./core/vocabulary { Vocabulary, is_term_for }
 
 // A place in the plane, in any unit. Each coordinate has to be from -1e20 to 1e20.
@@ -101,7 +101,10 @@ pub fn Index.put(edit self, item: Item) fails Problem {
   @store.prefetch_id(item.id)
   if not are_plainly_valid(item.terms, @vocabulary) { check_terms(item.terms) }
 
-  if @store.find(item.id) is some(number) { _ = @discard(number) }
+  if @store.find(item.id) is some(number) {
+    _ = @root.remove(@store, number)
+    @store.remove(number)
+  }
 
   // This comes before the words are looked up, so that it's done while they're being loaded.
   home = @root.home_for(position)
@@ -122,19 +125,14 @@ pub fn Index.put(edit self, item: Item) fails Problem {
 pub fn Index.remove(edit self, id: Int) -> Item? {
   number = try @store.find(id)
   @store.prefetch_terms(number)
-  position = @discard(number)
+  position = @root.remove(@store, number)
 
   (ids, weights) = (@store.terms_of(number), @store.weights_of(number))
   @vocabulary.prefetch_words(ids)
   terms = List.filled_by(ids.size, at => (copy @vocabulary.word(ids[at]), F64(weights[at])))
+  @store.remove(number)
   if @store.is_wasteful() { @compact() }
   Item { id, position: Point { x: position.x, y: position.y }, terms }
-}
-
-// Takes out an item, and returns where it was.
-fn Index.discard(edit self, number: Number) -> Position {
-  @store.remove(number)
-  @root.remove(@store, number)
 }
 
 // Builds the index again, without the words, postings and room that removed items have left.

@@ -37,9 +37,8 @@ test "it agrees with a Map as items come and go" (ids: List<Int>, picks: List<u8
 }
 
 test "ids that all want one bucket are kept too" {
-  var roomy = Store.new(), store = Store.new(), model = Model()
-  for _ in 0..5 { roomy.grow() }
-  ids = List.filled_by(4000, n => n).filter(id => roomy.home_of(id).0 == 0)
+  var store = Store.new(), model = Model()
+  ids = List.filled_by(4000, n => n).filter(id => home_of(id, 32).0 == 0)
   for id in ids { toggle(edit store, edit model, id, 2) }
   expect store.spilled.size == ids.size - bucket_size
   for at, id in ids {
