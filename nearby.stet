@@ -5,14 +5,16 @@
 
 pub module
 
+part core/lemmas/index
+
 import masks
-import ./core/entry { TermId, Weight }
+import ./core/entry { Entry, TermId, Weight, Weights }
 import ./core/falloff as curves { Curve, HalfDistance }
 import ./core/geometry { Coordinate, Position }
-import ./core/root { Root }
+import ./core/root { Root, are_stored }
 import ./core/scoring { Scorer, Wanted }
 import ./core/search
-import ./core/store { Store }
+import ./core/store { Number, Store, Stored }
 import ./core/vocabulary { Vocabulary, is_term_for }
 
 // A place in the plane, in any unit. Each coordinate has to be from -1e20 to 1e20.
@@ -75,27 +77,42 @@ pub Problem is Shown {
 }
 
 pub type Index {
+  // What the index holds, by id. Only claims can read it, and it takes no room.
+  pub readonly items: ProofOnly<SpecMap<Int, Item>> = proof_only(SpecMap<Int, Item>()),
   root: Root,
   store: Store,
   vocabulary: Vocabulary,
   // The terms of the item that's being added. It's kept so that a put needn't allocate.
   incoming: List<(TermId, Weight)> = [],
 }
-  claim @vocabulary.is_valid()
+  claim @root.is_valid() and @vocabulary.is_valid() and are_stored(@root.entries, @store)
+  claim have_the_same_numbers(@root.entries, @store.items) and @store.size == @items.size()
+  claim stand_for(@root.entries, @items, @vocabulary.words)
 
 pub fn Index.new() -> Index {
+  claim result.items.size() == 0
+
   Index { root: Root.new(), store: Store.new(), vocabulary: Vocabulary.new() }
 }
 
-pub fn Index.size(self) -> Size { @store.size }
+pub fn Index.size(self) -> Size {
+  claim result == @items.size()
 
-pub fn Index.has(self, id: Int) -> Bool { @store.find(id) is not none }
+  @store.size
+}
+
+pub fn Index.has(self, id: Int) -> Bool {
+  claim result == @items.has(id)
+
+  @store.find(id) is not none
+}
 
 // Stores an item, in place of any that has its id. If it's refused, nothing changes.
 pub fn Index.put(edit self, item: Item) fails Problem {
   claim succeeds == (is_in_the_plane(item.position) and are_valid(item.terms))
   claim if fails { identical(self, old self) }
-  tested claim if succeeds { @has(item.id) }
+  claim if succeeds { identical(@items.get(item.id), some(item)) }
+  claim differ_only_at(item.id, old @items, @items)
 
   position = checked_position(item.position)
   @store.prefetch_id(item.id)
@@ -104,25 +121,47 @@ pub fn Index.put(edit self, item: Item) fails Problem {
   if @store.find(item.id) is some(number) {
     _ = @root.remove(@store, number)
     @store.remove(number)
+    @items = proof_only(@items.without(item.id))
   }
 
   // This comes before the words are looked up, so that it's done while they're being loaded.
   home = @root.home_for(position)
+  @receive(item.terms)
+  @add(item.id, position, home, proof_only(item))
+  if @store.is_wasteful() { @compact() }
+}
+
+// Puts an item's terms in `incoming`, with an id for each word.
+inline fn Index.receive(edit self, terms: [(Text, F64)]) {
+  claim spell(@incoming, terms, @vocabulary.words)
+
   @incoming.clear()
-  for (word, weight) in item.terms {
-    invariant @vocabulary.is_valid()
+  for at, (word, weight) in terms {
+    invariant @vocabulary.is_valid() and (old @vocabulary.words).is_prefix_of(@vocabulary.words)
+    invariant spell(@incoming, terms[..at], @vocabulary.words)
 
     @incoming.push((@vocabulary.intern(word), weight))
   }
+}
 
-  number = @store.add(item.id, @incoming)
+// Adds an item whose id is new, and whose terms are in `incoming`.
+inline fn Index.add(edit self, id: Int, position: Position, home: Int, item: ProofOnly<Item>) {
+  proved require item.id == id and not @items.has(id) and is_at(item.position, position)
+  proved require spell(@incoming, item.terms, @vocabulary.words) and are_valid(item.terms)
+  claim identical(@items.get(id), some(item)) and differ_only_at(id, old @items, @items)
+  claim @items.size() == old @items.size() + 1
+
+  number = @store.add(id, @incoming)
   @root.expect_terms(@vocabulary.size())
   @root.insert(@store, number, position, home)
-  if @store.is_wasteful() { @compact() }
+  @items = proof_only(@items.with_entry(id, item))
 }
 
 // Removes an item and returns it, or returns none if no item has this id.
 pub fn Index.remove(edit self, id: Int) -> Item? {
+  claim identical(result, (old @items).get(id))
+  claim not @items.has(id) and differ_only_at(id, old @items, @items)
+
   number = try @store.find(id)
   @store.prefetch_terms(number)
   position = @root.remove(@store, number)
@@ -130,33 +169,62 @@ pub fn Index.remove(edit self, id: Int) -> Item? {
   (ids, weights) = (@store.terms_of(number), @store.weights_of(number))
   @vocabulary.prefetch_words(ids)
   terms = List.filled_by(ids.size, at => (copy @vocabulary.word(ids[at]), F64(weights[at])))
+  prove identical(terms, @items[id].terms)
   @store.remove(number)
+  @items = proof_only(@items.without(id))
   if @store.is_wasteful() { @compact() }
   Item { id, position: Point { x: position.x, y: position.y }, terms }
 }
 
 // Builds the index again, without the words, postings and room that removed items have left.
 fn Index.compact(edit self) {
-  members = replace(edit @root, Root.new()).members()
+  claim every id: Int { identical(@items.get(id), (old @items).get(id)) }
+
+  spec (items, entries) = (@items, @root.entries)
+  positions = replace(edit @root, Root.new()).positions()
   old_store = replace(edit @store, Store.new())
   old_vocabulary = replace(edit @vocabulary, Vocabulary.new())
+  @items = proof_only(SpecMap<Int, Item>())
   var new_ids = List<TermId?>.filled(old_vocabulary.size(), none)
-  for member in members {
-    invariant @vocabulary.is_valid()
-
-    (ids, weights) = (old_store.terms_of(member.number), old_store.weights_of(member.number))
-    @incoming.clear()
-    for at, old_id in ids {
-      invariant @vocabulary.is_valid()
-
-      term = new_ids[old_id] else @vocabulary.intern(old_vocabulary.word(old_id))
-      new_ids[old_id] = term
-      @incoming.push((term, weights[at]))
+  for number, each in positions {
+    invariant are_new_ids(new_ids, old_vocabulary.words, @vocabulary.words)
+    invariant every id, item in @items { identical(items.get(id), some(item)) }
+    invariant every n, entry in entries {
+      if entry is some(kept) { @items.has(kept.id) == (n < number) }
     }
 
-    number = @store.add(old_store.id_of(member.number), @incoming)
-    @root.expect_terms(@vocabulary.size())
-    @root.insert(@store, number, member.position, @root.home_for(member.position))
+    position = each else continue
+    (id, key) = (old_store.id_of(Number(number)), Number(number))
+    (ids, weights) = (old_store.terms_of(key), old_store.weights_of(key))
+    @receive_again(ids, weights, old_vocabulary, edit new_ids, proof_only(items[id].terms))
+    @add(id, position, @root.home_for(position), proof_only(items[id]))
+  }
+}
+
+// Like `receive`, for terms whose ids are an earlier vocabulary's. It looks each word up only once.
+inline fn Index.receive_again(
+  edit self,
+  ids: [TermId],
+  weights: [Weight],
+  earlier: Vocabulary,
+  edit new_ids: [TermId?],
+  terms: ProofOnly<List<(Text, F64)>>,
+) {
+  proved require ids.size == weights.size
+    and has_terms(Weights { terms: ids, values: weights }, terms, earlier.words)
+  proved require are_new_ids(new_ids, earlier.words, @vocabulary.words)
+  claim are_new_ids(new_ids, earlier.words, @vocabulary.words)
+  claim spell(@incoming, terms, @vocabulary.words)
+
+  @incoming.clear()
+  for at, old_id in ids {
+    invariant @vocabulary.is_valid() and (old @vocabulary.words).is_prefix_of(@vocabulary.words)
+    invariant are_new_ids(new_ids, earlier.words, @vocabulary.words)
+    invariant spell(@incoming, terms[..at], @vocabulary.words)
+
+    term = new_ids[old_id] else @vocabulary.intern(earlier.word(old_id))
+    new_ids[old_id] = term
+    @incoming.push((term, weights[at]))
   }
 }
 
@@ -286,5 +354,11 @@ spec fn is_in_range(query: Query) -> Bool {
 spec fn are_valid(terms: [(Text, F64)]) -> Bool {
   every j in 0..terms.size {
     0.0 <= terms[j].1 <= 1e20 and every i in 0..j { terms[i].0 != terms[j].0 }
+  }
+}
+
+spec fn differ_only_at(id: Int, before: SpecMap<Int, Item>, after: SpecMap<Int, Item>) -> Bool {
+  every other: Int {
+    other == id or identical(after.get(other), before.get(other))
   }
 }

@@ -47,7 +47,14 @@ pub type District {
 
 pub fn Extent.empty() -> Extent { Extent { area: Area.empty(), least_id: Int.max_value() } }
 
+pub spec fn Extent.covers(self, position: Position, id: Int) -> Bool {
+  @area.encloses(Area.at(position)) and @least_id <= id
+}
+
 pub inline fn Extent.include(edit self, position: Position, id: Int) {
+  claim @covers(position, id)
+  claim @area.encloses(old @area) and @least_id <= old @least_id
+
   @area = @area.joined(Area.at(position))
   @least_id = min(@least_id, id)
 }
@@ -67,6 +74,39 @@ pub inline fn Column.has(self, place: Place) -> Bool {
   (@lanes[place / leaf_size] >> (place % leaf_size)) & 1 == 1
 }
 
+// The index of each bit that's set in a mask of lanes or leaves, from the lowest.
+pub type Bits { rest: u64, pub readonly mask: ProofOnly<u64>, pub readonly done: ProofOnly<Int> }
+  claim 0 <= @done <= 64
+  claim every at in 0..64 { has_bit(@rest, at) == (at >= @done and has_bit(@mask, at)) }
+
+pub inline fn bits_of(mask: u64) -> Bits {
+  claim result.mask == mask and result.done == 0
+
+  Bits { rest: mask, mask: proof_only(mask), done: proof_only(0) }
+}
+
+pub Bits is Iterator {
+  inline fn next(edit self) -> Int? {
+    claim @mask == old @mask
+    claim every at in old @done..(result else 64) { not has_bit(@mask, at) }
+    claim if result is some(at) {
+      old @done <= at and has_bit(@mask, at) and @done == at + 1
+    } else {
+      @done == 64
+    }
+
+    if @rest == 0 {
+      @done = proof_only(64)
+      return none
+    }
+
+    at = @rest.trailing_zeros()
+    @rest &= @rest - 1
+    @done = proof_only(at + 1)
+    at
+  }
+}
+
 // Calls `visit` with the index of each bit that's set in a mask of lanes or leaves.
 pub inline fn each_bit(mask: u64, visit: fn(Int)) {
   var rest = mask
@@ -80,6 +120,13 @@ pub fn District.new(column_count: Size) -> District {
   District { columns: List.filled(column_count, Column {}) }
 }
 
+pub spec fn District.has_an_extent_for_each_leaf(self) -> Bool {
+  @members.size <= capacity and @extents.size == (@members.size + leaf_size - 1) / leaf_size
+}
+
+// How many of its items are left.
+pub fn District.size(self) -> Int { @members.size - @removed }
+
 pub fn District.is_full(self) -> Bool { @members.size == capacity }
 
 pub fn District.is_mostly_removed(self) -> Bool { @removed * 2 > @members.size }
@@ -91,6 +138,14 @@ pub inline fn District.prefetch_next_place(self) {
 
 // Gives an item the next place. The caller has to add its terms to the columns.
 pub inline fn District.add(edit self, member: Member, id: Int) -> Place {
+  proved require @has_an_extent_for_each_leaf()
+  claim @has_an_extent_for_each_leaf()
+  claim result == old @members.size and identical(@members, old @members + [member])
+  claim @extents[result / leaf_size].covers(member.position, id)
+  claim every leaf, extent in old @extents {
+    @extents[leaf].area.encloses(extent.area) and @extents[leaf].least_id <= extent.least_id
+  }
+
   place = Place(@members.size)
   if place % leaf_size == 0 { @extents.push(Extent.empty()) }
   @extents[place / leaf_size].include(member.position, id)
@@ -104,10 +159,30 @@ pub fn District.remove(edit self, place: Place) {
   @removed += 1
 }
 
-pub fn District.remaining(self) -> List<Member> { @members.filter(each => each.number != nobody) }
+pub fn District.remaining(self) -> List<Member> {
+  claim if has_nobody_twice(@members) { has_nobody_twice(result) }
+  claim every member in result { member.number != nobody and is_among(member, @members) }
+  claim every member in @members { member.number == nobody or is_among(member, result) }
+
+  @members.filter(each => each.number != nobody)
+}
+
+pub spec fn has_nobody_twice(members: [Member]) -> Bool {
+  every a in 0..members.size {
+    every b in 0..a {
+      members[a].number == nobody or members[a].number != members[b].number
+    }
+  }
+}
+
+pub spec fn is_among(member: Member, members: [Member]) -> Bool {
+  any each in members { identical(each, member) }
+}
 
 // Sorts members along the longer side of their area, and returns that side.
 pub fn sort_lengthwise(edit members: [Member]) -> Axis {
+  claim is_permutation(members, old members)
+
   var area = Area.empty()
   for member in members { area = area.joined(Area.at(member.position)) }
   axis = area.longer_axis()
@@ -118,8 +193,12 @@ pub fn sort_lengthwise(edit members: [Member]) -> Axis {
 // Given members that are sorted along an axis, orders them so that each leaf is compact. It cuts
 // them into slabs, and sorts each slab the other way.
 pub fn arrange_in_leaves(edit members: [Member], sorted_along: Axis) {
+  claim is_permutation(members, old members)
+
   slab_size = 8 * leaf_size
   for start in 0..members.size by slab_size {
+    invariant is_permutation(members, old members)
+
     end = min(start + slab_size, members.size)
     sort_along(edit members[start..end], if sorted_along is :x { :y } else { :x })
   }
@@ -128,12 +207,26 @@ pub fn arrange_in_leaves(edit members: [Member], sorted_along: Axis) {
 // The last bits of each coordinate give way to its index, so very close ones keep their order.
 fn sort_along(edit members: [Member], axis: Axis) {
   require members.size <= capacity
+  claim is_permutation(members, old members)
 
   index_bits = u64(capacity - 1)
   var keys = List.filled_by(members.size, at => {
     (members[at].position.along(axis).ordered_bits() & ~index_bits) | u64(at)
   })
 
+  spec unsorted = keys
+  prove every at, key in keys { key & index_bits == at }
   sort_u64s(edit keys)
-  members.copy_from(keys.map(key => members[key & index_bits]))
+  proof if members.first() is some(first) {
+    permutation_map(keys, unsorted, key => members.get(Int(key & index_bits)) else first)
+    prove identical(unsorted.map(key => members.get(Int(key & index_bits)) else first), members)
+  }
+
+  spec before = members
+  sorted = keys.map(key => members[key & index_bits])
+  prove if before.first() is some(first) {
+    identical(keys.map(key => before.get(Int(key & index_bits)) else first), sorted)
+  }
+
+  members.copy_from(sorted)
 }

@@ -5,23 +5,28 @@
 // has a column in every district. A rare one would leave those nearly empty, so it just has a list
 // of postings, which a search sorts into the districts.
 
+part lemmas/placement
+
 import ./district as branches {
   Column, District, Extent, Member, Place, arrange_in_leaves, capacity, each_bit, growth_step,
-  leaf_size, nobody, sort_lengthwise,
+  has_nobody_twice, is_among, leaf_size, nobody, sort_lengthwise,
 }
-import ./entry { TermId, Weight }
+import ./entry { Entry, TermId, Weight }
 import ./estimate { row_size }
 import ./geometry { Axis, Position }
 import ./grades { grade_of, graded_columns, top_grade }
 import ./level { Level, ceiling_of, level_of }
 import ./router { Router }
-import ./store { Number, Store }
+import ./store { Number, Store, Stored }
 
 // An item's district times `capacity`, plus its place there.
 pub type Slot = u32
 
 // The slot of an item that has been removed, or is still among the arrivals.
 pub const nowhere: Slot = 0xffff_ffff
+
+// With one more, a slot could be `nowhere`. It takes some two billion items to get there.
+pub const most_districts = (1 << 21) - 1
 
 // Items enter the tree this many at a time, so that their cache misses overlap.
 const batch_size = 32
@@ -49,6 +54,8 @@ pub data Common { term: TermId, count: Size, heaviest: Weight, district_tops: Li
 data Mention { key: u32, item: u32, weight: Weight }
 
 pub type Root {
+  // By item number, and none once it's removed. The claims say that the tree has just these.
+  pub readonly entries: ProofOnly<List<Entry?>> = proof_only([]),
   pub readonly districts: List<District>,
   pub readonly extents: List<Extent>,
   // The newest items, which are in no district yet.
@@ -78,7 +85,28 @@ pub fn district_of(slot: Slot) -> Int { Int(slot) / capacity }
 
 pub fn place_of(slot: Slot) -> Place { Int(slot) % capacity }
 
+// Every item is in one place, which is in a district or among the arrivals.
+pub spec fn Root.is_valid(self) -> Bool {
+  opaque
+  @is_well_placed() and are_waiting(@arrivals, @entries, @slots)
+}
+
+// The store has these items' ids and weights, under the same numbers.
+pub spec fn are_stored(entries: [Entry?], store: Store) -> Bool {
+  store.is_valid() and entries.size <= store.items.size and every number, each in entries {
+    if each is some(entry) {
+      identical(store.items[number], some(Stored { id: entry.id, weights: entry.weights }))
+    }
+  }
+}
+
+pub spec fn Root.has(self, number: Int) -> Bool {
+  0 <= number < @entries.size and @entries[number] is not none
+}
+
 pub fn Root.new() -> Root {
+  claim result.is_valid() and result.entries.size == 0
+
   Root {
     districts: [District.new(1)],
     extents: [Extent.empty()],
@@ -95,6 +123,9 @@ pub fn Root.new() -> Root {
 
 // Makes room for every term id below `count`.
 pub fn Root.expect_terms(edit self, count: Size) {
+  proved require @is_valid()
+  claim @is_valid() and identical(@entries, old @entries)
+
   if count > @postings.size { @postings.grow_to(count, []) }
 }
 
@@ -113,8 +144,13 @@ pub fn Root.home_for(self, position: Position) -> Int {
 
 // Adds the item that was last added to the store.
 pub fn Root.insert(edit self, store: Store, number: Number, position: Position, home: Int) {
-  require number == @slots.size
+  spec added =
+    store.items[number].map(item => Entry { id: item.id, position, weights: item.weights })
+  require number == @slots.size, number != nobody
+  proved require @is_valid() and are_stored(@entries, store) and store.has(number)
+  claim @is_valid() and identical(@entries, old @entries + [added])
 
+  @entries = proof_only(@entries + [added])
   if @homes.last() is some(earlier) { @districts[earlier].prefetch_next_place() }
   @slots.push(nowhere)
   @arrivals.push(Member { position, number })
@@ -126,6 +162,11 @@ pub fn Root.insert(edit self, store: Store, number: Number, position: Position, 
 
 // Takes out an item that's in the tree, and returns its position.
 pub fn Root.remove(edit self, store: Store, number: Number) -> Position {
+  proved require @is_valid() and are_stored(@entries, store) and @has(number)
+  claim @is_valid() and identical(@entries, (old @entries).with_item_at(number, none))
+  claim (old @entries)[number] is some(entry) and identical(result, entry.position)
+
+  @entries = proof_only(@entries.with_item_at(number, none))
   slot = replace(edit @slots[number], nowhere)
   if slot == nowhere {
     at = @arrivals.find_where(each => each.number == number) else panic("it's in no other place")
@@ -136,35 +177,53 @@ pub fn Root.remove(edit self, store: Store, number: Number) -> Position {
   edit district = @districts[district_of(slot)]
   position = district.members[place_of(slot)].position
   district.remove(place_of(slot))
-  if district.is_mostly_removed() { @rebuild(store, district_of(slot), district.remaining()) }
+  if district.is_mostly_removed() { @rebuild(store, district_of(slot)) }
   position
 }
 
-// Returns every item's number and position, in the order in which they arrived.
-pub fn Root.members(self) -> List<Member> {
-  var members = List<Member>()
+// Returns each item's position by its number, or none if it has been removed.
+pub fn Root.positions(self) -> List<Position?> {
+  proved require @is_valid()
+  claim result.size == @entries.size
+  claim every number, entry in @entries { identical(result[number], entry?.position) }
+
+  var positions = List<Position?>.filled(@slots.size, none)
   for number, slot in @slots {
+    invariant positions.size == @slots.size and every n in 0..@slots.size {
+      identical(
+        positions[n],
+        if n < number and @slots[n] != nowhere { @entries[n]?.position } else { none },
+      )
+    }
+
     if slot == nowhere { continue }
-    position = @districts[district_of(slot)].members[place_of(slot)].position
-    members.push(Member { position, number: Number(number) })
+    positions[number] = @districts[district_of(slot)].members[place_of(slot)].position
   }
 
-  members + @arrivals
+  for at, member in @arrivals {
+    invariant positions.size == @slots.size and every n in 0..@slots.size {
+      if @slots[n] != nowhere or @entries[n] is none {
+        identical(positions[n], @entries[n]?.position)
+      }
+    }
+
+    invariant every k in 0..at {
+      identical(positions[@arrivals[k].number], some(@arrivals[k].position))
+    }
+
+    positions[member.number] = member.position
+  }
+
+  positions
 }
 
 // Moves the arrivals into districts.
 pub fn Root.settle_arrivals(edit self, store: Store) {
-  var mention_count = 0
-  district_count = @districts.size
-  for at in 0..@arrivals.size {
-    while @districts[@homes[at]].is_full() {
-      @make_room(store, @homes[at], @arrivals[at].position)
-      @homes = @arrivals.map(member => @router.district_for(member.position))
-    }
+  proved require @is_valid() and are_stored(@entries, store)
+  claim @is_valid() and identical(@entries, old @entries)
 
-    @admit(store, @arrivals[at], @homes[at])
-    mention_count += store.terms_of(@arrivals[at].number).size
-  }
+  district_count = @districts.size
+  mention_count = @admit_arrivals(store)
 
   // The common terms go at the front of the list, and the rare ones at its back. Each is
   // written to both ends, to save a branch, so there's a spare place between them.
@@ -187,6 +246,8 @@ pub fn Root.settle_arrivals(edit self, store: Store) {
   @homes.clear()
   @add_to_columns(mentions[..front])
   for term in @add_postings(mentions[back + 1..=mention_count]) {
+    invariant @is_well_placed()
+
     if @column_of(term) == 0 { @make_common(store, term) }
   }
 
@@ -194,14 +255,46 @@ pub fn Root.settle_arrivals(edit self, store: Store) {
   if @districts.size > district_count { @drop_thin_columns() }
 }
 
+// Gives each arrival a place, and returns how many terms they have.
+inline fn Root.admit_arrivals(edit self, store: Store) -> Int {
+  proved require @is_valid() and are_stored(@entries, store)
+  claim @is_well_placed() and are_waiting([], @entries, @slots)
+
+  var mention_count = 0
+  for at in 0..@arrivals.size {
+    invariant @is_well_placed() and are_waiting(@arrivals[at..], @entries, @slots)
+
+    while @districts[@homes[at]].is_full() {
+      invariant @is_well_placed() and are_waiting(@arrivals[at..], @entries, @slots)
+
+      @make_room(store, @homes[at], @arrivals[at].position)
+      @homes = @arrivals.map(member => @router.district_for(member.position))
+    }
+
+    @admit(store, @arrivals[at], @homes[at])
+    mention_count += store.terms_of(@arrivals[at].number).size
+  }
+
+  mention_count
+}
+
 inline fn Root.admit(edit self, store: Store, member: Member, home: Int) {
+  proved require @is_well_placed() and are_stored(@entries, store)
+  proved require is_an_entry(member, @entries) and @slots[member.number] == nowhere
+  claim @is_well_placed() and @slots[member.number] != nowhere
+  claim every n in 0..@slots.size { n == member.number or @slots[n] == (old @slots)[n] }
+
   id = store.id_of(member.number)
   @slots[member.number] = Slot(home * capacity + @districts[home].add(member, id))
   @extents[home].include(member.position, id)
 }
 
 fn Root.add_to_columns(edit self, mentions: [Mention]) {
+  claim have_the_same_places(old @districts, @districts)
+
   for at, mention in mentions {
+    invariant have_the_same_places(old @districts, @districts)
+
     later = mentions[min(at + lookahead, mentions.size - 1)]
     @districts[district_of(later.item)].columns[later.key].prefetch(place_of(later.item))
     @commons[later.key].district_tops.prefetch(district_of(later.item))
@@ -210,6 +303,8 @@ fn Root.add_to_columns(edit self, mentions: [Mention]) {
 }
 
 inline fn Root.add_to_column(edit self, column: Int, slot: Slot, weight: Weight) {
+  claim have_the_same_places(old @districts, @districts)
+
   level = level_of(weight)
   @districts[district_of(slot)].columns[column].include(place_of(slot), level)
   edit common = @commons[column]
@@ -249,6 +344,9 @@ inline fn grow_gently(edit postings: List<Posting>) {
 fn Root.common_count(self) -> Size { max(@slots.size / common_share, least_common) }
 
 fn Root.make_common(edit self, store: Store, term: TermId) {
+  proved require store.is_valid()
+  claim have_the_same_places(old @districts, @districts)
+
   column = @commons.size
   @columns.grow_to(Int(term) + 2, 0)
   @columns[term] = u32(column)
@@ -265,6 +363,8 @@ fn Root.make_common(edit self, store: Store, term: TermId) {
   }
 
   for posting in @postings[term].take() {
+    invariant have_the_same_places(old @districts, @districts)
+
     slot = @slots[posting.number()]
     if slot == nowhere { continue }
 
@@ -281,13 +381,19 @@ fn Root.make_common(edit self, store: Store, term: TermId) {
 
 // A term that was common while the index was small may not be any more.
 fn Root.drop_thin_columns(edit self) {
+  claim have_the_same_places(old @districts, @districts)
+
   for column in reverse 1..@commons.size {
+    invariant have_the_same_places(old @districts, @districts)
+
     if @commons[column].count < @common_count() / 2 { @make_rare(column) }
   }
 }
 
 // Turns a column back into postings, each of which has its leaf's top level.
 fn Root.make_rare(edit self, column: Int) {
+  claim have_the_same_places(old @districts, @districts)
+
   edit postings = @postings[@commons[column].term]
   for district in @districts {
     summary = district.columns[column]
@@ -317,38 +423,91 @@ fn Root.make_rare(edit self, column: Int) {
 // Builds a full district again, as two unless many of its items have been removed. The router has
 // to send `inside` to it.
 fn Root.make_room(edit self, store: Store, full: Int, inside: Position) {
-  var members = @districts[full].remaining()
-  if members.size <= capacity * 3 / 4 { return @rebuild(store, full, members) }
+  proved require @is_well_placed() and are_stored(@entries, store)
+  claim @is_well_placed() and have_the_same_items(old @slots, @slots)
 
+  if @districts[full].size() <= capacity * 3 / 4 { return @rebuild(store, full) }
+  if @districts.size == most_districts { panic("the index has no room for another district") }
+
+  var members = @members_of(full)
+  spec given = members
   axis = sort_lengthwise(edit members)
   half = (members.size / 2).round_up(leaf_size)
   is_balanced = @router.divide(inside, axis, members[half].position.along(axis))
+  arrange_in_leaves(edit members[..half], axis)
+  arrange_in_leaves(edit members[half..], axis)
+  proof any_order_will_do(self, full, given, members)
+  @split(store, full, members, half)
+  if not is_balanced {
+    @router = Router.among(@extents.map(extent => extent.area.center()))
+  }
+}
+
+fn Root.members_of(self, index: Int) -> List<Member> {
+  proved require @is_well_placed()
+  claim @lists(index, result)
+
+  @districts[index].remaining()
+}
+
+// Leaves a district its first `half` members, and gives the rest to a new one.
+fn Root.split(edit self, store: Store, full: Int, members: [Member], half: Size) {
+  proved require @is_well_placed() and are_stored(@entries, store) and @lists(full, members)
+  proved require @districts.size < most_districts
+  claim @is_well_placed() and have_the_same_items(old @slots, @slots)
+
   @districts.push(District.new(0))
   @extents.push(Extent.empty())
   for edit common in @commons {
     common.district_tops.grow_to(@districts.size.round_up(row_size), 0)
   }
 
-  @build(store, full, edit members[..half], axis)
-  @build(store, @districts.size - 1, edit members[half..], axis)
-  if not is_balanced {
-    @router = Router.among(@extents.map(extent => extent.area.center()))
-  }
+  @build(store, full, members[..half])
+  @build(store, @districts.size - 1, members[half..])
 }
 
-fn Root.rebuild(edit self, store: Store, index: Int, take members: List<Member>) {
+fn Root.rebuild(edit self, store: Store, index: Int) {
+  proved require @is_well_placed() and are_stored(@entries, store)
+  claim @is_well_placed() and have_the_same_items(old @slots, @slots)
+
+  var members = @members_of(index)
+  spec given = members
   axis = sort_lengthwise(edit members)
-  @build(store, index, edit members, axis)
+  arrange_in_leaves(edit members, axis)
+  proof any_order_will_do(self, index, given, members)
+  @build(store, index, members)
 }
 
-// Replaces a district by one with exact summaries of some members, which are sorted along `axis`.
-fn Root.build(edit self, store: Store, index: Int, edit members: [Member], axis: Axis) {
-  arrange_in_leaves(edit members, axis)
+// Replaces a district by one with exact summaries of some members.
+fn Root.build(edit self, store: Store, index: Int, members: [Member]) {
+  proved require @has_sizes_that_agree() and are_stored(@entries, store)
+  proved require 0 <= index < @districts.size
+  proved require has_nobody_twice(members)
+    and every member in members { is_an_entry(member, @entries) }
+  claim @has_sizes_that_agree() and @districts.size == old @districts.size
+  claim identical(@districts[index].members, members)
+  claim is_occupied_rightly(@districts[index], @extents[index], index, @entries, @slots)
+  claim every other in 0..@districts.size {
+    other == index
+      or (identical(@districts[other], (old @districts)[other])
+        and identical(@extents[other], (old @extents)[other]))
+  }
+
+  claim every n in 0..@slots.size {
+    @slots[n] == (old @slots)[n] or any member in members { member.number == n }
+  }
+
   for member in members { store.prefetch_record(member.number) }
 
   var district = District.new(@commons.size), extent = Extent.empty()
   district.members.reserve_exact((members.size + 1).round_up(growth_step))
   for at, member in members {
+    invariant identical(district.members, members[..at]) and @slots.size == old @slots.size
+    invariant is_occupied_rightly(district, extent, index, @entries, @slots)
+    invariant every n in 0..@slots.size {
+      @slots[n] == (old @slots)[n] or any each in members { each.number == n }
+    }
+
     if members.get(at + lookahead) is some(later) {
       store.prefetch_terms(later.number)
       @slots.prefetch(later.number)

@@ -60,8 +60,7 @@ fn covers(extent: Extent, position: Position, id: Int) -> Bool {
 fn Rig.check(self) {
   all = @root.arrivals + @root.districts.flat_map(district => district.remaining())
   expect all.size == @model.size and Map.of(all, each => (each.number, each.position)) == @model
-  expect @root.members().map(each => (each.number, each.position))
-    == @model.entry_list().map(each => (each.key, each.value)).sorted_by(each => each.0)
+  expect @root.positions() == List.filled_by(@root.slots.size, n => @model.get(Number(n)))
   expect @root.districts.all(district => not district.is_mostly_removed())
   expect @root.slots.count(slot => slot != nowhere) == @model.size - @root.arrivals.size
 

@@ -15,7 +15,7 @@ import ./lead { Lead }
 import ./level { Level }
 import ./rank { Rank, estimate_of, index_of, rank_of }
 import ./rare { RareItems }
-import ./root { Root }
+import ./root { Root, are_stored }
 import ./scoring { Hit, Scorer }
 import ./shortlist { Candidate, Inquiry, Shortlist }
 import ./sieve { Sifted }
@@ -38,6 +38,8 @@ pub type Survey {
 }
 
 pub fn Survey.new(root: Root, store: Store, take scorer: Scorer) -> Survey {
+  proved require root.is_valid() and are_stored(root.entries, store)
+
   var survey = Survey {
     rare: RareItems.new(root, scorer.terms),
     inquiry: Inquiry.new(root, store, scorer),

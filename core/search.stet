@@ -2,7 +2,7 @@
 // next few. The rounds grow, so that reading every result takes only a few.
 
 import ./round { Survey }
-import ./root { Root }
+import ./root { Root, are_stored }
 import ./scoring { Hit, Scorer }
 import ./store { Store }
 
@@ -22,6 +22,8 @@ pub type Results {
 }
 
 pub fn start(root: Root, store: Store, take scorer: Scorer) -> Results {
+  proved require root.is_valid() and are_stored(root.entries, store)
+
   Results { survey: Survey.new(root, store, scorer) }
 }
 
