@@ -4,9 +4,10 @@
 // next leaves in order of arrival, until it's full and is built again.
 
 import sorted/numbers { sort_u64s }
+import ./entry { Weight }
 import ./geometry { Area, Axis, Position }
-import ./grades { Grades }
-import ./level { Level }
+import ./grades { Grades, graded_columns, top_grade }
+import ./level { Level, a_higher_level_reaches, reaches }
 import ./store { Number }
 
 pub const leaf_size = 32
@@ -59,10 +60,54 @@ pub inline fn Extent.include(edit self, position: Position, id: Int) {
   @least_id = min(@least_id, id)
 }
 
+// The column shows that the item has the term, and doesn't understate its weight.
+pub spec fn Column.covers(self, place: Place, weight: Weight) -> Bool {
+  has_bit(@lanes[place / leaf_size], place % leaf_size)
+    and reaches(@tops[place / leaf_size], weight)
+}
+
+pub spec fn Column.covers_all_that(self, other: Column) -> Bool {
+  every place: Place {
+    every weight: Weight {
+      if other.covers(place, weight) { @covers(place, weight) }
+    }
+  }
+}
+
 pub inline fn Column.include(edit self, place: Place, level: Level) {
+  claim every weight: Weight {
+    if reaches(level, weight) { @covers(place, weight) }
+  }
+
+  claim @covers_all_that(old self)
+
   leaf = place / leaf_size
+  proof {
+    a_higher_level_reaches(level, max(@tops[leaf], level))
+    a_higher_level_reaches(@tops[leaf], max(@tops[leaf], level))
+  }
+
   @tops[leaf] = max(@tops[leaf], level)
   @lanes[leaf] |= 1 << (place % leaf_size)
+}
+
+pub fn Column.top(self) -> Level {
+  claim every place: Place {
+    every weight: Weight {
+      if @covers(place, weight) { reaches(result, weight) }
+    }
+  }
+
+  top = @tops.max() else 0
+  prove every level in @tops {
+    every weight: Weight {
+      if reaches(level, weight) { reaches(top, weight) }
+    }
+  } by {
+    a_higher_level_reaches(level, top)
+  }
+
+  top
 }
 
 pub inline fn Column.prefetch(self, place: Place) {
@@ -71,6 +116,8 @@ pub inline fn Column.prefetch(self, place: Place) {
 }
 
 pub inline fn Column.has(self, place: Place) -> Bool {
+  claim result == has_bit(@lanes[place / leaf_size], place % leaf_size)
+
   (@lanes[place / leaf_size] >> (place % leaf_size)) & 1 == 1
 }
 
@@ -157,6 +204,56 @@ pub inline fn District.add(edit self, member: Member, id: Int) -> Place {
 pub fn District.remove(edit self, place: Place) {
   @members[place].number = nobody
   @removed += 1
+}
+
+pub inline fn District.add_column(edit self) {
+  @columns.reserve_exact(8 - @columns.size % 8)
+  @columns.push(Column {})
+}
+
+// The last column takes its place. Its term's weights aren't at hand, so they get the top grade.
+pub fn District.remove_column(edit self, column: Size) {
+  claim @has_lost_a_column(old self, column)
+
+  @columns.swap_remove(column)
+  if column >= graded_columns { return }
+  for place in 0..@members.size {
+    invariant @members.size == old @members.size and every at, member in @members {
+      if at < place {
+        member.is_regraded((old @members)[at], column, @has_term(column, at))
+      } else {
+        identical(member, (old @members)[at])
+      }
+    }
+
+    has_it = column < @columns.size and @columns[column].has(Place(place))
+    @members[place].grades.set(column, if has_it { top_grade } else { 0 })
+  }
+}
+
+pub spec fn District.has_lost_a_column(self, was: District, column: Size) -> Bool {
+  @members.size == was.members.size
+    and identical(@extents, was.extents)
+    and @columns.size == was.columns.size - 1
+    and (every at, summary in @columns {
+      identical(summary, was.columns[if at == column { @columns.size } else { at }])
+    })
+    and every place, member in @members {
+      member.is_regraded(was.members[place], column, @has_term(column, place))
+    }
+}
+
+spec fn District.has_term(self, column: Size, place: Int) -> Bool {
+  0 <= place < capacity
+    and column < @columns.size
+    and has_bit(@columns[column].lanes[place / leaf_size], place % leaf_size)
+}
+
+spec fn Member.is_regraded(self, was: Member, column: Size, has_it: Bool) -> Bool {
+  @number == was.number and identical(@position, was.position) and every at in 1..graded_columns {
+    @grades.get(at)
+      == if at != column { was.grades.get(at) } else if has_it { top_grade } else { 0 }
+  }
 }
 
 pub fn District.remaining(self) -> List<Member> {

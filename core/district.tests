@@ -27,7 +27,7 @@ test "a removed item is no longer a member" {
 
 test "a column has each leaf's lanes and top level" {
   var column = Column {}
-  for (place, level) in [(33, 700), (63, 300), (0, 500)] { column.include(place, u16(level)) }
+  for (place, level) in [(33, 700), (63, 300), (0, 500)] { column.include(place, Level(level)) }
   expect column.tops[..3] == [500, 700, 0] and column.lanes[..3] == [1, 0x8000_0002, 0]
 }
 

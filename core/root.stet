@@ -5,17 +5,17 @@
 // has a column in every district. A rare one would leave those nearly empty, so it just has a list
 // of postings, which a search sorts into the districts.
 
-part lemmas/placement
+part lemmas/placement, lemmas/summaries
 
 import ./district as branches {
-  Column, District, Extent, Member, Place, arrange_in_leaves, capacity, each_bit, growth_step,
+  Column, District, Extent, Member, Place, arrange_in_leaves, bits_of, capacity, growth_step,
   has_nobody_twice, is_among, leaf_size, nobody, sort_lengthwise,
 }
-import ./entry { Entry, TermId, Weight }
+import ./entry { Entry, TermId, Weight, Weights }
 import ./estimate { row_size }
 import ./geometry { Axis, Position }
-import ./grades { grade_of, graded_columns, top_grade }
-import ./level { Level, ceiling_of, level_of }
+import ./grades { a_grade_stays_fair, grade_of, graded_columns, is_fair, the_top_grade_is_fair }
+import ./level { Level, a_higher_level_reaches, ceiling_of, level_of, reaches }
 import ./router { Router }
 import ./store { Number, Store, Stored }
 
@@ -76,6 +76,8 @@ pub type Root {
 }
 
 fn Posting.new(number: Number, level: Level) -> Posting {
+  claim result.number() == number and result.level == level
+
   Posting { low: u16.wrap(number), high: u16(number >> 16), level }
 }
 
@@ -85,10 +87,16 @@ pub fn district_of(slot: Slot) -> Int { Int(slot) / capacity }
 
 pub fn place_of(slot: Slot) -> Place { Int(slot) % capacity }
 
-// Every item is in one place, which is in a district or among the arrivals.
+// Every item is in one place, which is in a district or among the arrivals, and the summaries cover
+// each one that's in a district.
 pub spec fn Root.is_valid(self) -> Bool {
   opaque
-  @is_well_placed() and are_waiting(@arrivals, @entries, @slots)
+  @is_in_order()
+    and are_waiting(@arrivals, @entries, @slots)
+    and are_below(@postings, @first_waiting())
+    and every number, slot in @slots {
+      slot == nowhere or every term: TermId { @summarizes(number, term) }
+    }
 }
 
 // The store has these items' ids and weights, under the same numbers.
@@ -131,6 +139,8 @@ pub fn Root.expect_terms(edit self, count: Size) {
 
 // Every rare term has column 0, which nothing reads, so that loops needn't branch.
 pub inline fn Root.column_of(self, term: TermId) -> u32 {
+  claim result == column_for(@columns, term)
+
   @columns[min(Int(term), @columns.size - 1)]
 }
 
@@ -148,6 +158,7 @@ pub fn Root.insert(edit self, store: Store, number: Number, position: Position, 
     store.items[number].map(item => Entry { id: item.id, position, weights: item.weights })
   require number == @slots.size, number != nobody
   proved require @is_valid() and are_stored(@entries, store) and store.has(number)
+  proved require added is some(entry) and entry.weights.terms.all_distinct(term => term)
   claim @is_valid() and identical(@entries, old @entries + [added])
 
   @entries = proof_only(@entries + [added])
@@ -223,16 +234,104 @@ pub fn Root.settle_arrivals(edit self, store: Store) {
   claim @is_valid() and identical(@entries, old @entries)
 
   district_count = @districts.size
+  spec first_new = @first_waiting()
   mention_count = @admit_arrivals(store)
-
-  // The common terms go at the front of the list, and the rare ones at its back. Each is
-  // written to both ends, to save a branch, so there's a spare place between them.
-  var mentions = @scratch.take(), front = 0, back = mention_count
+  var mentions = @scratch.take()
   mentions.grow_to(mention_count + 1, Mention { key: 0, item: 0, weight: 0.0 })
-  for member in @arrivals {
+  spare = @gather(store, edit mentions[..=mention_count])
+
+  prove every number in 0..@slots.size {
+    every term: TermId {
+      @summarizes(number, term)
+        or @is_mentioned(
+          Number(number),
+          term,
+          mentions[..spare],
+          mentions[spare + 1..=mention_count],
+        )
+    }
+  }
+
+  @add_to_columns(mentions[..spare])
+  prove every number in 0..@slots.size {
+    every term: TermId {
+      @summarizes(number, term) or any mention in mentions[spare + 1..=mention_count] {
+        mention.key == term and mention.item == number
+      }
+    }
+  }
+
+  now_common = @add_postings(mentions[spare + 1..=mention_count], proof_only(first_new))
+  prove every number in 0..@slots.size {
+    every term: TermId { @summarizes(number, term) }
+  }
+
+  @arrivals.clear()
+  @homes.clear()
+  for term in now_common {
+    invariant @is_settled()
+
+    if @column_of(term) == 0 { @make_common(store, term) }
+  }
+
+  @scratch = mentions
+  if @districts.size > district_count { @drop_thin_columns() }
+}
+
+// Puts the arrivals' common terms at the front of the list, and their rare ones at its back. Each
+// is written to both ends, to save a branch, so there's a spare place between them, which it
+// returns.
+inline fn Root.gather(self, store: Store, edit mentions: [Mention]) -> Size {
+  proved require @is_in_order() and are_stored(@entries, store) and @has_admitted(@arrivals)
+  proved require mentions.size == term_count(@arrivals, @entries) + 1
+  claim result < mentions.size
+  claim every mention in mentions[..result] { @is_for_a_column(mention) }
+  claim @are_for_postings(mentions[result + 1..], @first_waiting())
+  claim every member in @arrivals {
+    every term: TermId {
+      @is_mentioned(member.number, term, mentions[..result], mentions[result + 1..])
+    }
+  }
+
+  var front = 0, back = mentions.size - 1
+  for nth, member in @arrivals {
+    invariant 0 <= front <= back < mentions.size
+      and back - front == term_count(@arrivals[nth..], @entries)
+    invariant every mention in mentions[..front] { @is_for_a_column(mention) }
+    invariant @are_for_postings(mentions[back + 1..], @first_waiting())
+    invariant every mention in mentions[back + 1..] {
+      nth > 0 and mention.item <= @arrivals[nth - 1].number
+    }
+
+    invariant every earlier in @arrivals[..nth] {
+      every term: TermId {
+        @is_mentioned(earlier.number, term, mentions[..front], mentions[back + 1..])
+      }
+    }
+
     slot = @slots[member.number]
-    weights = store.weights_of(member.number)
-    for at, term in store.terms_of(member.number) {
+    (terms, weights) = (store.terms_of(member.number), store.weights_of(member.number))
+    for at, term in terms {
+      invariant 0 <= front <= back < mentions.size
+      invariant back - front == terms.size - at + term_count(@arrivals[nth + 1..], @entries)
+      invariant every mention in mentions[..front] { @is_for_a_column(mention) }
+      invariant @are_for_postings(mentions[back + 1..], @first_waiting())
+      invariant every mention in mentions[back + 1..] {
+        mention.item < member.number
+          or (mention.item == member.number and terms[..at].has(mention.key))
+      }
+
+      invariant every earlier in @arrivals[..nth] {
+        every other: TermId {
+          @is_mentioned(earlier.number, other, mentions[..front], mentions[back + 1..])
+        }
+      }
+
+      invariant every other in terms[..at] {
+        @is_mentioned(member.number, other, mentions[..front], mentions[back + 1..])
+      }
+
+      prove identical(weight_of(@entries, member.number, term), some(weights[at]))
       column = @column_of(term)
       mentions[front] = Mention { key: column, item: slot, weight: weights[at] }
       mentions[back] = Mention { key: term, item: member.number, weight: weights[at] }
@@ -242,30 +341,24 @@ pub fn Root.settle_arrivals(edit self, store: Store) {
     }
   }
 
-  @arrivals.clear()
-  @homes.clear()
-  @add_to_columns(mentions[..front])
-  for term in @add_postings(mentions[back + 1..=mention_count]) {
-    invariant @is_well_placed()
-
-    if @column_of(term) == 0 { @make_common(store, term) }
-  }
-
-  @scratch = mentions
-  if @districts.size > district_count { @drop_thin_columns() }
+  front
 }
 
 // Gives each arrival a place, and returns how many terms they have.
 inline fn Root.admit_arrivals(edit self, store: Store) -> Int {
   proved require @is_valid() and are_stored(@entries, store)
-  claim @is_well_placed() and are_waiting([], @entries, @slots)
+  claim @is_in_order() and are_waiting([], @entries, @slots) and @keeps_summaries_of(old self)
+  claim @has_admitted(@arrivals) and result == term_count(@arrivals, @entries)
 
   var mention_count = 0
   for at in 0..@arrivals.size {
-    invariant @is_well_placed() and are_waiting(@arrivals[at..], @entries, @slots)
+    invariant @is_in_order() and are_waiting(@arrivals[at..], @entries, @slots)
+    invariant @keeps_summaries_of(old self) and @has_admitted(@arrivals[..at])
+    invariant mention_count == term_count(@arrivals[..at], @entries)
 
     while @districts[@homes[at]].is_full() {
-      invariant @is_well_placed() and are_waiting(@arrivals[at..], @entries, @slots)
+      invariant @is_in_order() and are_waiting(@arrivals[at..], @entries, @slots)
+      invariant @keeps_summaries_of(old self) and @has_admitted(@arrivals[..at])
 
       @make_room(store, @homes[at], @arrivals[at].position)
       @homes = @arrivals.map(member => @router.district_for(member.position))
@@ -279,9 +372,9 @@ inline fn Root.admit_arrivals(edit self, store: Store) -> Int {
 }
 
 inline fn Root.admit(edit self, store: Store, member: Member, home: Int) {
-  proved require @is_well_placed() and are_stored(@entries, store)
+  proved require @is_in_order() and are_stored(@entries, store)
   proved require is_an_entry(member, @entries) and @slots[member.number] == nowhere
-  claim @is_well_placed() and @slots[member.number] != nowhere
+  claim @is_in_order() and @slots[member.number] != nowhere and @keeps_summaries_of(old self)
   claim every n in 0..@slots.size { n == member.number or @slots[n] == (old @slots)[n] }
 
   id = store.id_of(member.number)
@@ -290,10 +383,13 @@ inline fn Root.admit(edit self, store: Store, member: Member, home: Int) {
 }
 
 fn Root.add_to_columns(edit self, mentions: [Mention]) {
-  claim have_the_same_places(old @districts, @districts)
+  proved require @is_in_order() and every mention in mentions { @is_for_a_column(mention) }
+  claim @is_in_order() and @keeps_summaries_of(old self)
+  claim every mention in mentions { @has_in_column(mention.key, mention.item) }
 
   for at, mention in mentions {
-    invariant have_the_same_places(old @districts, @districts)
+    invariant @is_in_order() and @keeps_summaries_of(old self)
+    invariant every earlier in mentions[..at] { @has_in_column(earlier.key, earlier.item) }
 
     later = mentions[min(at + lookahead, mentions.size - 1)]
     @districts[district_of(later.item)].columns[later.key].prefetch(place_of(later.item))
@@ -302,28 +398,52 @@ fn Root.add_to_columns(edit self, mentions: [Mention]) {
   }
 }
 
-inline fn Root.add_to_column(edit self, column: Int, slot: Slot, weight: Weight) {
-  claim have_the_same_places(old @districts, @districts)
+inline fn Root.add_to_column(edit self, column: u32, slot: Slot, weight: Weight) {
+  proved require @is_in_order() and @is_for_a_column(Mention { key: column, item: slot, weight })
+  claim @is_in_order() and @keeps_summaries_of(old self) and @has_in_column(column, slot)
 
   level = level_of(weight)
-  @districts[district_of(slot)].columns[column].include(place_of(slot), level)
+  edit district = @districts[district_of(slot)]
+  district.columns[column].include(place_of(slot), level)
   edit common = @commons[column]
   common.count += 1
+  proof a_grade_stays_fair(common.heaviest, max(common.heaviest, weight))
   common.heaviest = max(common.heaviest, weight)
-  @districts[district_of(slot)].members[place_of(slot)].grades.set(
-    column,
-    grade_of(weight, common.heaviest),
-  )
+  district.members[place_of(slot)].grades.set(column, grade_of(weight, common.heaviest))
   edit top = common.district_tops[district_of(slot)]
+  proof {
+    a_higher_level_reaches(level, max(top, level))
+    a_higher_level_reaches(top, max(top, level))
+  }
+
   top = max(top, level)
+  prove have_the_same_places(old @districts, @districts)
 }
 
 // Takes the mentions with the newest first, and returns the terms that have become common. One
 // may be there more than once.
-fn Root.add_postings(edit self, mentions: [Mention]) -> List<TermId> {
+fn Root.add_postings(edit self, mentions: [Mention], first_new: ProofOnly<Int>) -> List<TermId> {
+  proved require @is_in_order() and are_below(@postings, first_new) and first_new <= @slots.size
+  proved require @are_for_postings(mentions, first_new)
+  claim @is_in_order() and are_below(@postings, @slots.size) and @keeps_summaries_of(old self)
+  claim every mention in mentions { @summarizes(mention.item, mention.key) }
+
   common_count = @common_count()
   var now_common = List<TermId>()
   for at, mention in reverse mentions {
+    invariant are_orderly(@postings, @columns) and are_below(@postings, @slots.size)
+    invariant @postings.size == old @postings.size
+      and every term, list in @postings { (old @postings)[term].is_prefix_of(list) }
+    invariant every later in mentions[..at] {
+      later.key >= @postings.size
+        or every posting in @postings[later.key] { posting.number() < later.item }
+    }
+
+    invariant every earlier in mentions[at..] {
+      earlier.key < @postings.size
+        and has_posting(@postings[earlier.key], earlier.item, earlier.weight)
+    }
+
     later = mentions[max(at - lookahead, 0)].key
     @postings[later].prefetch(@postings[later].size)
     edit postings = @postings[mention.key]
@@ -344,26 +464,18 @@ inline fn grow_gently(edit postings: List<Posting>) {
 fn Root.common_count(self) -> Size { max(@slots.size / common_share, least_common) }
 
 fn Root.make_common(edit self, store: Store, term: TermId) {
-  proved require store.is_valid()
-  claim have_the_same_places(old @districts, @districts)
+  proved require @is_settled() and are_stored(@entries, store) and column_for(@columns, term) == 0
+  claim @is_settled()
 
-  column = @commons.size
-  @columns.grow_to(Int(term) + 2, 0)
-  @columns[term] = u32(column)
-  @commons.push(Common {
-    term,
-    count: 0,
-    heaviest: 0.0,
-    district_tops: List.filled(@districts.size.round_up(row_size), 0),
-  })
+  postings = @postings[term].take()
+  column = @add_column(term)
+  for at, posting in postings {
+    invariant @is_in_order() and @column_of(term) == column
+    invariant every number in 0..@slots.size {
+      every other: TermId { other == term or @summarizes(number, other) }
+    }
 
-  for edit district in @districts {
-    district.columns.reserve_exact(8 - column % 8)
-    district.columns.push(Column {})
-  }
-
-  for posting in @postings[term].take() {
-    invariant have_the_same_places(old @districts, @districts)
+    invariant every earlier in postings[..at] { @summarizes(earlier.number(), term) }
 
     slot = @slots[posting.number()]
     if slot == nowhere { continue }
@@ -379,52 +491,134 @@ fn Root.make_common(edit self, store: Store, term: TermId) {
   }
 }
 
+// Gives a term an empty column in every district.
+fn Root.add_column(edit self, term: TermId) -> u32 {
+  proved require @is_in_order() and column_for(@columns, term) == 0
+  proved require term < @postings.size and @postings[term].size == 0
+  claim @is_in_order() and result != 0 and column_for(@columns, term) == result
+  claim every number in 0..@slots.size {
+    every other: TermId {
+      if other != term and (old self).summarizes(number, other) { @summarizes(number, other) }
+    }
+  }
+
+  column = u32(@commons.size)
+  @columns.grow_to(Int(term) + 2, 0)
+  @columns[term] = column
+  @commons.push(Common {
+    term,
+    count: 0,
+    heaviest: 0.0,
+    district_tops: List.filled(@districts.size.round_up(row_size), 0),
+  })
+
+  for edit district in @districts { district.add_column() }
+  prove have_the_same_places(old @districts, @districts)
+  prove every other: TermId {
+    other == term or @column_of(other) == (old self).column_of(other)
+  }
+
+  column
+}
+
 // A term that was common while the index was small may not be any more.
 fn Root.drop_thin_columns(edit self) {
-  claim have_the_same_places(old @districts, @districts)
+  proved require @is_settled()
+  claim @is_settled()
 
   for column in reverse 1..@commons.size {
-    invariant have_the_same_places(old @districts, @districts)
+    invariant @is_settled()
 
     if @commons[column].count < @common_count() / 2 { @make_rare(column) }
   }
 }
 
-// Turns a column back into postings, each of which has its leaf's top level.
-fn Root.make_rare(edit self, column: Int) {
-  claim have_the_same_places(old @districts, @districts)
+fn Root.make_rare(edit self, column: Size) {
+  proved require @is_settled() and column > 0
+  claim @is_settled()
 
-  edit postings = @postings[@commons[column].term]
-  for district in @districts {
+  term = @commons[column].term
+  postings = @postings_from(column)
+  @remove_column(column)
+  @postings[term] = postings
+}
+
+// Turns a column back into postings, each of which has its leaf's top level.
+fn Root.postings_from(self, column: Size) -> List<Posting> {
+  proved require @is_well_placed()
+  claim are_in_order(result) and every posting in result { posting.number() < @slots.size }
+  claim @have_all_before(@districts.size * capacity, column, result)
+
+  var postings = List<Posting>()
+  for index, district in @districts {
+    invariant @are_all_before(index * capacity, postings)
+      and @have_all_before(index * capacity, column, postings)
+
     summary = district.columns[column]
     for leaf in 0..district.extents.size {
-      each_bit(summary.lanes[leaf], lane => {
+      spec start = index * capacity + leaf * leaf_size
+
+      invariant @are_all_before(start, postings) and @have_all_before(start, column, postings)
+
+      for lane in bits_of(summary.lanes[leaf]) {
+        invariant _rest.mask == summary.lanes[leaf]
+        invariant @are_all_before(start + min(_rest.done, leaf_size), postings)
+        invariant @have_all_before(start + min(_rest.done, leaf_size), column, postings)
+
         number = district.members[leaf * leaf_size + lane].number
         if number != nobody { postings.push(Posting.new(number, summary.tops[leaf])) }
-      })
+      }
     }
   }
 
+  spec unsorted = postings
   postings.sort_by_int(posting => Int(posting.number()))
+  proof {
+    permutation_has_same_items(postings, unsorted)
+    permutation_distinct(postings, unsorted, posting => posting.number())
+  }
 
-  // The last column takes its place.
+  postings
+}
+
+// The last column takes its place.
+fn Root.remove_column(edit self, column: Size) {
+  spec term = (old @commons)[column].term
+  proved require @is_in_order() and 0 < column < @commons.size
+  claim @is_in_order() and column_for(@columns, term) == 0
+  claim every number in 0..@slots.size {
+    every other: TermId {
+      if other != term and (old self).summarizes(number, other) { @summarizes(number, other) }
+    }
+  }
+
+  proof the_top_grade_is_fair(@commons[@commons.size - 1].heaviest)
   @columns[@commons[@commons.size - 1].term] = u32(column)
   @columns[@commons.swap_remove(column).term] = 0
-  for edit district in @districts {
-    district.columns.swap_remove(column)
-    if column >= graded_columns { continue }
-    for place, edit member in district.members {
-      has_it = column < district.columns.size and district.columns[column].has(Place(place))
-      member.grades.set(column, if has_it { top_grade } else { 0 })
+  for index in 0..@districts.size {
+    invariant @districts.size == old @districts.size and every at, district in @districts {
+      if at < index {
+        district.has_lost_a_column((old @districts)[at], column)
+      } else {
+        identical(district, (old @districts)[at])
+      }
     }
+
+    @districts[index].remove_column(column)
+  }
+
+  prove have_the_same_places(old @districts, @districts)
+  prove every other: TermId {
+    was = (old self).column_of(other)
+    @column_of(other) == if was == column { 0 } else if was == @commons.size { column } else { was }
   }
 }
 
 // Builds a full district again, as two unless many of its items have been removed. The router has
 // to send `inside` to it.
 fn Root.make_room(edit self, store: Store, full: Int, inside: Position) {
-  proved require @is_well_placed() and are_stored(@entries, store)
-  claim @is_well_placed() and have_the_same_items(old @slots, @slots)
+  proved require @is_in_order() and are_stored(@entries, store)
+  claim @is_in_order() and have_the_same_items(old @slots, @slots) and @keeps_summaries_of(old self)
 
   if @districts[full].size() <= capacity * 3 / 4 { return @rebuild(store, full) }
   if @districts.size == most_districts { panic("the index has no room for another district") }
@@ -452,23 +646,31 @@ fn Root.members_of(self, index: Int) -> List<Member> {
 
 // Leaves a district its first `half` members, and gives the rest to a new one.
 fn Root.split(edit self, store: Store, full: Int, members: [Member], half: Size) {
-  proved require @is_well_placed() and are_stored(@entries, store) and @lists(full, members)
+  proved require @is_in_order() and are_stored(@entries, store) and @lists(full, members)
   proved require @districts.size < most_districts
-  claim @is_well_placed() and have_the_same_items(old @slots, @slots)
+  claim @is_in_order() and have_the_same_items(old @slots, @slots) and @keeps_summaries_of(old self)
 
   @districts.push(District.new(0))
   @extents.push(Extent.empty())
-  for edit common in @commons {
-    common.district_tops.grow_to(@districts.size.round_up(row_size), 0)
-  }
-
+  pad_tops(edit @commons, @districts.size)
   @build(store, full, members[..half])
   @build(store, @districts.size - 1, members[half..])
+  prove @is_in_order() and @has_summarized(full) and @has_summarized(@districts.size - 1)
+  prove every number in 0..@slots.size { @has_carried(number, old self) }
+  proof moving_keeps_summaries(old self, self)
+}
+
+fn pad_tops(edit commons: [Common], district_count: Size) {
+  claim differ_only_in_tops(old commons, commons, -1)
+
+  for edit common in commons {
+    common.district_tops.grow_to(district_count.round_up(row_size), 0)
+  }
 }
 
 fn Root.rebuild(edit self, store: Store, index: Int) {
-  proved require @is_well_placed() and are_stored(@entries, store)
-  claim @is_well_placed() and have_the_same_items(old @slots, @slots)
+  proved require @is_in_order() and are_stored(@entries, store)
+  claim @is_in_order() and have_the_same_items(old @slots, @slots) and @keeps_summaries_of(old self)
 
   var members = @members_of(index)
   spec given = members
@@ -476,6 +678,8 @@ fn Root.rebuild(edit self, store: Store, index: Int) {
   arrange_in_leaves(edit members, axis)
   proof any_order_will_do(self, index, given, members)
   @build(store, index, members)
+  prove every number in 0..@slots.size { @has_carried(number, old self) }
+  proof moving_keeps_summaries(old self, self)
 }
 
 // Replaces a district by one with exact summaries of some members.
@@ -497,6 +701,10 @@ fn Root.build(edit self, store: Store, index: Int, members: [Member]) {
     @slots[n] == (old @slots)[n] or any member in members { member.number == n }
   }
 
+  claim differ_only_in_tops(old @commons, @commons, index)
+    and @districts[index].columns.size == @commons.size
+  claim @has_summarized(index)
+
   for member in members { store.prefetch_record(member.number) }
 
   var district = District.new(@commons.size), extent = Extent.empty()
@@ -504,6 +712,8 @@ fn Root.build(edit self, store: Store, index: Int, members: [Member]) {
   for at, member in members {
     invariant identical(district.members, members[..at]) and @slots.size == old @slots.size
     invariant is_occupied_rightly(district, extent, index, @entries, @slots)
+    invariant district.columns.size == @commons.size
+      and covers_its_members(district, @entries, @columns)
     invariant every n in 0..@slots.size {
       @slots[n] == (old @slots)[n] or any each in members { each.number == n }
     }
@@ -517,15 +727,41 @@ fn Root.build(edit self, store: Store, index: Int, members: [Member]) {
     place = district.add(member, id)
     extent.include(member.position, id)
     @slots[member.number] = Slot(index * capacity + place)
-    weights = store.weights_of(member.number)
-    for nth, term in store.terms_of(member.number) {
-      district.columns[@column_of(term)].include(place, level_of(weights[nth]))
+    weights = Weights {
+      terms: store.terms_of(member.number),
+      values: store.weights_of(member.number),
     }
+
+    @include(edit district.columns, place, weights)
   }
 
   for column, summary in district.columns {
-    @commons[column].district_tops[index] = summary.tops.max() else 0
+    invariant differ_only_in_tops(old @commons, @commons, index)
+    invariant every done in 0..column { has_top_of(district.columns[done], index, @commons[done]) }
+
+    @commons[column].district_tops[index] = summary.top()
   }
 
   (@districts[index], @extents[index]) = (district, extent)
+}
+
+inline fn Root.include(self, edit summaries: [Column], place: Place, weights: Weights) {
+  claim every column, summary in summaries { summary.covers_all_that((old summaries)[column]) }
+  claim every term: TermId {
+    if weights.get(term) is some(weight) {
+      covers_at(summaries, column_for(@columns, term), place, weight)
+    }
+  }
+
+  for nth, term in weights.terms {
+    invariant every column, summary in summaries {
+      summary.covers_all_that((old summaries)[column])
+    }
+
+    invariant every k in 0..nth {
+      covers_at(summaries, column_for(@columns, weights.terms[k]), place, weights.values[k])
+    }
+
+    summaries[@column_of(term)].include(place, level_of(weights.values[nth]))
+  }
 }
