@@ -8,6 +8,7 @@
 
 import masks
 import sorted/numbers { sort_u64s }
+import ./best { Best }
 import ./district { Extent, each_bit, leaf_count, leaf_size }
 import ./estimate { Row, greater, nothing, row_size }
 import ./geometry { Position }
@@ -94,7 +95,7 @@ pub simd fn Survey.best_after(self, after: Hit?, count: Size) -> (List<Hit>, Int
   }
 
   // The best district usually gives a floor that spares most of the others from being sorted.
-  var shortlist = Shortlist.new(after, count), sifted = Sifted {}
+  var shortlist = Shortlist.new(Best.new(after, count, @inquiry.estimator)), sifted = Sifted {}
   first = if @rare.is_any_required { none } else { @best_district() }
   if first is some(index) {
     @open(edit shortlist, edit sifted, index)
@@ -102,9 +103,9 @@ pub simd fn Survey.best_after(self, after: Hit?, count: Size) -> (List<Hit>, Int
   }
 
   // Each index here is twice a district's, plus one if it stands for the items with a rare term.
-  order = @districts_in_order(max(shortlist.threshold, 0.0))
+  order = @districts_in_order(max(shortlist.best.threshold, 0.0))
   for at in reverse 0..order.size {
-    if estimate_of(order[at]) < shortlist.threshold { break }
+    if estimate_of(order[at]) < shortlist.best.threshold { break }
     if at >= lookahead and index_of(order[at - lookahead]) % 2 == 0 {
       later = @inquiry.root.districts[index_of(order[at - lookahead]) / 2]
       for lead in @inquiry.leads { lead.prefetch(later) }
@@ -120,7 +121,7 @@ pub simd fn Survey.best_after(self, after: Hit?, count: Size) -> (List<Hit>, Int
     shortlist.catch_up_if_due(@inquiry)
   }
 
-  (shortlist.finish(@inquiry), shortlist.scored)
+  shortlist.finish(@inquiry)
 }
 
 inline fn Survey.best_district(self) -> Int? {
@@ -167,7 +168,7 @@ inline fn at_district(rows: [Row], index: Int) -> F32 { rows[index / row_size][i
 inline fn Survey.take_rare_items(self, edit shortlist: Shortlist, index: Int) {
   (rest, nearness) = (at_district(@estimates, index), at_district(@nearness, index))
   @rare.each_in(index, (place, text) => {
-    if text + rest >= shortlist.threshold {
+    if text + rest >= shortlist.best.threshold {
       shortlist.add_rare(@inquiry, index, place, text, nearness)
     }
   })
@@ -181,7 +182,7 @@ inline fn Survey.is_worth_opening(
   extent: Extent,
   top_of: fn(Lead) -> Level,
 ) -> Bool {
-  if @inquiry.estimator.is_well_above(estimate, shortlist.floor.score) { return true }
+  if @inquiry.estimator.is_well_above(estimate, shortlist.best.floor.score) { return true }
 
   var text_score = 0.0
   for lead in @inquiry.leads { text_score += lead.bound(top_of(lead)) }
@@ -189,7 +190,7 @@ inline fn Survey.is_worth_opening(
   distance_score = @inquiry.scorer.distance_score(distance)
   score = text_score + distance_score
   bound = Hit { id: extent.least_id, score, text_score, distance_score, distance }
-  bound.ranks_above(shortlist.floor)
+  bound.ranks_above(shortlist.best.floor)
 }
 
 // Looks among a district's items that have no rare term.
@@ -200,7 +201,7 @@ simd fn Survey.open(self, edit shortlist: Shortlist, edit sifted: Sifted, index:
     return
   }
 
-  sifted.sift(@inquiry.root.districts[index], @inquiry.leads, nearness, shortlist.threshold)
+  sifted.sift(@inquiry.root.districts[index], @inquiry.leads, nearness, shortlist.best.threshold)
   if sifted.leaves == 0 { return }
   @rare.each_in(index, (place, _) => sifted.leave_out(place))
 
@@ -232,7 +233,7 @@ simd fn Survey.open_best_leaves(self, edit shortlist: Shortlist, sifted: Sifted,
   loop {
     var best: Rank = 0
     for rank in ranks { best = max(best, rank) }
-    if best == 0 or estimate_of(best) < shortlist.threshold { return }
+    if best == 0 or estimate_of(best) < shortlist.best.threshold { return }
     leaf = index_of(best)
     ranks[leaf] = 0
     (estimate, extent) = (estimate_of(best), district.extents[leaf])
@@ -265,7 +266,7 @@ inline fn Survey.take_items(
     }
   }
 
-  threshold = shortlist.threshold
+  threshold = shortlist.best.threshold
   each_bit(lanes & masks.bitmask_x32(lane => texts[lane] + nearness >= threshold), lane => {
     shortlist.add(district, Candidate {
       district: u32(index),

@@ -26,6 +26,8 @@ pub data Hit {
 
 // The order of results. Distance breaks a tie, since a falloff can be flat and a sum can round.
 pub fn Hit.ranks_above(self, other: Hit) -> Bool {
+  claim if @is_ordered() and other.is_ordered() { result == not other.is_no_worse_than(self) }
+
   if @score != other.score { return @score > other.score }
   if @distance != other.distance { return @distance < other.distance }
   @id < other.id
@@ -92,6 +94,22 @@ pub spec fn Hit.is_no_worse_than(self, other: Hit) -> Bool {
   @score > other.score
     or (@score == other.score and @distance < other.distance)
     or (@score == other.score and @distance == other.distance and @id <= other.id)
+}
+
+// It's a result that's still to come, if `last` is the latest that has been given.
+pub spec fn Hit.is_after(self, last: Hit?) -> Bool {
+  if last is some(hit) { hit.ranks_above(self) } else { true }
+}
+
+// Each ranks above all that follow it, so none is there twice.
+pub spec fn are_in_order(hits: [Hit]) -> Bool {
+  every later in 0..hits.size {
+    every at in 0..later { hits[at].ranks_above(hits[later]) }
+  }
+}
+
+pub spec fn is_among(hit: Hit, hits: [Hit]) -> Bool {
+  any each in hits { identical(each, hit) }
 }
 
 // It has no NaN that would keep it from being ranked.

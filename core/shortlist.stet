@@ -1,7 +1,8 @@
-// Keeps the best hits of a round. The items that are put forward wait in queues, so that their
+// Scores the items that a round puts forward. They wait in queues, so that their
 // cache misses overlap, and each queue's test spares some of them from the next.
 
 import masks
+import ./best { Best }
 import ./district { District, Place, each_bit, leaf_size, nobody }
 import ./entry { Entry, Weights }
 import ./estimate { Estimator, lesser, row_size }
@@ -44,31 +45,17 @@ data RareCandidate { district: u32, place: u32, rare: F32, rest: F32 }
 data Finalist { position: Position, number: Number, nearness: F32 }
 
 pub type Shortlist {
-  after: Hit?,
-  count: Size,
-  // The worst is on top.
-  best: Heap<Hit> = Heap(),
-  // Only what ranks above this can be among the best, and its estimate is at least `threshold`.
-  pub readonly floor: Hit = Hit {
-    id: 0,
-    score: -1.0,
-    text_score: 0.0,
-    distance_score: 0.0,
-    distance: 0.0,
-  },
-  pub readonly threshold: F32 = -1.0,
+  pub readonly best: Best,
   unprobed: List<RareCandidate> = [],
   candidates: List<Candidate> = [],
   finalists: List<Finalist> = [],
-  pub readonly scored: Int = 0,
+  scored: Int = 0,
 }
 
-// It keeps the best `count` of the hits that rank below `after`.
-pub fn Shortlist.new(after: Hit?, count: Size) -> Shortlist {
-  var shortlist = Shortlist { after, count }
+pub fn Shortlist.new(take best: Best) -> Shortlist {
+  var shortlist = Shortlist { best }
   shortlist.candidates.reserve(64)
   shortlist.finalists.reserve(64)
-  shortlist.best.reserve(min(count, 128))
   shortlist
 }
 
@@ -105,7 +92,7 @@ pub inline fn Shortlist.add_rare(
 
 // The floor rises fast at first, so batches start small.
 pub inline fn Shortlist.catch_up_if_due(edit self, inquiry: Inquiry) {
-  batch_size = if @scored < 2 * @count { 8 } else { 16 }
+  batch_size = if @scored < 2 * @best.count { 8 } else { 16 }
   if @unprobed.size >= batch_size { @probe(inquiry) }
   if @candidates.size >= 2 * batch_size { @locate(inquiry) }
   if @finalists.size >= batch_size { @score(inquiry) }
@@ -118,8 +105,8 @@ pub fn Shortlist.catch_up(edit self, inquiry: Inquiry) {
   @score(inquiry)
 }
 
-// Returns the hits in order, once the arrivals have had their chance too.
-pub fn Shortlist.finish(edit self, inquiry: Inquiry) -> List<Hit> {
+// Returns the hits in order, once the arrivals have had their chance too, and how many it scored.
+pub fn Shortlist.finish(take self, inquiry: Inquiry) -> (List<Hit>, Int) {
   @catch_up(inquiry)
   for member in inquiry.root.arrivals {
     @finalists.push(Finalist {
@@ -130,9 +117,7 @@ pub fn Shortlist.finish(edit self, inquiry: Inquiry) -> List<Hit> {
   }
 
   @score(inquiry)
-  var hits = replace(edit @best, Heap()).into_list()
-  hits.sort_with((a, b) => a.ranks_above(b))
-  hits
+  (@best.in_order(), @scored)
 }
 
 // Asks the columns which of the ungraded common terms each item has.
@@ -147,7 +132,7 @@ fn Shortlist.probe(edit self, inquiry: Inquiry) {
       has_required &= has_it | (not lead.is_required)
     }
 
-    if has_required & (ungraded + rest >= @threshold) {
+    if has_required & (ungraded + rest >= @best.threshold) {
       @add(district, Candidate { district: index, place, text: F32.infinity(), ungraded })
     }
   }
@@ -176,7 +161,7 @@ simd fn Shortlist.locate(edit self, inquiry: Inquiry) {
     }
 
     nearness = inquiry.estimator.distance_scores(squares)
-    each_bit(possible & masks.bitmask_x16(k => texts[k] + nearness[k] >= @threshold), k => {
+    each_bit(possible & masks.bitmask_x16(k => texts[k] + nearness[k] >= @best.threshold), k => {
       member = districts[row[k].district].members[row[k].place]
       inquiry.store.prefetch_record(member.number)
       @finalists.push(Finalist {
@@ -201,26 +186,13 @@ simd fn Shortlist.score(edit self, inquiry: Inquiry) {
       if wanted.term is some(term) { text += wanted.weight * store.weight_or_zero(number, term) }
     }
 
-    if F32(text) + nearness < @threshold { continue }
+    if F32(text) + nearness < @best.threshold { continue }
     weights = Weights { terms: store.terms_of(number), values: store.weights_of(number) }
 
     entry = Entry { id: store.id_of(number), position, weights }
-    if inquiry.scorer.hit(entry) is some(hit) { @offer(hit, inquiry.estimator) }
+    if inquiry.scorer.hit(entry) is some(hit) { @best.offer(hit) }
   }
 
   @scored += @finalists.size
   @finalists.clear()
-}
-
-fn is_worse(a: Hit, b: Hit) -> Bool { b.ranks_above(a) }
-
-inline fn Shortlist.offer(edit self, hit: Hit, estimator: Estimator) {
-  if not hit.ranks_above(@floor) { return }
-  if @after is some(last) and not last.ranks_above(hit) { return }
-
-  if @best.size < @count { @best.push(hit, is_worse) } else { @best.replace_first(hit, is_worse) }
-  if @best.size == @count {
-    @floor = @best.peek() else panic("the count isn't 0")
-    @threshold = estimator.threshold_for(@floor.score)
-  }
 }
