@@ -1,7 +1,17 @@
 // Estimates of scores, which are never too low. They're F32s, so that a search can work out a whole
 // row at once, and they only choose what's worth an exact look.
 
-import ./falloff { Curve }
+part lemmas/estimate
+
+import ./entry { Weight }
+import ./falloff {
+  Curve, Falloff, HalfDistance, a_steep_curve_is_under_the_cubic, cubic, fourth_root,
+}
+import ./geometry { Distance, is_no_further }
+import ./points {
+  Scale, a_higher_estimate_is_worth_more, few_points_are_under, is_close, is_worth, points,
+  rounding, whole,
+}
 import ./scoring { Scorer }
 
 pub const row_size = 16
@@ -27,6 +37,8 @@ pub type Estimator {
 }
 
 pub fn Estimator.new(scorer: Scorer) -> Estimator {
+  claim never panics
+
   half = scorer.falloff.half_distance
   Estimator {
     curve: scorer.falloff.curve,
@@ -54,6 +66,8 @@ pub fn Estimator.best_distance_score(self) -> F32 { @distance_weight }
 
 // Estimates the distance score at each of some squared distances.
 pub inline fn Estimator.distance_scores(self, squares: [F64; row_size]) -> Row {
+  claim every k in 0..row_size { identical(result[k], @at_square(squares[k])) }
+
   var row = [F32(0); row_size]
   for k in 0..row_size { row[k] = lesser(F32(squares[k] * @per_squared_half), 1e30) }
   if @curve is not :gaussian {
@@ -85,4 +99,77 @@ pub inline fn lesser(a: F32, b: F32) -> F32 {
 
 pub inline fn greater(a: F32, b: F32) -> F32 {
   if a > b { a } else { b }
+}
+
+// One lane of `distance_scores`.
+pub spec fn Estimator.at_square(self, square: F64) -> F32 {
+  opaque
+  along(@curve, lesser(F32(square * @per_squared_half), 1e30)) * @distance_weight
+}
+
+pub proof fn a_distance_score_is_close(scorer: Scorer, square: F64, distance: Distance) {
+  require is_no_further(square, distance)
+  claim is_close(Estimator.new(scorer).at_square(square), scorer.distance_score(distance))
+
+  half = scorer.falloff.half_distance
+  squared_ratio = lesser(F32(square * (1.0 / (half * half))), 1e30)
+  a_squared_ratio_is_close(square, distance, half)
+  a_curve_is_close(scorer.falloff, distance, squared_ratio)
+  the_margin_makes_up(
+    scorer.distance_weight,
+    scorer.falloff.closeness(distance),
+    along(scorer.falloff.curve, squared_ratio),
+  )
+}
+
+pub proof fn no_distance_score_is_better(scorer: Scorer, distance: Distance) {
+  claim is_close(Estimator.new(scorer).best_distance_score(), scorer.distance_score(distance))
+
+  a_factor_is_close(scorer.distance_weight * falloff_margin)
+  prove scorer.distance_score(distance) <= scorer.distance_weight * 1.000001 + 1e-50
+}
+
+// A ceiling may be a rounding under the weight that it stands for.
+pub proof fn a_product_is_close(wanted: Weight, ceiling: F32, weight: Weight) {
+  require 0.0 <= ceiling <= 2e20, F64(ceiling) >= weight * (1.0 - 8e-8)
+  claim is_close(factor_of(wanted) * ceiling, wanted * weight)
+
+  a_factor_is_close(wanted)
+  close_factors_multiply(F64(factor_of(wanted)), F64(ceiling), wanted, weight)
+  a_product_rounds_once(factor_of(wanted), ceiling)
+}
+
+// What a search's estimates of an item are sure to be worth, however many terms the query has.
+pub spec fn least_points(scorer: Scorer) -> Int {
+  whole - (7 * rounding + 3) * scorer.terms.size - 11 * rounding
+}
+
+// An estimate that's worth that much reaches the threshold of any floor that the item could beat.
+pub proof fn a_threshold_leaves_room(scorer: Scorer, floor: F64, score: Scale, estimate: F32) {
+  require -1.0 <= floor <= score, is_worth(estimate, least_points(scorer), score)
+  claim estimate >= Estimator.new(scorer).threshold_for(floor)
+
+  estimator = Estimator.new(scorer)
+  size = scorer.terms.size
+  prove 0.0 <= estimator.leeway <= 1.0
+  if floor * estimator.leeway >= least_trusted {
+    prove 0.0 <= floor and estimator.leeway > 0.0
+    prove size < 1 << 21
+    threshold = estimator.threshold_for(floor)
+    prove 0.0 <= threshold <= 2e38
+    prove estimator.leeway <= 1.0 - F64(size + 4) / 2_097_152.0 + 1e-15
+    prove F64(threshold) <= score * (estimator.leeway + 6.1e-8)
+    few_points_are_under(F64(threshold), score, 524_288 * (size + 4) - 2 * rounding)
+    if estimate < threshold { a_higher_estimate_is_worth_more(estimate, threshold, score) }
+  }
+}
+
+// No estimate is trusted to rule out a score that's too small to be a scale.
+pub proof fn a_tiny_floor_has_no_threshold(scorer: Scorer, floor: F64) {
+  require -1.0 <= floor < 1e-30
+  claim Estimator.new(scorer).threshold_for(floor) == -1.0
+
+  leeway = Estimator.new(scorer).leeway
+  prove 0.0 <= leeway <= 1.0
+  prove floor * leeway <= max(floor, 0.0) by { cases floor >= 0.0 }
 }

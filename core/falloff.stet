@@ -68,3 +68,31 @@ pub proof fn nearer_is_no_less_close(falloff: Falloff, near: Distance, far: Dist
   simple_curves_fall(near_ratio, far_ratio)
   steep_curves_fall(near_ratio, far_ratio)
 }
+
+// The start of the series for e^x, which is what an estimate of a steep curve divides by.
+pub spec fn cubic(x: F64) -> F64 { 1.0 + x * (1.0 + x * (0.5 + x * (1.0 / 6.0))) }
+
+// The power of one half that a steep curve has at a distance, up to the most that estimates use.
+pub spec fn Falloff.power_at(self, distance: Distance) -> Power {
+  ratio = capped(distance / @half_distance)
+  min(if @curve is :gaussian { capped(ratio * ratio) } else { ratio }, 200.0)
+}
+
+// The fourth root of `half_to_the(power)`.
+pub spec fn fourth_root(power: Power) -> Closeness {
+  squared(squared(squared(to_the_32nd(1.0 / exp_series(power * (ln_2 / 1024.0))))))
+}
+
+pub proof fn a_steep_curve_is_under_the_cubic(falloff: Falloff, distance: Distance) {
+  spec power = falloff.power_at(distance)
+  spec root = fourth_root(power)
+
+  require falloff.curve is :exponential | :gaussian
+
+  claim falloff.closeness(distance) <= (root * root) * (root * root)
+  claim root * cubic(power * (ln_2 / 1024.0) * 256.0) <= 1.000001
+
+  ratio = capped(distance / falloff.half_distance)
+  half_to_the_falls(power, if falloff.curve is :gaussian { capped(ratio * ratio) } else { ratio })
+  a_fourth_root_is_under_the_cubic(power)
+}

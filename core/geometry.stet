@@ -120,3 +120,28 @@ pub proof fn enclosing_is_no_further(outer: Area, inner: Area, origin: Position)
     gap(origin.y, inner.low.y, inner.high.y),
   )
 }
+
+// The square may stand in for the distance's in an estimate, since it's hardly any greater.
+pub spec fn is_no_further(square: F64, distance: Distance) -> Bool {
+  0.0 <= square <= 1e41 and square <= distance * distance * 1.000000001 + 1e-55
+}
+
+pub proof fn a_position_is_no_further(position: Position, origin: Position) {
+  claim is_no_further(position.squared_distance_from(origin), position.straight_line_to(origin))
+
+  a_square_of_a_difference(position.x, origin.x)
+  a_square_of_a_difference(position.y, origin.y)
+  (across, up) = (apart(position.x, origin.x), apart(position.y, origin.y))
+  a_root_squares_back(across * across + up * up)
+}
+
+pub proof fn an_area_is_no_further(area: Area, position: Position, origin: Position) {
+  require area.encloses(Area.at(position))
+  claim is_no_further(area.squared_distance_from(origin), position.straight_line_to(origin))
+
+  a_quick_gap_is_no_wider(origin.x, area.low.x, area.high.x, position.x)
+  a_quick_gap_is_no_wider(origin.y, area.low.y, area.high.y, position.y)
+  (across, up) = (apart(position.x, origin.x), apart(position.y, origin.y))
+  prove 0.0 <= area.squared_distance_from(origin) <= across * across + up * up
+  a_root_squares_back(across * across + up * up)
+}

@@ -26,3 +26,39 @@ proof fn root_rises(low: F64, high: F64) {
 proof fn gap_to_a_point(at: Coordinate, point: Coordinate) {
   claim gap(at, point, point) == apart(point, at)
 }
+
+proof fn a_square_of_a_difference(a: Coordinate, b: Coordinate) {
+  claim 0.0 <= apart(a, b) <= 2e20
+  claim 0.0 <= (a - b) * (a - b) <= apart(a, b) * apart(a, b) * 1.000000000001 + 1e-58
+
+  if a <= b {
+    prove -(b - a) * 1.00000000000001 - 1e-60 <= a - b <= 0.0
+    a_square_of_about_the_opposite(a - b, b - a)
+  }
+}
+
+proof fn a_square_of_about_the_opposite(negative: F64, positive: F64) {
+  require 0.0 <= positive <= 2e20, -positive * 1.00000000000001 - 1e-60 <= negative <= 0.0
+  claim 0.0 <= negative * negative <= positive * positive * 1.000000000001 + 1e-58
+
+  if positive < 1e-35 {
+    prove negative >= -2e-35
+  } else {
+    prove -3e20 <= negative and -negative <= positive * 1.00000000000002
+  }
+}
+
+proof fn a_quick_gap_is_no_wider(
+  at: Coordinate,
+  low: Coordinate,
+  high: Coordinate,
+  inside: Coordinate,
+) {
+  require low <= inside <= high
+  claim 0.0 <= quick_gap(at, low, high) <= apart(inside, at) <= 2e20
+}
+
+proof fn a_root_squares_back(square: F64) {
+  require 0.0 <= square <= 8.1e40
+  claim square <= square.sqrt() * square.sqrt() * 1.000000000001 + 1e-58
+}
