@@ -16,10 +16,3 @@ pub data Entry { id: Int, position: Position, weights: Weights }
 pub inline fn Weights.get(self, term: TermId) -> Weight? { @values[try @terms.find(term)] }
 
 pub spec fn Weights.has(self, term: TermId) -> Bool { @get(term) is not none }
-
-// The first has every term of the second, at no less a weight.
-pub spec fn outweighs(heavier: Weights, lighter: Weights) -> Bool {
-  every term: TermId {
-    if lighter.get(term) is some(weight) { heavier.get(term) is some(top) and weight <= top }
-  }
-}

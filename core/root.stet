@@ -64,7 +64,7 @@ pub type Root {
   pub readonly slots: List<Slot>,
   // By term, but only as far as the last common one and one more. Common terms tend to be among
   // the first, so this stays in the cache.
-  columns: List<u32>,
+  pub readonly columns: List<u32>,
   // By term, and each in order of number.
   pub readonly postings: List<List<Posting>>,
   // By column.

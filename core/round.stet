@@ -3,8 +3,6 @@
 //
 // A district has two bounds: one for its items that have a rare term of the query, and one for the
 // rest. Each is an estimate. Where that's too close to call, as in a tie, an exact bound decides.
-// That goes through the same operations as a score, in the same order, and each keeps the order of
-// its arguments as it rounds. So it needs no margin for error.
 
 import masks
 import sorted/numbers { sort_u64s }
@@ -12,13 +10,12 @@ import ./best { Best }
 import ./district { Extent, each_bit, leaf_count, leaf_size }
 import ./estimate { Row, greater, nothing, row_size }
 import ./geometry { Position }
-import ./lead { Lead }
-import ./level { Level }
+import ./inquiry { Inquiry }
 import ./rank { Rank, estimate_of, index_of, rank_of }
 import ./rare { RareItems }
 import ./root { Root, are_stored }
 import ./scoring { Hit, Scorer }
-import ./shortlist { Candidate, Inquiry, Shortlist }
+import ./shortlist { Candidate, Shortlist }
 import ./sieve { Sifted }
 import ./store { Store }
 
@@ -175,31 +172,15 @@ inline fn Survey.take_rare_items(self, edit shortlist: Shortlist, index: Int) {
 }
 
 // Says whether a branch's items that have no rare term may include one that's above the floor.
-inline fn Survey.is_worth_opening(
-  self,
-  shortlist: Shortlist,
-  estimate: F32,
-  extent: Extent,
-  top_of: fn(Lead) -> Level,
-) -> Bool {
-  if @inquiry.estimator.is_well_above(estimate, shortlist.best.floor.score) { return true }
-
-  var text_score = 0.0
-  for lead in @inquiry.leads { text_score += lead.bound(top_of(lead)) }
-  distance = extent.area.distance_from(@inquiry.scorer.origin)
-  distance_score = @inquiry.scorer.distance_score(distance)
-  score = text_score + distance_score
-  bound = Hit { id: extent.least_id, score, text_score, distance_score, distance }
-  bound.ranks_above(shortlist.best.floor)
+inline fn Survey.is_worth_opening(self, floor: Hit, estimate: F32, index: Int, leaf: Int?) -> Bool {
+  @inquiry.estimator.is_well_above(estimate, floor.score)
+    or @inquiry.bound_for(index, leaf).ranks_above(floor)
 }
 
 // Looks among a district's items that have no rare term.
 simd fn Survey.open(self, edit shortlist: Shortlist, edit sifted: Sifted, index: Int) {
   (estimate, nearness) = (at_district(@estimates, index), at_district(@nearness, index))
-  extent = @inquiry.root.extents[index]
-  if not @is_worth_opening(shortlist, estimate, extent, lead => lead.district_tops[index]) {
-    return
-  }
+  if not @is_worth_opening(shortlist.best.floor, estimate, index, none) { return }
 
   sifted.sift(@inquiry.root.districts[index], @inquiry.leads, nearness, shortlist.best.threshold)
   if sifted.leaves == 0 { return }
@@ -236,8 +217,7 @@ simd fn Survey.open_best_leaves(self, edit shortlist: Shortlist, sifted: Sifted,
     if best == 0 or estimate_of(best) < shortlist.best.threshold { return }
     leaf = index_of(best)
     ranks[leaf] = 0
-    (estimate, extent) = (estimate_of(best), district.extents[leaf])
-    if @is_worth_opening(shortlist, estimate, extent, lead => lead.column_in(district).tops[leaf]) {
+    if @is_worth_opening(shortlist.best.floor, estimate_of(best), index, leaf) {
       @take_items(edit shortlist, index, leaf, sifted.lanes[leaf], nearness[leaf])
       shortlist.catch_up_if_due(@inquiry)
     }

@@ -3,7 +3,7 @@
 part lemmas/scoring
 
 import ./falloff { Falloff }
-import ./entry { Entry, TermId, Weight, Weights, outweighs }
+import ./entry { Entry, TermId, Weight, Weights }
 import ./geometry { Area, Distance, Position }
 
 // One of a query's terms. Its id is none if no item has the word.
@@ -40,28 +40,26 @@ pub fn Scorer.hit(self, entry: Entry) -> Hit? {
   claim (result is not none) == has_required(@terms, entry.weights)
   claim if result is some(hit) {
     hit.id == entry.id
-      and hit.score == hit.text_score + hit.distance_score
-      and hit.text_score == weighted_sum(@terms, entry.weights)
+      and identical(hit.score, hit.text_score + hit.distance_score)
+      and identical(hit.text_score, weighted_sum(@terms, entry.weights))
       and hit.distance == entry.position.straight_line_to(@origin)
-      and hit.distance_score == @distance_weight * @falloff.closeness(hit.distance)
+      and identical(hit.distance_score, @distance_weight * @falloff.closeness(hit.distance))
   }
 
-  proof geometry.distance_to_a_point(entry.position, @origin)
-  @rate(Area.at(entry.position), entry.id, entry.weights)
-}
+  claim if result is some(hit) {
+    hit.is_ordered() and 0.0 <= hit.text_score <= 1e59 and 0.0 <= hit.distance_score <= 2e20
+  }
 
-// Rates an item, or a branch as if it were one. Each operation keeps the order of its arguments as
-// it rounds, so a branch's rating is a bound that needs no margin for error.
-fn Scorer.rate(self, area: Area, id: Int, weights: Weights) -> Hit? {
-  claim never panics
-  claim terminates
-  claim if result is some(hit) { hit.is_ordered() }
+  proof {
+    geometry.distance_to_a_point(entry.position, @origin)
+    a_weighted_sum_is_bounded(@terms, entry.weights)
+  }
 
-  proof heavier_sums_more(@terms, weights, weights)
-  text_score = try text_score_of(@terms, weights)
-  distance = area.distance_from(@origin)
+  text_score = try text_score_of(@terms, entry.weights)
+  distance = Area.at(entry.position).distance_from(@origin)
   distance_score = @distance_score(distance)
-  Hit { id, score: text_score + distance_score, text_score, distance_score, distance }
+  proof a_score_is_in_range(text_score, @distance_weight, @falloff.closeness(distance))
+  Hit { id: entry.id, score: text_score + distance_score, text_score, distance_score, distance }
 }
 
 pub inline fn Scorer.distance_score(self, distance: Distance) -> F64 {
@@ -87,7 +85,7 @@ fn text_score_of(terms: [Wanted], weights: Weights) -> F64? {
   total
 }
 
-fn Wanted.weight_in(self, weights: Weights) -> Weight? { try weights.get(try @term) }
+pub fn Wanted.weight_in(self, weights: Weights) -> Weight? { try weights.get(try @term) }
 
 // The order of results, as the claims state it.
 pub spec fn Hit.is_no_worse_than(self, other: Hit) -> Bool {
@@ -121,7 +119,7 @@ pub spec fn has_required(terms: [Wanted], weights: Weights) -> Bool {
   }
 }
 
-spec fn weighted_sum(terms: [Wanted], weights: Weights) -> F64 {
+pub spec fn weighted_sum(terms: [Wanted], weights: Weights) -> F64 {
   last = terms.last() else return 0.0
   earlier = weighted_sum(terms[..terms.size - 1], weights)
   if last.term is some(term) and weights.get(term) is some(weight) {
@@ -141,35 +139,29 @@ pub proof fn nearer_ranks_higher(scorer: Scorer, a: Entry, b: Entry) {
     near.score >= far.score and near.ranks_above(far) and not far.ranks_above(near)
   }
 
-  if Area.at(a.position).distance_from(scorer.origin)
-      <= Area.at(b.position).distance_from(scorer.origin) {
-    better_rates_no_lower(
-      scorer,
-      Area.at(a.position),
-      a.weights,
-      Area.at(b.position),
-      b.weights,
-      a.id,
-      b.id,
-    )
+  if scorer.hit(a) is some(near) and scorer.hit(b) is some(far) and near.distance < far.distance {
+    equal_weights_sum_alike(scorer.terms, a.weights, b.weights)
+    better_parts_score_no_less(scorer, far.text_score, near.text_score, near.distance, far.distance)
   }
 }
 
-// A branch rates no worse than any item beneath it, and is only ruled out if they all are.
-pub proof fn bounds_an_entry(
+// Whatever is nearer and has no less text score, scores no less.
+pub proof fn better_parts_score_no_less(
   scorer: Scorer,
-  area: Area,
-  least_id: Int,
-  tops: Weights,
-  entry: Entry,
+  text: F64,
+  more_text: F64,
+  near: Distance,
+  far: Distance,
 ) {
-  require area.encloses(Area.at(entry.position)), least_id <= entry.id
-  require outweighs(tops, entry.weights)
-  claim if scorer.hit(entry) is some(hit) {
-    scorer.rate(area, least_id, tops) is some(best) and best.is_no_worse_than(hit)
-  }
+  require 0.0 <= text <= more_text <= 1e59, near <= far
+  claim 0.0 <= text + scorer.distance_score(far) <= more_text + scorer.distance_score(near) <= 1e59
 
-  spot = Area.at(entry.position)
-  geometry.enclosing_is_no_further(area, spot, scorer.origin)
-  better_rates_no_lower(scorer, area, tops, spot, entry.weights, least_id, entry.id)
+  falloff.nearer_is_no_less_close(scorer.falloff, near, far)
+  sum_rises(
+    text,
+    more_text,
+    scorer.distance_weight,
+    scorer.falloff.closeness(far),
+    scorer.falloff.closeness(near),
+  )
 }

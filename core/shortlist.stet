@@ -5,35 +5,11 @@ import masks
 import ./best { Best }
 import ./district { District, Place, each_bit, leaf_size, nobody }
 import ./entry { Entry, Weights }
-import ./estimate { Estimator, lesser, row_size }
+import ./estimate { lesser, row_size }
 import ./geometry { Position }
-import ./lead { Lead }
-import ./root { Root, are_stored }
-import ./scoring { Hit, Scorer }
-import ./store { Number, Store }
-
-// A query, and the index that it's put to.
-pub type Inquiry {
-  pub readonly root: read Root,
-  store: read Store,
-  pub readonly scorer: Scorer,
-  pub readonly estimator: Estimator,
-  // The common terms. An exact bound has to add them in this order, which is the query's.
-  pub readonly leads: List<Lead>,
-  // The same, in two parts.
-  graded: List<Lead>,
-  ungraded: List<Lead>,
-}
-  claim @root.is_valid() and are_stored(@root.entries, @store)
-
-pub fn Inquiry.new(root: Root, store: Store, take scorer: Scorer) -> Inquiry {
-  proved require root.is_valid() and are_stored(root.entries, store)
-
-  leads = scorer.terms.filter_map(wanted => Lead.of(root, wanted))
-  graded = leads.filter(lead => lead.is_graded())
-  ungraded = leads.filter(lead => not lead.is_graded())
-  Inquiry { root, store, estimator: Estimator.new(scorer), scorer, leads, graded, ungraded }
-}
+import ./inquiry { Inquiry }
+import ./scoring { Hit }
+import ./store { Number }
 
 // An item, with estimates of its text score, and of the part of that which no grade tells of.
 pub data Candidate { district: u32, place: u32, text: F32, ungraded: F32 }

@@ -1,0 +1,191 @@
+// A query, and the index that it's put to.
+
+part lemmas/inquiry
+
+import ./district { capacity, leaf_size, nobody }
+import ./estimate { Estimator }
+import ./geometry { Area, enclosing_is_no_further }
+import ./goal { Goal, goal_for, is_common, is_rare }
+import ./lead { Lead, a_lead_serves_every_goal, points_of }
+import ./level { Level, ceilings_rise }
+import ./points { rounding }
+import ./root { Root, are_stored, nowhere }
+import ./scoring {
+  Hit, Scorer, Wanted, a_weighted_sum_is_bounded, better_parts_score_no_less, sum_rises,
+  weighted_sum,
+}
+import ./store { Number, Store }
+
+pub type Inquiry {
+  pub readonly root: read Root,
+  pub readonly store: read Store,
+  pub readonly scorer: Scorer,
+  pub readonly estimator: Estimator,
+  // The common terms. An exact bound has to add them in this order, which is the query's.
+  pub readonly leads: List<Lead>,
+  // The same, in two parts.
+  pub readonly graded: List<Lead>,
+  pub readonly ungraded: List<Lead>,
+}
+  claim @root.is_valid() and are_stored(@root.entries, @store)
+  claim identical(@estimator, Estimator.new(@scorer))
+  claim are_for(@leads, @root, @scorer.terms)
+  claim identical(@graded, @leads.filter(lead => lead.is_graded()))
+  claim identical(@ungraded, @leads.filter(lead => not lead.is_graded()))
+
+pub fn Inquiry.new(root: Root, store: Store, take scorer: Scorer) -> Inquiry {
+  proved require root.is_valid() and are_stored(root.entries, store)
+  claim identical(result.root, root) and identical(result.scorer, scorer)
+
+  var leads = List<Lead>()
+  for at, wanted in scorer.terms {
+    invariant are_for(leads, root, scorer.terms[..at])
+
+    if Lead.of(root, wanted) is some(lead) { leads.push(lead) }
+  }
+
+  graded = leads.filter(lead => lead.is_graded())
+  ungraded = leads.filter(lead => not lead.is_graded())
+  Inquiry { root, store, estimator: Estimator.new(scorer), scorer, leads, graded, ungraded }
+}
+
+// Returns a hit that's no worse than that of any item in a district, or in one of its
+// leaves, that has no rare term. It goes
+// through the same operations as a score, in the same order, and each keeps the order of its
+// arguments as it rounds. So it needs no margin for error.
+pub inline fn Inquiry.bound_for(self, index: Int, leaf: Int?) -> Hit {
+  claim every number: Int {
+    if @goal(number) is some(goal) and goal.is_in(index, leaf) and @has_no_rare_term(goal) {
+      result.is_ordered() and result.is_no_worse_than(goal.hit)
+    }
+  }
+
+  district = @root.districts[index]
+  spec tops = @leads.map(lead => lead.top_of(district, index, leaf))
+  var text_score = 0.0
+  for done, lead in @leads {
+    invariant identical(text_score, text_bound(@leads, tops, done))
+
+    top = if leaf is some(at) {
+      lead.column_in(district).tops[at]
+    } else {
+      lead.district_tops[index]
+    }
+
+    text_score += lead.bound(top)
+  }
+
+  extent = if leaf is some(at) { district.extents[at] } else { @root.extents[index] }
+  distance = extent.area.distance_from(@scorer.origin)
+  distance_score = @scorer.distance_score(distance)
+  score = text_score + distance_score
+  proof every_goal_is_housed(self)
+  prove every number: Int {
+    if @goal(number) is some(goal) and goal.is_in(index, leaf) and @has_no_rare_term(goal) {
+      score >= goal.hit.score and distance <= goal.hit.distance and extent.least_id <= goal.hit.id
+    }
+  } by {
+    a_bound_is_no_lower(self, number, extent.area, tops)
+  }
+
+  Hit { id: extent.least_id, score, text_score, distance_score, distance }
+}
+
+// It's none unless the number is that of an item that's a result.
+pub spec fn Inquiry.goal(self, number: Int) -> Goal? {
+  opaque
+
+  claim identical(result, goal_for(@root, @scorer, number))
+  claim if result is some(goal) {
+    0 <= number < @root.slots.size
+      and number != nobody
+      and goal.slot == @root.slots[number]
+      and goal.hit.is_ordered()
+      and goal.hit.id == goal.entry.id
+      and (goal.index() < @root.districts.size) == (goal.slot != nowhere)
+  }
+
+  goal_for(@root, @scorer, number)
+}
+
+// It's `nobody` if the place is empty.
+pub spec fn Inquiry.number_at(self, index: Int, place: Int) -> Number {
+  opaque
+
+  claim if result != nobody {
+    0 <= index < @root.districts.size
+      and 0 <= place < capacity
+      and result < @root.slots.size
+      and @root.slots[result] == index * capacity + place
+  }
+
+  claim if 0 <= index < @root.districts.size and 0 <= place < @root.districts[index].members.size {
+    result == @root.districts[index].members[place].number
+  }
+
+  if @root.districts.get(index) is some(district) and district.members.get(place) is some(member) {
+    member.number
+  } else {
+    nobody
+  }
+}
+
+pub spec fn Inquiry.rare_terms(self) -> [Wanted] {
+  @scorer.terms.filter(wanted => is_rare(@root, wanted))
+}
+
+pub spec fn Inquiry.has_no_rare_term(self, goal: Goal) -> Bool {
+  every wanted in @scorer.terms {
+    if is_rare(@root, wanted) { goal.lacks(wanted) }
+  }
+}
+
+pub spec fn Inquiry.rare_points(self, goal: Goal) -> Int {
+  opaque
+
+  claim result == goal.points_in(@rare_terms())
+
+  goal.points_in(@rare_terms())
+}
+
+pub spec fn Inquiry.needs(self, goal: Goal) -> Int {
+  opaque
+
+  claim result == goal.needed(@scorer)
+
+  goal.needed(@scorer)
+}
+
+// An estimate of the whole score is put together from these parts, with room for three more sums.
+pub proof fn the_parts_are_enough(inquiry: Inquiry, goal: Goal) {
+  spec common = points_of(inquiry.leads, goal)
+  claim inquiry.needs(goal) <= common + inquiry.rare_points(goal) + goal.nearness() - 3 * rounding
+  claim common == points_of(inquiry.graded, goal) + points_of(inquiry.ungraded, goal)
+  claim if inquiry.has_no_rare_term(goal) { inquiry.rare_points(goal) <= 0 }
+
+  each_term_counts_once(inquiry.root, inquiry.scorer.terms, goal)
+  leads_count_as_their_terms(inquiry.leads, goal)
+  leads_are_graded_or_not(inquiry.leads, goal)
+}
+
+// The item is where its slot says, and all that's above it covers it.
+pub spec fn Inquiry.houses(self, number: Int, goal: Goal) -> Bool {
+  district = @root.districts.get(goal.index()) else return false
+  place = goal.place()
+  place < district.members.size
+    and @number_at(goal.index(), place) == number
+    and identical(district.members[place].position, goal.entry.position)
+    and goal.index() < @root.extents.size
+    and @root.extents[goal.index()].covers(goal.entry.position, goal.entry.id)
+    and district.has_an_extent_for_each_leaf()
+    and district.extents[place / leaf_size].covers(goal.entry.position, goal.entry.id)
+    and every lead in @leads { lead.serves(goal, district) }
+}
+
+pub proof fn every_goal_is_housed(inquiry: Inquiry) {
+  claim every number: Int {
+    if inquiry.goal(number) is some(goal) and goal.slot != nowhere { inquiry.houses(number, goal) }
+  } by {
+    a_goal_is_housed(inquiry, number)
+  }
+}

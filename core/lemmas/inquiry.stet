@@ -1,0 +1,128 @@
+part of inquiry
+
+// There's a lead for each of the common terms, in their order.
+spec fn are_for(leads: [Lead], root: Root, terms: [Wanted]) -> Bool {
+  identical(terms_of(leads), terms.filter(wanted => is_common(root, wanted)))
+    and every lead in leads { lead.is_in(root) }
+}
+
+spec fn terms_of(leads: [Lead]) -> [Wanted] { leads.map(lead => lead.wanted) }
+
+proof fn a_goal_is_housed(inquiry: Inquiry, number: Int) {
+  claim if inquiry.goal(number) is some(goal) and goal.slot != nowhere {
+    inquiry.houses(number, goal)
+  }
+
+  goal = inquiry.goal(number) else return
+  if goal.slot == nowhere { return }
+  prove every at, lead in inquiry.leads {
+    lead.serves(goal, inquiry.root.districts[goal.index()])
+  } by {
+    prove identical(terms_of(inquiry.leads)[at], lead.wanted)
+    a_lead_serves_every_goal(lead, inquiry.root, inquiry.scorer, number)
+  }
+}
+
+proof fn each_term_counts_once(root: Root, terms: [Wanted], goal: Goal) {
+  spec rare = terms.filter(wanted => is_rare(root, wanted))
+  claim goal.points_in(terms)
+    <= goal.points_in(terms.filter(wanted => is_common(root, wanted))) + goal.points_in(rare)
+  claim if every wanted in terms {
+    if is_rare(root, wanted) { goal.lacks(wanted) }
+  } {
+    goal.points_in(rare) <= 0
+  }
+
+  if terms.size > 0 { each_term_counts_once(root, terms[..terms.size - 1], goal) }
+}
+
+proof fn leads_count_as_their_terms(leads: [Lead], goal: Goal) {
+  claim points_of(leads, goal) == goal.points_in(terms_of(leads))
+}
+
+proof fn leads_are_graded_or_not(leads: [Lead], goal: Goal) {
+  claim points_of(leads, goal)
+    == points_of(leads.filter(lead => lead.is_graded()), goal)
+      + points_of(leads.filter(lead => not lead.is_graded()), goal)
+}
+
+// The bound of the first `count` leads, at these levels.
+spec fn text_bound(leads: [Lead], tops: [Level], count: Int) -> F64 {
+  require count <= leads.size, count <= tops.size
+  decreases count
+
+  if count <= 0 {
+    0.0
+  } else {
+    text_bound(leads, tops, count - 1) + leads[count - 1].bound(tops[count - 1])
+  }
+}
+
+proof fn a_text_bound_is_no_lower(leads: [Lead], tops: [Level], count: Int, goal: Goal) {
+  require 0 <= count <= leads.size, leads.size == tops.size
+  require every at, lead in leads { lead.allows_for(goal, tops[at]) }
+  decreases count
+  claim 0.0
+    <= weighted_sum(terms_of(leads)[..count], goal.entry.weights)
+    <= text_bound(leads, tops, count)
+    <= 1e59
+
+  if count == 0 { return }
+  a_text_bound_is_no_lower(leads, tops, count - 1, goal)
+  lead = leads[count - 1]
+  prove identical(terms_of(leads)[..count][..count - 1], terms_of(leads)[..count - 1])
+  sum_rises(
+    weighted_sum(terms_of(leads)[..count - 1], goal.entry.weights),
+    text_bound(leads, tops, count - 1),
+    lead.wanted.weight,
+    lead.wanted.weight_in(goal.entry.weights) else 0.0,
+    lead.most_at(tops[count - 1]),
+  )
+}
+
+proof fn only_the_common_terms_count(root: Root, terms: [Wanted], goal: Goal) {
+  spec common = terms.filter(wanted => is_common(root, wanted))
+
+  require every wanted in terms {
+    if is_rare(root, wanted) { goal.lacks(wanted) }
+  }
+
+  claim identical(weighted_sum(terms, goal.entry.weights), weighted_sum(common, goal.entry.weights))
+
+  last = terms.last() else return
+  earlier = terms[..terms.size - 1]
+  only_the_common_terms_count(root, earlier, goal)
+  prove identical(
+    earlier.filter(wanted => is_common(root, wanted)),
+    common[..common.size - Int(is_common(root, last))],
+  )
+}
+
+proof fn a_bound_is_no_lower(inquiry: Inquiry, number: Int, area: Area, tops: [Level]) {
+  spec distance = area.distance_from(inquiry.scorer.origin)
+  spec text = text_bound(inquiry.leads, tops, tops.size)
+
+  require inquiry.leads.size == tops.size
+
+  claim if inquiry.goal(number) is some(goal)
+      and inquiry.has_no_rare_term(goal)
+      and area.encloses(Area.at(goal.entry.position))
+      and every at, lead in inquiry.leads { lead.allows_for(goal, tops[at]) } {
+    text + inquiry.scorer.distance_score(distance) >= goal.hit.score
+      and distance <= goal.hit.distance
+  }
+
+  goal = inquiry.goal(number) else return
+  if not (inquiry.has_no_rare_term(goal)
+      and area.encloses(Area.at(goal.entry.position))
+      and every at, lead in inquiry.leads { lead.allows_for(goal, tops[at]) }) {
+    return
+  }
+
+  only_the_common_terms_count(inquiry.root, inquiry.scorer.terms, goal)
+  a_text_bound_is_no_lower(inquiry.leads, tops, tops.size, goal)
+  prove identical(terms_of(inquiry.leads)[..tops.size], terms_of(inquiry.leads))
+  enclosing_is_no_further(area, Area.at(goal.entry.position), inquiry.scorer.origin)
+  geometry.distance_to_a_point(goal.entry.position, inquiry.scorer.origin)
+  better_parts_score_no_less(inquiry.scorer, goal.hit.text_score, text, distance, goal.hit.distance)
+}
