@@ -86,6 +86,29 @@ pub proof fn a_sum_loses_little(a: F32, b: F32, scale: Scale) {
   }
 }
 
+pub proof fn every_sum_loses_little() {
+  claim every a: F32 {
+    every b: F32 {
+      if a >= 0.0 and b >= 0.0 { a + b >= a and a + b >= b }
+    }
+  } by {
+    if a >= 0.0 and b >= 0.0 { a_sum_is_no_less(a, b) }
+  }
+
+  claim every a: F32 {
+    every b: F32 {
+      every scale: Scale {
+        if a >= 0.0 and b >= 0.0 {
+          (one, other) = (points(F64(a), scale), points(F64(b), scale))
+          points(F64(a + b), scale) >= max(min(one + other - rounding, whole), max(one, other))
+        }
+      }
+    }
+  } by {
+    if a >= 0.0 and b >= 0.0 { a_sum_loses_little(a, b, scale) }
+  }
+}
+
 pub proof fn an_exact_sum_gains_little(a: F64, b: F64, scale: Scale) {
   require 0.0 <= a <= 1e59, 0.0 <= b <= 1e59
   claim points(a + b, scale) <= points(a, scale) + points(b, scale) + 3

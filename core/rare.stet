@@ -1,9 +1,14 @@
 // Turns the postings of a query's rare terms into their part of each district's summary.
 
-import ./district { Place }
-import ./estimate { factor_of, greater, nothing, row_size }
-import ./level { ceiling_of }
-import ./root { Posting, Root, district_of, place_of }
+part lemmas/rare
+
+import ./entry { Weight }
+import ./estimate { a_product_is_close, factor_of, greater, nothing, row_size }
+import ./goal { Goal, a_close_part_is_worth_its_term, is_rare }
+import ./inquiry { Inquiry }
+import ./level { ceiling_of, ceilings_rise, reaches }
+import ./points { a_higher_estimate_is_worth_more, a_sum_loses_little, every_sum_loses_little }
+import ./root { Posting, Root, are_in_order, district_of, has_posting, nowhere, place_of }
 import ./scoring { Wanted }
 import ./store { Number }
 
@@ -13,90 +18,252 @@ const lookahead = 24
 data Match { number: Number, estimate: F32 }
 
 // The same, in a chain of those in one district. `next` counts from 1, and is 0 at the end.
-data Link { next: u32, place: u32, estimate: F32 }
+pub data Link { next: u32, place: u32, estimate: F32 }
 
 // The items that have one of the rare terms, and every one that's required.
 pub type RareItems {
   pub readonly is_any_required: Bool,
   // By district, padded to whole rows.
   pub readonly best_estimates: List<F32>,
-  first_links: List<u32>,
-  links: List<Link>,
+  pub readonly first_links: List<u32>,
+  pub readonly links: List<Link>,
+  // Each link's item.
+  pub readonly numbers: ProofOnly<List<Number>>,
 }
 
-pub fn RareItems.new(root: Root, terms: [Wanted]) -> RareItems {
-  // The required terms go first, so that each other list only has to be searched for their items.
-  var lists = terms.filter_map(wanted => {
-    term = try wanted.term
-    if root.column_of(term) == 0 { (wanted, root.postings[term][..]) } else { none }
-  })
+pub spec fn RareItems.has(self, number: Int) -> Bool {
+  any each in @numbers { each == number }
+}
 
-  for (_, postings) in lists { postings.prefetch(0) }
-  lists.sort_by(((wanted, postings)) => (not wanted.is_required, postings.size))
+// No item is there twice, and none that's a result with a rare term is missing or underestimated.
+pub spec fn RareItems.is_for(self, inquiry: Inquiry) -> Bool {
+  @numbers.all_distinct(number => number)
+    and @numbers.size == @links.size
+    and are_chained(@links, @first_links, @best_estimates, @numbers, inquiry.root)
+    and (every at, number in @numbers {
+      if inquiry.goal(number) is some(goal) and goal.slot != nowhere {
+        goal.is_met(@links[at].estimate, inquiry.rare_points(goal))
+      }
+    })
+    and every number: Int {
+      if inquiry.goal(number) is some(goal) and goal.slot != nowhere and not @has(number) {
+        inquiry.has_no_rare_term(goal) and not @is_any_required
+      }
+    }
+}
+
+// Of the links before `end`, this is the last that's in the district.
+pub spec fn is_latest(next: Int, end: Int, index: Int, numbers: [Number], root: Root) -> Bool {
+  0 <= next <= end <= numbers.size
+    and (next == 0 or home_of(numbers[next - 1], root) == index)
+    and every at in next..end { home_of(numbers[at], root) != index }
+}
+
+pub spec fn home_of(number: Number, root: Root) -> Int {
+  district_of(root.slots.get(number) else nowhere)
+}
+
+pub fn RareItems.new(inquiry: Inquiry) -> RareItems {
+  claim result.is_for(inquiry)
+
+  (matches, is_any_required) = matches_for(inquiry)
+  chained(matches, is_any_required, inquiry.root)
+}
+
+inline fn matches_for(inquiry: Inquiry) -> (List<Match>, Bool) {
+  claim are_ascending(result.0)
+  claim every number: Int {
+    if inquiry.goal(number) is some(goal) and goal.slot != nowhere {
+      account_for(result.0, result.1, number, goal, inquiry.rare_terms())
+    }
+  }
+
+  // The required terms go first, so that each other list only has to be searched for their items.
+  root = inquiry.root
+  var terms =
+    inquiry.scorer.terms.filter(wanted => wanted.term is some(term) and root.column_of(term) == 0)
+  for wanted in terms { postings_for(wanted, root).prefetch(0) }
+  prove identical(terms, inquiry.rare_terms())
+  terms.sort_by(wanted => (not wanted.is_required, postings_for(wanted, root).size))
+  proof permutation_has_same_items(terms, inquiry.rare_terms())
 
   var matches = List<Match>(), is_any_required = false
-  for (wanted, postings) in lists {
+  for at, wanted in terms {
+    invariant are_ascending(matches)
+    invariant every number: Int {
+      if inquiry.goal(number) is some(goal) and goal.slot != nowhere {
+        account_for(matches, is_any_required, number, goal, terms[..at])
+      }
+    }
+
+    spec (before, was_any_required) = (matches, is_any_required)
+    postings = postings_for(wanted, root)
     if is_any_required {
       add_to_matches(edit matches, postings, wanted)
     } else {
-      matches = united(matches, postings, factor_of(wanted.weight))
+      matches = united(matches, postings, wanted.weight)
       is_any_required = wanted.is_required
     }
+
+    prove every number: Int {
+      if inquiry.goal(number) is some(goal) and goal.slot != nowhere {
+        account_for(matches, is_any_required, number, goal, terms[..at] + [wanted])
+      }
+    } by {
+      another_term_is_accounted_for(
+        inquiry,
+        number,
+        terms[..at],
+        wanted,
+        postings,
+        before,
+        was_any_required,
+        matches,
+      )
+    }
+
+    prove identical(terms[..at] + [wanted], terms[..at + 1])
   }
+
+  prove identical(terms[..terms.size], terms)
+  prove every number: Int {
+    if inquiry.goal(number) is some(goal) {
+      goal.points_in(terms) == goal.points_in(inquiry.rare_terms())
+    }
+  } by {
+    if inquiry.goal(number) is some(goal) {
+      any_order_has_the_same_points(goal, terms, inquiry.rare_terms())
+    }
+  }
+
+  (matches, is_any_required)
+}
+
+inline fn postings_for(wanted: Wanted, root: Root) -> [Posting] {
+  from root
+  claim wanted.term is some(term) and term < root.postings.size and result == root.postings[term]
+
+  root.postings[wanted.term else panic("a rare term has an id")]
+}
+
+// Sorts the matches into their districts.
+inline fn chained(matches: [Match], is_any_required: Bool, root: Root) -> RareItems {
+  proved require are_ascending(matches) and root.is_valid()
+  claim result.is_any_required == is_any_required
+  claim result.links.size == matches.size and result.numbers.size == matches.size
+  claim every at, each in matches {
+    result.numbers[at] == each.number and identical(result.links[at].estimate, each.estimate)
+  }
+
+  claim are_chained(result.links, result.first_links, result.best_estimates, result.numbers, root)
 
   // The items that have been removed go to a spare district past the end.
   spare = root.districts.size.round_up(row_size)
   var best_estimates = List.filled(spare + 1, nothing), first_links = List.filled(spare + 1, u32(0))
   for each in matches.first_items(lookahead) { root.slots.prefetch(each.number) }
-  links = List.filled_by(matches.size, at => {
-    root.slots.prefetch(matches[min(at + lookahead, matches.size - 1)].number)
-    Match { number, estimate } = matches[at]
-    slot = root.slots[number]
-    index = min(district_of(slot), spare)
-    best_estimates[index] = greater(best_estimates[index], estimate)
-    Link {
-      next: replace(edit first_links[index], u32(at + 1)),
-      place: u32(place_of(slot)),
-      estimate,
-    }
-  })
+  spec numbers = matches.map(each => each.number)
+  var links = List<Link>()
+  links.reserve(matches.size)
+  for at, each in matches {
+    invariant links.size == at
+      and every k, link in links { identical(link.estimate, matches[k].estimate) }
+    invariant are_chained(links, first_links, best_estimates, numbers, root)
 
-  RareItems { is_any_required, best_estimates, first_links, links }
+    root.slots.prefetch(matches[min(at + lookahead, matches.size - 1)].number)
+    slot = root.slots[each.number]
+    index = min(district_of(slot), spare)
+    best_estimates[index] = greater(best_estimates[index], each.estimate)
+    next = replace(edit first_links[index], u32(at + 1))
+    links.push(Link { next, place: u32(place_of(slot)), estimate: each.estimate })
+  }
+
+  RareItems { is_any_required, best_estimates, first_links, links, numbers: proof_only(numbers) }
 }
 
 // Merges two lists that are in order of number. No branch could be predicted, so it has none.
-fn united(matches: [Match], postings: [Posting], factor: F32) -> List<Match> {
+fn united(matches: [Match], postings: [Posting], weight: Weight) -> List<Match> {
+  proved require are_ascending(matches) and are_in_order(postings)
+  claim are_ascending(result) and every each in result { merges(each, matches, postings, weight) }
+  claim every our in matches { has_match(result, our.number) }
+  claim every their in postings { has_match(result, their.number()) }
+
   var all = List<Match>(), ours = 0, theirs = 0
   all.reserve(matches.size + postings.size)
   while ours < matches.size and theirs < postings.size {
-    (our, their) = (matches[ours], match_of(postings[theirs], factor))
+    invariant has_united(all, matches, ours, postings, theirs, weight)
+
+    (our, their) = (matches[ours], match_of(postings[theirs], weight))
     (is_ours, is_theirs) = (u32(our.number <= their.number), u32(their.number <= our.number))
     estimate = kept_if(is_ours, our.estimate) + kept_if(is_theirs, their.estimate)
+    proof every_sum_loses_little()
     all.push(Match { number: min(our.number, their.number), estimate })
     ours += is_ours
     theirs += is_theirs
   }
 
   all.extend(matches[ours..])
-  for posting in postings[theirs..] { all.push(match_of(posting, factor)) }
+  for at in theirs..postings.size {
+    invariant has_united(all, matches, matches.size, postings, at, weight)
+
+    all.push(match_of(postings[at], weight))
+  }
+
   all
 }
 
-inline fn match_of(posting: Posting, factor: F32) -> Match {
-  Match { number: posting.number(), estimate: factor * ceiling_of(posting.level) }
+inline fn match_of(posting: Posting, weight: Weight) -> Match {
+  claim result.number == posting.number() and result.estimate >= 0.0
+  claim identical(result.estimate, estimate_for(posting, weight))
+
+  proof {
+    ceilings_rise(posting.level, posting.level)
+    a_product_is_close(weight, ceiling_of(posting.level), 0.0)
+  }
+
+  Match { number: posting.number(), estimate: factor_of(weight) * ceiling_of(posting.level) }
 }
 
 inline fn kept_if(flag: u32, estimate: F32) -> F32 { [F32(0), estimate][flag] }
 
 // Adds a term's part to the matches that have it. If it's required, it drops the others.
 fn add_to_matches(edit matches: List<Match>, postings: [Posting], wanted: Wanted) {
-  factor = factor_of(wanted.weight)
-  var rest = postings, kept = 0
+  proved require are_ascending(matches) and are_in_order(postings)
+  claim are_ascending(matches)
+    and every each in matches { merges(each, old matches, postings, wanted.weight) }
+  claim every each in matches { has_match(old matches, each.number) }
+  claim every our in old matches {
+    has_match(matches, our.number) or is_dropped(our, postings, wanted)
+  }
+
+  var passed = 0, kept = 0
   for at in 0..matches.size {
+    invariant matches.size == old matches.size
+      and 0 <= kept <= at
+      and (wanted.is_required or kept == at)
+    invariant every k in at..matches.size { identical(matches[k], (old matches)[k]) }
+    invariant 0 <= passed <= postings.size
+    invariant every k in at..matches.size {
+      every posting in postings[..passed] { posting.number() < matches[k].number }
+    }
+
+    invariant are_ascending(matches[..kept]) and every each in matches[..kept] {
+      merges(each, old matches, postings, wanted.weight)
+        and has_match((old matches)[..at], each.number)
+    }
+
+    invariant every our in (old matches)[..at] {
+      has_match(matches[..kept], our.number) or is_dropped(our, postings, wanted)
+    }
+
     Match { number, estimate } = matches[at]
-    rest = from_number(rest, number)
-    if rest.first() is some(posting) and posting.number() == number {
-      matches[kept] = Match { number, estimate: estimate + match_of(posting, factor).estimate }
+    passed = first_from(postings, passed, number)
+    if postings.get(passed) is some(posting) and posting.number() == number {
+      proof every_sum_loses_little()
+      matches[kept] = Match {
+        number,
+        estimate: estimate + match_of(posting, wanted.weight).estimate,
+      }
+
       kept += 1
     } else if not wanted.is_required {
       kept += 1
@@ -107,10 +274,17 @@ fn add_to_matches(edit matches: List<Match>, postings: [Posting], wanted: Wanted
 }
 
 // Skips the postings with smaller numbers, by strides and then by halves of one.
-inline fn from_number(postings: [Posting], number: Number) -> [Posting] {
+inline fn first_from(postings: [Posting], start: Int, number: Number) -> Int {
+  proved require are_in_order(postings) and 0 <= start <= postings.size
+  proved require every posting in postings[..start] { posting.number() < number }
+  claim start <= result <= postings.size
+  claim every at, posting in postings { (posting.number() < number) == (at < result) }
+
   stride = 16
-  var at = 0
+  var at = start
   while at + stride <= postings.size and postings[at + stride - 1].number() < number {
+    invariant start <= at <= postings.size and every k in 0..at { postings[k].number() < number }
+
     at += stride
   }
 
@@ -118,15 +292,5 @@ inline fn from_number(postings: [Posting], number: Number) -> [Posting] {
     if at + step <= postings.size { at += step * Int(postings[at + step - 1].number() < number) }
   }
 
-  postings[at..]
-}
-
-// Calls `visit` with the place and the estimate of each of the items in a district.
-pub inline fn RareItems.each_in(self, index: Int, visit: fn(Place, F32)) {
-  var next = @first_links[index]
-  while next != 0 {
-    link = @links[next - 1]
-    visit(Place(link.place), link.estimate)
-    next = link.next
-  }
+  at
 }

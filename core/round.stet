@@ -7,7 +7,7 @@
 import masks
 import sorted/numbers { sort_u64s }
 import ./best { Best }
-import ./district { Extent, each_bit, leaf_count, leaf_size }
+import ./district { Extent, Place, each_bit, leaf_count, leaf_size }
 import ./estimate { Row, greater, nothing, row_size }
 import ./geometry { Position }
 import ./inquiry { Inquiry }
@@ -38,11 +38,8 @@ pub type Survey {
 pub fn Survey.new(root: Root, store: Store, take scorer: Scorer) -> Survey {
   proved require root.is_valid() and are_stored(root.entries, store)
 
-  var survey = Survey {
-    rare: RareItems.new(root, scorer.terms),
-    inquiry: Inquiry.new(root, store, scorer),
-  }
-
+  inquiry = Inquiry.new(root, store, scorer)
+  var survey = Survey { rare: RareItems.new(inquiry), inquiry }
   survey.estimate_districts()
   survey
 }
@@ -164,11 +161,24 @@ inline fn at_district(rows: [Row], index: Int) -> F32 { rows[index / row_size][i
 
 inline fn Survey.take_rare_items(self, edit shortlist: Shortlist, index: Int) {
   (rest, nearness) = (at_district(@estimates, index), at_district(@nearness, index))
-  @rare.each_in(index, (place, text) => {
-    if text + rest >= shortlist.best.threshold {
-      shortlist.add_rare(@inquiry, index, place, text, nearness)
+  var next = @rare.first_links[index]
+  while next != 0 {
+    link = @rare.links[next - 1]
+    if link.estimate + rest >= shortlist.best.threshold {
+      shortlist.add_rare(@inquiry, index, Place(link.place), link.estimate, nearness)
     }
-  })
+
+    next = link.next
+  }
+}
+
+inline fn Survey.leave_out_rare_items(self, edit sifted: Sifted, index: Int) {
+  var next = @rare.first_links[index]
+  while next != 0 {
+    link = @rare.links[next - 1]
+    sifted.leave_out(Place(link.place))
+    next = link.next
+  }
 }
 
 // Says whether a branch's items that have no rare term may include one that's above the floor.
@@ -184,7 +194,7 @@ simd fn Survey.open(self, edit shortlist: Shortlist, edit sifted: Sifted, index:
 
   sifted.sift(@inquiry.root.districts[index], @inquiry.leads, nearness, shortlist.best.threshold)
   if sifted.leaves == 0 { return }
-  @rare.each_in(index, (place, _) => sifted.leave_out(place))
+  @leave_out_rare_items(edit sifted, index)
 
   if sifted.has_more_than(few_in_a_district) {
     @open_best_leaves(edit shortlist, sifted, index)
