@@ -141,7 +141,7 @@ pub proof fn a_product_is_close(wanted: Weight, ceiling: F32, weight: Weight) {
 
 // What a search's estimates of an item are sure to be worth, however many terms the query has.
 pub spec fn least_points(scorer: Scorer) -> Int {
-  whole - (7 * rounding + 3) * scorer.terms.size - 16 * rounding
+  whole - (7 * rounding + 3) * scorer.terms.size - 21 * rounding
 }
 
 // An estimate that's worth that much reaches the threshold of any floor that the item could beat.

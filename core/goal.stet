@@ -7,7 +7,7 @@ import ./estimate {
 }
 import ./points {
   Scale, a_close_estimate_loses_little, a_sum_loses_little, an_exact_sum_gains_little, is_close,
-  is_worth, more_is_worth_more, points, rounding, the_ends_of_the_scale,
+  is_worth, more_is_worth_more, points, rounding, the_ends_of_the_scale, whole,
 }
 import ./root { Root, Slot, column_for, district_of, place_of }
 import ./scoring { Hit, Scorer, Wanted, a_weighted_sum_is_bounded, weighted_sum }
@@ -67,7 +67,7 @@ pub spec fn Goal.nearness(self) -> Int { points(@hit.distance_score, @scale()) -
 // What any estimate of the whole score is sure to be worth.
 pub spec fn Goal.needed(self, scorer: Scorer) -> Int {
   text = min(@points_in(scorer.terms), points(@hit.text_score, @scale()) - 6 * rounding)
-  text + @nearness() - 3 * rounding
+  min(text + @nearness(), whole) - 8 * rounding
 }
 
 // No estimate that's worth what the item needs is under the threshold.

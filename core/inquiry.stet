@@ -8,7 +8,7 @@ import ./geometry { Area, enclosing_is_no_further }
 import ./goal { Goal, goal_for, is_common, is_rare }
 import ./lead { Lead, a_lead_serves_every_goal, points_of }
 import ./level { Level, ceilings_rise }
-import ./points { rounding }
+import ./points { rounding, whole }
 import ./root { Root, are_stored, nowhere }
 import ./scoring {
   Hit, Scorer, Wanted, a_weighted_sum_is_bounded, better_parts_score_no_less, sum_rises,
@@ -156,10 +156,11 @@ pub spec fn Inquiry.needs(self, goal: Goal) -> Int {
   goal.needed(@scorer)
 }
 
-// An estimate of the whole score is put together from these parts, with room for three more sums.
+// An estimate of the whole score is put together from these parts, with room for a few more sums.
 pub proof fn the_parts_are_enough(inquiry: Inquiry, goal: Goal) {
   spec common = points_of(inquiry.leads, goal)
-  claim inquiry.needs(goal) <= common + inquiry.rare_points(goal) + goal.nearness() - 3 * rounding
+  claim inquiry.needs(goal)
+    <= min(common + inquiry.rare_points(goal) + goal.nearness(), whole) - 8 * rounding
   claim common == points_of(inquiry.graded, goal) + points_of(inquiry.ungraded, goal)
   claim if inquiry.has_no_rare_term(goal) { inquiry.rare_points(goal) <= 0 }
 

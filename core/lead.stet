@@ -76,7 +76,16 @@ pub inline fn Lead.estimate_by_grade(self, grade: Grade) -> F32 {
   @factor * (@ceiling * part_of_heaviest(grade))
 }
 
-pub inline fn Lead.estimate(self, top: Level) -> F32 { @factor * ceiling_of(top) }
+pub inline fn Lead.estimate(self, top: Level) -> F32 {
+  claim result >= 0.0
+
+  proof {
+    ceilings_rise(top, top)
+    a_product_is_close(@weight, ceiling_of(top), 0.0)
+  }
+
+  @factor * ceiling_of(top)
+}
 
 // Returns the most that the term adds to a score in a branch whose top level is this.
 pub inline fn Lead.bound(self, top: Level) -> F64 { @weight * @most_at(top) }

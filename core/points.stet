@@ -30,7 +30,7 @@ pub spec fn is_worth(estimate: F32, needed: Int, scale: Scale) -> Bool {
 
 // The estimate is too low by no more than six roundings, and an underflow.
 pub spec fn is_close(estimate: F32, exact: F64) -> Bool {
-  estimate >= 0.0 and F64(estimate) >= exact * (1.0 - 3.58e-7) - 1e-43
+  estimate >= 0.0 and F64(estimate) >= exact * (1.0 - 3.4e-7) - 1.5e-38
 }
 
 pub proof fn more_is_worth_more(low: F64, high: F64, scale: Scale) {

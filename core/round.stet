@@ -192,7 +192,7 @@ simd fn Survey.open(self, edit shortlist: Shortlist, edit sifted: Sifted, index:
   (estimate, nearness) = (at_district(@estimates, index), at_district(@nearness, index))
   if not @is_worth_opening(shortlist.best.floor, estimate, index, none) { return }
 
-  sifted.sift(@inquiry.root.districts[index], @inquiry.leads, nearness, shortlist.best.threshold)
+  sifted.sift(@inquiry, index, nearness, shortlist.best.threshold)
   if sifted.leaves == 0 { return }
   @leave_out_rare_items(edit sifted, index)
 

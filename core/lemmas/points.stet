@@ -46,7 +46,7 @@ proof fn a_sum_is_no_less(a: F32, b: F32) {
 }
 
 proof fn a_close_share(estimate: F64, exact: F64, scale: Scale) {
-  require estimate >= 0.0, 0.0 <= exact <= 1e59, estimate >= exact * (1.0 - 3.58e-7) - 1e-43
+  require estimate >= 0.0, 0.0 <= exact <= 1e59, estimate >= exact * (1.0 - 3.4e-7) - 1.5e-38
   claim share_of(estimate, scale) >= share_of(exact, scale) + 0.0 - 395_000.0
 
   cases estimate >= scale, estimate > 0.0, exact >= scale, exact > 0.0
