@@ -27,6 +27,7 @@ pub type Best {
     not hit.is_after(@after) or not hit.ranks_above(@floor) or is_among(hit, @hits.items())
   }
   claim identical(@floor, if @hits.size == @count { @hits.items()[0] } else { no_floor })
+  claim -1.0 <= @floor.score <= 2e59 and @floor.distance >= 0.0
   claim @threshold == -1.0 or identical(@threshold, @estimator.threshold_for(@floor.score))
 
 // It keeps the best `count` of the hits that rank below `after`.

@@ -154,15 +154,6 @@ pub Bits is Iterator {
   }
 }
 
-// Calls `visit` with the index of each bit that's set in a mask of lanes or leaves.
-pub inline fn each_bit(mask: u64, visit: fn(Int)) {
-  var rest = mask
-  while rest != 0 {
-    visit(rest.trailing_zeros())
-    rest &= rest - 1
-  }
-}
-
 pub fn District.new(column_count: Size) -> District {
   District { columns: List.filled(column_count, Column {}) }
 }

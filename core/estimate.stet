@@ -173,3 +173,11 @@ pub proof fn a_tiny_floor_has_no_threshold(scorer: Scorer, floor: F64) {
   prove 0.0 <= leeway <= 1.0
   prove floor * leeway <= max(floor, 0.0) by { cases floor >= 0.0 }
 }
+
+// Nor is any trusted at all in a query of two million terms.
+pub proof fn a_huge_query_has_no_threshold(scorer: Scorer, floor: F64) {
+  require -1.0 <= floor <= 2e59, scorer.terms.size >= 1 << 21
+  claim Estimator.new(scorer).threshold_for(floor) == -1.0
+
+  prove Estimator.new(scorer).leeway == 0.0
+}

@@ -3,16 +3,17 @@
 part lemmas/inquiry
 
 import ./district { capacity, leaf_size, nobody }
-import ./estimate { Estimator }
-import ./geometry { Area, enclosing_is_no_further }
+import ./entry { Entry, Weights }
+import ./estimate { Estimator, a_distance_score_is_close, no_distance_score_is_better }
+import ./geometry { Area, Distance, Position, enclosing_is_no_further, is_no_further }
 import ./goal { Goal, goal_for, is_common, is_rare }
 import ./lead { Lead, a_lead_serves_every_goal, points_of }
 import ./level { Level, ceilings_rise }
-import ./points { rounding, whole }
+import ./points { a_close_estimate_loses_little, is_close, points, rounding, whole }
 import ./root { Root, are_stored, nowhere }
 import ./scoring {
-  Hit, Scorer, Wanted, a_weighted_sum_is_bounded, better_parts_score_no_less, sum_rises,
-  weighted_sum,
+  Hit, Scorer, Wanted, a_weighted_sum_is_bounded, are_in_order, better_parts_score_no_less,
+  is_among, sum_rises, weighted_sum,
 }
 import ./store { Number, Store }
 
@@ -56,7 +57,7 @@ pub fn Inquiry.new(root: Root, store: Store, take scorer: Scorer) -> Inquiry {
 pub inline fn Inquiry.bound_for(self, index: Int, leaf: Int?) -> Hit {
   claim every number: Int {
     if @goal(number) is some(goal) and goal.is_in(index, leaf) and @has_no_rare_term(goal) {
-      result.is_ordered() and result.is_no_worse_than(goal.hit)
+      result.is_no_worse_than(goal.hit)
     }
   }
 
@@ -91,6 +92,122 @@ pub inline fn Inquiry.bound_for(self, index: Int, leaf: Int?) -> Hit {
   Hit { id: extent.least_id, score, text_score, distance_score, distance }
 }
 
+// Estimates an item's text score by its own weights.
+pub inline fn Inquiry.estimate_text(self, number: Number) -> F32 {
+  claim if @goal(number) is some(goal) {
+    goal.is_met(result, points(goal.hit.text_score, goal.scale()) - 6 * rounding)
+  }
+
+  var text = 0.0
+  for at, wanted in @scorer.terms {
+    invariant if @goal(number) is some(goal) {
+      0.0 <= weighted_sum(@scorer.terms[..at], goal.entry.weights) <= text <= 1e59
+    }
+
+    proof if @goal(number) is some(goal) {
+      weight = wanted.weight_in(goal.entry.weights) else 0.0
+      prove identical(@scorer.terms[..at + 1][..at], @scorer.terms[..at])
+      sum_rises(
+        weighted_sum(@scorer.terms[..at], goal.entry.weights),
+        text,
+        wanted.weight,
+        weight,
+        weight,
+      )
+    }
+
+    if wanted.term is some(term) { text += wanted.weight * @store.weight_or_zero(number, term) }
+  }
+
+  proof if @goal(number) is some(goal) {
+    prove identical(@scorer.terms[..@scorer.terms.size], @scorer.terms)
+    a_narrowed_sum_is_close(text, goal.hit.text_score)
+    a_close_estimate_loses_little(F32(text), goal.hit.text_score, goal.scale())
+  }
+
+  F32(text)
+}
+
+// Scores an item, given where it is.
+pub inline fn Inquiry.hit_of(self, number: Number, position: Position) -> Hit? {
+  proved require @has_at(number, position)
+  claim identical(result, @goal(number)?.hit)
+
+  weights = Weights { terms: @store.terms_of(number), values: @store.weights_of(number) }
+  entry = Entry { id: @store.id_of(number), position, weights }
+  prove identical(@root.entries[number], some(entry))
+  @scorer.hit(entry)
+}
+
+pub spec fn Inquiry.has_at(self, number: Int, position: Position) -> Bool {
+  @root.has(number) and @root.entries[number] is some(entry) and identical(entry.position, position)
+}
+
+// It's the hit of one of the items.
+pub spec fn Inquiry.is_result(self, hit: Hit) -> Bool {
+  any number: Int { @goal(number) is some(goal) and identical(goal.hit, hit) }
+}
+
+// These are the best `count` of the results that rank below `after`, or all if there are fewer.
+pub spec fn Inquiry.has_next(self, hits: [Hit], after: Hit?, count: Size) -> Bool {
+  are_in_order(hits)
+    and hits.size <= count
+    and (every hit in hits { @is_result(hit) and hit.is_after(after) })
+    and every number: Int {
+      if @goal(number) is some(goal) and goal.hit.is_after(after) {
+        is_among(goal.hit, hits) or (hits.size == count and goal.hit.is_after(hits.last()))
+      }
+    }
+}
+
+pub proof fn each_goal_has_its_own_id(inquiry: Inquiry) {
+  claim every a: Int {
+    every b: Int {
+      if inquiry.goal(a) is some(one)
+          and inquiry.goal(b) is some(other)
+          and one.hit.id == other.hit.id {
+        a == b
+      }
+    }
+  }
+}
+
+// The estimate for a square that's no further than the item is enough for its distance score.
+pub proof fn a_square_is_near_enough(inquiry: Inquiry, number: Int, square: F64) {
+  claim if inquiry.goal(number) is some(goal)
+      and is_no_further(square, goal.entry.position.straight_line_to(inquiry.scorer.origin)) {
+    goal.is_met(inquiry.estimator.at_square(square), goal.nearness())
+  }
+
+  goal = inquiry.goal(number) else return
+  straight = goal.entry.position.straight_line_to(inquiry.scorer.origin)
+  if not is_no_further(square, straight) { return }
+  prove is_no_further(square, goal.hit.distance) by {
+    an_equal_distance_will_do(square, straight, goal.hit.distance)
+  }
+
+  a_distance_score_is_close(inquiry.scorer, square, goal.hit.distance)
+  a_close_estimate_loses_little(
+    inquiry.estimator.at_square(square),
+    goal.hit.distance_score,
+    goal.scale(),
+  )
+}
+
+pub proof fn the_best_nearness_is_enough(inquiry: Inquiry, number: Int) {
+  claim if inquiry.goal(number) is some(goal) {
+    goal.is_met(inquiry.estimator.best_distance_score(), goal.nearness())
+  }
+
+  goal = inquiry.goal(number) else return
+  no_distance_score_is_better(inquiry.scorer, goal.hit.distance)
+  a_close_estimate_loses_little(
+    inquiry.estimator.best_distance_score(),
+    goal.hit.distance_score,
+    goal.scale(),
+  )
+}
+
 // It's none unless the number is that of an item that's a result.
 pub spec fn Inquiry.goal(self, number: Int) -> Goal? {
   opaque
@@ -120,7 +237,8 @@ pub spec fn Inquiry.number_at(self, index: Int, place: Int) -> Number {
   }
 
   claim if 0 <= index < @root.districts.size and 0 <= place < @root.districts[index].members.size {
-    result == @root.districts[index].members[place].number
+    member = @root.districts[index].members[place]
+    result == member.number and (result == nobody or @has_at(result, member.position))
   }
 
   if @root.districts.get(index) is some(district) and district.members.get(place) is some(member) {

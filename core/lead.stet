@@ -4,7 +4,7 @@ part lemmas/lead
 
 import ./district { Column, District, Place, leaf_count, leaf_size }
 import ./entry { Weight }
-import ./estimate { a_product_is_close, factor_of }
+import ./estimate { a_product_is_close, factor_of, nothing }
 import ./goal { Goal, a_close_part_is_worth_its_term, goal_for, is_common }
 import ./grades { Grade, Grades, graded_columns, is_fair, part_of_heaviest }
 import ./level { Level, ceiling_of, ceilings_rise, level_of, reaches }
@@ -85,6 +85,11 @@ pub inline fn Lead.estimate(self, top: Level) -> F32 {
   }
 
   @factor * ceiling_of(top)
+}
+
+// The same, but it's `nothing` where a required term is missing.
+pub inline fn Lead.estimate_or_veto(self, top: Level) -> F32 {
+  if top != 0 { @estimate(top) } else if @is_required { nothing } else { 0.0 }
 }
 
 // Returns the most that the term adds to a score in a branch whose top level is this.

@@ -111,7 +111,7 @@ pub spec fn is_among(hit: Hit, hits: [Hit]) -> Bool {
 }
 
 // It has no NaN that would keep it from being ranked.
-pub spec fn Hit.is_ordered(self) -> Bool { @score >= 0.0 and @distance >= 0.0 }
+pub spec fn Hit.is_ordered(self) -> Bool { 0.0 <= @score <= 2e59 and @distance >= 0.0 }
 
 pub spec fn has_required(terms: [Wanted], weights: Weights) -> Bool {
   every wanted in terms {

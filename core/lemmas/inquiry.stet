@@ -126,3 +126,13 @@ proof fn a_bound_is_no_lower(inquiry: Inquiry, number: Int, area: Area, tops: [L
   geometry.distance_to_a_point(goal.entry.position, inquiry.scorer.origin)
   better_parts_score_no_less(inquiry.scorer, goal.hit.text_score, text, distance, goal.hit.distance)
 }
+
+proof fn a_narrowed_sum_is_close(sum: F64, exact: F64) {
+  require 0.0 <= exact <= sum <= 1e59
+  claim is_close(F32(sum), exact)
+}
+
+proof fn an_equal_distance_will_do(square: F64, one: Distance, other: Distance) {
+  require one == other, is_no_further(square, one)
+  claim is_no_further(square, other)
+}

@@ -38,5 +38,5 @@ pub proof fn sum_rises(sum: F64, more: F64, factor: Weight, low: Weight, high: W
 proof fn a_score_is_in_range(text_score: F64, distance_weight: Weight, closeness: F64) {
   require 0.0 <= text_score <= 1e59, 0.0 <= closeness <= 1.0
   claim 0.0 <= distance_weight * closeness <= 2e20
-    and text_score + distance_weight * closeness >= 0.0
+    and 0.0 <= text_score + distance_weight * closeness <= 2e59
 }
