@@ -10,12 +10,13 @@ part core/lemmas/index
 import masks
 import ./core/entry { Entry, TermId, Weight, Weights }
 import ./core/falloff as curves { Curve, HalfDistance }
-import ./core/geometry { Coordinate, Position }
+import ./core/geometry { Coordinate, Distance, Position }
+import ./core/inquiry { Inquiry, each_goal_has_its_own_id }
 import ./core/root { Root, are_stored }
-import ./core/scoring { Scorer, Wanted }
-import ./core/search
+import ./core/scoring { Scorer, Wanted, has_required, weighted_sum }
+import ./core/search { inquiry_of }
 import ./core/store { Number, Store, Stored }
-import ./core/vocabulary { Vocabulary, is_term_for }
+import ./core/vocabulary { Vocabulary, has_no_repeats, is_term_for }
 
 // A place in the plane, in any unit. Each coordinate has to be from -1e20 to 1e20.
 pub data Point { x: F64, y: F64 }
@@ -234,28 +235,48 @@ pub fn Index.search(self, query: Query) -> Results fails Problem {
   from self
   claim succeeds == is_in_range(query)
 
-  search.start(@root, @store, scorer_for(query, @vocabulary))
+  // Every result is an item that has the required words, with its own scores.
+  claim if succeeds {
+    every hit: Hit {
+      if result.has_left(hit) {
+        @items.get(hit.id) is some(item)
+          and has_required_words(item, query)
+          and is_hit_for(hit, item, query)
+      }
+    }
+  }
+
+  // Every such item is a result.
+  claim if succeeds {
+    every id, item in @items {
+      if has_required_words(item, query) {
+        any hit: Hit { hit.id == id and result.has_left(hit) }
+      }
+    }
+  }
+
+  // No item is two results.
+  claim if succeeds {
+    every a: Hit {
+      every b: Hit {
+        if result.has_left(a) and result.has_left(b) and a.id == b.id { identical(a, b) }
+      }
+    }
+  }
+
+  results = search.start(@root, @store, scorer_for(query, @vocabulary))
+  proof {
+    each_goal_has_its_own_id(inquiry_of(results))
+    the_goals_are_the_items(inquiry_of(results), query, @items, @vocabulary.words)
+  }
+
+  results
 }
 
 fn scorer_for(query: Query, known: Vocabulary) -> Scorer fails Problem {
   proved require known.is_valid()
   claim succeeds == is_in_range(query)
-  claim if succeeds {
-    result.origin.x == query.near.x
-      and result.origin.y == query.near.y
-      and result.distance_weight == query.distance_weight
-      and result.falloff.curve == query.falloff.curve()
-      and result.falloff.half_distance == query.falloff.half_distance()
-  }
-
-  // No term is dropped, and a required one stays required, even if no item has its word.
-  claim if succeeds {
-    result.terms.size == query.terms.size and every at, term in query.terms {
-      is_term_for(known.words, term.word, result.terms[at].term)
-        and identical(F64(result.terms[at].weight), term.weight)
-        and result.terms[at].is_required == term.is_required
-    }
-  }
+  claim if succeeds { is_for(result, query, known.words) }
 
   Scorer {
     origin: checked_position(query.near),
@@ -361,4 +382,52 @@ spec fn differ_only_at(id: Int, before: SpecMap<Int, Item>, after: SpecMap<Int, 
   every other: Int {
     other == id or identical(after.get(other), before.get(other))
   }
+}
+
+spec fn weight_in(item: Item, word: Str) -> F64? {
+  item.terms.first_where(term => term.0 == word)?.1
+}
+
+pub spec fn has_required_words(item: Item, query: Query) -> Bool {
+  every term in query.terms {
+    if term.is_required { weight_in(item, term.word) is not none }
+  }
+}
+
+// The sum, in the query's order, of the query's weight times the item's.
+spec fn text_score_for(item: Item, terms: [QueryTerm]) -> F64 {
+  last = terms.last() else return 0.0
+  earlier = text_score_for(item, terms[..terms.size - 1])
+  if weight_in(item, last.word) is some(weight) { earlier + last.weight * weight } else { earlier }
+}
+
+spec fn position_at(point: Point) -> Position? {
+  Position { x: try Coordinate.of(point.x), y: try Coordinate.of(point.y) }
+}
+
+// The hit has the scores that README.md gives.
+pub spec fn is_hit_for(hit: Hit, item: Item, query: Query) -> Bool {
+  position = position_at(item.position) else return false
+  origin = position_at(query.near) else return false
+  half_distance = HalfDistance.of(query.falloff.half_distance()) else return false
+  distance = Distance.of(hit.distance) else return false
+  falloff = curves.Falloff { curve: query.falloff.curve(), half_distance }
+  hit.id == item.id
+    and hit.distance == position.straight_line_to(origin)
+    and identical(hit.text_score, text_score_for(item, query.terms))
+    and identical(hit.distance_score, query.distance_weight * falloff.closeness(distance))
+    and identical(hit.score, hit.text_score + hit.distance_score)
+}
+
+// Of two items with the same words and weights, in any order, the nearer gets the hit that ranks
+// higher.
+pub proof fn the_nearer_ranks_higher(query: Query, a: Item, near: Hit, b: Item, far: Hit) {
+  require is_in_range(query), are_valid(a.terms), are_valid(b.terms)
+  require every term in query.terms { weight_in(a, term.word) == weight_in(b, term.word) }
+  require is_hit_for(near, a, query), is_hit_for(far, b, query)
+  claim has_required_words(a, query) == has_required_words(b, query)
+  claim if near.distance < far.distance { near.ranks_above(far) and not far.ranks_above(near) }
+
+  equal_weights_score_alike(a, b, query.terms)
+  if near.distance < far.distance { the_nearer_scores_no_less(query, a, near, b, far) }
 }

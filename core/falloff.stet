@@ -28,6 +28,7 @@ const ln_2 = 0.6931471805599453
 
 pub fn Falloff.closeness(self, distance: Distance) -> Closeness {
   claim never panics
+  claim terminates
   claim if @curve is :linear { result == max(1.0 - distance / @half_distance / 2.0, 0.0) }
   claim if @curve is :reciprocal { result == 1.0 / (1.0 + distance / @half_distance) }
 
@@ -95,4 +96,9 @@ pub proof fn a_steep_curve_is_under_the_cubic(falloff: Falloff, distance: Distan
   ratio = capped(distance / falloff.half_distance)
   half_to_the_falls(power, if falloff.curve is :gaussian { capped(ratio * ratio) } else { ratio })
   a_fourth_root_is_under_the_cubic(power)
+}
+
+// A spec function's calls aren't known to return unless a proof says so.
+pub proof fn a_closeness_always_returns(falloff: Falloff, distance: Distance) {
+  claim falloff.closeness(distance) returns _
 }

@@ -79,7 +79,9 @@ fn gap(at: Coordinate, low: Coordinate, high: Coordinate) -> F64 {
   max(max(low - at, at - high), 0.0)
 }
 
-pub spec fn Position.straight_line_to(self, other: Position) -> Distance {
+pub spec fn Position.straight_line_to(self, other: Position) -> F64 {
+  claim 0.0 <= result <= 3e20
+
   (across, up) = (apart(@x, other.x), apart(@y, other.y))
   (across * across + up * up).sqrt()
 }

@@ -48,3 +48,207 @@ spec fn are_new_ids(new_ids: [TermId?], earlier: [Text], words: [Text]) -> Bool 
     if each is some(id) { id < words.size and words[id] == earlier[at] }
   }
 }
+
+// No term is dropped, and a required one stays required, even if no item has its word.
+spec fn is_for(scorer: Scorer, query: Query, words: [Text]) -> Bool {
+  is_at(query.near, scorer.origin)
+    and identical(F64(scorer.distance_weight), query.distance_weight)
+    and scorer.falloff.curve == query.falloff.curve()
+    and identical(F64(scorer.falloff.half_distance), query.falloff.half_distance())
+    and are_wanted(scorer.terms, query.terms, words)
+}
+
+spec fn are_wanted(wanted: [Wanted], terms: [QueryTerm], words: [Text]) -> Bool {
+  wanted.size == terms.size and every at, term in terms {
+    is_term_for(words, term.word, wanted[at].term)
+      and identical(F64(wanted[at].weight), term.weight)
+      and wanted[at].is_required == term.is_required
+  }
+}
+
+proof fn a_word_has_its_terms_weight(
+  weights: Weights,
+  item: Item,
+  wanted: Wanted,
+  word: Str,
+  words: [Text],
+) {
+  require has_no_repeats(words),
+    has_terms(weights, item.terms, words),
+    is_term_for(words, word, wanted.term)
+  claim if wanted.weight_in(weights) is some(weight) {
+    identical(weight_in(item, word), some(F64(weight)))
+  } else {
+    weight_in(item, word) is none
+  }
+
+  prove every at, term in item.terms { (term.0 == word) == (wanted.term == weights.terms[at]) }
+}
+
+proof fn words_score_as_their_terms(
+  weights: Weights,
+  item: Item,
+  wanted: [Wanted],
+  terms: [QueryTerm],
+  words: [Text],
+) {
+  require has_no_repeats(words),
+    has_terms(weights, item.terms, words),
+    are_wanted(wanted, terms, words)
+  claim identical(weighted_sum(wanted, weights), text_score_for(item, terms))
+
+  if terms.size == 0 { return }
+  last = terms.size - 1
+  words_score_as_their_terms(weights, item, wanted[..last], terms[..last], words)
+  a_word_has_its_terms_weight(weights, item, wanted[last], terms[last].word, words)
+}
+
+proof fn an_entry_scores_as_its_item(
+  entry: Entry,
+  item: Item,
+  scorer: Scorer,
+  query: Query,
+  words: [Text],
+) {
+  require has_no_repeats(words), stands_for(entry, item, words), is_for(scorer, query, words)
+  claim (scorer.hit(entry) is not none) == has_required_words(item, query)
+  claim if scorer.hit(entry) is some(hit) { is_hit_for(hit, item, query) }
+
+  words_score_as_their_terms(entry.weights, item, scorer.terms, query.terms, words)
+  prove every at, term in query.terms {
+    (scorer.terms[at].weight_in(entry.weights) is none) == (weight_in(item, term.word) is none)
+  } by {
+    a_word_has_its_terms_weight(entry.weights, item, scorer.terms[at], term.word, words)
+  }
+
+  prove has_required(scorer.terms, entry.weights) == has_required_words(item, query)
+  prove identical(position_at(item.position), some(entry.position))
+  prove identical(position_at(query.near), some(scorer.origin))
+}
+
+proof fn the_goals_are_the_items(
+  inquiry: Inquiry,
+  query: Query,
+  items: SpecMap<Int, Item>,
+  words: [Text],
+) {
+  require has_no_repeats(words),
+    stand_for(inquiry.root.entries, items, words),
+    is_for(inquiry.scorer, query, words)
+  claim every hit: Hit {
+    if inquiry.is_result(hit) {
+      items.get(hit.id) is some(item)
+        and has_required_words(item, query)
+        and is_hit_for(hit, item, query)
+    }
+  }
+
+  claim every id, item in items {
+    if has_required_words(item, query) {
+      any hit: Hit { hit.id == id and inquiry.is_result(hit) }
+    }
+  }
+
+  prove every number in 0..inquiry.root.entries.size {
+    is_the_items_goal(inquiry, number, query, items)
+  } by {
+    a_goal_is_its_item(inquiry, number, query, items, words)
+  }
+}
+
+spec fn is_the_items_goal(
+  inquiry: Inquiry,
+  number: Int,
+  query: Query,
+  items: SpecMap<Int, Item>,
+) -> Bool {
+  if inquiry.root.entries.get(number) is some(some(entry)) and items.get(entry.id) is some(item) {
+    if inquiry.goal(number) is some(goal) {
+      goal.hit.id == entry.id
+        and has_required_words(item, query)
+        and is_hit_for(goal.hit, item, query)
+        and inquiry.is_result(goal.hit)
+    } else {
+      not has_required_words(item, query)
+    }
+  }
+}
+
+proof fn a_goal_is_its_item(
+  inquiry: Inquiry,
+  number: Int,
+  query: Query,
+  items: SpecMap<Int, Item>,
+  words: [Text],
+) {
+  require has_no_repeats(words),
+    stand_for(inquiry.root.entries, items, words),
+    is_for(inquiry.scorer, query, words)
+  require 0 <= number < inquiry.root.entries.size
+  claim is_the_items_goal(inquiry, number, query, items)
+
+  entry = inquiry.root.entries[number] else return
+  item = items.get(entry.id) else return
+  prove number < inquiry.root.slots.size
+  scoring.a_hit_always_returns(inquiry.scorer, entry)
+  an_entry_scores_as_its_item(entry, item, inquiry.scorer, query, words)
+  prove (inquiry.goal(number) is not none) == has_required_words(item, query)
+  goal = inquiry.goal(number) else return
+  prove identical(inquiry.scorer.hit(entry), some(goal.hit))
+  prove is_hit_for(goal.hit, item, query)
+  prove inquiry.is_result(goal.hit)
+}
+
+proof fn equal_weights_score_alike(a: Item, b: Item, terms: [QueryTerm]) {
+  require are_valid(a.terms), are_valid(b.terms)
+  require every term in terms {
+    0.0 <= term.weight <= 1e20 and weight_in(a, term.word) == weight_in(b, term.word)
+  }
+
+  claim 0.0 <= text_score_for(a, terms) <= 1e59
+    and text_score_for(a, terms) == text_score_for(b, terms)
+
+  last = terms.last() else return
+  earlier = terms[..terms.size - 1]
+  equal_weights_score_alike(a, b, earlier)
+  if weight_in(a, last.word) is some(one) and weight_in(b, last.word) is some(other) {
+    scoring.sum_rises(
+      text_score_for(a, earlier),
+      text_score_for(b, earlier),
+      last.weight,
+      one,
+      other,
+    )
+    scoring.sum_rises(
+      text_score_for(b, earlier),
+      text_score_for(a, earlier),
+      last.weight,
+      other,
+      one,
+    )
+  }
+}
+
+proof fn the_nearer_scores_no_less(query: Query, a: Item, near: Hit, b: Item, far: Hit) {
+  require is_in_range(query), is_hit_for(near, a, query), is_hit_for(far, b, query)
+  require 0.0 <= far.text_score <= near.text_score <= 1e59, near.distance < far.distance
+  claim near.score >= far.score
+
+  falloff = curves.Falloff {
+    curve: query.falloff.curve(),
+    half_distance: query.falloff.half_distance(),
+  }
+
+  curves.a_closeness_always_returns(falloff, near.distance)
+  curves.a_closeness_always_returns(falloff, far.distance)
+  curves.nearer_is_no_less_close(falloff, near.distance, far.distance)
+  prove identical(near.distance_score, query.distance_weight * falloff.closeness(near.distance))
+  prove identical(far.distance_score, query.distance_weight * falloff.closeness(far.distance))
+  scoring.sum_rises(
+    far.text_score,
+    near.text_score,
+    query.distance_weight,
+    falloff.closeness(far.distance),
+    falloff.closeness(near.distance),
+  )
+}
