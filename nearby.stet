@@ -38,11 +38,15 @@ pub data QueryTerm { word: Text, weight: F64, is_required: Bool }
 
 // A term that adds to the score of the items that have it.
 pub fn preferred(word: Str, weight: F64 = 1.0) -> QueryTerm {
+  claim result.word == word and identical(result.weight, weight) and not result.is_required
+
   QueryTerm { word, weight, is_required: false }
 }
 
 // A term that adds to the score, and also rules out the items that don't have it.
 pub fn required(word: Str, weight: F64 = 1.0) -> QueryTerm {
+  claim result.word == word and identical(result.weight, weight) and result.is_required
+
   QueryTerm { word, weight, is_required: true }
 }
 

@@ -357,12 +357,11 @@ inline fn add_ranks(edit order: List<Rank>, estimates: Row, squares: Row, first:
 inline fn at_district(rows: [Row], index: Int) -> F32 { rows[index / row_size][index % row_size] }
 
 inline fn Survey.take_rare_items(self, edit shortlist: Shortlist, index: Int) {
+  require 0 <= index < @inquiry.root.districts.size
   proved require shortlist.is_valid(@inquiry)
-    and index >= 0
     and @is_untouched(shortlist, 2 * index + 1, 0, capacity)
   claim @has_visited(shortlist, old shortlist, 2 * index + 1, 0, capacity)
 
-  if index >= @inquiry.root.districts.size { panic("only a district has a rank") }
   (rest, nearness) = (at_district(@estimates, index), at_district(@nearness, index))
   proof a_threshold_is_safe(shortlist, @inquiry)
   var next = @rare.first_links[index]

@@ -1,0 +1,95 @@
+// Rules about several calls, proved from the claims that any caller can use. They say what mustn't
+// happen to a caller, without the words that the claims are written in.
+
+import ./nearby { Hit, Index, Item, Query, has_required_words, is_hit_for }
+
+pub fn nothing_better_is_left_out(index: Index, query: Query, count: Size) -> List<Hit> {
+  // An item that isn't in the top few scores no more than any that is, and there's no room for it.
+  claim if succeeds {
+    every id, item in index.items {
+      if has_required_words(item, query) and every hit in result { hit.id != id } {
+        result.size == count and any own: Hit {
+          is_hit_for(own, item, query) and every hit in result { hit.score >= own.score }
+        }
+      }
+    }
+  }
+
+  var results = index.search(query)
+  results.top(count)
+}
+
+pub fn pages_follow_on(index: Index, query: Query, count: Size) -> List<Hit> {
+  // However they're read, no item comes twice, and the scores never rise.
+  claim if succeeds {
+    every later in 0..result.size {
+      every at in 0..later {
+        result[at].id != result[later].id and result[at].score >= result[later].score
+      }
+    }
+  }
+
+  var results = index.search(query)
+  var hits = results.top(count)
+  if results.next() is some(hit) { hits.push(hit) }
+  hits + results.top(count)
+}
+
+pub fn a_required_word_is_never_missing(index: Index, query: Query, count: Size) -> List<Hit> {
+  claim if succeeds {
+    every hit in result {
+      index.items.get(hit.id) is some(item) and every term in query.terms {
+        if term.is_required {
+          any each in item.terms { each.0 == term.word }
+        }
+      }
+    }
+  }
+
+  var results = index.search(query)
+  results.top(count)
+}
+
+pub fn a_removed_item_is_never_found(
+  edit index: Index,
+  id: Int,
+  query: Query,
+  count: Size,
+) -> List<Hit> {
+  claim if succeeds {
+    every hit in result { hit.id != id }
+  }
+
+  _ = index.remove(id)
+  var results = index.search(query)
+  results.top(count)
+}
+
+pub fn other_changes_never_lose_an_item(
+  edit index: Index,
+  item: Item,
+  changes: [Item],
+  query: Query,
+  count: Size,
+) -> List<Hit> {
+  proved require every other in changes { other.id != item.id }
+  claim if succeeds and result.size < count and has_required_words(item, query) {
+    any hit in result { is_hit_for(hit, item, query) }
+  }
+
+  index.put(item)
+  for at, other in changes {
+    invariant identical(index.items.get(item.id), some(item))
+
+    if at % 2 == 0 { index.put(other) } else { _ = index.remove(other.id) }
+  }
+
+  var results = index.search(query)
+  prove if has_required_words(item, query) {
+    any hit: Hit {
+      hit.id == item.id and results.has_left(hit) and is_hit_for(hit, item, query)
+    }
+  }
+
+  results.top(count)
+}
