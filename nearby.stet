@@ -237,6 +237,7 @@ inline fn Index.receive_again(
 // go to the nearer item, and then to the smaller id.
 pub fn Index.search(self, query: Query) -> Results fails Problem {
   from self
+  claim terminates
   claim succeeds == is_in_range(query)
 
   // Every result is an item that has the required words, with its own scores.

@@ -366,6 +366,7 @@ inline fn Survey.take_rare_items(self, edit shortlist: Shortlist, index: Int) {
   proof a_threshold_is_safe(shortlist, @inquiry)
   var next = @rare.first_links[index]
   while next != 0 {
+    decreases next
     invariant shortlist.is_valid(@inquiry) and @is_in_chain(next, index)
     invariant every number: Int {
       if (old shortlist).has(number) { shortlist.has(number) }
@@ -400,6 +401,7 @@ inline fn Survey.leave_out_rare_items(self, edit sifted: Sifted, index: Int) {
 
   var next = @rare.first_links[index]
   while next != 0 {
+    decreases next
     invariant @is_in_chain(next, index)
     invariant every place: Place {
       sifted.keeps(place) == ((old sifted).keeps(place) and not @has_rare_at(index, place, next))
@@ -483,6 +485,7 @@ simd fn Survey.open_best_leaves(self, edit shortlist: Shortlist, sifted: Sifted,
   spec ranked = ranks
   proof a_plain_group_has_no_rare_term(self, index)
   loop {
+    decreases ranks.count(rank => rank != 0)
     invariant shortlist.is_valid(@inquiry) and shortlist.follows(old shortlist)
     invariant every leaf in 0..leaf_count { ranks[leaf] == 0 or ranks[leaf] == ranked[leaf] }
     invariant every number: Int {

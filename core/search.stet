@@ -61,6 +61,7 @@ pub fn start(root: Root, store: Store, take scorer: Scorer) -> Results {
 pub Results is Iterator {
   // Returns the best result that hasn't been returned yet, or none if there are no more.
   fn next(edit self) -> Hit? {
+    claim terminates
     claim if result is some(hit) {
       @has_given([hit], old self)
     } else {
@@ -76,6 +77,7 @@ pub Results is Iterator {
 
 // Returns the next `count` results, or as many as there are.
 pub fn Results.top(edit self, count: Size) -> List<Hit> {
+  claim terminates
   claim @has_given(result, old self)
   claim result.size == count or (result.size < count and @has_none_left())
 
