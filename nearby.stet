@@ -141,12 +141,7 @@ inline fn Index.receive(edit self, terms: [(Text, F64)]) {
   claim spell(@incoming, terms, @vocabulary.words)
 
   @incoming.clear()
-  for at, (word, weight) in terms {
-    invariant @vocabulary.is_valid() and (old @vocabulary.words).is_prefix_of(@vocabulary.words)
-    invariant spell(@incoming, terms[..at], @vocabulary.words)
-
-    @incoming.push((@vocabulary.intern(word), weight))
-  }
+  for (word, weight) in terms { @incoming.push((@vocabulary.intern(word), weight)) }
 }
 
 // Adds an item whose id is new, and whose terms are in `incoming`.
@@ -192,15 +187,14 @@ fn Index.compact(edit self) {
   @items = proof_only(SpecMap<Int, Item>())
   var new_ids = List<TermId?>.filled(old_vocabulary.size(), none)
   for number, each in positions {
-    invariant are_new_ids(new_ids, old_vocabulary.words, @vocabulary.words)
     invariant every id, item in @items { identical(items.get(id), some(item)) }
     invariant every n, entry in entries {
       if entry is some(kept) { @items.has(kept.id) == (n < number) }
     }
 
     position = each else continue
-    (id, key) = (old_store.id_of(Number(number)), Number(number))
-    (ids, weights) = (old_store.terms_of(key), old_store.weights_of(key))
+    id = old_store.id_of(Number(number))
+    (ids, weights) = (old_store.terms_of(Number(number)), old_store.weights_of(Number(number)))
     @receive_again(ids, weights, old_vocabulary, edit new_ids, proof_only(items[id].terms))
     @add(id, position, @root.home_for(position), proof_only(items[id]))
   }
@@ -223,10 +217,6 @@ inline fn Index.receive_again(
 
   @incoming.clear()
   for at, old_id in ids {
-    invariant @vocabulary.is_valid() and (old @vocabulary.words).is_prefix_of(@vocabulary.words)
-    invariant are_new_ids(new_ids, earlier.words, @vocabulary.words)
-    invariant spell(@incoming, terms[..at], @vocabulary.words)
-
     term = new_ids[old_id] else @vocabulary.intern(earlier.word(old_id))
     new_ids[old_id] = term
     @incoming.push((term, weights[at]))

@@ -94,17 +94,11 @@ pub fn Best.in_order(take self) -> List<Hit> {
   }
 
   spec unsorted = @hits.items()
-  proof {
-    hits_are_ordered(unsorted)
-    heap_root_is_minimum(unsorted, is_worse)
-  }
+  proof hits_are_ordered(unsorted)
 
   var hits = @hits.into_list()
   hits.sort_with((a, b) => a.ranks_above(b))
-  proof {
-    permutation_has_same_items(hits, unsorted)
-    permutation_distinct(hits, unsorted, each => each.id)
-  }
+  proof permutation_distinct(hits, unsorted, each => each.id)
 
   hits
 }

@@ -209,14 +209,6 @@ pub fn District.remove_column(edit self, column: Size) {
   @columns.swap_remove(column)
   if column >= graded_columns { return }
   for place in 0..@members.size {
-    invariant @members.size == old @members.size and every at, member in @members {
-      if at < place {
-        member.is_regraded((old @members)[at], column, @has_term(column, at))
-      } else {
-        identical(member, (old @members)[at])
-      }
-    }
-
     has_it = column < @columns.size and @columns[column].has(Place(place))
     @members[place].grades.set(column, if has_it { top_grade } else { 0 })
   }
@@ -285,8 +277,6 @@ pub fn arrange_in_leaves(edit members: [Member], sorted_along: Axis) {
 
   slab_size = 8 * leaf_size
   for start in 0..members.size by slab_size {
-    invariant is_permutation(members, old members)
-
     end = min(start + slab_size, members.size)
     sort_along(edit members[start..end], if sorted_along is :x { :y } else { :x })
   }

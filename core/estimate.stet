@@ -9,8 +9,7 @@ import ./falloff {
 }
 import ./geometry { Distance, is_no_further }
 import ./points {
-  Scale, a_higher_estimate_is_worth_more, few_points_are_under, is_close, is_worth, points,
-  rounding, whole,
+  Scale, a_higher_estimate_is_worth_more, few_points_are_under, is_close, is_worth, rounding, whole,
 }
 import ./scoring { Scorer }
 
@@ -168,16 +167,10 @@ pub proof fn a_threshold_leaves_room(scorer: Scorer, floor: F64, score: Scale, e
 pub proof fn a_tiny_floor_has_no_threshold(scorer: Scorer, floor: F64) {
   require -1.0 <= floor < 1e-30
   claim Estimator.new(scorer).threshold_for(floor) == -1.0
-
-  leeway = Estimator.new(scorer).leeway
-  prove 0.0 <= leeway <= 1.0
-  prove floor * leeway <= max(floor, 0.0) by { cases floor >= 0.0 }
 }
 
 // Nor is any trusted at all in a query of two million terms.
 pub proof fn a_huge_query_has_no_threshold(scorer: Scorer, floor: F64) {
   require -1.0 <= floor <= 2e59, scorer.terms.size >= 1 << 21
   claim Estimator.new(scorer).threshold_for(floor) == -1.0
-
-  prove Estimator.new(scorer).leeway == 0.0
 }

@@ -6,8 +6,8 @@ import ./estimate {
   Estimator, a_threshold_leaves_room, a_tiny_floor_has_no_threshold, least_points,
 }
 import ./points {
-  Scale, a_close_estimate_loses_little, a_sum_loses_little, an_exact_sum_gains_little, is_close,
-  is_worth, more_is_worth_more, points, rounding, the_ends_of_the_scale, whole,
+  Scale, a_close_estimate_loses_little, an_exact_sum_gains_little, is_close, is_worth, points,
+  rounding, the_ends_of_the_scale, whole,
 }
 import ./root { Root, Slot, column_for, district_of, place_of }
 import ./scoring { Hit, Scorer, Wanted, a_weighted_sum_is_bounded, weighted_sum }
@@ -85,13 +85,6 @@ pub spec fn is_rare(root: Root, wanted: Wanted) -> Bool {
   wanted.term is some(term) and column_for(root.columns, term) == 0
 }
 
-pub proof fn estimates_add_up(goal: Goal, sum: F32, needed: Int, part: F32, more: Int) {
-  require goal.is_met(sum, needed), goal.is_met(part, more + rounding)
-  claim goal.is_met(sum + part, needed + more)
-
-  a_sum_loses_little(sum, part, goal.scale())
-}
-
 pub proof fn a_close_part_is_worth_its_term(goal: Goal, wanted: Wanted, estimate: F32) {
   require estimate >= 0.0
   require if wanted.weight_in(goal.entry.weights) is some(weight) {
@@ -114,8 +107,6 @@ pub proof fn what_beats_the_floor_reaches_its_threshold(goal: Goal, scorer: Scor
   if goal.hit.score < 1e-30 {
     a_tiny_floor_has_no_threshold(scorer, floor)
   } else {
-    prove goal.hit.score <= 2e59
-    prove goal.scale() == goal.hit.score
     a_goal_needs_nearly_the_whole(goal, scorer)
     prove every estimate: F32 {
       if goal.is_met(estimate, goal.needed(scorer)) {
@@ -132,13 +123,7 @@ proof fn a_goal_needs_nearly_the_whole(goal: Goal, scorer: Scorer) {
   claim goal.needed(scorer) >= least_points(scorer)
 
   the_terms_make_up_the_text_score(goal, scorer.terms)
-  the_ends_of_the_scale(goal.scale())
   an_exact_sum_gains_little(goal.hit.text_score, goal.hit.distance_score, goal.scale())
-  more_is_worth_more(
-    goal.hit.text_score,
-    weighted_sum(scorer.terms, goal.entry.weights),
-    goal.scale(),
-  )
 }
 
 proof fn the_terms_make_up_the_text_score(goal: Goal, terms: [Wanted]) {

@@ -8,12 +8,11 @@ import ./estimate { Estimator, a_distance_score_is_close, no_distance_score_is_b
 import ./geometry { Area, Distance, Position, enclosing_is_no_further, is_no_further }
 import ./goal { Goal, goal_for, is_common, is_rare }
 import ./lead { Lead, a_lead_serves_every_goal, points_of }
-import ./level { Level, ceilings_rise }
+import ./level { Level }
 import ./points { a_close_estimate_loses_little, is_close, points, rounding, whole }
 import ./root { Root, are_stored, nowhere }
 import ./scoring {
-  Hit, Scorer, Wanted, a_weighted_sum_is_bounded, are_in_order, better_parts_score_no_less,
-  is_among, sum_rises, weighted_sum,
+  Hit, Scorer, Wanted, are_in_order, better_parts_score_no_less, is_among, sum_rises, weighted_sum,
 }
 import ./store { Number, Store }
 
@@ -39,9 +38,7 @@ pub fn Inquiry.new(root: Root, store: Store, take scorer: Scorer) -> Inquiry {
   claim identical(result.root, root) and identical(result.scorer, scorer)
 
   var leads = List<Lead>()
-  for at, wanted in scorer.terms {
-    invariant are_for(leads, root, scorer.terms[..at])
-
+  for wanted in scorer.terms {
     if Lead.of(root, wanted) is some(lead) { leads.push(lead) }
   }
 
@@ -135,7 +132,6 @@ pub inline fn Inquiry.hit_of(self, number: Number, position: Position) -> Hit? {
 
   weights = Weights { terms: @store.terms_of(number), values: @store.weights_of(number) }
   entry = Entry { id: @store.id_of(number), position, weights }
-  prove identical(@root.entries[number], some(entry))
   @scorer.hit(entry)
 }
 
@@ -284,7 +280,6 @@ pub proof fn the_parts_are_enough(inquiry: Inquiry, goal: Goal) {
 
   each_term_counts_once(inquiry.root, inquiry.scorer.terms, goal)
   leads_count_as_their_terms(inquiry.leads, goal)
-  leads_are_graded_or_not(inquiry.leads, goal)
 }
 
 // The item is where its slot says, and all that's above it covers it.

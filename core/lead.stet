@@ -2,12 +2,12 @@
 
 part lemmas/lead
 
-import ./district { Column, District, Place, leaf_count, leaf_size }
+import ./district { Column, District, Place, leaf_size }
 import ./entry { Weight }
 import ./estimate { a_product_is_close, factor_of, nothing }
 import ./goal { Goal, a_close_part_is_worth_its_term, goal_for, is_common }
 import ./grades { Grade, Grades, graded_columns, is_fair, part_of_heaviest }
-import ./level { Level, ceiling_of, ceilings_rise, level_of, reaches }
+import ./level { Level, ceiling_of, level_of, reaches }
 import ./points { rounding }
 import ./root { Root, column_for, nowhere }
 import ./scoring { Scorer, Wanted }
@@ -39,7 +39,6 @@ pub fn Lead.of(root: Root, wanted: Wanted) -> Lead? {
   column = root.column_of(try wanted.term)
   if column == 0 { return none }
   level = level_of(root.commons[column].heaviest)
-  proof ceilings_rise(level, level)
   Lead {
     wanted: proof_only(wanted),
     weight: wanted.weight,
@@ -79,10 +78,7 @@ pub inline fn Lead.estimate_by_grade(self, grade: Grade) -> F32 {
 pub inline fn Lead.estimate(self, top: Level) -> F32 {
   claim result >= 0.0
 
-  proof {
-    ceilings_rise(top, top)
-    a_product_is_close(@weight, ceiling_of(top), 0.0)
-  }
+  proof a_product_is_close(@weight, ceiling_of(top), 0.0)
 
   @factor * ceiling_of(top)
 }
@@ -149,7 +145,6 @@ pub proof fn a_lead_serves_every_goal(lead: Lead, root: Root, scorer: Scorer, nu
   term = lead.wanted.term else return
   prove goal.slot != nowhere and root.summarizes(number, term)
   (district, place) = (root.districts[goal.index()], goal.place())
-  prove if goal.lacks(lead.wanted) { not lead.is_required }
   a_level_allows_for(lead, goal, lead.district_tops.get(goal.index()) else 0)
   a_level_allows_for(lead, goal, lead.summary_in(district).tops[place / leaf_size])
   if lead.is_graded() and place < district.members.size {

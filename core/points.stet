@@ -91,8 +91,6 @@ pub proof fn every_sum_loses_little() {
     every b: F32 {
       if a >= 0.0 and b >= 0.0 { a + b >= a and a + b >= b }
     }
-  } by {
-    if a >= 0.0 and b >= 0.0 { a_sum_is_no_less(a, b) }
   }
 
   claim every a: F32 {

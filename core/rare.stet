@@ -167,7 +167,6 @@ inline fn chained(matches: [Match], is_any_required: Bool, root: Root) -> RareIt
   for at, each in matches {
     invariant links.size == at
       and every k, link in links { identical(link.estimate, matches[k].estimate) }
-    invariant are_chained(links, first_links, best_estimates, numbers, root)
 
     root.slots.prefetch(matches[min(at + lookahead, matches.size - 1)].number)
     slot = root.slots[each.number]
@@ -202,11 +201,7 @@ fn united(matches: [Match], postings: [Posting], weight: Weight) -> List<Match> 
   }
 
   all.extend(matches[ours..])
-  for at in theirs..postings.size {
-    invariant has_united(all, matches, matches.size, postings, at, weight)
-
-    all.push(match_of(postings[at], weight))
-  }
+  for at in theirs..postings.size { all.push(match_of(postings[at], weight)) }
 
   all
 }
@@ -215,10 +210,7 @@ inline fn match_of(posting: Posting, weight: Weight) -> Match {
   claim result.number == posting.number() and result.estimate >= 0.0
   claim identical(result.estimate, estimate_for(posting, weight))
 
-  proof {
-    ceilings_rise(posting.level, posting.level)
-    a_product_is_close(weight, ceiling_of(posting.level), 0.0)
-  }
+  proof a_product_is_close(weight, ceiling_of(posting.level), 0.0)
 
   Match { number: posting.number(), estimate: factor_of(weight) * ceiling_of(posting.level) }
 }
@@ -241,7 +233,6 @@ fn add_to_matches(edit matches: List<Match>, postings: [Posting], wanted: Wanted
       and 0 <= kept <= at
       and (wanted.is_required or kept == at)
     invariant every k in at..matches.size { identical(matches[k], (old matches)[k]) }
-    invariant 0 <= passed <= postings.size
     invariant every k in at..matches.size {
       every posting in postings[..passed] { posting.number() < matches[k].number }
     }
@@ -251,14 +242,9 @@ fn add_to_matches(edit matches: List<Match>, postings: [Posting], wanted: Wanted
         and has_match((old matches)[..at], each.number)
     }
 
-    invariant every our in (old matches)[..at] {
-      has_match(matches[..kept], our.number) or is_dropped(our, postings, wanted)
-    }
-
     Match { number, estimate } = matches[at]
     passed = first_from(postings, passed, number)
     if postings.get(passed) is some(posting) and posting.number() == number {
-      proof every_sum_loses_little()
       matches[kept] = Match {
         number,
         estimate: estimate + match_of(posting, wanted.weight).estimate,
@@ -283,8 +269,6 @@ inline fn first_from(postings: [Posting], start: Int, number: Number) -> Int {
   stride = 16
   var at = start
   while at + stride <= postings.size and postings[at + stride - 1].number() < number {
-    invariant start <= at <= postings.size and every k in 0..at { postings[k].number() < number }
-
     at += stride
   }
 

@@ -13,7 +13,7 @@ import ./district as branches {
 }
 import ./entry { Entry, TermId, Weight, Weights }
 import ./estimate { row_size }
-import ./geometry { Axis, Position }
+import ./geometry { Position }
 import ./grades { a_grade_stays_fair, grade_of, graded_columns, is_fair, the_top_grade_is_fair }
 import ./level { Level, a_higher_level_reaches, ceiling_of, level_of, reaches }
 import ./router { Router }
@@ -262,6 +262,8 @@ pub fn Root.settle_arrivals(edit self, store: Store) {
   }
 
   now_common = @add_postings(mentions[spare + 1..=mention_count], proof_only(first_new))
+
+  // Each of the arrivals' terms was in one of the two lists, so now the summaries lack nothing.
   prove every number in 0..@slots.size {
     every term: TermId { @summarizes(number, term) }
   }
@@ -297,11 +299,6 @@ inline fn Root.gather(self, store: Store, edit mentions: [Mention]) -> Size {
   for nth, member in @arrivals {
     invariant 0 <= front <= back < mentions.size
       and back - front == term_count(@arrivals[nth..], @entries)
-    invariant every mention in mentions[..front] { @is_for_a_column(mention) }
-    invariant @are_for_postings(mentions[back + 1..], @first_waiting())
-    invariant every mention in mentions[back + 1..] {
-      nth > 0 and mention.item <= @arrivals[nth - 1].number
-    }
 
     invariant every earlier in @arrivals[..nth] {
       every term: TermId {
@@ -312,7 +309,6 @@ inline fn Root.gather(self, store: Store, edit mentions: [Mention]) -> Size {
     slot = @slots[member.number]
     (terms, weights) = (store.terms_of(member.number), store.weights_of(member.number))
     for at, term in terms {
-      invariant 0 <= front <= back < mentions.size
       invariant back - front == terms.size - at + term_count(@arrivals[nth + 1..], @entries)
       invariant every mention in mentions[..front] { @is_for_a_column(mention) }
       invariant @are_for_postings(mentions[back + 1..], @first_waiting())
@@ -353,12 +349,10 @@ inline fn Root.admit_arrivals(edit self, store: Store) -> Int {
   var mention_count = 0
   for at in 0..@arrivals.size {
     invariant @is_in_order() and are_waiting(@arrivals[at..], @entries, @slots)
-    invariant @keeps_summaries_of(old self) and @has_admitted(@arrivals[..at])
     invariant mention_count == term_count(@arrivals[..at], @entries)
 
     while @districts[@homes[at]].is_full() {
       invariant @is_in_order() and are_waiting(@arrivals[at..], @entries, @slots)
-      invariant @keeps_summaries_of(old self) and @has_admitted(@arrivals[..at])
 
       @make_room(store, @homes[at], @arrivals[at].position)
       @homes = @arrivals.map(member => @router.district_for(member.position))
@@ -388,9 +382,6 @@ fn Root.add_to_columns(edit self, mentions: [Mention]) {
   claim every mention in mentions { @has_in_column(mention.key, mention.item) }
 
   for at, mention in mentions {
-    invariant @is_in_order() and @keeps_summaries_of(old self)
-    invariant every earlier in mentions[..at] { @has_in_column(earlier.key, earlier.item) }
-
     later = mentions[min(at + lookahead, mentions.size - 1)]
     @districts[district_of(later.item)].columns[later.key].prefetch(place_of(later.item))
     @commons[later.key].district_tops.prefetch(district_of(later.item))
@@ -437,11 +428,6 @@ fn Root.add_postings(edit self, mentions: [Mention], first_new: ProofOnly<Int>) 
     invariant every later in mentions[..at] {
       later.key >= @postings.size
         or every posting in @postings[later.key] { posting.number() < later.item }
-    }
-
-    invariant every earlier in mentions[at..] {
-      earlier.key < @postings.size
-        and has_posting(@postings[earlier.key], earlier.item, earlier.weight)
     }
 
     later = mentions[max(at - lookahead, 0)].key
@@ -513,10 +499,6 @@ fn Root.add_column(edit self, term: TermId) -> u32 {
   })
 
   for edit district in @districts { district.add_column() }
-  prove have_the_same_places(old @districts, @districts)
-  prove every other: TermId {
-    other == term or @column_of(other) == (old self).column_of(other)
-  }
 
   column
 }
@@ -527,8 +509,6 @@ fn Root.drop_thin_columns(edit self) {
   claim @is_settled()
 
   for column in reverse 1..@commons.size {
-    invariant @is_settled()
-
     if @commons[column].count < @common_count() / 2 { @make_rare(column) }
   }
 }
@@ -551,9 +531,6 @@ fn Root.postings_from(self, column: Size) -> List<Posting> {
 
   var postings = List<Posting>()
   for index, district in @districts {
-    invariant @are_all_before(index * capacity, postings)
-      and @have_all_before(index * capacity, column, postings)
-
     summary = district.columns[column]
     for leaf in 0..district.extents.size {
       spec start = index * capacity + leaf * leaf_size
@@ -561,7 +538,6 @@ fn Root.postings_from(self, column: Size) -> List<Posting> {
       invariant @are_all_before(start, postings) and @have_all_before(start, column, postings)
 
       for lane in bits_of(summary.lanes[leaf]) {
-        invariant _rest.mask == summary.lanes[leaf]
         invariant @are_all_before(start + min(_rest.done, leaf_size), postings)
         invariant @have_all_before(start + min(_rest.done, leaf_size), column, postings)
 
@@ -571,12 +547,7 @@ fn Root.postings_from(self, column: Size) -> List<Posting> {
     }
   }
 
-  spec unsorted = postings
   postings.sort_by_int(posting => Int(posting.number()))
-  proof {
-    permutation_has_same_items(postings, unsorted)
-    permutation_distinct(postings, unsorted, posting => posting.number())
-  }
 
   postings
 }
@@ -595,23 +566,7 @@ fn Root.remove_column(edit self, column: Size) {
   proof the_top_grade_is_fair(@commons[@commons.size - 1].heaviest)
   @columns[@commons[@commons.size - 1].term] = u32(column)
   @columns[@commons.swap_remove(column).term] = 0
-  for index in 0..@districts.size {
-    invariant @districts.size == old @districts.size and every at, district in @districts {
-      if at < index {
-        district.has_lost_a_column((old @districts)[at], column)
-      } else {
-        identical(district, (old @districts)[at])
-      }
-    }
-
-    @districts[index].remove_column(column)
-  }
-
-  prove have_the_same_places(old @districts, @districts)
-  prove every other: TermId {
-    was = (old self).column_of(other)
-    @column_of(other) == if was == column { 0 } else if was == @commons.size { column } else { was }
-  }
+  for index in 0..@districts.size { @districts[index].remove_column(column) }
 }
 
 // Builds a full district again, as two unless many of its items have been removed. The router has
@@ -678,7 +633,6 @@ fn Root.rebuild(edit self, store: Store, index: Int) {
   arrange_in_leaves(edit members, axis)
   proof any_order_will_do(self, index, given, members)
   @build(store, index, members)
-  prove every number in 0..@slots.size { @has_carried(number, old self) }
   proof moving_keeps_summaries(old self, self)
 }
 
@@ -714,9 +668,6 @@ fn Root.build(edit self, store: Store, index: Int, members: [Member]) {
     invariant is_occupied_rightly(district, extent, index, @entries, @slots)
     invariant district.columns.size == @commons.size
       and covers_its_members(district, @entries, @columns)
-    invariant every n in 0..@slots.size {
-      @slots[n] == (old @slots)[n] or any each in members { each.number == n }
-    }
 
     if members.get(at + lookahead) is some(later) {
       store.prefetch_terms(later.number)
@@ -736,7 +687,6 @@ fn Root.build(edit self, store: Store, index: Int, members: [Member]) {
   }
 
   for column, summary in district.columns {
-    invariant differ_only_in_tops(old @commons, @commons, index)
     invariant every done in 0..column { has_top_of(district.columns[done], index, @commons[done]) }
 
     @commons[column].district_tops[index] = summary.top()
@@ -754,10 +704,6 @@ inline fn Root.include(self, edit summaries: [Column], place: Place, weights: We
   }
 
   for nth, term in weights.terms {
-    invariant every column, summary in summaries {
-      summary.covers_all_that((old summaries)[column])
-    }
-
     invariant every k in 0..nth {
       covers_at(summaries, column_for(@columns, weights.terms[k]), place, weights.values[k])
     }

@@ -9,13 +9,13 @@ part lemmas/round
 
 import masks
 import sorted/numbers { sort_u64s }
-import ./district { District, Extent, Place, bits_of, capacity, leaf_count, leaf_size, nobody }
+import ./district { Extent, Place, bits_of, capacity, leaf_count, leaf_size, nobody }
 import ./estimate { Row, greater, nothing, row_size }
 import ./geometry { an_area_is_no_further }
 import ./goal { Goal }
 import ./inquiry { Inquiry, a_square_is_near_enough, every_goal_is_housed, the_parts_are_enough }
 import ./lead { Lead, points_of }
-import ./points { a_higher_estimate_is_worth_more, a_sum_loses_little, rounding }
+import ./points { a_higher_estimate_is_worth_more, a_sum_loses_little }
 import ./rank { Rank, a_lower_rank_has_no_higher_estimate, estimate_of, index_of, rank_of }
 import ./rare { RareItems, home_of, is_latest }
 import ./root { Root, are_stored, district_of, nowhere, place_of }
@@ -81,10 +81,6 @@ inline fn distances_to(extents: [Extent], inquiry: Inquiry) -> (Row, Row) {
 
   var squares = [0.0; row_size], narrowed = [F32(0); row_size]
   for k, extent in extents {
-    invariant every j in 0..k {
-      identical(squares[j], extents[j].area.squared_distance_from(inquiry.scorer.origin))
-    }
-
     squares[k] = extent.area.squared_distance_from(inquiry.scorer.origin)
   }
 
@@ -121,16 +117,7 @@ inline fn with_common_terms(nearness: Row, start: Int, count: Size, inquiry: Inq
 
     spec before = row
     tops = lead.district_tops[start..start + row_size]
-    for k in 0..row_size {
-      invariant every j in 0..row_size {
-        identical(
-          row[j],
-          if j < k { before[j] + lead.estimate_or_veto(tops[j]) } else { before[j] },
-        )
-      }
-
-      row[k] += lead.estimate_or_veto(tops[k])
-    }
+    for k in 0..row_size { row[k] += lead.estimate_or_veto(tops[k]) }
 
     prove every k in 0..count {
       takes_in(row[k], nearness[k], start + k, inquiry.leads[..done + 1], inquiry)
@@ -139,14 +126,7 @@ inline fn with_common_terms(nearness: Row, start: Int, count: Size, inquiry: Inq
     }
   }
 
-  prove identical(inquiry.leads[..inquiry.leads.size], inquiry.leads)
-  for k in count..row_size {
-    invariant every j in 0..count {
-      takes_in(row[j], nearness[j], start + j, inquiry.leads, inquiry)
-    }
-
-    row[k] = nothing
-  }
+  for k in count..row_size { row[k] = nothing }
 
   row
 }
@@ -196,7 +176,6 @@ inline fn Survey.visit_the_rest(self, edit shortlist: Shortlist, edit sifted: Si
   proof a_threshold_is_safe(shortlist, @inquiry)
   order = @groups_in_order(shortlist.best.threshold)
   for at in reverse 0..order.size {
-    invariant shortlist.is_valid(@inquiry) and shortlist.follows(old shortlist)
     invariant every number: Int {
       group = @group_of(number)
       not shortlist.has(number)
@@ -213,6 +192,8 @@ inline fn Survey.visit_the_rest(self, edit shortlist: Shortlist, edit sifted: Si
 
     if estimate_of(order[at]) < shortlist.best.threshold {
       proof a_threshold_is_safe(shortlist, @inquiry)
+
+      // The ranks are sorted, so every group that's left is under the threshold too.
       prove every k in 0..=at { estimate_of(order[k]) < shortlist.best.threshold } by {
         a_lower_rank_has_no_higher_estimate(order[k], order[at], shortlist.best.threshold)
       }
@@ -290,8 +271,6 @@ inline fn Survey.groups_in_order(self, threshold: F32) -> List<Rank> {
   var order = List<Rank>()
   order.reserve(256)
   for at, row in @estimates {
-    invariant order.all_distinct(rank => index_of(rank))
-      and every rank in order { index_of(rank) < 2 * at * row_size }
     invariant @has_ranked(order, threshold, at)
 
     (squares, start) = (@squared_distances[at], at * row_size)
@@ -299,13 +278,7 @@ inline fn Survey.groups_in_order(self, threshold: F32) -> List<Rank> {
 
     rare = @rare.best_estimates[start..start + row_size]
     var with_rare = row
-    for k in 0..row_size {
-      invariant every j in 0..row_size {
-        identical(with_rare[j], if j < k { row[j] + rare[j] } else { row[j] })
-      }
-
-      with_rare[k] += rare[k]
-    }
+    for k in 0..row_size { with_rare[k] += rare[k] }
 
     add_ranks(edit order, with_rare, squares, 2 * start + 1, least)
     prove every number: Int {
@@ -345,9 +318,6 @@ inline fn add_ranks(edit order: List<Rank>, estimates: Row, squares: Row, first:
 
   lanes = masks.bitmask_x16(k => estimates[k] >= least)
   for k in bits_of(lanes) {
-    invariant _rest.mask == lanes
-      and order.all_distinct(rank => index_of(rank))
-      and (old order).is_prefix_of(order)
     invariant are_added(order, old order.size, estimates, first, least, min(_rest.done, row_size))
 
     order.push(rank_of(estimates[k], squares[k], first + 2 * k))
@@ -446,8 +416,6 @@ simd fn Survey.open(self, edit shortlist: Shortlist, edit sifted: Sifted, index:
   if sifted.leaves == 0 { return }
   @leave_out_rare_items(edit sifted, index)
 
-  proof rare_places_are_the_rare_items(self, index)
-  prove @is_sifted(sifted, shortlist, index)
   if sifted.has_more_than(few_in_a_district) {
     @open_best_leaves(edit shortlist, sifted, index)
   } else {
@@ -468,7 +436,6 @@ inline fn Survey.open_every_leaf(
   claim @has_visited(shortlist, old shortlist, 2 * index, 0, capacity)
 
   for leaf in bits_of(sifted.leaves) {
-    invariant _rest.mask == sifted.leaves and identical(shortlist.best, old shortlist.best)
     invariant @has_visited(shortlist, old shortlist, 2 * index, 0, _rest.done * leaf_size)
 
     @take_items(edit shortlist, sifted, index, leaf, nearness)
@@ -504,10 +471,6 @@ simd fn Survey.open_best_leaves(self, edit shortlist: Shortlist, sifted: Sifted,
     if best == 0 { return }
     if estimate_of(best) < shortlist.best.threshold {
       proof a_threshold_is_safe(shortlist, @inquiry)
-      prove every rank in ranks { estimate_of(rank) < shortlist.best.threshold } by {
-        a_lower_rank_has_no_higher_estimate(rank, best, shortlist.best.threshold)
-      }
-
       return
     }
 
@@ -556,7 +519,6 @@ inline fn Survey.rank_leaves(
 
     start = at * row_size
     leaves = u16.wrap(sifted.leaves >> start)
-    prove every k in 0..row_size { has_bit(leaves, k) == has_bit(sifted.leaves, start + k) }
     if leaves == 0 { continue }
     (squares, row) = distances_to(district.extents[start..].first_items(row_size), @inquiry)
     for k in 0..row_size {

@@ -169,9 +169,6 @@ pub proof fn better_parts_score_no_less(
 pub proof fn a_hit_always_returns(scorer: Scorer, entry: Entry) {
   claim scorer.hit(entry) returns _
 
-  prove text_score_of(scorer.terms, entry.weights) returns _
-  prove Area.at(entry.position).distance_from(scorer.origin) returns _
-
   falloff.a_closeness_always_returns(
     scorer.falloff,
     Area.at(entry.position).distance_from(scorer.origin),

@@ -83,15 +83,14 @@ pub fn Results.top(edit self, count: Size) -> List<Hit> {
 
   var hits = List<Hit>()
   while hits.size < count {
+    // Whichever rounds they came from, the hits so far are the best that were left.
     invariant hits.size <= count and @has_given(hits, old self)
 
     if @taken == @hits.size { @find_more(count - hits.size) }
     more = min(@hits.size - @taken, count - hits.size)
     if more == 0 { break }
-    spec (earlier, given, added) = (self, hits, @hits[@taken..@taken + more])
     hits.extend(@hits[@taken..@taken + more])
     @pass(more)
-    proof what_is_given_adds_up(old self, given, earlier, added, self)
   }
 
   hits
@@ -120,15 +119,4 @@ fn Results.find_more(edit self, at_least: Size) {
   @found_in_all += hits.size
   @items_scored += scored
   @hits = hits
-}
-
-proof fn what_is_given_adds_up(
-  first: Results,
-  given: [Hit],
-  second: Results,
-  more: [Hit],
-  third: Results,
-) {
-  require second.has_given(given, first), third.has_given(more, second)
-  claim third.has_given(given + more, first)
 }

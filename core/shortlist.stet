@@ -124,7 +124,6 @@ pub inline fn Shortlist.add_rare(
   claim @is_valid(inquiry) and @has_gained(old self, number)
 
   if inquiry.ungraded.is_empty() {
-    proof if inquiry.goal(number) is some(goal) { the_ends_of_the_scale(goal.scale()) }
     return @add(inquiry, Candidate {
       district: u32(index),
       place: u32(place),
@@ -207,7 +206,6 @@ pub fn Shortlist.finish(take self, inquiry: Inquiry) -> (List<Hit>, Int) {
   @catch_up(inquiry)
   @add_arrivals(inquiry)
   @score(inquiry)
-  proof each_goal_has_its_own_id(inquiry)
   prove every number: Int { @is_done_with(inquiry, number) }
   (@best.in_order(), @scored)
 }
@@ -448,6 +446,7 @@ simd fn Shortlist.score(edit self, inquiry: Inquiry) {
 
   for each in @finalists { inquiry.store.prefetch_terms(each.number) }
   for at in 0..@finalists.size {
+    // Each finalist before this one has been offered, or can't beat the floor.
     invariant @is_valid_from(inquiry, 0, 0, at)
       and @follows(old self)
       and @has_gained(old self, nobody)

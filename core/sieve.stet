@@ -9,8 +9,8 @@ import ./goal { Goal }
 import ./inquiry { Inquiry, every_goal_is_housed, the_parts_are_enough }
 import ./lead { Lead, points_of }
 import ./points {
-  a_close_estimate_loses_little, a_higher_estimate_is_worth_more, a_sum_loses_little,
-  every_sum_loses_little, is_close, points, rounding, whole,
+  a_close_estimate_loses_little, a_higher_estimate_is_worth_more, a_sum_loses_little, is_close,
+  points, rounding, whole,
 }
 
 // The items that are left.
@@ -216,9 +216,7 @@ inline fn lanes_to_keep(
     }
   }
 
-  spec needed = kept
   for k in 0..row_size {
-    invariant every j in k..row_size { kept[j] == needed[j] }
     invariant every j in 0..k {
       every lane in 0..leaf_size {
         if passes(leads, district, (start + j) * leaf_size + lane, nearness, threshold) {

@@ -203,10 +203,6 @@ pub fn Store.find(self, id: Int) -> Number? {
   bucket = @buckets[home]
   var places = bucket.places_tagged(tag)
   while places != 0 {
-    invariant every at in 0..16 {
-      if has_bit(places, at) { at < bucket_size and bucket.tags[at] == tag }
-    }
-
     invariant every at in 0..bucket_size {
       if bucket.tags[at] == tag {
         has_bit(places, at) or not has_id(@items, bucket.numbers[at], id)

@@ -181,11 +181,7 @@ fn Vocabulary.grow(edit self) {
 
   @buckets = List.filled(@buckets.size * 2, Bucket {})
   @others.clear()
-  for term in 0..@words.size {
-    invariant @has_placed(term) and @words == old @words
-
-    @place(TermId(term))
-  }
+  for term in 0..@words.size { @place(TermId(term)) }
 }
 
 fn Vocabulary.place(edit self, term: TermId) {

@@ -72,11 +72,6 @@ proof fn a_root_is_close(squared_ratio: F32, ratio: F64) {
   require 0.0 <= ratio <= 1e41, is_about_squared(squared_ratio, ratio)
   claim 0.0 <= squared_ratio.sqrt() <= 2e15
     and F64(squared_ratio.sqrt()) <= ratio * 1.0000005 + 1e-6
-
-  limit = min(ratio, 1e16) * 1.0000005 + 1e-6
-  root = F64(squared_ratio.sqrt())
-  prove root * root <= F64(squared_ratio) * 1.0000002 + 1e-20
-  prove root * root < limit * limit
 }
 
 proof fn a_line_is_close(rough: F32, ratio: F64) {
@@ -85,8 +80,6 @@ proof fn a_line_is_close(rough: F32, ratio: F64) {
   require 0.0 <= ratio <= 1e41, 0.0 <= rough <= 2e15, F64(rough) <= ratio * 1.0000005 + 1e-6
 
   claim 0.0 <= estimate <= 2.0 and F64(estimate) >= max(1.0 - ratio / 2.0, 0.0) * (1.0 - 9e-5)
-
-  if ratio <= 2.1 { prove rough <= 2.2 }
 }
 
 proof fn a_reciprocal_is_close(rough: F32, ratio: F64) {
@@ -95,17 +88,11 @@ proof fn a_reciprocal_is_close(rough: F32, ratio: F64) {
   require 0.0 <= ratio <= 1e41, 0.0 <= rough <= 2e15, F64(rough) <= ratio * 1.0000005 + 1e-6
 
   claim 0.0 <= estimate <= 2.0 and F64(estimate) >= 1.0 / (1.0 + ratio) * (1.0 - 9e-5)
-
-  prove F64(1.0 + rough) <= (1.0 + ratio) * 1.00001
-  an_inverse_is_close(1.0 + rough, 1.0 + ratio)
 }
 
 proof fn an_inverse_is_close(rough: F32, exact: F64) {
   require 1.0 <= rough <= 3e15, 1.0 <= exact <= 2e41, F64(rough) <= exact * 1.00001
   claim 0.0 <= 1.0 / rough <= 1.0 and F64(1.0 / rough) >= 1.0 / exact * (1.0 - 1.1e-5)
-
-  prove F64(1.0 / rough) * F64(rough) >= 1.0 - 1e-7
-  prove F64(1.0 / rough) * exact >= 1.0 - 1.05e-5
 }
 
 proof fn a_steep_curve_is_close(rough: F32, power: F64, root: F64) {
@@ -120,7 +107,6 @@ proof fn a_steep_curve_is_close(rough: F32, power: F64, root: F64) {
   claim F64(over_half_to_the(rough)) >= (root * root) * (root * root) * (1.0 - 9e-5)
 
   x = lesser(rough, 200.0) * (0.6931471805599453 / 4.0)
-  prove 0.0 <= x <= 35.0 and 0.0 <= exact_x <= 35.0 and F64(x) <= exact_x * 1.0000012 + 2e-7
   a_cubic_is_close(x, exact_x)
   series = 1.0 + x * (1.0 + x * (0.5 + x * (1.0 / 6.0)))
   an_inverse_is_close(series, cubic(exact_x))
@@ -138,8 +124,6 @@ proof fn a_cubic_is_close(x: F32, exact_x: F64) {
     and F64(series) <= cubic(exact_x) * 1.00001
 
   high = exact_x * 1.0000012 + 2e-7
-  prove F64(series) <= cubic(F64(x)) * 1.000001
-  prove cubic(F64(x)) <= cubic(high)
   prove cubic(high) <= cubic(exact_x) * 1.000006
 }
 
@@ -149,15 +133,11 @@ proof fn a_fourth_power_is_close(rough: F32, root: F64) {
   require 1e-4 <= rough <= 1.0, 0.0 <= root <= 1.0, F64(rough) >= root * (1.0 - 1.3e-5)
 
   claim 0.0 <= estimate <= 2.0 and F64(estimate) >= (root * root) * (root * root) * (1.0 - 9e-5)
-
-  prove F64(rough * rough) >= root * root * (1.0 - 3e-5) and 9e-9 <= rough * rough <= 1.0
 }
 
 proof fn a_factor_is_close(weight: F64) {
   require 0.0 <= weight <= 2e20
   claim 0.0 <= factor_of(weight) <= 3e20 and F64(factor_of(weight)) >= weight * (1.0 - 1.85e-7)
-
-  cases weight >= F64(F32.smallest_normal())
 }
 
 proof fn a_product_rounds_once(a: F32, b: F32) {
@@ -179,14 +159,10 @@ proof fn a_limit_keeps_it_close(rough: F32, power: F64) {
     0.0 <= power <= 200.0,
     F64(rough) <= power * 1.000001 + 1e-6 or power == 200.0
   claim F64(lesser(rough, 200.0)) <= power * 1.000001 + 1e-6
-
-  cases rough < 200.0, power == 200.0
 }
 
 proof fn close_factors_multiply(rough_a: F64, rough_b: F64, a: F64, b: F64) {
   require 0.0 <= rough_a <= 4e20, 0.0 <= rough_b <= 4e20, 0.0 <= a <= 1e20, 0.0 <= b <= 1e20
   require rough_a >= a * (1.0 - 1.85e-7), rough_b >= b * (1.0 - 8e-8)
   claim rough_a * rough_b >= a * b * (1.0 - 2.7e-7) - 1e-46
-
-  prove rough_a * rough_b >= (a * (1.0 - 1.85e-7)) * (b * (1.0 - 8e-8))
 }

@@ -74,8 +74,6 @@ proof fn a_fourth_root_is_under_the_cubic(power: Power) {
 proof fn the_series_is_over_the_cubic(x: F64) {
   require 0.0 <= x <= 0.136
   claim 0.0 <= 1.0 / exp_series(x) <= 1.0 and 1.0 / exp_series(x) * cubic(x) <= 1.00000000001
-
-  prove 1.0 <= cubic(x) <= exp_series(x) * 1.0000000000001 and 1.0 <= exp_series(x) <= 2.0
 }
 
 proof fn squaring_doubles(base: Closeness, x: F64, twice: F64, limit: F64, next_limit: F64) {
@@ -92,9 +90,6 @@ proof fn the_cubic_at_twice(x: F64, twice: F64) {
   require is_twice(x, twice)
   claim 1.0 <= cubic(x) <= 2000.0
   claim 1.0 <= cubic(twice) <= 20_000.0 and cubic(twice) <= cubic(x) * cubic(x) * 1.000000000001
-
-  prove cubic(twice) <= cubic(2.0 * x) * 1.0000000000001
-  prove cubic(2.0 * x) <= cubic(x) * cubic(x) * 1.0000000000001
 }
 
 proof fn squares_keep_a_limit(base: Closeness, low: F64, high: F64, limit: F64) {

@@ -40,12 +40,6 @@ proof fn a_square_of_a_difference(a: Coordinate, b: Coordinate) {
 proof fn a_square_of_about_the_opposite(negative: F64, positive: F64) {
   require 0.0 <= positive <= 2e20, -positive * 1.00000000000001 - 1e-60 <= negative <= 0.0
   claim 0.0 <= negative * negative <= positive * positive * 1.000000000001 + 1e-58
-
-  if positive < 1e-35 {
-    prove negative >= -2e-35
-  } else {
-    prove -3e20 <= negative and -negative <= positive * 1.00000000000002
-  }
 }
 
 proof fn a_quick_gap_is_no_wider(

@@ -66,25 +66,6 @@ spec fn are_wanted(wanted: [Wanted], terms: [QueryTerm], words: [Text]) -> Bool 
   }
 }
 
-proof fn a_word_has_its_terms_weight(
-  weights: Weights,
-  item: Item,
-  wanted: Wanted,
-  word: Str,
-  words: [Text],
-) {
-  require has_no_repeats(words),
-    has_terms(weights, item.terms, words),
-    is_term_for(words, word, wanted.term)
-  claim if wanted.weight_in(weights) is some(weight) {
-    identical(weight_in(item, word), some(F64(weight)))
-  } else {
-    weight_in(item, word) is none
-  }
-
-  prove every at, term in item.terms { (term.0 == word) == (wanted.term == weights.terms[at]) }
-}
-
 proof fn words_score_as_their_terms(
   weights: Weights,
   item: Item,
@@ -100,7 +81,6 @@ proof fn words_score_as_their_terms(
   if terms.size == 0 { return }
   last = terms.size - 1
   words_score_as_their_terms(weights, item, wanted[..last], terms[..last], words)
-  a_word_has_its_terms_weight(weights, item, wanted[last], terms[last].word, words)
 }
 
 proof fn an_entry_scores_as_its_item(
@@ -115,11 +95,6 @@ proof fn an_entry_scores_as_its_item(
   claim if scorer.hit(entry) is some(hit) { is_hit_for(hit, item, query) }
 
   words_score_as_their_terms(entry.weights, item, scorer.terms, query.terms, words)
-  prove every at, term in query.terms {
-    (scorer.terms[at].weight_in(entry.weights) is none) == (weight_in(item, term.word) is none)
-  } by {
-    a_word_has_its_terms_weight(entry.weights, item, scorer.terms[at], term.word, words)
-  }
 
   prove has_required(scorer.terms, entry.weights) == has_required_words(item, query)
   prove identical(position_at(item.position), some(entry.position))
@@ -189,14 +164,8 @@ proof fn a_goal_is_its_item(
 
   entry = inquiry.root.entries[number] else return
   item = items.get(entry.id) else return
-  prove number < inquiry.root.slots.size
   scoring.a_hit_always_returns(inquiry.scorer, entry)
   an_entry_scores_as_its_item(entry, item, inquiry.scorer, query, words)
-  prove (inquiry.goal(number) is not none) == has_required_words(item, query)
-  goal = inquiry.goal(number) else return
-  prove identical(inquiry.scorer.hit(entry), some(goal.hit))
-  prove is_hit_for(goal.hit, item, query)
-  prove inquiry.is_result(goal.hit)
 }
 
 proof fn equal_weights_score_alike(a: Item, b: Item, terms: [QueryTerm]) {
@@ -240,10 +209,7 @@ proof fn the_nearer_scores_no_less(query: Query, a: Item, near: Hit, b: Item, fa
   }
 
   curves.a_closeness_always_returns(falloff, near.distance)
-  curves.a_closeness_always_returns(falloff, far.distance)
   curves.nearer_is_no_less_close(falloff, near.distance, far.distance)
-  prove identical(near.distance_score, query.distance_weight * falloff.closeness(near.distance))
-  prove identical(far.distance_score, query.distance_weight * falloff.closeness(far.distance))
   scoring.sum_rises(
     far.text_score,
     near.text_score,

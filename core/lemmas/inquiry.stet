@@ -40,12 +40,6 @@ proof fn leads_count_as_their_terms(leads: [Lead], goal: Goal) {
   claim points_of(leads, goal) == goal.points_in(terms_of(leads))
 }
 
-proof fn leads_are_graded_or_not(leads: [Lead], goal: Goal) {
-  claim points_of(leads, goal)
-    == points_of(leads.filter(lead => lead.is_graded()), goal)
-      + points_of(leads.filter(lead => not lead.is_graded()), goal)
-}
-
 // The bound of the first `count` leads, at these levels.
 spec fn text_bound(leads: [Lead], tops: [Level], count: Int) -> F64 {
   require count <= leads.size, count <= tops.size
@@ -123,7 +117,6 @@ proof fn a_bound_is_no_lower(inquiry: Inquiry, number: Int, area: Area, tops: [L
   a_text_bound_is_no_lower(inquiry.leads, tops, tops.size, goal)
   prove identical(terms_of(inquiry.leads)[..tops.size], terms_of(inquiry.leads))
   enclosing_is_no_further(area, Area.at(goal.entry.position), inquiry.scorer.origin)
-  geometry.distance_to_a_point(goal.entry.position, inquiry.scorer.origin)
   better_parts_score_no_less(inquiry.scorer, goal.hit.text_score, text, distance, goal.hit.distance)
 }
 

@@ -17,7 +17,6 @@ proof fn a_level_allows_for(lead: Lead, goal: Goal, top: Level) {
 
   claim lead.allows_for(goal, top)
 
-  ceilings_rise(top, top)
   a_product_is_close(
     lead.weight,
     ceiling_of(top),
@@ -71,9 +70,4 @@ proof fn a_share_of_a_ceiling(
     0.0 <= weight <= 1e20
   require weight == 0.0 or weight <= sixteenths * heaviest * (1.000000000001 / 16.0) + 1e-50
   claim F64(ceiling * share) >= weight * (1.0 - 8e-8)
-
-  exact = F64(ceiling) * F64(share)
-  prove 1.2e-37 <= exact <= 3e20
-  prove sixteenths * heaviest * (1.000000000001 / 16.0) <= exact * 1.00000000001
-  prove F64(ceiling * share) >= exact * (1.0 - 7.5e-8)
 }

@@ -95,7 +95,4 @@ spec fn Root.lists(self, index: Int, members: [Member]) -> Bool {
 proof fn any_order_will_do(root: Root, index: Int, given: [Member], arranged: [Member]) {
   require root.lists(index, given), is_permutation(arranged, given)
   claim root.lists(index, arranged)
-
-  permutation_has_same_items(arranged, given)
-  permutation_distinct(arranged, given, member => member.number)
 }

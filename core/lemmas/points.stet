@@ -41,8 +41,6 @@ proof fn rounding_down_gains_little(a: Share, b: Share, sum: Share) {
 proof fn a_sum_is_no_less(a: F32, b: F32) {
   require a >= 0.0, b >= 0.0
   claim a + b >= a and a + b >= b
-
-  cases a <= F32.max_value(), b <= F32.max_value()
 }
 
 proof fn a_close_share(estimate: F64, exact: F64, scale: Scale) {
@@ -71,6 +69,4 @@ proof fn the_share_of_an_exact_sum(a: F64, b: F64, scale: Scale) {
 proof fn rounding_down_stays_under(share: Share, missing: Int) {
   require 1 <= missing <= 2 * whole, share <= max(whole_share - F64(missing) + 1.0, 0.5)
   claim rounded_down(share) <= max(whole - missing + 2, 0)
-
-  cases share <= 0.5
 }

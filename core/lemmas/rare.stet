@@ -106,9 +106,6 @@ proof fn another_term_is_accounted_for(
 
   term = wanted.term else return
   prove inquiry.root.summarizes(number, term)
-  prove if goal.lacks(wanted) { not wanted.is_required }
-  prove goal.points_in(terms + [wanted]) == goal.points_in(terms) + goal.points_for(wanted)
-  if not has_match(before, number) { missing_terms_are_worth_nothing(goal, terms) }
   prove every each in after {
     if each.number == number {
       goal.is_met(each.estimate, goal.points_in(terms) + goal.points_for(wanted))
@@ -116,11 +113,6 @@ proof fn another_term_is_accounted_for(
   } by {
     a_merged_estimate_is_enough(goal, each, before, postings, wanted, goal.points_in(terms))
   }
-}
-
-proof fn missing_terms_are_worth_nothing(goal: Goal, terms: [Wanted]) {
-  require every wanted in terms { goal.lacks(wanted) }
-  claim goal.points_in(terms) <= 0
 }
 
 proof fn a_merged_estimate_is_enough(
@@ -166,8 +158,6 @@ proof fn a_merged_estimate_is_enough(
 proof fn any_order_has_the_same_points(goal: Goal, terms: [Wanted], others: [Wanted]) {
   require is_permutation(terms, others)
   claim goal.points_in(terms) == goal.points_in(others)
-
-  permutation_sum(terms, others, wanted => goal.points_for(wanted))
 }
 
 // Each district's chain has just its own links, and its best estimate is no less than theirs.

@@ -121,8 +121,6 @@ proof fn one_more_lead(leads: [Lead], done: Int, goal: Goal) {
   claim points_of(leads[..done + 1], goal) == points_of(leads[..done], goal) + more
   claim points_of(ungraded_of(leads[..done + 1]), goal)
     == points_of(ungraded_of(leads[..done]), goal) + if leads[done].is_graded() { 0 } else { more }
-
-  prove identical(leads[..done + 1], leads[..done] + [leads[done]])
 }
 
 spec fn ungraded_of(leads: [Lead]) -> [Lead] { leads.filter(lead => not lead.is_graded()) }
@@ -238,20 +236,6 @@ proof fn a_link_is_high_enough(survey: Survey, at: Int, index: Int) {
   )
 }
 
-proof fn rare_places_are_the_rare_items(survey: Survey, index: Int) {
-  require 0 <= index < survey.inquiry.root.districts.size
-  claim every place: Place {
-    number = survey.inquiry.number_at(index, place)
-    number == nobody or survey.has_rare_at(index, place, 0) == survey.rare.has(number)
-  }
-
-  claim every number: Int {
-    if survey.group_of(number) == 2 * index {
-      survey.inquiry.number_at(index, survey.place_of(number)) == number and number != nobody
-    }
-  }
-}
-
 proof fn a_plain_group_has_no_rare_term(survey: Survey, index: Int) {
   require index >= 0
   claim every number: Int {
@@ -263,8 +247,6 @@ proof fn a_plain_group_has_no_rare_term(survey: Survey, index: Int) {
         and survey.inquiry.number_at(index, goal.place()) == number
     }
   }
-
-  every_goal_is_housed(survey.inquiry)
 }
 
 // The rest of a district's items.
@@ -355,7 +337,6 @@ proof fn a_leaf_is_ranked(
 
   claim survey.is_leaf_ranked(sifted, index, leaf, rank, nearness)
 
-  a_plain_group_has_no_rare_term(survey, index)
   prove every number: Int {
     if survey.group_of(number) == 2 * index
         and inquiry.goal(number) is some(goal)

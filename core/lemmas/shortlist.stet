@@ -137,12 +137,10 @@ proof fn an_offer_keeps_it_valid(
   claim after.is_valid_from(inquiry, 0, 0, at + 1)
 
   each_goal_has_its_own_id(inquiry)
-  prove inquiry.is_result(hit)
   prove every id, each in after.best.offered { inquiry.is_result(each) } by {
     prove id == hit.id or identical(before.best.offered.get(id), some(each))
   }
 
-  prove after.is_done_with(inquiry, number)
   prove every each, stage in after.stages {
     after.is_done_with(inquiry, each) or after.is_waiting(inquiry, each, stage, 0, 0, at + 1)
   } by {

@@ -261,8 +261,6 @@ proof fn a_goal_passes(
   )
 
   (leaf, lane, count) = (goal.place() / leaf_size, goal.place() % leaf_size, leads.size)
-  prove identical(leads[..count], leads)
-  prove serve(leads, district, goal)
   a_total_is_enough(leads, district, goal, -1, count)
   a_rest_is_no_more(leads, district, leaf, -1, count)
   the_greatest_are_enough(leads, district, goal, count)
@@ -275,11 +273,6 @@ proof fn a_goal_passes(
   a_sum_loses_little(first, nearness, goal.scale())
   a_sum_loses_little(first, second, goal.scale())
   a_sum_loses_little(first + second, nearness, goal.scale())
-  prove goal.is_met(total + nearness, needed)
-  terms = terms_at(leads, district, leaf, lane, count)
-  prove if terms < 1 { goal.is_met(nearness, needed) }
-  prove if terms < 2 { goal.is_met(first + nearness, needed) }
-  prove if terms < 3 { goal.is_met(first + second + nearness, needed) }
   prove every at in 0..count {
     has_bit(lanes_of(leads, district, leaf, at), lane)
       or not is_needed(leads, district, leaf, at, nearness, threshold)
@@ -391,7 +384,6 @@ proof fn a_missing_term_is_not_needed(
     rest_of(leads, district, leaf, at, count),
     part_of(leads, district, leaf, at),
   )
-  prove identical(leads[..count], leads)
   a_total_is_enough(leads, district, goal, at, count)
   a_rest_is_no_more(leads, district, leaf, at, count)
   slack = slack_for(min(count, 1 << 56))
@@ -402,7 +394,6 @@ proof fn a_missing_term_is_not_needed(
   the_slack_makes_up(total, rest, part, count)
   a_close_estimate_loses_little(total * slack - part, F64(rest), goal.scale())
   a_sum_loses_little(total * slack - part, nearness, goal.scale())
-  prove goal.is_met(total * slack - part + nearness, needed)
 }
 
 proof fn a_rest_is_no_more(leads: [Lead], district: District, leaf: Int, missing: Int, count: Int) {
@@ -430,9 +421,6 @@ proof fn a_rest_is_no_more(leads: [Lead], district: District, leaf: Int, missing
 proof fn sums_keep_their_order(low: F32, high: F32, part: F32) {
   require 0.0 <= low <= high, part >= 0.0
   claim 0.0 <= low + part <= high + part and high + part >= high and high + part >= part
-
-  every_sum_loses_little()
-  cases low <= F32.max_value(), high <= F32.max_value(), part <= F32.max_value()
 }
 
 // With this added to it, even a tiny sum's rounding is in proportion to it.
@@ -492,8 +480,6 @@ proof fn one_sum_keeps_most(rest: F32, part: F32, count: Int) {
     is_finite_part(rest + part),
     1 <= count < 1 << 21
   claim keeps_most(rest + part, rest, part, count)
-
-  a_sum_rounds_once(rest, part)
 }
 
 proof fn another_sum_keeps_most(total: F32, rest: F32, missing: F32, part: F32, count: Int) {
@@ -533,9 +519,6 @@ proof fn one_more_part(total: F64, sum: F64, part: F64, kept: F64, new_total: F6
   require 1e-38 <= new_total <= 1e40, 1e-38 <= new_sum <= 1e40, total >= sum * kept
   require new_total >= (total + part) * (1.0 - 1e-13), new_sum <= (sum + part) * (1.0 + 1e-13)
   claim new_total >= new_sum * kept * (1.0 - 1e-11)
-
-  prove total + part >= (sum + part) * kept * (1.0 - 1e-13)
-  prove new_sum * kept <= (sum + part) * kept * (1.0 + 1e-12)
 }
 
 proof fn two_roundings(total: F64, lower: F64, sum: F64, higher: F64, kept: F64, next_kept: F64) {
@@ -544,9 +527,6 @@ proof fn two_roundings(total: F64, lower: F64, sum: F64, higher: F64, kept: F64,
   require total >= sum * kept * (1.0 - 1e-11)
   require lower >= total * (1.0 - 5.98e-8), higher <= sum * (1.0 + 5.98e-8)
   claim lower >= higher * next_kept
-
-  prove higher * next_kept <= sum * next_kept * (1.0 + 5.985e-8)
-  prove sum * next_kept * (1.0 + 5.985e-8) <= sum * kept * (1.0 - 5.99e-8)
 }
 
 proof fn a_scaled_total(total: F64, sum: F64, kept: F64, slack: F64) {
@@ -554,7 +534,6 @@ proof fn a_scaled_total(total: F64, sum: F64, kept: F64, slack: F64) {
   require total + padding >= (sum + padding) * kept, kept * slack >= 1.0 + 1e-7
   claim total * slack >= sum * (1.0 + 9e-8) - 1.3e-38
 
-  prove total >= sum * kept * (1.0 - 1e-13) - 6.4e-39
   prove total * slack >= sum * (kept * slack) * (1.0 - 1e-12) - 1.29e-38
 }
 
@@ -569,9 +548,7 @@ proof fn what_is_left_is_not_negative(total: F32, slack: F32, part: F32, nearnes
     not (total * slack - part + nearness < F32.infinity())
   }
 
-  prove total * slack >= total by { cases total <= F32.max_value() }
-
-  cases total * slack <= F32.max_value(), part <= F32.max_value(), nearness <= F32.max_value()
+  prove total * slack >= total
 }
 
 proof fn the_slack_makes_up(total: F32, rest: F32, part: F32, count: Size) {
@@ -582,8 +559,6 @@ proof fn the_slack_makes_up(total: F32, rest: F32, part: F32, count: Size) {
 
   claim is_close(grown - part, F64(rest))
 
-  prove 1.0 <= slack_for(count) <= 2.0
-    and F64(slack_for(count)) >= 1.0 + F64(count) * 2.3e-7 + 1.5e-7
   prove (1.0 - F64(count) * 1.2e-7) * F64(slack_for(count)) >= 1.0 + 1e-7
   a_scaled_total(
     F64(total),

@@ -42,8 +42,6 @@ proof fn keys_tell_words_apart(words: [Text], word: Str) {
   } by {
     a_short_key_is_unique(other, word)
   }
-
-  a_key_spells_its_word(word)
 }
 
 proof fn a_short_key_is_unique(short: Str, word: Str) {
