@@ -96,6 +96,25 @@ test "an item without a required word isn't returned, even from the very spot" {
   expect ids_for(index, query_for([preferred("unheard of")])) == [1, 2]
 }
 
+test "a required word that was common, and whose items have all gone, has no results" {
+  var index = Index.new()
+  for id in 0..96 {
+    index.put(Item { id, position: here, terms: [(if id < 64 { "gone" } else { "left" }, 1.0)] })
+  }
+
+  for id in 0..73 { _ = index.remove(id) }
+  expect ids_for(index, query_for([required("gone")])) == []
+  expect ids_for(index, query_for([preferred("gone")])) == List.filled_by(23, n => 73 + n)
+}
+
+test "a search may be asked for no results, or for more than there could be" {
+  var index = Index.new()
+  for id in 0..100 { index.put(bakery(id, F64(id))) }
+  var results = index.search(query_for([preferred("late")]))
+  expect results.top(0) == [] and results.next()?.id == 0
+  expect results.top(1 << 56).size == 99 and results.top(1 << 56) == []
+}
+
 test "an empty index has no results" { expect ids_for(Index.new(), query_for([])) == [] }
 
 test "a query with a number that's out of range is refused" {
@@ -125,6 +144,9 @@ test "the largest numbers that are allowed give a finite score" {
 test "a problem says what's wrong" {
   expect "{Problem.bad_weight("late")}" == `the weight of "late" has to be from 0 to 1e20`
   expect "{Problem.repeated_word("late")}" == `the item has "late" more than once`
+  expect "{Problem.bad_position}" == "a coordinate has to be from -1e20 to 1e20"
+  expect "{Problem.bad_falloff}" == "a falloff's distance has to be from 1e-20 to 1e20"
+  expect "{Problem.bad_distance_weight}" == "the distance weight has to be from 0 to 1e20"
 }
 
 test "an item of any length is refused for its first bad term" {
