@@ -80,23 +80,41 @@ reads only its own words'. In core/:
 |-|-|
 | Turn words into numbers, and keep each item's weights | vocabulary, store |
 | Place an item, and keep the summaries | root, router, district, level, grades |
-| Bound the branches for a query, and open the best | round, lead, rare, sieve, estimate, rank |
-| Score the items that are left, and hand out the hits | shortlist, scoring, falloff, search |
+| Bound the branches for a query, and open the best | round, inquiry, lead, rare, sieve, estimate, rank |
+| Score the items that are left, and hand out the hits | shortlist, best, scoring, falloff, search |
+
+The proofs' longer parts are in core/lemmas/, and core/points.stet and core/goal.stet explain how
+they allow for rounding. `stet doc FILE --code` prints a file without its proofs.
 
 ## What's proved
-These hold for the floating-point numbers that the code really computes, with no tolerance.
-- Of two items with the same terms and weights, the one with the smaller `distance` gets the hit
-  that ranks higher.
-- Scoring an item gives a hit exactly when it has every required term.
-- A score is the sum of its two parts, and the text part is the weighted sum above.
+These hold for every index and query, and for the floating-point numbers that the code really
+computes, with no tolerance. The claims are on the calls in nearby.stet and core/search.stet.
+- `put` and `remove` change just the item with that id, even when they rebuild the index. `remove`
+  returns the item exactly as it was put, and `has` and `size` are right.
 - An item or a query is refused exactly when a number is out of range or an item repeats a word,
   and a refused item changes nothing.
+- A search's results are exactly the items that have every required word, each once. So no branch
+  is skipped that has anything better, however long the query is.
+- `next` and `top`, in any mix, hand them out best first, with ties broken as above, and only run
+  short when there are no more.
+- A hit's `distance` is the straight line to its item, its text score is the weighted sum above of
+  that item's own weights, its distance score is the query's distance weight times its falloff at
+  that distance, and its score is the sum of the two.
+- The linear and reciprocal falloffs follow their formulas. Every falloff is from 0 to 1, and none
+  ever rises with distance.
+- Of two items with the same terms and weights, the one with the smaller `distance` ranks higher.
+- `search`, `next` and `top` never loop forever.
 
-Those are about one item's score, in which each word is a number. **That a search finds the right
-items is only tested,** against a plain version that scores and sorts every item (tests/plain.tests),
-through generated changes. So these are tested and not proved:
-- that a search returns exactly what scoring every item would, each once, best first;
-- that `put` and `remove` change just that item, and every summary still covers all beneath it;
-- that words get the right numbers, and an item is scored by its own weights;
-- that distances and falloffs follow their formulas, the falloffs to within 1e-12;
-- that searches end, and skip as much as they should.
+proved.stet draws out what that means over several calls, such as that a removed item is never found.
+
+**The proofs cover the calls that return, and don't rule out a panic.** Bounds and overflows are
+checked as the code runs, so a bug there would panic, and not give a wrong answer. An index also
+panics when it runs out of places for its items, which takes some two billion of them.
+
+These are only tested:
+- that no call panics, and that `put` and `remove` end. Generated changes and queries are compared
+  with a plain version that scores and sorts every item (tests/plain.tests), and test/day.sh runs a
+  million items;
+- that the exponential and Gaussian falloffs follow their formulas, to within 1e-12;
+- which `Problem` a refusal gives;
+- that a search skips as much as it should, and what `items_scored` says.
