@@ -124,8 +124,7 @@ pub proof fn a_distance_score_is_close(scorer: Scorer, square: F64, distance: Di
 pub proof fn no_distance_score_is_better(scorer: Scorer, distance: Distance) {
   claim is_close(Estimator.new(scorer).best_distance_score(), scorer.distance_score(distance))
 
-  a_factor_is_close(scorer.distance_weight * falloff_margin)
-  prove scorer.distance_score(distance) <= scorer.distance_weight * 1.000001 + 1e-50
+  the_whole_weight_is_enough(scorer.distance_weight, scorer.falloff.closeness(distance))
 }
 
 // A ceiling may be a rounding under the weight that it stands for.

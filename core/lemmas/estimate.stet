@@ -166,3 +166,11 @@ proof fn close_factors_multiply(rough_a: F64, rough_b: F64, a: F64, b: F64) {
   require rough_a >= a * (1.0 - 1.85e-7), rough_b >= b * (1.0 - 8e-8)
   claim rough_a * rough_b >= a * b * (1.0 - 2.7e-7) - 1e-46
 }
+
+proof fn the_whole_weight_is_enough(weight: Weight, closeness: F64) {
+  require 0.0 <= closeness <= 1.0
+  claim is_close(factor_of(weight * falloff_margin), weight * closeness)
+
+  a_factor_is_close(weight * falloff_margin)
+  prove 0.0 <= weight * closeness <= weight * 1.000001 + 1e-50
+}

@@ -9,6 +9,14 @@ proof fn simple_curves_fall(low: Ratio, high: Ratio) {
   require low <= high
   claim max(1.0 - low * 0.5, 0.0) >= max(1.0 - high * 0.5, 0.0)
   claim 1.0 / (1.0 + low) >= 1.0 / (1.0 + high)
+
+  // Without this, the proof takes a longer search than an importer's makes.
+  inverses_fall(1.0 + low, 1.0 + high)
+}
+
+proof fn inverses_fall(low: F64, high: F64) {
+  require 1.0 <= low <= high <= 2e41
+  claim 1.0 / low >= 1.0 / high
 }
 
 proof fn steep_curves_fall(low: Ratio, high: Ratio) {

@@ -36,6 +36,7 @@ spec fn Vocabulary.leads_to(self, word: Str) -> Bool {
 }
 
 proof fn keys_tell_words_apart(words: [Text], word: Str) {
+  require word.size <= Size.max_items()
   claim key_of(word) != no_key
   claim every other in words {
     if other.size <= longest_short_word and key_of(other) == key_of(word) { other == word }
