@@ -46,6 +46,7 @@ proof fn keys_tell_words_apart(words: [Text], word: Str) {
 }
 
 proof fn a_short_key_is_unique(short: Str, word: Str) {
+  require short.size <= Size.max_items(), word.size <= Size.max_items()
   claim if short.size <= longest_short_word and key_of(short) == key_of(word) { short == word }
 
   a_key_spells_its_word(short)
@@ -59,6 +60,7 @@ spec fn Key.byte(self, at: Int) -> u8 {
 }
 
 proof fn a_key_spells_its_word(word: Str) {
+  require word.size <= Size.max_items()
   claim key_of(word).high >> 56 == min(word.size, longest_short_word + 1) + 1
   claim if word.size <= longest_short_word {
     every at in 0..word.size { key_of(word).byte(at) == word.bytes[at] }
