@@ -78,6 +78,7 @@ reads only its own words'. In core/:
 
 | To | Read |
 |-|-|
+| Check an item or a query, and keep the parts in step | index |
 | Turn words into numbers, and keep each item's weights | vocabulary, store |
 | Place an item, and keep the summaries | root, router, district, level, grades |
 | Bound the branches for a query, and open the best | round, inquiry, lead, rare, sieve, estimate, rank |
@@ -88,7 +89,8 @@ they allow for rounding. `stet doc FILE --code` prints a file without its proofs
 
 ## What's proved
 These hold for every index and query, and for the floating-point numbers that the code really
-computes, with no tolerance. The claims are on the calls in nearby.stet and core/search.stet.
+computes, with no tolerance. The claims are on the calls in core/index.stet and core/search.stet,
+and their words are defined in nearby.stet.
 - `put` and `remove` change just the item with that id, even when they rebuild the index. `remove`
   returns the item exactly as it was put, and `has` and `size` are right.
 - An item or a query is refused exactly when a number is out of range or an item repeats a word,

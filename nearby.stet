@@ -5,18 +5,11 @@
 
 pub module
 
-part core/lemmas/index
-
-import masks
-import ./core/entry { Entry, TermId, Weight, Weights }
 import ./core/falloff as curves { Curve, HalfDistance }
 import ./core/geometry { Coordinate, Distance, Position }
-import ./core/inquiry { Inquiry, each_goal_has_its_own_id }
-import ./core/root { Root, are_stored }
-import ./core/scoring { Scorer, Wanted, has_required, weighted_sum }
-import ./core/search { inquiry_of }
-import ./core/store { Number, Store, Stored }
-import ./core/vocabulary { Vocabulary, has_no_repeats, is_term_for }
+import ./core/index
+import ./core/scoring
+import ./core/search
 
 // A place in the plane, in any unit. Each coordinate has to be from -1e20 to 1e20.
 pub data Point { x: F64, y: F64 }
@@ -58,6 +51,7 @@ pub fn required(word: Str, weight: F64 = 1.0) -> QueryTerm {
 // - gaussian: 2^-(r * r)
 pub type Falloff = linear(F64) | reciprocal(F64) | exponential(F64) | gaussian(F64)
 
+pub type Index = index.Index
 pub type Hit = scoring.Hit
 pub type Results = search.Results
 
@@ -81,270 +75,13 @@ pub Problem is Shown {
   }
 }
 
-pub type Index {
-  // What the index holds, by id. Only claims can read it, and it takes no room.
-  pub readonly items: ProofOnly<SpecMap<Int, Item>> = proof_only(SpecMap<Int, Item>()),
-  root: Root,
-  store: Store,
-  vocabulary: Vocabulary,
-  // The terms of the item that's being added. It's kept so that a put needn't allocate.
-  incoming: List<(TermId, Weight)> = [],
-}
-  claim @root.is_valid() and @vocabulary.is_valid() and are_stored(@root.entries, @store)
-  claim have_the_same_numbers(@root.entries, @store.items) and @store.size == @items.size()
-  claim stand_for(@root.entries, @items, @vocabulary.words)
+// The rest is the words of the claims in core/index.stet.
 
-pub fn Index.new() -> Index {
-  claim result.items.size() == 0
-
-  Index { root: Root.new(), store: Store.new(), vocabulary: Vocabulary.new() }
+internal spec fn is_in_the_plane(point: Point) -> Bool {
+  point.x.abs() <= 1e20 and point.y.abs() <= 1e20
 }
 
-pub fn Index.size(self) -> Size {
-  claim result == @items.size()
-
-  @store.size
-}
-
-pub fn Index.has(self, id: Int) -> Bool {
-  claim result == @items.has(id)
-
-  @store.find(id) is not none
-}
-
-// Stores an item, in place of any that has its id. If it's refused, nothing changes.
-pub fn Index.put(edit self, item: Item) fails Problem {
-  claim succeeds == (is_in_the_plane(item.position) and are_valid(item.terms))
-  claim if fails { identical(self, old self) }
-  claim if succeeds { identical(@items.get(item.id), some(item)) }
-  claim differ_only_at(item.id, old @items, @items)
-
-  position = checked_position(item.position)
-  @store.prefetch_id(item.id)
-  if not are_plainly_valid(item.terms, @vocabulary) { check_terms(item.terms) }
-
-  if @store.find(item.id) is some(number) {
-    _ = @root.remove(@store, number)
-    @store.remove(number)
-    @items = proof_only(@items.without(item.id))
-  }
-
-  // This comes before the words are looked up, so that it's done while they're being loaded.
-  home = @root.home_for(position)
-  @receive(item.terms)
-  @add(item.id, position, home, proof_only(item))
-  if @store.is_wasteful() { @compact() }
-}
-
-// Puts an item's terms in `incoming`, with an id for each word.
-inline fn Index.receive(edit self, terms: [(Text, F64)]) {
-  claim spell(@incoming, terms, @vocabulary.words)
-
-  @incoming.clear()
-  for (word, weight) in terms { @incoming.push((@vocabulary.intern(word), weight)) }
-}
-
-// Adds an item whose id is new, and whose terms are in `incoming`.
-inline fn Index.add(edit self, id: Int, position: Position, home: Int, item: ProofOnly<Item>) {
-  proved require item.id == id and not @items.has(id) and is_at(item.position, position)
-  proved require spell(@incoming, item.terms, @vocabulary.words) and are_valid(item.terms)
-  claim identical(@items.get(id), some(item)) and differ_only_at(id, old @items, @items)
-  claim @items.size() == old @items.size() + 1
-
-  number = @store.add(id, @incoming)
-  @root.expect_terms(@vocabulary.size())
-  @root.insert(@store, number, position, home)
-  @items = proof_only(@items.with_entry(id, item))
-}
-
-// Removes an item and returns it, or returns none if no item has this id.
-pub fn Index.remove(edit self, id: Int) -> Item? {
-  claim identical(result, (old @items).get(id))
-  claim not @items.has(id) and differ_only_at(id, old @items, @items)
-
-  number = try @store.find(id)
-  @store.prefetch_terms(number)
-  position = @root.remove(@store, number)
-
-  (ids, weights) = (@store.terms_of(number), @store.weights_of(number))
-  @vocabulary.prefetch_words(ids)
-  terms = List.filled_by(ids.size, at => (copy @vocabulary.word(ids[at]), F64(weights[at])))
-  prove identical(terms, @items[id].terms)
-  @store.remove(number)
-  @items = proof_only(@items.without(id))
-  if @store.is_wasteful() { @compact() }
-  Item { id, position: Point { x: position.x, y: position.y }, terms }
-}
-
-// Builds the index again, without the words, postings and room that removed items have left.
-fn Index.compact(edit self) {
-  claim every id: Int { identical(@items.get(id), (old @items).get(id)) }
-
-  spec (items, entries) = (@items, @root.entries)
-  positions = replace(edit @root, Root.new()).positions()
-  old_store = replace(edit @store, Store.new())
-  old_vocabulary = replace(edit @vocabulary, Vocabulary.new())
-  @items = proof_only(SpecMap<Int, Item>())
-  var new_ids = List<TermId?>.filled(old_vocabulary.size(), none)
-  for number, each in positions {
-    invariant every id, item in @items { identical(items.get(id), some(item)) }
-    invariant every n, entry in entries {
-      if entry is some(kept) { @items.has(kept.id) == (n < number) }
-    }
-
-    position = each else continue
-    id = old_store.id_of(Number(number))
-    (ids, weights) = (old_store.terms_of(Number(number)), old_store.weights_of(Number(number)))
-    @receive_again(ids, weights, old_vocabulary, edit new_ids, proof_only(items[id].terms))
-    @add(id, position, @root.home_for(position), proof_only(items[id]))
-  }
-}
-
-// Like `receive`, for terms whose ids are an earlier vocabulary's. It looks each word up only once.
-inline fn Index.receive_again(
-  edit self,
-  ids: [TermId],
-  weights: [Weight],
-  earlier: Vocabulary,
-  edit new_ids: [TermId?],
-  terms: ProofOnly<List<(Text, F64)>>,
-) {
-  proved require ids.size == weights.size
-    and has_terms(Weights { terms: ids, values: weights }, terms, earlier.words)
-  proved require are_new_ids(new_ids, earlier.words, @vocabulary.words)
-  claim are_new_ids(new_ids, earlier.words, @vocabulary.words)
-  claim spell(@incoming, terms, @vocabulary.words)
-
-  @incoming.clear()
-  for at, old_id in ids {
-    term = new_ids[old_id] else @vocabulary.intern(earlier.word(old_id))
-    new_ids[old_id] = term
-    @incoming.push((term, weights[at]))
-  }
-}
-
-// Starts a search. Its results are the items that have every required term, by falling score. Ties
-// go to the nearer item, and then to the smaller id.
-pub fn Index.search(self, query: Query) -> Results fails Problem {
-  from self
-  claim terminates
-  claim succeeds == is_in_range(query)
-
-  // Every result is an item that has the required words, with its own scores.
-  claim if succeeds {
-    every hit: Hit {
-      if result.has_left(hit) {
-        @items.get(hit.id) is some(item)
-          and has_required_words(item, query)
-          and is_hit_for(hit, item, query)
-      }
-    }
-  }
-
-  // Every such item is a result.
-  claim if succeeds {
-    every id, item in @items {
-      if has_required_words(item, query) {
-        any hit: Hit { hit.id == id and result.has_left(hit) }
-      }
-    }
-  }
-
-  // No item is two results.
-  claim if succeeds {
-    every a: Hit {
-      every b: Hit {
-        if result.has_left(a) and result.has_left(b) and a.id == b.id { identical(a, b) }
-      }
-    }
-  }
-
-  results = search.start(@root, @store, scorer_for(query, @vocabulary))
-  proof {
-    each_goal_has_its_own_id(inquiry_of(results))
-    the_goals_are_the_items(inquiry_of(results), query, @items, @vocabulary.words)
-  }
-
-  results
-}
-
-fn scorer_for(query: Query, known: Vocabulary) -> Scorer fails Problem {
-  proved require known.is_valid()
-  claim succeeds == is_in_range(query)
-  claim if succeeds { is_for(result, query, known.words) }
-
-  Scorer {
-    origin: checked_position(query.near),
-    terms: query.terms.map(term => Wanted {
-      term: known.find(term.word),
-      weight: checked_weight(term.word, term.weight),
-      is_required: term.is_required,
-    }),
-    falloff: checked_falloff(query.falloff),
-    distance_weight: Weight.of(query.distance_weight) else fail :bad_distance_weight,
-  }
-}
-
-fn checked_falloff(falloff: Falloff) -> curves.Falloff fails Problem {
-  (curve, distance) = match falloff {
-    :linear(half) => (Curve.linear, half)
-    :reciprocal(half) => (Curve.reciprocal, half)
-    :exponential(half) => (Curve.exponential, half)
-    :gaussian(half) => (Curve.gaussian, half)
-  }
-
-  curves.Falloff { curve, half_distance: HalfDistance.of(distance) else fail :bad_falloff }
-}
-
-fn checked_position(point: Point) -> Position fails Problem {
-  x = Coordinate.of(point.x) else fail :bad_position
-  y = Coordinate.of(point.y) else fail :bad_position
-  Position { x, y }
-}
-
-fn checked_weight(word: Str, weight: F64) -> Weight fails Problem {
-  Weight.of(weight) else fail :bad_weight(word)
-}
-
-// A quick test that nearly every valid item passes. It also starts loading the item's words.
-simd fn are_plainly_valid(terms: [(Text, F64)], known: Vocabulary) -> Bool {
-  claim if result { are_valid(terms) }
-
-  var hashes = [u32(0); 32], are_in_range = true
-  if terms.size > hashes.size { return false }
-  for at, (word, weight) in terms {
-    hashes[at] = known.prefetch(word)
-    are_in_range &= (0.0 <= weight) & (weight <= 1e20)
-  }
-
-  // Words with different hashes are different, so each hash should first be found in its own place.
-  for at in 0..terms.size {
-    hash = hashes[at]
-    if masks.bitmask_x32(lane => hashes[lane] == hash).trailing_zeros() < at { return false }
-  }
-
-  are_in_range
-}
-
-// A repeated word is refused, since it could mean the sum of its weights, the greatest or the last.
-fn check_terms(terms: [(Text, F64)]) fails Problem {
-  claim succeeds == are_valid(terms)
-
-  var checked = Map<Str, Weight>()
-  for at, (word, weight) in terms {
-    // The map has just the words so far.
-    invariant every i in 0..at { checked.has(terms[i].0) }
-    invariant every seen, _ in checked {
-      any i in 0..at { terms[i].0 == seen }
-    }
-
-    if checked.put(word, checked_weight(word, weight)) is not none { fail :repeated_word(word) }
-  }
-}
-
-spec fn is_in_the_plane(point: Point) -> Bool { point.x.abs() <= 1e20 and point.y.abs() <= 1e20 }
-
-spec fn Falloff.curve(self) -> Curve {
+internal spec fn Falloff.curve(self) -> Curve {
   match self {
     :linear(_) => :linear
     :reciprocal(_) => :reciprocal
@@ -353,13 +90,13 @@ spec fn Falloff.curve(self) -> Curve {
   }
 }
 
-spec fn Falloff.half_distance(self) -> F64 {
+internal spec fn Falloff.half_distance(self) -> F64 {
   match self {
     :linear(half) | :reciprocal(half) | :exponential(half) | :gaussian(half) => half
   }
 }
 
-spec fn is_in_range(query: Query) -> Bool {
+internal spec fn is_in_range(query: Query) -> Bool {
   is_in_the_plane(query.near)
     and 1e-20 <= query.falloff.half_distance() <= 1e20
     and 0.0 <= query.distance_weight <= 1e20
@@ -367,15 +104,9 @@ spec fn is_in_range(query: Query) -> Bool {
 }
 
 // Every weight is in range, and no word is there twice.
-spec fn are_valid(terms: [(Text, F64)]) -> Bool {
+internal spec fn are_valid(terms: [(Text, F64)]) -> Bool {
   every j in 0..terms.size {
     0.0 <= terms[j].1 <= 1e20 and every i in 0..j { terms[i].0 != terms[j].0 }
-  }
-}
-
-spec fn differ_only_at(id: Int, before: SpecMap<Int, Item>, after: SpecMap<Int, Item>) -> Bool {
-  every other: Int {
-    other == id or identical(after.get(other), before.get(other))
   }
 }
 
@@ -390,13 +121,13 @@ pub spec fn has_required_words(item: Item, query: Query) -> Bool {
 }
 
 // The sum, in the query's order, of the query's weight times the item's.
-spec fn text_score_for(item: Item, terms: [QueryTerm]) -> F64 {
+internal spec fn text_score_for(item: Item, terms: [QueryTerm]) -> F64 {
   last = terms.last() else return 0.0
   earlier = text_score_for(item, terms[..terms.size - 1])
   if weight_in(item, last.word) is some(weight) { earlier + last.weight * weight } else { earlier }
 }
 
-spec fn position_at(point: Point) -> Position? {
+internal spec fn position_at(point: Point) -> Position? {
   Position { x: try Coordinate.of(point.x), y: try Coordinate.of(point.y) }
 }
 
@@ -425,4 +156,55 @@ pub proof fn the_nearer_ranks_higher(query: Query, a: Item, near: Hit, b: Item, 
 
   equal_weights_score_alike(a, b, query.terms)
   if near.distance < far.distance { the_nearer_scores_no_less(query, a, near, b, far) }
+}
+
+proof fn equal_weights_score_alike(a: Item, b: Item, terms: [QueryTerm]) {
+  require are_valid(a.terms), are_valid(b.terms)
+  require every term in terms {
+    0.0 <= term.weight <= 1e20 and weight_in(a, term.word) == weight_in(b, term.word)
+  }
+
+  claim 0.0 <= text_score_for(a, terms) <= 1e59
+    and text_score_for(a, terms) == text_score_for(b, terms)
+
+  last = terms.last() else return
+  earlier = terms[..terms.size - 1]
+  equal_weights_score_alike(a, b, earlier)
+  if weight_in(a, last.word) is some(one) and weight_in(b, last.word) is some(other) {
+    scoring.sum_rises(
+      text_score_for(a, earlier),
+      text_score_for(b, earlier),
+      last.weight,
+      one,
+      other,
+    )
+    scoring.sum_rises(
+      text_score_for(b, earlier),
+      text_score_for(a, earlier),
+      last.weight,
+      other,
+      one,
+    )
+  }
+}
+
+proof fn the_nearer_scores_no_less(query: Query, a: Item, near: Hit, b: Item, far: Hit) {
+  require is_in_range(query), is_hit_for(near, a, query), is_hit_for(far, b, query)
+  require 0.0 <= far.text_score <= near.text_score <= 1e59, near.distance < far.distance
+  claim near.score >= far.score
+
+  falloff = curves.Falloff {
+    curve: query.falloff.curve(),
+    half_distance: query.falloff.half_distance(),
+  }
+
+  curves.a_closeness_always_returns(falloff, near.distance)
+  curves.nearer_is_no_less_close(falloff, near.distance, far.distance)
+  scoring.sum_rises(
+    far.text_score,
+    near.text_score,
+    query.distance_weight,
+    falloff.closeness(far.distance),
+    falloff.closeness(near.distance),
+  )
 }

@@ -72,7 +72,7 @@ pub fn other_changes_never_lose_an_item(
   query: Query,
   count: Size,
 ) -> List<Hit> {
-  proved require every other in changes { other.id != item.id }
+  require every other in changes { other.id != item.id }
   claim if succeeds and result.size < count and has_required_words(item, query) {
     any hit in result { is_hit_for(hit, item, query) }
   }

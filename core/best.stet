@@ -43,7 +43,7 @@ pub fn Best.new(after: Hit?, count: Size, estimator: Estimator) -> Best {
 
 fn is_worse(a: Hit, b: Hit) -> Bool { b.ranks_above(a) }
 
-pub inline fn Best.offer(edit self, hit: Hit) {
+internal inline fn Best.offer(edit self, hit: Hit) {
   proved require hit.is_ordered() and not @offered.has(hit.id)
   claim identical(@offered.get(hit.id), some(hit))
   claim every id: Int {

@@ -175,7 +175,7 @@ pub inline fn District.prefetch_next_place(self) {
 }
 
 // Gives an item the next place. The caller has to add its terms to the columns.
-pub inline fn District.add(edit self, member: Member, id: Int) -> Place {
+internal inline fn District.add(edit self, member: Member, id: Int) -> Place {
   proved require @has_an_extent_for_each_leaf()
   claim @has_an_extent_for_each_leaf()
   claim result == old @members.size and identical(@members, old @members + [member])

@@ -33,7 +33,7 @@ pub type Inquiry {
   claim identical(@graded, @leads.filter(lead => lead.is_graded()))
   claim identical(@ungraded, @leads.filter(lead => not lead.is_graded()))
 
-pub fn Inquiry.new(root: Root, store: Store, take scorer: Scorer) -> Inquiry {
+internal fn Inquiry.new(root: Root, store: Store, take scorer: Scorer) -> Inquiry {
   proved require root.is_valid() and are_stored(root.entries, store)
   claim identical(result.root, root) and identical(result.scorer, scorer)
 
@@ -126,7 +126,7 @@ pub inline fn Inquiry.estimate_text(self, number: Number) -> F32 {
 }
 
 // Scores an item, given where it is.
-pub inline fn Inquiry.hit_of(self, number: Number, position: Position) -> Hit? {
+internal inline fn Inquiry.hit_of(self, number: Number, position: Position) -> Hit? {
   proved require @has_at(number, position)
   claim identical(result, @goal(number)?.hit)
 

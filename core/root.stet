@@ -130,7 +130,7 @@ pub fn Root.new() -> Root {
 }
 
 // Makes room for every term id below `count`.
-pub fn Root.expect_terms(edit self, count: Size) {
+internal fn Root.expect_terms(edit self, count: Size) {
   proved require @is_valid()
   claim @is_valid() and identical(@entries, old @entries)
 
@@ -153,7 +153,7 @@ pub fn Root.home_for(self, position: Position) -> Int {
 }
 
 // Adds the item that was last added to the store.
-pub fn Root.insert(edit self, store: Store, number: Number, position: Position, home: Int) {
+internal fn Root.insert(edit self, store: Store, number: Number, position: Position, home: Int) {
   spec added =
     store.items[number].map(item => Entry { id: item.id, position, weights: item.weights })
   require number == @slots.size, number != nobody
@@ -172,7 +172,7 @@ pub fn Root.insert(edit self, store: Store, number: Number, position: Position, 
 }
 
 // Takes out an item that's in the tree, and returns its position.
-pub fn Root.remove(edit self, store: Store, number: Number) -> Position {
+internal fn Root.remove(edit self, store: Store, number: Number) -> Position {
   proved require @is_valid() and are_stored(@entries, store) and @has(number)
   claim @is_valid() and identical(@entries, (old @entries).with_item_at(number, none))
   claim (old @entries)[number] is some(entry) and identical(result, entry.position)
@@ -193,7 +193,7 @@ pub fn Root.remove(edit self, store: Store, number: Number) -> Position {
 }
 
 // Returns each item's position by its number, or none if it has been removed.
-pub fn Root.positions(self) -> List<Position?> {
+internal fn Root.positions(self) -> List<Position?> {
   proved require @is_valid()
   claim result.size == @entries.size
   claim every number, entry in @entries { identical(result[number], entry?.position) }
@@ -229,7 +229,7 @@ pub fn Root.positions(self) -> List<Position?> {
 }
 
 // Moves the arrivals into districts.
-pub fn Root.settle_arrivals(edit self, store: Store) {
+internal fn Root.settle_arrivals(edit self, store: Store) {
   proved require @is_valid() and are_stored(@entries, store)
   claim @is_valid() and identical(@entries, old @entries)
 

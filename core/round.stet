@@ -43,7 +43,7 @@ pub type Survey {
   claim @estimates.size == (@inquiry.root.districts.size + row_size - 1) / row_size
   claim are_high_enough(@nearness, @estimates, @inquiry)
 
-pub simd fn Survey.new(root: Root, store: Store, take scorer: Scorer) -> Survey {
+internal simd fn Survey.new(root: Root, store: Store, take scorer: Scorer) -> Survey {
   proved require root.is_valid() and are_stored(root.entries, store)
   claim identical(result.inquiry.root, root) and identical(result.inquiry.scorer, scorer)
 

@@ -50,7 +50,7 @@ pub spec fn Results.has_none_left(self) -> Bool {
 
 pub spec fn inquiry_of(results: Results) -> Inquiry { results.survey.inquiry }
 
-pub fn start(root: Root, store: Store, take scorer: Scorer) -> Results {
+internal fn start(root: Root, store: Store, take scorer: Scorer) -> Results {
   proved require root.is_valid() and are_stored(root.entries, store)
   claim identical(inquiry_of(result).root, root) and identical(inquiry_of(result).scorer, scorer)
   claim every hit: Hit { result.has_left(hit) == inquiry_of(result).is_result(hit) }

@@ -77,7 +77,7 @@ pub fn Shortlist.new(inquiry: Inquiry, after: Hit?, count: Size) -> Shortlist {
   shortlist
 }
 
-pub inline fn Shortlist.add(edit self, inquiry: Inquiry, candidate: Candidate) {
+internal inline fn Shortlist.add(edit self, inquiry: Inquiry, candidate: Candidate) {
   spec number = inquiry.number_at(candidate.district, candidate.place)
   proved require @is_valid(inquiry) and candidate.is_high_enough(inquiry)
   proved require number == nobody or not @has(number)
@@ -107,7 +107,7 @@ pub spec fn Candidate.is_high_enough(self, inquiry: Inquiry) -> Bool {
 }
 
 // Adds an item, given estimates of its rare terms' part and of the best distance score near it.
-pub inline fn Shortlist.add_rare(
+internal inline fn Shortlist.add_rare(
   edit self,
   inquiry: Inquiry,
   index: Int,
@@ -173,7 +173,7 @@ inline fn with_graded_tops(
 }
 
 // The floor rises fast at first, so batches start small.
-pub inline fn Shortlist.catch_up_if_due(edit self, inquiry: Inquiry) {
+internal inline fn Shortlist.catch_up_if_due(edit self, inquiry: Inquiry) {
   proved require @is_valid(inquiry)
   claim @is_valid(inquiry) and @follows(old self) and @has_gained(old self, nobody)
 
@@ -184,7 +184,7 @@ pub inline fn Shortlist.catch_up_if_due(edit self, inquiry: Inquiry) {
 }
 
 // Deals with every item that's waiting.
-pub fn Shortlist.catch_up(edit self, inquiry: Inquiry) {
+internal fn Shortlist.catch_up(edit self, inquiry: Inquiry) {
   proved require @is_valid(inquiry)
   claim @is_valid(inquiry) and @follows(old self) and @has_gained(old self, nobody)
   claim @unprobed.size == 0 and @candidates.size == 0 and @finalists.size == 0
@@ -195,7 +195,7 @@ pub fn Shortlist.catch_up(edit self, inquiry: Inquiry) {
 }
 
 // Returns the hits in order, once the arrivals have had their chance too, and how many it scored.
-pub fn Shortlist.finish(take self, inquiry: Inquiry) -> (List<Hit>, Int) {
+internal fn Shortlist.finish(take self, inquiry: Inquiry) -> (List<Hit>, Int) {
   proved require @is_valid(inquiry)
   proved require every number, slot in inquiry.root.slots {
     if slot == nowhere { not @has(number) } else { @has(number) or @rules_out(inquiry, number) }

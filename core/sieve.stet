@@ -31,7 +31,13 @@ pub spec fn Sifted.keeps(self, place: Place) -> Bool {
 }
 
 // Keeps each item whose text estimate, plus `nearness`, could reach the threshold.
-pub inline fn Sifted.sift(edit self, inquiry: Inquiry, index: Int, nearness: F32, threshold: F32) {
+internal inline fn Sifted.sift(
+  edit self,
+  inquiry: Inquiry,
+  index: Int,
+  nearness: F32,
+  threshold: F32,
+) {
   proved require threshold <= 0.0 or inquiry.leads.size < 1 << 21
   claim every number: Int {
     if inquiry.goal(number) is some(goal)

@@ -109,7 +109,7 @@ pub fn Store.new() -> Store {
   }
 }
 
-pub fn Store.id_of(self, number: Number) -> Int {
+internal fn Store.id_of(self, number: Number) -> Int {
   proved require @is_valid()
   claim if @items.get(number) is some(some(item)) { result == item.id }
 
@@ -125,7 +125,7 @@ inline fn Store.run_of(self, number: Number) -> (Size, Size) {
 
 fn Store.long_size_of(self, number: Number) -> Size { @long_sizes[number] }
 
-pub inline fn Store.terms_of(self, number: Number) -> [TermId] {
+internal inline fn Store.terms_of(self, number: Number) -> [TermId] {
   proved require @is_valid()
   claim if @items.get(number) is some(some(item)) { result == item.weights.terms }
 
@@ -133,7 +133,7 @@ pub inline fn Store.terms_of(self, number: Number) -> [TermId] {
   @terms[start..start + size]
 }
 
-pub inline fn Store.weights_of(self, number: Number) -> [Weight] {
+internal inline fn Store.weights_of(self, number: Number) -> [Weight] {
   proved require @is_valid()
   claim if @items.get(number) is some(some(item)) { identical(result, item.weights.values) }
 
@@ -142,7 +142,7 @@ pub inline fn Store.weights_of(self, number: Number) -> [Weight] {
 }
 
 // Returns the item's weight for a term, or 0 if it has none. It compares a row of terms at once.
-pub inline fn Store.weight_or_zero(self, number: Number, term: TermId) -> F64 {
+internal inline fn Store.weight_or_zero(self, number: Number, term: TermId) -> F64 {
   proved require @is_valid()
   claim if @items.get(number) is some(some(item)) {
     identical(result, F64(item.weights.get(term) else 0.0))
@@ -195,7 +195,7 @@ inline fn Bucket.places_tagged(self, tag: u8) -> u16 {
 
 pub fn Store.prefetch_id(self, id: Int) { @buckets.prefetch(home_of(id, @buckets.size).0) }
 
-pub fn Store.find(self, id: Int) -> Number? {
+internal fn Store.find(self, id: Int) -> Number? {
   proved require @is_valid()
   claim if result is some(number) { has_id(@items, number, id) } else { lacks_id(@items, id) }
 
@@ -218,7 +218,7 @@ pub fn Store.find(self, id: Int) -> Number? {
 }
 
 // Adds an item whose id isn't in the store.
-pub inline fn Store.add(edit self, id: Int, given: [(TermId, Weight)]) -> Number {
+internal inline fn Store.add(edit self, id: Int, given: [(TermId, Weight)]) -> Number {
   proved require @is_valid() and lacks_id(@items, id)
   claim @is_valid() and result == old @items.size and @size == old @size + 1
   claim identical(@items, old @items + [some(Stored { id, weights: weights_from(given) })])
@@ -311,7 +311,7 @@ fn Store.grow(edit self) {
 }
 
 // Removes an item that's in the store.
-pub fn Store.remove(edit self, number: Number) {
+internal fn Store.remove(edit self, number: Number) {
   proved require @is_valid() and @has(number)
   claim @is_valid() and @size == old @size - 1
   claim identical(@items, (old @items).with_item_at(number, none))

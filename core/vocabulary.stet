@@ -110,7 +110,7 @@ inline fn Bucket.place_of(self, key: Key) -> Int {
   matches.trailing_zeros()
 }
 
-pub inline fn Vocabulary.find(self, word: Str) -> TermId? {
+internal inline fn Vocabulary.find(self, word: Str) -> TermId? {
   proved require @is_valid()
   claim is_term_for(@words, word, result)
 
@@ -154,7 +154,7 @@ pub fn Vocabulary.word(self, term: TermId) -> Str { @words[term] }
 pub fn Vocabulary.size(self) -> Size { @words.size }
 
 // Returns the word's id, giving it the next one if it has none.
-pub inline fn Vocabulary.intern(edit self, word: Str) -> TermId {
+internal inline fn Vocabulary.intern(edit self, word: Str) -> TermId {
   proved require @is_valid()
   claim @is_valid() and is_term_for(@words, word, result)
   claim (old @words).is_prefix_of(@words)

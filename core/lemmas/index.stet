@@ -1,4 +1,4 @@
-part of nearby
+part of index
 
 spec fn have_the_same_numbers(entries: [Entry?], stored: [Stored?]) -> Bool {
   entries.size == stored.size
@@ -166,55 +166,4 @@ proof fn a_goal_is_its_item(
   item = items.get(entry.id) else return
   scoring.a_hit_always_returns(inquiry.scorer, entry)
   an_entry_scores_as_its_item(entry, item, inquiry.scorer, query, words)
-}
-
-proof fn equal_weights_score_alike(a: Item, b: Item, terms: [QueryTerm]) {
-  require are_valid(a.terms), are_valid(b.terms)
-  require every term in terms {
-    0.0 <= term.weight <= 1e20 and weight_in(a, term.word) == weight_in(b, term.word)
-  }
-
-  claim 0.0 <= text_score_for(a, terms) <= 1e59
-    and text_score_for(a, terms) == text_score_for(b, terms)
-
-  last = terms.last() else return
-  earlier = terms[..terms.size - 1]
-  equal_weights_score_alike(a, b, earlier)
-  if weight_in(a, last.word) is some(one) and weight_in(b, last.word) is some(other) {
-    scoring.sum_rises(
-      text_score_for(a, earlier),
-      text_score_for(b, earlier),
-      last.weight,
-      one,
-      other,
-    )
-    scoring.sum_rises(
-      text_score_for(b, earlier),
-      text_score_for(a, earlier),
-      last.weight,
-      other,
-      one,
-    )
-  }
-}
-
-proof fn the_nearer_scores_no_less(query: Query, a: Item, near: Hit, b: Item, far: Hit) {
-  require is_in_range(query), is_hit_for(near, a, query), is_hit_for(far, b, query)
-  require 0.0 <= far.text_score <= near.text_score <= 1e59, near.distance < far.distance
-  claim near.score >= far.score
-
-  falloff = curves.Falloff {
-    curve: query.falloff.curve(),
-    half_distance: query.falloff.half_distance(),
-  }
-
-  curves.a_closeness_always_returns(falloff, near.distance)
-  curves.nearer_is_no_less_close(falloff, near.distance, far.distance)
-  scoring.sum_rises(
-    far.text_score,
-    near.text_score,
-    query.distance_weight,
-    falloff.closeness(far.distance),
-    falloff.closeness(near.distance),
-  )
 }

@@ -1,3 +1,5 @@
+import ../nearby { preferred, required }
+
 const here = Point { x: 0.0, y: 0.0 }
 
 fn bakery(id: Int, x: F64) -> Item {
