@@ -98,6 +98,14 @@ test "an item without a required word isn't returned, even from the very spot" {
   expect ids_for(index, query_for([preferred("unheard of")])) == [1, 2]
 }
 
+test "the nearer of two like items comes first, even when both are all but at the very spot" {
+  var index = Index.new()
+  index.put(bakery(1, 2e-170))
+  index.put(bakery(2, 1e-170))
+  hits = index.search(query_for([required("bakery")]))
+  expect hits.map(hit => (hit.id, hit.distance)) == [(2, 1e-170), (1, 2e-170)]
+}
+
 test "a required word that was common, and whose items have all gone, has no results" {
   var index = Index.new()
   for id in 0..96 {
