@@ -158,6 +158,12 @@ pub proof fn the_nearer_ranks_higher(query: Query, a: Item, near: Hit, b: Item, 
   if near.distance < far.distance { the_nearer_scores_no_less(query, a, near, b, far) }
 }
 
+// However near an item is, it isn't mistaken for one that's exactly at the query's position.
+pub proof fn only_the_very_spot_is_no_distance_away(query: Query, item: Item, hit: Hit) {
+  require is_hit_for(hit, item, query)
+  claim (hit.distance == 0.0) == (item.position == query.near)
+}
+
 proof fn equal_weights_score_alike(a: Item, b: Item, terms: [QueryTerm]) {
   require are_valid(a.terms), are_valid(b.terms)
   require every term in terms {
