@@ -6,7 +6,9 @@
 - **What's the blend?** The spec gives no formula. It asks for separate contributions, so the score
   is their sum.
 - **How exact is "nearer"?** It goes by a hit's `distance`, which is an F64. Two distances that
-  agree to about 15 digits, or are both under about 1e-154, may tie or come out in either order.
+  agree to about 15 digits, or to the last digit that an F64 has under 1e-308, may tie or come out in
+  either order. From (0, 0), items at (1e8, 1) and (1e8, 0) tie, so the smaller id is first. The
+  alternative is to break such ties by exact arithmetic, in the bounds as well as the hits.
 
 ## Rules that must always hold
 1. A search gives me what I'd get by scoring every item and sorting them: nothing is missing,

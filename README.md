@@ -99,12 +99,13 @@ and their words are defined in nearby.stet.
   is skipped that has anything better, however long the query is.
 - `next` and `top`, in any mix, hand them out best first, with ties broken as above, and only run
   short when there are no more.
-- A hit's `distance` is the straight line to its item, its text score is the weighted sum above of
-  that item's own weights, its distance score is the query's distance weight times its falloff at
-  that distance, and its score is the sum of the two.
+- A hit's `distance` is what Pythagoras's formula gives for its item, its text score is the weighted
+  sum above of that item's own weights, its distance score is the query's distance weight times its
+  falloff at that distance, and its score is the sum of the two.
 - The linear and reciprocal falloffs follow their formulas. Every falloff is from 0 to 1, and none
   ever rises with distance.
-- Of two items with the same terms and weights, the one with the smaller `distance` ranks higher.
+- Of two items with the same terms and weights, the one with the smaller `distance` ranks higher,
+  and a `distance` is only 0 for an item that's exactly at the query's position.
 - `search`, `next` and `top` never loop forever.
 
 proved.stet draws out what that means over several calls, such as that a removed item is never found.
@@ -117,6 +118,7 @@ These are only tested:
 - that no call panics, and that `put` and `remove` end. Generated changes and queries are compared
   with a plain version that scores and sorts every item (tests/plain.tests), and test/day.sh runs a
   million items;
+- that a `distance` is within 15 digits of the true one, at every scale (tests/distances.tests);
 - that the exponential and Gaussian falloffs follow their formulas, to within 1e-12;
 - which `Problem` a refusal gives;
 - that a search skips as much as it should, and what `items_scored` says.

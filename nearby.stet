@@ -162,6 +162,10 @@ pub proof fn the_nearer_ranks_higher(query: Query, a: Item, near: Hit, b: Item, 
 pub proof fn only_the_very_spot_is_no_distance_away(query: Query, item: Item, hit: Hit) {
   require is_hit_for(hit, item, query)
   claim (hit.distance == 0.0) == (item.position == query.near)
+
+  if position_at(item.position) is some(position) and position_at(query.near) is some(origin) {
+    geometry.only_the_same_position_is_no_distance_away(position, origin)
+  }
 }
 
 proof fn equal_weights_score_alike(a: Item, b: Item, terms: [QueryTerm]) {

@@ -16,7 +16,16 @@ pub fn nothing_better_is_left_out(index: Index, query: Query, count: Size) -> Li
   }
 
   var results = index.search(query)
-  results.top(count)
+  hits = results.top(count)
+
+  // Each item that was left out is among the results that are still to come.
+  prove every id, item in index.items {
+    if has_required_words(item, query) and every hit in hits { hit.id != id } {
+      any own: Hit { results.has_left(own) and is_hit_for(own, item, query) }
+    }
+  }
+
+  hits
 }
 
 pub fn pages_follow_on(index: Index, query: Query, count: Size) -> List<Hit> {

@@ -10,6 +10,12 @@ pub type Coordinate = F64 where -max_coordinate <= it <= max_coordinate
 // The longest possible distance is a little under this limit.
 pub type Distance = F64 where 0.0 <= it <= 3e20
 
+// Under this, a distance's squares may underflow, so its sides are magnified first.
+const tiny = 1e-150
+
+// This is 2^563, so it scales without rounding, and gives even the least F64 a normal square.
+const magnifier = 3.019169939857233e169
+
 pub data Position { x: Coordinate, y: Coordinate }
 
 pub type Axis = x | y
@@ -55,8 +61,15 @@ pub fn Area.distance_from(self, origin: Position) -> Distance {
 
   across = gap(origin.x, @low.x, @high.x)
   up = gap(origin.y, @low.y, @high.y)
-  (across * across + up * up).sqrt()
+  proof a_hypotenuse_is_in_range(across, up)
+  length = length_of(across, up)
+  if length >= tiny { return length }
+
+  // The `min` keeps it from rounding past a length that wasn't magnified.
+  min(length_of(across * magnifier, up * magnifier) / magnifier, tiny)
 }
+
+inline fn length_of(across: F64, up: F64) -> F64 { (across * across + up * up).sqrt() }
 
 // The square of `distance_from`, without the steps that `max` takes for a NaN or a negative zero.
 pub inline fn Area.squared_distance_from(self, origin: Position) -> F64 {
@@ -83,7 +96,14 @@ pub spec fn Position.straight_line_to(self, other: Position) -> F64 {
   claim 0.0 <= result <= 3e20
 
   (across, up) = (apart(@x, other.x), apart(@y, other.y))
-  (across * across + up * up).sqrt()
+  proof a_hypotenuse_is_in_range(across, up)
+  hypotenuse(across, up)
+}
+
+spec fn hypotenuse(across: F64, up: F64) -> F64 {
+  plain = (across * across + up * up).sqrt()
+  (wide, high) = (across * magnifier, up * magnifier)
+  if plain >= tiny { plain } else { min((wide * wide + high * high).sqrt() / magnifier, tiny) }
 }
 
 spec fn apart(a: Coordinate, b: Coordinate) -> F64 {
@@ -104,8 +124,16 @@ pub proof fn distance_to_a_point(position: Position, origin: Position) {
   gap_to_a_point(origin.x, position.x)
   gap_to_a_point(origin.y, position.y)
   (across, up) = (gap(origin.x, position.x, position.x), gap(origin.y, position.y, position.y))
-  length_rises(across, up, apart(position.x, origin.x), apart(position.y, origin.y))
-  length_rises(apart(position.x, origin.x), apart(position.y, origin.y), across, up)
+  a_hypotenuse_rises(across, up, apart(position.x, origin.x), apart(position.y, origin.y))
+  a_hypotenuse_rises(apart(position.x, origin.x), apart(position.y, origin.y), across, up)
+}
+
+pub proof fn only_the_same_position_is_no_distance_away(position: Position, origin: Position) {
+  claim (position.straight_line_to(origin) == 0.0) == (position == origin)
+
+  only_the_same_coordinate_is_not_apart(position.x, origin.x)
+  only_the_same_coordinate_is_not_apart(position.y, origin.y)
+  only_no_sides_have_no_hypotenuse(apart(position.x, origin.x), apart(position.y, origin.y))
 }
 
 // Even after rounding, an area is no further away than anything inside it.
@@ -115,7 +143,7 @@ pub proof fn enclosing_is_no_further(outer: Area, inner: Area, origin: Position)
 
   wider_is_no_further(origin.x, outer.low.x, outer.high.x, inner.low.x, inner.high.x)
   wider_is_no_further(origin.y, outer.low.y, outer.high.y, inner.low.y, inner.high.y)
-  length_rises(
+  a_hypotenuse_rises(
     gap(origin.x, outer.low.x, outer.high.x),
     gap(origin.y, outer.low.y, outer.high.y),
     gap(origin.x, inner.low.x, inner.high.x),
@@ -134,7 +162,9 @@ pub proof fn a_position_is_no_further(position: Position, origin: Position) {
   a_square_of_a_difference(position.x, origin.x)
   a_square_of_a_difference(position.y, origin.y)
   (across, up) = (apart(position.x, origin.x), apart(position.y, origin.y))
-  a_root_squares_back(across * across + up * up)
+  (x, y) = (position.x - origin.x, position.y - origin.y)
+  squares_add_up(x * x, y * y, across, up)
+  a_hypotenuse_squares_back(position.squared_distance_from(origin), across, up)
 }
 
 pub proof fn an_area_is_no_further(area: Area, position: Position, origin: Position) {
@@ -144,6 +174,8 @@ pub proof fn an_area_is_no_further(area: Area, position: Position, origin: Posit
   a_quick_gap_is_no_wider(origin.x, area.low.x, area.high.x, position.x)
   a_quick_gap_is_no_wider(origin.y, area.low.y, area.high.y, position.y)
   (across, up) = (apart(position.x, origin.x), apart(position.y, origin.y))
-  prove 0.0 <= area.squared_distance_from(origin) <= across * across + up * up
-  a_root_squares_back(across * across + up * up)
+  x = quick_gap(origin.x, area.low.x, area.high.x)
+  y = quick_gap(origin.y, area.low.y, area.high.y)
+  shorter_sides_add_up(x, y, across, up)
+  a_hypotenuse_squares_back(area.squared_distance_from(origin), across, up)
 }

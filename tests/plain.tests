@@ -17,10 +17,19 @@ fn hit_of(item: Item, query: Query) -> Hit? {
     }
   }
 
-  (across, up) = (item.position.x - query.near.x, item.position.y - query.near.y)
-  distance = (across * across + up * up).sqrt()
+  distance = length_of(item.position.x - query.near.x, item.position.y - query.near.y)
   distance_score = query.distance_weight * curve_of(query.falloff).closeness(distance)
   Hit { id: item.id, score: text_score + distance_score, text_score, distance_score, distance }
+}
+
+// A tiny length is measured in a smaller unit, so that its squares don't underflow.
+fn length_of(across: F64, up: F64) -> F64 {
+  length = (across * across + up * up).sqrt()
+  if length >= 1e-150 { return length }
+
+  unit = (-563.0).exp2()
+  (x, y) = (across / unit, up / unit)
+  min((x * x + y * y).sqrt() * unit, 1e-150)
 }
 
 fn curve_of(falloff: Falloff) -> curves.Falloff {

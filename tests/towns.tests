@@ -6,7 +6,7 @@ import nearby { Falloff, Hit, Index, Item, Point, Query, QueryTerm, preferred, r
 import random
 import ./plain
 
-type Layout = towns | along_a_line | one_spot | small_grid | spreading_out
+type Layout = towns | along_a_line | one_spot | small_grid | spreading_out | closing_in
 
 // Weights of 0.7 tie, and aren't round in binary. The extreme ones don't fit in an F32, and nor do
 // their products.
@@ -25,6 +25,7 @@ fn World.some_point(edit self) -> Point {
     :one_spot => (if @rng.chance(0.5) { 0.0 } else { -0.0 }, 5.0)
     :small_grid => (F64(@rng.below(3)), F64(@rng.below(3)))
     :spreading_out => (1.004.pow(step), -(1.004.pow(step)))
+    :closing_in => (1e-140 * 0.95.pow(step), 1e-140 * 0.95.pow(step) * @rng.normal())
   }
 
   Point { x, y }
