@@ -117,6 +117,18 @@ test "a required word that was common, and whose items have all gone, has no res
   expect ids_for(index, query_for([preferred("gone")])) == List.filled_by(23, n => 73 + n)
 }
 
+test "a word can be searched for as soon as it's common, with more than a row of districts" {
+  set_time_limit(120s)
+  var index = Index.new()
+  for id in 0..20_000 {
+    index.put(Item { id, position: Point { x: F64(id), y: 0.0 }, terms: [] })
+  }
+
+  for n in 0..200 { index.put(bakery(20_000 + n, 100.0 * F64(n))) }
+  expect index.root.districts.size > 16 and index.root.commons.size == 3
+  expect ids_for(index, query_for([required("bakery")])) == List.filled_by(200, n => 20_000 + n)
+}
+
 test "a search may be asked for no results, or for more than there could be" {
   var index = Index.new()
   for id in 0..100 { index.put(bakery(id, F64(id))) }

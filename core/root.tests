@@ -29,9 +29,10 @@ fn Rig.some_position(edit self, id: Int) -> Position {
   Position { x, y }
 }
 
-fn Rig.insert(edit self, terms: [TermId]) {
+fn Rig.insert(edit self, terms: [TermId]) { @insert_at(@some_position(@root.slots.size), terms) }
+
+fn Rig.insert_at(edit self, position: Position, terms: [TermId]) {
   id = @root.slots.size
-  position = @some_position(id)
   number = @store.add(id, terms.map(term => (term, Weight(F64(@rng.below(9)) * 0.7))))
   @root.expect_terms(term_count)
   @root.insert(@store, number, position, @root.home_for(position))
@@ -145,4 +146,44 @@ test "a term has a column only while it's common" {
   expect rig.root.columns[1..4] == [0, 0, 1] and rig.root.postings[1].size == 63
   rig.check()
   expect rig.root.districts.all(district => district.columns.size == 2)
+}
+
+// Fills every district. The last is the eastmost, and stretches further east as it's filled.
+fn Rig.fill_districts(edit self) {
+  for index in 0..@root.districts.size {
+    area = @root.extents[index].area
+    is_last = index == @root.districts.size - 1
+    for n in 0..capacity - @root.districts[index].members.size {
+      east = Position { x: max(area.high.x, 1.0) * 1.001.powi(n + 1), y: 0.0 }
+      @insert_at(if is_last { east } else { area.center() }, [])
+    }
+  }
+
+  @root.settle_arrivals(@store)
+}
+
+test "an item finds room even if a redrawn router sends it to another full district" {
+  set_time_limit(120s)
+  var rig = Rig { layout: :along_a_line }, splits = 0
+  while splits < 2 {
+    count = rig.root.districts.size
+    expect count < 20
+
+    // Each split deepens the router. Once it's redrawn, this edge is the narrower neighbor's.
+    rig.fill_districts()
+    rig.insert_at(rig.root.extents[count - 1].area.low, [])
+    rig.root.settle_arrivals(rig.store)
+    splits = rig.root.districts.size - count
+  }
+
+  rig.check()
+}
+
+test "a full district that has lost only a few items is split, or it would soon be full again" {
+  var rig = Rig { layout: :along_a_line }
+  rig.fill_districts()
+  rig.remove(0)
+  rig.insert([])
+  rig.root.settle_arrivals(rig.store)
+  expect rig.root.districts.size == 2
 }
