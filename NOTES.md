@@ -25,5 +25,6 @@
 - A query with no terms ranks every item by distance, and an item may have no terms.
 - An item past the end of a linear falloff is still a result, with a distance score of 0.
 - Changing an index while its results are still in use is a compile error.
-- A search works out a few more results than were asked for, so `items_scored` rises in steps.
+- A search works out a few more results than were asked for, so `items_scored` rises in steps. It
+  scores earlier items again as it reads on, so that count can pass the index's size.
 - A removed item comes back with its terms in the order in which they were given.

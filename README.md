@@ -36,7 +36,7 @@ That prints `2: 1.90 + 0.29` and then `1: 0.80 + 0.87`. demo/main.stet is a long
 | `index.search(query)` | Starts a search, which borrows the index. |
 | `results.next()`, `for hit in results` | Return one result at a time, best first. |
 | `results.top(n)` | Returns the next `n` results, or as many as there are. |
-| `results.items_scored` | Says how many items the search has looked at so far. |
+| `results.items_scored` | Says how many times the search has scored an item so far. |
 
 ## Scores
     score          = text_score + distance_score

@@ -18,7 +18,7 @@ pub type Results {
   taken: Size = 0,
   found_in_all: Size = 0,
   is_exhausted: Bool = false,
-  // How many items the search has had to look at so far.
+  // How many times the search has scored an item so far. A later round may score one again.
   pub readonly items_scored: Int = 0,
   // The last hit that was returned.
   latest: ProofOnly<Hit?> = proof_only(none),

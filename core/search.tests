@@ -64,3 +64,15 @@ test "a tie among all the entries doesn't have them all scored" {
   var results = start(root, store, from_the_corner(common, false))
   expect ids(results.top(3)) == [0, 1, 2] and results.items_scored <= 48
 }
+
+// The tests of skipping only put a ceiling on this count, so they rely on its not being too low.
+test "each hit was scored, and reading every result scores each item only a few times" {
+  (root, store) = town(1.0)
+  var results = start(root, store, from_the_corner(common, false)), given = 0
+  while results.next() is not none {
+    given += 1
+    expect results.items_scored >= given
+  }
+
+  expect given == 3600 and results.items_scored <= 4 * 3600
+}
