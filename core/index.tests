@@ -150,6 +150,21 @@ test "a query with a number that's out of range is refused" {
   expect ids_for(index, Query { ..query, distance_weight: bad }) fails :bad_distance_weight
 }
 
+test "a refusal names the word that's at fault, and not its neighbors" {
+  var index = Index.new()
+  terms: List<(Text, F64)> = [
+    ("late", 1.0),
+    ("odd", 1.0),
+    ("bakery", 1.0),
+    ("odd", 1.0),
+    ("bun", 1.0),
+  ]
+  expect index.put(Item { id: 1, position: here, terms }) fails :repeated_word("odd")
+
+  query = query_for([preferred("late"), required("odd", -1.0), preferred("bakery")])
+  expect ids_for(index, query) fails :bad_weight("odd")
+}
+
 test "the largest numbers that are allowed give a finite score" {
   var index = Index.new()
   index.put(Item { id: 1, position: Point { x: 1e20, y: 1e20 }, terms: [("all", 1e20)] })
