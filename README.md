@@ -119,6 +119,7 @@ These are only tested:
   with a plain version that scores and sorts every item (tests/plain.tests), and test/day.sh runs a
   million items;
 - that a `distance` is within 15 digits of the true one, at every scale (tests/distances.tests);
-- that the exponential and Gaussian falloffs follow their formulas, to within 1e-12;
+- that the exponential and Gaussian falloffs follow their formulas, to within 1e-12, and to four
+  digits down to 1e-30. From there to 1e-307 they're up to 2.5 times too high;
 - which `Problem` a refusal gives;
 - that a search skips as much as it should, and what `items_scored` says.

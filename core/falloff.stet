@@ -45,6 +45,7 @@ fn capped(power: Ratio) -> Power { min(power, vanishing_power) }
 
 // Returns 2^-power, to within 1e-12. `exp2` is more exact, but doesn't promise to keep its
 // arguments' order. This sums a series for a 1024th of the power, and raises that to the 1024th.
+// The series is short, so it has only four good digits at 2^-100, and is twice too high at 2^-1000.
 fn half_to_the(power: Power) -> Closeness {
   to_the_32nd(to_the_32nd(1.0 / exp_series(power * (ln_2 / 1024.0))))
 }

@@ -23,6 +23,16 @@ test "the exponential and Gaussian curves agree with exp2" {
   }
 }
 
+// A large distance weight makes even these matter, and 1e-12 says nothing about them.
+test "the steep curves keep four digits down to 2^-100, and are at most 2.5 times too high after" {
+  for power in 0..=1020 {
+    exact = F64(-power).exp2()
+    most = exact * if power <= 100 { 1.0001 } else { 2.5 }
+    expect exact * 0.9999 <= closeness_at(:exponential, 100.0 * F64(power)) <= most
+    expect exact * 0.9999 <= closeness_at(:gaussian, 100.0 * F64(power).sqrt()) <= most
+  }
+}
+
 test "the next float up is never closer" (falloff: Falloff, distance: Distance) {
   further = Distance.of(distance.nextafter(F64.infinity())) else return
   expect falloff.closeness(further) <= falloff.closeness(distance)
