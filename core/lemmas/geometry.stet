@@ -32,6 +32,8 @@ proof fn a_hypotenuse_rises(x: F64, y: F64, more_x: F64, more_y: F64) {
   if (more_x * more_x + more_y * more_y).sqrt() >= tiny { return }
 
   tiny_sides_can_be_magnified(more_x, more_y)
+
+  // Magnifying keeps the order of both sides.
   product_rises(x, more_x, magnifier)
   product_rises(y, more_y, magnifier)
   magnified_length_rises(x * magnifier, y * magnifier, more_x * magnifier, more_y * magnifier)
@@ -63,6 +65,8 @@ proof fn tiny_sides_can_be_magnified(x: F64, y: F64) {
 
   if x > 2e-150 { length_rises(2e-150, 0.0, x, y) }
   if y > 2e-150 { length_rises(0.0, 2e-150, x, y) }
+
+  // So neither side is over 2e-150, which is 6e19 once it's magnified.
   product_rises(x, 2e-150, magnifier)
   product_rises(y, 2e-150, magnifier)
 }
@@ -82,7 +86,6 @@ proof fn only_no_sides_have_no_hypotenuse(x: F64, y: F64) {
   require 0.0 <= x <= 2e20, 0.0 <= y <= 2e20
   claim (hypotenuse(x, y) == 0.0) == (x == 0.0 and y == 0.0)
 
-  a_hypotenuse_is_in_range(x, y)
   if x > 0.0 {
     a_hypotenuse_rises(5e-324, 0.0, x, y)
   } else if y > 0.0 {
@@ -134,8 +137,6 @@ proof fn squares_add_up(a: F64, b: F64, x: F64, y: F64) {
 proof fn shorter_sides_add_up(a: F64, b: F64, x: F64, y: F64) {
   require 0.0 <= a <= x <= 2e20, 0.0 <= b <= y <= 2e20
   claim is_hardly_over(a * a + b * b, x, y)
-
-  prove 0.0 <= a * a + b * b <= x * x + y * y
 }
 
 spec fn is_hardly_over(square: F64, x: F64, y: F64) -> Bool {
@@ -146,10 +147,6 @@ proof fn a_root_squares_back(square: F64, sum: F64) {
   require 0.0 <= sum <= 8.1e40, 0.0 <= square <= sum * 1.00000000001 + 1e-57
   claim is_no_further(square, sum.sqrt())
   claim if sum.sqrt() < tiny { square <= 1e-55 }
-
-  prove sum <= sum.sqrt() * sum.sqrt() * 1.000000000001 + 1e-58
-
-  if sum > 1e-57 { root_rises(1e-57, sum) }
 }
 
 proof fn a_speck_is_no_further(square: F64, distance: Distance) {
