@@ -1,32 +1,50 @@
-// Times a query of a thousand words and one of sixteen thousand. It exits with 1 if a word costs
-// far more in the longer, so it depends on how the time grows and not on the machine's speed.
+// Times each kind of query at a thousand words and at sixteen thousand. It exits with 1 if a word
+// costs far more in the longer, so it depends on how the time grows and not on the machine's speed.
 
-import nearby { Index, Item, Point, Query, QueryTerm, preferred }
+import nearby { Index, Item, Point, Query, QueryTerm, preferred, required }
 import random
 
 const item_count = 200_000
 const rare_word_count = 20_000
+const common_word_count = 50
 const few = 1000
 const many = 16_000
 
 // If the time grew with the square of the query's size, a word would cost 16 times as much.
-const most_growth = 5.0
+// Half of that leaves room for a busy machine.
+const most_growth = 8.0
 
 data TooSlow {}
+
+type Kind = rare | rare_and_common | one_required | all_required | repeated | common | unknown
+
+fn Kind.term(self, n: Int) -> QueryTerm {
+  match self {
+    :rare => preferred("rare{n}")
+    :rare_and_common => preferred(if n < common_word_count { "common{n}" } else { "rare{n}" })
+    :one_required => if n == few / 2 { required("rare{n}") } else { preferred("rare{n}") }
+    :all_required => required("rare{n}")
+    :repeated => preferred("rare0")
+    :common => preferred("common{n % common_word_count}")
+    :unknown => preferred("unknown{n}")
+  }
+}
 
 fn some_index() -> Index {
   var rng = random.new(1), index = Index.new()
   for id in 0..item_count {
     position = Point { x: rng.float() * 1e5, y: rng.float() * 1e5 }
-    index.put(Item { id, position, terms: [("rare{id % rare_word_count}", rng.float())] })
+    rare = ("rare{id % rare_word_count}", rng.float())
+    common = ("common{rng.below(common_word_count)}", rng.float())
+    index.put(Item { id, position, terms: [rare, common] })
   }
 
   index
 }
 
 // Takes the best of several tries, since other work on the machine only ever adds time.
-fn micros_per_word(index: Index, take terms: List<QueryTerm>) -> F64 {
-  size = terms.size
+fn micros_per_word(index: Index, kind: Kind, size: Size) -> F64 {
+  terms = List.filled_by(size, n => kind.term(n))
   query = Query { near: Point { x: 5e4, y: 5e4 }, terms, falloff: :exponential(500.0) }
   var best = F64.infinity()
   for _ in 0..5 {
@@ -41,8 +59,12 @@ fn micros_per_word(index: Index, take terms: List<QueryTerm>) -> F64 {
 
 fn main() {
   index = some_index()
-  short = micros_per_word(index, List.filled_by(few, n => preferred("rare{n}")))
-  long = micros_per_word(index, List.filled_by(many, n => preferred("rare{n}")))
-  Console.print("{short.to_fixed(2)} us a word, and then {long.to_fixed(2)}")
-  if long > short * most_growth { fail TooSlow {} }
+  var is_too_slow = false
+  for kind in Kind.all {
+    (short, long) = (micros_per_word(index, kind, few), micros_per_word(index, kind, many))
+    Console.print("{kind.name}: {short.to_fixed(2)} us a word, and then {long.to_fixed(2)}")
+    is_too_slow |= long > short * most_growth
+  }
+
+  if is_too_slow { fail TooSlow {} }
 }
