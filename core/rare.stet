@@ -7,7 +7,9 @@ import ./estimate { a_product_is_close, factor_of, greater, nothing, row_size }
 import ./goal { Goal, a_close_part_is_worth_its_term, is_rare }
 import ./inquiry { Inquiry }
 import ./level { ceiling_of, ceilings_rise, reaches }
-import ./points { a_higher_estimate_is_worth_more, a_sum_loses_little, every_sum_loses_little }
+import ./points {
+  a_higher_estimate_is_worth_more, a_sum_loses_little, every_sum_loses_little, rounding,
+}
 import ./root { Posting, Root, are_in_order, district_of, has_posting, nowhere, place_of }
 import ./scoring { Wanted }
 import ./store { Number }
@@ -87,8 +89,10 @@ inline fn matches_for(inquiry: Inquiry) -> (List<Match>, Bool) {
   terms.sort_by(wanted => (not wanted.is_required, postings_for(wanted, root).size))
   proof permutation_has_same_items(terms, inquiry.rare_terms())
 
-  var matches = List<Match>(), is_any_required = false
-  for at, wanted in terms {
+  is_any_required = terms.first() is some(first) and first.is_required
+  united_count = if is_any_required { 1 } else { terms.size }
+  var matches = having_any(inquiry, terms[..united_count])
+  for at in united_count..terms.size {
     invariant are_ascending(matches)
     invariant every number: Int {
       if inquiry.goal(number) is some(goal) and goal.slot != nowhere {
@@ -96,30 +100,17 @@ inline fn matches_for(inquiry: Inquiry) -> (List<Match>, Bool) {
       }
     }
 
-    spec (before, was_any_required) = (matches, is_any_required)
+    spec before = matches
+    wanted = terms[at]
     postings = postings_for(wanted, root)
-    if is_any_required {
-      add_to_matches(edit matches, postings, wanted)
-    } else {
-      matches = united(matches, postings, wanted.weight)
-      is_any_required = wanted.is_required
-    }
+    add_to_matches(edit matches, postings, wanted)
 
     prove every number: Int {
       if inquiry.goal(number) is some(goal) and goal.slot != nowhere {
         account_for(matches, is_any_required, number, goal, terms[..at] + [wanted])
       }
     } by {
-      another_term_is_accounted_for(
-        inquiry,
-        number,
-        terms[..at],
-        wanted,
-        postings,
-        before,
-        was_any_required,
-        matches,
-      )
+      another_term_is_accounted_for(inquiry, number, terms[..at], wanted, postings, before, matches)
     }
 
     prove identical(terms[..at] + [wanted], terms[..at + 1])
@@ -137,6 +128,61 @@ inline fn matches_for(inquiry: Inquiry) -> (List<Match>, Bool) {
   }
 
   (matches, is_any_required)
+}
+
+// Returns the items that have any of some rare terms. Merging by halves copies each posting a few
+// times, where merging a term at a time would copy it once for each later term.
+// allow(deep-input): each level halves the terms.
+fn having_any(inquiry: Inquiry, terms: [Wanted]) -> List<Match> {
+  proved require every wanted in terms { is_rare(inquiry.root, wanted) }
+  decreases terms.size
+  claim are_ascending(result)
+  claim every number: Int {
+    if inquiry.goal(number) is some(goal) and goal.slot != nowhere {
+      add_up(result, number, goal, terms)
+    }
+  }
+
+  if terms.is_empty() { return [] }
+  if terms.size == 1 { return having(inquiry, terms[0]) }
+
+  half = terms.size / 2
+  (left, right) = (having_any(inquiry, terms[..half]), having_any(inquiry, terms[half..]))
+  all = united(left, right)
+  prove identical(terms[..half] + terms[half..], terms)
+  prove every number: Int {
+    if inquiry.goal(number) is some(goal) and goal.slot != nowhere {
+      add_up(all, number, goal, terms[..half] + terms[half..])
+    }
+  } by {
+    if inquiry.goal(number) is some(goal) and goal.slot != nowhere {
+      the_halves_add_up(goal, number, left, terms[..half], right, terms[half..], all)
+    }
+  }
+
+  all
+}
+
+inline fn having(inquiry: Inquiry, wanted: Wanted) -> List<Match> {
+  proved require is_rare(inquiry.root, wanted)
+  claim are_ascending(result)
+  claim every number: Int {
+    if inquiry.goal(number) is some(goal) and goal.slot != nowhere {
+      add_up(result, number, goal, [wanted])
+    }
+  }
+
+  postings = postings_for(wanted, inquiry.root)
+  matches = postings.map(posting => match_of(posting, wanted.weight))
+  prove every number: Int {
+    if inquiry.goal(number) is some(goal) and goal.slot != nowhere {
+      add_up(matches, number, goal, [wanted])
+    }
+  } by {
+    one_term_adds_up(inquiry, number, wanted, postings, matches)
+  }
+
+  matches
 }
 
 inline fn postings_for(wanted: Wanted, root: Root) -> [Posting] {
@@ -180,18 +226,18 @@ inline fn chained(matches: [Match], is_any_required: Bool, root: Root) -> RareIt
 }
 
 // Merges two lists that are in order of number. No branch could be predicted, so it has none.
-fn united(matches: [Match], postings: [Posting], weight: Weight) -> List<Match> {
-  proved require are_ascending(matches) and are_in_order(postings)
-  claim are_ascending(result) and every each in result { merges(each, matches, postings, weight) }
-  claim every our in matches { has_match(result, our.number) }
-  claim every their in postings { has_match(result, their.number()) }
+fn united(left: [Match], right: [Match]) -> List<Match> {
+  proved require are_ascending(left) and are_ascending(right)
+  claim are_ascending(result) and every each in result { unites(each, left, right) }
+  claim every our in left { has_match(result, our.number) }
+  claim every their in right { has_match(result, their.number) }
 
   var all = List<Match>(), ours = 0, theirs = 0
-  all.reserve(matches.size + postings.size)
-  while ours < matches.size and theirs < postings.size {
-    invariant has_united(all, matches, ours, postings, theirs, weight)
+  all.reserve(left.size + right.size)
+  while ours < left.size and theirs < right.size {
+    invariant has_united(all, left, ours, right, theirs)
 
-    (our, their) = (matches[ours], match_of(postings[theirs], weight))
+    (our, their) = (left[ours], right[theirs])
     (is_ours, is_theirs) = (u32(our.number <= their.number), u32(their.number <= our.number))
     estimate = kept_if(is_ours, our.estimate) + kept_if(is_theirs, their.estimate)
     proof every_sum_loses_little()
@@ -200,9 +246,8 @@ fn united(matches: [Match], postings: [Posting], weight: Weight) -> List<Match> 
     theirs += is_theirs
   }
 
-  all.extend(matches[ours..])
-  for at in theirs..postings.size { all.push(match_of(postings[at], weight)) }
-
+  all.extend(left[ours..])
+  all.extend(right[theirs..])
   all
 }
 

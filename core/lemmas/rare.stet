@@ -31,24 +31,32 @@ spec fn merges(merged: Match, matches: [Match], postings: [Posting], weight: Wei
     }
 }
 
-spec fn has_united(
-  all: [Match],
-  matches: [Match],
-  ours: Int,
-  postings: [Posting],
-  theirs: Int,
-  weight: Weight,
-) -> Bool {
-  0 <= ours <= matches.size
-    and 0 <= theirs <= postings.size
+// The same, for two lists of matches. Its item has to be in one of them.
+spec fn unites(merged: Match, left: [Match], right: [Match]) -> Bool {
+  (has_match(left, merged.number) or has_match(right, merged.number))
+    and (every our in left {
+      if our.number == merged.number { merged.estimate >= our.estimate }
+    })
+    and every their in right {
+      if their.number == merged.number {
+        merged.estimate >= their.estimate and every our in left {
+          if our.number == merged.number { merged.estimate >= our.estimate + their.estimate }
+        }
+      }
+    }
+}
+
+spec fn has_united(all: [Match], left: [Match], ours: Int, right: [Match], theirs: Int) -> Bool {
+  0 <= ours <= left.size
+    and 0 <= theirs <= right.size
     and are_ascending(all)
     and (every each in all {
-      merges(each, matches, postings, weight)
-        and (every at in ours..matches.size { each.number < matches[at].number })
-        and every at in theirs..postings.size { each.number < postings[at].number() }
+      unites(each, left, right)
+        and (every at in ours..left.size { each.number < left[at].number })
+        and every at in theirs..right.size { each.number < right[at].number }
     })
-    and (every at in 0..ours { has_match(all, matches[at].number) })
-    and every at in 0..theirs { has_match(all, postings[at].number()) }
+    and (every at in 0..ours { has_match(all, left[at].number) })
+    and every at in 0..theirs { has_match(all, right[at].number) }
 }
 
 spec fn is_dropped(our: Match, postings: [Posting], wanted: Wanted) -> Bool {
@@ -70,6 +78,121 @@ spec fn account_for(
       or (not is_any_required and every wanted in terms { goal.lacks(wanted) }))
 }
 
+// The same where none is required, with a rounding to spare for the sum that takes the match in.
+spec fn add_up(matches: [Match], number: Int, goal: Goal, terms: [Wanted]) -> Bool {
+  (every each in matches {
+    if each.number == number { goal.is_met(each.estimate, goal.points_in(terms) + rounding) }
+  }) and (has_match(matches, number) or every wanted in terms { goal.lacks(wanted) })
+}
+
+proof fn one_term_adds_up(
+  inquiry: Inquiry,
+  number: Int,
+  wanted: Wanted,
+  postings: [Posting],
+  matches: [Match],
+) {
+  require is_rare(inquiry.root, wanted), are_ascending(matches), matches.size == postings.size
+  require wanted.term is some(term)
+    and term < inquiry.root.postings.size
+    and postings == inquiry.root.postings[term]
+  require every at, posting in postings {
+    matches[at].number == posting.number()
+      and identical(matches[at].estimate, estimate_for(posting, wanted.weight))
+  }
+
+  claim if inquiry.goal(number) is some(goal) and goal.slot != nowhere {
+    add_up(matches, number, goal, [wanted])
+  }
+
+  goal = inquiry.goal(number) else return
+  if goal.slot == nowhere { return }
+  term = wanted.term else return
+  prove goal.points_in([wanted]) == goal.points_for(wanted)
+  prove inquiry.root.summarizes(number, term)
+  weight = wanted.weight_in(goal.entry.weights) else return
+  prove has_posting(postings, number, weight)
+  at = postings.find_where(each => each.number() == number and reaches(each.level, weight))
+    else return
+  a_posting_is_worth_its_term(goal, wanted, postings[at], weight)
+  prove matches[at].number == number
+}
+
+proof fn a_posting_is_worth_its_term(goal: Goal, wanted: Wanted, posting: Posting, weight: Weight) {
+  require identical(wanted.weight_in(goal.entry.weights), some(weight)),
+    reaches(posting.level, weight)
+  claim goal.is_met(estimate_for(posting, wanted.weight), goal.points_for(wanted) + rounding)
+
+  ceilings_rise(posting.level, posting.level)
+  a_product_is_close(wanted.weight, ceiling_of(posting.level), weight)
+  a_close_part_is_worth_its_term(goal, wanted, estimate_for(posting, wanted.weight))
+}
+
+proof fn the_halves_add_up(
+  goal: Goal,
+  number: Int,
+  left: [Match],
+  left_terms: [Wanted],
+  right: [Match],
+  right_terms: [Wanted],
+  all: [Match],
+) {
+  require add_up(left, number, goal, left_terms), add_up(right, number, goal, right_terms)
+  require every each in all { unites(each, left, right) }
+  require every our in left { has_match(all, our.number) }
+  require every their in right { has_match(all, their.number) }
+  claim add_up(all, number, goal, left_terms + right_terms)
+
+  (ours, theirs) = (goal.points_in(left_terms), goal.points_in(right_terms))
+  prove goal.points_in(left_terms + right_terms) == ours + theirs
+  prove has_match(left, number) or ours <= 0
+  prove has_match(right, number) or theirs <= 0
+  prove every each in all {
+    if each.number == number { goal.is_met(each.estimate, ours + theirs + rounding) }
+  } by {
+    if each.number == number {
+      a_united_estimate_is_enough(goal, each, left, ours, right, theirs)
+    }
+  }
+}
+
+proof fn a_united_estimate_is_enough(
+  goal: Goal,
+  merged: Match,
+  left: [Match],
+  ours: Int,
+  right: [Match],
+  theirs: Int,
+) {
+  require unites(merged, left, right)
+  require has_match(left, merged.number) or ours <= 0,
+    has_match(right, merged.number) or theirs <= 0
+  require every our in left {
+    if our.number == merged.number { goal.is_met(our.estimate, ours + rounding) }
+  }
+
+  require every their in right {
+    if their.number == merged.number { goal.is_met(their.estimate, theirs + rounding) }
+  }
+
+  claim goal.is_met(merged.estimate, ours + theirs + rounding)
+
+  our = left.first_where(each => each.number == merged.number)
+  their = right.first_where(each => each.number == merged.number)
+  if our is some(a) {
+    a_higher_estimate_is_worth_more(a.estimate, merged.estimate, goal.scale())
+  }
+
+  if their is some(b) {
+    a_higher_estimate_is_worth_more(b.estimate, merged.estimate, goal.scale())
+  }
+
+  if our is some(a) and their is some(b) {
+    a_sum_loses_little(a.estimate, b.estimate, goal.scale())
+    a_higher_estimate_is_worth_more(a.estimate + b.estimate, merged.estimate, goal.scale())
+  }
+}
+
 proof fn another_term_is_accounted_for(
   inquiry: Inquiry,
   number: Int,
@@ -77,7 +200,6 @@ proof fn another_term_is_accounted_for(
   wanted: Wanted,
   postings: [Posting],
   before: [Match],
-  was_any_required: Bool,
   after: [Match],
 ) {
   require is_rare(inquiry.root, wanted),
@@ -92,17 +214,14 @@ proof fn another_term_is_accounted_for(
     has_match(after, our.number) or is_dropped(our, postings, wanted)
   }
 
-  require was_any_required or every their in postings { has_match(after, their.number()) }
   claim if inquiry.goal(number) is some(goal)
       and goal.slot != nowhere
-      and account_for(before, was_any_required, number, goal, terms) {
-    account_for(after, was_any_required or wanted.is_required, number, goal, terms + [wanted])
+      and account_for(before, true, number, goal, terms) {
+    account_for(after, true, number, goal, terms + [wanted])
   }
 
   goal = inquiry.goal(number) else return
-  if goal.slot == nowhere or not account_for(before, was_any_required, number, goal, terms) {
-    return
-  }
+  if goal.slot == nowhere or not account_for(before, true, number, goal, terms) { return }
 
   term = wanted.term else return
   prove inquiry.root.summarizes(number, term)
@@ -145,9 +264,7 @@ proof fn a_merged_estimate_is_enough(
     each => each.number() == merged.number and reaches(each.level, weight)
   ) else return
   part = estimate_for(their, wanted.weight)
-  ceilings_rise(their.level, their.level)
-  a_product_is_close(wanted.weight, ceiling_of(their.level), weight)
-  a_close_part_is_worth_its_term(goal, wanted, part)
+  a_posting_is_worth_its_term(goal, wanted, their, weight)
   a_higher_estimate_is_worth_more(part, merged.estimate, goal.scale())
   if our is some(found) {
     a_sum_loses_little(found.estimate, part, goal.scale())
