@@ -42,19 +42,23 @@ fn some_index() -> Index {
   index
 }
 
-// Takes the best of several tries, since other work on the machine only ever adds time.
+// Takes the best of several tries, since other work on the machine only ever adds time. Each try
+// has as many words in all, so that a short query is as likely to be interrupted as a long one.
 fn micros_per_word(index: Index, kind: Kind, size: Size) -> F64 {
   terms = List.filled_by(size, n => kind.term(n))
   query = Query { near: Point { x: 5e4, y: 5e4 }, terms, falloff: :exponential(500.0) }
   var best = F64.infinity()
-  for _ in 0..5 {
+  for _ in 0..3 {
     start = Clock.monotonic()
-    var results = index.search(query)
-    _ = results.top(10)
+    for _ in 0..many / size {
+      var results = index.search(query)
+      _ = results.top(10)
+    }
+
     best = min(best, F64((Clock.monotonic() - start).micros()))
   }
 
-  best / F64(size)
+  best / F64(many)
 }
 
 fn main() {
