@@ -6,9 +6,15 @@
 - **What's the blend?** The spec gives no formula. It asks for separate contributions, so the score
   is their sum.
 - **How exact is "nearer"?** It goes by a hit's `distance`, which is an F64. Two distances that
-  agree to about 15 digits, or to the last digit that an F64 has under 1e-308, may tie or come out in
-  either order. From (0, 0), items at (1e8, 1) and (1e8, 0) tie, so the smaller id is first. The
+  agree to about 15 digits, or to the last digit that an F64 has under 1e-308, may tie or come out
+  in either order. From (0, 0), items at (1e8, 1) and (1e8, 0) tie, so the smaller id is first. The
   alternative is to break such ties by exact arithmetic, in the bounds as well as the hits.
+- **Is 1e-12 close enough for the exponential and Gaussian falloffs?** The spec gives no curves.
+  These give up digits far out (README.md), so that rounding can never rank a nearer item lower. A
+  longer series would keep more, but would change the last digits of their scores.
+- **Should a word's length be limited?** The spec gives no limit, so there's none. An index keeps
+  removed words until it's rebuilt, so replacing one item again and again with new words of 100 KB
+  holds 400 MB. The alternatives are to refuse long words, or to count their bytes toward a rebuild.
 
 ## Rules that must always hold
 1. A search gives me what I'd get by scoring every item and sorting them: nothing is missing,

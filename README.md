@@ -69,7 +69,14 @@ To time it yourself, run `stet build bench/day.stet -o tmp/day && tmp/day`. benc
 tiny indexes, ties, sorted arrivals and other loads that are unlike it.
 - Once half as much has been removed or replaced as is left, that change builds the index again. It
   takes about as long as putting the items did, and needs room for a second copy of their terms.
-- Scoring an item reads through its words, so items of thousands of words are slower to search.
+- Until then, it keeps the words of removed items. It goes by their number and not their length, so
+  limit the length of words that come from outside.
+- Scoring an item reads through its words once for each of the query's, so items of thousands of
+  words are slower to search. They also slow down changes to the items near them.
+- A long query costs about in proportion to its words and the items that have them.
+  bench/long_query.stet times queries of thousands of words.
+- If a great many items tie for the best score, a search may have to score them all. That's
+  likeliest with equal weights, where the distance weight is 0 or the falloff has already reached 0.
 
 ## How it works
 The tree has three levels: a root, districts of up to 2,048 items, and leaves of 32. Each district
@@ -122,4 +129,5 @@ These are only tested:
 - that the exponential and Gaussian falloffs follow their formulas, to within 1e-12, and to four
   digits down to 1e-30. From there to 1e-307 they're up to 2.5 times too high;
 - which `Problem` a refusal gives;
-- that a search skips as much as it should, and what `items_scored` says.
+- that a search skips as much as it should, how its time grows with its query, and what
+  `items_scored` says.
