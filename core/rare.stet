@@ -149,7 +149,6 @@ fn having_any(inquiry: Inquiry, terms: [Wanted]) -> List<Match> {
   half = terms.size / 2
   (left, right) = (having_any(inquiry, terms[..half]), having_any(inquiry, terms[half..]))
   all = united(left, right)
-  prove identical(terms[..half] + terms[half..], terms)
   prove every number: Int {
     if inquiry.goal(number) is some(goal) and goal.slot != nowhere {
       add_up(all, number, goal, terms[..half] + terms[half..])

@@ -108,14 +108,11 @@ proof fn one_term_adds_up(
   goal = inquiry.goal(number) else return
   if goal.slot == nowhere { return }
   term = wanted.term else return
-  prove goal.points_in([wanted]) == goal.points_for(wanted)
   prove inquiry.root.summarizes(number, term)
   weight = wanted.weight_in(goal.entry.weights) else return
-  prove has_posting(postings, number, weight)
   at = postings.find_where(each => each.number() == number and reaches(each.level, weight))
     else return
   a_posting_is_worth_its_term(goal, wanted, postings[at], weight)
-  prove matches[at].number == number
 }
 
 proof fn a_posting_is_worth_its_term(goal: Goal, wanted: Wanted, posting: Posting, weight: Weight) {
@@ -123,7 +120,6 @@ proof fn a_posting_is_worth_its_term(goal: Goal, wanted: Wanted, posting: Postin
     reaches(posting.level, weight)
   claim goal.is_met(estimate_for(posting, wanted.weight), goal.points_for(wanted) + rounding)
 
-  ceilings_rise(posting.level, posting.level)
   a_product_is_close(wanted.weight, ceiling_of(posting.level), weight)
   a_close_part_is_worth_its_term(goal, wanted, estimate_for(posting, wanted.weight))
 }
@@ -144,9 +140,9 @@ proof fn the_halves_add_up(
   claim add_up(all, number, goal, left_terms + right_terms)
 
   (ours, theirs) = (goal.points_in(left_terms), goal.points_in(right_terms))
-  prove goal.points_in(left_terms + right_terms) == ours + theirs
-  prove has_match(left, number) or ours <= 0
-  prove has_match(right, number) or theirs <= 0
+
+  // A half that has no match for the item owes it no points.
+  prove (has_match(left, number) or ours <= 0) and (has_match(right, number) or theirs <= 0)
   prove every each in all {
     if each.number == number { goal.is_met(each.estimate, ours + theirs + rounding) }
   } by {
@@ -255,9 +251,6 @@ proof fn a_merged_estimate_is_enough(
   claim goal.is_met(merged.estimate, earlier + goal.points_for(wanted))
 
   our = before.first_where(each => each.number == merged.number)
-  if our is some(found) {
-    a_higher_estimate_is_worth_more(found.estimate, merged.estimate, goal.scale())
-  }
 
   weight = wanted.weight_in(goal.entry.weights) else return
   their = postings.first_where(
@@ -265,7 +258,6 @@ proof fn a_merged_estimate_is_enough(
   ) else return
   part = estimate_for(their, wanted.weight)
   a_posting_is_worth_its_term(goal, wanted, their, weight)
-  a_higher_estimate_is_worth_more(part, merged.estimate, goal.scale())
   if our is some(found) {
     a_sum_loses_little(found.estimate, part, goal.scale())
     a_higher_estimate_is_worth_more(found.estimate + part, merged.estimate, goal.scale())
