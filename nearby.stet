@@ -23,6 +23,8 @@ pub data Query {
   falloff: Falloff,
   // What an item scores for being exactly at `near`. It has to be from 0 to 1e20.
   distance_weight: F64 = 1.0,
+  // No item that's further away than this is a result. It has to be from 0 to 1e20.
+  distance_limit: F64? = none,
 }
 
 // An item that has the word scores its own weight for it times this one, which has to be from 0 to
@@ -62,6 +64,7 @@ pub type Problem =
   | repeated_word(Text)
   | bad_falloff
   | bad_distance_weight
+  | bad_distance_limit
 
 pub Problem is Shown {
   fn text(self) -> Text {
@@ -71,6 +74,7 @@ pub Problem is Shown {
       :repeated_word(word) => "the item has \"{word}\" more than once"
       :bad_falloff => "a falloff's distance has to be from 1e-20 to 1e20"
       :bad_distance_weight => "the distance weight has to be from 0 to 1e20"
+      :bad_distance_limit => "the distance limit has to be from 0 to 1e20"
     }
   }
 }
@@ -100,6 +104,7 @@ internal spec fn is_in_range(query: Query) -> Bool {
   is_in_the_plane(query.near)
     and 1e-20 <= query.falloff.half_distance() <= 1e20
     and 0.0 <= query.distance_weight <= 1e20
+    and (if query.distance_limit is some(limit) { 0.0 <= limit <= 1e20 })
     and every term in query.terms { 0.0 <= term.weight <= 1e20 }
 }
 
@@ -118,6 +123,18 @@ pub spec fn has_required_words(item: Item, query: Query) -> Bool {
   every term in query.terms {
     if term.is_required { weight_in(item, term.word) is not none }
   }
+}
+
+pub spec fn is_within_the_limit(item: Item, query: Query) -> Bool {
+  limit = query.distance_limit else return true
+  position_at(item.position) is some(position)
+    and position_at(query.near) is some(origin)
+    and position.straight_line_to(origin) <= limit
+}
+
+// The item should be one of the query's results.
+pub spec fn is_match(item: Item, query: Query) -> Bool {
+  has_required_words(item, query) and is_within_the_limit(item, query)
 }
 
 // The sum, in the query's order, of the query's weight times the item's.
@@ -152,6 +169,7 @@ pub proof fn the_nearer_ranks_higher(query: Query, a: Item, near: Hit, b: Item, 
   require every term in query.terms { weight_in(a, term.word) == weight_in(b, term.word) }
   require is_hit_for(near, a, query), is_hit_for(far, b, query)
   claim has_required_words(a, query) == has_required_words(b, query)
+  claim if near.distance <= far.distance and is_match(b, query) { is_match(a, query) }
   claim if near.distance < far.distance { near.ranks_above(far) and not far.ranks_above(near) }
 
   equal_weights_score_alike(a, b, query.terms)

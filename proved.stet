@@ -1,13 +1,13 @@
 // Rules about several calls, proved from the claims that any caller can use. They say what mustn't
 // happen to a caller, without the words that the claims are written in.
 
-import ./nearby { Hit, Index, Item, Query, has_required_words, is_hit_for }
+import ./nearby { Hit, Index, Item, Query, is_match, is_hit_for }
 
 pub fn nothing_better_is_left_out(index: Index, query: Query, count: Size) -> List<Hit> {
   // An item that isn't in the top few scores no more than any that is, and there's no room for it.
   claim if succeeds {
     every id, item in index.items {
-      if has_required_words(item, query) and every hit in result { hit.id != id } {
+      if is_match(item, query) and every hit in result { hit.id != id } {
         result.size == count and any own: Hit {
           is_hit_for(own, item, query) and every hit in result { hit.score >= own.score }
         }
@@ -20,7 +20,7 @@ pub fn nothing_better_is_left_out(index: Index, query: Query, count: Size) -> Li
 
   // Each item that was left out is among the results that are still to come.
   prove every id, item in index.items {
-    if has_required_words(item, query) and every hit in hits { hit.id != id } {
+    if is_match(item, query) and every hit in hits { hit.id != id } {
       any own: Hit { results.has_left(own) and is_hit_for(own, item, query) }
     }
   }
@@ -82,7 +82,7 @@ pub fn other_changes_never_lose_an_item(
   count: Size,
 ) -> List<Hit> {
   require every other in changes { other.id != item.id }
-  claim if succeeds and result.size < count and has_required_words(item, query) {
+  claim if succeeds and result.size < count and is_match(item, query) {
     any hit in result { is_hit_for(hit, item, query) }
   }
 
@@ -94,7 +94,7 @@ pub fn other_changes_never_lose_an_item(
   }
 
   var results = index.search(query)
-  prove if has_required_words(item, query) {
+  prove if is_match(item, query) {
     any hit: Hit {
       hit.id == item.id and results.has_left(hit) and is_hit_for(hit, item, query)
     }

@@ -6,7 +6,7 @@ part lemmas/index
 import masks
 import ../nearby {
   Falloff, Item, Point, Problem, Query, QueryTerm, are_valid, has_required_words, is_hit_for,
-  is_in_range, is_in_the_plane, position_at, text_score_for,
+  is_in_range, is_in_the_plane, is_match, position_at, text_score_for,
 }
 import ./entry { Entry, TermId, Weight, Weights }
 import ./falloff as curves { Curve, HalfDistance }
@@ -160,20 +160,18 @@ inline fn Index.receive_again(
   }
 }
 
-// Starts a search. Its results are the items that have every required term, by falling score. Ties
-// go to the nearer item, and then to the smaller id.
+// Starts a search. Its results are the items that match the query, by falling score. Ties go to the
+// nearer item, and then to the smaller id.
 pub fn Index.search(self, query: Query) -> Results fails Problem {
   from self
   claim terminates
   claim succeeds == is_in_range(query)
 
-  // Every result is an item that has the required words, with its own scores.
+  // Every result is an item that matches, with its own scores.
   claim if succeeds {
     every hit: Hit {
       if result.has_left(hit) {
-        @items.get(hit.id) is some(item)
-          and has_required_words(item, query)
-          and is_hit_for(hit, item, query)
+        @items.get(hit.id) is some(item) and is_match(item, query) and is_hit_for(hit, item, query)
       }
     }
   }
@@ -181,7 +179,7 @@ pub fn Index.search(self, query: Query) -> Results fails Problem {
   // Every such item is a result.
   claim if succeeds {
     every id, item in @items {
-      if has_required_words(item, query) {
+      if is_match(item, query) {
         any hit: Hit { hit.id == id and result.has_left(hit) }
       }
     }
@@ -219,6 +217,7 @@ fn scorer_for(query: Query, known: Vocabulary) -> Scorer fails Problem {
     }),
     falloff: checked_falloff(query.falloff),
     distance_weight: Weight.of(query.distance_weight) else fail :bad_distance_weight,
+    distance_limit: checked_limit(query.distance_limit),
   }
 }
 
@@ -231,6 +230,11 @@ fn checked_falloff(falloff: Falloff) -> curves.Falloff fails Problem {
   }
 
   curves.Falloff { curve, half_distance: HalfDistance.of(distance) else fail :bad_falloff }
+}
+
+fn checked_limit(given: F64?) -> Distance? fails Problem {
+  limit = try given
+  if 0.0 <= limit <= 1e20 { Distance(limit) } else { fail :bad_distance_limit }
 }
 
 fn checked_position(point: Point) -> Position fails Problem {

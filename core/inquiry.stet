@@ -190,6 +190,19 @@ pub proof fn a_square_is_near_enough(inquiry: Inquiry, number: Int, square: F64)
   )
 }
 
+// No result is in an area that's beyond the distance limit.
+pub proof fn a_goal_is_in_reach(inquiry: Inquiry, number: Int, area: Area) {
+  claim if inquiry.goal(number) is some(goal) and area.encloses(Area.at(goal.entry.position)) {
+    inquiry.scorer.reaches(area)
+  }
+
+  goal = inquiry.goal(number) else return
+  geometry.distance_to_a_point(goal.entry.position, inquiry.scorer.origin)
+  if area.encloses(Area.at(goal.entry.position)) {
+    enclosing_is_no_further(area, Area.at(goal.entry.position), inquiry.scorer.origin)
+  }
+}
+
 pub proof fn the_best_nearness_is_enough(inquiry: Inquiry, number: Int) {
   claim if inquiry.goal(number) is some(goal) {
     goal.is_met(inquiry.estimator.best_distance_score(), goal.nearness())

@@ -13,7 +13,9 @@ import ./district { Extent, Place, bits_of, capacity, leaf_count, leaf_size, nob
 import ./estimate { Row, greater, nothing, row_size }
 import ./geometry { an_area_is_no_further }
 import ./goal { Goal }
-import ./inquiry { Inquiry, a_square_is_near_enough, every_goal_is_housed, the_parts_are_enough }
+import ./inquiry {
+  Inquiry, a_goal_is_in_reach, a_square_is_near_enough, every_goal_is_housed, the_parts_are_enough,
+}
 import ./lead { Lead, points_of }
 import ./points { a_higher_estimate_is_worth_more, a_sum_loses_little }
 import ./rank { Rank, a_lower_rank_has_no_higher_estimate, estimate_of, index_of, rank_of }
@@ -69,6 +71,7 @@ internal simd fn Survey.new(root: Root, store: Store, take scorer: Scorer) -> Su
 }
 
 // Returns the squared distances to a row of branches, and estimates of their best distance scores.
+// The estimate is `nothing` for a branch that's beyond the distance limit.
 inline fn distances_to(extents: [Extent], inquiry: Inquiry) -> (Row, Row) {
   require extents.size <= row_size
   claim every number: Int {
@@ -89,16 +92,32 @@ inline fn distances_to(extents: [Extent], inquiry: Inquiry) -> (Row, Row) {
     every k, extent in extents {
       if inquiry.goal(number) is some(goal) and extent.covers(goal.entry.position, goal.entry.id) {
         goal.is_met(inquiry.estimator.at_square(squares[k]), goal.nearness())
+          and inquiry.scorer.reaches(extent.area)
       }
     }
   } by {
     if inquiry.goal(number) is some(goal) and extent.covers(goal.entry.position, goal.entry.id) {
       an_area_is_no_further(extent.area, goal.entry.position, inquiry.scorer.origin)
       a_square_is_near_enough(inquiry, number, squares[k])
+      a_goal_is_in_reach(inquiry, number, extent.area)
     }
   }
 
-  (narrowed, inquiry.estimator.distance_scores(squares))
+  var nearness = inquiry.estimator.distance_scores(squares)
+  if inquiry.scorer.distance_limit is not none { cut_off(edit nearness, extents, inquiry.scorer) }
+  (narrowed, nearness)
+}
+
+// It measures exactly, since the squares of tiny distances underflow.
+fn cut_off(edit nearness: Row, extents: [Extent], scorer: Scorer) {
+  require extents.size <= row_size
+  claim every k, extent in extents {
+    if scorer.reaches(extent.area) { identical(nearness[k], (old nearness)[k]) }
+  }
+
+  for k, extent in extents {
+    if not scorer.reaches(extent.area) { nearness[k] = nothing }
+  }
 }
 
 // Adds the common terms' parts to the nearness of the `count` districts from `start`.
@@ -493,7 +512,7 @@ inline fn greatest_of(ranks: [Rank; leaf_count]) -> Rank {
   best
 }
 
-// Gives each leaf that has any items left a rank, and an estimate of its best distance score.
+// Gives each leaf in reach that has items left a rank, and an estimate of its best distance score.
 inline fn Survey.rank_leaves(
   self,
   sifted: Sifted,
@@ -530,8 +549,10 @@ inline fn Survey.rank_leaves(
         }
       }
 
-      rank = rank_of(sifted.text_estimates[start + k] + row[k], squares[k], start + k)
-      ranks[start + k] = if (leaves >> k) & 1 == 1 { rank } else { 0 }
+      is_in_reach = row[k] >= 0.0
+      estimate = if is_in_reach { sifted.text_estimates[start + k] + row[k] } else { 0.0 }
+      rank = rank_of(estimate, squares[k], start + k)
+      ranks[start + k] = if ((leaves >> k) & 1 == 1) & is_in_reach { rank } else { 0 }
       nearness[start + k] = row[k]
       proof a_leaf_is_ranked(self, sifted, index, start + k, row[k], ranks[start + k])
     }

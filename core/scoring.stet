@@ -10,7 +10,13 @@ import ./geometry { Area, Distance, Position }
 pub data Wanted { term: TermId?, weight: Weight, is_required: Bool }
 
 // A query that has been checked, and whose words have been looked up.
-pub data Scorer { origin: Position, terms: List<Wanted>, falloff: Falloff, distance_weight: Weight }
+pub data Scorer {
+  origin: Position,
+  terms: List<Wanted>,
+  falloff: Falloff,
+  distance_weight: Weight,
+  distance_limit: Distance? = none,
+}
 
 // How well an item matches a query.
 pub data Hit {
@@ -37,7 +43,7 @@ pub fn Hit.ranks_above(self, other: Hit) -> Bool {
 pub fn Scorer.hit(self, entry: Entry) -> Hit? {
   claim never panics
   claim terminates
-  claim (result is not none) == has_required(@terms, entry.weights)
+  claim (result is not none) == @accepts(entry)
   claim if result is some(hit) {
     hit.id == entry.id
       and identical(hit.score, hit.text_score + hit.distance_score)
@@ -57,6 +63,7 @@ pub fn Scorer.hit(self, entry: Entry) -> Hit? {
 
   text_score = try text_score_of(@terms, entry.weights)
   distance = Area.at(entry.position).distance_from(@origin)
+  if @distance_limit is some(limit) and distance > limit { return none }
   distance_score = @distance_score(distance)
   proof a_score_is_in_range(text_score, @distance_weight, @falloff.closeness(distance))
   Hit { id: entry.id, score: text_score + distance_score, text_score, distance_score, distance }
@@ -64,6 +71,12 @@ pub fn Scorer.hit(self, entry: Entry) -> Hit? {
 
 pub inline fn Scorer.distance_score(self, distance: Distance) -> F64 {
   @distance_weight * @falloff.closeness(distance)
+}
+
+// Says whether any of the area is within the distance limit.
+pub inline fn Scorer.reaches(self, area: Area) -> Bool {
+  limit = @distance_limit else return true
+  area.distance_from(@origin) <= limit
 }
 
 // Returns none if a required term is missing.
@@ -113,6 +126,11 @@ pub spec fn is_among(hit: Hit, hits: [Hit]) -> Bool {
 // It has no NaN that would keep it from being ranked.
 pub spec fn Hit.is_ordered(self) -> Bool { 0.0 <= @score <= 2e59 and @distance >= 0.0 }
 
+pub spec fn Scorer.accepts(self, entry: Entry) -> Bool {
+  has_required(@terms, entry.weights)
+    and if @distance_limit is some(limit) { entry.position.straight_line_to(@origin) <= limit }
+}
+
 pub spec fn has_required(terms: [Wanted], weights: Weights) -> Bool {
   every wanted in terms {
     if wanted.is_required { wanted.term is some(term) and weights.has(term) }
@@ -132,7 +150,10 @@ pub spec fn weighted_sum(terms: [Wanted], weights: Weights) -> F64 {
 // Of two items with the same terms and weights, the nearer ranks higher.
 pub proof fn nearer_ranks_higher(scorer: Scorer, a: Entry, b: Entry) {
   require a.weights == b.weights
-  claim (scorer.hit(a) is none) == (scorer.hit(b) is none)
+  claim if scorer.reaches(Area.at(a.position)) == scorer.reaches(Area.at(b.position)) {
+    (scorer.hit(a) is none) == (scorer.hit(b) is none)
+  }
+
   claim if scorer.hit(a) is some(near)
       and scorer.hit(b) is some(far)
       and near.distance < far.distance {

@@ -7,11 +7,11 @@ import masks
 import ./best { Best }
 import ./district { Place, bits_of, leaf_size, nobody }
 import ./estimate { Row, a_huge_query_has_no_threshold, lesser, row_size }
-import ./geometry { Position, a_position_is_no_further }
+import ./geometry { Area, Position, a_position_is_no_further }
 import ./goal { what_beats_the_floor_reaches_its_threshold }
 import ./inquiry {
-  Inquiry, a_square_is_near_enough, each_goal_has_its_own_id, every_goal_is_housed,
-  the_best_nearness_is_enough, the_parts_are_enough,
+  Inquiry, a_goal_is_in_reach, a_square_is_near_enough, each_goal_has_its_own_id,
+  every_goal_is_housed, the_best_nearness_is_enough, the_parts_are_enough,
 }
 import ./lead { points_of }
 import ./points { a_sum_loses_little, every_sum_loses_little, the_ends_of_the_scale }
@@ -433,9 +433,10 @@ inline fn Candidate.weighed(self, inquiry: Inquiry) -> (F64, F32, Bool) {
     the_parts_are_enough(inquiry, goal)
     a_position_is_no_further(member.position, inquiry.scorer.origin)
     a_square_is_near_enough(inquiry, number, square)
+    a_goal_is_in_reach(inquiry, number, Area.at(member.position))
   }
 
-  (square, lesser(text, @text), is_possible)
+  (square, lesser(text, @text), is_possible & inquiry.scorer.reaches(Area.at(member.position)))
 }
 
 // Reads each item's own weights.

@@ -18,6 +18,7 @@ fn hit_of(item: Item, query: Query) -> Hit? {
   }
 
   distance = length_of(item.position.x - query.near.x, item.position.y - query.near.y)
+  if query.distance_limit is some(limit) and distance > limit { return none }
   distance_score = query.distance_weight * curve_of(query.falloff).closeness(distance)
   Hit { id: item.id, score: text_score + distance_score, text_score, distance_score, distance }
 }

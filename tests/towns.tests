@@ -72,6 +72,20 @@ fn World.some_query(edit self) -> Query {
   }
 }
 
+// The same, but it also says what counts as a match.
+fn World.some_strict_query(edit self) -> Query {
+  var query = @some_query()
+
+  // The limit is some item's very distance, or just short of it.
+  if @rng.chance(0.4) and not @items.is_empty() {
+    other = @items.value_at(@rng.below(@items.size))
+    distance = plain.search([other], Query { ..query, terms: [] })[0].distance
+    query.distance_limit = min(distance * [1.0, 1.0 - 2e-16, 0.1][@rng.below(3)], 1e20)
+  }
+
+  query
+}
+
 // Reads the results in pieces of several sizes, and then one at a time.
 fn first_hits(index: Index, query: Query, first: Int) -> List<Hit> {
   var results = index.search(query)
@@ -84,8 +98,8 @@ fn World.check_searches(edit self, index: Index, count: Int) {
   expect index.size() == @items.size
 
   items = @items.values()
-  for _ in 0..count {
-    query = @some_query()
+  for at in 0..2 * count {
+    query = if at < count { @some_query() } else { @some_strict_query() }
     expect first_hits(index, query, @rng.below(12)) == plain.search(items, query).first_items(120)
   }
 }

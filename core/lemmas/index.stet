@@ -55,6 +55,7 @@ spec fn is_for(scorer: Scorer, query: Query, words: [Text]) -> Bool {
     and identical(F64(scorer.distance_weight), query.distance_weight)
     and scorer.falloff.curve == query.falloff.curve()
     and identical(F64(scorer.falloff.half_distance), query.falloff.half_distance())
+    and identical(scorer.distance_limit.map(limit => F64(limit)), query.distance_limit)
     and are_wanted(scorer.terms, query.terms, words)
 }
 
@@ -91,7 +92,7 @@ proof fn an_entry_scores_as_its_item(
   words: [Text],
 ) {
   require has_no_repeats(words), stands_for(entry, item, words), is_for(scorer, query, words)
-  claim (scorer.hit(entry) is not none) == has_required_words(item, query)
+  claim (scorer.hit(entry) is not none) == is_match(item, query)
   claim if scorer.hit(entry) is some(hit) { is_hit_for(hit, item, query) }
 
   words_score_as_their_terms(entry.weights, item, scorer.terms, query.terms, words)
@@ -112,14 +113,12 @@ proof fn the_goals_are_the_items(
     is_for(inquiry.scorer, query, words)
   claim every hit: Hit {
     if inquiry.is_result(hit) {
-      items.get(hit.id) is some(item)
-        and has_required_words(item, query)
-        and is_hit_for(hit, item, query)
+      items.get(hit.id) is some(item) and is_match(item, query) and is_hit_for(hit, item, query)
     }
   }
 
   claim every id, item in items {
-    if has_required_words(item, query) {
+    if is_match(item, query) {
       any hit: Hit { hit.id == id and inquiry.is_result(hit) }
     }
   }
@@ -140,11 +139,11 @@ spec fn is_the_items_goal(
   if inquiry.root.entries.get(number) is some(some(entry)) and items.get(entry.id) is some(item) {
     if inquiry.goal(number) is some(goal) {
       goal.hit.id == entry.id
-        and has_required_words(item, query)
+        and is_match(item, query)
         and is_hit_for(goal.hit, item, query)
         and inquiry.is_result(goal.hit)
     } else {
-      not has_required_words(item, query)
+      not is_match(item, query)
     }
   }
 }

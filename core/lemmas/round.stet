@@ -322,7 +322,7 @@ proof fn a_leaf_is_ranked(
   spec estimate = sifted.text_estimates[leaf] + nearness
 
   require 0 <= leaf < leaf_count, index >= 0
-  require if has_bit(sifted.leaves, leaf) {
+  require if has_bit(sifted.leaves, leaf) and nearness >= 0.0 {
     index_of(rank) == leaf
       and if estimate >= 0.0 { rank != 0 and identical(estimate_of(rank), estimate) }
   } else {

@@ -1,0 +1,55 @@
+// What counts as a match, in a village of six places.
+
+import nearby { Index, Item, Point, Problem, Query, QueryTerm, preferred }
+
+fn place(id: Int, x: F64, y: F64, take terms: List<(Text, F64)>) -> Item {
+  Item { id, position: Point { x, y }, terms }
+}
+
+fn village() -> Index {
+  var index = Index.new()
+  index.put(place(1, 30.0, 40.0, [("bakery", 0.5)]))
+  index.put(place(2, 60.0, 80.0, [("bakery", 1.0), ("late", 0.5), ("chain", 0.0)]))
+  index.put(place(3, 0.0, 150.0, [("patisserie", 1.0), ("late", 1.0)]))
+  index.put(place(4, 300.0, 400.0, [("bakery", 1.0), ("late", 1.0)]))
+  index.put(place(5, 0.0, 0.0, [("garage", 1.0)]))
+  index.put(place(6, 0.0, -50.0, [("bakery", 0.5), ("patisserie", 0.75)]))
+  index
+}
+
+fn query_for(take terms: List<QueryTerm>) -> Query {
+  Query { near: Point { x: 0.0, y: 0.0 }, terms, falloff: :linear(100.0) }
+}
+
+fn late_bakery() -> Query { query_for([preferred("late"), preferred("bakery")]) }
+
+// Each hit's id, text score and distance score.
+fn scores(query: Query, index: Index = village()) -> List<(Int, F64, F64)> {
+  index.search(query).map(hit => (hit.id, hit.text_score, hit.distance_score))
+}
+
+fn ids(query: Query) -> List<Int> { scores(query).map(hit => hit.0) }
+
+test "with no limit, or the widest, every item is a result" {
+  expect scores(Query { ..late_bakery(), distance_limit: each(none, some(1e20)) })
+    == [(2, 1.5, 0.5), (4, 2.0, 0.0), (1, 0.5, 0.75), (6, 0.5, 0.75), (3, 1.0, 0.25), (5, 0.0, 1.0)]
+}
+
+test "a limit strikes out the items that are further away" {
+  expect ids(Query { ..late_bakery(), distance_limit: 100.0 }) == [2, 1, 6, 5]
+  expect ids(Query { ..late_bakery(), distance_limit: 99.9 }) == [1, 6, 5]
+  expect ids(Query { ..late_bakery(), distance_limit: 0.0 }) == [5]
+}
+
+test "a limit of 0 leaves out an item that's all but on the very spot" {
+  var index = Index.new()
+  for id in 0..100 { index.put(place(id, F64(id) * 5e-324, 0.0, [])) }
+  expect scores(Query { ..query_for([]), distance_limit: each(0.0, -0.0) }, index)
+    == [(0, 0.0, 1.0)]
+}
+
+test "a limit that's out of range is refused" {
+  bad = each(-1.0, 2e20, F64.infinity(), F64.nan())
+  expect ids(Query { ..late_bakery(), distance_limit: bad }) fails :bad_distance_limit
+  expect "{Problem.bad_distance_limit}" == "the distance limit has to be from 0 to 1e20"
+}
