@@ -25,6 +25,8 @@ pub data Query {
   distance_weight: F64 = 1.0,
   // No item that's further away than this is a result. It has to be from 0 to 1e20.
   distance_limit: F64? = none,
+  // No item that has one of these words is a result.
+  excluded: List<Text> = [],
 }
 
 // An item that has the word scores its own weight for it times this one, which has to be from 0 to
@@ -125,6 +127,10 @@ pub spec fn has_required_words(item: Item, query: Query) -> Bool {
   }
 }
 
+pub spec fn has_no_excluded_word(item: Item, query: Query) -> Bool {
+  every word in query.excluded { weight_in(item, word) is none }
+}
+
 pub spec fn is_within_the_limit(item: Item, query: Query) -> Bool {
   limit = query.distance_limit else return true
   position_at(item.position) is some(position)
@@ -134,7 +140,9 @@ pub spec fn is_within_the_limit(item: Item, query: Query) -> Bool {
 
 // The item should be one of the query's results.
 pub spec fn is_match(item: Item, query: Query) -> Bool {
-  has_required_words(item, query) and is_within_the_limit(item, query)
+  has_required_words(item, query)
+    and has_no_excluded_word(item, query)
+    and is_within_the_limit(item, query)
 }
 
 // The sum, in the query's order, of the query's weight times the item's.
@@ -169,7 +177,10 @@ pub proof fn the_nearer_ranks_higher(query: Query, a: Item, near: Hit, b: Item, 
   require every term in query.terms { weight_in(a, term.word) == weight_in(b, term.word) }
   require is_hit_for(near, a, query), is_hit_for(far, b, query)
   claim has_required_words(a, query) == has_required_words(b, query)
-  claim if near.distance <= far.distance and is_match(b, query) { is_match(a, query) }
+  claim if near.distance <= far.distance and is_match(b, query) and has_no_excluded_word(a, query) {
+    is_match(a, query)
+  }
+
   claim if near.distance < far.distance { near.ranks_above(far) and not far.ranks_above(near) }
 
   equal_weights_score_alike(a, b, query.terms)

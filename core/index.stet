@@ -218,6 +218,7 @@ fn scorer_for(query: Query, known: Vocabulary) -> Scorer fails Problem {
     falloff: checked_falloff(query.falloff),
     distance_weight: Weight.of(query.distance_weight) else fail :bad_distance_weight,
     distance_limit: checked_limit(query.distance_limit),
+    excluded: query.excluded.map(word => known.find(word)),
   }
 }
 

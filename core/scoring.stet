@@ -16,6 +16,7 @@ pub data Scorer {
   falloff: Falloff,
   distance_weight: Weight,
   distance_limit: Distance? = none,
+  excluded: List<TermId?> = [],
 }
 
 // How well an item matches a query.
@@ -59,6 +60,10 @@ pub fn Scorer.hit(self, entry: Entry) -> Hit? {
   proof {
     geometry.distance_to_a_point(entry.position, @origin)
     a_weighted_sum_is_bounded(@terms, entry.weights)
+  }
+
+  if @excluded.any(each => each is some(term) and entry.weights.get(term) is not none) {
+    return none
   }
 
   text_score = try text_score_of(@terms, entry.weights)
@@ -128,6 +133,7 @@ pub spec fn Hit.is_ordered(self) -> Bool { 0.0 <= @score <= 2e59 and @distance >
 
 pub spec fn Scorer.accepts(self, entry: Entry) -> Bool {
   has_required(@terms, entry.weights)
+    and (every each in @excluded { not (each is some(term) and entry.weights.has(term)) })
     and if @distance_limit is some(limit) { entry.position.straight_line_to(@origin) <= limit }
 }
 

@@ -1,6 +1,6 @@
 // What counts as a match, in a village of six places.
 
-import nearby { Index, Item, Point, Problem, Query, QueryTerm, preferred }
+import nearby { Index, Item, Point, Problem, Query, QueryTerm, preferred, required }
 
 fn place(id: Int, x: F64, y: F64, take terms: List<(Text, F64)>) -> Item {
   Item { id, position: Point { x, y }, terms }
@@ -52,4 +52,18 @@ test "a limit that's out of range is refused" {
   bad = each(-1.0, 2e20, F64.infinity(), F64.nan())
   expect ids(Query { ..late_bakery(), distance_limit: bad }) fails :bad_distance_limit
   expect "{Problem.bad_distance_limit}" == "the distance limit has to be from 0 to 1e20"
+}
+
+test "an item with an excluded word is struck out, even at weight 0" {
+  expect ids(Query { ..late_bakery(), excluded: ["chain"] }) == [4, 1, 6, 3, 5]
+  expect ids(Query { ..query_for([]), excluded: ["bakery"] }) == [5, 3]
+  expect ids(Query { ..query_for([]), excluded: ["garage", "zebra", "late"] }) == [1, 6]
+}
+
+test "a word that no item has excludes nothing" {
+  expect scores(Query { ..late_bakery(), excluded: ["zebra"] }) == scores(late_bakery())
+}
+
+test "exclusion wins over a requirement" {
+  expect ids(Query { ..query_for([required("bakery")]), excluded: ["bakery"] }) == []
 }

@@ -9,6 +9,8 @@ pub fn search(items: [Item], query: Query) -> List<Hit> {
 }
 
 fn hit_of(item: Item, query: Query) -> Hit? {
+  if item.terms.any(((word, _)) => query.excluded.has(word)) { return none }
+
   var text_score = 0.0
   for term in query.terms {
     match item.terms.first_where(each => each.0 == term.word) {

@@ -83,6 +83,10 @@ fn World.some_strict_query(edit self) -> Query {
     query.distance_limit = min(distance * [1.0, 1.0 - 2e-16, 0.1][@rng.below(3)], 1e20)
   }
 
+  if @rng.chance(0.4) {
+    query.excluded = List.filled_by(1 + @rng.below(3), _ => @some_word())
+  }
+
   query
 }
 

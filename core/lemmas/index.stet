@@ -57,6 +57,8 @@ spec fn is_for(scorer: Scorer, query: Query, words: [Text]) -> Bool {
     and identical(F64(scorer.falloff.half_distance), query.falloff.half_distance())
     and identical(scorer.distance_limit.map(limit => F64(limit)), query.distance_limit)
     and are_wanted(scorer.terms, query.terms, words)
+    and scorer.excluded.size == query.excluded.size
+    and every at, word in query.excluded { is_term_for(words, word, scorer.excluded[at]) }
 }
 
 spec fn are_wanted(wanted: [Wanted], terms: [QueryTerm], words: [Text]) -> Bool {
