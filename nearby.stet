@@ -31,11 +31,21 @@ pub data Query {
 
 // An item that has the word scores its own weight for it times this one, which has to be from 0 to
 // 1e20.
-pub data QueryTerm { word: Text, weight: F64, is_required: Bool }
+pub data QueryTerm {
+  word: Text,
+  weight: F64,
+  is_required: Bool,
+  // If there's a list, it takes the place of `word` and `weight`.
+  alternatives: List<Alternative>? = none,
+}
+
+// One of several words that can meet a term. Its weight has to be from 0 to 1e20.
+pub data Alternative { word: Text, weight: F64 = 1.0 }
 
 // A term that adds to the score of the items that have it.
 pub fn preferred(word: Str, weight: F64 = 1.0) -> QueryTerm {
   claim result.word == word and identical(result.weight, weight) and not result.is_required
+  claim result.alternatives is none
 
   QueryTerm { word, weight, is_required: false }
 }
@@ -43,8 +53,29 @@ pub fn preferred(word: Str, weight: F64 = 1.0) -> QueryTerm {
 // A term that adds to the score, and also rules out the items that don't have it.
 pub fn required(word: Str, weight: F64 = 1.0) -> QueryTerm {
   claim result.word == word and identical(result.weight, weight) and result.is_required
+  claim result.alternatives is none
 
   QueryTerm { word, weight, is_required: true }
+}
+
+// A preferred term that any one of the words meets. It scores once, by the word that scores most.
+pub fn preferred_any(take alternatives: List<Alternative>) -> QueryTerm {
+  claim identical(result.alternatives, some(alternatives)) and not result.is_required
+
+  QueryTerm { ..preferred(""), alternatives }
+}
+
+// The same, but it also rules out the items that have none of the words.
+pub fn required_any(take alternatives: List<Alternative>) -> QueryTerm {
+  claim identical(result.alternatives, some(alternatives)) and result.is_required
+
+  QueryTerm { ..required(""), alternatives }
+}
+
+pub fn alternative(word: Str, weight: F64 = 1.0) -> Alternative {
+  claim result.word == word and identical(result.weight, weight)
+
+  Alternative { word, weight }
 }
 
 // How the distance score falls. Each case holds the distance at which it has halved, which has to
@@ -107,7 +138,16 @@ internal spec fn is_in_range(query: Query) -> Bool {
     and 1e-20 <= query.falloff.half_distance() <= 1e20
     and 0.0 <= query.distance_weight <= 1e20
     and (if query.distance_limit is some(limit) { 0.0 <= limit <= 1e20 })
-    and every term in query.terms { 0.0 <= term.weight <= 1e20 }
+    and every term in query.terms { have_valid_weights(term.words()) }
+}
+
+// A plain term is a list of one word.
+pub spec fn QueryTerm.words(self) -> [Alternative] {
+  if @alternatives is some(list) { list } else { [Alternative { word: @word, weight: @weight }] }
+}
+
+internal spec fn have_valid_weights(words: [Alternative]) -> Bool {
+  every each in words { 0.0 <= each.weight <= 1e20 }
 }
 
 // Every weight is in range, and no word is there twice.
@@ -117,13 +157,17 @@ internal spec fn are_valid(terms: [(Text, F64)]) -> Bool {
   }
 }
 
-spec fn weight_in(item: Item, word: Str) -> F64? {
+internal spec fn weight_in(item: Item, word: Str) -> F64? {
   item.terms.first_where(term => term.0 == word)?.1
+}
+
+pub spec fn meets(item: Item, term: QueryTerm) -> Bool {
+  any each in term.words() { weight_in(item, each.word) is not none }
 }
 
 pub spec fn has_required_words(item: Item, query: Query) -> Bool {
   every term in query.terms {
-    if term.is_required { weight_in(item, term.word) is not none }
+    if term.is_required { meets(item, term) }
   }
 }
 
@@ -145,11 +189,18 @@ pub spec fn is_match(item: Item, query: Query) -> Bool {
     and is_within_the_limit(item, query)
 }
 
-// The sum, in the query's order, of the query's weight times the item's.
+// The largest product of a word's weight and the item's weight for it, or 0 if it has none of them.
+internal spec fn best_product_for(item: Item, words: [Alternative]) -> F64 {
+  last = words.last() else return 0.0
+  earlier = best_product_for(item, words[..words.size - 1])
+  weight = weight_in(item, last.word) else return earlier
+  max(earlier, last.weight * weight)
+}
+
+// The sum, in the query's order, of each term's best product.
 internal spec fn text_score_for(item: Item, terms: [QueryTerm]) -> F64 {
   last = terms.last() else return 0.0
-  earlier = text_score_for(item, terms[..terms.size - 1])
-  if weight_in(item, last.word) is some(weight) { earlier + last.weight * weight } else { earlier }
+  text_score_for(item, terms[..terms.size - 1]) + best_product_for(item, last.words())
 }
 
 internal spec fn position_at(point: Point) -> Position? {
@@ -174,7 +225,7 @@ pub spec fn is_hit_for(hit: Hit, item: Item, query: Query) -> Bool {
 // higher.
 pub proof fn the_nearer_ranks_higher(query: Query, a: Item, near: Hit, b: Item, far: Hit) {
   require is_in_range(query), are_valid(a.terms), are_valid(b.terms)
-  require every term in query.terms { weight_in(a, term.word) == weight_in(b, term.word) }
+  require every term in query.terms { weigh_alike(a, b, term.words()) }
   require is_hit_for(near, a, query), is_hit_for(far, b, query)
   claim has_required_words(a, query) == has_required_words(b, query)
   claim if near.distance <= far.distance and is_match(b, query) and has_no_excluded_word(a, query) {
@@ -197,10 +248,14 @@ pub proof fn only_the_very_spot_is_no_distance_away(query: Query, item: Item, hi
   }
 }
 
+spec fn weigh_alike(a: Item, b: Item, words: [Alternative]) -> Bool {
+  every each in words { weight_in(a, each.word) == weight_in(b, each.word) }
+}
+
 proof fn equal_weights_score_alike(a: Item, b: Item, terms: [QueryTerm]) {
   require are_valid(a.terms), are_valid(b.terms)
   require every term in terms {
-    0.0 <= term.weight <= 1e20 and weight_in(a, term.word) == weight_in(b, term.word)
+    have_valid_weights(term.words()) and weigh_alike(a, b, term.words())
   }
 
   claim 0.0 <= text_score_for(a, terms) <= 1e59
@@ -209,21 +264,25 @@ proof fn equal_weights_score_alike(a: Item, b: Item, terms: [QueryTerm]) {
   last = terms.last() else return
   earlier = terms[..terms.size - 1]
   equal_weights_score_alike(a, b, earlier)
+  equal_weights_multiply_alike(a, b, last.words())
+  (one, other) = (best_product_for(a, last.words()), best_product_for(b, last.words()))
+  scoring.more_sums_to_more(text_score_for(a, earlier), text_score_for(b, earlier), one, other)
+  scoring.more_sums_to_more(text_score_for(b, earlier), text_score_for(a, earlier), other, one)
+}
+
+proof fn equal_weights_multiply_alike(a: Item, b: Item, words: [Alternative]) {
+  require are_valid(a.terms),
+    are_valid(b.terms),
+    have_valid_weights(words),
+    weigh_alike(a, b, words)
+  claim 0.0 <= best_product_for(a, words) <= 2e40
+    and best_product_for(a, words) == best_product_for(b, words)
+
+  last = words.last() else return
+  equal_weights_multiply_alike(a, b, words[..words.size - 1])
   if weight_in(a, last.word) is some(one) and weight_in(b, last.word) is some(other) {
-    scoring.sum_rises(
-      text_score_for(a, earlier),
-      text_score_for(b, earlier),
-      last.weight,
-      one,
-      other,
-    )
-    scoring.sum_rises(
-      text_score_for(b, earlier),
-      text_score_for(a, earlier),
-      last.weight,
-      other,
-      one,
-    )
+    scoring.product_rises(last.weight, one, other)
+    scoring.product_rises(last.weight, other, one)
   }
 }
 

@@ -49,7 +49,9 @@ pub fn a_required_word_is_never_missing(index: Index, query: Query, count: Size)
     every hit in result {
       index.items.get(hit.id) is some(item) and every term in query.terms {
         if term.is_required {
-          any each in item.terms { each.0 == term.word }
+          any wanted in term.words() {
+            any each in item.terms { each.0 == wanted.word }
+          }
         }
       }
     }

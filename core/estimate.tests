@@ -1,6 +1,7 @@
 import ./falloff { Falloff }
 import ./geometry { Distance, Position }
 import ./level { ceiling_of, level_of }
+import ./scoring { Clause }
 
 fn check_estimate(scorer: Scorer, distance: Distance) -> F32 {
   estimator = Estimator.new(scorer)
@@ -9,14 +10,21 @@ fn check_estimate(scorer: Scorer, distance: Distance) -> F32 {
   estimate
 }
 
-test "an estimate is never under its score's threshold" (scorer: Scorer, distance: Distance) {
+test "an estimate is never under its score's threshold" (
+  origin: Position,
+  clauses: List<Clause>,
+  falloff: Falloff,
+  distance_weight: Weight,
+  distance: Distance,
+) {
+  scorer = Scorer.new(origin, clauses, falloff, distance_weight)
   _ = check_estimate(scorer, min(distance, 2.9e20))
 }
 
 test "an estimate is just above the score, along the whole of each curve" {
   half = each(1e-20, 3.0, 1e17)
   falloff = Falloff { curve: each(Curve.all), half_distance: half }
-  scorer = Scorer { origin: Position { x: 0.0, y: 0.0 }, terms: [], falloff, distance_weight: 1e9 }
+  scorer = Scorer.new(Position { x: 0.0, y: 0.0 }, [], falloff, distance_weight: 1e9)
   for step in 0..3000 {
     distance = half * F64(step * step) / 9000.0
     expect F64(check_estimate(scorer, distance)) <= scorer.distance_score(distance) + 0.003 * 1e9
@@ -25,7 +33,7 @@ test "an estimate is just above the score, along the whole of each curve" {
 
 test "an estimate of a product reaches its threshold, though it may underflow or overflow" {
   falloff = Falloff { curve: :linear, half_distance: 1.0 }
-  scorer = Scorer { origin: Position { x: 0.0, y: 0.0 }, terms: [], falloff, distance_weight: 1.0 }
+  scorer = Scorer.new(Position { x: 0.0, y: 0.0 }, [], falloff, distance_weight: 1.0)
   weight = each(5e-324, 1.3e-44, 1.1e-22, 0.7, 1e20)
   var other = 1e20
   while other > 1e-50 {

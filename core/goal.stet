@@ -6,8 +6,8 @@ import ./estimate {
   Estimator, a_threshold_leaves_room, a_tiny_floor_has_no_threshold, least_points,
 }
 import ./points {
-  Scale, a_close_estimate_loses_little, an_exact_sum_gains_little, is_close, is_worth, points,
-  rounding, the_ends_of_the_scale, whole,
+  Scale, a_close_estimate_loses_little, an_exact_sum_gains_little, is_close, is_worth,
+  more_is_worth_more, points, rounding, the_ends_of_the_scale, whole,
 }
 import ./root { Root, Slot, column_for, district_of, place_of }
 import ./scoring { Hit, Scorer, Wanted, a_weighted_sum_is_bounded, weighted_sum }
@@ -123,6 +123,11 @@ proof fn a_goal_needs_nearly_the_whole(goal: Goal, scorer: Scorer) {
   claim goal.needed(scorer) >= least_points(scorer)
 
   the_terms_make_up_the_text_score(goal, scorer.terms)
+  more_is_worth_more(
+    goal.hit.text_score,
+    weighted_sum(scorer.terms, goal.entry.weights),
+    goal.scale(),
+  )
   an_exact_sum_gains_little(goal.hit.text_score, goal.hit.distance_score, goal.scale())
 }
 

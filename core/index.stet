@@ -5,15 +5,16 @@ part lemmas/index
 
 import masks
 import ../nearby {
-  Falloff, Item, Point, Problem, Query, QueryTerm, are_valid, has_required_words, is_hit_for,
-  is_in_range, is_in_the_plane, is_match, position_at, text_score_for,
+  Alternative, Falloff, Item, Point, Problem, Query, QueryTerm, are_valid, best_product_for,
+  has_required_words, have_valid_weights, is_hit_for, is_in_range, is_in_the_plane, is_match, meets,
+  position_at, text_score_for, weight_in,
 }
 import ./entry { Entry, TermId, Weight, Weights }
 import ./falloff as curves { Curve, HalfDistance }
 import ./geometry { Coordinate, Distance, Position }
 import ./inquiry { Inquiry, each_goal_has_its_own_id }
 import ./root { Root, are_stored }
-import ./scoring { Hit, Scorer, Wanted, has_required, weighted_sum }
+import ./scoring { Choice, Clause, Hit, Scorer, best_product, meets_required, sum_of_best }
 import ./search { Results, inquiry_of }
 import ./store { Number, Store, Stored }
 import ./vocabulary { Vocabulary, has_no_repeats, is_term_for }
@@ -208,18 +209,33 @@ fn scorer_for(query: Query, known: Vocabulary) -> Scorer fails Problem {
   claim succeeds == is_in_range(query)
   claim if succeeds { is_for(result, query, known.words) }
 
-  Scorer {
-    origin: checked_position(query.near),
-    terms: query.terms.map(term => Wanted {
-      term: known.find(term.word),
-      weight: checked_weight(term.word, term.weight),
-      is_required: term.is_required,
-    }),
-    falloff: checked_falloff(query.falloff),
-    distance_weight: Weight.of(query.distance_weight) else fail :bad_distance_weight,
-    distance_limit: checked_limit(query.distance_limit),
-    excluded: query.excluded.map(word => known.find(word)),
+  var scorer = Scorer.new(
+    checked_position(query.near),
+    query.terms.map(term => clause_for(term, known)),
+    checked_falloff(query.falloff),
+    Weight.of(query.distance_weight) else fail :bad_distance_weight,
+  )
+  scorer.distance_limit = checked_limit(query.distance_limit)
+  scorer.excluded = query.excluded.map(word => known.find(word))
+  scorer
+}
+
+fn clause_for(term: QueryTerm, known: Vocabulary) -> Clause fails Problem {
+  proved require known.is_valid()
+  claim succeeds == have_valid_weights(term.words())
+  claim if succeeds { is_clause_for(result, term, known.words) }
+
+  choices: List<Choice> = if term.alternatives is some(list) {
+    list.map(each => choice_for(each.word, each.weight, known))
+  } else {
+    [choice_for(term.word, term.weight, known)]
   }
+
+  Clause { choices, is_required: term.is_required }
+}
+
+inline fn choice_for(word: Str, weight: F64, known: Vocabulary) -> Choice fails Problem {
+  Choice { term: known.find(word), weight: checked_weight(word, weight) }
 }
 
 fn checked_falloff(falloff: Falloff) -> curves.Falloff fails Problem {

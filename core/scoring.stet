@@ -6,17 +6,53 @@ import ./falloff { Falloff }
 import ./entry { Entry, TermId, Weight, Weights }
 import ./geometry { Area, Distance, Position }
 
-// One of a query's terms. Its id is none if no item has the word.
+// One of a query's words. Its id is none if no item has the word.
 pub data Wanted { term: TermId?, weight: Weight, is_required: Bool }
 
+// One of a query's terms, which any one of its choices meets.
+pub data Clause { choices: List<Choice>, is_required: Bool }
+
+pub data Choice { term: TermId?, weight: Weight }
+
 // A query that has been checked, and whose words have been looked up.
-pub data Scorer {
+pub type Scorer {
+  pub origin: Position,
+  pub readonly clauses: List<Clause>,
+  // Every clause's choices, one after another. Estimates add all of these up, which is never less
+  // than adding each clause's best.
+  pub readonly terms: List<Wanted>,
+  pub falloff: Falloff,
+  pub distance_weight: Weight,
+  pub distance_limit: Distance? = none,
+  pub excluded: List<TermId?> = [],
+}
+  claim identical(@terms, terms_in(@clauses))
+
+pub fn Scorer.new(
   origin: Position,
-  terms: List<Wanted>,
+  take clauses: List<Clause>,
   falloff: Falloff,
   distance_weight: Weight,
-  distance_limit: Distance? = none,
-  excluded: List<TermId?> = [],
+) -> Scorer {
+  var terms = List<Wanted>()
+  terms.reserve(clauses.size)
+  for done, clause in clauses {
+    invariant identical(terms, terms_in(clauses[..done]))
+
+    for at, choice in clause.choices {
+      invariant identical(terms, terms_in(clauses[..done]) + clause.terms()[..at])
+
+      terms.push(clause.wanted_for(choice))
+    }
+  }
+
+  Scorer { origin, clauses, terms, falloff, distance_weight }
+}
+
+// A word is only required if nothing else can meet its clause.
+pub inline fn Clause.wanted_for(self, choice: Choice) -> Wanted {
+  is_required = @is_required and @choices.size == 1
+  Wanted { term: choice.term, weight: choice.weight, is_required }
 }
 
 // How well an item matches a query.
@@ -24,7 +60,7 @@ pub data Hit {
   id: Int,
   // This is `text_score + distance_score`.
   score: F64,
-  // The sum, over the query's terms, of the query's weight times the item's.
+  // The sum, over the query's terms, of the best product of a word's weight and the item's.
   text_score: F64,
   // The query's distance weight, times the falloff at `distance`.
   distance_score: F64,
@@ -48,7 +84,7 @@ pub fn Scorer.hit(self, entry: Entry) -> Hit? {
   claim if result is some(hit) {
     hit.id == entry.id
       and identical(hit.score, hit.text_score + hit.distance_score)
-      and identical(hit.text_score, weighted_sum(@terms, entry.weights))
+      and identical(hit.text_score, sum_of_best(@clauses, entry.weights))
       and hit.distance == entry.position.straight_line_to(@origin)
       and identical(hit.distance_score, @distance_weight * @falloff.closeness(hit.distance))
   }
@@ -57,16 +93,22 @@ pub fn Scorer.hit(self, entry: Entry) -> Hit? {
     hit.is_ordered() and 0.0 <= hit.text_score <= 1e59 and 0.0 <= hit.distance_score <= 2e20
   }
 
+  // This is why a search may estimate it by its words alone.
+  claim if result is some(hit) {
+    has_required(@terms, entry.weights)
+      and hit.text_score <= weighted_sum(@terms, entry.weights) <= 1e59
+  }
+
   proof {
     geometry.distance_to_a_point(entry.position, @origin)
-    a_weighted_sum_is_bounded(@terms, entry.weights)
+    the_terms_allow_for_their_clauses(@clauses, entry.weights)
   }
 
   if @excluded.any(each => each is some(term) and entry.weights.get(term) is not none) {
     return none
   }
 
-  text_score = try text_score_of(@terms, entry.weights)
+  text_score = try text_score_of(@clauses, entry.weights)
   distance = Area.at(entry.position).distance_from(@origin)
   if @distance_limit is some(limit) and distance > limit { return none }
   distance_score = @distance_score(distance)
@@ -84,24 +126,38 @@ pub inline fn Scorer.reaches(self, area: Area) -> Bool {
   area.distance_from(@origin) <= limit
 }
 
-// Returns none if a required term is missing.
-fn text_score_of(terms: [Wanted], weights: Weights) -> F64? {
+// Returns none if a required clause isn't met.
+fn text_score_of(clauses: [Clause], weights: Weights) -> F64? {
   claim never panics
   claim terminates
-  claim (result is not none) == has_required(terms, weights)
-  claim if result is some(sum) { identical(sum, weighted_sum(terms, weights)) }
+  claim (result is not none) == meets_required(clauses, weights)
+  claim if result is some(sum) { identical(sum, sum_of_best(clauses, weights)) }
 
   var total = 0.0
-  for wanted in terms {
-    if wanted.weight_in(weights) is some(weight) {
-      total += wanted.weight * weight
-    } else if wanted.is_required {
-      return none
-    }
+  for clause in clauses {
+    (is_met, best) = clause.judged_by(weights)
+    if clause.is_required and not is_met { return none }
+    total += best
   }
 
   total
 }
+
+// Says whether the clause is met, and what it adds to the text score.
+inline fn Clause.judged_by(self, weights: Weights) -> (Bool, F64) {
+  claim result.0 == @is_met_by(weights) and identical(result.1, best_product(@choices, weights))
+
+  var is_met = false, best = 0.0
+  for choice in @choices {
+    if choice.weight_in(weights) is some(weight) {
+      (is_met, best) = (true, max(best, choice.weight * weight))
+    }
+  }
+
+  (is_met, best)
+}
+
+pub fn Choice.weight_in(self, weights: Weights) -> Weight? { try weights.get(try @term) }
 
 pub fn Wanted.weight_in(self, weights: Weights) -> Weight? { try weights.get(try @term) }
 
@@ -132,9 +188,38 @@ pub spec fn is_among(hit: Hit, hits: [Hit]) -> Bool {
 pub spec fn Hit.is_ordered(self) -> Bool { 0.0 <= @score <= 2e59 and @distance >= 0.0 }
 
 pub spec fn Scorer.accepts(self, entry: Entry) -> Bool {
-  has_required(@terms, entry.weights)
+  meets_required(@clauses, entry.weights)
     and (every each in @excluded { not (each is some(term) and entry.weights.has(term)) })
     and if @distance_limit is some(limit) { entry.position.straight_line_to(@origin) <= limit }
+}
+
+pub spec fn Clause.is_met_by(self, weights: Weights) -> Bool {
+  any choice in @choices { choice.weight_in(weights) is not none }
+}
+
+pub spec fn meets_required(clauses: [Clause], weights: Weights) -> Bool {
+  every clause in clauses {
+    if clause.is_required { clause.is_met_by(weights) }
+  }
+}
+
+pub spec fn best_product(choices: [Choice], weights: Weights) -> F64 {
+  last = choices.last() else return 0.0
+  earlier = best_product(choices[..choices.size - 1], weights)
+  weight = last.weight_in(weights) else return earlier
+  max(earlier, last.weight * weight)
+}
+
+pub spec fn sum_of_best(clauses: [Clause], weights: Weights) -> F64 {
+  last = clauses.last() else return 0.0
+  sum_of_best(clauses[..clauses.size - 1], weights) + best_product(last.choices, weights)
+}
+
+pub spec fn Clause.terms(self) -> [Wanted] { @choices.map(choice => @wanted_for(choice)) }
+
+pub spec fn terms_in(clauses: [Clause]) -> [Wanted] {
+  last = clauses.last() else return []
+  terms_in(clauses[..clauses.size - 1]) + last.terms()
 }
 
 pub spec fn has_required(terms: [Wanted], weights: Weights) -> Bool {
@@ -167,7 +252,7 @@ pub proof fn nearer_ranks_higher(scorer: Scorer, a: Entry, b: Entry) {
   }
 
   if scorer.hit(a) is some(near) and scorer.hit(b) is some(far) and near.distance < far.distance {
-    equal_weights_sum_alike(scorer.terms, a.weights, b.weights)
+    equal_weights_sum_alike(scorer.clauses, a.weights, b.weights)
     better_parts_score_no_less(scorer, far.text_score, near.text_score, near.distance, far.distance)
   }
 }

@@ -3,15 +3,15 @@ const bakery: TermId = 1
 
 // Looks for a bakery, which should preferably be open late.
 fn late_bakery() -> Scorer {
-  Scorer {
-    origin: Position { x: 0.0, y: 0.0 },
-    terms: [
-      Wanted { term: late, weight: 2.0, is_required: false },
-      Wanted { term: bakery, weight: 1.0, is_required: true },
+  Scorer.new(
+    Position { x: 0.0, y: 0.0 },
+    [
+      Clause { choices: [Choice { term: late, weight: 2.0 }], is_required: false },
+      Clause { choices: [Choice { term: bakery, weight: 1.0 }], is_required: true },
     ],
-    falloff: Falloff { curve: :linear, half_distance: 10.0 },
+    Falloff { curve: :linear, half_distance: 10.0 },
     distance_weight: 4.0,
-  }
+  )
 }
 
 fn rated(id: Int, x: F64, y: F64, terms: [(TermId, Weight)]) -> Hit? {

@@ -1,6 +1,9 @@
 // What counts as a match, in a village of six places.
 
-import nearby { Index, Item, Point, Problem, Query, QueryTerm, preferred, required }
+import nearby {
+  Alternative, Index, Item, Point, Problem, Query, QueryTerm, alternative, preferred, preferred_any,
+  required, required_any,
+}
 
 fn place(id: Int, x: F64, y: F64, take terms: List<(Text, F64)>) -> Item {
   Item { id, position: Point { x, y }, terms }
@@ -66,4 +69,48 @@ test "a word that no item has excludes nothing" {
 
 test "exclusion wins over a requirement" {
   expect ids(Query { ..query_for([required("bakery")]), excluded: ["bakery"] }) == []
+}
+
+fn bakery_or_patisserie(patisserie_weight: F64 = 1.0) -> List<Alternative> {
+  [alternative("bakery"), alternative("patisserie", patisserie_weight)]
+}
+
+test "any one of the alternatives meets a term, which scores once" {
+  query = query_for([required_any(bakery_or_patisserie())])
+  expect scores(query)
+    == [(6, 0.75, 0.75), (2, 1.0, 0.5), (1, 0.5, 0.75), (3, 1.0, 0.25), (4, 1.0, 0.0)]
+  expect ids(Query { ..query, excluded: ["patisserie"] }) == [2, 1, 4]
+}
+
+test "a term scores by its best product, and not by the item's heaviest word" {
+  expect scores(query_for([required_any(bakery_or_patisserie(0.5))]))
+    == [(2, 1.0, 0.5), (1, 0.5, 0.75), (6, 0.5, 0.75), (4, 1.0, 0.0), (3, 0.5, 0.25)]
+}
+
+test "an alternative meets its term even at weight 0" {
+  words: List<Alternative> = [alternative("chain"), alternative("garage", 0.0)]
+  expect scores(query_for([required_any(words)])) == [(5, 0.0, 1.0), (2, 0.0, 0.5)]
+}
+
+test "an empty list is never met, even by the empty word" {
+  var index = village()
+  index.put(place(7, 0.0, 0.0, [("", 1.0)]))
+  expect scores(query_for([required_any([])]), index) == []
+  expect scores(query_for([preferred_any([])]), index) == scores(query_for([]), index)
+}
+
+test "a list of one word is a plain term, however often the word is there" {
+  words = List.filled(each(1, 2), alternative("late", 2.0))
+  expect scores(query_for([preferred_any(words)])) == scores(query_for([preferred("late", 2.0)]))
+  expect scores(query_for([required_any(words)])) == scores(query_for([required("late", 2.0)]))
+}
+
+test "a word that's in two terms scores in each" {
+  query = query_for([required("patisserie"), preferred_any(bakery_or_patisserie())])
+  expect scores(query) == [(6, 1.5, 0.75), (3, 2.0, 0.25)]
+}
+
+test "an alternative's bad weight is refused by its word" {
+  words = bakery_or_patisserie(each(-1.0, 2e20, F64.nan()))
+  expect ids(query_for([preferred_any(words)])) fails :bad_weight("patisserie")
 }

@@ -1,7 +1,7 @@
 // The plain version of a search, which scores every item and sorts them. The index has to give
 // these very hits, to the last bit.
 
-import nearby { Falloff, Hit, Item, Query }
+import nearby { Alternative, Falloff, Hit, Item, Query, QueryTerm }
 import /core/falloff as curves
 
 pub fn search(items: [Item], query: Query) -> List<Hit> {
@@ -13,8 +13,9 @@ fn hit_of(item: Item, query: Query) -> Hit? {
 
   var text_score = 0.0
   for term in query.terms {
-    match item.terms.first_where(each => each.0 == term.word) {
-      some((_, weight)) => text_score += term.weight * weight
+    products = words_of(term).filter_map(each => each.weight * try weight_of(item, each.word))
+    match products.max() {
+      some(best) => text_score += best
       none => if term.is_required { return none }
     }
   }
@@ -24,6 +25,12 @@ fn hit_of(item: Item, query: Query) -> Hit? {
   distance_score = query.distance_weight * curve_of(query.falloff).closeness(distance)
   Hit { id: item.id, score: text_score + distance_score, text_score, distance_score, distance }
 }
+
+pub fn words_of(term: QueryTerm) -> List<Alternative> {
+  term.alternatives else [Alternative { word: term.word, weight: term.weight }]
+}
+
+fn weight_of(item: Item, word: Str) -> F64? { item.terms.first_where(term => term.0 == word)?.1 }
 
 // A tiny length is measured in a smaller unit, so that its squares don't underflow.
 fn length_of(across: F64, up: F64) -> F64 {

@@ -2,7 +2,9 @@
 // that a fast search could get wrong. It reads only the first results, since that's when a search
 // skips the most.
 
-import nearby { Falloff, Hit, Index, Item, Point, Query, QueryTerm, preferred, required }
+import nearby {
+  Falloff, Hit, Index, Item, Point, Query, QueryTerm, alternative, preferred, required,
+}
 import random
 import ./plain
 
@@ -75,6 +77,13 @@ fn World.some_query(edit self) -> Query {
 // The same, but it also says what counts as a match.
 fn World.some_strict_query(edit self) -> Query {
   var query = @some_query()
+  for edit term in query.terms {
+    if @rng.chance(0.5) { continue }
+    term.is_required = @rng.chance(0.3)
+    term.alternatives = List.filled_by([0, 1, 2, 2, 2, 3, 3, 5, 12][@rng.below(9)], _ => {
+      alternative(@some_word(), if @rng.chance(0.5) { 1.0 } else { @some_weight() })
+    })
+  }
 
   // The limit is some item's very distance, or just short of it.
   if @rng.chance(0.4) and not @items.is_empty() {

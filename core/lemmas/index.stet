@@ -56,34 +56,63 @@ spec fn is_for(scorer: Scorer, query: Query, words: [Text]) -> Bool {
     and scorer.falloff.curve == query.falloff.curve()
     and identical(F64(scorer.falloff.half_distance), query.falloff.half_distance())
     and identical(scorer.distance_limit.map(limit => F64(limit)), query.distance_limit)
-    and are_wanted(scorer.terms, query.terms, words)
+    and are_clauses_for(scorer.clauses, query.terms, words)
     and scorer.excluded.size == query.excluded.size
     and every at, word in query.excluded { is_term_for(words, word, scorer.excluded[at]) }
 }
 
-spec fn are_wanted(wanted: [Wanted], terms: [QueryTerm], words: [Text]) -> Bool {
-  wanted.size == terms.size and every at, term in terms {
-    is_term_for(words, term.word, wanted[at].term)
-      and identical(F64(wanted[at].weight), term.weight)
-      and wanted[at].is_required == term.is_required
+spec fn are_clauses_for(clauses: [Clause], terms: [QueryTerm], words: [Text]) -> Bool {
+  clauses.size == terms.size and every at, term in terms { is_clause_for(clauses[at], term, words) }
+}
+
+spec fn is_clause_for(clause: Clause, term: QueryTerm, words: [Text]) -> Bool {
+  clause.is_required == term.is_required and are_choices_for(clause.choices, term.words(), words)
+}
+
+spec fn are_choices_for(choices: [Choice], given: [Alternative], words: [Text]) -> Bool {
+  choices.size == given.size and every at, each in given {
+    is_term_for(words, each.word, choices[at].term)
+      and identical(F64(choices[at].weight), each.weight)
   }
 }
 
 proof fn words_score_as_their_terms(
   weights: Weights,
   item: Item,
-  wanted: [Wanted],
+  clauses: [Clause],
   terms: [QueryTerm],
   words: [Text],
 ) {
   require has_no_repeats(words),
     has_terms(weights, item.terms, words),
-    are_wanted(wanted, terms, words)
-  claim identical(weighted_sum(wanted, weights), text_score_for(item, terms))
+    are_clauses_for(clauses, terms, words)
+  claim identical(sum_of_best(clauses, weights), text_score_for(item, terms))
+  claim every at, term in terms { clauses[at].is_met_by(weights) == meets(item, term) }
 
   if terms.size == 0 { return }
   last = terms.size - 1
-  words_score_as_their_terms(weights, item, wanted[..last], terms[..last], words)
+  words_score_as_their_terms(weights, item, clauses[..last], terms[..last], words)
+  words_score_as_their_choices(weights, item, clauses[last].choices, terms[last].words(), words)
+}
+
+proof fn words_score_as_their_choices(
+  weights: Weights,
+  item: Item,
+  choices: [Choice],
+  given: [Alternative],
+  words: [Text],
+) {
+  require has_no_repeats(words),
+    has_terms(weights, item.terms, words),
+    are_choices_for(choices, given, words)
+  claim identical(best_product(choices, weights), best_product_for(item, given))
+  claim every at, each in given {
+    (choices[at].weight_in(weights) is none) == (weight_in(item, each.word) is none)
+  }
+
+  if given.size == 0 { return }
+  last = given.size - 1
+  words_score_as_their_choices(weights, item, choices[..last], given[..last], words)
 }
 
 proof fn an_entry_scores_as_its_item(
@@ -97,9 +126,9 @@ proof fn an_entry_scores_as_its_item(
   claim (scorer.hit(entry) is not none) == is_match(item, query)
   claim if scorer.hit(entry) is some(hit) { is_hit_for(hit, item, query) }
 
-  words_score_as_their_terms(entry.weights, item, scorer.terms, query.terms, words)
+  words_score_as_their_terms(entry.weights, item, scorer.clauses, query.terms, words)
 
-  prove has_required(scorer.terms, entry.weights) == has_required_words(item, query)
+  prove meets_required(scorer.clauses, entry.weights) == has_required_words(item, query)
   prove identical(position_at(item.position), some(entry.position))
   prove identical(position_at(query.near), some(scorer.origin))
 }

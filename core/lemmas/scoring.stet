@@ -12,27 +12,100 @@ pub proof fn a_weighted_sum_is_bounded(terms: [Wanted], weights: Weights) {
   }
 }
 
-proof fn equal_weights_sum_alike(terms: [Wanted], a: Weights, b: Weights) {
-  require a == b
-  claim weighted_sum(terms, a) == weighted_sum(terms, b)
+proof fn the_terms_allow_for_their_clauses(clauses: [Clause], weights: Weights) {
+  claim 0.0 <= sum_of_best(clauses, weights) <= weighted_sum(terms_in(clauses), weights) <= 1e59
+  claim if meets_required(clauses, weights) { has_required(terms_in(clauses), weights) }
 
-  last = terms.last() else return
-  earlier = terms[..terms.size - 1]
-  equal_weights_sum_alike(earlier, a, b)
-  a_weighted_sum_is_bounded(earlier, a)
-  if last.weight_in(a) is some(one) and last.weight_in(b) is some(other) {
-    sum_rises(weighted_sum(earlier, a), weighted_sum(earlier, b), last.weight, one, other)
-    sum_rises(weighted_sum(earlier, b), weighted_sum(earlier, a), last.weight, other, one)
+  last = clauses.last() else return
+  earlier = clauses[..clauses.size - 1]
+  the_terms_allow_for_their_clauses(earlier, weights)
+  a_sum_is_no_less_than_its_best(
+    sum_of_best(earlier, weights),
+    terms_in(earlier),
+    last,
+    last.choices.size,
+    weights,
+  )
+}
+
+proof fn a_sum_is_no_less_than_its_best(
+  sum: F64,
+  earlier: [Wanted],
+  clause: Clause,
+  count: Int,
+  weights: Weights,
+) {
+  spec best = best_product(clause.choices[..count], weights)
+
+  require 0 <= count <= clause.choices.size, 0.0 <= sum <= weighted_sum(earlier, weights) <= 1e59
+  decreases count
+
+  claim sum <= sum + best <= weighted_sum(earlier + clause.terms()[..count], weights) <= 1e59
+
+  if count == 0 { return }
+  a_sum_is_no_less_than_its_best(sum, earlier, clause, count - 1, weights)
+  before = earlier + clause.terms()[..count - 1]
+  prove identical((earlier + clause.terms()[..count])[..before.size], before)
+  prove identical(clause.choices[..count][..count - 1], clause.choices[..count - 1])
+  choice = clause.choices[count - 1]
+  if choice.weight_in(weights) is some(weight) {
+    sum_rises(sum, weighted_sum(before, weights), choice.weight, weight, weight)
+    sum_rises(
+      weighted_sum(before, weights),
+      weighted_sum(before, weights),
+      choice.weight,
+      weight,
+      weight,
+    )
   }
 }
 
-// A sum can't pass 1e59, since at that size another term is too small to change it.
+proof fn equal_weights_sum_alike(clauses: [Clause], a: Weights, b: Weights) {
+  require a == b
+  claim 0.0 <= sum_of_best(clauses, a) <= 1e59
+    and sum_of_best(clauses, a) == sum_of_best(clauses, b)
+
+  last = clauses.last() else return
+  earlier = clauses[..clauses.size - 1]
+  equal_weights_sum_alike(earlier, a, b)
+  equal_weights_multiply_alike(last.choices, a, b)
+  (one, other) = (best_product(last.choices, a), best_product(last.choices, b))
+  more_sums_to_more(sum_of_best(earlier, a), sum_of_best(earlier, b), one, other)
+  more_sums_to_more(sum_of_best(earlier, b), sum_of_best(earlier, a), other, one)
+}
+
+proof fn equal_weights_multiply_alike(choices: [Choice], a: Weights, b: Weights) {
+  require a == b
+  claim 0.0 <= best_product(choices, a) <= 2e40
+    and best_product(choices, a) == best_product(choices, b)
+
+  last = choices.last() else return
+  equal_weights_multiply_alike(choices[..choices.size - 1], a, b)
+  if last.weight_in(a) is some(one) and last.weight_in(b) is some(other) {
+    product_rises(last.weight, one, other)
+    product_rises(last.weight, other, one)
+  }
+}
+
 pub proof fn sum_rises(sum: F64, more: F64, factor: Weight, low: Weight, high: Weight) {
   require 0.0 <= sum <= more <= 1e59, low <= high
   claim 0.0 <= sum <= sum + factor * low <= more + factor * high <= 1e59
 
-  prove 0.0 <= factor * low <= factor * high <= 2e40
-  prove more + factor * high <= 1e59 + 2e40
+  product_rises(factor, low, high)
+  more_sums_to_more(sum, more, factor * low, factor * high)
+}
+
+pub proof fn product_rises(factor: Weight, low: Weight, high: Weight) {
+  require low <= high
+  claim 0.0 <= factor * low <= factor * high <= 2e40
+}
+
+// A sum can't pass 1e59, since at that size another term is too small to change it.
+pub proof fn more_sums_to_more(sum: F64, more: F64, low: F64, high: F64) {
+  require 0.0 <= sum <= more <= 1e59, 0.0 <= low <= high <= 2e40
+  claim 0.0 <= sum <= sum + low <= more + high <= 1e59
+
+  prove more + high <= 1e59 + 2e40
 }
 
 proof fn a_score_is_in_range(text_score: F64, distance_weight: Weight, closeness: F64) {
