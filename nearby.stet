@@ -27,6 +27,8 @@ pub data Query {
   distance_limit: F64? = none,
   // No item that has one of these words is a result.
   excluded: List<Text> = [],
+  // No item that meets fewer of the preferred terms is a result. It can't be negative.
+  minimum: Int = 0,
 }
 
 // An item that has the word scores its own weight for it times this one, which has to be from 0 to
@@ -98,6 +100,7 @@ pub type Problem =
   | bad_falloff
   | bad_distance_weight
   | bad_distance_limit
+  | bad_minimum
 
 pub Problem is Shown {
   fn text(self) -> Text {
@@ -108,6 +111,7 @@ pub Problem is Shown {
       :bad_falloff => "a falloff's distance has to be from 1e-20 to 1e20"
       :bad_distance_weight => "the distance weight has to be from 0 to 1e20"
       :bad_distance_limit => "the distance limit has to be from 0 to 1e20"
+      :bad_minimum => "the minimum can't be negative"
     }
   }
 }
@@ -138,6 +142,7 @@ internal spec fn is_in_range(query: Query) -> Bool {
     and 1e-20 <= query.falloff.half_distance() <= 1e20
     and 0.0 <= query.distance_weight <= 1e20
     and (if query.distance_limit is some(limit) { 0.0 <= limit <= 1e20 })
+    and query.minimum >= 0
     and every term in query.terms { have_valid_weights(term.words()) }
 }
 
@@ -171,6 +176,10 @@ pub spec fn has_required_words(item: Item, query: Query) -> Bool {
   }
 }
 
+pub spec fn meets_the_minimum(item: Item, query: Query) -> Bool {
+  query.terms.count(term => not term.is_required and meets(item, term)) >= query.minimum
+}
+
 pub spec fn has_no_excluded_word(item: Item, query: Query) -> Bool {
   every word in query.excluded { weight_in(item, word) is none }
 }
@@ -185,6 +194,7 @@ pub spec fn is_within_the_limit(item: Item, query: Query) -> Bool {
 // The item should be one of the query's results.
 pub spec fn is_match(item: Item, query: Query) -> Bool {
   has_required_words(item, query)
+    and meets_the_minimum(item, query)
     and has_no_excluded_word(item, query)
     and is_within_the_limit(item, query)
 }
@@ -260,6 +270,8 @@ proof fn equal_weights_score_alike(a: Item, b: Item, terms: [QueryTerm]) {
 
   claim 0.0 <= text_score_for(a, terms) <= 1e59
     and text_score_for(a, terms) == text_score_for(b, terms)
+  claim terms.count(term => not term.is_required and meets(a, term))
+    == terms.count(term => not term.is_required and meets(b, term))
 
   last = terms.last() else return
   earlier = terms[..terms.size - 1]

@@ -14,7 +14,9 @@ import ./falloff as curves { Curve, HalfDistance }
 import ./geometry { Coordinate, Distance, Position }
 import ./inquiry { Inquiry, each_goal_has_its_own_id }
 import ./root { Root, are_stored }
-import ./scoring { Choice, Clause, Hit, Scorer, best_product, meets_required, sum_of_best }
+import ./scoring {
+  Choice, Clause, Hit, Scorer, best_product, meets_required, preferred_met, sum_of_best,
+}
 import ./search { Results, inquiry_of }
 import ./store { Number, Store, Stored }
 import ./vocabulary { Vocabulary, has_no_repeats, is_term_for }
@@ -217,6 +219,8 @@ fn scorer_for(query: Query, known: Vocabulary) -> Scorer fails Problem {
   )
   scorer.distance_limit = checked_limit(query.distance_limit)
   scorer.excluded = query.excluded.map(word => known.find(word))
+  if query.minimum < 0 { fail :bad_minimum }
+  scorer.minimum = query.minimum
   scorer
 }
 

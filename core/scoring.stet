@@ -25,6 +25,7 @@ pub type Scorer {
   pub distance_weight: Weight,
   pub distance_limit: Distance? = none,
   pub excluded: List<TermId?> = [],
+  pub minimum: Int = 0,
 }
   claim identical(@terms, terms_in(@clauses))
 
@@ -108,7 +109,7 @@ pub fn Scorer.hit(self, entry: Entry) -> Hit? {
     return none
   }
 
-  text_score = try text_score_of(@clauses, entry.weights)
+  text_score = try text_score_of(@clauses, @minimum, entry.weights)
   distance = Area.at(entry.position).distance_from(@origin)
   if @distance_limit is some(limit) and distance > limit { return none }
   distance_score = @distance_score(distance)
@@ -126,21 +127,23 @@ pub inline fn Scorer.reaches(self, area: Area) -> Bool {
   area.distance_from(@origin) <= limit
 }
 
-// Returns none if a required clause isn't met.
-fn text_score_of(clauses: [Clause], weights: Weights) -> F64? {
+// Returns none if a required clause isn't met, or too few of the others are.
+fn text_score_of(clauses: [Clause], minimum: Int, weights: Weights) -> F64? {
   claim never panics
   claim terminates
-  claim (result is not none) == meets_required(clauses, weights)
+  claim (result is not none)
+    == (meets_required(clauses, weights) and preferred_met(clauses, weights) >= minimum)
   claim if result is some(sum) { identical(sum, sum_of_best(clauses, weights)) }
 
-  var total = 0.0
+  var total = 0.0, met_count = 0
   for clause in clauses {
     (is_met, best) = clause.judged_by(weights)
     if clause.is_required and not is_met { return none }
     total += best
+    if is_met and not clause.is_required { met_count += 1 }
   }
 
-  total
+  if met_count >= minimum { total } else { none }
 }
 
 // Says whether the clause is met, and what it adds to the text score.
@@ -189,6 +192,7 @@ pub spec fn Hit.is_ordered(self) -> Bool { 0.0 <= @score <= 2e59 and @distance >
 
 pub spec fn Scorer.accepts(self, entry: Entry) -> Bool {
   meets_required(@clauses, entry.weights)
+    and preferred_met(@clauses, entry.weights) >= @minimum
     and (every each in @excluded { not (each is some(term) and entry.weights.has(term)) })
     and if @distance_limit is some(limit) { entry.position.straight_line_to(@origin) <= limit }
 }
@@ -201,6 +205,10 @@ pub spec fn meets_required(clauses: [Clause], weights: Weights) -> Bool {
   every clause in clauses {
     if clause.is_required { clause.is_met_by(weights) }
   }
+}
+
+pub spec fn preferred_met(clauses: [Clause], weights: Weights) -> Int {
+  clauses.count(clause => not clause.is_required and clause.is_met_by(weights))
 }
 
 pub spec fn best_product(choices: [Choice], weights: Weights) -> F64 {

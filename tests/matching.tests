@@ -114,3 +114,43 @@ test "an alternative's bad weight is refused by its word" {
   words = bakery_or_patisserie(each(-1.0, 2e20, F64.nan()))
   expect ids(query_for([preferred_any(words)])) fails :bad_weight("patisserie")
 }
+
+test "a minimum strikes out the items that meet too few preferred terms" {
+  expect ids(Query { ..late_bakery(), minimum: 1 }) == [2, 4, 1, 6, 3]
+  expect ids(Query { ..late_bakery(), minimum: 2 }) == [2, 4]
+  expect ids(Query { ..late_bakery(), minimum: each(3, Int.max_value()) }) == []
+}
+
+test "a required term doesn't count toward the minimum" {
+  expect ids(Query { ..query_for([required("bakery"), preferred("late")]), minimum: 1 }) == [2, 4]
+}
+
+test "a term that's met at weight 0 counts, and one that's given twice counts twice" {
+  times = each(1, 2)
+  query = Query { ..query_for(List.filled(times, preferred("chain"))), minimum: times }
+  expect scores(query) == [(2, 0.0, 0.5)]
+}
+
+test "a negative minimum is refused" {
+  expect ids(Query { ..late_bakery(), minimum: -1 }) fails :bad_minimum
+  expect "{Problem.bad_minimum}" == "the minimum can't be negative"
+}
+
+fn late_and_sweet() -> Query {
+  Query { ..query_for([preferred("late"), preferred_any(bakery_or_patisserie())]), minimum: 2 }
+}
+
+test "a list of alternatives counts as one term" {
+  expect scores(late_and_sweet()) == [(3, 2.0, 0.25), (2, 1.5, 0.5), (4, 2.0, 0.0)]
+}
+
+test "all four work together, before and after some changes" {
+  query = Query { ..late_and_sweet(), distance_limit: 150.0, excluded: ["chain"] }
+  expect ids(query) == [3]
+
+  var index = village()
+  index.put(place(2, 60.0, 80.0, [("bakery", 1.0), ("late", 0.5)]))
+  index.put(place(4, 0.0, 100.0, [("bakery", 1.0), ("late", 1.0)]))
+  _ = index.remove(3)
+  expect scores(query, index) == [(4, 2.0, 0.5), (2, 1.5, 0.5)]
+}

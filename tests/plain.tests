@@ -11,6 +11,11 @@ pub fn search(items: [Item], query: Query) -> List<Hit> {
 fn hit_of(item: Item, query: Query) -> Hit? {
   if item.terms.any(((word, _)) => query.excluded.has(word)) { return none }
 
+  met = query.terms.filter(
+    term => words_of(term).any(each => weight_of(item, each.word) is not none)
+  )
+  if met.count(term => not term.is_required) < query.minimum { return none }
+
   var text_score = 0.0
   for term in query.terms {
     products = words_of(term).filter_map(each => each.weight * try weight_of(item, each.word))

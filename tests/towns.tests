@@ -96,6 +96,8 @@ fn World.some_strict_query(edit self) -> Query {
     query.excluded = List.filled_by(1 + @rng.below(3), _ => @some_word())
   }
 
+  if @rng.chance(0.5) { query.minimum = [1, 1, 1, 2, 2, 3, 4][@rng.below(7)] }
+
   query
 }
 

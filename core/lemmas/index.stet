@@ -57,6 +57,7 @@ spec fn is_for(scorer: Scorer, query: Query, words: [Text]) -> Bool {
     and identical(F64(scorer.falloff.half_distance), query.falloff.half_distance())
     and identical(scorer.distance_limit.map(limit => F64(limit)), query.distance_limit)
     and are_clauses_for(scorer.clauses, query.terms, words)
+    and scorer.minimum == query.minimum
     and scorer.excluded.size == query.excluded.size
     and every at, word in query.excluded { is_term_for(words, word, scorer.excluded[at]) }
 }
@@ -88,6 +89,8 @@ proof fn words_score_as_their_terms(
     are_clauses_for(clauses, terms, words)
   claim identical(sum_of_best(clauses, weights), text_score_for(item, terms))
   claim every at, term in terms { clauses[at].is_met_by(weights) == meets(item, term) }
+  claim preferred_met(clauses, weights)
+    == terms.count(term => not term.is_required and meets(item, term))
 
   if terms.size == 0 { return }
   last = terms.size - 1

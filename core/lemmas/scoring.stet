@@ -64,6 +64,7 @@ proof fn equal_weights_sum_alike(clauses: [Clause], a: Weights, b: Weights) {
   require a == b
   claim 0.0 <= sum_of_best(clauses, a) <= 1e59
     and sum_of_best(clauses, a) == sum_of_best(clauses, b)
+  claim preferred_met(clauses, a) == preferred_met(clauses, b)
 
   last = clauses.last() else return
   earlier = clauses[..clauses.size - 1]
