@@ -12,7 +12,8 @@ import ./level { Level }
 import ./points { a_close_estimate_loses_little, is_close, points, rounding, whole }
 import ./root { Root, are_stored, nowhere }
 import ./scoring {
-  Hit, Scorer, Wanted, are_in_order, better_parts_score_no_less, is_among, sum_rises, weighted_sum,
+  Clause, Hit, Scorer, Wanted, are_in_order, better_parts_score_no_less, is_among, sum_rises,
+  weighted_sum,
 }
 import ./store { Number, Store }
 
@@ -133,6 +134,10 @@ internal inline fn Inquiry.hit_of(self, number: Number, position: Position) -> H
   weights = Weights { terms: @store.terms_of(number), values: @store.weights_of(number) }
   entry = Entry { id: @store.id_of(number), position, weights }
   @scorer.hit(entry)
+}
+
+pub spec fn Inquiry.has_clause(self, clause: Clause) -> Bool {
+  any each in @scorer.clauses { identical(each, clause) }
 }
 
 pub spec fn Inquiry.has_at(self, number: Int, position: Position) -> Bool {

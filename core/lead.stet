@@ -10,7 +10,7 @@ import ./grades { Grade, Grades, graded_columns, is_fair, part_of_heaviest }
 import ./level { Level, ceiling_of, level_of, reaches }
 import ./points { rounding }
 import ./root { Root, column_for, nowhere }
-import ./scoring { Scorer, Wanted }
+import ./scoring { Clause, Scorer, Wanted }
 
 // A sixteenth of this still has an F32's full precision.
 const least_ceiling: F32 = 1e-36
@@ -49,6 +49,13 @@ pub fn Lead.of(root: Root, wanted: Wanted) -> Lead? {
     column,
     district_tops: root.commons[column].district_tops,
   }
+}
+
+// Returns a lead for each of a clause's common terms.
+pub fn leads_of(root: Root, clause: Clause) -> List<Lead> {
+  from root
+
+  clause.choices.filter_map(choice => Lead.of(root, clause.wanted_for(choice)))
 }
 
 pub inline fn Lead.column_in(self, district: District) -> read Column {

@@ -144,6 +144,11 @@ pub inline fn Root.column_of(self, term: TermId) -> u32 {
   @columns[min(Int(term), @columns.size - 1)]
 }
 
+// There are none unless the term is rare.
+pub fn Root.postings_of(self, term: TermId?) -> [Posting] {
+  if term is some(id) { @postings[id] } else { [] }
+}
+
 // Returns the district for a new item, and starts loading it.
 pub fn Root.home_for(self, position: Position) -> Int {
   home = @router.district_for(position)

@@ -18,6 +18,7 @@ import ./inquiry {
 }
 import ./lead { Lead, points_of }
 import ./points { a_higher_estimate_is_worth_more, a_sum_loses_little }
+import ./quota { Quota, quotas_for }
 import ./rank { Rank, a_lower_rank_has_no_higher_estimate, estimate_of, index_of, rank_of }
 import ./rare { RareItems, home_of, is_latest }
 import ./root { Root, are_stored, district_of, nowhere, place_of }
@@ -36,12 +37,16 @@ const few_in_a_district = 32
 pub type Survey {
   pub readonly inquiry: Inquiry,
   rare: RareItems,
+  quotas: List<Quota>,
+  // No item is a result without one of the rare terms.
+  needs_a_rare_term: Bool,
   squared_distances: List<Row>,
   nearness: List<Row>,
   // The nearness plus the common terms' parts. It isn't at least 0 if a required one is missing.
   estimates: List<Row>,
 }
-  claim @rare.is_for(@inquiry)
+  claim @rare.is_for(@inquiry) and every quota in @quotas { quota.is_for(@inquiry) }
+  claim if @needs_a_rare_term { has_every_goal(@rare, @inquiry) }
   claim @estimates.size == (@inquiry.root.districts.size + row_size - 1) / row_size
   claim are_high_enough(@nearness, @estimates, @inquiry)
 
@@ -51,6 +56,8 @@ internal simd fn Survey.new(root: Root, store: Store, take scorer: Scorer) -> Su
 
   inquiry = Inquiry.new(root, store, scorer)
   rare = RareItems.new(inquiry)
+  quotas = quotas_for(root, inquiry)
+  needs_a_rare_term = rare.is_any_required or quotas.any(quota => quota.needs_a_rare_term())
   row_count = root.extents.size.ceil_div(row_size)
   var squared_distances = List<Row>(), nearness = List<Row>(), estimates = List<Row>()
   squared_distances.reserve(row_count)
@@ -67,7 +74,7 @@ internal simd fn Survey.new(root: Root, store: Store, take scorer: Scorer) -> Su
     estimates.push(with_common_terms(row, at * row_size, extents.size, inquiry))
   }
 
-  Survey { inquiry, rare, squared_distances, nearness, estimates }
+  Survey { inquiry, rare, quotas, needs_a_rare_term, squared_distances, nearness, estimates }
 }
 
 // Returns the squared distances to a row of branches, and estimates of their best distance scores.
@@ -161,7 +168,7 @@ pub simd fn Survey.best_after(self, after: Hit?, count: Size) -> (List<Hit>, Int
 
   // The best district usually gives a floor that spares most of the others from being sorted.
   var shortlist = Shortlist.new(@inquiry, after, count), sifted = Sifted {}
-  first = if @rare.is_any_required { none } else { @best_district() }
+  first = if @needs_a_rare_term { none } else { @best_district() }
   if first is some(index) {
     @open(edit shortlist, edit sifted, index)
     shortlist.catch_up(@inquiry)
@@ -293,7 +300,7 @@ inline fn Survey.groups_in_order(self, threshold: F32) -> List<Rank> {
     invariant @has_ranked(order, threshold, at)
 
     (squares, start) = (@squared_distances[at], at * row_size)
-    if not @rare.is_any_required { add_ranks(edit order, row, squares, 2 * start, least) }
+    if not @needs_a_rare_term { add_ranks(edit order, row, squares, 2 * start, least) }
 
     rare = @rare.best_estimates[start..start + row_size]
     var with_rare = row
@@ -309,7 +316,7 @@ inline fn Survey.groups_in_order(self, threshold: F32) -> List<Rank> {
         estimate = if @rare.has(number) { with_rare[k] } else { row[k] }
         estimate >= least
           and goal.is_met(estimate, goal.needed(@inquiry.scorer))
-          and (@rare.has(number) or not @rare.is_any_required)
+          and (@rare.has(number) or not @needs_a_rare_term)
       }
     } by {
       a_group_is_high_enough(self, number)
@@ -374,7 +381,8 @@ inline fn Survey.take_rare_items(self, edit shortlist: Shortlist, index: Int) {
 
     link = @rare.links[next - 1]
     proof a_link_is_high_enough(self, next - 1, index)
-    if link.estimate + rest >= shortlist.best.threshold {
+    if link.estimate + rest >= shortlist.best.threshold
+        and @quotas.all(quota => quota.admits(@inquiry.root.districts[index], Place(link.place))) {
       shortlist.add_rare(@inquiry, index, Place(link.place), link.estimate, nearness)
     }
 
@@ -432,6 +440,7 @@ simd fn Survey.open(self, edit shortlist: Shortlist, edit sifted: Sifted, index:
   if not @is_worth_opening(shortlist.best.floor, estimate, index, none) { return }
 
   sifted.sift(@inquiry, index, nearness, shortlist.best.threshold)
+  for quota in @quotas { hold_to(quota, edit sifted, @inquiry, index) }
   if sifted.leaves == 0 { return }
   @leave_out_rare_items(edit sifted, index)
 
@@ -440,6 +449,12 @@ simd fn Survey.open(self, edit shortlist: Shortlist, edit sifted: Sifted, index:
   } else {
     @open_every_leaf(edit shortlist, sifted, index, nearness)
   }
+}
+
+// Leaves out the items whose common terms fall short of the quota.
+simd fn hold_to(quota: Quota, edit sifted: Sifted, inquiry: Inquiry, index: Int) {
+  district = inquiry.root.districts[index]
+  for leaf in bits_of(sifted.leaves) { sifted.narrow(leaf, quota.lanes_in(district, leaf)) }
 }
 
 inline fn Survey.open_every_leaf(

@@ -251,6 +251,19 @@ pub inline fn Sifted.leave_out(edit self, place: Place) {
   @lanes[place / leaf_size] &= ~(1 << (place % leaf_size))
 }
 
+// Leaves out all of a leaf's items but those in these lanes.
+pub inline fn Sifted.narrow(edit self, leaf: Int, lanes: Lanes) {
+  require 0 <= leaf < leaf_count
+  claim every place: Place {
+    @keeps(place)
+      == ((old self).keeps(place)
+        and (place / leaf_size != leaf or has_bit(lanes, place % leaf_size)))
+  }
+
+  @lanes[leaf] &= lanes
+  @leaves &= ~(u64(@lanes[leaf] == 0) << leaf)
+}
+
 pub inline fn Sifted.has_more_than(self, limit: Int) -> Bool {
   var leaves = @leaves, count = 0
   while leaves != 0 and count <= limit {

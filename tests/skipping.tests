@@ -1,8 +1,19 @@
 // Checks that a search which says what counts as a match still skips the hopeless areas.
 
-import nearby { Hit, Index, Item, Point, Query, QueryTerm, preferred }
+import nearby {
+  Hit, Index, Item, Point, Query, QueryTerm, alternative, preferred, preferred_any, required_any,
+}
 
 const side = 160
+
+// The words of whole rows and columns. One row's word is rare, and three rows' is common.
+const streets: List<(Text, List<Int>)> = [("mews", [7]), ("lane", [7]), ("high", [7, 50, 140])]
+
+const avenues: List<(Text, List<Int>)> = [
+  ("quay", [3]),
+  ("park", [20, 70, 130]),
+  ("green", [20, 70, 130]),
+]
 
 // A shop at each whole-numbered point, and a few kilns and forges. An id is `y * side + x`.
 fn grid() -> Index {
@@ -12,6 +23,8 @@ fn grid() -> Index {
     var terms: List<(Text, F64)> = [("shop", 1.0)]
     if [(0, 0), (10, 150), (159, 159)].has((x, y)) { terms.push(("kiln", 1.0)) }
     if [(120, 20), (80, 90)].has((x, y)) { terms.push(("forge", 1.0)) }
+    for (word, _) in streets.filter(street => street.1.has(y)) { terms.push((word, 1.0)) }
+    for (word, _) in avenues.filter(avenue => avenue.1.has(x)) { terms.push((word, 1.0)) }
     index.put(Item { id, position: Point { x: F64(x), y: F64(y) }, terms })
   }
 
@@ -34,4 +47,44 @@ test "nothing beyond the limit is scored" {
   query = Query { ..from_the_middle([preferred("shop"), preferred("kiln")]), distance_limit: 5.0 }
   expect read_all(index, query) == (81, 81)
   expect read_all(index, Query { ..query, near: Point { x: 5000.0, y: 5000.0 } }) == (0, 0)
+}
+
+fn any_of(words: [Str], is_required: Bool) -> QueryTerm {
+  list = words.map(word => alternative(word))
+  if is_required { required_any(list) } else { preferred_any(list) }
+}
+
+// The same lists, either all required or with a minimum that needs them all.
+fn needing(lists: [List<Str>], is_required: Bool) -> Query {
+  terms = lists.map(words => any_of(words, is_required))
+    + if is_required { [preferred("shop")] } else { [] }
+  Query { ..from_the_middle(terms), minimum: if is_required { 0 } else { lists.size } }
+}
+
+test "only the items that meet every list are scored, whether their words are rare or common" {
+  set_time_limit(120s)
+  index = grid()
+  cases: List<(List<List<Str>>, Int)> = [
+    ([["kiln", "forge"]], 5),
+    ([["kiln", "park"]], 483),
+    ([["mews", "lane"], ["quay", "kiln"]], 1),
+    ([["mews", "lane"], ["park", "green"]], 3),
+    ([["high", "forge"], ["park", "green"]], 9),
+    ([["shop", "shop"], ["kiln", "zebra"]], 3),
+    ([["shop", "park"], ["zebra", "okapi"]], 0),
+    ([["shop", "park"], []], 0),
+  ]
+  for (lists, count) in cases {
+    for is_required in [true, false] {
+      expect read_all(index, needing(lists, is_required)) == (count, count)
+    }
+  }
+}
+
+test "only the items that meet the minimum are scored" {
+  index = grid()
+  terms = ["kiln", "forge", "quay", "high", "park"].map(word => preferred(word))
+  for (minimum, count) in [(1, 1113), (2, 12), (3, 0), (6, 0)] {
+    expect read_all(index, Query { ..from_the_middle(terms), minimum }) == (count, count)
+  }
 }

@@ -196,6 +196,12 @@ proof fn a_group_is_high_enough(survey: Survey, number: Int) {
 
 // The items that have a rare term.
 
+spec fn has_every_goal(rare: RareItems, inquiry: Inquiry) -> Bool {
+  every number: Int {
+    if inquiry.goal(number) is some(goal) and goal.slot != nowhere { rare.has(number) }
+  }
+}
+
 spec fn Survey.is_in_chain(self, next: Int, index: Int) -> Bool {
   0 <= next <= @rare.links.size
     and (next == 0 or home_of(@rare.numbers[next - 1], @inquiry.root) == index)
