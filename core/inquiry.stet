@@ -65,26 +65,44 @@ pub inline fn Inquiry.bound_for(self, index: Int, leaf: Int?) -> Hit {
   for done, lead in @leads {
     invariant identical(text_score, text_bound(@leads, tops, done))
 
-    top = if leaf is some(at) {
-      lead.column_in(district).tops[at]
-    } else {
-      lead.district_tops[index]
-    }
-
-    text_score += lead.bound(top)
+    text_score += lead.bound(lead.top_in(district, index, leaf))
   }
 
-  extent = if leaf is some(at) { district.extents[at] } else { @root.extents[index] }
+  proof every_goal_is_housed(self)
+  prove every number: Int {
+    if @goal(number) is some(goal) and goal.is_in(index, leaf) and @has_no_rare_term(goal) {
+      goal.hit.text_score <= text_score <= 1e59
+    }
+  } by {
+    a_bound_is_no_lower(self, number, tops)
+  }
+
+  @best_hit_in(index, leaf, text_score)
+}
+
+// Returns a hit that's no worse than that of any item in a branch that has no more text score.
+pub inline fn Inquiry.best_hit_in(self, index: Int, leaf: Int?, text_score: F64) -> Hit {
+  claim every number: Int {
+    if @goal(number) is some(goal)
+        and goal.is_in(index, leaf)
+        and goal.hit.text_score <= text_score <= 1e59 {
+      result.is_no_worse_than(goal.hit)
+    }
+  }
+
+  extent = if leaf is some(at) { @root.districts[index].extents[at] } else { @root.extents[index] }
   distance = extent.area.distance_from(@scorer.origin)
   distance_score = @scorer.distance_score(distance)
   score = text_score + distance_score
   proof every_goal_is_housed(self)
   prove every number: Int {
-    if @goal(number) is some(goal) and goal.is_in(index, leaf) and @has_no_rare_term(goal) {
+    if @goal(number) is some(goal)
+        and goal.is_in(index, leaf)
+        and goal.hit.text_score <= text_score <= 1e59 {
       score >= goal.hit.score and distance <= goal.hit.distance and extent.least_id <= goal.hit.id
     }
   } by {
-    a_bound_is_no_lower(self, number, extent.area, tops)
+    an_area_scores_no_less(self, number, extent.area, text_score)
   }
 
   Hit { id: extent.least_id, score, text_score, distance_score, distance }

@@ -65,6 +65,13 @@ pub inline fn Lead.column_in(self, district: District) -> read Column {
   district.columns[@column]
 }
 
+// Its top level in a district, or in one of its leaves.
+pub inline fn Lead.top_in(self, district: District, index: Int, leaf: Int?) -> Level {
+  claim result == @top_of(district, index, leaf)
+
+  if leaf is some(at) { @column_in(district).tops[at] } else { @district_tops[index] }
+}
+
 // Starts loading the part of the column that's in use.
 pub inline fn Lead.prefetch(self, district: District) {
   column = @column_in(district)
@@ -104,7 +111,6 @@ pub spec fn Lead.summary_in(self, district: District) -> Column {
   if @column < district.columns.size { district.columns[@column] } else { Column {} }
 }
 
-// Its top level in a district, or in one of its leaves.
 pub spec fn Lead.top_of(self, district: District, index: Int, leaf: Int?) -> Level {
   (if leaf is some(at) { @summary_in(district).tops.get(at) } else { @district_tops.get(index) })
     else 0

@@ -9,6 +9,7 @@ part lemmas/round
 
 import masks
 import sorted/numbers { sort_u64s }
+import ./cap { Cap }
 import ./district { Extent, Place, bits_of, capacity, leaf_count, leaf_size, nobody }
 import ./estimate { Row, greater, nothing, row_size }
 import ./geometry { an_area_is_no_further }
@@ -37,6 +38,7 @@ const few_in_a_district = 32
 pub type Survey {
   pub readonly inquiry: Inquiry,
   rare: RareItems,
+  cap: Cap?,
   quotas: List<Quota>,
   // No item is a result without one of the rare terms.
   needs_a_rare_term: Bool,
@@ -56,6 +58,7 @@ internal simd fn Survey.new(root: Root, store: Store, take scorer: Scorer) -> Su
 
   inquiry = Inquiry.new(root, store, scorer)
   rare = RareItems.new(inquiry)
+  cap = Cap.of(root, inquiry)
   quotas = quotas_for(root, inquiry)
   needs_a_rare_term = rare.is_any_required or quotas.any(quota => quota.needs_a_rare_term())
   row_count = root.extents.size.ceil_div(row_size)
@@ -74,7 +77,7 @@ internal simd fn Survey.new(root: Root, store: Store, take scorer: Scorer) -> Su
     estimates.push(with_common_terms(row, at * row_size, extents.size, inquiry))
   }
 
-  Survey { inquiry, rare, quotas, needs_a_rare_term, squared_distances, nearness, estimates }
+  Survey { inquiry, rare, cap, quotas, needs_a_rare_term, squared_distances, nearness, estimates }
 }
 
 // Returns the squared distances to a row of branches, and estimates of their best distance scores.
@@ -358,6 +361,11 @@ inline fn Survey.take_rare_items(self, edit shortlist: Shortlist, index: Int) {
     and @is_untouched(shortlist, 2 * index + 1, 0, capacity)
   claim @has_visited(shortlist, old shortlist, 2 * index + 1, 0, capacity)
 
+  if @cap is some(cap)
+      and not cap.may_beat(shortlist.best.floor, @inquiry, index, none, with_rare: true) {
+    return
+  }
+
   (rest, nearness) = (at_district(@estimates, index), at_district(@nearness, index))
   proof a_threshold_is_safe(shortlist, @inquiry)
   var next = @rare.first_links[index]
@@ -419,6 +427,10 @@ inline fn Survey.is_worth_opening(self, floor: Hit, estimate: F32, index: Int, l
         and @inquiry.has_no_rare_term(goal) {
       floor.is_no_worse_than(goal.hit)
     }
+  }
+
+  if @cap is some(cap) {
+    return cap.may_beat(floor, @inquiry, index, leaf, with_rare: false)
   }
 
   @inquiry.estimator.is_well_above(estimate, floor.score)

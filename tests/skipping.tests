@@ -88,3 +88,27 @@ test "only the items that meet the minimum are scored" {
     expect read_all(index, Query { ..from_the_middle(terms), minimum }) == (count, count)
   }
 }
+
+test "the first page of a list doesn't score all the items that have several of its words" {
+  set_time_limit(120s)
+  var index = Index.new()
+  for id in 0..side * side {
+    var terms: List<(Text, F64)> = [("shop", 0.7), ("store", 0.7)]
+    if id % 150 == 0 { terms += [("kiln", 1.0), ("oven", 1.0)] }
+    index.put(Item { id, position: Point { x: F64(id % side), y: F64(id / side) }, terms })
+  }
+
+  // The first two words are in all 25,600 items, and the others are in 171.
+  cases: List<(List<Str>, Int)> = [
+    (["shop", "store"], 300),
+    (["shop", "shop"], 300),
+    (["kiln", "oven"], 85),
+    (["shop", "kiln"], 300),
+  ]
+  for (words, most) in cases {
+    for is_required in [true, false] {
+      var results = index.search(from_the_middle([any_of(words, is_required)]))
+      expect results.top(10).size == 10 and results.items_scored <= most
+    }
+  }
+}

@@ -92,23 +92,16 @@ proof fn only_the_common_terms_count(root: Root, terms: [Wanted], goal: Goal) {
   )
 }
 
-proof fn a_bound_is_no_lower(inquiry: Inquiry, number: Int, area: Area, tops: [Level]) {
-  spec distance = area.distance_from(inquiry.scorer.origin)
-  spec text = text_bound(inquiry.leads, tops, tops.size)
-
+proof fn a_bound_is_no_lower(inquiry: Inquiry, number: Int, tops: [Level]) {
   require inquiry.leads.size == tops.size
-
   claim if inquiry.goal(number) is some(goal)
       and inquiry.has_no_rare_term(goal)
-      and area.encloses(Area.at(goal.entry.position))
       and every at, lead in inquiry.leads { lead.allows_for(goal, tops[at]) } {
-    text + inquiry.scorer.distance_score(distance) >= goal.hit.score
-      and distance <= goal.hit.distance
+    goal.hit.text_score <= text_bound(inquiry.leads, tops, tops.size) <= 1e59
   }
 
   goal = inquiry.goal(number) else return
   if not (inquiry.has_no_rare_term(goal)
-      and area.encloses(Area.at(goal.entry.position))
       and every at, lead in inquiry.leads { lead.allows_for(goal, tops[at]) }) {
     return
   }
@@ -116,6 +109,22 @@ proof fn a_bound_is_no_lower(inquiry: Inquiry, number: Int, area: Area, tops: [L
   only_the_common_terms_count(inquiry.root, inquiry.scorer.terms, goal)
   a_text_bound_is_no_lower(inquiry.leads, tops, tops.size, goal)
   prove identical(terms_of(inquiry.leads)[..tops.size], terms_of(inquiry.leads))
+}
+
+proof fn an_area_scores_no_less(inquiry: Inquiry, number: Int, area: Area, text: F64) {
+  spec distance = area.distance_from(inquiry.scorer.origin)
+  claim if inquiry.goal(number) is some(goal)
+      and area.encloses(Area.at(goal.entry.position))
+      and goal.hit.text_score <= text <= 1e59 {
+    text + inquiry.scorer.distance_score(distance) >= goal.hit.score
+      and distance <= goal.hit.distance
+  }
+
+  goal = inquiry.goal(number) else return
+  if not (area.encloses(Area.at(goal.entry.position)) and goal.hit.text_score <= text <= 1e59) {
+    return
+  }
+
   enclosing_is_no_further(area, Area.at(goal.entry.position), inquiry.scorer.origin)
   better_parts_score_no_less(inquiry.scorer, goal.hit.text_score, text, distance, goal.hit.distance)
 }
