@@ -6,8 +6,8 @@ part lemmas/index
 import masks
 import ../nearby {
   Alternative, Falloff, Item, Point, Problem, Query, QueryTerm, are_valid, best_product_for,
-  has_required_words, have_valid_weights, is_hit_for, is_in_range, is_in_the_plane, is_match, meets,
-  position_at, text_score_for, weight_in,
+  has_no_excluded_word, has_required_words, have_valid_weights, is_hit_for, is_in_range,
+  is_in_the_plane, is_match, meets, position_at, text_score_for, weight_in,
 }
 import ./entry { Entry, TermId, Weight, Weights }
 import ./falloff as curves { Curve, HalfDistance }
@@ -211,9 +211,10 @@ fn scorer_for(query: Query, known: Vocabulary) -> Scorer fails Problem {
   claim succeeds == is_in_range(query)
   claim if succeeds { is_for(result, query, known.words) }
 
+  excluded = Set.of(query.excluded)
   var scorer = Scorer.new(
     checked_position(query.near),
-    query.terms.map(term => clause_for(term, known)),
+    query.terms.map(term => clause_for(term, excluded, known)),
     checked_falloff(query.falloff),
     Weight.of(query.distance_weight) else fail :bad_distance_weight,
   )
@@ -224,22 +225,25 @@ fn scorer_for(query: Query, known: Vocabulary) -> Scorer fails Problem {
   scorer
 }
 
-fn clause_for(term: QueryTerm, known: Vocabulary) -> Clause fails Problem {
+fn clause_for(term: QueryTerm, excluded: Set<Text>, known: Vocabulary) -> Clause fails Problem {
   proved require known.is_valid()
   claim succeeds == have_valid_weights(term.words())
-  claim if succeeds { is_clause_for(result, term, known.words) }
+  claim if succeeds { is_clause_for(result, term, excluded.keys(), known.words) }
 
   choices: List<Choice> = if term.alternatives is some(list) {
-    list.map(each => choice_for(each.word, each.weight, known))
+    list.map(each => choice_for(each.word, each.weight, excluded, known))
   } else {
-    [choice_for(term.word, term.weight, known)]
+    [choice_for(term.word, term.weight, excluded, known)]
   }
 
   Clause { choices, is_required: term.is_required }
 }
 
-inline fn choice_for(word: Str, weight: F64, known: Vocabulary) -> Choice fails Problem {
-  Choice { term: known.find(word), weight: checked_weight(word, weight) }
+// No result has an excluded word, so it's left without an id, and draws no search to its items.
+inline fn choice_for(word: Str, weight: F64, excluded: Set<Text>, known: Vocabulary) -> Choice
+    fails Problem {
+  term = if excluded.has(word) { none } else { known.find(word) }
+  Choice { term, weight: checked_weight(word, weight) }
 }
 
 fn checked_falloff(falloff: Falloff) -> curves.Falloff fails Problem {

@@ -112,3 +112,10 @@ test "the first page of a list doesn't score all the items that have several of 
     }
   }
 }
+
+test "a term's word that's also excluded doesn't have its items scored" {
+  index = grid()
+  query = Query { ..from_the_middle([any_of(["high"], true)]), excluded: ["high"] }
+  expect read_all(index, query) == (0, 0)
+  expect read_all(index, Query { ..query, terms: [any_of(["high", "kiln"], true)] }) == (3, 3)
+}

@@ -56,24 +56,39 @@ spec fn is_for(scorer: Scorer, query: Query, words: [Text]) -> Bool {
     and scorer.falloff.curve == query.falloff.curve()
     and identical(F64(scorer.falloff.half_distance), query.falloff.half_distance())
     and identical(scorer.distance_limit.map(limit => F64(limit)), query.distance_limit)
-    and are_clauses_for(scorer.clauses, query.terms, words)
+    and are_clauses_for(scorer.clauses, query.terms, query.excluded, words)
     and scorer.minimum == query.minimum
     and scorer.excluded.size == query.excluded.size
     and every at, word in query.excluded { is_term_for(words, word, scorer.excluded[at]) }
 }
 
-spec fn are_clauses_for(clauses: [Clause], terms: [QueryTerm], words: [Text]) -> Bool {
-  clauses.size == terms.size and every at, term in terms { is_clause_for(clauses[at], term, words) }
+spec fn are_clauses_for(
+  clauses: [Clause],
+  terms: [QueryTerm],
+  excluded: [Text],
+  words: [Text],
+) -> Bool {
+  clauses.size == terms.size
+    and every at, term in terms { is_clause_for(clauses[at], term, excluded, words) }
 }
 
-spec fn is_clause_for(clause: Clause, term: QueryTerm, words: [Text]) -> Bool {
-  clause.is_required == term.is_required and are_choices_for(clause.choices, term.words(), words)
+spec fn is_clause_for(clause: Clause, term: QueryTerm, excluded: [Text], words: [Text]) -> Bool {
+  clause.is_required == term.is_required
+    and are_choices_for(clause.choices, term.words(), excluded, words)
 }
 
-spec fn are_choices_for(choices: [Choice], given: [Alternative], words: [Text]) -> Bool {
+spec fn are_choices_for(
+  choices: [Choice],
+  given: [Alternative],
+  excluded: [Text],
+  words: [Text],
+) -> Bool {
   choices.size == given.size and every at, each in given {
-    is_term_for(words, each.word, choices[at].term)
-      and identical(F64(choices[at].weight), each.weight)
+    (if excluded.has(each.word) {
+      choices[at].term is none
+    } else {
+      is_term_for(words, each.word, choices[at].term)
+    }) and identical(F64(choices[at].weight), each.weight)
   }
 }
 
@@ -82,11 +97,13 @@ proof fn words_score_as_their_terms(
   item: Item,
   clauses: [Clause],
   terms: [QueryTerm],
+  excluded: [Text],
   words: [Text],
 ) {
   require has_no_repeats(words),
     has_terms(weights, item.terms, words),
-    are_clauses_for(clauses, terms, words)
+    are_clauses_for(clauses, terms, excluded, words)
+  require every word in excluded { weight_in(item, word) is none }
   claim identical(sum_of_best(clauses, weights), text_score_for(item, terms))
   claim every at, term in terms { clauses[at].is_met_by(weights) == meets(item, term) }
   claim preferred_met(clauses, weights)
@@ -94,8 +111,15 @@ proof fn words_score_as_their_terms(
 
   if terms.size == 0 { return }
   last = terms.size - 1
-  words_score_as_their_terms(weights, item, clauses[..last], terms[..last], words)
-  words_score_as_their_choices(weights, item, clauses[last].choices, terms[last].words(), words)
+  words_score_as_their_terms(weights, item, clauses[..last], terms[..last], excluded, words)
+  words_score_as_their_choices(
+    weights,
+    item,
+    clauses[last].choices,
+    terms[last].words(),
+    excluded,
+    words,
+  )
 }
 
 proof fn words_score_as_their_choices(
@@ -103,11 +127,13 @@ proof fn words_score_as_their_choices(
   item: Item,
   choices: [Choice],
   given: [Alternative],
+  excluded: [Text],
   words: [Text],
 ) {
   require has_no_repeats(words),
     has_terms(weights, item.terms, words),
-    are_choices_for(choices, given, words)
+    are_choices_for(choices, given, excluded, words)
+  require every word in excluded { weight_in(item, word) is none }
   claim identical(best_product(choices, weights), best_product_for(item, given))
   claim every at, each in given {
     (choices[at].weight_in(weights) is none) == (weight_in(item, each.word) is none)
@@ -115,7 +141,7 @@ proof fn words_score_as_their_choices(
 
   if given.size == 0 { return }
   last = given.size - 1
-  words_score_as_their_choices(weights, item, choices[..last], given[..last], words)
+  words_score_as_their_choices(weights, item, choices[..last], given[..last], excluded, words)
 }
 
 proof fn an_entry_scores_as_its_item(
@@ -129,7 +155,15 @@ proof fn an_entry_scores_as_its_item(
   claim (scorer.hit(entry) is not none) == is_match(item, query)
   claim if scorer.hit(entry) is some(hit) { is_hit_for(hit, item, query) }
 
-  words_score_as_their_terms(entry.weights, item, scorer.clauses, query.terms, words)
+  prove every at, word in query.excluded {
+    (scorer.excluded[at] is some(term) and entry.weights.has(term))
+      == (weight_in(item, word) is not none)
+  }
+
+  if not has_no_excluded_word(item, query) { return }
+  words_score_as_their_terms(
+    entry.weights, item, scorer.clauses, query.terms, query.excluded, words,
+  )
 
   prove meets_required(scorer.clauses, entry.weights) == has_required_words(item, query)
   prove identical(position_at(item.position), some(entry.position))
