@@ -14,15 +14,14 @@ pub type Cap { parts: List<Part> }
 // A clause's common terms, and the most that any of its rare ones adds to a score.
 data Part { leads: List<Lead>, rare: F64 }
 
-// Returns none if no clause has several words, since the estimates are then as good.
+// Returns none if every clause is a single word, since the estimates are then as good.
 pub fn Cap.of(root: Root, inquiry: Inquiry) -> Cap? {
   from root
 
-  clauses = inquiry.scorer.clauses
-  if clauses.all(clause => clause.choices.size <= 1) { return none }
+  if not inquiry.scorer.has_lists { return none }
 
   var parts = List<Part>()
-  for clause in clauses { parts.push(part_for(root, clause)) }
+  for clause in inquiry.scorer.clauses { parts.push(part_for(root, clause)) }
   Cap { parts }
 }
 

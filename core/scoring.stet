@@ -21,6 +21,8 @@ pub type Scorer {
   // Every clause's choices, one after another. Estimates add all of these up, which is never less
   // than adding each clause's best.
   pub readonly terms: List<Wanted>,
+  // Some clause has several choices, or none.
+  pub readonly has_lists: Bool,
   pub falloff: Falloff,
   pub distance_weight: Weight,
   pub distance_limit: Distance? = none,
@@ -28,6 +30,7 @@ pub type Scorer {
   pub minimum: Int = 0,
 }
   claim identical(@terms, terms_in(@clauses))
+  claim @has_lists or every clause in @clauses { clause.choices.size == 1 }
 
 pub fn Scorer.new(
   origin: Position,
@@ -47,7 +50,8 @@ pub fn Scorer.new(
     }
   }
 
-  Scorer { origin, clauses, terms, falloff, distance_weight }
+  has_lists = clauses.any(clause => clause.choices.size != 1)
+  Scorer { origin, clauses, terms, has_lists, falloff, distance_weight }
 }
 
 // A word is only required if nothing else can meet its clause.
@@ -109,7 +113,14 @@ pub fn Scorer.hit(self, entry: Entry) -> Hit? {
     return none
   }
 
-  text_score = try text_score_of(@clauses, @minimum, entry.weights)
+  // Most queries are of single words, which the simpler loop scores in half the time.
+  text_score = try if @has_lists or @minimum > 0 {
+    text_score_by_clauses(@clauses, @minimum, entry.weights)
+  } else {
+    proof single_choices_score_as_their_terms(@clauses, entry.weights)
+    text_score_of(@terms, entry.weights)
+  }
+
   distance = Area.at(entry.position).distance_from(@origin)
   if @distance_limit is some(limit) and distance > limit { return none }
   distance_score = @distance_score(distance)
@@ -127,8 +138,27 @@ pub inline fn Scorer.reaches(self, area: Area) -> Bool {
   area.distance_from(@origin) <= limit
 }
 
+// Returns none if a required term is missing.
+fn text_score_of(terms: [Wanted], weights: Weights) -> F64? {
+  claim never panics
+  claim terminates
+  claim (result is not none) == has_required(terms, weights)
+  claim if result is some(sum) { identical(sum, weighted_sum(terms, weights)) }
+
+  var total = 0.0
+  for wanted in terms {
+    if wanted.weight_in(weights) is some(weight) {
+      total += wanted.weight * weight
+    } else if wanted.is_required {
+      return none
+    }
+  }
+
+  total
+}
+
 // Returns none if a required clause isn't met, or too few of the others are.
-fn text_score_of(clauses: [Clause], minimum: Int, weights: Weights) -> F64? {
+fn text_score_by_clauses(clauses: [Clause], minimum: Int, weights: Weights) -> F64? {
   claim never panics
   claim terminates
   claim (result is not none)

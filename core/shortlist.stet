@@ -346,7 +346,7 @@ simd fn Shortlist.locate(edit self, inquiry: Inquiry) {
   @candidates.clear()
 }
 
-// Makes a candidate a finalist.
+// Makes a candidate a finalist, unless it's beyond the distance limit.
 inline fn Shortlist.promote(edit self, inquiry: Inquiry, at: Int, nearness: F32) {
   spec candidate = (old @candidates)[at]
   spec number = inquiry.number_at(candidate.district, candidate.place)
@@ -357,6 +357,9 @@ inline fn Shortlist.promote(edit self, inquiry: Inquiry, at: Int, nearness: F32)
   claim @is_valid_from(inquiry, 0, at + 1, 0) and @has_gained(old self, nobody)
 
   member = inquiry.root.districts[@candidates[at].district].members[@candidates[at].place]
+  proof a_goal_is_in_reach(inquiry, number, Area.at(member.position))
+  if not inquiry.scorer.reaches(Area.at(member.position)) { return }
+
   inquiry.store.prefetch_record(member.number)
   @stages = proof_only(moved(@stages, member.number, :finalist(@finalists.size)))
   @finalists.push(Finalist { position: member.position, number: member.number, nearness })
@@ -433,10 +436,9 @@ inline fn Candidate.weighed(self, inquiry: Inquiry) -> (F64, F32, Bool) {
     the_parts_are_enough(inquiry, goal)
     a_position_is_no_further(member.position, inquiry.scorer.origin)
     a_square_is_near_enough(inquiry, number, square)
-    a_goal_is_in_reach(inquiry, number, Area.at(member.position))
   }
 
-  (square, lesser(text, @text), is_possible & inquiry.scorer.reaches(Area.at(member.position)))
+  (square, lesser(text, @text), is_possible)
 }
 
 // Reads each item's own weights.

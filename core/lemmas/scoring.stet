@@ -28,6 +28,21 @@ proof fn the_terms_allow_for_their_clauses(clauses: [Clause], weights: Weights) 
   )
 }
 
+proof fn single_choices_score_as_their_terms(clauses: [Clause], weights: Weights) {
+  spec sum = sum_of_best(clauses, weights)
+
+  require every clause in clauses { clause.choices.size == 1 }
+
+  claim identical(sum, weighted_sum(terms_in(clauses), weights))
+  claim identical(sum + 0.0, sum) and sum >= 0.0
+  claim meets_required(clauses, weights) == has_required(terms_in(clauses), weights)
+
+  last = clauses.last() else return
+  earlier = clauses[..clauses.size - 1]
+  single_choices_score_as_their_terms(earlier, weights)
+  prove identical(terms_in(clauses), terms_in(earlier) + [last.wanted_for(last.choices[0])])
+}
+
 proof fn a_sum_is_no_less_than_its_best(
   sum: F64,
   earlier: [Wanted],
