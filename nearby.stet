@@ -193,6 +193,7 @@ pub spec fn is_within_the_limit(item: Item, query: Query) -> Bool {
 
 // The item should be one of the query's results.
 pub spec fn is_match(item: Item, query: Query) -> Bool {
+  opaque
   has_required_words(item, query)
     and meets_the_minimum(item, query)
     and has_no_excluded_word(item, query)

@@ -97,9 +97,11 @@ pub fn other_changes_never_lose_an_item(
 
   var results = index.search(query)
   prove if is_match(item, query) {
-    any hit: Hit {
-      hit.id == item.id and results.has_left(hit) and is_hit_for(hit, item, query)
-    }
+    any hit: Hit { hit.id == item.id and results.has_left(hit) }
+  }
+
+  prove every hit: Hit {
+    if hit.id == item.id and results.has_left(hit) { is_hit_for(hit, item, query) }
   }
 
   results.top(count)

@@ -1,12 +1,18 @@
 // Bounds the text score of a query that has alternatives. The estimates add up all of a clause's
 // words, so where items have several of them, the estimates alone would rule out no branch.
 
+part lemmas/cap
+
+import ./district { District }
+import ./entry { Weight }
 import ./goal { Goal }
-import ./inquiry { Inquiry }
-import ./lead { Lead, leads_of }
-import ./level { Level, ceiling_of }
-import ./root { Root, nowhere }
-import ./scoring { Choice, Clause, Hit }
+import ./inquiry { Inquiry, a_choice_is_summarized }
+import ./lead { Lead, a_bound_is_in_range, are_leads_of, leads_of }
+import ./level { Level, ceiling_of, ceilings_rise, reaches }
+import ./root { Posting, Root, nowhere }
+import ./scoring {
+  Choice, Clause, Hit, best_product, more_sums_to_more, product_rises, sum_of_best,
+}
 
 // It has a part for each clause, in the query's order.
 pub type Cap { parts: List<Part> }
@@ -14,32 +20,57 @@ pub type Cap { parts: List<Part> }
 // A clause's common terms, and the most that any of its rare ones adds to a score.
 data Part { leads: List<Lead>, rare: F64 }
 
+pub spec fn Cap.is_for(self, inquiry: Inquiry) -> Bool {
+  opaque
+  are_for(@parts, inquiry.root, inquiry.scorer.clauses)
+}
+
 // Returns none if every clause is a single word, since the estimates are then as good.
 pub fn Cap.of(root: Root, inquiry: Inquiry) -> Cap? {
   from root
+  proved require identical(root, inquiry.root)
+  claim if result is some(cap) { cap.is_for(inquiry) }
 
   if not inquiry.scorer.has_lists { return none }
 
   var parts = List<Part>()
-  for clause in inquiry.scorer.clauses { parts.push(part_for(root, clause)) }
+  for done, clause in inquiry.scorer.clauses {
+    invariant are_for(parts, root, inquiry.scorer.clauses[..done])
+
+    parts.push(part_for(root, clause))
+  }
+
   Cap { parts }
 }
 
 fn part_for(root: Root, clause: Clause) -> Part {
   from root
+  claim result.is_for(root, clause)
 
   var rare = 0.0
-  for choice in clause.choices {
-    rare = max(rare, choice.weight * heaviest_posted(root, choice))
+  for done, choice in clause.choices {
+    invariant 0.0 <= rare <= 2e40
+    invariant every each in clause.choices[..done] { is_over_postings(rare, root, each) }
+
+    heaviest = heaviest_of(root.postings_of(choice.term))
+    proof the_heaviest_is_over_postings(root, choice, heaviest)
+    rare = max(rare, choice.weight * heaviest)
   }
 
   Part { leads: leads_of(root, clause), rare }
 }
 
 // No item has a rare term at a greater weight.
-fn heaviest_posted(root: Root, choice: Choice) -> F64 {
+fn heaviest_of(postings: [Posting]) -> Weight {
+  claim are_no_heavier(postings, result)
+
   var top: Level = 0
-  for posting in root.postings_of(choice.term) { top = max(top, posting.level) }
+  for posting in postings { top = max(top, posting.level) }
+  proof ceilings_rise(top, top)
+  prove every posting in postings { ceiling_of(posting.level) <= ceiling_of(top) } by {
+    ceilings_rise(posting.level, top)
+  }
+
   min(F64(ceiling_of(top)), 1e20)
 }
 
@@ -54,16 +85,67 @@ pub fn Cap.may_beat(
   leaf: Int?,
   with_rare: Bool,
 ) -> Bool {
+  proved require @is_for(inquiry) and floor.score >= -1.0 and floor.distance >= 0.0
+  claim result or every number: Int {
+    if inquiry.goal(number) is some(goal)
+        and is_asked_about(inquiry, goal, index, leaf, with_rare) {
+      floor.is_no_worse_than(goal.hit)
+    }
+  }
+
+  spec clauses = inquiry.scorer.clauses
   district = inquiry.root.districts[index]
   var total = 0.0
-  for part in @parts {
-    var best = if with_rare { part.rare } else { 0.0 }
-    for lead in part.leads {
-      best = max(best, lead.bound(lead.top_in(district, index, leaf)))
+  for done, part in @parts {
+    invariant every number: Int {
+      if inquiry.goal(number) is some(goal)
+          and is_asked_about(inquiry, goal, index, leaf, with_rare) {
+        0.0 <= sum_of_best(clauses[..done], goal.entry.weights) <= total <= 1e59
+      }
+    }
+
+    best = part.best_in(district, index, leaf, with_rare)
+    prove every number: Int {
+      if inquiry.goal(number) is some(goal)
+          and is_asked_about(inquiry, goal, index, leaf, with_rare) {
+        0.0 <= sum_of_best(clauses[..done + 1], goal.entry.weights) <= total + best <= 1e59
+      }
+    } by {
+      a_part_is_no_lower(inquiry, number, done, part, index, leaf, with_rare, total, best)
     }
 
     total += best
   }
 
+  prove identical(clauses[..clauses.size], clauses)
   inquiry.best_hit_in(index, leaf, total).ranks_above(floor)
+}
+
+inline fn Part.best_in(self, district: District, index: Int, leaf: Int?, with_rare: Bool) -> F64 {
+  proved require 0.0 <= @rare <= 2e40
+  claim @is_no_more_than(result, district, index, leaf, with_rare)
+
+  var best = if with_rare { @rare } else { 0.0 }
+  for done, lead in @leads {
+    invariant 0.0 <= best <= 2e40 and (best >= @rare or not with_rare)
+    invariant every each in @leads[..done] {
+      best >= each.bound(each.top_of(district, index, leaf))
+    }
+
+    top = lead.top_in(district, index, leaf)
+    proof a_bound_is_in_range(lead, top)
+    best = max(best, lead.bound(top))
+  }
+
+  best
+}
+
+pub spec fn is_asked_about(
+  inquiry: Inquiry,
+  goal: Goal,
+  index: Int,
+  leaf: Int?,
+  with_rare: Bool,
+) -> Bool {
+  goal.is_in(index, leaf) and (with_rare or inquiry.has_no_rare_term(goal))
 }

@@ -7,13 +7,13 @@ import ./entry { Entry, Weights }
 import ./estimate { Estimator, a_distance_score_is_close, no_distance_score_is_better }
 import ./geometry { Area, Distance, Position, enclosing_is_no_further, is_no_further }
 import ./goal { Goal, goal_for, is_common, is_rare }
-import ./lead { Lead, a_lead_serves_every_goal, points_of }
+import ./lead { Lead, a_lead_serves_every_goal, are_leads_of, points_of }
 import ./level { Level }
 import ./points { a_close_estimate_loses_little, is_close, points, rounding, whole }
-import ./root { Root, are_stored, nowhere }
+import ./root { Root, are_stored, has_posting, nowhere }
 import ./scoring {
-  Clause, Hit, Scorer, Wanted, are_in_order, better_parts_score_no_less, is_among, sum_rises,
-  weighted_sum,
+  Clause, Hit, Scorer, Wanted, are_in_order, better_parts_score_no_less, every_choice_is_a_term,
+  is_among, sum_rises, weighted_sum,
 }
 import ./store { Number, Store }
 
@@ -338,4 +338,43 @@ pub proof fn every_goal_is_housed(inquiry: Inquiry) {
   } by {
     a_goal_is_housed(inquiry, number)
   }
+}
+
+// If the item has one of a clause's words, either a lead or a posting tells of it.
+pub proof fn a_choice_is_summarized(
+  inquiry: Inquiry,
+  number: Int,
+  clause: Clause,
+  at: Int,
+  leads: [Lead],
+) {
+  spec choice = clause.choices[at]
+
+  require 0 <= at < clause.choices.size
+  require inquiry.has_clause(clause), are_leads_of(leads, inquiry.root, clause)
+
+  claim if inquiry.goal(number) is some(goal)
+      and goal.slot != nowhere
+      and choice.weight_in(goal.entry.weights) is some(weight) {
+    if is_common(inquiry.root, clause.wanted_for(choice)) {
+      any lead in leads {
+        identical(lead.wanted, clause.wanted_for(choice))
+          and lead.serves(goal, inquiry.root.districts[goal.index()])
+      }
+    } else {
+      has_posting(inquiry.root.posted(choice.term), number, weight)
+        and not inquiry.has_no_rare_term(goal)
+    }
+  }
+
+  goal = inquiry.goal(number) else return
+  term = choice.term else return
+  if goal.slot == nowhere { return }
+  nth = inquiry.scorer.clauses.find_where(each => identical(each, clause)) else return
+  every_choice_is_a_term(inquiry.scorer.clauses, nth, at)
+  prove inquiry.root.summarizes(number, term)
+  lead = leads.first_where(
+    each => identical(each.wanted, clause.wanted_for(choice)) and each.is_in(inquiry.root)
+  ) else return
+  a_lead_serves_every_goal(lead, inquiry.root, inquiry.scorer, number)
 }

@@ -54,6 +54,7 @@ pub fn Lead.of(root: Root, wanted: Wanted) -> Lead? {
 // Returns a lead for each of a clause's common terms.
 pub fn leads_of(root: Root, clause: Clause) -> List<Lead> {
   from root
+  claim are_leads_of(result, root, clause)
 
   clause.choices.filter_map(choice => Lead.of(root, clause.wanted_for(choice)))
 }

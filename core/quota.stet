@@ -5,11 +5,11 @@ part lemmas/quota
 
 import masks
 import ./district { District, Lanes, Place, leaf_count, leaf_size }
-import ./goal { Goal, is_common }
-import ./inquiry { Inquiry }
-import ./lead { Lead, leads_of }
+import ./goal { Goal }
+import ./inquiry { Inquiry, a_choice_is_summarized }
+import ./lead { Lead, are_leads_of, leads_of }
 import ./root { Posting, Root, nowhere }
-import ./scoring { Clause }
+import ./scoring { Choice, Clause }
 import ./store { Number }
 
 // A result has to meet at least `least` of the clauses that this was made from.
@@ -25,11 +25,21 @@ data Tally { count: Size, latest: Int }
 
 // It lets every result through.
 pub spec fn Quota.is_for(self, inquiry: Inquiry) -> Bool {
+  opaque
   every number: Int {
     if inquiry.goal(number) is some(goal) and goal.slot != nowhere {
       are_counted(@commons, @tallies, inquiry, number, goal, @least)
     }
   }
+}
+
+// The item in this place meets it by its common terms alone.
+pub spec fn Quota.is_met_at(self, district: District, place: Place) -> Bool {
+  count_at(@commons, district, place) >= @least
+}
+
+pub spec fn Quota.is_met_by(self, district: District, place: Place, number: Int) -> Bool {
+  count_at(@commons, district, place) + tally_of(@tallies, number) >= @least
 }
 
 // A required clause of one word needs no quota, since that word is required itself.
@@ -68,22 +78,56 @@ fn Quota.new(root: Root, inquiry: Inquiry, clauses: [Clause], least: Int) -> Quo
       }
     }
 
+    spec (earlier_commons, earlier_tallies) = (commons, tallies)
     leads = leads_of(root, clause)
+    spec own = leads
     if not leads.is_empty() { commons.push(leads) }
-    for choice in clause.choices {
-      count_once(edit tallies, root.postings_of(choice.term), done)
+    count_postings(edit tallies, root, clause.choices, done)
+
+    prove every number: Int {
+      if inquiry.goal(number) is some(goal) and goal.slot != nowhere {
+        are_counted(commons, tallies, inquiry, number, goal, met_by(goal, clauses[..done + 1]))
+      }
+    } by {
+      if inquiry.goal(number) is some(goal) and goal.slot != nowhere {
+        one_more_clause(goal, clauses, done)
+        a_clause_is_counted(
+          inquiry,
+          number,
+          clause,
+          own,
+          earlier_commons,
+          earlier_tallies,
+          tallies,
+          met_by(goal, clauses[..done]),
+        )
+      }
     }
   }
 
   Quota { least, commons, tallies }
 }
 
-// Counts a clause for each of these items, unless another of its words already has.
-fn count_once(edit tallies: Map<Number, Tally>, postings: [Posting], clause: Int) {
-  tallies.reserve(postings.size)
-  for posting in postings {
-    edit tally = tallies.get_or_insert(posting.number(), Tally { count: 0, latest: -1 })
-    if tally.latest != clause { tally = Tally { count: tally.count + 1, latest: clause } }
+// Counts the `nth` clause once for each item that has any of its rare terms.
+fn count_postings(edit tallies: Map<Number, Tally>, root: Root, choices: [Choice], nth: Size) {
+  proved require every _, tally in tallies { tally.latest < nth }
+  claim every _, tally in tallies { tally.latest <= nth }
+  claim have_counted(tallies, old tallies, root, choices)
+
+  for done, choice in choices {
+    invariant are_counting(tallies, old tallies, nth)
+    invariant every each in choices[..done] { have_reached(tallies, root.posted(each.term), nth) }
+
+    postings = root.postings_of(choice.term)
+    tallies.reserve(postings.size)
+    for at, posting in postings {
+      invariant are_counting(tallies, old tallies, nth)
+      invariant every each in choices[..done] { have_reached(tallies, root.posted(each.term), nth) }
+      invariant have_reached(tallies, postings[..at], nth)
+
+      edit tally = tallies.get_or_insert(posting.number(), Tally { count: 0, latest: -1 })
+      if tally.latest != nth { tally = Tally { count: tally.count + 1, latest: nth } }
+    }
   }
 }
 
@@ -93,11 +137,31 @@ pub fn Quota.needs_a_rare_term(self) -> Bool { @commons.size < @least }
 // Returns the lanes of a leaf whose items meet it by their common terms alone.
 pub inline fn Quota.lanes_in(self, district: District, leaf: Int) -> Lanes {
   require 0 <= leaf < leaf_count
+  claim every lane in 0..leaf_size {
+    if @is_met_at(district, leaf * leaf_size + lane) { has_bit(result, lane) }
+  }
 
   var counts = [u32(0); leaf_size]
-  for leads in @commons {
+  for done, leads in @commons {
+    invariant every lane in 0..leaf_size {
+      counts[lane] >= count_at(@commons[..done], district, leaf * leaf_size + lane)
+    }
+
+    spec before = counts
     having = lanes_with_any(leads, district, leaf)
-    for lane in 0..leaf_size { counts[lane] += u32(having & (1 << lane) != 0) }
+    for lane in 0..leaf_size {
+      invariant every each in 0..leaf_size {
+        counts[each] == before[each] + Int(each < lane and has_bit(having, each))
+      }
+
+      counts[lane] += u32(having & (1 << lane) != 0)
+    }
+
+    prove every lane in 0..leaf_size {
+      counts[lane] >= count_at(@commons[..done + 1], district, leaf * leaf_size + lane)
+    } by {
+      one_more_count(@commons, done, district, leaf * leaf_size + lane)
+    }
   }
 
   masks.bitmask_x32(lane => counts[lane] >= @least)
@@ -105,12 +169,44 @@ pub inline fn Quota.lanes_in(self, district: District, leaf: Int) -> Lanes {
 
 // Says whether the item in this place may meet it, by terms of either kind.
 pub fn Quota.admits(self, district: District, place: Place) -> Bool {
-  common = @commons.count(leads => leads.any(lead => lead.column_in(district).has(place)))
+  claim if @is_met_by(district, place, district.members[place].number) { result }
+
+  var common = 0
+  for done, leads in @commons {
+    invariant common >= count_at(@commons[..done], district, place)
+
+    proof one_more_count(@commons, done, district, place)
+    if leads.any(lead => lead.column_in(district).has(place)) { common += 1 }
+  }
+
   common + (@tallies.get(district.members[place].number)?.count else 0) >= @least
 }
 
 inline fn lanes_with_any(leads: [Lead], district: District, leaf: Int) -> Lanes {
+  require 0 <= leaf < leaf_count
+  claim every lane in 0..leaf_size {
+    if is_any_at(leads, district, leaf * leaf_size + lane) { has_bit(result, lane) }
+  }
+
   var lanes: Lanes = 0
-  for lead in leads { lanes |= lead.column_in(district).lanes[leaf] }
+  for done, lead in leads {
+    invariant every lane in 0..leaf_size {
+      if is_any_at(leads[..done], district, leaf * leaf_size + lane) { has_bit(lanes, lane) }
+    }
+
+    lanes |= lead.column_in(district).lanes[leaf]
+  }
+
   lanes
+}
+
+pub proof fn a_goal_meets_its_quota(quota: Quota, inquiry: Inquiry, number: Int) {
+  require quota.is_for(inquiry)
+  claim if inquiry.goal(number) is some(goal) and goal.slot != nowhere {
+    district = inquiry.root.districts[goal.index()]
+    quota.is_met_by(district, goal.place(), number)
+      and if inquiry.has_no_rare_term(goal) {
+        quota.is_met_at(district, goal.place()) and not quota.needs_a_rare_term()
+      }
+  }
 }

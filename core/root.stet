@@ -146,6 +146,8 @@ pub inline fn Root.column_of(self, term: TermId) -> u32 {
 
 // There are none unless the term is rare.
 pub fn Root.postings_of(self, term: TermId?) -> [Posting] {
+  claim identical(result, @posted(term))
+
   if term is some(id) { @postings[id] } else { [] }
 }
 

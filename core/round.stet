@@ -19,7 +19,7 @@ import ./inquiry {
 }
 import ./lead { Lead, points_of }
 import ./points { a_higher_estimate_is_worth_more, a_sum_loses_little }
-import ./quota { Quota, quotas_for }
+import ./quota { Quota, a_goal_meets_its_quota, quotas_for }
 import ./rank { Rank, a_lower_rank_has_no_higher_estimate, estimate_of, index_of, rank_of }
 import ./rare { RareItems, home_of, is_latest }
 import ./root { Root, are_stored, district_of, nowhere, place_of }
@@ -48,6 +48,7 @@ pub type Survey {
   estimates: List<Row>,
 }
   claim @rare.is_for(@inquiry) and every quota in @quotas { quota.is_for(@inquiry) }
+  claim if @cap is some(cap) { cap.is_for(@inquiry) }
   claim if @needs_a_rare_term { has_every_goal(@rare, @inquiry) }
   claim @estimates.size == (@inquiry.root.districts.size + row_size - 1) / row_size
   claim are_high_enough(@nearness, @estimates, @inquiry)
@@ -61,6 +62,10 @@ internal simd fn Survey.new(root: Root, store: Store, take scorer: Scorer) -> Su
   cap = Cap.of(root, inquiry)
   quotas = quotas_for(root, inquiry)
   needs_a_rare_term = rare.is_any_required or quotas.any(quota => quota.needs_a_rare_term())
+  proof if quotas.first_where(quota => quota.needs_a_rare_term()) is some(quota) {
+    no_goal_is_without_a_rare_term(quota, rare, inquiry)
+  }
+
   row_count = root.extents.size.ceil_div(row_size)
   var squared_distances = List<Row>(), nearness = List<Row>(), estimates = List<Row>()
   squared_distances.reserve(row_count)
@@ -389,13 +394,25 @@ inline fn Survey.take_rare_items(self, edit shortlist: Shortlist, index: Int) {
 
     link = @rare.links[next - 1]
     proof a_link_is_high_enough(self, next - 1, index)
-    if link.estimate + rest >= shortlist.best.threshold
-        and @quotas.all(quota => quota.admits(@inquiry.root.districts[index], Place(link.place))) {
+    if link.estimate + rest >= shortlist.best.threshold and @may_qualify(index, Place(link.place)) {
       shortlist.add_rare(@inquiry, index, Place(link.place), link.estimate, nearness)
     }
 
     next = link.next
   }
+}
+
+// Says whether the item in this place may meet every quota.
+inline fn Survey.may_qualify(self, index: Int, place: Place) -> Bool {
+  spec number = @inquiry.number_at(index, place)
+  claim result or @inquiry.goal(number) is none
+
+  for quota in @quotas {
+    proof a_goal_meets_its_quota(quota, @inquiry, number)
+    if not quota.admits(@inquiry.root.districts[index], place) { return false }
+  }
+
+  true
 }
 
 inline fn Survey.leave_out_rare_items(self, edit sifted: Sifted, index: Int) {
@@ -452,7 +469,7 @@ simd fn Survey.open(self, edit shortlist: Shortlist, edit sifted: Sifted, index:
   if not @is_worth_opening(shortlist.best.floor, estimate, index, none) { return }
 
   sifted.sift(@inquiry, index, nearness, shortlist.best.threshold)
-  for quota in @quotas { hold_to(quota, edit sifted, @inquiry, index) }
+  if not @quotas.is_empty() { @hold_to_quotas(edit sifted, index) }
   if sifted.leaves == 0 { return }
   @leave_out_rare_items(edit sifted, index)
 
@@ -463,10 +480,31 @@ simd fn Survey.open(self, edit shortlist: Shortlist, edit sifted: Sifted, index:
   }
 }
 
-// Leaves out the items whose common terms fall short of the quota.
-simd fn hold_to(quota: Quota, edit sifted: Sifted, inquiry: Inquiry, index: Int) {
-  district = inquiry.root.districts[index]
-  for leaf in bits_of(sifted.leaves) { sifted.narrow(leaf, quota.lanes_in(district, leaf)) }
+// Leaves out the items whose common terms fall short of a quota.
+simd fn Survey.hold_to_quotas(self, edit sifted: Sifted, index: Int) {
+  claim identical(sifted.text_estimates, old sifted.text_estimates)
+  claim @keeps_every_goal(sifted, old sifted, index)
+
+  district = @inquiry.root.districts[index]
+  for quota in @quotas {
+    invariant @keeps_every_goal(sifted, old sifted, index)
+
+    prove every number: Int {
+      if @inquiry.goal(number) is some(goal)
+          and goal.index() == index
+          and @inquiry.has_no_rare_term(goal) {
+        quota.is_met_at(district, goal.place())
+      }
+    } by {
+      a_goal_meets_its_quota(quota, @inquiry, number)
+    }
+
+    for leaf in bits_of(sifted.leaves) {
+      invariant @keeps_every_goal(sifted, old sifted, index)
+
+      sifted.narrow(leaf, quota.lanes_in(district, leaf))
+    }
+  }
 }
 
 inline fn Survey.open_every_leaf(

@@ -38,6 +38,9 @@ pub fn Scorer.new(
   falloff: Falloff,
   distance_weight: Weight,
 ) -> Scorer {
+  claim identical(result.origin, origin) and identical(result.clauses, clauses)
+  claim identical(result.falloff, falloff) and identical(result.distance_weight, distance_weight)
+
   var terms = List<Wanted>()
   terms.reserve(clauses.size)
   for done, clause in clauses {

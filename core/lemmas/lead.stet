@@ -8,6 +8,16 @@ pub spec fn Lead.is_in(self, root: Root) -> Bool {
     and @district_tops == root.commons[@column].district_tops
 }
 
+pub spec fn are_leads_of(leads: [Lead], root: Root, clause: Clause) -> Bool {
+  every choice in clause.choices {
+    if is_common(root, clause.wanted_for(choice)) {
+      any lead in leads {
+        identical(lead.wanted, clause.wanted_for(choice)) and lead.is_in(root)
+      }
+    }
+  }
+}
+
 proof fn a_level_allows_for(lead: Lead, goal: Goal, top: Level) {
   require if lead.wanted.weight_in(goal.entry.weights) is some(weight) {
     reaches(top, weight) and weight <= lead.heaviest
@@ -70,4 +80,12 @@ proof fn a_share_of_a_ceiling(
     0.0 <= weight <= 1e20
   require weight == 0.0 or weight <= sixteenths * heaviest * (1.000000000001 / 16.0) + 1e-50
   claim F64(ceiling * share) >= weight * (1.0 - 8e-8)
+}
+
+pub proof fn a_bound_is_in_range(lead: Lead, top: Level) {
+  claim 0.0 <= lead.most_at(top) <= 1e20 and 0.0 <= lead.bound(top) <= 2e40
+  claim identical(lead.bound(top), lead.wanted.weight * lead.most_at(top))
+
+  level.ceilings_rise(top, top)
+  scoring.product_rises(lead.weight, lead.most_at(top), lead.most_at(top))
 }

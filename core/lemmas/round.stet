@@ -202,6 +202,15 @@ spec fn has_every_goal(rare: RareItems, inquiry: Inquiry) -> Bool {
   }
 }
 
+proof fn no_goal_is_without_a_rare_term(quota: Quota, rare: RareItems, inquiry: Inquiry) {
+  require quota.is_for(inquiry), quota.needs_a_rare_term(), rare.is_for(inquiry)
+  claim every number: Int {
+    if inquiry.goal(number) is some(goal) and goal.slot != nowhere { rare.has(number) }
+  } by {
+    a_goal_meets_its_quota(quota, inquiry, number)
+  }
+}
+
 spec fn Survey.is_in_chain(self, next: Int, index: Int) -> Bool {
   0 <= next <= @rare.links.size
     and (next == 0 or home_of(@rare.numbers[next - 1], @inquiry.root) == index)
@@ -275,6 +284,18 @@ spec fn Survey.is_sifted(self, sifted: Sifted, shortlist: Shortlist, index: Int)
           )
       }
     }
+}
+
+// Of the district's results that have no rare term, it keeps each that it did.
+spec fn Survey.keeps_every_goal(self, sifted: Sifted, before: Sifted, index: Int) -> Bool {
+  every number: Int {
+    if @inquiry.goal(number) is some(goal)
+        and goal.index() == index
+        and @inquiry.has_no_rare_term(goal)
+        and before.keeps(goal.place()) {
+      sifted.keeps(goal.place())
+    }
+  }
 }
 
 spec fn Survey.is_near_enough(

@@ -28,19 +28,56 @@ proof fn the_terms_allow_for_their_clauses(clauses: [Clause], weights: Weights) 
   )
 }
 
+pub proof fn every_choice_is_a_term(clauses: [Clause], nth: Int, at: Int) {
+  require 0 <= nth < clauses.size, 0 <= at < clauses[nth].choices.size
+  claim any wanted in terms_in(clauses) {
+    identical(wanted, clauses[nth].wanted_for(clauses[nth].choices[at]))
+  }
+
+  earlier = clauses[..clauses.size - 1]
+  if nth < earlier.size {
+    every_choice_is_a_term(earlier, nth, at)
+  } else {
+    prove identical(
+      terms_in(clauses)[terms_in(earlier).size + at],
+      clauses[nth].wanted_for(clauses[nth].choices[at]),
+    )
+  }
+}
+
 proof fn single_choices_score_as_their_terms(clauses: [Clause], weights: Weights) {
   spec sum = sum_of_best(clauses, weights)
 
   require every clause in clauses { clause.choices.size == 1 }
 
   claim identical(sum, weighted_sum(terms_in(clauses), weights))
-  claim identical(sum + 0.0, sum) and sum >= 0.0
+  claim is_a_sum(sum)
   claim meets_required(clauses, weights) == has_required(terms_in(clauses), weights)
 
   last = clauses.last() else return
   earlier = clauses[..clauses.size - 1]
   single_choices_score_as_their_terms(earlier, weights)
-  prove identical(terms_in(clauses), terms_in(earlier) + [last.wanted_for(last.choices[0])])
+  choice = last.choices[0]
+  prove identical(terms_in(clauses), terms_in(earlier) + [last.wanted_for(choice)])
+  prove identical(terms_in(clauses)[..terms_in(earlier).size], terms_in(earlier))
+  prove identical(best_product(last.choices[..0], weights), 0.0)
+  if choice.weight_in(weights) is some(weight) {
+    product_rises(choice.weight, weight, weight)
+    prove identical(best_product(last.choices, weights), max(0.0, choice.weight * weight))
+    a_zero_adds_nothing(sum_of_best(earlier, weights), choice.weight * weight)
+  } else {
+    prove identical(best_product(last.choices, weights), 0.0)
+    a_zero_adds_nothing(sum_of_best(earlier, weights), 0.0)
+  }
+}
+
+// A product may be -0, but a sum never is.
+spec fn is_a_sum(sum: F64) -> Bool { sum > 0.0 or identical(sum, 0.0) }
+
+proof fn a_zero_adds_nothing(sum: F64, product: F64) {
+  require is_a_sum(sum), 0.0 <= product <= 2e40
+  claim identical(sum + 0.0, sum) and is_a_sum(sum + product)
+  claim identical(sum + max(0.0, product), sum + product) by { cases product > 0.0 }
 }
 
 proof fn a_sum_is_no_less_than_its_best(

@@ -56,6 +56,10 @@ pub spec fn Root.summarizes(self, number: Int, term: TermId) -> Bool {
       ))
 }
 
+pub spec fn Root.posted(self, term: TermId?) -> [Posting] {
+  if term is some(id) and id < @postings.size { @postings[id] } else { [] }
+}
+
 pub spec fn has_posting(postings: [Posting], number: Int, weight: Weight) -> Bool {
   any posting in postings {
     posting.number() == number and reaches(posting.level, weight)

@@ -1,0 +1,153 @@
+part of cap
+
+spec fn are_for(parts: [Part], root: Root, clauses: [Clause]) -> Bool {
+  parts.size == clauses.size and every at, part in parts { part.is_for(root, clauses[at]) }
+}
+
+spec fn Part.is_for(self, root: Root, clause: Clause) -> Bool {
+  are_leads_of(@leads, root, clause)
+    and 0.0 <= @rare <= 2e40
+    and every choice in clause.choices { is_over_postings(@rare, root, choice) }
+}
+
+spec fn Part.is_no_more_than(
+  self,
+  best: F64,
+  district: District,
+  index: Int,
+  leaf: Int?,
+  with_rare: Bool,
+) -> Bool {
+  0.0 <= best <= 2e40
+    and (best >= @rare or not with_rare)
+    and every lead in @leads { best >= lead.bound(lead.top_of(district, index, leaf)) }
+}
+
+spec fn are_no_heavier(postings: [Posting], heaviest: Weight) -> Bool {
+  every posting in postings {
+    every weight: Weight {
+      if reaches(posting.level, weight) { weight <= heaviest }
+    }
+  }
+}
+
+// The choice adds no more than this to the score of any item that has a posting for it.
+spec fn is_over_postings(amount: F64, root: Root, choice: Choice) -> Bool {
+  every posting in root.posted(choice.term) {
+    every weight: Weight {
+      if reaches(posting.level, weight) { choice.weight * weight <= amount }
+    }
+  }
+}
+
+proof fn the_heaviest_is_over_postings(root: Root, choice: Choice, heaviest: Weight) {
+  require are_no_heavier(root.posted(choice.term), heaviest)
+  claim 0.0 <= choice.weight * heaviest <= 2e40
+    and is_over_postings(choice.weight * heaviest, root, choice)
+
+  product_rises(choice.weight, heaviest, heaviest)
+  prove every weight: Weight {
+    if weight <= heaviest { choice.weight * weight <= choice.weight * heaviest }
+  } by {
+    if weight <= heaviest { product_rises(choice.weight, weight, heaviest) }
+  }
+}
+
+proof fn a_part_is_no_lower(
+  inquiry: Inquiry,
+  number: Int,
+  nth: Int,
+  part: Part,
+  index: Int,
+  leaf: Int?,
+  with_rare: Bool,
+  total: F64,
+  best: F64,
+) {
+  spec clauses = inquiry.scorer.clauses
+
+  require 0 <= nth < clauses.size, 0 <= index < inquiry.root.districts.size
+  require part.is_for(inquiry.root, clauses[nth])
+  require part.is_no_more_than(best, inquiry.root.districts[index], index, leaf, with_rare)
+
+  claim if inquiry.goal(number) is some(goal)
+      and is_asked_about(inquiry, goal, index, leaf, with_rare)
+      and 0.0 <= sum_of_best(clauses[..nth], goal.entry.weights) <= total <= 1e59 {
+    0.0 <= sum_of_best(clauses[..nth + 1], goal.entry.weights) <= total + best <= 1e59
+  }
+
+  goal = inquiry.goal(number) else return
+  earlier = sum_of_best(clauses[..nth], goal.entry.weights)
+  if not (is_asked_about(inquiry, goal, index, leaf, with_rare)
+      and 0.0 <= earlier <= total <= 1e59) {
+    return
+  }
+
+  clause = clauses[nth]
+  prove every at, choice in clause.choices {
+    if choice.weight_in(goal.entry.weights) is some(weight) { choice.weight * weight <= best }
+  } by {
+    a_choice_is_no_more(inquiry, number, clause, at, part, leaf, with_rare, best)
+  }
+
+  the_best_is_one_of_the_products(clause.choices, goal, best)
+  more_sums_to_more(earlier, total, best_product(clause.choices, goal.entry.weights), best)
+  prove identical(clauses[..nth + 1][..nth], clauses[..nth])
+}
+
+proof fn a_choice_is_no_more(
+  inquiry: Inquiry,
+  number: Int,
+  clause: Clause,
+  at: Int,
+  part: Part,
+  leaf: Int?,
+  with_rare: Bool,
+  best: F64,
+) {
+  spec choice = clause.choices[at]
+
+  require 0 <= at < clause.choices.size,
+    inquiry.has_clause(clause),
+    part.is_for(inquiry.root, clause)
+  require inquiry.goal(number) is some(goal)
+    and goal.slot != nowhere
+    and is_asked_about(inquiry, goal, goal.index(), leaf, with_rare)
+    and part.is_no_more_than(
+      best,
+      inquiry.root.districts[goal.index()],
+      goal.index(),
+      leaf,
+      with_rare,
+    )
+
+  claim if inquiry.goal(number) is some(goal)
+      and choice.weight_in(goal.entry.weights) is some(weight) {
+    choice.weight * weight <= best
+  }
+
+  goal = inquiry.goal(number) else return
+  weight = choice.weight_in(goal.entry.weights) else return
+  a_choice_is_summarized(inquiry, number, clause, at, part.leads)
+  district = inquiry.root.districts[goal.index()]
+  lead = part.leads.first_where(
+    each => identical(each.wanted, clause.wanted_for(choice)) and each.serves(goal, district)
+  ) else return
+  top = lead.top_of(district, goal.index(), leaf)
+  prove lead.allows_for(goal, top)
+  a_bound_is_in_range(lead, top)
+  product_rises(choice.weight, weight, lead.most_at(top))
+}
+
+proof fn the_best_is_one_of_the_products(choices: [Choice], goal: Goal, best: F64) {
+  require best >= 0.0
+  require every choice in choices {
+    if choice.weight_in(goal.entry.weights) is some(weight) { choice.weight * weight <= best }
+  }
+
+  claim 0.0 <= best_product(choices, goal.entry.weights) <= best
+
+  if choices.size > 0 {
+    the_best_is_one_of_the_products(choices[..choices.size - 1], goal, best)
+  }
+}
