@@ -246,7 +246,38 @@ pub proof fn the_nearer_ranks_higher(query: Query, a: Item, near: Hit, b: Item, 
   claim if near.distance < far.distance { near.ranks_above(far) and not far.ranks_above(near) }
 
   equal_weights_score_alike(a, b, query.terms)
-  if near.distance < far.distance { the_nearer_scores_no_less(query, a, near, b, far) }
+  if near.distance < far.distance { the_nearer_scores_no_less(query, a, near, query, b, far) }
+}
+
+// The two differ only in their limits, excluded words and minimums, and none of `strict`'s is
+// laxer.
+pub spec fn is_stricter(strict: Query, loose: Query) -> Bool {
+  identical(strict, Query {
+    ..loose,
+    distance_limit: strict.distance_limit,
+    excluded: strict.excluded,
+    minimum: strict.minimum,
+  })
+    and (if loose.distance_limit is some(far) {
+      strict.distance_limit is some(near) and near <= far
+    })
+    and (every word in loose.excluded { strict.excluded.has(word) })
+    and strict.minimum >= loose.minimum
+}
+
+pub proof fn a_stricter_match_is_a_match(item: Item, loose: Query, strict: Query) {
+  require is_stricter(strict, loose)
+  claim if is_match(item, strict) { is_match(item, loose) }
+}
+
+pub proof fn a_filter_changes_no_hit(item: Item, loose: Query, a: Hit, strict: Query, b: Hit) {
+  require is_in_range(loose), are_valid(item.terms), is_stricter(strict, loose)
+  claim if is_hit_for(a, item, loose) and is_hit_for(b, item, strict) { a == b }
+
+  if not (is_hit_for(a, item, loose) and is_hit_for(b, item, strict)) { return }
+  equal_weights_score_alike(item, item, loose.terms)
+  the_nearer_scores_no_less(loose, item, a, loose, item, b)
+  the_nearer_scores_no_less(loose, item, b, loose, item, a)
 }
 
 // However near an item is, it isn't mistaken for one that's exactly at the query's position.
@@ -299,10 +330,18 @@ proof fn equal_weights_multiply_alike(a: Item, b: Item, words: [Alternative]) {
   }
 }
 
-proof fn the_nearer_scores_no_less(query: Query, a: Item, near: Hit, b: Item, far: Hit) {
-  require is_in_range(query), is_hit_for(near, a, query), is_hit_for(far, b, query)
-  require 0.0 <= far.text_score <= near.text_score <= 1e59, near.distance < far.distance
-  claim near.score >= far.score
+proof fn the_nearer_scores_no_less(
+  query: Query,
+  a: Item,
+  near: Hit,
+  other: Query,
+  b: Item,
+  far: Hit,
+) {
+  require is_in_range(query), is_hit_for(near, a, query), is_hit_for(far, b, other)
+  require identical(other, Query { ..query, terms: other.terms })
+  require 0.0 <= far.text_score <= near.text_score <= 1e59, near.distance <= far.distance
+  claim near.score >= far.score and near.distance_score >= far.distance_score
 
   falloff = curves.Falloff {
     curve: query.falloff.curve(),
@@ -311,6 +350,11 @@ proof fn the_nearer_scores_no_less(query: Query, a: Item, near: Hit, b: Item, fa
 
   curves.a_closeness_always_returns(falloff, near.distance)
   curves.nearer_is_no_less_close(falloff, near.distance, far.distance)
+  scoring.product_rises(
+    query.distance_weight,
+    falloff.closeness(far.distance),
+    falloff.closeness(near.distance),
+  )
   scoring.sum_rises(
     far.text_score,
     near.text_score,

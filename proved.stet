@@ -1,7 +1,10 @@
 // Rules about several calls, proved from the claims that any caller can use. They say what mustn't
 // happen to a caller, without the words that the claims are written in.
 
-import ./nearby { Hit, Index, Item, Query, is_match, is_hit_for }
+import ./nearby {
+  Hit, Index, Item, Query, Results, a_filter_changes_no_hit, is_hit_for, is_match, is_stricter,
+  a_stricter_match_is_a_match, meets,
+}
 
 pub fn nothing_better_is_left_out(index: Index, query: Query, count: Size) -> List<Hit> {
   // An item that isn't in the top few scores no more than any that is, and there's no room for it.
@@ -59,6 +62,75 @@ pub fn a_required_word_is_never_missing(index: Index, query: Query, count: Size)
 
   var results = index.search(query)
   results.top(count)
+}
+
+pub fn nothing_struck_out_is_returned(index: Index, query: Query, count: Size) -> List<Hit> {
+  claim if succeeds {
+    every hit in result {
+      (if query.distance_limit is some(limit) { hit.distance <= limit })
+        and index.items.get(hit.id) is some(item)
+        and (every each in item.terms { not query.excluded.has(each.0) })
+        and query.terms.count(term => not term.is_required and meets(item, term)) >= query.minimum
+    }
+  }
+
+  var results = index.search(query)
+  prove every _, item in index.items {
+    if is_match(item, query) {
+      every each in item.terms { not query.excluded.has(each.0) }
+    }
+  } by {
+    unfold is_match(item, query)
+  }
+
+  results.top(count)
+}
+
+// The order goes by the hits' own numbers, so the same hits come in the same order.
+pub fn a_filter_only_strikes_out(index: Index, loose: Query, strict: Query) -> (Results, Results) {
+  from index
+  proved require is_stricter(strict, loose)
+
+  // Nothing is added or changed.
+  claim if succeeds {
+    every hit: Hit {
+      if result.1.has_left(hit) { has_the_same(result.0, hit) }
+    }
+  }
+
+  // Nothing else is lost.
+  claim if succeeds {
+    every hit: Hit {
+      if result.0.has_left(hit)
+          and index.items.get(hit.id) is some(item)
+          and is_match(item, strict) {
+        has_the_same(result.1, hit)
+      }
+    }
+  }
+
+  (all, fewer) = (index.search(loose), index.search(strict))
+  prove every _, item in index.items {
+    if is_match(item, strict) { is_match(item, loose) }
+  } by {
+    a_stricter_match_is_a_match(item, loose, strict)
+  }
+
+  prove every a: Hit {
+    every b: Hit {
+      if all.has_left(a) and fewer.has_left(b) and a.id == b.id { a == b }
+    }
+  } by {
+    if index.items.get(a.id) is some(item) { a_filter_changes_no_hit(item, loose, a, strict, b) }
+  }
+
+  (all, fewer)
+}
+
+spec fn has_the_same(results: Results, hit: Hit) -> Bool {
+  any other: Hit {
+    other.id == hit.id and results.has_left(other) and other == hit
+  }
 }
 
 pub fn a_removed_item_is_never_found(
