@@ -280,6 +280,56 @@ pub proof fn a_filter_changes_no_hit(item: Item, loose: Query, a: Hit, strict: Q
   the_nearer_scores_no_less(loose, item, b, loose, item, a)
 }
 
+// The two differ only in that `wide`'s terms may list more words, anywhere in their lists.
+pub spec fn is_wider(wide: Query, narrow: Query) -> Bool {
+  identical(wide, Query { ..narrow, terms: wide.terms }) and are_wider(wide.terms, narrow.terms)
+}
+
+spec fn are_wider(wide: [QueryTerm], narrow: [QueryTerm]) -> Bool {
+  wide.size == narrow.size and every at, term in narrow {
+    wide[at].is_required == term.is_required and every each in term.words() {
+      any same in wide[at].words() { identical(same, each) }
+    }
+  }
+}
+
+pub proof fn a_match_stays_a_match(item: Item, narrow: Query, wide: Query) {
+  require is_wider(wide, narrow)
+  claim if is_match(item, narrow) { is_match(item, wide) }
+
+  wider_terms_are_met(item, narrow.terms, wide.terms)
+}
+
+pub proof fn a_wider_query_scores_no_less(item: Item, narrow: Query, a: Hit, wide: Query, b: Hit) {
+  require is_in_range(narrow), is_in_range(wide), are_valid(item.terms), is_wider(wide, narrow)
+  claim if is_hit_for(a, item, narrow) and is_hit_for(b, item, wide) { b.score >= a.score }
+
+  if not (is_hit_for(a, item, narrow) and is_hit_for(b, item, wide)) { return }
+  wider_terms_score_no_less(item, narrow.terms, wide.terms)
+  the_nearer_scores_no_less(wide, item, b, narrow, item, a)
+}
+
+// A term adds one of its words' products, and no other is greater. Or else it adds nothing.
+pub proof fn the_best_product_is_the_largest(item: Item, words: [Alternative]) {
+  spec best = best_product_for(item, words)
+
+  require are_valid(item.terms), have_valid_weights(words)
+
+  claim 0.0 <= best <= 2e40 and every each in words {
+    if weight_in(item, each.word) is some(weight) { each.weight * weight <= best }
+  }
+
+  claim best == 0.0 or any each in words {
+    weight_in(item, each.word) is some(weight) and each.weight * weight == best
+  }
+
+  last = words.last() else return
+  the_best_product_is_the_largest(item, words[..words.size - 1])
+  if weight_in(item, last.word) is some(weight) {
+    scoring.product_rises(last.weight, weight, weight)
+  }
+}
+
 // However near an item is, it isn't mistaken for one that's exactly at the query's position.
 pub proof fn only_the_very_spot_is_no_distance_away(query: Query, item: Item, hit: Hit) {
   require is_hit_for(hit, item, query)
@@ -288,6 +338,39 @@ pub proof fn only_the_very_spot_is_no_distance_away(query: Query, item: Item, hi
   if position_at(item.position) is some(position) and position_at(query.near) is some(origin) {
     geometry.only_the_same_position_is_no_distance_away(position, origin)
   }
+}
+
+proof fn wider_terms_are_met(item: Item, narrow: [QueryTerm], wide: [QueryTerm]) {
+  require are_wider(wide, narrow)
+  claim every at, term in narrow {
+    if meets(item, term) { meets(item, wide[at]) }
+  }
+
+  claim narrow.count(term => not term.is_required and meets(item, term))
+    <= wide.count(term => not term.is_required and meets(item, term))
+
+  if narrow.size > 0 {
+    wider_terms_are_met(item, narrow[..narrow.size - 1], wide[..wide.size - 1])
+  }
+}
+
+proof fn wider_terms_score_no_less(item: Item, narrow: [QueryTerm], wide: [QueryTerm]) {
+  require are_valid(item.terms), are_wider(wide, narrow)
+  require every term in narrow { have_valid_weights(term.words()) }
+  require every term in wide { have_valid_weights(term.words()) }
+  claim 0.0 <= text_score_for(item, narrow) <= text_score_for(item, wide) <= 1e59
+
+  if narrow.size == 0 { return }
+  last = narrow.size - 1
+  wider_terms_score_no_less(item, narrow[..last], wide[..last])
+  the_best_product_is_the_largest(item, narrow[last].words())
+  the_best_product_is_the_largest(item, wide[last].words())
+  scoring.more_sums_to_more(
+    text_score_for(item, narrow[..last]),
+    text_score_for(item, wide[..last]),
+    best_product_for(item, narrow[last].words()),
+    best_product_for(item, wide[last].words()),
+  )
 }
 
 spec fn weigh_alike(a: Item, b: Item, words: [Alternative]) -> Bool {

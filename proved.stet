@@ -2,8 +2,9 @@
 // happen to a caller, without the words that the claims are written in.
 
 import ./nearby {
-  Hit, Index, Item, Query, Results, a_filter_changes_no_hit, is_hit_for, is_match, is_stricter,
-  a_stricter_match_is_a_match, meets,
+  Hit, Index, Item, Query, Results, a_filter_changes_no_hit, a_match_stays_a_match,
+  a_stricter_match_is_a_match, a_wider_query_scores_no_less, is_hit_for, is_match, is_stricter,
+  is_wider, meets,
 }
 
 pub fn nothing_better_is_left_out(index: Index, query: Query, count: Size) -> List<Hit> {
@@ -131,6 +132,43 @@ spec fn has_the_same(results: Results, hit: Hit) -> Bool {
   any other: Hit {
     other.id == hit.id and results.has_left(other) and other == hit
   }
+}
+
+pub fn more_alternatives_lose_nothing(
+  index: Index,
+  narrow: Query,
+  wide: Query,
+) -> (Results, Results) {
+  from index
+  proved require is_wider(wide, narrow)
+  claim if succeeds {
+    every hit: Hit {
+      if result.0.has_left(hit) {
+        any other: Hit {
+          other.id == hit.id and result.1.has_left(other) and other.score >= hit.score
+        }
+      }
+    }
+  }
+
+  (fewer, more) = (index.search(narrow), index.search(wide))
+  prove every _, item in index.items {
+    if is_match(item, narrow) { is_match(item, wide) }
+  } by {
+    a_match_stays_a_match(item, narrow, wide)
+  }
+
+  prove every a: Hit {
+    every b: Hit {
+      if fewer.has_left(a) and more.has_left(b) and a.id == b.id { b.score >= a.score }
+    }
+  } by {
+    if index.items.get(a.id) is some(item) {
+      a_wider_query_scores_no_less(item, narrow, a, wide, b)
+    }
+  }
+
+  (fewer, more)
 }
 
 pub fn a_removed_item_is_never_found(
