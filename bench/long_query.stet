@@ -1,7 +1,10 @@
 // Times each kind of query at a thousand words and at sixteen thousand. It exits with 1 if a word
 // costs far more in the longer, so it depends on how the time grows and not on the machine's speed.
 
-import nearby { Index, Item, Point, Query, QueryTerm, preferred, required }
+import nearby {
+  Index, Item, Point, Query, QueryTerm, alternative, preferred, preferred_any, required,
+  required_any,
+}
 import random
 
 const item_count = 200_000
@@ -16,11 +19,38 @@ const most_growth = 8.0
 
 data TooSlow {}
 
-type Kind = rare | rare_and_common | one_required | all_required | repeated | common | unknown
+type Kind =
+  | rare
+  | rare_and_common
+  | one_required
+  | all_required
+  | repeated
+  | common
+  | unknown
+  | pairs
+  | one_list
+  | minimum
+  | excluded
+
+fn Kind.query(self, size: Size) -> Query {
+  terms = List.filled_by(size, n => @term(n))
+  query = Query { near: Point { x: 5e4, y: 5e4 }, terms, falloff: :exponential(500.0) }
+  match self {
+    :one_list => Query { ..query, terms: [required_any(terms.map(term => alternative(term.word)))] }
+    :minimum => Query { ..query, minimum: 2 }
+    :excluded => Query {
+      ..query,
+      terms: [preferred("common0")],
+      excluded: terms.map(term => term.word),
+    }
+    else => query
+  }
+}
 
 fn Kind.term(self, n: Int) -> QueryTerm {
   match self {
-    :rare => preferred("rare{n}")
+    :rare | :one_list | :minimum | :excluded => preferred("rare{n}")
+    :pairs => preferred_any([alternative("rare{n}"), alternative("rare{n + 1}")])
     :rare_and_common => preferred(if n < common_word_count { "common{n}" } else { "rare{n}" })
     :one_required => if n == few / 2 { required("rare{n}") } else { preferred("rare{n}") }
     :all_required => required("rare{n}")
@@ -45,8 +75,7 @@ fn some_index() -> Index {
 // Takes the best of several tries, since other work on the machine only ever adds time. Each try
 // has as many words in all, so that a short query is as likely to be interrupted as a long one.
 fn micros_per_word(index: Index, kind: Kind, size: Size) -> F64 {
-  terms = List.filled_by(size, n => kind.term(n))
-  query = Query { near: Point { x: 5e4, y: 5e4 }, terms, falloff: :exponential(500.0) }
+  query = kind.query(size)
   var best = F64.infinity()
   for _ in 0..3 {
     start = Clock.monotonic()

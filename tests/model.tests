@@ -1,6 +1,6 @@
 // Compares the index with a plain Map of items, each of which is scored for every query.
 
-import nearby { Falloff, Hit, Index, Item, Point, Query, QueryTerm }
+import nearby { Falloff, Hit, Index, Item, Point, Query, QueryTerm, alternative }
 import random
 import ./plain
 
@@ -8,8 +8,16 @@ type Model = Map<Int, Item>
 
 fn weight_of(item: Item, word: Str) -> F64? { item.terms.first_where(term => term.0 == word)?.1 }
 
+fn meets(item: Item, term: QueryTerm) -> Bool {
+  plain.words_of(term).any(each => weight_of(item, each.word) is not none)
+}
+
 fn is_result(item: Item, query: Query) -> Bool {
-  query.terms.all(term => not term.is_required or weight_of(item, term.word) is not none)
+  distance = (item.position.x - query.near.x).hypot(item.position.y - query.near.y)
+  query.terms.all(term => not term.is_required or meets(item, term))
+    and query.terms.count(term => not term.is_required and meets(item, term)) >= query.minimum
+    and query.excluded.all(word => weight_of(item, word) is none)
+    and distance <= (query.distance_limit else F64.infinity())
 }
 
 fn closeness(falloff: Falloff, distance: F64) -> F64 {
@@ -23,7 +31,11 @@ fn closeness(falloff: Falloff, distance: F64) -> F64 {
 
 fn check_parts(hit: Hit, item: Item, query: Query) {
   var text = 0.0
-  for term in query.terms { text += term.weight * (weight_of(item, term.word) else 0.0) }
+  for term in query.terms {
+    products = plain.words_of(term).map(each => each.weight * (weight_of(item, each.word) else 0.0))
+    text += products.max() else 0.0
+  }
+
   distance = (item.position.x - query.near.x).hypot(item.position.y - query.near.y)
   nearness = query.distance_weight * closeness(query.falloff, distance)
 
@@ -92,6 +104,23 @@ fn some_query(scale: Scale, edit rng: random.Rng) -> Query {
   }
 }
 
+// The same, but with any mix of alternatives, a limit, excluded words and a minimum.
+fn some_strict_query(scale: Scale, edit rng: random.Rng) -> Query {
+  var query = some_query(scale, edit rng)
+  for edit term in query.terms {
+    if rng.chance(0.3) { continue }
+    term.alternatives = List.filled_by(
+      rng.below(5),
+      _ => alternative(some_word(edit rng), some_size(scale, edit rng)),
+    )
+  }
+
+  if rng.chance(0.6) { query.distance_limit = 2.0 * some_size(scale, edit rng) }
+  query.excluded = List.filled_by(rng.below(3), _ => some_word(edit rng))
+  query.minimum = rng.below(3)
+  query
+}
+
 // Each step makes up to 255 changes, so that a few steps give a tree of several levels.
 type Step = put(u8) | remove(u8) | clear_the_west
 type Steps = List<Step> where it.size <= 10
@@ -115,6 +144,9 @@ fn check_steps(steps: [Step], scale: Scale, seed: Int) {
 
     expect index.size() == model.size
     for _ in 0..2 { check_search(index, model, some_query(scale, edit rng)) }
+    for _ in 0..2 {
+      check_search(index, model, some_strict_query(scale, edit rng))
+    }
   }
 }
 
