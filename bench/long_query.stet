@@ -29,14 +29,18 @@ type Kind =
   | unknown
   | pairs
   | one_list
+  | repeating_list
   | minimum
   | excluded
 
 fn Kind.query(self, size: Size) -> Query {
   terms = List.filled_by(size, n => @term(n))
   query = Query { near: Point { x: 5e4, y: 5e4 }, terms, falloff: :exponential(500.0) }
+  list = terms.map(term => alternative(term.word))
   match self {
-    :one_list => Query { ..query, terms: [required_any(terms.map(term => alternative(term.word)))] }
+    :one_list => Query { ..query, terms: [required_any(list)] }
+    // Every estimate is twice too high and no area is hopeless, so most of the items are scored.
+    :repeating_list => Query { ..query, terms: [required_any(list + list)], distance_weight: 0.0 }
     :minimum => Query { ..query, minimum: 2 }
     :excluded => Query {
       ..query,
@@ -49,7 +53,7 @@ fn Kind.query(self, size: Size) -> Query {
 
 fn Kind.term(self, n: Int) -> QueryTerm {
   match self {
-    :rare | :one_list | :minimum | :excluded => preferred("rare{n}")
+    :rare | :one_list | :repeating_list | :minimum | :excluded => preferred("rare{n}")
     :pairs => preferred_any([alternative("rare{n}"), alternative("rare{n + 1}")])
     :rare_and_common => preferred(if n < common_word_count { "common{n}" } else { "rare{n}" })
     :one_required => if n == few / 2 { required("rare{n}") } else { preferred("rare{n}") }

@@ -12,6 +12,7 @@ import ./level { Level, ceiling_of, ceilings_rise, reaches }
 import ./root { Posting, Root, nowhere }
 import ./scoring {
   Choice, Clause, Hit, best_product, more_sums_to_more, product_rises, sum_of_best,
+  the_best_is_the_largest,
 }
 
 // It has a part for each clause, in the query's order.

@@ -1,7 +1,7 @@
 import ./falloff { Falloff }
 import ./geometry { Distance, Position }
 import ./level { ceiling_of, level_of }
-import ./scoring { Clause }
+import ./scoring { Choice, Clause }
 
 fn check_estimate(scorer: Scorer, distance: Distance) -> F32 {
   estimator = Estimator.new(scorer)
@@ -12,12 +12,13 @@ fn check_estimate(scorer: Scorer, distance: Distance) -> F32 {
 
 test "an estimate is never under its score's threshold" (
   origin: Position,
-  clauses: List<Clause>,
+  lists: List<List<Choice>>,
   falloff: Falloff,
   distance_weight: Weight,
   distance: Distance,
 ) {
-  scorer = Scorer.new(origin, clauses, falloff, distance_weight)
+  scorer =
+    Scorer.new(origin, lists.map(choices => Clause.new(choices, false)), falloff, distance_weight)
   _ = check_estimate(scorer, min(distance, 2.9e20))
 }
 

@@ -236,7 +236,7 @@ fn clause_for(term: QueryTerm, excluded: Set<Text>, known: Vocabulary) -> Clause
     [choice_for(term.word, term.weight, excluded, known)]
   }
 
-  Clause { choices, is_required: term.is_required }
+  Clause.new(choices, term.is_required)
 }
 
 // No result has an excluded word, so it's left without an id, and draws no search to its items.

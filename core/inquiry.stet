@@ -9,7 +9,9 @@ import ./geometry { Area, Distance, Position, enclosing_is_no_further, is_no_fur
 import ./goal { Goal, goal_for, is_common, is_rare }
 import ./lead { Lead, a_lead_serves_every_goal, are_leads_of, points_of }
 import ./level { Level }
-import ./points { a_close_estimate_loses_little, is_close, points, rounding, whole }
+import ./points {
+  a_close_estimate_loses_little, is_close, points, rounding, the_ends_of_the_scale, whole,
+}
 import ./root { Root, are_stored, has_posting, nowhere }
 import ./scoring {
   Clause, Hit, Scorer, Wanted, are_in_order, better_parts_score_no_less, every_choice_is_a_term,
@@ -112,6 +114,12 @@ pub inline fn Inquiry.best_hit_in(self, index: Int, leaf: Int?, text_score: F64)
 pub inline fn Inquiry.estimate_text(self, number: Number) -> F32 {
   claim if @goal(number) is some(goal) {
     goal.is_met(result, points(goal.hit.text_score, goal.scale()) - 6 * rounding)
+  }
+
+  // With lists, a sum of all the words would be too high, and slower than the exact score.
+  if @scorer.has_lists {
+    proof if @goal(number) is some(goal) { the_ends_of_the_scale(goal.scale()) }
+    return F32.infinity()
   }
 
   var text = 0.0

@@ -10,9 +10,38 @@ import ./geometry { Area, Distance, Position }
 pub data Wanted { term: TermId?, weight: Weight, is_required: Bool }
 
 // One of a query's terms, which any one of its choices meets.
-pub data Clause { choices: List<Choice>, is_required: Bool }
+pub type Clause {
+  pub readonly choices: List<Choice>,
+  pub readonly is_required: Bool,
+  // A long list's greatest weight for each term, so that scoring needn't read through the list.
+  by_term: Map<TermId, Weight>?,
+}
+  claim if @by_term is some(table) { is_table_of(table, @choices) }
 
 pub data Choice { term: TermId?, weight: Weight }
+
+const long_list = 16
+
+pub fn Clause.new(take choices: List<Choice>, is_required: Bool) -> Clause {
+  claim identical(result.choices, choices) and result.is_required == is_required
+
+  by_term = if choices.size < long_list { none } else { some(table_of(choices)) }
+  Clause { choices, is_required, by_term }
+}
+
+fn table_of(choices: [Choice]) -> Map<TermId, Weight> {
+  claim is_table_of(result, choices)
+
+  var table = Map<TermId, Weight>()
+  for done, choice in choices {
+    invariant is_table_of(table, choices[..done])
+
+    term = choice.term else continue
+    if choice.weight >= (table.get(term) else 0.0) { table[term] = choice.weight }
+  }
+
+  table
+}
 
 // A query that has been checked, and whose words have been looked up.
 pub type Scorer {
@@ -183,10 +212,36 @@ fn text_score_by_clauses(clauses: [Clause], minimum: Int, weights: Weights) -> F
 inline fn Clause.judged_by(self, weights: Weights) -> (Bool, F64) {
   claim result.0 == @is_met_by(weights) and identical(result.1, best_product(@choices, weights))
 
+  if @by_term is some(table) and weights.terms.size < @choices.size {
+    (is_listed, most) = looked_up(table, weights)
+    proof a_table_finds_the_best(table, @choices, weights, is_listed, most)
+    return (is_listed, most)
+  }
+
   var is_met = false, best = 0.0
   for choice in @choices {
     if choice.weight_in(weights) is some(weight) {
       (is_met, best) = (true, max(best, choice.weight * weight))
+    }
+  }
+
+  (is_met, best)
+}
+
+// The same, but it goes through the item's terms.
+fn looked_up(table: Map<TermId, Weight>, weights: Weights) -> (Bool, F64) {
+  claim never panics
+  claim terminates
+  claim is_best_among(weights.terms, table, weights, result.0, result.1)
+
+  var is_met = false, best = 0.0
+  for done, term in weights.terms {
+    invariant is_best_among(weights.terms[..done], table, weights, is_met, best)
+
+    if table.get(term) is some(factor) and weights.get(term) is some(weight) {
+      proof product_rises(factor, weight, weight)
+      is_met = true
+      if factor * weight > best { best = factor * weight }
     }
   }
 

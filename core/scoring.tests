@@ -6,8 +6,8 @@ fn late_bakery() -> Scorer {
   Scorer.new(
     Position { x: 0.0, y: 0.0 },
     [
-      Clause { choices: [Choice { term: late, weight: 2.0 }], is_required: false },
-      Clause { choices: [Choice { term: bakery, weight: 1.0 }], is_required: true },
+      Clause.new([Choice { term: late, weight: 2.0 }], is_required: false),
+      Clause.new([Choice { term: bakery, weight: 1.0 }], is_required: true),
     ],
     Falloff { curve: :linear, half_distance: 10.0 },
     distance_weight: 4.0,

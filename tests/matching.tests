@@ -100,7 +100,7 @@ test "an empty list is never met, even by the empty word" {
 }
 
 test "a list of one word is a plain term, however often the word is there" {
-  words = List.filled(each(1, 2), alternative("late", 2.0))
+  words = List.filled(each(1, 2, 100), alternative("late", 2.0))
   expect scores(query_for([preferred_any(words)])) == scores(query_for([preferred("late", 2.0)]))
   expect scores(query_for([required_any(words)])) == scores(query_for([required("late", 2.0)]))
 }
@@ -153,4 +153,11 @@ test "all four work together, before and after some changes" {
   index.put(place(4, 0.0, 100.0, [("bakery", 1.0), ("late", 1.0)]))
   _ = index.remove(3)
   expect scores(query, index) == [(4, 2.0, 0.5), (2, 1.5, 0.5)]
+}
+
+test "a long list scores as a short one does, by each word's greatest weight" {
+  padding = List.filled_by(100, n => alternative(["bakery", "zebra"][n % 2], 0.001 * F64(n)))
+  words = padding + bakery_or_patisserie() + padding
+  expect scores(query_for([required_any(words)]))
+    == scores(query_for([required_any(bakery_or_patisserie())]))
 }

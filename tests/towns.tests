@@ -80,7 +80,7 @@ fn World.some_strict_query(edit self) -> Query {
   for edit term in query.terms {
     if @rng.chance(0.5) { continue }
     term.is_required = @rng.chance(0.3)
-    term.alternatives = List.filled_by([0, 1, 2, 2, 2, 3, 3, 5, 12][@rng.below(9)], _ => {
+    term.alternatives = List.filled_by([0, 1, 2, 2, 2, 3, 3, 5, 12, 40][@rng.below(10)], _ => {
       alternative(@some_word(), if @rng.chance(0.5) { 1.0 } else { @some_weight() })
     })
   }

@@ -90,7 +90,7 @@ proof fn a_part_is_no_lower(
     a_choice_is_no_more(inquiry, number, clause, at, part, leaf, with_rare, best)
   }
 
-  the_best_is_one_of_the_products(clause.choices, goal, best)
+  the_best_is_the_largest(clause.choices, goal.entry.weights)
   more_sums_to_more(earlier, total, best_product(clause.choices, goal.entry.weights), best)
   prove identical(clauses[..nth + 1][..nth], clauses[..nth])
 }
@@ -137,17 +137,4 @@ proof fn a_choice_is_no_more(
   prove lead.allows_for(goal, top)
   a_bound_is_in_range(lead, top)
   product_rises(choice.weight, weight, lead.most_at(top))
-}
-
-proof fn the_best_is_one_of_the_products(choices: [Choice], goal: Goal, best: F64) {
-  require best >= 0.0
-  require every choice in choices {
-    if choice.weight_in(goal.entry.weights) is some(weight) { choice.weight * weight <= best }
-  }
-
-  claim 0.0 <= best_product(choices, goal.entry.weights) <= best
-
-  if choices.size > 0 {
-    the_best_is_one_of_the_products(choices[..choices.size - 1], goal, best)
-  }
 }

@@ -112,6 +112,93 @@ proof fn a_sum_is_no_less_than_its_best(
   }
 }
 
+// It has just the choices' terms, each at its greatest weight.
+spec fn is_table_of(table: Map<TermId, Weight>, choices: [Choice]) -> Bool {
+  (every choice in choices {
+    if choice.term is some(term) { table.get(term) is some(factor) and choice.weight <= factor }
+  })
+    and every term, factor in table {
+      any choice in choices {
+        choice.term == some(term) and identical(choice.weight, factor)
+      }
+    }
+}
+
+spec fn product_for(term: TermId, table: Map<TermId, Weight>, weights: Weights) -> F64? {
+  (try table.get(term)) * (try weights.get(term))
+}
+
+spec fn is_best_among(
+  terms: [TermId],
+  table: Map<TermId, Weight>,
+  weights: Weights,
+  is_met: Bool,
+  best: F64,
+) -> Bool {
+  is_met == (any term in terms { product_for(term, table, weights) is not none })
+    and (every term in terms {
+      if product_for(term, table, weights) is some(product) { product <= best }
+    })
+    and (identical(best, 0.0)
+      or (best > 0.0 and any term in terms {
+        product_for(term, table, weights) is some(product) and product == best
+      }))
+}
+
+proof fn a_table_finds_the_best(
+  table: Map<TermId, Weight>,
+  choices: [Choice],
+  weights: Weights,
+  is_met: Bool,
+  best: F64,
+) {
+  require is_table_of(table, choices), is_best_among(weights.terms, table, weights, is_met, best)
+  claim is_met == any choice in choices { choice.weight_in(weights) is not none }
+  claim identical(best, best_product(choices, weights))
+
+  the_best_is_the_largest(choices, weights)
+  prove every choice in choices {
+    if choice.weight_in(weights) is some(weight) { is_met and choice.weight * weight <= best }
+  } by {
+    if choice.term is some(term)
+        and table.get(term) is some(factor)
+        and weights.get(term) is some(weight) {
+      prove product_for(term, table, weights) is some(product) and product <= best
+      a_greater_factor_gives_more(choice.weight, factor, weight)
+    }
+  }
+
+  prove every term in weights.terms {
+    if product_for(term, table, weights) is some(product) {
+      product <= best_product(choices, weights)
+        and any choice in choices { choice.weight_in(weights) is not none }
+    }
+  }
+
+  prove best == best_product(choices, weights)
+}
+
+pub proof fn the_best_is_the_largest(choices: [Choice], weights: Weights) {
+  spec best = best_product(choices, weights)
+
+  claim is_a_sum(best) and every choice in choices {
+    if choice.weight_in(weights) is some(weight) { choice.weight * weight <= best }
+  }
+
+  claim best == 0.0 or any choice in choices {
+    choice.weight_in(weights) is some(weight) and choice.weight * weight == best
+  }
+
+  last = choices.last() else return
+  the_best_is_the_largest(choices[..choices.size - 1], weights)
+  if last.weight_in(weights) is some(weight) { product_rises(last.weight, weight, weight) }
+}
+
+proof fn a_greater_factor_gives_more(low: Weight, high: Weight, weight: Weight) {
+  require low <= high
+  claim low * weight <= high * weight
+}
+
 proof fn equal_weights_sum_alike(clauses: [Clause], a: Weights, b: Weights) {
   require a == b
   claim 0.0 <= sum_of_best(clauses, a) <= 1e59
