@@ -211,7 +211,7 @@ fn scorer_for(query: Query, known: Vocabulary) -> Scorer fails Problem {
   claim succeeds == is_in_range(query)
   claim if succeeds { is_for(result, query, known.words) }
 
-  excluded = Set.of(query.excluded)
+  excluded = terms_for(query.excluded, known)
   var scorer = Scorer.new(
     checked_position(query.near),
     query.terms.map(term => clause_for(term, excluded, known)),
@@ -219,16 +219,31 @@ fn scorer_for(query: Query, known: Vocabulary) -> Scorer fails Problem {
     Weight.of(query.distance_weight) else fail :bad_distance_weight,
   )
   scorer.distance_limit = checked_limit(query.distance_limit)
-  scorer.excluded = query.excluded.map(word => known.find(word))
+  scorer.excluded = excluded
   if query.minimum < 0 { fail :bad_minimum }
   scorer.minimum = query.minimum
   scorer
 }
 
-fn clause_for(term: QueryTerm, excluded: Set<Text>, known: Vocabulary) -> Clause fails Problem {
+// A word that no item has is left out.
+fn terms_for(words: [Text], known: Vocabulary) -> Set<TermId> {
+  proved require known.is_valid()
+  claim are_terms_for(result, words, known.words)
+
+  var terms = Set<TermId>()
+  for done, word in words {
+    invariant are_terms_for(terms, words[..done], known.words)
+
+    if known.find(word) is some(term) { terms.add(term) }
+  }
+
+  terms
+}
+
+fn clause_for(term: QueryTerm, excluded: Set<TermId>, known: Vocabulary) -> Clause fails Problem {
   proved require known.is_valid()
   claim succeeds == have_valid_weights(term.words())
-  claim if succeeds { is_clause_for(result, term, excluded.keys(), known.words) }
+  claim if succeeds { is_clause_for(result, term, excluded, known.words) }
 
   choices: List<Choice> = if term.alternatives is some(list) {
     list.map(each => choice_for(each.word, each.weight, excluded, known))
@@ -240,9 +255,10 @@ fn clause_for(term: QueryTerm, excluded: Set<Text>, known: Vocabulary) -> Clause
 }
 
 // No result has an excluded word, so it's left without an id, and draws no search to its items.
-inline fn choice_for(word: Str, weight: F64, excluded: Set<Text>, known: Vocabulary) -> Choice
+inline fn choice_for(word: Str, weight: F64, excluded: Set<TermId>, known: Vocabulary) -> Choice
     fails Problem {
-  term = if excluded.has(word) { none } else { known.find(word) }
+  found = known.find(word)
+  term = if found is some(id) and excluded.has(id) { none } else { found }
   Choice { term, weight: checked_weight(word, weight) }
 }
 

@@ -55,7 +55,7 @@ pub type Scorer {
   pub falloff: Falloff,
   pub distance_weight: Weight,
   pub distance_limit: Distance? = none,
-  pub excluded: List<TermId?> = [],
+  pub excluded: Set<TermId> = Set(),
   pub minimum: Int = 0,
 }
   claim identical(@terms, terms_in(@clauses))
@@ -141,7 +141,7 @@ pub fn Scorer.hit(self, entry: Entry) -> Hit? {
     the_terms_allow_for_their_clauses(@clauses, entry.weights)
   }
 
-  if @excluded.any(each => each is some(term) and entry.weights.get(term) is not none) {
+  if not @excluded.is_empty() and entry.weights.terms.any(term => @excluded.has(term)) {
     return none
   }
 
@@ -281,7 +281,7 @@ pub spec fn Hit.is_ordered(self) -> Bool { 0.0 <= @score <= 2e59 and @distance >
 pub spec fn Scorer.accepts(self, entry: Entry) -> Bool {
   meets_required(@clauses, entry.weights)
     and preferred_met(@clauses, entry.weights) >= @minimum
-    and (every each in @excluded { not (each is some(term) and entry.weights.has(term)) })
+    and (every term in entry.weights.terms { not @excluded.has(term) })
     and if @distance_limit is some(limit) { entry.position.straight_line_to(@origin) <= limit }
 }
 

@@ -56,23 +56,33 @@ spec fn is_for(scorer: Scorer, query: Query, words: [Text]) -> Bool {
     and scorer.falloff.curve == query.falloff.curve()
     and identical(F64(scorer.falloff.half_distance), query.falloff.half_distance())
     and identical(scorer.distance_limit.map(limit => F64(limit)), query.distance_limit)
-    and are_clauses_for(scorer.clauses, query.terms, query.excluded, words)
+    and are_clauses_for(scorer.clauses, query.terms, scorer.excluded, words)
     and scorer.minimum == query.minimum
-    and scorer.excluded.size == query.excluded.size
-    and every at, word in query.excluded { is_term_for(words, word, scorer.excluded[at]) }
+    and are_terms_for(scorer.excluded, query.excluded, words)
+}
+
+spec fn are_terms_for(terms: Set<TermId>, given: [Text], words: [Text]) -> Bool {
+  every term: TermId {
+    terms.has(term) == (term < words.size and given.has(words[term]))
+  }
 }
 
 spec fn are_clauses_for(
   clauses: [Clause],
   terms: [QueryTerm],
-  excluded: [Text],
+  excluded: Set<TermId>,
   words: [Text],
 ) -> Bool {
   clauses.size == terms.size
     and every at, term in terms { is_clause_for(clauses[at], term, excluded, words) }
 }
 
-spec fn is_clause_for(clause: Clause, term: QueryTerm, excluded: [Text], words: [Text]) -> Bool {
+spec fn is_clause_for(
+  clause: Clause,
+  term: QueryTerm,
+  excluded: Set<TermId>,
+  words: [Text],
+) -> Bool {
   clause.is_required == term.is_required
     and are_choices_for(clause.choices, term.words(), excluded, words)
 }
@@ -80,15 +90,14 @@ spec fn is_clause_for(clause: Clause, term: QueryTerm, excluded: [Text], words: 
 spec fn are_choices_for(
   choices: [Choice],
   given: [Alternative],
-  excluded: [Text],
+  excluded: Set<TermId>,
   words: [Text],
 ) -> Bool {
   choices.size == given.size and every at, each in given {
-    (if excluded.has(each.word) {
-      choices[at].term is none
-    } else {
-      is_term_for(words, each.word, choices[at].term)
-    }) and identical(F64(choices[at].weight), each.weight)
+    (is_term_for(words, each.word, choices[at].term)
+        or (choices[at].term is none
+          and any term in excluded { is_term_for(words, each.word, term) }))
+      and identical(F64(choices[at].weight), each.weight)
   }
 }
 
@@ -97,13 +106,13 @@ proof fn words_score_as_their_terms(
   item: Item,
   clauses: [Clause],
   terms: [QueryTerm],
-  excluded: [Text],
+  excluded: Set<TermId>,
   words: [Text],
 ) {
   require has_no_repeats(words),
     has_terms(weights, item.terms, words),
     are_clauses_for(clauses, terms, excluded, words)
-  require every word in excluded { weight_in(item, word) is none }
+  require every term in weights.terms { not excluded.has(term) }
   claim identical(sum_of_best(clauses, weights), text_score_for(item, terms))
   claim every at, term in terms { clauses[at].is_met_by(weights) == meets(item, term) }
   claim preferred_met(clauses, weights)
@@ -127,13 +136,13 @@ proof fn words_score_as_their_choices(
   item: Item,
   choices: [Choice],
   given: [Alternative],
-  excluded: [Text],
+  excluded: Set<TermId>,
   words: [Text],
 ) {
   require has_no_repeats(words),
     has_terms(weights, item.terms, words),
     are_choices_for(choices, given, excluded, words)
-  require every word in excluded { weight_in(item, word) is none }
+  require every term in weights.terms { not excluded.has(term) }
   claim identical(best_product(choices, weights), best_product_for(item, given))
   claim every at, each in given {
     (choices[at].weight_in(weights) is none) == (weight_in(item, each.word) is none)
@@ -155,14 +164,12 @@ proof fn an_entry_scores_as_its_item(
   claim (scorer.hit(entry) is not none) == is_match(item, query)
   claim if scorer.hit(entry) is some(hit) { is_hit_for(hit, item, query) }
 
-  prove every at, word in query.excluded {
-    (scorer.excluded[at] is some(term) and entry.weights.has(term))
-      == (weight_in(item, word) is not none)
-  }
+  prove has_no_excluded_word(item, query)
+    == every term in entry.weights.terms { not scorer.excluded.has(term) }
 
   if not has_no_excluded_word(item, query) { return }
   words_score_as_their_terms(
-    entry.weights, item, scorer.clauses, query.terms, query.excluded, words,
+    entry.weights, item, scorer.clauses, query.terms, scorer.excluded, words,
   )
 
   prove meets_required(scorer.clauses, entry.weights) == has_required_words(item, query)
