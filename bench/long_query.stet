@@ -41,6 +41,8 @@ fn Kind.query(self, size: Size) -> Query {
     :one_list => Query { ..query, terms: [required_any(list)] }
     // Every estimate is twice too high and no area is hopeless, so most of the items are scored.
     :repeating_list => Query { ..query, terms: [required_any(list + list)], distance_weight: 0.0 }
+    // No item meets three, so this times the counting and the bounds.
+    :pairs => Query { ..query, minimum: 3 }
     :minimum => Query { ..query, minimum: 2 }
     :excluded => Query {
       ..query,
