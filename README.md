@@ -7,12 +7,13 @@ the next results.
 Add it to your project with `stet add PATH_TO_THIS_FOLDER local/nearby`.
 
 ```stet
-import local/nearby { Index, Item, Point, Query, preferred, required }
+import local/nearby { Index, Item, Point, Query, alternative, preferred, required, required_any }
 
 fn main() {
   var index = Index.new()
   index.put(Item { id: 1, position: Point { x: 60.0, y: 80.0 }, terms: [("bakery", 0.8)] })
   index.put(Item { id: 2, position: Point { x: 900.0, y: 0.0 }, terms: [("bakery", 1.0), ("late", 0.9)] })
+  index.put(Item { id: 3, position: Point { x: 0.0, y: 500.0 }, terms: [("patisserie", 1.0), ("late", 0.5)] })
 
   var results = index.search(Query {
     near: Point { x: 0.0, y: 0.0 },
@@ -23,10 +24,22 @@ fn main() {
   for hit in results.top(10) {
     Console.print("{hit.id}: {hit.text_score.to_fixed(2)} + {hit.distance_score.to_fixed(2)}")
   }
+
+  // A late bakery or patisserie within two kilometres, and not a chain.
+  var matches = index.search(Query {
+    near: Point { x: 0.0, y: 0.0 },
+    terms: [preferred("late"), required_any([alternative("bakery"), alternative("patisserie", 0.8)])],
+    falloff: :exponential(500.0),
+    distance_limit: 2000.0,
+    excluded: ["chain"],
+    minimum: 1,
+  })
+
+  for hit in matches.top(10) { Console.print("{hit.id} is {hit.distance} away") }
 }
 ```
-That prints `2: 1.90 + 0.29` and then `1: 0.80 + 0.87`. demo/main.stet is a longer example, which
-`stet run demo/main.stet` builds and runs.
+That prints `2: 1.90 + 0.29` and `1: 0.80 + 0.87`, and then `2 is 900 away` and `3 is 500 away`.
+demo/main.stet is a longer example, which `stet run demo/main.stet` builds and runs.
 
 | Call | What it does |
 |-|-|
@@ -38,13 +51,28 @@ That prints `2: 1.90 + 0.29` and then `1: 0.80 + 0.87`. demo/main.stet is a long
 | `results.top(n)` | Returns the next `n` results, or as many as there are. |
 | `results.items_scored` | Says how many times the search has scored an item so far. |
 
+## What counts as a match
+Every item that meets all the required terms is a result, unless the query says more. Each of these
+is optional, and they work in any mix.
+
+| In a query | What it does |
+|-|-|
+| `distance_limit: 2000.0` | Strikes out the items whose `distance` is greater, whatever the falloff. |
+| `excluded: ["chain"]` | Strikes out the items that have any of the words, even one that's required. |
+| `minimum: 2` | Strikes out the items that meet fewer of the preferred terms. A list is one term. |
+| `preferred_any(list)`, `required_any(list)` | Make a term that any `alternative(word, weight)` in the list meets. |
+
+An item that has a word at weight 0 still has it. An empty list is never met. A list's weights are
+on its alternatives, so such a term's own `word` and `weight` aren't used.
+
 ## Scores
     score          = text_score + distance_score
     text_score     = the sum, over the query's terms, of the query's weight * the item's weight
     distance_score = the query's distance_weight * the falloff
 
-A query's weights are 1 unless you give others, as in `preferred("late", 2.0)`. Every item that has
-all the required terms is a result. Equal scores go to the nearer item, and then to the smaller id.
+A query's weights are 1 unless you give others, as in `preferred("late", 2.0)`. A list of
+alternatives adds only the largest of its words' products. Equal scores go to the nearer item, and
+then to the smaller id.
 
 A falloff is given the distance at which it has fallen from 1 to a half. At `r` times that distance:
 
@@ -54,8 +82,9 @@ A falloff is given the distance at which it has fallen from 1 to a half. At `r` 
 
 Words are compared exactly, so fold their case and split your text first. Distances are straight
 lines, so project latitudes and longitudes first. So that no score overflows, coordinates are from
--1e20 to 1e20, weights from 0 to 1e20, and a falloff's distance from 1e-20 to 1e20. `put` and
-`search` fail with a `Problem` on any other number, and `put` also does if an item repeats a word.
+-1e20 to 1e20, weights and a distance limit from 0 to 1e20, and a falloff's distance from 1e-20 to
+1e20. `put` and `search` fail with a `Problem` on any other number, or a negative minimum, and `put`
+also does if an item repeats a word.
 
 ## Speed
 bench/day.stet puts a million items of 3 to 20 words in 300 towns, and then mixes 20,000 searches
@@ -67,11 +96,26 @@ with 200,000 changes. On one core of a shared 2 GHz server, that takes 5 to 6 s 
 
 To time it yourself, run `stet build bench/day.stet -o tmp/day && tmp/day`. bench/odd.stet times
 tiny indexes, ties, sorted arrivals and other loads that are unlike it.
+
+bench/matching.stet times a search for the top ten of two or three words, among a million items of
+six words each that are spread over 100 km:
+
+| Plain | With a limit of 2 km | An excluded word | Required alternatives | A minimum of 2 | All four |
+|-|-|-|-|-|-|
+| 80 µs | 50 µs | 70 µs | 250 µs | 270 µs | 90 µs |
+
+On its grid of a million, it takes about 20 µs to find that nothing is in reach, or to read the only
+five items that have either of two words.
+- **Excluding a word that most items have can be slow.** An item with an excluded word is only
+  struck out as it's scored, so a search scores each one that would have ranked above its results.
+  That takes 0.1 s if a million items all have the word.
+- Alternatives are slower where many items have several words of one list, and the distance score
+  rules out few areas. With a distance weight of 0, two words that a million items all have take 15 ms.
 - Once half as much has been removed or replaced as is left, that change builds the index again. It
   takes about as long as putting the items did, and needs room for a second copy of their terms.
 - Until then, it keeps the words of removed items. It goes by their number and not their length, so
   limit the length of words that come from outside.
-- Scoring an item reads through its words once for each of the query's, so items of thousands of
+- Scoring an item may read through its words once for each of the query's, so items of thousands of
   words are slower to search. They also slow down changes to the items near them.
 - A long query costs about in proportion to its words and the items that have them.
   bench/long_query.stet times queries of thousands of words.
@@ -89,6 +133,7 @@ reads only its own words'. In core/:
 | Turn words into numbers, and keep each item's weights | vocabulary, store |
 | Place an item, and keep the summaries | root, router, district, level, grades |
 | Bound the branches for a query, and open the best | round, inquiry, lead, rare, sieve, estimate, rank |
+| Bound a list by its best word, and count the terms that an item meets | cap, quota |
 | Score the items that are left, and hand out the hits | shortlist, best, scoring, falloff, search |
 
 The proofs' longer parts are in core/lemmas/, and core/points.stet and core/goal.stet explain how
@@ -102,13 +147,16 @@ and their words are defined in nearby.stet.
   returns the item exactly as it was put, and `has` and `size` are right.
 - An item or a query is refused exactly when a number is out of range or an item repeats a word,
   and a refused item changes nothing.
-- A search's results are exactly the items that have every required word, each once. So no branch
-  is skipped that has anything better, however long the query is.
+- A search's results are exactly the items that meet every required term and the minimum, have no
+  excluded word and are within the limit, each once. So no branch is skipped that has anything
+  better, however long the query is.
+- A limit, an excluded word or a minimum only strikes out results, and the rest keep their scores
+  and their order. Another alternative never loses a result or lowers its score.
 - `next` and `top`, in any mix, hand them out best first, with ties broken as above, and only run
   short when there are no more.
 - A hit's `distance` is what Pythagoras's formula gives for its item, its text score is the weighted
-  sum above of that item's own weights, its distance score is the query's distance weight times its
-  falloff at that distance, and its score is the sum of the two.
+  sum above of that item's own weights, with each list's largest product, its distance score is the
+  query's distance weight times its falloff at that distance, and its score is the sum of the two.
 - The linear and reciprocal falloffs follow their formulas. Every falloff is from 0 to 1, and none
   ever rises with distance.
 - Of two items with the same terms and weights, the one with the smaller `distance` ranks higher,
@@ -123,8 +171,8 @@ panics when it runs out of places for its items, which takes some two billion of
 
 These are only tested:
 - that no call panics, and that `put` and `remove` end. Generated changes and queries are compared
-  with a plain version that scores and sorts every item (tests/plain.tests), and test/day.sh runs a
-  million items;
+  with a plain version that scores and sorts every item (tests/plain.tests), and test/day.sh and
+  test/matching.sh run a million items;
 - that a `distance` is within 15 digits of the true one, at every scale (tests/distances.tests);
 - that the exponential and Gaussian falloffs follow their formulas, to within 1e-12, and to four
   digits down to 1e-30. From there to 1e-307 they're up to 2.5 times too high;

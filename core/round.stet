@@ -4,6 +4,9 @@
 // A district's items are in two groups: those that have a rare term of the query, and the rest. A
 // group's number is twice its district's, plus one if it has the rare terms. Each group's bound is
 // an estimate. Where that's too close to call, as in a tie, an exact bound decides.
+//
+// The estimates know only of single words. A cap bounds a list of alternatives more closely, and
+// quotas rule out the items that miss a required list or the minimum.
 
 part lemmas/round
 
