@@ -296,8 +296,6 @@ spec fn are_wider(wide: [QueryTerm], narrow: [QueryTerm]) -> Bool {
 pub proof fn a_match_stays_a_match(item: Item, narrow: Query, wide: Query) {
   require is_wider(wide, narrow)
   claim if is_match(item, narrow) { is_match(item, wide) }
-
-  wider_terms_are_met(item, narrow.terms, wide.terms)
 }
 
 pub proof fn a_wider_query_scores_no_less(item: Item, narrow: Query, a: Hit, wide: Query, b: Hit) {
@@ -337,20 +335,6 @@ pub proof fn only_the_very_spot_is_no_distance_away(query: Query, item: Item, hi
 
   if position_at(item.position) is some(position) and position_at(query.near) is some(origin) {
     geometry.only_the_same_position_is_no_distance_away(position, origin)
-  }
-}
-
-proof fn wider_terms_are_met(item: Item, narrow: [QueryTerm], wide: [QueryTerm]) {
-  require are_wider(wide, narrow)
-  claim every at, term in narrow {
-    if meets(item, term) { meets(item, wide[at]) }
-  }
-
-  claim narrow.count(term => not term.is_required and meets(item, term))
-    <= wide.count(term => not term.is_required and meets(item, term))
-
-  if narrow.size > 0 {
-    wider_terms_are_met(item, narrow[..narrow.size - 1], wide[..wide.size - 1])
   }
 }
 

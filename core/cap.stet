@@ -8,7 +8,7 @@ import ./entry { Weight }
 import ./goal { Goal }
 import ./inquiry { Inquiry, a_choice_is_summarized }
 import ./lead { Lead, a_bound_is_in_range, are_leads_of, leads_of }
-import ./level { Level, ceiling_of, ceilings_rise, reaches }
+import ./level { Level, ceiling_of, reaches }
 import ./root { Posting, Root, nowhere }
 import ./scoring {
   Choice, Clause, Hit, best_product, more_sums_to_more, product_rises, sum_of_best,
@@ -35,11 +35,7 @@ pub fn Cap.of(root: Root, inquiry: Inquiry) -> Cap? {
   if not inquiry.scorer.has_lists { return none }
 
   var parts = List<Part>()
-  for done, clause in inquiry.scorer.clauses {
-    invariant are_for(parts, root, inquiry.scorer.clauses[..done])
-
-    parts.push(part_for(root, clause))
-  }
+  for clause in inquiry.scorer.clauses { parts.push(part_for(root, clause)) }
 
   Cap { parts }
 }
@@ -67,10 +63,7 @@ fn heaviest_of(postings: [Posting]) -> Weight {
 
   var top: Level = 0
   for posting in postings { top = max(top, posting.level) }
-  proof ceilings_rise(top, top)
-  prove every posting in postings { ceiling_of(posting.level) <= ceiling_of(top) } by {
-    ceilings_rise(posting.level, top)
-  }
+  prove every posting in postings { ceiling_of(posting.level) <= ceiling_of(top) }
 
   min(F64(ceiling_of(top)), 1e20)
 }
@@ -118,7 +111,6 @@ pub fn Cap.may_beat(
     total += best
   }
 
-  prove identical(clauses[..clauses.size], clauses)
   inquiry.best_hit_in(index, leaf, total).ranks_above(floor)
 }
 

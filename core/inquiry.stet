@@ -9,9 +9,7 @@ import ./geometry { Area, Distance, Position, enclosing_is_no_further, is_no_fur
 import ./goal { Goal, goal_for, is_common, is_rare }
 import ./lead { Lead, a_lead_serves_every_goal, are_leads_of, points_of }
 import ./level { Level }
-import ./points {
-  a_close_estimate_loses_little, is_close, points, rounding, the_ends_of_the_scale, whole,
-}
+import ./points { a_close_estimate_loses_little, is_close, points, rounding, whole }
 import ./root { Root, are_stored, has_posting, nowhere }
 import ./scoring {
   Clause, Hit, Scorer, Wanted, are_in_order, better_parts_score_no_less, every_choice_is_a_term,
@@ -117,10 +115,7 @@ pub inline fn Inquiry.estimate_text(self, number: Number) -> F32 {
   }
 
   // With lists, a sum of all the words would be too high, and slower than the exact score.
-  if @scorer.has_lists {
-    proof if @goal(number) is some(goal) { the_ends_of_the_scale(goal.scale()) }
-    return F32.infinity()
-  }
+  if @scorer.has_lists { return F32.infinity() }
 
   var text = 0.0
   for at, wanted in @scorer.terms {
@@ -228,7 +223,6 @@ pub proof fn a_goal_is_in_reach(inquiry: Inquiry, number: Int, area: Area) {
   }
 
   goal = inquiry.goal(number) else return
-  geometry.distance_to_a_point(goal.entry.position, inquiry.scorer.origin)
   if area.encloses(Area.at(goal.entry.position)) {
     enclosing_is_no_further(area, Area.at(goal.entry.position), inquiry.scorer.origin)
   }

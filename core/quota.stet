@@ -71,7 +71,6 @@ fn Quota.new(root: Root, inquiry: Inquiry, clauses: [Clause], least: Int) -> Quo
 
   var commons = List<List<Lead>>(), tallies = Map<Number, Tally>()
   for done, clause in clauses {
-    invariant every _, tally in tallies { tally.latest < done }
     invariant every number: Int {
       if inquiry.goal(number) is some(goal) and goal.slot != nowhere {
         are_counted(commons, tallies, inquiry, number, goal, met_by(goal, clauses[..done]))
@@ -90,7 +89,6 @@ fn Quota.new(root: Root, inquiry: Inquiry, clauses: [Clause], least: Int) -> Quo
       }
     } by {
       if inquiry.goal(number) is some(goal) and goal.slot != nowhere {
-        one_more_clause(goal, clauses, done)
         a_clause_is_counted(
           inquiry,
           number,
@@ -147,21 +145,8 @@ pub inline fn Quota.lanes_in(self, district: District, leaf: Int) -> Lanes {
       counts[lane] >= count_at(@commons[..done], district, leaf * leaf_size + lane)
     }
 
-    spec before = counts
     having = lanes_with_any(leads, district, leaf)
-    for lane in 0..leaf_size {
-      invariant every each in 0..leaf_size {
-        counts[each] == before[each] + Int(each < lane and has_bit(having, each))
-      }
-
-      counts[lane] += u32(having & (1 << lane) != 0)
-    }
-
-    prove every lane in 0..leaf_size {
-      counts[lane] >= count_at(@commons[..done + 1], district, leaf * leaf_size + lane)
-    } by {
-      one_more_count(@commons, done, district, leaf * leaf_size + lane)
-    }
+    for lane in 0..leaf_size { counts[lane] += u32(having & (1 << lane) != 0) }
   }
 
   masks.bitmask_x32(lane => counts[lane] >= @least)
@@ -172,10 +157,7 @@ pub fn Quota.admits(self, district: District, place: Place) -> Bool {
   claim if @is_met_by(district, place, district.members[place].number) { result }
 
   var common = 0
-  for done, leads in @commons {
-    invariant common >= count_at(@commons[..done], district, place)
-
-    proof one_more_count(@commons, done, district, place)
+  for leads in @commons {
     if leads.any(lead => lead.column_in(district).has(place)) { common += 1 }
   }
 
@@ -189,13 +171,7 @@ inline fn lanes_with_any(leads: [Lead], district: District, leaf: Int) -> Lanes 
   }
 
   var lanes: Lanes = 0
-  for done, lead in leads {
-    invariant every lane in 0..leaf_size {
-      if is_any_at(leads[..done], district, leaf * leaf_size + lane) { has_bit(lanes, lane) }
-    }
-
-    lanes |= lead.column_in(district).lanes[leaf]
-  }
+  for lead in leads { lanes |= lead.column_in(district).lanes[leaf] }
 
   lanes
 }

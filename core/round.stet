@@ -492,6 +492,7 @@ simd fn Survey.hold_to_quotas(self, edit sifted: Sifted, index: Int) {
   for quota in @quotas {
     invariant @keeps_every_goal(sifted, old sifted, index)
 
+    // A result that has no rare term meets the quota by its common ones, so its lane is kept.
     prove every number: Int {
       if @inquiry.goal(number) is some(goal)
           and goal.index() == index
@@ -502,11 +503,7 @@ simd fn Survey.hold_to_quotas(self, edit sifted: Sifted, index: Int) {
       a_goal_meets_its_quota(quota, @inquiry, number)
     }
 
-    for leaf in bits_of(sifted.leaves) {
-      invariant @keeps_every_goal(sifted, old sifted, index)
-
-      sifted.narrow(leaf, quota.lanes_in(district, leaf))
-    }
+    for leaf in bits_of(sifted.leaves) { sifted.narrow(leaf, quota.lanes_in(district, leaf)) }
   }
 }
 

@@ -73,8 +73,6 @@ pub fn Scorer.new(
   var terms = List<Wanted>()
   terms.reserve(clauses.size)
   for done, clause in clauses {
-    invariant identical(terms, terms_in(clauses[..done]))
-
     for at, choice in clause.choices {
       invariant identical(terms, terms_in(clauses[..done]) + clause.terms()[..at])
 

@@ -46,11 +46,6 @@ proof fn the_heaviest_is_over_postings(root: Root, choice: Choice, heaviest: Wei
     and is_over_postings(choice.weight * heaviest, root, choice)
 
   product_rises(choice.weight, heaviest, heaviest)
-  prove every weight: Weight {
-    if weight <= heaviest { choice.weight * weight <= choice.weight * heaviest }
-  } by {
-    if weight <= heaviest { product_rises(choice.weight, weight, heaviest) }
-  }
 }
 
 proof fn a_part_is_no_lower(
@@ -92,7 +87,6 @@ proof fn a_part_is_no_lower(
 
   the_best_is_the_largest(clause.choices, goal.entry.weights)
   more_sums_to_more(earlier, total, best_product(clause.choices, goal.entry.weights), best)
-  prove identical(clauses[..nth + 1][..nth], clauses[..nth])
 }
 
 proof fn a_choice_is_no_more(

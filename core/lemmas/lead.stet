@@ -85,7 +85,4 @@ proof fn a_share_of_a_ceiling(
 pub proof fn a_bound_is_in_range(lead: Lead, top: Level) {
   claim 0.0 <= lead.most_at(top) <= 1e20 and 0.0 <= lead.bound(top) <= 2e40
   claim identical(lead.bound(top), lead.wanted.weight * lead.most_at(top))
-
-  level.ceilings_rise(top, top)
-  scoring.product_rises(lead.weight, lead.most_at(top), lead.most_at(top))
 }

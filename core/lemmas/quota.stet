@@ -58,18 +58,6 @@ spec fn have_counted(
     }
 }
 
-proof fn one_more_clause(goal: Goal, clauses: [Clause], done: Int) {
-  require 0 <= done < clauses.size
-  claim met_by(goal, clauses[..done + 1])
-    == met_by(goal, clauses[..done]) + Int(clauses[done].is_met_by(goal.entry.weights))
-}
-
-proof fn one_more_count(commons: [List<Lead>], done: Int, district: District, place: Place) {
-  require 0 <= done < commons.size
-  claim count_at(commons[..done + 1], district, place)
-    == count_at(commons[..done], district, place) + Int(is_any_at(commons[done], district, place))
-}
-
 proof fn a_clause_is_counted(
   inquiry: Inquiry,
   number: Int,
@@ -100,9 +88,6 @@ proof fn a_clause_is_counted(
 
   goal = inquiry.goal(number) else return
   if goal.slot == nowhere { return }
-  (district, place) = (inquiry.root.districts[goal.index()], goal.place())
-  prove count_at(more, district, place)
-    == count_at(commons, district, place) + Int(is_any_at(leads, district, place))
   at = clause.choices.find_where(choice => choice.weight_in(goal.entry.weights) is not none)
     else return
   a_choice_is_summarized(inquiry, number, clause, at, leads)

@@ -35,14 +35,7 @@ pub proof fn every_choice_is_a_term(clauses: [Clause], nth: Int, at: Int) {
   }
 
   earlier = clauses[..clauses.size - 1]
-  if nth < earlier.size {
-    every_choice_is_a_term(earlier, nth, at)
-  } else {
-    prove identical(
-      terms_in(clauses)[terms_in(earlier).size + at],
-      clauses[nth].wanted_for(clauses[nth].choices[at]),
-    )
-  }
+  if nth < earlier.size { every_choice_is_a_term(earlier, nth, at) }
 }
 
 proof fn single_choices_score_as_their_terms(clauses: [Clause], weights: Weights) {
@@ -59,14 +52,11 @@ proof fn single_choices_score_as_their_terms(clauses: [Clause], weights: Weights
   single_choices_score_as_their_terms(earlier, weights)
   choice = last.choices[0]
   prove identical(terms_in(clauses), terms_in(earlier) + [last.wanted_for(choice)])
-  prove identical(terms_in(clauses)[..terms_in(earlier).size], terms_in(earlier))
-  prove identical(best_product(last.choices[..0], weights), 0.0)
   if choice.weight_in(weights) is some(weight) {
     product_rises(choice.weight, weight, weight)
     prove identical(best_product(last.choices, weights), max(0.0, choice.weight * weight))
     a_zero_adds_nothing(sum_of_best(earlier, weights), choice.weight * weight)
   } else {
-    prove identical(best_product(last.choices, weights), 0.0)
     a_zero_adds_nothing(sum_of_best(earlier, weights), 0.0)
   }
 }
@@ -77,7 +67,7 @@ spec fn is_a_sum(sum: F64) -> Bool { sum > 0.0 or identical(sum, 0.0) }
 proof fn a_zero_adds_nothing(sum: F64, product: F64) {
   require is_a_sum(sum), 0.0 <= product <= 2e40
   claim identical(sum + 0.0, sum) and is_a_sum(sum + product)
-  claim identical(sum + max(0.0, product), sum + product) by { cases product > 0.0 }
+  claim identical(sum + max(0.0, product), sum + product)
 }
 
 proof fn a_sum_is_no_less_than_its_best(
@@ -167,15 +157,6 @@ proof fn a_table_finds_the_best(
       a_greater_factor_gives_more(choice.weight, factor, weight)
     }
   }
-
-  prove every term in weights.terms {
-    if product_for(term, table, weights) is some(product) {
-      product <= best_product(choices, weights)
-        and any choice in choices { choice.weight_in(weights) is not none }
-    }
-  }
-
-  prove best == best_product(choices, weights)
 }
 
 pub proof fn the_best_is_the_largest(choices: [Choice], weights: Weights) {
@@ -232,7 +213,6 @@ pub proof fn sum_rises(sum: F64, more: F64, factor: Weight, low: Weight, high: W
   claim 0.0 <= sum <= sum + factor * low <= more + factor * high <= 1e59
 
   product_rises(factor, low, high)
-  more_sums_to_more(sum, more, factor * low, factor * high)
 }
 
 pub proof fn product_rises(factor: Weight, low: Weight, high: Weight) {
