@@ -104,8 +104,10 @@ six words each that are spread over 100 km:
 |-|-|-|-|-|-|
 | 80 µs | 50 µs | 70 µs | 250 µs | 270 µs | 90 µs |
 
-On its grid of a million, it takes about 20 µs to find that nothing is in reach, or to read the only
-five items that have either of two words.
+On its grid of a million, it takes about 20 µs to find that nothing is in reach, or to read the
+only five items that have either of two words.
+
+Some loads are slower:
 - **Excluding a word that most items have can be slow.** An item with an excluded word is only
   struck out as it's scored, so a search scores each one that would have ranked above its results.
   That takes 0.1 s if a million items all have the word.
