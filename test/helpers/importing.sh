@@ -19,6 +19,11 @@ readme_example() {
   sed -n '/^```stet$/,/^```$/p' "$package/README.md" | grep -v '^```'
 }
 
+# Prints one of the package's own files, with the import that a user would write.
+as_a_user_writes_it() {
+  sed -E 's,^import (\./)?nearby,import local/nearby,' "$1"
+}
+
 # Releases the program, and checks that it prints just these lines.
 expect_release_to_print() {
   stet release
