@@ -16,6 +16,7 @@ None.
 7. A limit, an excluded word or a minimum only strikes out results. I get what I'd get without it,
    less those that it rules out, with the same scores and order.
 8. Adding a word to a term's alternatives never loses a result or lowers its score.
+9. If my program has no claims of its own, it doesn't wait for any of the package's proofs.
 
 ## Other rules
 - An item that has a word at weight 0 still has it: it meets a term, counts toward a minimum, and

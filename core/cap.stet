@@ -27,7 +27,7 @@ pub spec fn Cap.is_for(self, inquiry: Inquiry) -> Bool {
 }
 
 // Returns none if every clause is a single word, since the estimates are then as good.
-pub fn Cap.of(root: Root, inquiry: Inquiry) -> Cap? {
+internal fn Cap.of(root: Root, inquiry: Inquiry) -> Cap? {
   from root
   proved require identical(root, inquiry.root)
   claim if result is some(cap) { cap.is_for(inquiry) }
@@ -71,7 +71,7 @@ fn heaviest_of(postings: [Posting]) -> Weight {
 // Says whether a district, or one of its leaves, may have an item that's above the floor. Unless
 // it's `with_rare`, it only answers for the items that have no rare term. It adds in a score's own
 // order, so it needs no margin for error.
-pub fn Cap.may_beat(
+internal fn Cap.may_beat(
   self,
   floor: Hit,
   inquiry: Inquiry,

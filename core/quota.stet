@@ -43,7 +43,7 @@ pub spec fn Quota.is_met_by(self, district: District, place: Place, number: Int)
 }
 
 // A required clause of one word needs no quota, since that word is required itself.
-pub fn quotas_for(root: Root, inquiry: Inquiry) -> List<Quota> {
+internal fn quotas_for(root: Root, inquiry: Inquiry) -> List<Quota> {
   from root
   proved require identical(root, inquiry.root)
   claim every quota in result { quota.is_for(inquiry) }
