@@ -1,0 +1,63 @@
+#!/bin/sh
+# Checks that a program can rest its own claims on the package's, and is then proved and released.
+# Each new program searches for the package's proofs again, so this takes several minutes.
+set -e
+. test/helpers/importing.sh
+
+# Prints a `main` that makes this call on two bakeries, and prints the ids that it finds.
+main_that_calls() {
+  cat <<END
+
+fn main() {
+  var index = Index.new()
+  index.put(Item { id: 1, position: Point { x: 60.0, y: 80.0 }, terms: [("bakery", 0.8)] })
+  index.put(Item { id: 2, position: Point { x: 900.0, y: 0.0 }, terms: [("bakery", 1.0)] })
+  query = Query {
+    near: Point { x: 0.0, y: 0.0 },
+    terms: [preferred("bakery")],
+    falloff: :linear(500.0),
+  }
+
+  for hit in $1 { Console.print("{hit.id}") }
+}
+END
+}
+
+new_program removal
+cat > src/main.stet <<'END'
+import local/nearby { Hit, Index, Item, Point, Query, preferred }
+
+fn best_without(edit index: Index, id: Int, query: Query) -> List<Hit> {
+  claim if succeeds {
+    every hit in result { hit.id != id }
+  }
+
+  _ = index.remove(id)
+  var results = index.search(query)
+  results.top(10)
+}
+END
+main_that_calls "best_without(edit index, 1, query)" >> src/main.stet
+stet prove
+expect_release_to_print 2
+
+new_program limit
+cat > src/main.stet <<'END'
+import local/nearby { Hit, Index, Item, Point, Query, preferred }
+
+fn best_in_reach(index: Index, query: Query) -> List<Hit> {
+  claim if succeeds and query.distance_limit is some(limit) {
+    every hit in result { hit.distance <= limit }
+  }
+
+  var results = index.search(query)
+  results.top(10)
+}
+END
+main_that_calls "best_in_reach(index, Query { ..query, distance_limit: 100.0 })" >> src/main.stet
+stet prove
+expect_release_to_print 1
+
+new_program example
+readme_example > src/main.stet
+stet prove deps
