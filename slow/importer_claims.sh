@@ -58,6 +58,30 @@ main_that_calls "best_in_reach(index, Query { ..query, distance_limit: 100.0 })"
 stet prove
 expect_release_to_print 1
 
+# Between them, proved.stet's laws and these two rest on every claim of an index and its results.
+new_program laws
+as_a_user_writes_it "$package/proved.stet" > src/main.stet
+cat >> src/main.stet <<'END'
+
+pub fn is_alone(index: Index, id: Int) -> Bool {
+  claim result == (index.items.has(id) and index.items.size() == 1)
+
+  index.has(id) and index.size() == 1
+}
+
+pub fn runners_up(index: Index, query: Query) -> List<Hit> {
+  claim terminates
+
+  var results = index.search(query)
+  _ = results.next()
+  results.top(10)
+}
+
+fn main() { Console.print("{is_alone(Index.new(), 1)}") }
+END
+stet prove
+expect_release_to_print false
+
 new_program example
 readme_example > src/main.stet
 stet prove deps
