@@ -17,6 +17,8 @@ None.
    less those that it rules out, with the same scores and order.
 8. Adding a word to a term's alternatives never loses a result or lowers its score.
 9. If my program has no claims of its own, it doesn't wait for any of the package's proofs.
+10. I can add the package to a new program, and prove and release that program, whether or not it
+    relies on the package's claims. I needn't edit my copy, copy anything more or give an option.
 
 ## Other rules
 - An item that has a word at weight 0 still has it: it meets a term, counts toward a minimum, and

@@ -5,11 +5,11 @@ part lemmas/cap
 
 import ./district { District }
 import ./entry { Weight }
-import ./goal { Goal }
+import ./goal { Goal, is_common }
 import ./inquiry { Inquiry, a_choice_is_summarized }
 import ./lead { Lead, a_bound_is_in_range, are_leads_of, leads_of }
 import ./level { Level, ceiling_of, reaches }
-import ./root { Posting, Root, nowhere }
+import ./root { Posting, Root, has_posting, nowhere }
 import ./scoring {
   Choice, Clause, Hit, best_product, more_sums_to_more, product_rises, sum_of_best,
   the_best_is_the_largest,

@@ -21,7 +21,7 @@ import ./inquiry {
   Inquiry, a_goal_is_in_reach, a_square_is_near_enough, every_goal_is_housed, the_parts_are_enough,
 }
 import ./lead { Lead, points_of }
-import ./points { a_higher_estimate_is_worth_more, a_sum_loses_little }
+import ./points { a_higher_estimate_is_worth_more, a_sum_loses_little, rounding }
 import ./quota { Quota, a_goal_meets_its_quota, quotas_for }
 import ./rank { Rank, a_lower_rank_has_no_higher_estimate, estimate_of, index_of, rank_of }
 import ./rare { RareItems, home_of, is_latest }

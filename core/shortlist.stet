@@ -16,7 +16,7 @@ import ./inquiry {
 import ./lead { points_of }
 import ./points { a_sum_loses_little, every_sum_loses_little, the_ends_of_the_scale }
 import ./root { nowhere }
-import ./scoring { Hit }
+import ./scoring { Hit, is_among }
 import ./store { Number }
 
 // An item, with estimates of its text score, and of the part of that which no grade tells of.
@@ -207,7 +207,17 @@ internal fn Shortlist.finish(take self, inquiry: Inquiry) -> (List<Hit>, Int) {
   @add_arrivals(inquiry)
   @score(inquiry)
   prove every number: Int { @is_done_with(inquiry, number) }
-  (@best.in_order(), @scored)
+  spec best = @best
+  proof the_offers_are_enough(self, inquiry)
+  hits = @best.in_order()
+  prove every hit in hits { inquiry.is_result(hit) }
+  prove every number: Int {
+    if inquiry.goal(number) is some(goal) and goal.hit.is_after(best.after) {
+      is_among(goal.hit, hits) or (hits.size == best.count and goal.hit.is_after(hits.last()))
+    }
+  }
+
+  (hits, @scored)
 }
 
 inline fn Shortlist.add_arrivals(edit self, inquiry: Inquiry) {
@@ -257,12 +267,18 @@ fn Shortlist.probe(edit self, inquiry: Inquiry) {
     }
 
     if has_required & (ungraded + each.rest >= @best.threshold) {
-      @queue(inquiry, Candidate {
+      candidate = Candidate {
         district: each.district,
         place: each.place,
         text: F32.infinity(),
         ungraded,
-      })
+      }
+
+      spec before = self
+      @queue(inquiry, candidate)
+      proof queuing_keeps_it_valid(before, self, inquiry, at, candidate)
+    } else {
+      proof an_unprobed_item_can_be_skipped(self, inquiry, at)
     }
   }
 

@@ -123,12 +123,44 @@ proof fn a_choice_is_no_more(
   goal = inquiry.goal(number) else return
   weight = choice.weight_in(goal.entry.weights) else return
   a_choice_is_summarized(inquiry, number, clause, at, part.leads)
+  if not is_common(inquiry.root, clause.wanted_for(choice)) {
+    a_posting_bounds_its_product(inquiry.root, choice, number, weight, part.rare, best)
+    return
+  }
+
   district = inquiry.root.districts[goal.index()]
   lead = part.leads.first_where(
     each => identical(each.wanted, clause.wanted_for(choice)) and each.serves(goal, district)
   ) else return
   top = lead.top_of(district, goal.index(), leaf)
   prove lead.allows_for(goal, top)
+  a_lead_bounds_its_product(lead, choice, top, weight, best)
+}
+
+proof fn a_posting_bounds_its_product(
+  root: Root,
+  choice: Choice,
+  number: Int,
+  weight: Weight,
+  rare: F64,
+  best: F64,
+) {
+  require has_posting(root.posted(choice.term), number, weight)
+  require is_over_postings(rare, root, choice), rare <= best
+  claim choice.weight * weight <= best
+}
+
+proof fn a_lead_bounds_its_product(
+  lead: Lead,
+  choice: Choice,
+  top: Level,
+  weight: Weight,
+  best: F64,
+) {
+  require identical(lead.wanted.weight, choice.weight)
+  require weight <= lead.most_at(top), lead.bound(top) <= best
+  claim choice.weight * weight <= best
+
   a_bound_is_in_range(lead, top)
   product_rises(choice.weight, weight, lead.most_at(top))
 }

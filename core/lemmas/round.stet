@@ -419,10 +419,32 @@ proof fn a_lane_takes_in_a_lead(
 
   claim are_enough_for(text + part, ungraded + ungraded_part, index, place, done + 1, inquiry)
 
+  unfold are_enough_for
   goal = inquiry.goal(inquiry.number_at(index, place)) else return
   every_goal_is_housed(inquiry)
   prove goal.index() == index and goal.place() == place and lead.serves(goal, district)
-  one_more_lead(inquiry.leads, done, goal)
+  prove goal.is_met(part, goal.points_for(lead.wanted) + rounding)
+  the_sums_take_in_a_part(text, ungraded, part, inquiry.leads, done, goal)
+}
+
+proof fn the_sums_take_in_a_part(
+  text: F32,
+  ungraded: F32,
+  part: F32,
+  leads: [Lead],
+  done: Int,
+  goal: Goal,
+) {
+  spec ungraded_part = if leads[done].is_graded() { 0.0 } else { part }
+
+  require 0 <= done < leads.size, goal.is_met(part, goal.points_for(leads[done].wanted) + rounding)
+  require goal.is_met(text, points_of(leads[..done], goal))
+  require goal.is_met(ungraded, points_of(ungraded_of(leads[..done]), goal))
+
+  claim goal.is_met(text + part, points_of(leads[..done + 1], goal))
+  claim goal.is_met(ungraded + ungraded_part, points_of(ungraded_of(leads[..done + 1]), goal))
+
+  one_more_lead(leads, done, goal)
   a_sum_loses_little(text, part, goal.scale())
   a_sum_loses_little(ungraded, ungraded_part, goal.scale())
 }

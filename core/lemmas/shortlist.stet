@@ -100,6 +100,48 @@ spec fn Candidate.is_weighed_at(
     }
 }
 
+proof fn an_unprobed_item_can_be_skipped(shortlist: Shortlist, inquiry: Inquiry, at: Int) {
+  spec item = shortlist.unprobed[at]
+
+  require 0 <= at < shortlist.unprobed.size, shortlist.is_valid_from(inquiry, at, 0, 0)
+  require shortlist.rules_out(inquiry, inquiry.number_at(item.district, item.place))
+
+  claim shortlist.is_valid_from(inquiry, at + 1, 0, 0)
+}
+
+proof fn queuing_keeps_it_valid(
+  before: Shortlist,
+  after: Shortlist,
+  inquiry: Inquiry,
+  at: Int,
+  candidate: Candidate,
+) {
+  spec number = inquiry.number_at(candidate.district, candidate.place)
+
+  require 0 <= at < before.unprobed.size, before.is_valid_from(inquiry, at, 0, 0)
+  require candidate.district == before.unprobed[at].district,
+    candidate.place == before.unprobed[at].place,
+    candidate.is_high_enough(inquiry)
+  require identical(after.candidates, before.candidates + [candidate])
+  require identical(after, Shortlist {
+    ..before,
+    candidates: after.candidates,
+    stages: moved(before.stages, number, :candidate(before.candidates.size)),
+  })
+
+  claim after.is_valid_from(inquiry, at + 1, 0, 0) and after.has_gained(before, nobody)
+
+  prove before.is_at(number, :unprobed(at))
+  prove every each, stage in after.stages {
+    after.is_done_with(inquiry, each) or after.is_waiting(inquiry, each, stage, at + 1, 0, 0)
+  } by {
+    if each != number or number == nobody {
+      prove before.stages.get(each) == some(stage)
+      prove before.is_done_with(inquiry, each) or before.is_waiting(inquiry, each, stage, at, 0, 0)
+    }
+  }
+}
+
 proof fn candidates_can_be_skipped(shortlist: Shortlist, inquiry: Inquiry, start: Int, end: Int) {
   require start <= end, shortlist.is_valid_from(inquiry, 0, start, 0)
   require every at, each in shortlist.candidates {
@@ -148,6 +190,20 @@ proof fn an_offer_keeps_it_valid(
       prove before.stages.get(each) == some(stage)
       prove before.is_done_with(inquiry, each) or before.is_waiting(inquiry, each, stage, 0, 0, at)
       prove if before.is_done_with(inquiry, each) { after.is_done_with(inquiry, each) }
+    }
+  }
+}
+
+proof fn the_offers_are_enough(shortlist: Shortlist, inquiry: Inquiry) {
+  spec best = shortlist.best
+
+  require shortlist.is_valid(inquiry), every number: Int { shortlist.is_done_with(inquiry, number) }
+
+  claim every _, hit in best.offered { inquiry.is_result(hit) }
+  claim every number: Int {
+    if inquiry.goal(number) is some(goal) {
+      best.floor.is_no_worse_than(goal.hit)
+        or identical(best.offered.get(goal.hit.id), some(goal.hit))
     }
   }
 }
