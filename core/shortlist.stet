@@ -207,10 +207,10 @@ internal fn Shortlist.finish(take self, inquiry: Inquiry) -> (List<Hit>, Int) {
   @add_arrivals(inquiry)
   @score(inquiry)
   prove every number: Int { @is_done_with(inquiry, number) }
+
   spec best = @best
   proof the_offers_are_enough(self, inquiry)
   hits = @best.in_order()
-  prove every hit in hits { inquiry.is_result(hit) }
   prove every number: Int {
     if inquiry.goal(number) is some(goal) and goal.hit.is_after(best.after) {
       is_among(goal.hit, hits) or (hits.size == best.count and goal.hit.is_after(hits.last()))
@@ -277,8 +277,6 @@ fn Shortlist.probe(edit self, inquiry: Inquiry) {
       spec before = self
       @queue(inquiry, candidate)
       proof queuing_keeps_it_valid(before, self, inquiry, at, candidate)
-    } else {
-      proof an_unprobed_item_can_be_skipped(self, inquiry, at)
     }
   }
 

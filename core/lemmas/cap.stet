@@ -133,7 +133,6 @@ proof fn a_choice_is_no_more(
     each => identical(each.wanted, clause.wanted_for(choice)) and each.serves(goal, district)
   ) else return
   top = lead.top_of(district, goal.index(), leaf)
-  prove lead.allows_for(goal, top)
   a_lead_bounds_its_product(lead, choice, top, weight, best)
 }
 

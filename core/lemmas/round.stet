@@ -419,11 +419,9 @@ proof fn a_lane_takes_in_a_lead(
 
   claim are_enough_for(text + part, ungraded + ungraded_part, index, place, done + 1, inquiry)
 
-  unfold are_enough_for
   goal = inquiry.goal(inquiry.number_at(index, place)) else return
   every_goal_is_housed(inquiry)
   prove goal.index() == index and goal.place() == place and lead.serves(goal, district)
-  prove goal.is_met(part, goal.points_for(lead.wanted) + rounding)
   the_sums_take_in_a_part(text, ungraded, part, inquiry.leads, done, goal)
 }
 

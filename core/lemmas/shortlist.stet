@@ -100,15 +100,6 @@ spec fn Candidate.is_weighed_at(
     }
 }
 
-proof fn an_unprobed_item_can_be_skipped(shortlist: Shortlist, inquiry: Inquiry, at: Int) {
-  spec item = shortlist.unprobed[at]
-
-  require 0 <= at < shortlist.unprobed.size, shortlist.is_valid_from(inquiry, at, 0, 0)
-  require shortlist.rules_out(inquiry, inquiry.number_at(item.district, item.place))
-
-  claim shortlist.is_valid_from(inquiry, at + 1, 0, 0)
-}
-
 proof fn queuing_keeps_it_valid(
   before: Shortlist,
   after: Shortlist,
