@@ -51,6 +51,15 @@ demo/main.stet is a longer example, which `stet run demo/main.stet` builds and r
 | `results.top(n)` | Returns the next `n` results, or as many as there are. |
 | `results.items_scored` | Says how many times the search has scored an item so far. |
 
+## Proving and releasing your program
+A program with no claims of its own is proved in about a second, since it needs none of the
+package's proofs.
+
+**If one of your claims rests on the package's, your first `stet prove` or `stet release` takes over
+a minute,** because it proves those again: about 75 s on four cores, or 4.5 minutes of one core's
+time. Later runs find them in your cache. `stet prove deps`, which proves them all, takes a little
+longer.
+
 ## What counts as a match
 Every item that meets all the required terms is a result, unless the query says more. Each of these
 is optional, and they work in any mix.
@@ -180,4 +189,8 @@ These are only tested:
   digits down to 1e-30. From there to 1e-307 they're up to 2.5 times too high;
 - which `Problem` a refusal gives;
 - that a search skips as much as it should, how its time grows with its query, and what
-  `items_scored` says.
+  `items_scored` says;
+- that a new program can add the package, and be proved and released. test/importer.sh tries programs
+  that have no claims. slow/importer_claims.sh tries ones that have, and takes too long for the gate,
+  so run it after you change a claim, a proof or the code under one. The gate only checks that no
+  proof is at the limit of the usual search (test/saved_proofs.sh).
