@@ -6,7 +6,7 @@ None.
 ## Rules that must always hold
 1. A search gives me what I'd get by scoring every item and sorting them: nothing is missing,
    repeated or out of order, whatever I've inserted or removed. That holds with any mix of a
-   distance limit, excluded words, alternatives and a minimum.
+   distance limit, excluded words, alternatives, a minimum and a walking radius.
 2. A branch is never skipped if something in it is better than the result that I'm given.
 3. Of two items with the same terms and weights, the nearer never ranks lower. "Nearer" goes by the
    distance that their hits report.
@@ -19,6 +19,9 @@ None.
 9. If my program has no claims of its own, it doesn't wait for any of the package's proofs.
 10. I can add the package to a new program, and prove and release that program, whether or not it
     relies on the package's claims. I needn't edit my copy, copy anything more or give an option.
+11. Every item within my walking radius, or on its edge, gets exactly the whole distance weight.
+12. A larger walking radius never loses a result or lowers its score.
+13. A query with no walking radius is one with a radius of 0, and pays nothing for the option.
 
 ## Other rules
 - An item that has a word at weight 0 still has it: it meets a term, counts toward a minimum, and
@@ -29,6 +32,9 @@ None.
 - Exclusion wins over every term, so a word that's both required and excluded gives no results, and
   isn't refused. A word that no item has excludes nothing.
 - An item that's exactly at the distance limit is a result, so a limit of 0 leaves the very spot.
+- Items within the walking radius score as equally near, but a tie between two of them still goes to
+  the one that's really nearer, as rule 3 needs.
+- Whether an item is within the walking radius goes by the distance that its hit reports.
 - A minimum above the number of preferred terms gives no results, and a negative one is refused.
 - A query with no terms ranks every item by distance, and an item may have no terms.
 - An item past the end of a linear falloff is still a result, with a distance score of 0.
