@@ -7,7 +7,7 @@ import ./entry { Weight }
 import ./falloff {
   Curve, Falloff, HalfDistance, a_steep_curve_is_under_the_cubic, cubic, fourth_root,
 }
-import ./geometry { Distance, is_no_further }
+import ./geometry { Distance, is_no_further, square_beyond }
 import ./points {
   Scale, a_higher_estimate_is_worth_more, few_points_are_under, is_close, is_worth, rounding, whole,
 }
@@ -29,6 +29,7 @@ const least_trusted = 1e-30
 // A query's numbers, as estimates need them.
 pub type Estimator {
   curve: Curve,
+  walking_radius: Distance,
   per_squared_half: F64,
   distance_weight: F32,
   // What's left of a score after the rounding of an estimate's sums and products.
@@ -41,6 +42,7 @@ pub fn Estimator.new(scorer: Scorer) -> Estimator {
   half = scorer.falloff.half_distance
   Estimator {
     curve: scorer.falloff.curve,
+    walking_radius: scorer.walking_radius,
     per_squared_half: 1.0 / (half * half),
     distance_weight: factor_of(scorer.distance_weight * falloff_margin),
     leeway: max(1.0 - 4.0 * F64(F32.epsilon()) * F64(scorer.terms.size + 4), 0.0),
@@ -67,8 +69,14 @@ pub fn Estimator.best_distance_score(self) -> F32 { @distance_weight }
 pub inline fn Estimator.distance_scores(self, squares: [F64; row_size]) -> Row {
   claim every k in 0..row_size { identical(result[k], @at_square(squares[k])) }
 
+  // A query with no radius is spared these square roots.
+  var beyond = squares
+  if @walking_radius > 0.0 {
+    for k in 0..row_size { beyond[k] = square_beyond(@walking_radius, squares[k]) }
+  }
+
   var row = [F32(0); row_size]
-  for k in 0..row_size { row[k] = lesser(F32(squares[k] * @per_squared_half), 1e30) }
+  for k in 0..row_size { row[k] = lesser(F32(beyond[k] * @per_squared_half), 1e30) }
   if @curve is not :gaussian {
     for k in 0..row_size { row[k] = row[k].sqrt() }
   }
@@ -103,7 +111,8 @@ pub inline fn greater(a: F32, b: F32) -> F32 {
 // One lane of `distance_scores`.
 pub spec fn Estimator.at_square(self, square: F64) -> F32 {
   opaque
-  along(@curve, lesser(F32(square * @per_squared_half), 1e30)) * @distance_weight
+  beyond = if @walking_radius > 0.0 { square_beyond(@walking_radius, square) } else { square }
+  along(@curve, lesser(F32(beyond * @per_squared_half), 1e30)) * @distance_weight
 }
 
 pub proof fn a_distance_score_is_close(scorer: Scorer, square: F64, distance: Distance) {

@@ -16,19 +16,33 @@ test "an estimate is never under its score's threshold" (
   falloff: Falloff,
   distance_weight: Weight,
   distance: Distance,
+  walking_radius: Distance,
 ) {
-  scorer =
+  var scorer =
     Scorer.new(origin, lists.map(choices => Clause.new(choices, false)), falloff, distance_weight)
+  _ = check_estimate(scorer, min(distance, 2.9e20))
+  scorer.walking_radius = walking_radius
   _ = check_estimate(scorer, min(distance, 2.9e20))
 }
 
 test "an estimate is just above the score, along the whole of each curve" {
   half = each(1e-20, 3.0, 1e17)
   falloff = Falloff { curve: each(Curve.all), half_distance: half }
-  scorer = Scorer.new(Position { x: 0.0, y: 0.0 }, [], falloff, distance_weight: 1e9)
+  var scorer = Scorer.new(Position { x: 0.0, y: 0.0 }, [], falloff, distance_weight: 1e9)
+  scorer.walking_radius = half * each(0.0, 0.6, 500.0)
   for step in 0..3000 {
     distance = half * F64(step * step) / 9000.0
     expect F64(check_estimate(scorer, distance)) <= scorer.distance_score(distance) + 0.003 * 1e9
+  }
+}
+
+test "an estimate is high enough where the whole falloff is in the radius's last few digits" {
+  radius = each(1e-4, 300.0, 1e19)
+  falloff = Falloff { curve: each(Curve.all), half_distance: radius * each(2e-16, 1e-12, 1e-8) }
+  var scorer = Scorer.new(Position { x: 0.0, y: 0.0 }, [], falloff, distance_weight: 1.0)
+  scorer.walking_radius = radius
+  for step in -20..200 {
+    _ = check_estimate(scorer, radius + falloff.half_distance * F64(step) / 8.0)
   }
 }
 

@@ -87,6 +87,18 @@ pub inline fn Position.squared_distance_from(self, origin: Position) -> F64 {
   (@x - origin.x) * (@x - origin.x) + (@y - origin.y) * (@y - origin.y)
 }
 
+// Returns how far a distance reaches past the edge of a circle, or 0 if it doesn't.
+pub inline fn distance_beyond(radius: Distance, distance: Distance) -> Distance {
+  max(distance - radius, 0.0)
+}
+
+// The square of `distance_beyond`, from that of the distance. It errs low, since a small error in a
+// distance is a large one in the little that's left of it just past the edge.
+pub inline fn square_beyond(radius: Distance, square: F64) -> F64 {
+  outside = square.sqrt() * (1.0 - 1e-9) - 1e-27 - radius
+  if outside > 0.0 { outside * outside } else { 0.0 }
+}
+
 // Returns how far a coordinate is outside a range.
 fn gap(at: Coordinate, low: Coordinate, high: Coordinate) -> F64 {
   max(max(low - at, at - high), 0.0)

@@ -2,9 +2,9 @@
 
 part lemmas/scoring
 
-import ./falloff { Falloff }
+import ./falloff { Closeness, Falloff }
 import ./entry { Entry, TermId, Weight, Weights }
-import ./geometry { Area, Distance, Position }
+import ./geometry { Area, Distance, Position, distance_beyond }
 
 // One of a query's words. Its id is none if no item has the word.
 pub data Wanted { term: TermId?, weight: Weight, is_required: Bool }
@@ -57,6 +57,7 @@ pub type Scorer {
   pub distance_limit: Distance? = none,
   pub excluded: Set<TermId> = Set(),
   pub minimum: Int = 0,
+  pub walking_radius: Distance = 0.0,
 }
   claim identical(@terms, terms_in(@clauses))
   claim @has_lists or every clause in @clauses { clause.choices.size == 1 }
@@ -97,7 +98,7 @@ pub data Hit {
   score: F64,
   // The sum, over the query's terms, of the best product of a word's weight and the item's.
   text_score: F64,
-  // The query's distance weight, times the falloff at `distance`.
+  // The query's distance weight, times the falloff at what `distance` is beyond the walking radius.
   distance_score: F64,
   distance: F64,
 }
@@ -121,7 +122,7 @@ pub fn Scorer.hit(self, entry: Entry) -> Hit? {
       and identical(hit.score, hit.text_score + hit.distance_score)
       and identical(hit.text_score, sum_of_best(@clauses, entry.weights))
       and hit.distance == entry.position.straight_line_to(@origin)
-      and identical(hit.distance_score, @distance_weight * @falloff.closeness(hit.distance))
+      and identical(hit.distance_score, @distance_score(hit.distance))
   }
 
   claim if result is some(hit) {
@@ -154,12 +155,17 @@ pub fn Scorer.hit(self, entry: Entry) -> Hit? {
   distance = Area.at(entry.position).distance_from(@origin)
   if @distance_limit is some(limit) and distance > limit { return none }
   distance_score = @distance_score(distance)
-  proof a_score_is_in_range(text_score, @distance_weight, @falloff.closeness(distance))
+  proof a_score_is_in_range(text_score, @distance_weight, @closeness(distance))
   Hit { id: entry.id, score: text_score + distance_score, text_score, distance_score, distance }
 }
 
 pub inline fn Scorer.distance_score(self, distance: Distance) -> F64 {
-  @distance_weight * @falloff.closeness(distance)
+  @distance_weight * @closeness(distance)
+}
+
+// The falloff only starts at the edge of the walking radius.
+pub inline fn Scorer.closeness(self, distance: Distance) -> Closeness {
+  @falloff.closeness(distance_beyond(@walking_radius, distance))
 }
 
 // Says whether any of the area is within the distance limit.

@@ -37,3 +37,10 @@ test "equal scores are ranked by distance, and then by id" {
   expect near.score == far.score
   expect near.ranks_above(twin) and twin.ranks_above(far) and not far.ranks_above(near)
 }
+
+test "the falloff starts at the edge of the walking radius" {
+  var scorer = late_bakery()
+  scorer.walking_radius = 30.0
+  expect [0.0, 29.0, 30.0, 35.0, 40.0, 50.0].map(distance => scorer.distance_score(distance))
+    == [4.0, 4.0, 4.0, 3.0, 2.0, 0.0]
+}
