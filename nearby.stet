@@ -29,6 +29,9 @@ pub data Query {
   excluded: List<Text> = [],
   // No item that meets fewer of the preferred terms is a result. It can't be negative.
   minimum: Int = 0,
+  // Every item that's within this distance gets the whole distance weight, and the falloff starts
+  // at its edge. It has to be from 0 to 1e20.
+  walking_radius: F64 = 0.0,
 }
 
 // An item that has the word scores its own weight for it times this one, which has to be from 0 to
@@ -80,8 +83,8 @@ pub fn alternative(word: Str, weight: F64 = 1.0) -> Alternative {
   Alternative { word, weight }
 }
 
-// How the distance score falls. Each case holds the distance at which it has halved, which has to
-// be from 1e-20 to 1e20. At r times that distance, what's left of it is:
+// How the distance score falls beyond the walking radius. Each case holds the distance at which it
+// has halved, which has to be from 1e-20 to 1e20. At r times that distance, what's left of it is:
 // - linear: 1 - r / 2, or 0 once r is over 2
 // - reciprocal: 1 / (1 + r)
 // - exponential: 2^-r
@@ -101,6 +104,7 @@ pub type Problem =
   | bad_distance_weight
   | bad_distance_limit
   | bad_minimum
+  | bad_walking_radius
 
 pub Problem is Shown {
   fn text(self) -> Text {
@@ -112,6 +116,7 @@ pub Problem is Shown {
       :bad_distance_weight => "the distance weight has to be from 0 to 1e20"
       :bad_distance_limit => "the distance limit has to be from 0 to 1e20"
       :bad_minimum => "the minimum can't be negative"
+      :bad_walking_radius => "the walking radius has to be from 0 to 1e20"
     }
   }
 }
@@ -143,6 +148,7 @@ internal spec fn is_in_range(query: Query) -> Bool {
     and 0.0 <= query.distance_weight <= 1e20
     and (if query.distance_limit is some(limit) { 0.0 <= limit <= 1e20 })
     and query.minimum >= 0
+    and 0.0 <= query.walking_radius <= 1e20
     and every term in query.terms { have_valid_weights(term.words()) }
 }
 
@@ -223,12 +229,12 @@ pub spec fn is_hit_for(hit: Hit, item: Item, query: Query) -> Bool {
   position = position_at(item.position) else return false
   origin = position_at(query.near) else return false
   half_distance = HalfDistance.of(query.falloff.half_distance()) else return false
-  distance = Distance.of(hit.distance) else return false
+  beyond = Distance.of(max(hit.distance - query.walking_radius, 0.0)) else return false
   falloff = curves.Falloff { curve: query.falloff.curve(), half_distance }
   hit.id == item.id
     and hit.distance == position.straight_line_to(origin)
     and identical(hit.text_score, text_score_for(item, query.terms))
-    and identical(hit.distance_score, query.distance_weight * falloff.closeness(distance))
+    and identical(hit.distance_score, query.distance_weight * falloff.closeness(beyond))
     and identical(hit.score, hit.text_score + hit.distance_score)
 }
 

@@ -222,6 +222,7 @@ fn scorer_for(query: Query, known: Vocabulary) -> Scorer fails Problem {
   scorer.excluded = excluded
   if query.minimum < 0 { fail :bad_minimum }
   scorer.minimum = query.minimum
+  scorer.walking_radius = checked_radius(query.walking_radius)
   scorer
 }
 
@@ -276,6 +277,10 @@ fn checked_falloff(falloff: Falloff) -> curves.Falloff fails Problem {
 fn checked_limit(given: F64?) -> Distance? fails Problem {
   limit = try given
   if 0.0 <= limit <= 1e20 { Distance(limit) } else { fail :bad_distance_limit }
+}
+
+fn checked_radius(radius: F64) -> Distance fails Problem {
+  if 0.0 <= radius <= 1e20 { Distance(radius) } else { fail :bad_walking_radius }
 }
 
 fn checked_position(point: Point) -> Position fails Problem {

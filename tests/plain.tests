@@ -27,7 +27,12 @@ fn hit_of(item: Item, query: Query) -> Hit? {
 
   distance = length_of(item.position.x - query.near.x, item.position.y - query.near.y)
   if query.distance_limit is some(limit) and distance > limit { return none }
-  distance_score = query.distance_weight * curve_of(query.falloff).closeness(distance)
+  distance_score = if distance <= query.walking_radius {
+    query.distance_weight
+  } else {
+    query.distance_weight * curve_of(query.falloff).closeness(distance - query.walking_radius)
+  }
+
   Hit { id: item.id, score: text_score + distance_score, text_score, distance_score, distance }
 }
 

@@ -55,6 +55,7 @@ spec fn is_for(scorer: Scorer, query: Query, words: [Text]) -> Bool {
     and identical(F64(scorer.distance_weight), query.distance_weight)
     and scorer.falloff.curve == query.falloff.curve()
     and identical(F64(scorer.falloff.half_distance), query.falloff.half_distance())
+    and identical(F64(scorer.walking_radius), query.walking_radius)
     and identical(scorer.distance_limit.map(limit => F64(limit)), query.distance_limit)
     and are_clauses_for(scorer.clauses, query.terms, scorer.excluded, words)
     and scorer.minimum == query.minimum
