@@ -37,7 +37,10 @@ fn check_parts(hit: Hit, item: Item, query: Query) {
   }
 
   distance = (item.position.x - query.near.x).hypot(item.position.y - query.near.y)
-  nearness = query.distance_weight * closeness(query.falloff, distance)
+
+  // Just past a wide radius, even a distance's last digit counts, so this goes by the hit's.
+  beyond = if query.walking_radius == 0.0 { distance } else { hit.distance - query.walking_radius }
+  nearness = query.distance_weight * closeness(query.falloff, max(beyond, 0.0))
 
   expect hit.text_score == text
   expect (hit.distance - distance).abs() <= distance * 1e-15
@@ -121,6 +124,16 @@ fn some_strict_query(scale: Scale, edit rng: random.Rng) -> Query {
   query
 }
 
+fn check_walking(index: Index, model: Model, scale: Scale, edit rng: random.Rng) {
+  query = if rng.chance(0.5) {
+    some_query(scale, edit rng)
+  } else {
+    some_strict_query(scale, edit rng)
+  }
+
+  check_search(index, model, Query { ..query, walking_radius: some_size(scale, edit rng) })
+}
+
 // Each step makes up to 255 changes, so that a few steps give a tree of several levels.
 type Step = put(u8) | remove(u8) | clear_the_west
 type Steps = List<Step> where it.size <= 10
@@ -147,6 +160,8 @@ fn check_steps(steps: [Step], scale: Scale, seed: Int) {
     for _ in 0..2 {
       check_search(index, model, some_strict_query(scale, edit rng))
     }
+
+    check_walking(index, model, scale, edit rng)
   }
 }
 

@@ -101,6 +101,20 @@ fn World.some_strict_query(edit self) -> Query {
   query
 }
 
+// Either kind, with a walking radius that's some item's very distance, or short of it.
+fn World.some_walking_query(edit self) -> Query {
+  query = if @rng.chance(0.5) { @some_query() } else { @some_strict_query() }
+  if @items.is_empty() { return query }
+
+  other = @items.value_at(@rng.below(@items.size))
+  distance =
+    plain.search([other], Query { near: query.near, terms: [], falloff: query.falloff })[0].distance
+  Query {
+    ..query,
+    walking_radius: min(distance * [1.0, 1.0 - 2e-16, 0.1, 0.01][@rng.below(4)], 1e20),
+  }
+}
+
 // Reads the results in pieces of several sizes, and then one at a time.
 fn first_hits(index: Index, query: Query, first: Int) -> List<Hit> {
   var results = index.search(query)
@@ -113,8 +127,13 @@ fn World.check_searches(edit self, index: Index, count: Int) {
   expect index.size() == @items.size
 
   items = @items.values()
-  for at in 0..2 * count {
-    query = if at < count { @some_query() } else { @some_strict_query() }
+  for at in 0..3 * count {
+    query = match at / count {
+      0 => @some_query()
+      1 => @some_strict_query()
+      else => @some_walking_query()
+    }
+
     expect first_hits(index, query, @rng.below(12)) == plain.search(items, query).first_items(120)
   }
 }
@@ -173,6 +192,31 @@ test "a bound adds its terms in the query's order, since a sum in another could 
     query = Query { near: world.some_point(), terms: wanted, falloff: :linear(1e-9) }
     expect first_hits(index, query, 10)
       == plain.search(world.items.values(), query).first_items(120)
+  }
+}
+
+test "the first results are the plain search's, where the falloff is in the radius's last digits" {
+  set_time_limit(120s)
+  var rng = random.new(5), index = Index.new()
+  radius = each(1e-3, 1e19)
+  half = radius * 1e-15
+  items = List.filled_by(3000, id => {
+    (angle, distance) = (rng.float() * 6.3, radius + half * (rng.float() * 8.0 - 1.0))
+    position = Point { x: distance * angle.cos(), y: distance * angle.sin() }
+    Item { id, position, terms: [("shop", rng.float())] }
+  })
+
+  for item in items { index.put(item) }
+  falloffs: [Falloff; 4] = [:linear(half), :reciprocal(half), :exponential(half), :gaussian(half)]
+  for falloff in falloffs {
+    query = Query {
+      near: Point { x: 0.0, y: 0.0 },
+      terms: [preferred("shop")],
+      falloff,
+      walking_radius: radius,
+    }
+
+    expect first_hits(index, query, 10) == plain.search(items, query).first_items(120)
   }
 }
 
