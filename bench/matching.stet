@@ -42,6 +42,15 @@ fn read_all(title: Str, index: Index, query: Query) -> List<Int> {
   ids
 }
 
+// Reads the top ten, and returns the best one's id.
+fn read_first(title: Str, index: Index, query: Query) -> Int? {
+  start = Clock.monotonic()
+  var results = index.search(query)
+  hits = results.top(10)
+  report(title, Clock.monotonic() - start, results.items_scored)
+  hits.first()?.id
+}
+
 fn report(title: Str, time: Duration, scored: Int) {
   Console.print(
     "{title.pad_end(24)} {time.micros().with_commas().pad_start(7)} us, scoring {scored}"
@@ -65,6 +74,7 @@ fn check_the_grid() {
   }
 
   one_of = Query { ..either, terms: [preferred("kiln"), preferred("forge")], minimum: 1 }
+  walking = Query { ..shops, distance_limit: none, walking_radius: 300.0 }
   far_off = Query { ..shops, near: Point { x: 5000.0, y: 5000.0 } }
   the_five: List<Int> = [510_500, 20_700, 900_010, 999_999, 0]
   are_right = [
@@ -72,6 +82,7 @@ fn check_the_grid() {
     read_all("kiln or forge", index, either) == the_five,
     read_all("one of kiln and forge", index, one_of) == the_five,
     read_all("nothing in reach", index, far_off).is_empty(),
+    read_first("shops in a short walk", index, walking) == 500_500,
   ]
   if are_right.find(false) is some(at) { fail Mistake { what: "search {at} on the grid is wrong" } }
 }
@@ -94,7 +105,7 @@ fn places(edit rng: random.Rng) -> Index {
   index
 }
 
-type Kind = plain | limit | exclusion | alternatives | minimum | all_four
+type Kind = plain | limit | exclusion | alternatives | minimum | all_four | walking | wide_walking
 
 fn Kind.some_query(self, edit rng: random.Rng) -> Query {
   [a, b, c, d] = List.filled_by(4, _ => some_word(edit rng)) else panic("there are four")
@@ -112,6 +123,8 @@ fn Kind.some_query(self, edit rng: random.Rng) -> Query {
     :alternatives => Query { ..plain, terms: either }
     :minimum => Query { ..plain, terms: [preferred(a), preferred(b), preferred(c)], minimum: 2 }
     :all_four => Query { ..plain, terms: either, distance_limit: 2000.0, excluded: [d], minimum: 1 }
+    :walking => Query { ..plain, walking_radius: 1000.0 }
+    :wide_walking => Query { ..plain, walking_radius: 1e20 }
   }
 }
 

@@ -119,3 +119,14 @@ test "a term's word that's also excluded doesn't have its items scored" {
   expect read_all(index, query) == (0, 0)
   expect read_all(index, Query { ..query, terms: [any_of(["high", "kiln"], true)] }) == (3, 3)
 }
+
+test "a walking radius doesn't have all that's within it scored, though the scores there tie" {
+  set_time_limit(120s)
+  index = grid()
+  for walking_radius in [5.0, 40.0, 1e20] {
+    for term in [preferred("shop"), any_of(["shop", "zebra"], true)] {
+      var results = index.search(Query { ..from_the_middle([term]), walking_radius })
+      expect results.top(10)[0].distance == 0.0 and results.items_scored <= 300
+    }
+  }
+}
