@@ -224,17 +224,23 @@ internal spec fn position_at(point: Point) -> Position? {
   Position { x: try Coordinate.of(point.x), y: try Coordinate.of(point.y) }
 }
 
+// The distance weight, times the falloff at what the distance is beyond the walking radius.
+spec fn distance_score_for(distance: F64, query: Query) -> F64? {
+  opaque
+  half_distance = try HalfDistance.of(query.falloff.half_distance())
+  beyond = try Distance.of(max(distance - query.walking_radius, 0.0))
+  falloff = curves.Falloff { curve: query.falloff.curve(), half_distance }
+  query.distance_weight * falloff.closeness(beyond)
+}
+
 // The hit has the scores that README.md gives.
 pub spec fn is_hit_for(hit: Hit, item: Item, query: Query) -> Bool {
   position = position_at(item.position) else return false
   origin = position_at(query.near) else return false
-  half_distance = HalfDistance.of(query.falloff.half_distance()) else return false
-  beyond = Distance.of(max(hit.distance - query.walking_radius, 0.0)) else return false
-  falloff = curves.Falloff { curve: query.falloff.curve(), half_distance }
   hit.id == item.id
     and hit.distance == position.straight_line_to(origin)
     and identical(hit.text_score, text_score_for(item, query.terms))
-    and identical(hit.distance_score, query.distance_weight * falloff.closeness(beyond))
+    and identical(some(hit.distance_score), distance_score_for(hit.distance, query))
     and identical(hit.score, hit.text_score + hit.distance_score)
 }
 
@@ -421,18 +427,23 @@ proof fn the_nearer_scores_no_less(
     half_distance: query.falloff.half_distance(),
   }
 
-  curves.a_closeness_always_returns(falloff, near.distance)
-  curves.nearer_is_no_less_close(falloff, near.distance, far.distance)
-  scoring.product_rises(
-    query.distance_weight,
-    falloff.closeness(far.distance),
-    falloff.closeness(near.distance),
+  short = geometry.distance_beyond(query.walking_radius, near.distance)
+  long = geometry.distance_beyond(other.walking_radius, far.distance)
+  geometry.nearer_is_no_further_beyond(
+    query.walking_radius, near.distance, other.walking_radius, far.distance,
   )
-  scoring.sum_rises(
-    far.text_score,
-    near.text_score,
-    query.distance_weight,
-    falloff.closeness(far.distance),
-    falloff.closeness(near.distance),
-  )
+  curves.a_closeness_always_returns(falloff, short)
+  curves.a_closeness_always_returns(falloff, long)
+  curves.nearer_is_no_less_close(falloff, short, long)
+  (less, more) = (falloff.closeness(long), falloff.closeness(short))
+  prove identical(near.distance_score, query.distance_weight * more) by {
+    unfold distance_score_for(near.distance, query)
+  }
+
+  prove identical(far.distance_score, query.distance_weight * less) by {
+    unfold distance_score_for(far.distance, other)
+  }
+
+  scoring.product_rises(query.distance_weight, less, more)
+  scoring.sum_rises(far.text_score, near.text_score, query.distance_weight, less, more)
 }

@@ -25,7 +25,13 @@ pub fn nothing_better_is_left_out(index: Index, query: Query, count: Size) -> Li
   // Each item that was left out is among the results that are still to come.
   prove every id, item in index.items {
     if is_match(item, query) and every hit in hits { hit.id != id } {
-      any own: Hit { results.has_left(own) and is_hit_for(own, item, query) }
+      any own: Hit { own.id == id and results.has_left(own) }
+    }
+  }
+
+  prove every own: Hit {
+    if results.has_left(own) {
+      index.items.get(own.id) is some(item) and is_hit_for(own, item, query)
     }
   }
 

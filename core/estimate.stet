@@ -7,7 +7,9 @@ import ./entry { Weight }
 import ./falloff {
   Curve, Falloff, HalfDistance, a_steep_curve_is_under_the_cubic, cubic, fourth_root,
 }
-import ./geometry { Distance, is_no_further, square_beyond }
+import ./geometry {
+  Distance, a_square_beyond_is_no_further, distance_beyond, is_no_further, square_beyond,
+}
 import ./points {
   Scale, a_higher_estimate_is_worth_more, few_points_are_under, is_close, is_worth, rounding, whole,
 }
@@ -119,13 +121,16 @@ pub proof fn a_distance_score_is_close(scorer: Scorer, square: F64, distance: Di
   require is_no_further(square, distance)
   claim is_close(Estimator.new(scorer).at_square(square), scorer.distance_score(distance))
 
-  half = scorer.falloff.half_distance
-  squared_ratio = lesser(F32(square * (1.0 / (half * half))), 1e30)
-  a_squared_ratio_is_close(square, distance, half)
-  a_curve_is_close(scorer.falloff, distance, squared_ratio)
+  (radius, half) = (scorer.walking_radius, scorer.falloff.half_distance)
+  beyond = distance_beyond(radius, distance)
+  squared_beyond = if radius > 0.0 { square_beyond(radius, square) } else { square }
+  squared_ratio = lesser(F32(squared_beyond * (1.0 / (half * half))), 1e30)
+  a_square_beyond_is_no_further(radius, square, distance)
+  a_squared_ratio_is_close(squared_beyond, beyond, half)
+  a_curve_is_close(scorer.falloff, beyond, squared_ratio)
   the_margin_makes_up(
     scorer.distance_weight,
-    scorer.falloff.closeness(distance),
+    scorer.closeness(distance),
     along(scorer.falloff.curve, squared_ratio),
   )
 }
@@ -133,7 +138,7 @@ pub proof fn a_distance_score_is_close(scorer: Scorer, square: F64, distance: Di
 pub proof fn no_distance_score_is_better(scorer: Scorer, distance: Distance) {
   claim is_close(Estimator.new(scorer).best_distance_score(), scorer.distance_score(distance))
 
-  the_whole_weight_is_enough(scorer.distance_weight, scorer.falloff.closeness(distance))
+  the_whole_weight_is_enough(scorer.distance_weight, scorer.closeness(distance))
 }
 
 // A ceiling may be a rounding under the weight that it stands for.

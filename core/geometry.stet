@@ -191,3 +191,22 @@ pub proof fn an_area_is_no_further(area: Area, position: Position, origin: Posit
   shorter_sides_add_up(x, y, across, up)
   a_hypotenuse_squares_back(area.squared_distance_from(origin), across, up)
 }
+
+// Even after rounding, a shorter distance reaches no further past a wider circle.
+pub proof fn nearer_is_no_further_beyond(
+  wide: Distance,
+  near: Distance,
+  narrow: Distance,
+  far: Distance,
+) {
+  require narrow <= wide, near <= far
+  claim distance_beyond(wide, near) <= distance_beyond(narrow, far)
+}
+
+pub proof fn a_square_beyond_is_no_further(radius: Distance, square: F64, distance: Distance) {
+  require is_no_further(square, distance)
+  claim is_no_further(square_beyond(radius, square), distance_beyond(radius, distance))
+  claim if radius == 0.0 { is_no_further(square, distance_beyond(radius, distance)) }
+
+  a_lowered_root_is_no_further(square, distance)
+}

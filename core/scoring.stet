@@ -368,14 +368,14 @@ pub proof fn better_parts_score_no_less(
   require 0.0 <= text <= more_text <= 1e59, near <= far
   claim 0.0 <= text + scorer.distance_score(far) <= more_text + scorer.distance_score(near) <= 1e59
 
-  falloff.nearer_is_no_less_close(scorer.falloff, near, far)
-  sum_rises(
-    text,
-    more_text,
-    scorer.distance_weight,
-    scorer.falloff.closeness(far),
-    scorer.falloff.closeness(near),
+  radius = scorer.walking_radius
+  geometry.nearer_is_no_further_beyond(radius, near, radius, far)
+  falloff.nearer_is_no_less_close(
+    scorer.falloff,
+    distance_beyond(radius, near),
+    distance_beyond(radius, far),
   )
+  sum_rises(text, more_text, scorer.distance_weight, scorer.closeness(far), scorer.closeness(near))
 }
 
 pub proof fn a_hit_always_returns(scorer: Scorer, entry: Entry) {
@@ -383,7 +383,7 @@ pub proof fn a_hit_always_returns(scorer: Scorer, entry: Entry) {
 
   falloff.a_closeness_always_returns(
     scorer.falloff,
-    Area.at(entry.position).distance_from(scorer.origin),
+    distance_beyond(scorer.walking_radius, Area.at(entry.position).distance_from(scorer.origin)),
   )
   unfold Scorer.hit
 }

@@ -162,3 +162,8 @@ proof fn a_hypotenuse_squares_back(square: F64, x: F64, y: F64) {
   a_root_squares_back(square, x * x + y * y)
   if (x * x + y * y).sqrt() < tiny { a_speck_is_no_further(square, hypotenuse(x, y)) }
 }
+
+proof fn a_lowered_root_is_no_further(square: F64, distance: Distance) {
+  require is_no_further(square, distance)
+  claim -1.0 <= square.sqrt() * (1.0 - 1e-9) - 1e-27 <= distance
+}
