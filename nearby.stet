@@ -319,6 +319,45 @@ pub proof fn a_wider_query_scores_no_less(item: Item, narrow: Query, a: Hit, wid
   the_nearer_scores_no_less(wide, item, b, narrow, item, a)
 }
 
+// An item that's within the walking radius, or on its edge, gets exactly the whole distance weight.
+pub proof fn a_short_walk_costs_nothing(query: Query, item: Item, hit: Hit) {
+  require is_in_range(query), is_hit_for(hit, item, query)
+  claim if hit.distance <= query.walking_radius { hit.distance_score == query.distance_weight }
+
+  if hit.distance > query.walking_radius { return }
+  beyond = geometry.distance_beyond(query.walking_radius, hit.distance)
+  curves.a_closeness_always_returns(falloff_of(query), beyond)
+  curves.no_distance_is_wholly_close(falloff_of(query), beyond)
+  closeness = falloff_of(query).closeness(beyond)
+  prove identical(hit.distance_score, query.distance_weight * closeness) by {
+    unfold distance_score_for(hit.distance, query)
+  }
+
+  times_one_is_exact(query.distance_weight, closeness)
+}
+
+// The two differ only in their walking radii, and `long`'s is no smaller.
+pub spec fn walks_further(long: Query, short: Query) -> Bool {
+  identical(long, Query { ..short, walking_radius: long.walking_radius })
+    and long.walking_radius >= short.walking_radius
+}
+
+pub proof fn a_radius_strikes_nothing_out(item: Item, short: Query, long: Query) {
+  require walks_further(long, short)
+  claim is_match(item, short) == is_match(item, long)
+}
+
+pub proof fn a_larger_radius_scores_no_less(item: Item, short: Query, a: Hit, long: Query, b: Hit) {
+  require is_in_range(short), is_in_range(long), are_valid(item.terms), walks_further(long, short)
+  claim if is_hit_for(a, item, short) and is_hit_for(b, item, long) {
+    b.score >= a.score and b.text_score == a.text_score and b.distance == a.distance
+  }
+
+  if not (is_hit_for(a, item, short) and is_hit_for(b, item, long)) { return }
+  equal_weights_score_alike(item, item, short.terms)
+  the_nearer_scores_no_less(long, item, b, short, item, a)
+}
+
 // A term adds one of its words' products, and no other is greater. Or else it adds nothing.
 pub proof fn the_best_product_is_the_largest(item: Item, words: [Alternative]) {
   spec best = best_product_for(item, words)
@@ -418,15 +457,17 @@ proof fn the_nearer_scores_no_less(
   far: Hit,
 ) {
   require is_in_range(query), is_hit_for(near, a, query), is_hit_for(far, b, other)
-  require identical(other, Query { ..query, terms: other.terms })
+  require identical(other, Query {
+    ..query,
+    terms: other.terms,
+    walking_radius: other.walking_radius,
+  })
+
+  require 0.0 <= other.walking_radius <= query.walking_radius
   require 0.0 <= far.text_score <= near.text_score <= 1e59, near.distance <= far.distance
   claim near.score >= far.score and near.distance_score >= far.distance_score
 
-  falloff = curves.Falloff {
-    curve: query.falloff.curve(),
-    half_distance: query.falloff.half_distance(),
-  }
-
+  falloff = falloff_of(query)
   short = geometry.distance_beyond(query.walking_radius, near.distance)
   long = geometry.distance_beyond(other.walking_radius, far.distance)
   geometry.nearer_is_no_further_beyond(
@@ -446,4 +487,15 @@ proof fn the_nearer_scores_no_less(
 
   scoring.product_rises(query.distance_weight, less, more)
   scoring.sum_rises(far.text_score, near.text_score, query.distance_weight, less, more)
+}
+
+spec fn falloff_of(query: Query) -> curves.Falloff {
+  require is_in_range(query)
+
+  curves.Falloff { curve: query.falloff.curve(), half_distance: query.falloff.half_distance() }
+}
+
+proof fn times_one_is_exact(weight: F64, one: F64) {
+  require 0.0 <= weight <= 1e20, one == 1.0
+  claim weight * one == weight
 }

@@ -2,7 +2,8 @@
 // happen to a caller, without the words that the claims are written in.
 
 import ./nearby {
-  Hit, Index, Item, Query, Results, a_filter_changes_no_hit, a_match_stays_a_match,
+  Hit, Index, Item, Query, Results, a_filter_changes_no_hit, a_larger_radius_scores_no_less,
+  a_match_stays_a_match, a_radius_strikes_nothing_out, a_short_walk_costs_nothing,
   a_stricter_match_is_a_match, a_wider_query_scores_no_less, is_hit_for, is_match, is_stricter,
   is_wider, meets,
 }
@@ -175,6 +176,63 @@ pub fn more_alternatives_lose_nothing(
   }
 
   (fewer, more)
+}
+
+pub fn a_short_walk_gets_the_whole_weight(index: Index, query: Query, count: Size) -> List<Hit> {
+  claim if succeeds {
+    every hit in result {
+      if hit.distance <= query.walking_radius { hit.distance_score == query.distance_weight }
+    }
+  }
+
+  var results = index.search(query)
+  prove every hit: Hit {
+    if results.has_left(hit) and hit.distance <= query.walking_radius {
+      hit.distance_score == query.distance_weight
+    }
+  } by {
+    if index.items.get(hit.id) is some(item) { a_short_walk_costs_nothing(query, item, hit) }
+  }
+
+  results.top(count)
+}
+
+pub fn a_larger_radius_loses_nothing(
+  index: Index,
+  short: Query,
+  radius: F64,
+) -> (Results, Results) {
+  from index
+  require radius >= short.walking_radius
+  claim if succeeds {
+    every hit: Hit {
+      if result.0.has_left(hit) {
+        any other: Hit {
+          other.id == hit.id and result.1.has_left(other) and other.score >= hit.score
+        }
+      }
+    }
+  }
+
+  long = Query { ..short, walking_radius: radius }
+  (before, after) = (index.search(short), index.search(long))
+  prove every _, item in index.items {
+    if is_match(item, short) { is_match(item, long) }
+  } by {
+    a_radius_strikes_nothing_out(item, short, long)
+  }
+
+  prove every a: Hit {
+    every b: Hit {
+      if before.has_left(a) and after.has_left(b) and a.id == b.id { b.score >= a.score }
+    }
+  } by {
+    if index.items.get(a.id) is some(item) {
+      a_larger_radius_scores_no_less(item, short, a, long, b)
+    }
+  }
+
+  (before, after)
 }
 
 pub fn a_removed_item_is_never_found(

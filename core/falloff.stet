@@ -71,6 +71,12 @@ pub proof fn nearer_is_no_less_close(falloff: Falloff, near: Distance, far: Dist
   steep_curves_fall(near_ratio, far_ratio)
 }
 
+// Every curve starts at exactly 1, with nothing lost to rounding.
+pub proof fn no_distance_is_wholly_close(falloff: Falloff, distance: Distance) {
+  require distance == 0.0
+  claim falloff.closeness(distance) == 1.0
+}
+
 // The start of the series for e^x, which is what an estimate of a steep curve divides by.
 pub spec fn cubic(x: F64) -> F64 { 1.0 + x * (1.0 + x * (0.5 + x * (1.0 / 6.0))) }
 
