@@ -21,7 +21,8 @@ None.
     relies on the package's claims. I needn't edit my copy, copy anything more or give an option.
 11. Every item within my walking radius, or on its edge, gets exactly the whole distance weight.
 12. A larger walking radius never loses a result or lowers its score.
-13. A query with no walking radius is one with a radius of 0, and pays nothing for the option.
+13. A query with no walking radius gets the answers of the falloff alone, and the option doesn't
+    slow it down.
 
 ## Other rules
 - An item that has a word at weight 0 still has it: it meets a term, counts toward a minimum, and

@@ -77,7 +77,7 @@ on its alternatives, so such a term's own `word` and `weight` aren't used.
 ## Scores
     score          = text_score + distance_score
     text_score     = the sum, over the query's terms, of the query's weight * the item's weight
-    distance_score = the query's distance_weight * the falloff
+    distance_score = the query's distance_weight * the falloff at max(distance - walking_radius, 0)
 
 A query's weights are 1 unless you give others, as in `preferred("late", 2.0)`. A list of
 alternatives adds only the largest of its words' products. Equal scores go to the nearer item, and
@@ -89,11 +89,16 @@ A falloff is given the distance at which it has fallen from 1 to a half. At `r` 
 |-|-|-|-|
 | 1 - r/2, down to 0 | 1 / (1 + r) | 2^-r | 2^-(r²) |
 
+With `walking_radius: 300.0` in a query, every item that's up to 300 away gets the whole distance
+weight, and the falloff starts at that edge. So a falloff of 500 has halved at 800. The radius is 0
+unless you give one. It strikes nothing out and changes no text score. A hit's `distance`, the
+distance limit and ties all go by the true distance, and the radius may be greater than the limit.
+
 Words are compared exactly, so fold their case and split your text first. Distances are straight
 lines, so project latitudes and longitudes first. So that no score overflows, coordinates are from
--1e20 to 1e20, weights and a distance limit from 0 to 1e20, and a falloff's distance from 1e-20 to
-1e20. `put` and `search` fail with a `Problem` on any other number, or a negative minimum, and `put`
-also does if an item repeats a word.
+-1e20 to 1e20, weights, a distance limit and a walking radius from 0 to 1e20, and a falloff's
+distance from 1e-20 to 1e20. `put` and `search` fail with a `Problem` on any other number, or a
+negative minimum, and `put` also does if an item repeats a word.
 
 ## Speed
 bench/day.stet puts a million items of 3 to 20 words in 300 towns, and then mixes 20,000 searches
@@ -112,6 +117,9 @@ six words each that are spread over 100 km:
 | Plain | With a limit of 2 km | An excluded word | Required alternatives | A minimum of 2 | All four |
 |-|-|-|-|-|-|
 | 80 µs | 50 µs | 70 µs | 250 µs | 270 µs | 90 µs |
+
+The plain search takes no longer with a walking radius of 1 km, and a third longer with one that
+takes in every item.
 
 On its grid of a million, it takes about 20 µs to find that nothing is in reach, or to read the
 only five items that have either of two words.
@@ -132,6 +140,8 @@ Some loads are slower:
   bench/long_query.stet times queries of thousands of words.
 - If a great many items tie for the best score, a search may have to score them all. That's
   likeliest with equal weights, where the distance weight is 0 or the falloff has already reached 0.
+- Distance rules out no area within the walking radius, so a search there is as slow as one with a
+  distance weight of 0.
 
 ## How it works
 The tree has three levels: a root, districts of up to 2,048 items, and leaves of 32. Each district
@@ -167,7 +177,11 @@ and their words are defined in nearby.stet.
   short when there are no more.
 - A hit's `distance` is what Pythagoras's formula gives for its item, its text score is the weighted
   sum above of that item's own weights, with each list's largest product, its distance score is the
-  query's distance weight times its falloff at that distance, and its score is the sum of the two.
+  query's distance weight times its falloff at what that distance is beyond the walking radius, and
+  its score is the sum of the two.
+- A hit whose `distance` is no more than the walking radius gets exactly the whole distance weight.
+  A larger radius has the same items as results, with the same text scores and distances, and never
+  lowers a score.
 - The linear and reciprocal falloffs follow their formulas. Every falloff is from 0 to 1, and none
   ever rises with distance.
 - Of two items with the same terms and weights, the one with the smaller `distance` ranks higher,
