@@ -329,9 +329,6 @@ pub proof fn a_short_walk_costs_nothing(query: Query, item: Item, hit: Hit) {
   curves.a_closeness_always_returns(falloff_of(query), beyond)
   curves.no_distance_is_wholly_close(falloff_of(query), beyond)
   closeness = falloff_of(query).closeness(beyond)
-  prove identical(hit.distance_score, query.distance_weight * closeness) by {
-    unfold distance_score_for(hit.distance, query)
-  }
 
   times_one_is_exact(query.distance_weight, closeness)
 }
@@ -477,13 +474,6 @@ proof fn the_nearer_scores_no_less(
   curves.a_closeness_always_returns(falloff, long)
   curves.nearer_is_no_less_close(falloff, short, long)
   (less, more) = (falloff.closeness(long), falloff.closeness(short))
-  prove identical(near.distance_score, query.distance_weight * more) by {
-    unfold distance_score_for(near.distance, query)
-  }
-
-  prove identical(far.distance_score, query.distance_weight * less) by {
-    unfold distance_score_for(far.distance, other)
-  }
 
   scoring.product_rises(query.distance_weight, less, more)
   scoring.sum_rises(far.text_score, near.text_score, query.distance_weight, less, more)

@@ -219,6 +219,7 @@ pub fn a_larger_radius_loses_nothing(
   prove every _, item in index.items {
     if is_match(item, short) { is_match(item, long) }
   } by {
+    // What counts as a match doesn't depend on the radius.
     a_radius_strikes_nothing_out(item, short, long)
   }
 
