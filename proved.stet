@@ -69,6 +69,22 @@ pub fn a_required_word_is_never_missing(index: Index, query: Query, count: Size)
   }
 
   var results = index.search(query)
+
+  // Without this, the proof takes a longer search than a user's program makes.
+  prove every _, item in index.items {
+    if is_match(item, query) {
+      every term in query.terms {
+        if term.is_required {
+          any wanted in term.words() {
+            any each in item.terms { each.0 == wanted.word }
+          }
+        }
+      }
+    }
+  } by {
+    unfold is_match(item, query)
+  }
+
   results.top(count)
 }
 
