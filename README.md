@@ -161,38 +161,40 @@ The proofs' longer parts are in core/lemmas/, and core/points.stet and core/goal
 they allow for rounding. `stet doc FILE --code` prints a file without its proofs.
 
 ## What's proved
-These hold for every index and query, and for the floating-point numbers that the code really
-computes, with no tolerance. The claims are on the calls in core/index.stet and core/search.stet,
-and their words are defined in nearby.stet.
+These hold for every index and query. The claims are on the calls in core/index.stet and
+core/search.stet, and their words are defined in nearby.stet.
 - `put` and `remove` change just the item with that id, even when they rebuild the index. `remove`
   returns the item exactly as it was put, and `has` and `size` are right.
 - An item or a query is refused exactly when a number is out of range or an item repeats a word,
   and a refused item changes nothing.
 - A search's results are exactly the items that meet every required term and the minimum, have no
-  excluded word and are within the limit, each once. So no branch is skipped that has anything
-  better, however long the query is.
+  excluded word and are within the limit, each once.
+- `next` and `top`, in any mix, hand the results out best first, with ties broken as above, and only
+  run short when there are no more. So skipping a branch never hides anything better.
+- A hit's scores follow the three formulas under "Scores". Its `distance` is what Pythagoras's
+  formula gives, and is only 0 for an item that's exactly at the query's position.
+- The linear and reciprocal falloffs follow their formulas. All four falloffs are from 0 to 1, and
+  never rise with distance.
+- Of two items with the same terms and weights, the nearer ranks higher.
 - A limit, an excluded word or a minimum only strikes out results, and the rest keep their scores
-  and their order. Another alternative never loses a result or lowers its score.
-- `next` and `top`, in any mix, hand them out best first, with ties broken as above, and only run
-  short when there are no more.
-- A hit's `distance` is what Pythagoras's formula gives for its item, its text score is the weighted
-  sum above of that item's own weights, with each list's largest product, its distance score is the
-  query's distance weight times its falloff at what that distance is beyond the walking radius, and
-  its score is the sum of the two.
-- A hit whose `distance` is no more than the walking radius gets exactly the whole distance weight.
-  A larger radius has the same items as results, with the same text scores and distances, and never
-  lowers a score.
-- The linear and reciprocal falloffs follow their formulas. Every falloff is from 0 to 1, and none
-  ever rises with distance.
-- Of two items with the same terms and weights, the one with the smaller `distance` ranks higher,
-  and a `distance` is only 0 for an item that's exactly at the query's position.
+  and their order.
+- An item within the walking radius, or on its edge, gets exactly the whole distance weight.
+- A larger walking radius never lowers a score. It doesn't change which items are results, their
+  text scores or their distances.
+- Adding a word to a list of alternatives never loses a result or lowers its score.
 - `search`, `next` and `top` never loop forever.
 
 proved.stet draws out what that means over several calls, such as that a removed item is never found.
 
+**The rules are about the floating-point numbers that hits report, which are rounded.** So
+"nearer", the limit and the radius all go by a hit's `distance`. Two distances that agree to 15
+digits may tie, and an item that's truly on the edge may be rounded past it: from x = 0.1, an item
+at x = 0.4 is beyond a limit of 0.3.
+
 **The proofs cover the calls that return, and don't rule out a panic.** Bounds and overflows are
 checked as the code runs, so a bug there would panic, and not give a wrong answer. An index also
-panics when it runs out of places for its items, which takes some two billion of them.
+panics when it runs out of places for its items, which takes some two billion of them. `top` takes a
+`Size`, so your program panics if it passes a count that's negative or over 2^56.
 
 These are only tested:
 - that no call panics, and that `put` and `remove` end. Generated changes and queries are compared
@@ -202,8 +204,9 @@ These are only tested:
 - that the exponential and Gaussian falloffs follow their formulas, to within 1e-12, and to four
   digits down to 1e-30. From there to 1e-307 they're up to 2.5 times too high;
 - which `Problem` a refusal gives;
-- that a search skips as much as it should, how its time grows with its query, and what
-  `items_scored` says;
+- that a search skips as much as it should, and what `items_scored` says;
+- how a search's time grows with its query, for some loads. REVIEWS.md gives a long query and a
+  `put` that each take over a minute;
 - that a new program can add the package, and be proved and released. test/importer.sh tries programs
   that have no claims. slow/importer_claims.sh tries ones that have, and takes too long for the gate,
   so run it after you change a claim, a proof or the code under one. The gate only checks that no
