@@ -161,3 +161,43 @@ test "a long list scores as a short one does, by each word's greatest weight" {
   expect scores(query_for([required_any(words)]))
     == scores(query_for([required_any(bakery_or_patisserie())]))
 }
+
+fn bakery_and_late() -> Index {
+  var index = Index.new()
+  index.put(place(1, 0.0, 0.0, [("bakery", 1.0)]))
+  index.put(place(2, 0.0, 0.0, [("late", 0.75)]))
+  index
+}
+
+fn scores_with_late(term: QueryTerm) -> List<(Int, F64, F64)> {
+  scores(query_for([term, preferred("late", 2.0)]), bakery_and_late())
+}
+
+test "a list is weighted by its alternatives" {
+  list = preferred_any([alternative("bakery")])
+  expect scores_with_late(list) == [(2, 1.5, 1.0), (1, 1.0, 1.0)]
+  expect scores_with_late(QueryTerm { ..list, weight: 1.0 }) == [(2, 1.5, 1.0), (1, 1.0, 1.0)]
+  expect scores_with_late(preferred_any([alternative("bakery", 2.0)]))
+    == [(1, 2.0, 1.0), (2, 1.5, 1.0)]
+}
+
+test "a term that has a list is refused if it has a weight of its own" {
+  words: List<Alternative> = each([alternative("bakery")], [])
+  list = each(preferred_any(words), required_any(words))
+  expect scores_with_late(QueryTerm { ..list, weight: each(2.0, 0.0, -1.0, F64.nan()) }) fails _
+}
+
+test "a term that has a list is refused if it has a word of its own" {
+  term = QueryTerm { ..required("bakery"), alternatives: [alternative("patisserie")] }
+  expect scores(query_for([term]), bakery_and_late()) fails _
+  expect scores(query_for([required_any(bakery_or_patisserie())]), bakery_and_late())
+    == [(1, 1.0, 1.0)]
+}
+
+test "a plain term's word may be empty, at any weight" {
+  weight = each(0.0, 1.0, 2.0, 1e20)
+  var index = Index.new()
+  index.put(place(1, 0.0, 0.0, [("", 1.0)]))
+  expect scores(query_for([each(preferred("", weight), required("", weight))]), index)
+    == [(1, weight, 1.0)]
+}
