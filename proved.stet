@@ -88,6 +88,22 @@ pub fn a_required_word_is_never_missing(index: Index, query: Query, count: Size)
   results.top(count)
 }
 
+pub fn nothing_in_a_term_is_ignored(index: Index, query: Query) -> Results {
+  from index
+
+  // An item meets a term, and scores for it, by `words()` alone. So if the term has a word or a
+  // weight of its own, those have to be among them.
+  claim if succeeds {
+    every term in query.terms {
+      (term.word == "" and term.weight == 1.0) or any each in term.words() {
+        each.word == term.word and each.weight == term.weight
+      }
+    }
+  }
+
+  index.search(query)
+}
+
 pub fn nothing_struck_out_is_returned(index: Index, query: Query, count: Size) -> List<Hit> {
   claim if succeeds {
     every hit in result {
