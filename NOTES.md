@@ -23,6 +23,7 @@ None.
 12. A larger walking radius never loses a result or lowers its score.
 13. A query with no walking radius gets the answers of the falloff alone, and the option doesn't
     slow it down.
+14. No weight or word that I give a query's term is silently ignored.
 
 ## Other rules
 - An item that has a word at weight 0 still has it: it meets a term, counts toward a minimum, and

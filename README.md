@@ -71,8 +71,9 @@ is optional, and they work in any mix.
 | `minimum: 2` | Strikes out the items that meet fewer of the preferred terms. A list is one term. |
 | `preferred_any(list)`, `required_any(list)` | Make a term that any `alternative(word, weight)` in the list meets. |
 
-An item that has a word at weight 0 still has it. An empty list is never met. A list's weights are
-on its alternatives, so such a term's own `word` and `weight` aren't used.
+An item that has a word at weight 0 still has it. An empty list is never met. A list's words and
+weights belong on its alternatives, so `search` fails with a `Problem` if such a term's own `word`
+isn't empty, or its own `weight` isn't 1.
 
 ## Scores
     score          = text_score + distance_score
@@ -165,8 +166,8 @@ These hold for every index and query. The claims are on the calls in core/index.
 core/search.stet, and their words are defined in nearby.stet.
 - `put` and `remove` change just the item with that id, even when they rebuild the index. `remove`
   returns the item exactly as it was put, and `has` and `size` are right.
-- An item or a query is refused exactly when a number is out of range or an item repeats a word,
-  and a refused item changes nothing.
+- An item or a query is refused exactly when a number is out of range, an item repeats a word, or a
+  term has a word or a weight of its own beside a list. A refused item changes nothing.
 - A search's results are exactly the items that meet every required term and the minimum, have no
   excluded word and are within the limit, each once.
 - `next` and `top`, in any mix, hand the results out best first, with ties broken as above, and only

@@ -40,7 +40,7 @@ pub data QueryTerm {
   word: Text,
   weight: F64,
   is_required: Bool,
-  // If there's a list, it takes the place of `word` and `weight`.
+  // If there's a list, it has the words and weights, so `word` has to be empty and `weight` 1.
   alternatives: List<Alternative>? = none,
 }
 
@@ -66,6 +66,7 @@ pub fn required(word: Str, weight: F64 = 1.0) -> QueryTerm {
 // A preferred term that any one of the words meets. It scores once, by the word that scores most.
 pub fn preferred_any(take alternatives: List<Alternative>) -> QueryTerm {
   claim identical(result.alternatives, some(alternatives)) and not result.is_required
+  claim result.has_nothing_beside_a_list()
 
   QueryTerm { ..preferred(""), alternatives }
 }
@@ -73,6 +74,7 @@ pub fn preferred_any(take alternatives: List<Alternative>) -> QueryTerm {
 // The same, but it also rules out the items that have none of the words.
 pub fn required_any(take alternatives: List<Alternative>) -> QueryTerm {
   claim identical(result.alternatives, some(alternatives)) and result.is_required
+  claim result.has_nothing_beside_a_list()
 
   QueryTerm { ..required(""), alternatives }
 }
@@ -100,6 +102,7 @@ pub type Problem =
   | bad_position
   | bad_weight(Text)
   | repeated_word(Text)
+  | word_or_weight_beside_list
   | bad_falloff
   | bad_distance_weight
   | bad_distance_limit
@@ -112,6 +115,8 @@ pub Problem is Shown {
       :bad_position => "a coordinate has to be from -1e20 to 1e20"
       :bad_weight(word) => "the weight of \"{word}\" has to be from 0 to 1e20"
       :repeated_word(word) => "the item has \"{word}\" more than once"
+      :word_or_weight_beside_list =>
+        "a term with a list can't have its own word or weight: these belong on the alternatives"
       :bad_falloff => "a falloff's distance has to be from 1e-20 to 1e20"
       :bad_distance_weight => "the distance weight has to be from 0 to 1e20"
       :bad_distance_limit => "the distance limit has to be from 0 to 1e20"
@@ -149,7 +154,13 @@ internal spec fn is_in_range(query: Query) -> Bool {
     and (if query.distance_limit is some(limit) { 0.0 <= limit <= 1e20 })
     and query.minimum >= 0
     and 0.0 <= query.walking_radius <= 1e20
-    and every term in query.terms { have_valid_weights(term.words()) }
+    and every term in query.terms {
+      term.has_nothing_beside_a_list() and have_valid_weights(term.words())
+    }
+}
+
+pub spec fn QueryTerm.has_nothing_beside_a_list(self) -> Bool {
+  @alternatives is none or (@word == "" and @weight == 1.0)
 }
 
 // A plain term is a list of one word.

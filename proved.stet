@@ -95,9 +95,8 @@ pub fn nothing_in_a_term_is_ignored(index: Index, query: Query) -> Results {
   // weight of its own, those have to be among them.
   claim if succeeds {
     every term in query.terms {
-      (term.word == "" and term.weight == 1.0) or any each in term.words() {
-        each.word == term.word and each.weight == term.weight
-      }
+      (term.word == "" and term.weight == 1.0)
+        or any each in term.words() { each.word == term.word and each.weight == term.weight }
     }
   }
 

@@ -243,10 +243,11 @@ fn terms_for(words: [Text], known: Vocabulary) -> Set<TermId> {
 
 fn clause_for(term: QueryTerm, excluded: Set<TermId>, known: Vocabulary) -> Clause fails Problem {
   proved require known.is_valid()
-  claim succeeds == have_valid_weights(term.words())
+  claim succeeds == (term.has_nothing_beside_a_list() and have_valid_weights(term.words()))
   claim if succeeds { is_clause_for(result, term, excluded, known.words) }
 
   choices: List<Choice> = if term.alternatives is some(list) {
+    if term.word != "" or term.weight != 1.0 { fail :word_or_weight_beside_list }
     list.map(each => choice_for(each.word, each.weight, excluded, known))
   } else {
     [choice_for(term.word, term.weight, excluded, known)]

@@ -184,12 +184,15 @@ test "a list is weighted by its alternatives" {
 test "a term that has a list is refused if it has a weight of its own" {
   words: List<Alternative> = each([alternative("bakery")], [])
   list = each(preferred_any(words), required_any(words))
-  expect scores_with_late(QueryTerm { ..list, weight: each(2.0, 0.0, -1.0, F64.nan()) }) fails _
+  term = QueryTerm { ..list, weight: each(2.0, 0.0, -1.0, F64.nan()) }
+  expect scores_with_late(term) fails :word_or_weight_beside_list
 }
 
 test "a term that has a list is refused if it has a word of its own" {
   term = QueryTerm { ..required("bakery"), alternatives: [alternative("patisserie")] }
-  expect scores(query_for([term]), bakery_and_late()) fails _
+  expect scores(query_for([term]), bakery_and_late()) fails :word_or_weight_beside_list
+  expect "{Problem.word_or_weight_beside_list}"
+    == "a term with a list can't have its own word or weight: these belong on the alternatives"
   expect scores(query_for([required_any(bakery_or_patisserie())]), bakery_and_late())
     == [(1, 1.0, 1.0)]
 }

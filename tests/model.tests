@@ -112,6 +112,7 @@ fn some_strict_query(scale: Scale, edit rng: random.Rng) -> Query {
   var query = some_query(scale, edit rng)
   for edit term in query.terms {
     if rng.chance(0.3) { continue }
+    (term.word, term.weight) = ("", 1.0)
     term.alternatives = List.filled_by(
       rng.below(5),
       _ => alternative(some_word(edit rng), some_size(scale, edit rng)),

@@ -79,7 +79,7 @@ fn World.some_strict_query(edit self) -> Query {
   var query = @some_query()
   for edit term in query.terms {
     if @rng.chance(0.5) { continue }
-    term.is_required = @rng.chance(0.3)
+    (term.word, term.weight, term.is_required) = ("", 1.0, @rng.chance(0.3))
     term.alternatives = List.filled_by([0, 1, 2, 2, 2, 3, 3, 5, 12, 40][@rng.below(10)], _ => {
       alternative(@some_word(), if @rng.chance(0.5) { 1.0 } else { @some_weight() })
     })
