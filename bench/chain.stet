@@ -9,46 +9,60 @@ const tries = 3
 data TooSlow {}
 data WrongAnswer {}
 
-data Load { shop_count: Size, chain_count: Size, word_count: Size }
+// A heaped chain is all at one end of a line, and its shops arrive from the other end.
+type Layout = spread | heaped
+
+data Load { shop_count: Size, chain_count: Size, word_count: Size, layout: Layout = :spread }
 
 // An index, and how long its changes have taken.
 type Run { load: Load, index: Index = Index.new(), total: Duration = 0s, longest: Duration = 0s }
 
 fn spot(n: Int) -> Point { Point { x: F64(n % 1000), y: F64(n / 1000) } }
 
-fn Run.put(edit self, item: Item) {
+fn Run.timed<E>(edit self, change: fn(edit Index) fails E) fails E {
   start = Clock.monotonic()
-  @index.put(item)
+  change(edit @index)
   taken = Clock.monotonic() - start
   @total += taken
   @longest = max(@longest, taken)
 }
 
-fn Run.put_shops(edit self) {
+fn Run.put_shops(edit self, from: Int, to: Int) {
   var shop = Item { id: 0, position: spot(0), terms: [("shop", 1.0)] }
-  for id in 0..@load.shop_count {
-    (shop.id, shop.position) = (id, spot(id))
-    @put(shop)
+  for id in from..to {
+    shop.id = id
+    shop.position = match @load.layout {
+      :spread => spot(id)
+      :heaped => Point { x: F64(@load.shop_count - id), y: 0.0 }
+    }
+
+    @timed(index => index.put(shop))
   }
 }
 
-fn Run.put_chain(edit self) {
-  Load { shop_count, chain_count, word_count } = @load
+fn Run.put_chain(edit self, from: Int, to: Int) {
+  Load { shop_count, chain_count, word_count, layout } = @load
   terms = List.filled_by(word_count, n => ("w{n}", 1.0))
   var branch = Item { id: 0, position: spot(0), terms }
-  for n in 0..chain_count {
-    (branch.id, branch.position) = (shop_count + n, spot(shop_count / chain_count * n))
-    @put(branch)
+  for n in from..to {
+    branch.id = shop_count + n
+    if layout is :spread { branch.position = spot(shop_count / chain_count * n) }
+    @timed(index => index.put(branch))
   }
 }
 
-type Order = chain_first | shops_first
+type Order = chain_first | shops_first | by_turns
 
 fn Load.stored(self, order: Order) -> Run {
   var run = Run { load: self }
-  if order is :chain_first { run.put_chain() }
-  run.put_shops()
-  if order is :shops_first { run.put_chain() }
+  turns = if order is :by_turns { 10 } else { 1 }
+  for turn in 0..turns {
+    (from, to) = (@chain_count * turn / turns, @chain_count * (turn + 1) / turns)
+    if order is :chain_first { run.put_chain(from, to) }
+    run.put_shops(@shop_count * turn / turns, @shop_count * (turn + 1) / turns)
+    if order is not :chain_first { run.put_chain(from, to) }
+  }
+
   run
 }
 
@@ -92,12 +106,37 @@ fn time_to_store(order: Order) -> Duration {
 fn time_a_refresh() -> (Duration, Duration) {
   var run = large_load(2000).stored(:chain_first)
   at_first = run.total
-  for _ in 0..2 { run.put_chain() }
+  for _ in 0..2 { run.put_chain(0, run.load.chain_count) }
   check_large_index(run.index)
   (run.longest, at_first)
+}
+
+// Returns the longest change of any kind after any order, and the time of the quickest order.
+fn Load.time_every_change(self) -> (Duration, Duration) {
+  var longest = 0s, quickest = 24h
+  for order in Order.all {
+    var run = @stored(order)
+    quickest = min(quickest, run.total)
+    run.put_chain(0, @chain_count)
+    for n in 0..@chain_count {
+      run.timed(index => { _ = index.remove(@shop_count + n) })
+    }
+
+    longest = max(longest, run.longest)
+  }
+
+  (longest, quickest)
 }
 
 fn main() {
   check_ratio("shops first", 2, () => (time_to_store(:shops_first), time_to_store(:chain_first)))
   check_ratio("a refresh", 2, time_a_refresh)
+
+  // The chain's words end up common in every order, in only some, or in none.
+  for chain_count in [1600, 1000, 600] {
+    for layout in Layout.all {
+      load = Load { shop_count: 200_000, chain_count, word_count: 2000, layout }
+      check_ratio("a chain of {chain_count}, {layout.name}", 3, () => load.time_every_change())
+    }
+  }
 }
