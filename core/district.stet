@@ -197,10 +197,16 @@ pub fn District.remove(edit self, place: Place) {
   @removed += 1
 }
 
-pub inline fn District.add_column(edit self) {
-  @columns.reserve_exact(8 - @columns.size % 8)
-  @columns.push(Column {})
+// The room grows by a share of its size, so that no column is copied more than a few times.
+pub fn District.reserve_columns(edit self, more: Size) {
+  claim identical(self, old self)
+
+  size = @columns.size + more
+  step = max(1 << u64(size / 4).bit_width(), 8)
+  @columns.reserve_exact(size.round_up(step) - @columns.size)
 }
+
+pub inline fn District.add_column(edit self) { @columns.push(Column {}) }
 
 // The last column takes its place. Its term's weights aren't at hand, so they get the top grade.
 pub fn District.remove_column(edit self, column: Size) {

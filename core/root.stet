@@ -277,6 +277,7 @@ internal fn Root.settle_arrivals(edit self, store: Store) {
 
   @arrivals.clear()
   @homes.clear()
+  if not now_common.is_empty() { @reserve_columns(Set.of(now_common).size) }
   for term in now_common {
     invariant @is_settled()
 
@@ -455,6 +456,13 @@ inline fn grow_gently(edit postings: List<Posting>) {
 }
 
 fn Root.common_count(self) -> Size { max(@slots.size / common_share, least_common) }
+
+// Thousands of terms can become common at once, and the districts should only move once for them.
+fn Root.reserve_columns(edit self, more: Size) {
+  claim identical(self, old self)
+
+  for edit district in @districts { district.reserve_columns(more) }
+}
 
 fn Root.make_common(edit self, store: Store, term: TermId) {
   proved require @is_settled() and are_stored(@entries, store) and column_for(@columns, term) == 0
