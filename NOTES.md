@@ -24,6 +24,8 @@ None.
 13. A query with no walking radius gets the answers of the falloff alone, and the option doesn't
     slow it down.
 14. No weight or word that I give a query's term is silently ignored.
+15. No single change takes much longer than storing all the items in the quickest order, however
+    they arrived or were replaced.
 
 ## Other rules
 - An item that has a word at weight 0 still has it: it meets a term, counts toward a minimum, and

@@ -132,7 +132,8 @@ Some loads are slower:
 - Alternatives are slower where many items have several words of one list, and the distance score
   rules out few areas. With a distance weight of 0, two words that a million items all have take 15 ms.
 - Once half as much has been removed or replaced as is left, that change builds the index again. It
-  takes about as long as putting the items did, and needs room for a second copy of their terms.
+  takes about as long as putting the items in the quickest order does, and needs room for a second
+  copy of their terms. No other change takes much longer, which bench/chain.stet checks.
 - Until then, it keeps the words of removed items. It goes by their number and not their length, so
   limit the length of words that come from outside.
 - Scoring an item may read through its words once for each of the query's, so items of thousands of
@@ -206,8 +207,8 @@ These are only tested:
   digits down to 1e-30. From there to 1e-307 they're up to 2.5 times too high;
 - which `Problem` a refusal gives;
 - that a search skips as much as it should, and what `items_scored` says;
-- how a search's time grows with its query, for some loads. REVIEWS.md gives a long query and a
-  `put` that each take over a minute;
+- how long a single change takes, and how a search's time grows with its query, for some loads.
+  REVIEWS.md gives a long query that takes over a minute;
 - that a new program can add the package, and be proved and released. test/importer.sh tries programs
   that have no claims. slow/importer_claims.sh tries ones that have, and takes too long for the gate,
   so run it after you change a claim, a proof or the code under one. The gate only checks that no

@@ -126,15 +126,19 @@ fn Index.compact(edit self) {
   old_vocabulary = replace(edit @vocabulary, Vocabulary.new())
   @items = proof_only(SpecMap<Int, Item>())
   var new_ids = List<TermId?>.filled(old_vocabulary.size(), none)
-  for number, each in positions {
+
+  // Long items go last. Otherwise each split that the short ones cause would read their terms
+  // again, and give the new district a column for every word that had been common among them.
+  order = old_store.shortest_first()
+  for done, number in order {
     invariant every id, item in @items { identical(items.get(id), some(item)) }
-    invariant every n, entry in entries {
-      if entry is some(kept) { @items.has(kept.id) == (n < number) }
+    invariant every at, n in order {
+      if entries[n] is some(kept) { @items.has(kept.id) == (at < done) }
     }
 
-    position = each else continue
-    id = old_store.id_of(Number(number))
-    (ids, weights) = (old_store.terms_of(Number(number)), old_store.weights_of(Number(number)))
+    position = positions[number] else continue
+    id = old_store.id_of(number)
+    (ids, weights) = (old_store.terms_of(number), old_store.weights_of(number))
     @receive_again(ids, weights, old_vocabulary, edit new_ids, proof_only(items[id].terms))
     @add(id, position, @root.home_for(position), proof_only(items[id]))
   }

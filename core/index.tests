@@ -198,3 +198,14 @@ test "an item of any length is refused for its first bad term" {
   expect index.put(item) fails :bad_weight(_)
   expect index.remove(1)?.terms == terms
 }
+
+test "a rebuild keeps items of every length" {
+  var index = Index.new()
+  items = List.filled_by(40, id => {
+    Item { id, position: here, terms: List.filled_by(id * 37 % 300, n => ("w{n}", F64(id))) }
+  })
+
+  for item in items + items + items { index.put(item) }
+  expect index.root.slots.size < 3 * items.size
+  expect items.all(item => index.remove(item.id) == item)
+}

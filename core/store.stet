@@ -41,6 +41,9 @@ const row_size = 16
 
 const tolerated_waste = 4096
 
+// Items with fewer terms than this count as all of one size.
+const few_terms = 32
+
 // What the store has under a number, until it's removed.
 pub data Stored { id: Int, weights: Weights }
 
@@ -359,6 +362,25 @@ inline fn Store.vacate(edit self, number: Number) -> Size {
   @records[number].run |= removed_bit
   @items = proof_only(@items.with_item_at(number, none))
   size
+}
+
+// Returns every number, even a removed item's. Items of about one size stay in order of arrival.
+internal fn Store.shortest_first(self) -> List<Number> {
+  proved require @is_valid()
+  claim result.all_distinct(number => number) and every number in result { number < @items.size }
+  claim every number in 0..@items.size {
+    any each in result { each == number }
+  }
+
+  var numbers = List.filled_by(@records.size, at => Number(at))
+  spec unsorted = numbers
+  numbers.sort_by_int(number => u64(@records[number].short_size() / few_terms).bit_width())
+  proof {
+    permutation_has_same_items(numbers, unsorted)
+    permutation_distinct(numbers, unsorted, number => number)
+  }
+
+  numbers
 }
 
 // Says whether enough has been removed to pay for building the index again.

@@ -65,3 +65,9 @@ test "an item may have more terms than its record can count" {
     expect store.weight_or_zero(number, terms[terms.size - 1].0) == terms[terms.size - 1].1
   }
 }
+
+test "long items are listed after short ones, which keep their order" {
+  var store = Store.new(), model = Model()
+  for id, size in [40_000, 20, 100, 3, 40, 0] { toggle(edit store, edit model, id, size) }
+  expect store.shortest_first() == [1, 3, 5, 4, 2, 0]
+}
