@@ -1,12 +1,12 @@
 // Times long queries whose results tie, or are read to the end. It exits with 1 if one takes far
-// longer than a plain search of the same items does, so it doesn't depend on the machine's speed.
+// longer than storing and reading its items does, so it doesn't depend on the machine's speed.
 
-import nearby { Hit, Index, Item, Point, Query, QueryTerm, preferred }
+import nearby {
+  Hit, Index, Item, Point, Query, QueryTerm, alternative, preferred, preferred_any, required,
+  required_any,
+}
 
 const word_count = 10_000
-
-// If a query went through its words for each item, it would take a hundred times as long.
-const most_ratio = 10
 const tries = 3
 
 data TooSlow {}
@@ -16,10 +16,6 @@ fn spot(n: Int) -> Point { Point { x: F64(n % 1000), y: F64(n / 1000) } }
 
 fn query_for(take terms: List<QueryTerm>) -> Query {
   Query { near: spot(500_500), terms, falloff: :linear(100.0) }
-}
-
-fn all_preferred(prefix: Str, count: Size) -> List<QueryTerm> {
-  List.filled_by(count, n => preferred("{prefix}{n}"))
 }
 
 type Reading = together | one_at_a_time
@@ -33,15 +29,15 @@ fn Reading.first(self, count: Size, index: Index, query: Query) -> List<Hit> {
   hits
 }
 
-// An index, and how long it took to store its items and read them all back by distance.
-data Timed { index: Index, yardstick: Duration }
+data Timed { index: Index, limit: Duration }
 
-fn Timed.new(count: Size, item_for: fn(Int) -> Item) -> Timed {
+// A search may take `ratio` times as long as storing the items and reading them back by distance.
+fn Timed.new(count: Size, ratio: Int, item_for: fn(Int) -> Item) -> Timed {
   start = Clock.monotonic()
   var index = Index.new()
   for id in 0..count { index.put(item_for(id)) }
   _ = Reading.one_at_a_time.first(count, index, query_for([]))
-  Timed { index, yardstick: Clock.monotonic() - start }
+  Timed { index, limit: (Clock.monotonic() - start) * ratio }
 }
 
 // Other work on the machine only ever adds time, so a search that's too slow gets more tries.
@@ -50,22 +46,22 @@ fn Timed.first(self, count: Size, reading: Reading, title: Str, query: Query) ->
     start = Clock.monotonic()
     hits = reading.first(count, @index, query)
     time = Clock.monotonic() - start
-    Console.print("{title}, {reading.name}: {time.ms()} ms, against {@yardstick.ms()}")
-    if time <= @yardstick * most_ratio { return hits }
+    Console.print("{title}, {reading.name}: {time.ms()} ms, of {@limit.ms()} allowed")
+    if time <= @limit { return hits }
   }
 
   fail TooSlow {}
 }
 
 fn a_million(weight_for: fn(Int) -> F64) -> Timed {
-  Timed.new(1_000_000, id => {
+  Timed.new(1_000_000, 5, id => {
     Item { id, position: spot(id), terms: [("w{id % word_count}", weight_for(id))] }
   })
 }
 
 fn check_a_tie() {
   timed = a_million(_ => 1.0)
-  query = Query { ..query_for(all_preferred("w", word_count)), walking_radius: 1000.0 }
+  query = Query { ..Form.single.query(Words.rare.list()), walking_radius: 1000.0 }
   ids = [500500, 499500, 500499, 500501, 501500, 499499, 499501, 501499, 501501, 498500, 500498]
   for reading in Reading.all {
     hits = timed.first(ids.size, reading, "a tie", query)
@@ -78,7 +74,7 @@ fn check_a_tie() {
 
 fn check_every_result() {
   timed = a_million(id => F64(id % 997 + 1) / 1024.0)
-  query = Query { ..query_for(all_preferred("w", word_count)), minimum: 1 }
+  query = Query { ..Form.single.query(Words.rare.list()), minimum: 1 }
   for reading in Reading.all {
     hits = timed.first(2_000_000, reading, "every result", query)
     if hits.size != 1_000_000 or hits[..3].map(hit => hit.id) != [498499, 498498, 497501] {
@@ -87,7 +83,67 @@ fn check_every_result() {
   }
 }
 
+const shop_count = 200_000
+
+// There are just enough of the chain's items for their words to be common, and of hubs to be rare.
+const chain_count = 1600
+const chain_word_count = 2000
+const hub_count = 1500
+
+// Each shop has one rare word, and the chain's items all have the same long list.
+fn shops_and_chain() -> Timed {
+  chain = List.filled_by(chain_word_count, n => ("chain{n}", 1.0))
+  Timed.new(shop_count + chain_count, 2, id => {
+    if id >= shop_count {
+      return Item { id, position: spot(id * 125 % shop_count), terms: chain }
+    }
+
+    kind = if id < hub_count { "hub" } else { "shop" }
+    Item { id, position: spot(id), terms: [("w{id % word_count}", 1.0), (kind, 1.0)] }
+  })
+}
+
+// No item and word are paired more often by any of these than they were when the items were stored.
+type Words = rare | unknown | common | repeated | rare_and_common
+
+fn Words.list(self) -> List<Text> {
+  rare = List.filled_by(word_count, n => "w{n}")
+  common = List.filled_by(chain_word_count, n => "chain{n}")
+  match self {
+    :rare => rare
+    :unknown => List.filled_by(4 * word_count, n => "unknown{n}")
+    :common => common
+    :repeated => List.filled(chain_word_count, "chain0")
+    :rare_and_common => rare + common
+  }
+}
+
+type Form = single | pairs | one_list | minimum | one_required | excluded
+
+fn Form.query(self, words: [Text]) -> Query {
+  (terms, list) = (words.map(word => preferred(word)), words.map(word => alternative(word)))
+  match self {
+    :single => query_for(terms)
+    :pairs => query_for(list.chunks(2).map(pair => preferred_any(pair)))
+    :one_list => query_for([required_any(list)])
+    :minimum => Query { ..query_for(terms), minimum: 2 }
+    :one_required => query_for([required("hub")] + terms)
+    :excluded => Query { ..query_for([]), excluded: words }
+  }
+}
+
+fn check_every_kind() {
+  timed = shops_and_chain()
+  for words in Words.all {
+    for form in Form.all {
+      query = form.query(words.list())
+      _ = timed.first(timed.index.size(), :together, "{words.name} {form.name}", query)
+    }
+  }
+}
+
 fn main() {
+  check_every_kind()
   check_a_tie()
   check_every_result()
 }
