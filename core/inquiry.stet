@@ -2,6 +2,7 @@
 
 part lemmas/inquiry
 
+import ./concordance { Concordance }
 import ./district { capacity, leaf_size, nobody }
 import ./entry { Entry, Weights }
 import ./estimate { Estimator, a_distance_score_is_close, no_distance_score_is_better }
@@ -27,12 +28,15 @@ pub type Inquiry {
   // The same, in two parts.
   pub readonly graded: List<Lead>,
   pub readonly ungraded: List<Lead>,
+  // Only a long query has one.
+  concordance: Concordance?,
 }
   claim @root.is_valid() and are_stored(@root.entries, @store)
   claim identical(@estimator, Estimator.new(@scorer))
   claim are_for(@leads, @root, @scorer.terms)
   claim identical(@graded, @leads.filter(lead => lead.is_graded()))
   claim identical(@ungraded, @leads.filter(lead => not lead.is_graded()))
+  claim if @concordance is some(concordance) { concordance.is_for(@scorer.clauses) }
 
 internal fn Inquiry.new(root: Root, store: Store, take scorer: Scorer) -> Inquiry {
   proved require root.is_valid() and are_stored(root.entries, store)
@@ -45,7 +49,17 @@ internal fn Inquiry.new(root: Root, store: Store, take scorer: Scorer) -> Inquir
 
   graded = leads.filter(lead => lead.is_graded())
   ungraded = leads.filter(lead => not lead.is_graded())
-  Inquiry { root, store, estimator: Estimator.new(scorer), scorer, leads, graded, ungraded }
+  concordance = Concordance.of(scorer)
+  Inquiry {
+    root,
+    store,
+    estimator: Estimator.new(scorer),
+    scorer,
+    leads,
+    graded,
+    ungraded,
+    concordance,
+  }
 }
 
 // Returns a hit that's no worse than that of any item in a district, or in one of its
@@ -117,6 +131,9 @@ pub inline fn Inquiry.estimate_text(self, number: Number) -> F32 {
   // With lists, a sum of all the words would be too high, and slower than the exact score.
   if @scorer.has_lists { return F32.infinity() }
 
+  // Nor is it worth going through a query that the exact score won't.
+  if @concordance_for(number) is not none { return F32.infinity() }
+
   var text = 0.0
   for at, wanted in @scorer.terms {
     invariant if @goal(number) is some(goal) {
@@ -154,7 +171,15 @@ internal inline fn Inquiry.hit_of(self, number: Number, position: Position) -> H
 
   weights = Weights { terms: @store.terms_of(number), values: @store.weights_of(number) }
   entry = Entry { id: @store.id_of(number), position, weights }
-  @scorer.hit(entry)
+  concordance = @concordance_for(number) else return @scorer.hit(entry)
+  if @scorer.excludes(weights) { return none }
+  @scorer.hit_with(entry, try concordance.text_score(@scorer.clauses, @scorer.minimum, weights))
+}
+
+// Returns none if it's quicker to go through the query's terms than through the item's.
+inline fn Inquiry.concordance_for(self, number: Number) -> read Concordance? {
+  concordance = try @concordance
+  if concordance.is_quicker_for(@store.terms_of(number).size) { concordance } else { none }
 }
 
 pub spec fn Inquiry.has_clause(self, clause: Clause) -> Bool {

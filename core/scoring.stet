@@ -10,37 +10,14 @@ import ./geometry { Area, Distance, Position, distance_beyond }
 pub data Wanted { term: TermId?, weight: Weight, is_required: Bool }
 
 // One of a query's terms, which any one of its choices meets.
-pub type Clause {
-  pub readonly choices: List<Choice>,
-  pub readonly is_required: Bool,
-  // A long list's greatest weight for each term, so that scoring needn't read through the list.
-  by_term: Map<TermId, Weight>?,
-}
-  claim if @by_term is some(table) { is_table_of(table, @choices) }
+pub type Clause { pub readonly choices: List<Choice>, pub readonly is_required: Bool }
 
 pub data Choice { term: TermId?, weight: Weight }
-
-const long_list = 16
 
 pub fn Clause.new(take choices: List<Choice>, is_required: Bool) -> Clause {
   claim identical(result.choices, choices) and result.is_required == is_required
 
-  by_term = if choices.size < long_list { none } else { some(table_of(choices)) }
-  Clause { choices, is_required, by_term }
-}
-
-fn table_of(choices: [Choice]) -> Map<TermId, Weight> {
-  claim is_table_of(result, choices)
-
-  var table = Map<TermId, Weight>()
-  for done, choice in choices {
-    invariant is_table_of(table, choices[..done])
-
-    term = choice.term else continue
-    if choice.weight >= (table.get(term) else 0.0) { table[term] = choice.weight }
-  }
-
-  table
+  Clause { choices, is_required }
 }
 
 // A query that has been checked, and whose words have been looked up.
@@ -129,6 +106,15 @@ pub fn Scorer.hit(self, entry: Entry) -> Hit? {
     hit.is_ordered() and 0.0 <= hit.text_score <= 1e59 and 0.0 <= hit.distance_score <= 2e20
   }
 
+  claim identical(
+    result,
+    if @accepts_words(entry.weights) {
+      @hit_with(entry, sum_of_best(@clauses, entry.weights))
+    } else {
+      none
+    },
+  )
+
   // This is why a search may estimate it by its words alone.
   claim if result is some(hit) {
     has_required(@terms, entry.weights)
@@ -140,9 +126,7 @@ pub fn Scorer.hit(self, entry: Entry) -> Hit? {
     the_terms_allow_for_their_clauses(@clauses, entry.weights)
   }
 
-  if not @excluded.is_empty() and entry.weights.terms.any(term => @excluded.has(term)) {
-    return none
-  }
+  if @excludes(entry.weights) { return none }
 
   // Most queries are of single words, which the simpler loop scores in half the time.
   text_score = try if @has_lists or @minimum > 0 {
@@ -152,10 +136,22 @@ pub fn Scorer.hit(self, entry: Entry) -> Hit? {
     text_score_of(@terms, entry.weights)
   }
 
+  @hit_with(entry, text_score)
+}
+
+pub inline fn Scorer.excludes(self, weights: Weights) -> Bool {
+  not @excluded.is_empty() and weights.terms.any(term => @excluded.has(term))
+}
+
+// Adds an item's distance score to its text score. Returns none if it's beyond the limit.
+pub inline fn Scorer.hit_with(self, entry: Entry, text_score: F64) -> Hit? {
   distance = Area.at(entry.position).distance_from(@origin)
   if @distance_limit is some(limit) and distance > limit { return none }
   distance_score = @distance_score(distance)
-  proof a_score_is_in_range(text_score, @distance_weight, @closeness(distance))
+  proof if 0.0 <= text_score <= 1e59 {
+    a_score_is_in_range(text_score, @distance_weight, @closeness(distance))
+  }
+
   Hit { id: entry.id, score: text_score + distance_score, text_score, distance_score, distance }
 }
 
@@ -216,36 +212,10 @@ fn text_score_by_clauses(clauses: [Clause], minimum: Int, weights: Weights) -> F
 inline fn Clause.judged_by(self, weights: Weights) -> (Bool, F64) {
   claim result.0 == @is_met_by(weights) and identical(result.1, best_product(@choices, weights))
 
-  if @by_term is some(table) and weights.terms.size < @choices.size {
-    (is_listed, most) = looked_up(table, weights)
-    proof a_table_finds_the_best(table, @choices, weights, is_listed, most)
-    return (is_listed, most)
-  }
-
   var is_met = false, best = 0.0
   for choice in @choices {
     if choice.weight_in(weights) is some(weight) {
       (is_met, best) = (true, max(best, choice.weight * weight))
-    }
-  }
-
-  (is_met, best)
-}
-
-// The same, but it goes through the item's terms.
-fn looked_up(table: Map<TermId, Weight>, weights: Weights) -> (Bool, F64) {
-  claim never panics
-  claim terminates
-  claim is_best_among(weights.terms, table, weights, result.0, result.1)
-
-  var is_met = false, best = 0.0
-  for done, term in weights.terms {
-    invariant is_best_among(weights.terms[..done], table, weights, is_met, best)
-
-    if table.get(term) is some(factor) and weights.get(term) is some(weight) {
-      proof product_rises(factor, weight, weight)
-      is_met = true
-      if factor * weight > best { best = factor * weight }
     }
   }
 
@@ -283,10 +253,14 @@ pub spec fn is_among(hit: Hit, hits: [Hit]) -> Bool {
 pub spec fn Hit.is_ordered(self) -> Bool { 0.0 <= @score <= 2e59 and @distance >= 0.0 }
 
 pub spec fn Scorer.accepts(self, entry: Entry) -> Bool {
-  meets_required(@clauses, entry.weights)
-    and preferred_met(@clauses, entry.weights) >= @minimum
-    and (every term in entry.weights.terms { not @excluded.has(term) })
+  @accepts_words(entry.weights)
     and if @distance_limit is some(limit) { entry.position.straight_line_to(@origin) <= limit }
+}
+
+pub spec fn Scorer.accepts_words(self, weights: Weights) -> Bool {
+  meets_required(@clauses, weights)
+    and preferred_met(@clauses, weights) >= @minimum
+    and every term in weights.terms { not @excluded.has(term) }
 }
 
 pub spec fn Clause.is_met_by(self, weights: Weights) -> Bool {

@@ -1,7 +1,7 @@
 // Compares the index with the plain search on queries of hundreds of words. An F32 estimate rounds
 // once for each word, so these need its margins to grow with the query.
 
-import nearby { Index, Item, Point, Query, QueryTerm, preferred }
+import nearby { Index, Item, Point, Query, QueryTerm, alternative, preferred, preferred_any }
 import random
 import ./plain
 
@@ -50,6 +50,51 @@ test "the first results are the plain search's, for long queries" (seed: Int, si
   })
 
   check_first_hits(index, items, Query { near: items[0].position, terms, falloff: :gaussian(1.0) })
+}
+
+// A third of the items share many words, which makes those common. The rest have just a few.
+fn short_and_long_items(edit rng: random.Rng) -> List<Item> {
+  List.filled_by(240, id => {
+    var terms = Map<Text, F64>()
+    if id % 3 == 0 {
+      for n in rng.sample(List.filled_by(150, n => n), 140) {
+        terms["w{n}"] = some_weight(edit rng)
+      }
+    }
+
+    for _ in 0..rng.below(4) { terms["w{rng.below(300)}"] = some_weight(edit rng) }
+    Item { id, position: Point { x: rng.normal(), y: rng.normal() }, terms: terms.into_list() }
+  })
+}
+
+fn some_term(edit rng: random.Rng, list_share: F64) -> QueryTerm {
+  words = List.filled_by([0, 1, 2, 2, 3, 20][rng.below(6)], _ => {
+    alternative(some_word(edit rng), if rng.chance(0.1) { -0.0 } else { some_weight(edit rng) })
+  })
+
+  if rng.chance(list_share) { return preferred_any(words) }
+  preferred(some_word(edit rng), some_weight(edit rng))
+}
+
+test "every result is the plain search's, for a long query of any kind" {
+  set_time_limit(120s)
+  (size, list_share) = (each(16, 130, 400), each(0.0, 0.3))
+  var rng = random.new(each(0..4)), index = Index.new()
+  items = short_and_long_items(edit rng)
+  for item in items { index.put(item) }
+  for id in 200..240 { _ = index.remove(id) }
+
+  var terms = List.filled_by(size, _ => some_term(edit rng, list_share))
+  for _ in 0..rng.below(3) { terms[rng.below(size)].is_required = true }
+  query = Query {
+    near: items[0].position,
+    terms,
+    falloff: :gaussian(1.0),
+    excluded: List.filled_by(rng.below(3), _ => "w{150 + rng.below(150)}"),
+    minimum: rng.below(4),
+  }
+
+  expect index.search(query).list() == plain.search(items[..200], query)
 }
 
 fn some_word(edit rng: random.Rng) -> Text { "w{300.0.pow(rng.float()).floor()}" }

@@ -70,6 +70,28 @@ proof fn a_zero_adds_nothing(sum: F64, product: F64) {
   claim identical(sum + max(0.0, product), sum + product)
 }
 
+pub proof fn unmet_clauses_add_nothing(clauses: [Clause], weights: Weights, from: Int, to: Int) {
+  require 0 <= from <= to <= clauses.size
+  require every nth in from..to { not clauses[nth].is_met_by(weights) }
+  decreases to
+  claim identical(sum_of_best(clauses[..to], weights), sum_of_best(clauses[..from], weights))
+
+  if from == to { return }
+  unmet_clauses_add_nothing(clauses, weights, from, to - 1)
+  prove identical(clauses[..to][..to - 1], clauses[..to - 1])
+  the_best_is_the_largest(clauses[to - 1].choices, weights)
+  a_sum_is_never_minus_zero(clauses[..to - 1], weights)
+  a_zero_adds_nothing(sum_of_best(clauses[..to - 1], weights), 0.0)
+}
+
+proof fn a_sum_is_never_minus_zero(clauses: [Clause], weights: Weights) {
+  claim is_a_sum(sum_of_best(clauses, weights))
+
+  last = clauses.last() else return
+  a_sum_is_never_minus_zero(clauses[..clauses.size - 1], weights)
+  the_best_is_the_largest(last.choices, weights)
+}
+
 proof fn a_sum_is_no_less_than_its_best(
   sum: F64,
   earlier: [Wanted],
@@ -102,63 +124,6 @@ proof fn a_sum_is_no_less_than_its_best(
   }
 }
 
-// It has just the choices' terms, each at its greatest weight.
-spec fn is_table_of(table: Map<TermId, Weight>, choices: [Choice]) -> Bool {
-  (every choice in choices {
-    if choice.term is some(term) { table.get(term) is some(factor) and choice.weight <= factor }
-  })
-    and every term, factor in table {
-      any choice in choices {
-        choice.term == some(term) and identical(choice.weight, factor)
-      }
-    }
-}
-
-spec fn product_for(term: TermId, table: Map<TermId, Weight>, weights: Weights) -> F64? {
-  (try table.get(term)) * (try weights.get(term))
-}
-
-spec fn is_best_among(
-  terms: [TermId],
-  table: Map<TermId, Weight>,
-  weights: Weights,
-  is_met: Bool,
-  best: F64,
-) -> Bool {
-  is_met == (any term in terms { product_for(term, table, weights) is not none })
-    and (every term in terms {
-      if product_for(term, table, weights) is some(product) { product <= best }
-    })
-    and (identical(best, 0.0)
-      or (best > 0.0 and any term in terms {
-        product_for(term, table, weights) is some(product) and product == best
-      }))
-}
-
-proof fn a_table_finds_the_best(
-  table: Map<TermId, Weight>,
-  choices: [Choice],
-  weights: Weights,
-  is_met: Bool,
-  best: F64,
-) {
-  require is_table_of(table, choices), is_best_among(weights.terms, table, weights, is_met, best)
-  claim is_met == any choice in choices { choice.weight_in(weights) is not none }
-  claim identical(best, best_product(choices, weights))
-
-  the_best_is_the_largest(choices, weights)
-  prove every choice in choices {
-    if choice.weight_in(weights) is some(weight) { is_met and choice.weight * weight <= best }
-  } by {
-    if choice.term is some(term)
-        and table.get(term) is some(factor)
-        and weights.get(term) is some(weight) {
-      prove product_for(term, table, weights) is some(product) and product <= best
-      a_greater_factor_gives_more(choice.weight, factor, weight)
-    }
-  }
-}
-
 pub proof fn the_best_is_the_largest(choices: [Choice], weights: Weights) {
   spec best = best_product(choices, weights)
 
@@ -175,7 +140,7 @@ pub proof fn the_best_is_the_largest(choices: [Choice], weights: Weights) {
   if last.weight_in(weights) is some(weight) { product_rises(last.weight, weight, weight) }
 }
 
-proof fn a_greater_factor_gives_more(low: Weight, high: Weight, weight: Weight) {
+pub proof fn a_greater_factor_gives_more(low: Weight, high: Weight, weight: Weight) {
   require low <= high
   claim low * weight <= high * weight
 }
