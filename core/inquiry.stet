@@ -18,6 +18,12 @@ import ./scoring {
 }
 import ./store { Number, Store }
 
+// Asking this many leads about an item takes no longer than finding out how long the item is.
+const few_leads = 128
+
+// Scoring one of an item's terms takes about as long as asking this many leads.
+const leads_per_term = 4
+
 pub type Inquiry {
   pub readonly root: read Root,
   pub readonly store: read Store,
@@ -28,6 +34,8 @@ pub type Inquiry {
   // The same, in two parts.
   pub readonly graded: List<Lead>,
   pub readonly ungraded: List<Lead>,
+  // How many of the leads an item has, on average.
+  leads_per_item: Int,
   // Only a long query has one.
   concordance: Concordance?,
 }
@@ -58,6 +66,7 @@ internal fn Inquiry.new(root: Root, store: Store, take scorer: Scorer) -> Inquir
     leads,
     graded,
     ungraded,
+    leads_per_item: leads.sum(lead => lead.item_count(root)) / max(root.slots.size, 1),
     concordance,
   }
 }
@@ -120,6 +129,16 @@ pub inline fn Inquiry.best_hit_in(self, index: Int, leaf: Int?, text_score: F64)
   }
 
   Hit { id: extent.least_id, score, text_score, distance_score, distance }
+}
+
+// Says that scoring the item in this place would be quicker than asking so many leads about it. No
+// answer depends on this choice.
+pub inline fn Inquiry.is_quicker_to_score(self, index: Int, place: Int, lead_count: Size) -> Bool {
+  if lead_count <= few_leads { return false }
+
+  number = @root.districts[index].members[place].number
+  size = if number == nobody { 0 } else { @store.terms_of(number).size }
+  lead_count > leads_per_term * (size + @leads_per_item)
 }
 
 // Estimates an item's text score by its own weights.

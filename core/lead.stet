@@ -82,6 +82,9 @@ pub inline fn Lead.prefetch(self, district: District) {
   for leaf in [0, 16, min(32, last), min(48, last), last] { column.lanes.prefetch(leaf) }
 }
 
+// About how many items have the term.
+pub fn Lead.item_count(self, root: Root) -> Size { root.commons[@column].count }
+
 pub inline fn Lead.is_graded(self) -> Bool { @column < graded_columns }
 
 pub inline fn Lead.grade_in(self, grades: Grades) -> Grade { grades.get(@column) }

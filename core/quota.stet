@@ -17,6 +17,7 @@ pub type Quota {
   least: Int,
   // The common terms of each clause that has any.
   commons: List<List<Lead>>,
+  pub readonly lead_count: Size,
   tallies: Map<Number, Tally>,
 }
 
@@ -103,7 +104,7 @@ fn Quota.new(root: Root, inquiry: Inquiry, clauses: [Clause], least: Int) -> Quo
     }
   }
 
-  Quota { least, commons, tallies }
+  Quota { least, lead_count: commons.sum(leads => leads.size), commons, tallies }
 }
 
 // Counts the `nth` clause once for each item that has any of its rare terms.

@@ -411,6 +411,7 @@ inline fn Survey.may_qualify(self, index: Int, place: Place) -> Bool {
   claim result or @inquiry.goal(number) is none
 
   for quota in @quotas {
+    if @inquiry.is_quicker_to_score(index, place, quota.lead_count) { continue }
     proof a_goal_meets_its_quota(quota, @inquiry, number)
     if not quota.admits(@inquiry.root.districts[index], place) { return false }
   }

@@ -123,12 +123,13 @@ internal inline fn Shortlist.add_rare(
 
   claim @is_valid(inquiry) and @has_gained(old self, number)
 
-  if inquiry.ungraded.is_empty() {
+  has_nothing_to_probe = inquiry.ungraded.is_empty()
+  if has_nothing_to_probe or inquiry.is_quicker_to_score(index, place, inquiry.leads.size) {
     return @add(inquiry, Candidate {
       district: u32(index),
       place: u32(place),
       text: F32.infinity(),
-      ungraded: rare,
+      ungraded: if has_nothing_to_probe { rare } else { F32.infinity() },
     })
   }
 
@@ -432,7 +433,18 @@ inline fn Candidate.weighed(self, inquiry: Inquiry) -> (F64, F32, Bool) {
   }
 
   member = inquiry.root.districts[@district].members[@place]
+  square = member.position.squared_distance_from(inquiry.scorer.origin)
+  proof if inquiry.goal(number) is some(goal) {
+    the_parts_are_enough(inquiry, goal)
+    a_position_is_no_further(member.position, inquiry.scorer.origin)
+    a_square_is_near_enough(inquiry, number, square)
+  }
+
   var text = @ungraded, is_possible = member.number != nobody
+  if inquiry.is_quicker_to_score(@district, @place, inquiry.graded.size) {
+    return (square, @text, is_possible)
+  }
+
   for done, lead in inquiry.graded {
     invariant number != nobody or not is_possible
     invariant if inquiry.goal(number) is some(goal) {
@@ -443,13 +455,6 @@ inline fn Candidate.weighed(self, inquiry: Inquiry) -> (F64, F32, Bool) {
     grade = lead.grade_in(member.grades)
     text += lead.estimate_by_grade(grade)
     is_possible &= (grade != 0) | (not lead.is_required)
-  }
-
-  square = member.position.squared_distance_from(inquiry.scorer.origin)
-  proof if inquiry.goal(number) is some(goal) {
-    the_parts_are_enough(inquiry, goal)
-    a_position_is_no_further(member.position, inquiry.scorer.origin)
-    a_square_is_near_enough(inquiry, number, square)
   }
 
   (square, lesser(text, @text), is_possible)
