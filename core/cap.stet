@@ -12,11 +12,15 @@ import ./level { Level, ceiling_of, reaches }
 import ./root { Posting, Root, has_posting, nowhere }
 import ./scoring {
   Choice, Clause, Hit, best_product, more_sums_to_more, product_rises, sum_of_best,
-  the_best_is_the_largest,
+  the_best_is_the_largest, unmet_clauses_add_nothing,
 }
 
-// It has a part for each clause, in the query's order.
-pub type Cap { parts: List<Part> }
+pub type Cap {
+  // One for each clause, in the query's order.
+  parts: List<Part>,
+  // The places of those that have leads. No other adds to the score of an item with no rare term.
+  with_leads: List<Size>,
+}
 
 // A clause's common terms, and the most that any of its rare ones adds to a score.
 data Part { leads: List<Lead>, rare: F64 }
@@ -24,6 +28,7 @@ data Part { leads: List<Lead>, rare: F64 }
 pub spec fn Cap.is_for(self, inquiry: Inquiry) -> Bool {
   opaque
   are_for(@parts, inquiry.root, inquiry.scorer.clauses)
+    and are_those_with_leads(@with_leads, @parts)
 }
 
 // Returns none if every clause is a single word, since the estimates are then as good.
@@ -37,7 +42,20 @@ internal fn Cap.of(root: Root, inquiry: Inquiry) -> Cap? {
   var parts = List<Part>()
   for clause in inquiry.scorer.clauses { parts.push(part_for(root, clause)) }
 
-  Cap { parts }
+  Cap { with_leads: places_with_leads(parts), parts }
+}
+
+fn places_with_leads(parts: [Part]) -> List<Size> {
+  claim are_those_with_leads(result, parts)
+
+  var places = List<Size>()
+  for nth, part in parts {
+    invariant are_those_with_leads(places, parts[..nth])
+
+    if not part.leads.is_empty() { places.push(nth) }
+  }
+
+  places
 }
 
 fn part_for(root: Root, clause: Clause) -> Part {
@@ -89,8 +107,10 @@ internal fn Cap.may_beat(
 
   spec clauses = inquiry.scorer.clauses
   district = inquiry.root.districts[index]
+  spec var done = 0
   var total = 0.0
-  for done, part in @parts {
+  for at in 0..if with_rare { @parts.size } else { @with_leads.size } {
+    invariant done == if with_rare or at == 0 { at } else { @with_leads[at - 1] + 1 }
     invariant every number: Int {
       if inquiry.goal(number) is some(goal)
           and is_asked_about(inquiry, goal, index, leaf, with_rare) {
@@ -98,17 +118,29 @@ internal fn Cap.may_beat(
       }
     }
 
-    best = part.best_in(district, index, leaf, with_rare)
+    nth = if with_rare { at } else { @with_leads[at] }
+    best = @parts[nth].best_in(district, index, leaf, with_rare)
     prove every number: Int {
       if inquiry.goal(number) is some(goal)
           and is_asked_about(inquiry, goal, index, leaf, with_rare) {
-        0.0 <= sum_of_best(clauses[..done + 1], goal.entry.weights) <= total + best <= 1e59
+        0.0 <= sum_of_best(clauses[..nth + 1], goal.entry.weights) <= total + best <= 1e59
       }
     } by {
-      a_part_is_no_lower(inquiry, number, done, part, index, leaf, with_rare, total, best)
+      parts_without_leads_add_nothing(inquiry, number, @parts, done, nth)
+      a_part_is_no_lower(inquiry, number, nth, @parts[nth], index, leaf, with_rare, total, best)
     }
 
     total += best
+    spec done = nth + 1
+  }
+
+  prove every number: Int {
+    if inquiry.goal(number) is some(goal)
+        and is_asked_about(inquiry, goal, index, leaf, with_rare) {
+      sum_of_best(clauses[..clauses.size], goal.entry.weights) <= total <= 1e59
+    }
+  } by {
+    parts_without_leads_add_nothing(inquiry, number, @parts, done, clauses.size)
   }
 
   inquiry.best_hit_in(index, leaf, total).ranks_above(floor)

@@ -4,6 +4,16 @@ spec fn are_for(parts: [Part], root: Root, clauses: [Clause]) -> Bool {
   parts.size == clauses.size and every at, part in parts { part.is_for(root, clauses[at]) }
 }
 
+// They're in order, and no part that has leads is left out.
+spec fn are_those_with_leads(places: [Size], parts: [Part]) -> Bool {
+  (every a in 0..places.size {
+    places[a] < parts.size and every b in 0..a { places[b] < places[a] }
+  })
+    and every nth, part in parts {
+      part.leads.size == 0 or any place in places { place == nth }
+    }
+}
+
 spec fn Part.is_for(self, root: Root, clause: Clause) -> Bool {
   are_leads_of(@leads, root, clause)
     and 0.0 <= @rare <= 2e40
@@ -46,6 +56,38 @@ proof fn the_heaviest_is_over_postings(root: Root, choice: Choice, heaviest: Wei
     and is_over_postings(choice.weight * heaviest, root, choice)
 
   product_rises(choice.weight, heaviest, heaviest)
+}
+
+proof fn parts_without_leads_add_nothing(
+  inquiry: Inquiry,
+  number: Int,
+  parts: [Part],
+  from: Int,
+  to: Int,
+) {
+  spec clauses = inquiry.scorer.clauses
+
+  require are_for(parts, inquiry.root, clauses), 0 <= from <= to <= parts.size
+  require every nth in from..to { parts[nth].leads.size == 0 }
+
+  claim if inquiry.goal(number) is some(goal)
+      and goal.slot != nowhere
+      and inquiry.has_no_rare_term(goal) {
+    identical(
+      sum_of_best(clauses[..to], goal.entry.weights),
+      sum_of_best(clauses[..from], goal.entry.weights),
+    )
+  }
+
+  goal = inquiry.goal(number) else return
+  if goal.slot == nowhere or not inquiry.has_no_rare_term(goal) { return }
+  prove every nth in from..to {
+    every at, choice in clauses[nth].choices { choice.weight_in(goal.entry.weights) is none }
+  } by {
+    a_choice_is_summarized(inquiry, number, clauses[nth], at, parts[nth].leads)
+  }
+
+  unmet_clauses_add_nothing(clauses, goal.entry.weights, from, to)
 }
 
 proof fn a_part_is_no_lower(
