@@ -142,8 +142,20 @@ fn check_every_kind() {
   }
 }
 
+// Thousands of items have the required word, and just one has each of the others.
+fn check_words_of_their_own() {
+  timed = Timed.new(1_000_000, 2, id => {
+    kind = if id > 20_000 and id % 130 == 0 { "hub" } else { "shop" }
+    Item { id, position: spot(id), terms: [("w{id}", 1.0), (kind, 1.0)] }
+  })
+
+  query = Form.one_required.query(List.filled_by(400_000, n => "w{n}"))
+  _ = timed.first(10, :together, "words of their own", query)
+}
+
 fn main() {
   check_every_kind()
+  check_words_of_their_own()
   check_a_tie()
   check_every_result()
 }

@@ -1,7 +1,9 @@
 // Compares the index with the plain search on queries of hundreds of words. An F32 estimate rounds
 // once for each word, so these need its margins to grow with the query.
 
-import nearby { Index, Item, Point, Query, QueryTerm, alternative, preferred, preferred_any }
+import nearby {
+  Index, Item, Point, Query, QueryTerm, alternative, preferred, preferred_any, required,
+}
 import random
 import ./plain
 
@@ -95,6 +97,20 @@ test "every result is the plain search's, for a long query of any kind" {
   }
 
   expect index.search(query).list() == plain.search(items[..200], query)
+}
+
+test "the first results are the plain search's, if far more items have the required word" {
+  set_time_limit(120s)
+  var rng = random.new(each(0..5)), index = Index.new()
+  items = List.filled_by(200, id => {
+    kind = if id % 4 == 0 { "hub" } else { "shop" }
+    terms: List<(Text, F64)> = [(kind, 1.0), ("w{rng.below(150)}", rng.float())]
+    Item { id, position: Point { x: rng.normal(), y: rng.normal() }, terms }
+  })
+
+  for item in items { index.put(item) }
+  terms = [required("hub")] + List.filled_by(200, _ => preferred("w{rng.below(150)}", rng.float()))
+  check_first_hits(index, items, Query { near: items[0].position, terms, falloff: :gaussian(1.0) })
 }
 
 fn some_word(edit rng: random.Rng) -> Text { "w{300.0.pow(rng.float()).floor()}" }
