@@ -26,6 +26,8 @@ None.
 14. No weight or word that I give a query's term is silently ignored.
 15. No single change takes much longer than storing all the items in the quickest order, however
     they arrived or were replaced.
+16. A long query costs about in proportion to its words and the items that have them, however far
+    I read.
 
 ## Other rules
 - An item that has a word at weight 0 still has it: it meets a term, counts toward a minimum, and

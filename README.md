@@ -125,6 +125,10 @@ takes in every item.
 On its grid of a million, it takes about 20 µs to find that nothing is in reach, or to read the
 only five items that have either of two words.
 
+A long query costs about in proportion to its words and the items that have them, however far you
+read. With 10,000 words that a million items have between them, reading every result takes under a
+second. bench/long_query.stet and bench/reading.stet time such queries.
+
 Some loads are slower:
 - **Excluding a word that most items have can be slow.** An item with an excluded word is only
   struck out as it's scored, so a search scores each one that would have ranked above its results.
@@ -136,10 +140,8 @@ Some loads are slower:
   copy of their terms. No other change takes much longer, which bench/chain.stet checks.
 - Until then, it keeps the words of removed items. It goes by their number and not their length, so
   limit the length of words that come from outside.
-- Scoring an item may read through its words once for each of the query's, so items of thousands of
-  words are slower to search. They also slow down changes to the items near them.
-- A long query costs about in proportion to its words and the items that have them.
-  bench/long_query.stet times queries of thousands of words.
+- Scoring an item reads through its words, so items of thousands of words are slower to search. They
+  also slow down changes to the items near them.
 - If a great many items tie for the best score, a search may have to score them all. That's
   likeliest with equal weights, where the distance weight is 0 or the falloff has already reached 0.
 - Distance rules out no area within the walking radius, so a search there is as slow as one with a
@@ -157,7 +159,7 @@ reads only its own words'. In core/:
 | Place an item, and keep the summaries | root, router, district, level, grades |
 | Bound the branches for a query, and open the best | round, inquiry, lead, rare, sieve, estimate, rank |
 | Bound a list by its best word, and count the terms that an item meets | cap, quota |
-| Score the items that are left, and hand out the hits | shortlist, best, scoring, falloff, search |
+| Score the items that are left, and hand out the hits | shortlist, best, scoring, concordance, falloff, search |
 
 The proofs' longer parts are in core/lemmas/, and core/points.stet and core/goal.stet explain how
 they allow for rounding. `stet doc FILE --code` prints a file without its proofs.
@@ -207,8 +209,7 @@ These are only tested:
   digits down to 1e-30. From there to 1e-307 they're up to 2.5 times too high;
 - which `Problem` a refusal gives;
 - that a search skips as much as it should, and what `items_scored` says;
-- how long a single change takes, and how a search's time grows with its query, for some loads.
-  REVIEWS.md gives a long query that takes over a minute;
+- how long a single change takes, and how a search's time grows with its query, for some loads;
 - that a new program can add the package, and be proved and released. test/importer.sh tries programs
   that have no claims. slow/importer_claims.sh tries ones that have, and takes too long for the gate,
   so run it after you change a claim, a proof or the code under one. The gate only checks that no

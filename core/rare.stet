@@ -16,6 +16,9 @@ import ./store { Number }
 
 const lookahead = 24
 
+// Searching the matches for one item takes about as long as going through this many of them.
+const steps_per_search = 16
+
 // An item, and an estimate of what the rare terms add to its score.
 data Match { number: Number, estimate: F32 }
 
@@ -103,7 +106,11 @@ inline fn matches_for(inquiry: Inquiry) -> (List<Match>, Bool) {
     spec before = matches
     wanted = terms[at]
     postings = postings_for(wanted, root)
-    add_to_matches(edit matches, postings, wanted)
+    if wanted.is_required or postings.size * steps_per_search >= matches.size {
+      add_to_matches(edit matches, postings, wanted)
+    } else {
+      add_to_a_few_matches(edit matches, postings, wanted.weight)
+    }
 
     prove every number: Int {
       if inquiry.goal(number) is some(goal) and goal.slot != nowhere {
@@ -301,6 +308,27 @@ fn add_to_matches(edit matches: List<Match>, postings: [Posting], wanted: Wanted
   }
 
   matches.truncate(kept)
+}
+
+// The same for a preferred term, but it goes through the postings, and searches the matches.
+fn add_to_a_few_matches(edit matches: [Match], postings: [Posting], weight: Weight) {
+  proved require are_ascending(matches) and are_in_order(postings)
+  claim are_ascending(matches)
+    and every each in matches { merges(each, old matches, postings, weight) }
+  claim every at, each in matches { each.number == (old matches)[at].number }
+
+  for done, posting in postings {
+    invariant every at, each in matches {
+      is_raised(each, (old matches)[at], postings[..done], weight)
+    }
+
+    at = matches.partition_point(each => each.number < posting.number())
+    if at < matches.size and matches[at].number == posting.number() {
+      matches[at].estimate += match_of(posting, weight).estimate
+    }
+  }
+
+  proof every_sum_loses_little()
 }
 
 // Skips the postings with smaller numbers, by strides and then by halves of one.

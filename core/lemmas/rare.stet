@@ -59,6 +59,19 @@ spec fn has_united(all: [Match], left: [Match], ours: Int, right: [Match], their
     and every at in 0..theirs { has_match(all, right[at].number) }
 }
 
+// It's as it was, but for the part of its item's posting if there's one.
+spec fn is_raised(now: Match, was: Match, postings: [Posting], weight: Weight) -> Bool {
+  now.number == was.number
+    and (every their in postings {
+      if their.number() == now.number {
+        estimate_for(their, weight) >= 0.0
+          and identical(now.estimate, was.estimate + estimate_for(their, weight))
+      }
+    })
+    and (identical(now.estimate, was.estimate)
+      or any their in postings { their.number() == now.number })
+}
+
 spec fn is_dropped(our: Match, postings: [Posting], wanted: Wanted) -> Bool {
   wanted.is_required and every their in postings { their.number() != our.number }
 }
