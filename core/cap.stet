@@ -50,8 +50,6 @@ fn places_with_leads(parts: [Part]) -> List<Size> {
 
   var places = List<Size>()
   for nth, part in parts {
-    invariant are_those_with_leads(places, parts[..nth])
-
     if not part.leads.is_empty() { places.push(nth) }
   }
 

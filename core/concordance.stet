@@ -5,8 +5,8 @@ part lemmas/concordance
 
 import ./entry { TermId, Weight, Weights }
 import ./scoring {
-  Choice, Clause, Scorer, a_greater_factor_gives_more, best_product, meets_required, preferred_met,
-  product_rises, sum_of_best, the_best_is_the_largest, unmet_clauses_add_nothing,
+  Choice, Clause, Scorer, best_product, meets_required, preferred_met, sum_of_best,
+  the_best_is_the_largest, unmet_clauses_add_nothing,
 }
 
 // A query of this many words has a concordance. It's quicker for the items that have far fewer
@@ -97,7 +97,6 @@ internal fn Concordance.text_score(
   var total = 0.0, required = 0, preferred = 0, at = 0
   while at < meetings.size {
     decreases meetings.size - at
-    invariant 0 <= at <= meetings.size and 0 <= done <= clauses.size
     invariant every k, meeting in meetings { (k < at) == (meeting.clause < done) }
     invariant come_to(clauses[..done], weights, total, required, preferred)
 
@@ -114,10 +113,7 @@ internal fn Concordance.text_score(
     spec done = nth + 1
   }
 
-  proof {
-    skipping_changes_nothing(meetings, clauses, weights, done, clauses.size)
-    counting_shows_if_all_are_met(clauses, weights)
-  }
+  proof skipping_changes_nothing(meetings, clauses, weights, done, clauses.size)
 
   if required == @required_count and preferred >= minimum { total } else { none }
 }
@@ -133,8 +129,6 @@ inline fn Concordance.meetings_with(
 
   var meetings = List<Meeting>()
   for at, term in weights.terms {
-    invariant are_from(meetings, @uses, weights) and have_terms(meetings, @uses, weights, at)
-
     uses = @uses.get(term) else continue
     for done, use in uses {
       invariant are_from(meetings, @uses, weights) and have_terms(meetings, @uses, weights, at)
@@ -164,9 +158,6 @@ inline fn best_from(meetings: [Meeting], start: Int) -> (F64, Int) {
 
   var best = 0.0, end = start
   while end < meetings.size and meetings[end].clause == meetings[start].clause {
-    invariant start <= end <= meetings.size and is_best_of(meetings[..end], nth, best)
-    invariant every k in start..end { meetings[k].clause == nth }
-
     if meetings[end].product > best { best = meetings[end].product }
     end += 1
   }

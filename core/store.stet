@@ -373,13 +373,7 @@ internal fn Store.shortest_first(self) -> List<Number> {
   }
 
   var numbers = List.filled_by(@records.size, at => Number(at))
-  spec unsorted = numbers
   numbers.sort_by_int(number => u64(@records[number].short_size() / few_terms).bit_width())
-  proof {
-    permutation_has_same_items(numbers, unsorted)
-    permutation_distinct(numbers, unsorted, number => number)
-  }
-
   numbers
 }
 

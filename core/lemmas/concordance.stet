@@ -121,19 +121,8 @@ proof fn uses_give_the_meetings(
   require have_terms(meetings, uses, weights, weights.terms.size)
   claim are_meetings_of(meetings, clauses, weights)
 
+  // No term is there twice, so the weight beside each is the one that a search for it finds.
   prove every at, term in weights.terms { identical(weights.get(term), some(weights.values[at])) }
-  prove every nth, clause in clauses {
-    every choice in clause.choices { reach(meetings, nth, choice, weights) }
-  } by {
-    if choice.term is some(term)
-        and weights.terms.find(term) is some(at)
-        and uses.get(term) is some(list)
-        and list.first_where(use => use.clause == nth and choice.weight <= use.weight)
-          is some(use) {
-      a_greater_factor_gives_more(choice.weight, use.weight, weights.values[at])
-      prove have_use(meetings, use, weights.values[at])
-    }
-  }
 }
 
 // The clauses that have no meetings aren't met.
@@ -157,7 +146,6 @@ proof fn skipping_changes_nothing(
 
   if from == to { return }
   skipping_changes_nothing(meetings, clauses, weights, from, to - 1)
-  prove every nth in from..to { not clauses[nth].is_met_by(weights) }
   unmet_clauses_add_nothing(clauses, weights, from, to)
 }
 
@@ -179,17 +167,4 @@ proof fn a_run_has_its_best(
   )
 
   the_best_is_the_largest(clauses[nth].choices, weights)
-  prove clauses[nth].is_met_by(weights)
-  prove identical(best, best_product(clauses[nth].choices, weights))
-  prove identical(clauses[..nth + 1][..nth], clauses[..nth])
-}
-
-proof fn counting_shows_if_all_are_met(clauses: [Clause], weights: Weights) {
-  spec required_count = clauses.count(clause => clause.is_required)
-  claim required_met(clauses, weights) <= required_count
-  claim (required_met(clauses, weights) == required_count) == meets_required(clauses, weights)
-
-  if clauses.size > 0 {
-    counting_shows_if_all_are_met(clauses[..clauses.size - 1], weights)
-  }
 }

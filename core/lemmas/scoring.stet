@@ -78,7 +78,6 @@ pub proof fn unmet_clauses_add_nothing(clauses: [Clause], weights: Weights, from
 
   if from == to { return }
   unmet_clauses_add_nothing(clauses, weights, from, to - 1)
-  prove identical(clauses[..to][..to - 1], clauses[..to - 1])
   the_best_is_the_largest(clauses[to - 1].choices, weights)
   a_sum_is_never_minus_zero(clauses[..to - 1], weights)
   a_zero_adds_nothing(sum_of_best(clauses[..to - 1], weights), 0.0)
@@ -138,11 +137,6 @@ pub proof fn the_best_is_the_largest(choices: [Choice], weights: Weights) {
   last = choices.last() else return
   the_best_is_the_largest(choices[..choices.size - 1], weights)
   if last.weight_in(weights) is some(weight) { product_rises(last.weight, weight, weight) }
-}
-
-pub proof fn a_greater_factor_gives_more(low: Weight, high: Weight, weight: Weight) {
-  require low <= high
-  claim low * weight <= high * weight
 }
 
 proof fn equal_weights_sum_alike(clauses: [Clause], a: Weights, b: Weights) {
