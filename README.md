@@ -47,7 +47,7 @@ demo/main.stet is a longer example, which `stet run demo/main.stet` builds and r
 | `index.remove(id)` | Takes an item out and returns it, or returns none. |
 | `index.has(id)`, `index.size()` | Say whether an id is stored, and how many are. |
 | `index.search(query)` | Starts a search, which borrows the index. |
-| `results.next()`, `for hit in results` | Return one result at a time, best first. |
+| `results.next()`, `for hit in take results` | Return one result at a time, best first. |
 | `results.top(n)` | Returns the next `n` results, or as many as there are. |
 | `results.items_scored` | Says how many times the search has scored an item so far. |
 
@@ -55,10 +55,21 @@ demo/main.stet is a longer example, which `stet run demo/main.stet` builds and r
 A program with no claims of its own is proved in about a second, since it needs none of the
 package's proofs.
 
-**If one of your claims rests on the package's, your first `stet prove` or `stet release` takes over
-a minute,** because it proves those again: about 75 s on four cores, or 4.5 minutes of one core's
-time. Later runs find them in your cache. `stet prove deps`, which proves them all, takes a little
-longer.
+**If your program has any claim of its own, its first `stet prove` or `stet release` takes over a
+minute, even if the claim has nothing to do with the package.** That's 70 to 100 s on four cores, or
+four to six minutes of one core's time, for a program that puts and searches. Once Stet has a claim
+to prove, it also proves the rules that the package's types and functions rely on, in all the code
+that the program reaches. Those rules are what let you prove things of any index, so the package
+can't drop them without proving less for you.
+
+- **Keep Stet's cache,** and you wait only once. Later proofs take about a second, even after you
+  edit your own code. In CI, set `STET_CACHE` to a folder that's kept between runs. Committing
+  proofs/found/ isn't enough, and a new version of Stet or of the package may mean another wait.
+- `stet test` and `stet build` don't wait for these proofs.
+- Nor does a program whose only claims are `tested claim`s, but those are only tested.
+
+Moving the claim to another module doesn't help. `stet prove deps`, which proves all of the
+package's claims, takes a little longer.
 
 ## What counts as a match
 Every item that meets all the required terms is a result, unless the query says more. Each of these

@@ -1,5 +1,5 @@
 #!/bin/sh
-# Checks that a program can rest its own claims on the package's, and is then proved and released.
+# Checks that a program with claims is proved and released, whether or not they rest on the package's.
 # Each new program searches for the package's proofs again, so this takes several minutes.
 set -e
 . test/helpers/importing.sh
@@ -22,6 +22,25 @@ fn main() {
 }
 END
 }
+
+# README.md says that this one waits, but only once, and not at all if its claim is left to tests.
+new_program unrelated
+readme_example | sed 's/^fn main() {$/&\n  Console.print("{larger(1, 2)}")/' > src/main.stet
+cat >> src/main.stet <<'END'
+
+fn larger(a: Int, b: Int) -> Int {
+  tested claim result >= a
+
+  max(a, b)
+}
+END
+stet prove --time-limit 15
+sed -i 's/tested claim/claim/' src/main.stet
+stet prove --json > "$work/report"
+grep -q '"file":"deps/' "$work/report" || { echo "It no longer waits, so tell README.md."; exit 1; }
+sed -i 's/result >= a/result >= a and result >= b/' src/main.stet
+stet prove --time-limit 15
+expect_release_to_print 2 "2: 1.90 + 0.29" "1: 0.80 + 0.87" "2 is 900 away" "3 is 500 away"
 
 new_program removal
 cat > src/main.stet <<'END'
