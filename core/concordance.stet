@@ -88,6 +88,8 @@ internal fn Concordance.text_score(
   weights: Weights,
 ) -> F64? {
   proved require @is_for(clauses) and weights.terms.all_distinct(term => term)
+  claim never panics
+  claim terminates
   claim (result is not none)
     == (meets_required(clauses, weights) and preferred_met(clauses, weights) >= minimum)
   claim if result is some(sum) { identical(sum, sum_of_best(clauses, weights)) }
