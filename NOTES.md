@@ -16,8 +16,8 @@ None.
 7. A limit, an excluded word or a minimum only strikes out results. I get what I'd get without it,
    less those that it rules out, with the same scores and order.
 8. Adding a word to a term's alternatives never loses a result or lowers its score.
-9. If my program has no claims of its own, it doesn't wait for any of the package's proofs. If it has
-   one, README.md truly says how long it waits, and what I can do about it.
+9. If my program has no claims of its own, it doesn't wait for any of the package's proofs. If it
+   has one, README.md truly says how long it waits, and what I can do about it.
 10. I can add the package to a new program, and prove and release that program, whether or not it
     relies on the package's claims. I needn't edit my copy, copy anything more or give an option.
 11. Every item within my walking radius, or on its edge, gets exactly the whole distance weight.

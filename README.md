@@ -64,7 +64,8 @@ can't drop them without proving less for you.
 
 - **Keep Stet's cache,** and you wait only once. Later proofs take about a second, even after you
   edit your own code. In CI, set `STET_CACHE` to a folder that's kept between runs. Committing
-  proofs/found/ isn't enough, and a new version of Stet or of the package may mean another wait.
+  proofs/found/ isn't enough. You may wait again when you first call more of the package, or for a
+  new version of it or of Stet.
 - `stet test` and `stet build` don't wait for these proofs.
 - Nor does a program whose only claims are `tested claim`s, but those are only tested.
 

@@ -1,5 +1,5 @@
 #!/bin/sh
-# Checks that a program with claims is proved and released, whether or not they rest on the package's.
+# Checks that a program with claims is proved and released, even if they rest on the package's.
 # Each new program searches for the package's proofs again, so this takes several minutes.
 set -e
 . test/helpers/importing.sh
