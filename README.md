@@ -46,7 +46,7 @@ demo/main.stet is a longer example, which `stet run demo/main.stet` builds and r
 | `index.put(item)` | Stores an item, in place of any that has its id. |
 | `index.remove(id)` | Takes an item out and returns it, or returns none. |
 | `index.has(id)`, `index.size()` | Say whether an id is stored, and how many are. |
-| `index.search(query)` | Starts a search, which borrows the index. |
+| `index.search(query)` | Starts a search. Changing the index while its results are in use is a compile error. |
 | `results.next()`, `for hit in take results` | Return one result at a time, best first. |
 | `results.top(n)` | Returns the next `n` results, or as many as there are. |
 | `results.items_scored` | Says how many times the search has scored an item so far. |
@@ -156,6 +156,8 @@ Some loads are slower:
   also slow down changes to the items near them.
 - If a great many items tie for the best score, a search may have to score them all. That's
   likeliest with equal weights, where the distance weight is 0 or the falloff has already reached 0.
+- With weights under 1e-40 and a distance weight of 0, a search scores every item. That takes about
+  60 ms for a million of them.
 - Distance rules out no area within the walking radius, so a search there is as slow as one with a
   distance weight of 0.
 
