@@ -1,9 +1,9 @@
 // Finds the next few results by branch and bound. It opens the most promising branches first, and
 // skips each one whose bound is no better than the worst of the hits that it has.
 //
-// A district's items are in two groups: those that have a rare term of the query, and the rest. A
-// group's number is twice its district's, plus one if it has the rare terms. Each group's bound is
-// an estimate. Where that's too close to call, as in a tie, an exact bound decides.
+// A district's items are in two groups: those that have a rare term of the query, and the rest.
+// Each group's bound is an estimate. Where that's too close to call, as in a tie, an exact bound
+// decides.
 //
 // This file puts the groups in order. round/survey.stet prepares their estimates, and
 // round/opening.stet looks inside them.
@@ -17,6 +17,7 @@ import ./district { Extent, Place, bits_of, capacity, leaf_count, leaf_size, nob
 import ./estimate { Row, greater, nothing, row_size }
 import ./geometry { an_area_is_no_further }
 import ./goal { Goal }
+import ./group { Group, Kind, group_in }
 import ./inquiry {
   Inquiry, a_goal_is_in_reach, a_square_is_near_enough, every_goal_is_housed, the_parts_are_enough,
 }
@@ -25,7 +26,7 @@ import ./points { a_higher_estimate_is_worth_more, a_sum_loses_little, rounding 
 import ./quota { Quota, a_goal_meets_its_quota, quotas_for }
 import ./rank { Rank, a_lower_rank_has_no_higher_estimate, estimate_of, index_of, rank_of }
 import ./rare { RareItems, home_of, is_latest }
-import ./root { Root, are_stored, district_of, nowhere, place_of }
+import ./root { Root, are_stored, district_of, most_districts, nowhere, place_of }
 import ./scoring { Hit, Scorer }
 import ./shortlist { Candidate, Shortlist, a_threshold_is_safe }
 import ./sieve { Sifted }
@@ -57,10 +58,9 @@ pub simd fn Survey.best_after(self, after: Hit?, count: Size) -> (List<Hit>, Int
 
 // Visits each group that could have one of the best, apart from that of the district that's open.
 inline fn Survey.visit_the_rest(self, edit shortlist: Shortlist, edit sifted: Sifted, first: Int?) {
-  spec first_group = if first is some(index) { 2 * index } else { -1 }
   proved require shortlist.is_valid(@inquiry)
   proved require every number: Int {
-    if @group_of(number) == first_group and first_group >= 0 {
+    if first is some(index) and @group_of(number) == Group.plain(index) {
       @is_dealt_with(shortlist, number)
     } else {
       not shortlist.has(number)
@@ -69,7 +69,7 @@ inline fn Survey.visit_the_rest(self, edit shortlist: Shortlist, edit sifted: Si
 
   claim shortlist.is_valid(@inquiry) and shortlist.follows(old shortlist)
   claim every number: Int {
-    if @group_of(number) >= 0 {
+    if @group_of(number) is not none {
       @is_dealt_with(shortlist, number)
     } else {
       not shortlist.has(number)
@@ -80,17 +80,15 @@ inline fn Survey.visit_the_rest(self, edit shortlist: Shortlist, edit sifted: Si
   order = @groups_in_order(shortlist.best.threshold)
   for at in reverse 0..order.size {
     invariant every number: Int {
-      group = @group_of(number)
       not shortlist.has(number)
-        or (group >= 0
-          and (group == first_group or any k in at..order.size { index_of(order[k]) == group }))
+        or (@group_of(number) is some(group)
+          and (is_open(group, first) or any k in at..order.size { group_in(order[k]) == group }))
     }
 
     invariant every number: Int {
-      group = @group_of(number)
-      group < 0
-        or @is_dealt_with(shortlist, number)
-        or (group != first_group and any k in 0..at { @is_ranked(number, order[k], group) })
+      if @group_of(number) is some(group) and not @is_dealt_with(shortlist, number) {
+        not is_open(group, first) and any k in 0..at { @is_ranked(number, order[k]) }
+      }
     }
 
     if estimate_of(order[at]) < shortlist.best.threshold {
@@ -104,25 +102,28 @@ inline fn Survey.visit_the_rest(self, edit shortlist: Shortlist, edit sifted: Si
       break
     }
 
-    if at >= lookahead and index_of(order[at - lookahead]) % 2 == 0 {
-      later = @inquiry.root.districts[index_of(order[at - lookahead]) / 2]
-      for lead in @inquiry.leads { lead.prefetch(later) }
-    }
-
-    @visit(edit shortlist, edit sifted, index_of(order[at]), first)
+    if at >= lookahead { @prefetch(group_in(order[at - lookahead])) }
+    @visit(edit shortlist, edit sifted, group_in(order[at]), first)
   }
+}
+
+// Starts loading the columns that a plain group is sifted by.
+inline fn Survey.prefetch(self, group: Group) {
+  if group.kind is :rare { return }
+
+  district = @inquiry.root.districts[group.district]
+  for lead in @inquiry.leads { lead.prefetch(district) }
 }
 
 inline fn Survey.visit(
   self,
   edit shortlist: Shortlist,
   edit sifted: Sifted,
-  group: Int,
+  group: Group,
   first: Int?,
 ) {
-  spec is_open = first is some(index) and group == 2 * index
-  proved require shortlist.is_valid(@inquiry) and group >= 0
-  proved require if is_open {
+  proved require shortlist.is_valid(@inquiry) and group.district >= 0
+  proved require if is_open(group, first) {
     every number: Int {
       @group_of(number) != group or @is_dealt_with(shortlist, number)
     }
@@ -132,10 +133,9 @@ inline fn Survey.visit(
 
   claim @has_visited(shortlist, old shortlist, group, 0, capacity)
 
-  if group % 2 == 1 {
-    @take_rare_items(edit shortlist, group / 2)
-  } else if first != group / 2 {
-    @open(edit shortlist, edit sifted, group / 2)
+  match group.kind {
+    :rare => @take_rare_items(edit shortlist, group.district)
+    :plain => if first != group.district { @open(edit shortlist, edit sifted, group.district) }
   }
 
   shortlist.catch_up_if_due(@inquiry)
@@ -163,7 +163,7 @@ inline fn Survey.best_district(self) -> Int? {
 
 // Returns the ranks of the groups whose estimates reach the threshold, with the best last.
 inline fn Survey.groups_in_order(self, threshold: F32) -> List<Rank> {
-  claim result.all_distinct(rank => index_of(rank))
+  claim result.all_distinct(rank => group_in(rank))
   claim every a in 0..result.size {
     every b in 0..a { result[b] <= result[a] }
   }
@@ -177,13 +177,13 @@ inline fn Survey.groups_in_order(self, threshold: F32) -> List<Rank> {
     invariant @has_ranked(order, threshold, at)
 
     (squares, start) = (@squared_distances[at], at * row_size)
-    if not @needs_a_rare_term { add_ranks(edit order, row, squares, 2 * start, least) }
+    if not @needs_a_rare_term { add_ranks(edit order, row, squares, start, :plain, least) }
 
     rare = @rare.best_estimates[start..start + row_size]
     var with_rare = row
     for k in 0..row_size { with_rare[k] += rare[k] }
 
-    add_ranks(edit order, with_rare, squares, 2 * start + 1, least)
+    add_ranks(edit order, with_rare, squares, start, :rare, least)
     prove every number: Int {
       if @inquiry.goal(number) is some(goal)
           and goal.slot != nowhere
@@ -204,25 +204,43 @@ inline fn Survey.groups_in_order(self, threshold: F32) -> List<Rank> {
   sort_u64s(edit order)
   proof {
     permutation_has_same_items(order, unsorted)
-    permutation_distinct(order, unsorted, rank => index_of(rank))
+    permutation_distinct(order, unsorted, rank => group_in(rank))
   }
 
   order
 }
 
-// Adds a rank for each estimate that's high enough. They're for every other group from `first`.
-inline fn add_ranks(edit order: List<Rank>, estimates: Row, squares: Row, first: Int, least: F32) {
-  proved require least >= 0.0
-    and 0 <= first < (1 << 22) - 30
-    and order.all_distinct(rank => index_of(rank))
-  proved require every rank in order { index_of(rank) < first or (index_of(rank) - first) % 2 == 1 }
-  claim order.all_distinct(rank => index_of(rank)) and (old order).is_prefix_of(order)
-  claim are_added(order, old order.size, estimates, first, least, row_size)
+// Ranks one kind of group in the row of districts from `start`, wherever its estimate is high
+// enough.
+inline fn add_ranks(
+  edit order: List<Rank>,
+  estimates: Row,
+  squares: Row,
+  start: Int,
+  kind: Kind,
+  least: F32,
+) {
+  proved require least >= 0.0 and 0 <= start and start + row_size - 1 <= most_districts
+  proved require order.all_distinct(rank => group_in(rank))
+  proved require every rank in order {
+    group_in(rank).district < start or group_in(rank).kind != kind
+  }
+
+  claim order.all_distinct(rank => group_in(rank)) and (old order).is_prefix_of(order)
+  claim are_added(order, old order.size, estimates, start, kind, least, row_size)
 
   lanes = masks.bitmask_x16(k => estimates[k] >= least)
   for k in bits_of(lanes) {
-    invariant are_added(order, old order.size, estimates, first, least, min(_rest.done, row_size))
+    invariant are_added(
+      order,
+      old order.size,
+      estimates,
+      start,
+      kind,
+      least,
+      min(_rest.done, row_size),
+    )
 
-    order.push(rank_of(estimates[k], squares[k], first + 2 * k))
+    order.push(Group { district: start + k, kind }.rank(estimates[k], squares[k]))
   }
 }

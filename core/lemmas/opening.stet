@@ -24,7 +24,7 @@ proof fn a_link_is_high_enough(survey: Survey, at: Int, index: Int) {
 
   claim inquiry.number_at(index, link.place) == number
     and number != nobody
-    and survey.group_of(number) == 2 * index + 1
+    and survey.group_of(number) == Group.rare(index)
   claim is_latest(link.next, at, index, survey.rare.numbers, inquiry.root)
   claim if inquiry.goal(number) is some(goal) {
     rest = survey.estimates[index / row_size][index % row_size]
@@ -45,7 +45,7 @@ proof fn a_link_is_high_enough(survey: Survey, at: Int, index: Int) {
 proof fn a_plain_group_has_no_rare_term(survey: Survey, index: Int) {
   require index >= 0
   claim every number: Int {
-    if survey.group_of(number) == 2 * index and survey.inquiry.goal(number) is some(goal) {
+    if survey.group_of(number) == Group.plain(index) and survey.inquiry.goal(number) is some(goal) {
       goal.index() == index
         and goal.slot != nowhere
         and goal.place() == survey.place_of(number)
@@ -65,7 +65,7 @@ spec fn Survey.is_sifted(self, sifted: Sifted, shortlist: Shortlist, index: Int)
       not sifted.keeps(place) or number == nobody or not @rare.has(number)
     })
     and every number: Int {
-      if @group_of(number) == 2 * index
+      if @group_of(number) == Group.plain(index)
           and @inquiry.goal(number) is some(goal)
           and not shortlist.rules_out(@inquiry, number) {
         sifted.keeps(goal.place())
@@ -98,7 +98,7 @@ spec fn Survey.is_near_enough(
   end: Int,
 ) -> Bool {
   every number: Int {
-    if @is_in(number, 2 * index, start, end) and @inquiry.goal(number) is some(goal) {
+    if @is_in(number, Group.plain(index), start, end) and @inquiry.goal(number) is some(goal) {
       shortlist.rules_out(@inquiry, number) or goal.is_met(nearness, goal.nearness())
     }
   }
@@ -117,7 +117,7 @@ spec fn Survey.is_leaf_ranked(
 
   if not has_bit(sifted.leaves, leaf) { return rank == 0 }
   (rank == 0 or index_of(rank) == leaf) and every number: Int {
-    if @group_of(number) == 2 * index
+    if @group_of(number) == Group.plain(index)
         and @inquiry.goal(number) is some(goal)
         and goal.place() / leaf_size == leaf
         and goal.is_met(sifted.text_estimates[leaf], points_of(@inquiry.leads, goal)) {
@@ -156,7 +156,7 @@ proof fn a_leaf_is_ranked(
   claim survey.is_leaf_ranked(sifted, index, leaf, rank, nearness)
 
   prove every number: Int {
-    if survey.group_of(number) == 2 * index
+    if survey.group_of(number) == Group.plain(index)
         and inquiry.goal(number) is some(goal)
         and goal.place() / leaf_size == leaf
         and goal.is_met(sifted.text_estimates[leaf], points_of(inquiry.leads, goal)) {

@@ -1,9 +1,15 @@
 part of round
 
-// It's -1 for an item that isn't in a district.
-spec fn Survey.group_of(self, number: Int) -> Int {
+// It's none for an item that isn't in a district.
+spec fn Survey.group_of(self, number: Int) -> Group? {
   slot = @inquiry.root.slots.get(number) else nowhere
-  if slot == nowhere { -1 } else { 2 * district_of(slot) + Int(@rare.has(number)) }
+  if slot == nowhere { return none }
+  Group { district: district_of(slot), kind: if @rare.has(number) { :rare } else { :plain } }
+}
+
+// It's the group that the round opened before it ranked the others.
+spec fn is_open(group: Group, first: Int?) -> Bool {
+  group.kind is :plain and first == group.district
 }
 
 spec fn Survey.place_of(self, number: Int) -> Place {
@@ -15,12 +21,18 @@ spec fn Survey.is_dealt_with(self, shortlist: Shortlist, number: Int) -> Bool {
   shortlist.has(number) or shortlist.rules_out(@inquiry, number)
 }
 
-spec fn Survey.is_in(self, number: Int, group: Int, start: Int, end: Int) -> Bool {
+spec fn Survey.is_in(self, number: Int, group: Group, start: Int, end: Int) -> Bool {
   @group_of(number) == group and start <= @place_of(number) < end
 }
 
 // None of the group's items in these places has been put forward.
-spec fn Survey.is_untouched(self, shortlist: Shortlist, group: Int, start: Int, end: Int) -> Bool {
+spec fn Survey.is_untouched(
+  self,
+  shortlist: Shortlist,
+  group: Group,
+  start: Int,
+  end: Int,
+) -> Bool {
   every number: Int {
     not (@is_in(number, group, start, end) and shortlist.has(number))
   }
@@ -31,7 +43,7 @@ spec fn Survey.has_visited(
   self,
   now: Shortlist,
   before: Shortlist,
-  group: Int,
+  group: Group,
   start: Int,
   end: Int,
 ) -> Bool {
@@ -46,8 +58,8 @@ spec fn Survey.has_visited(
 
 // The groups' ranks.
 
-spec fn Survey.is_ranked(self, number: Int, rank: Rank, index: Int) -> Bool {
-  index_of(rank) == index
+spec fn Survey.is_ranked(self, number: Int, rank: Rank) -> Bool {
+  @group_of(number) == group_in(rank)
     and @inquiry.goal(number) is some(goal)
     and goal.is_met(estimate_of(rank), goal.needed(@inquiry.scorer))
 }
@@ -60,7 +72,7 @@ spec fn Survey.has_ranked(self, order: [Rank], threshold: F32, row_count: Int) -
         and goal.slot != nowhere
         and goal.index() / row_size < row_count
         and goal.reaches(threshold, @inquiry.scorer) {
-      any rank in order { @is_ranked(number, rank, @group_of(number)) }
+      any rank in order { @is_ranked(number, rank) }
     }
   }
 }
@@ -72,19 +84,20 @@ spec fn are_added(
   start: Int,
   estimates: Row,
   first: Int,
+  kind: Kind,
   least: F32,
   count: Int,
 ) -> Bool {
   0 <= start
     and count <= row_size
     and (every at in start..order.size {
-      first <= index_of(order[at]) < first + 2 * count - 1
-        and (index_of(order[at]) - first) % 2 == 0
+      first <= group_in(order[at]).district < first + count and group_in(order[at]).kind == kind
     })
     and every k in 0..count {
       if estimates[k] >= least {
         any rank in order {
-          index_of(rank) == first + 2 * k and identical(estimate_of(rank), estimates[k])
+          group_in(rank) == Group { district: first + k, kind }
+            and identical(estimate_of(rank), estimates[k])
         }
       }
     }

@@ -9,8 +9,8 @@ const few_in_a_district = 32
 inline fn Survey.take_rare_items(self, edit shortlist: Shortlist, index: Int) {
   require 0 <= index < @inquiry.root.districts.size
   proved require shortlist.is_valid(@inquiry)
-    and @is_untouched(shortlist, 2 * index + 1, 0, capacity)
-  claim @has_visited(shortlist, old shortlist, 2 * index + 1, 0, capacity)
+    and @is_untouched(shortlist, Group.rare(index), 0, capacity)
+  claim @has_visited(shortlist, old shortlist, Group.rare(index), 0, capacity)
 
   if @cap is some(cap)
       and not cap.may_beat(shortlist.best.floor, @inquiry, index, none, with_rare: true) {
@@ -29,7 +29,7 @@ inline fn Survey.take_rare_items(self, edit shortlist: Shortlist, index: Int) {
 
     invariant every number: Int {
       not shortlist.has(number) or (old shortlist).has(number) or any k in next..@rare.links.size {
-        @rare.numbers[k] == number and @group_of(number) == 2 * index + 1
+        @rare.numbers[k] == number and @group_of(number) == Group.rare(index)
       }
     }
 
@@ -104,8 +104,9 @@ inline fn Survey.is_worth_opening(self, floor: Hit, estimate: F32, index: Int, l
 // Looks among a district's items that have no rare term.
 simd fn Survey.open(self, edit shortlist: Shortlist, edit sifted: Sifted, index: Int) {
   require 0 <= index < @inquiry.root.districts.size
-  proved require shortlist.is_valid(@inquiry) and @is_untouched(shortlist, 2 * index, 0, capacity)
-  claim @has_visited(shortlist, old shortlist, 2 * index, 0, capacity)
+  proved require shortlist.is_valid(@inquiry)
+    and @is_untouched(shortlist, Group.plain(index), 0, capacity)
+  claim @has_visited(shortlist, old shortlist, Group.plain(index), 0, capacity)
 
   (estimate, nearness) = (at_district(@estimates, index), at_district(@nearness, index))
   proof {
@@ -158,22 +159,24 @@ inline fn Survey.open_every_leaf(
   index: Int,
   nearness: F32,
 ) {
-  proved require shortlist.is_valid(@inquiry) and @is_untouched(shortlist, 2 * index, 0, capacity)
+  proved require shortlist.is_valid(@inquiry)
+    and @is_untouched(shortlist, Group.plain(index), 0, capacity)
   proved require @is_sifted(sifted, shortlist, index)
     and @is_near_enough(nearness, shortlist, index, 0, capacity)
-  claim @has_visited(shortlist, old shortlist, 2 * index, 0, capacity)
+  claim @has_visited(shortlist, old shortlist, Group.plain(index), 0, capacity)
 
   for leaf in bits_of(sifted.leaves) {
-    invariant @has_visited(shortlist, old shortlist, 2 * index, 0, _rest.done * leaf_size)
+    invariant @has_visited(shortlist, old shortlist, Group.plain(index), 0, _rest.done * leaf_size)
 
     @take_items(edit shortlist, sifted, index, leaf, nearness)
   }
 }
 
 simd fn Survey.open_best_leaves(self, edit shortlist: Shortlist, sifted: Sifted, index: Int) {
-  proved require shortlist.is_valid(@inquiry) and @is_untouched(shortlist, 2 * index, 0, capacity)
+  proved require shortlist.is_valid(@inquiry)
+    and @is_untouched(shortlist, Group.plain(index), 0, capacity)
   proved require @is_sifted(sifted, shortlist, index)
-  claim @has_visited(shortlist, old shortlist, 2 * index, 0, capacity)
+  claim @has_visited(shortlist, old shortlist, Group.plain(index), 0, capacity)
 
   var ranks = [Rank(0); leaf_count], nearness = [F32(0); leaf_count]
   @rank_leaves(sifted, index, edit ranks, edit nearness)
@@ -184,7 +187,7 @@ simd fn Survey.open_best_leaves(self, edit shortlist: Shortlist, sifted: Sifted,
     invariant shortlist.is_valid(@inquiry) and shortlist.follows(old shortlist)
     invariant every leaf in 0..leaf_count { ranks[leaf] == 0 or ranks[leaf] == ranked[leaf] }
     invariant every number: Int {
-      if @group_of(number) == 2 * index {
+      if @group_of(number) == Group.plain(index) {
         if ranks[@place_of(number) / leaf_size] == 0 {
           @is_dealt_with(shortlist, number)
         } else {
@@ -279,10 +282,10 @@ inline fn Survey.take_items(
 ) {
   spec first = leaf * leaf_size
   proved require shortlist.is_valid(@inquiry)
-    and @is_untouched(shortlist, 2 * index, first, first + leaf_size)
+    and @is_untouched(shortlist, Group.plain(index), first, first + leaf_size)
   proved require has_bit(sifted.leaves, leaf) and @is_sifted(sifted, shortlist, index)
   proved require @is_near_enough(nearness, shortlist, index, first, first + leaf_size)
-  claim @has_visited(shortlist, old shortlist, 2 * index, first, first + leaf_size)
+  claim @has_visited(shortlist, old shortlist, Group.plain(index), first, first + leaf_size)
   claim identical(shortlist.best, old shortlist.best)
 
   (texts, ungraded) = texts_in(index, leaf, @inquiry)
@@ -290,11 +293,11 @@ inline fn Survey.take_items(
   lanes = sifted.lanes[leaf] & masks.bitmask_x32(lane => texts[lane] + nearness >= threshold)
   prove every number: Int {
     place = @place_of(number)
-    if @group_of(number) == 2 * index and first <= place < first + leaf_size {
+    if @group_of(number) == Group.plain(index) and first <= place < first + leaf_size {
       has_bit(lanes, place - first) or shortlist.rules_out(@inquiry, number)
     }
   } by {
-    if @is_in(number, 2 * index, first, first + leaf_size)
+    if @is_in(number, Group.plain(index), first, first + leaf_size)
         and @inquiry.goal(number) is some(goal)
         and not shortlist.rules_out(@inquiry, number) {
       a_threshold_is_safe(shortlist, @inquiry)
@@ -315,14 +318,15 @@ inline fn Survey.take_items(
     invariant @has_visited(
       shortlist,
       old shortlist,
-      2 * index,
+      Group.plain(index),
       first,
       first + min(_rest.done, leaf_size),
     )
 
     spec number = @inquiry.number_at(index, first + lane)
     prove lane < leaf_size and sifted.keeps(first + lane)
-    prove number == nobody or (@group_of(number) == 2 * index and @place_of(number) == first + lane)
+    prove number == nobody
+      or (@group_of(number) == Group.plain(index) and @place_of(number) == first + lane)
     proof if @inquiry.goal(number) is some(goal) {
       a_plain_group_has_no_rare_term(self, index)
       the_parts_are_enough(@inquiry, goal)
