@@ -84,22 +84,15 @@ fn heaviest_of(postings: [Posting]) -> Weight {
   min(F64(ceiling_of(top)), 1e20)
 }
 
-// Says whether a district, or one of its leaves, may have an item that's above the floor. Unless
-// it's `with_rare`, it only answers for the items that have no rare term. It adds in a score's own
-// order, so it needs no margin for error.
-internal fn Cap.may_beat(
-  self,
-  floor: Hit,
-  inquiry: Inquiry,
-  index: Int,
-  leaf: Int?,
-  with_rare: Bool,
-) -> Bool {
-  proved require @is_for(inquiry) and floor.score >= -1.0 and floor.distance >= 0.0
-  claim result or every number: Int {
+// Returns a hit that's no worse than that of any item in a district, or in one of its leaves, that
+// has no rare term. It adds in a score's own order, so it needs no margin for error.
+internal fn Cap.bound_for(self, inquiry: Inquiry, index: Int, leaf: Int?) -> Hit {
+  proved require @is_for(inquiry)
+  claim every number: Int {
     if inquiry.goal(number) is some(goal)
-        and is_asked_about(inquiry, goal, index, leaf, with_rare) {
-      floor.is_no_worse_than(goal.hit)
+        and goal.is_in(index, leaf)
+        and inquiry.has_no_rare_term(goal) {
+      result.is_no_worse_than(goal.hit)
     }
   }
 
@@ -107,25 +100,26 @@ internal fn Cap.may_beat(
   district = inquiry.root.districts[index]
   spec var done = 0
   var total = 0.0
-  for at in 0..if with_rare { @parts.size } else { @with_leads.size } {
-    invariant done == if with_rare or at == 0 { at } else { @with_leads[at - 1] + 1 }
+  for at, nth in @with_leads {
+    invariant done == if at == 0 { 0 } else { @with_leads[at - 1] + 1 }
     invariant every number: Int {
       if inquiry.goal(number) is some(goal)
-          and is_asked_about(inquiry, goal, index, leaf, with_rare) {
-        0.0 <= sum_of_best(clauses[..done], goal.entry.weights) <= total <= 1e59
+          and goal.is_in(index, leaf)
+          and inquiry.has_no_rare_term(goal) {
+        is_over_clauses(total, clauses[..done], goal)
       }
     }
 
-    nth = if with_rare { at } else { @with_leads[at] }
-    best = @parts[nth].best_in(district, index, leaf, with_rare)
+    best = @parts[nth].best_in(district, index, leaf, at_least: 0.0)
     prove every number: Int {
       if inquiry.goal(number) is some(goal)
-          and is_asked_about(inquiry, goal, index, leaf, with_rare) {
-        0.0 <= sum_of_best(clauses[..nth + 1], goal.entry.weights) <= total + best <= 1e59
+          and goal.is_in(index, leaf)
+          and inquiry.has_no_rare_term(goal) {
+        is_over_clauses(total + best, clauses[..nth + 1], goal)
       }
     } by {
       parts_without_leads_add_nothing(inquiry, number, @parts, done, nth)
-      a_part_is_no_lower(inquiry, number, nth, @parts[nth], index, leaf, with_rare, total, best)
+      a_part_is_no_lower(inquiry, number, nth, @parts[nth], index, leaf, total, best)
     }
 
     total += best
@@ -134,26 +128,59 @@ internal fn Cap.may_beat(
 
   prove every number: Int {
     if inquiry.goal(number) is some(goal)
-        and is_asked_about(inquiry, goal, index, leaf, with_rare) {
-      sum_of_best(clauses[..clauses.size], goal.entry.weights) <= total <= 1e59
+        and goal.is_in(index, leaf)
+        and inquiry.has_no_rare_term(goal) {
+      is_over_clauses(total, clauses[..clauses.size], goal)
     }
   } by {
     parts_without_leads_add_nothing(inquiry, number, @parts, done, clauses.size)
   }
 
-  inquiry.best_hit_in(index, leaf, total).ranks_above(floor)
+  inquiry.best_hit_in(index, leaf, total)
 }
 
-inline fn Part.best_in(self, district: District, index: Int, leaf: Int?, with_rare: Bool) -> F64 {
-  proved require 0.0 <= @rare <= 2e40
-  claim @is_no_more_than(result, district, index, leaf, with_rare)
-
-  var best = if with_rare { @rare } else { 0.0 }
-  for done, lead in @leads {
-    invariant 0.0 <= best <= 2e40 and (best >= @rare or not with_rare)
-    invariant every each in @leads[..done] {
-      best >= each.bound(each.top_of(district, index, leaf))
+// The same for all of a district's items, including those that have a rare term.
+internal fn Cap.bound_with_rare_terms(self, inquiry: Inquiry, index: Int) -> Hit {
+  proved require @is_for(inquiry)
+  claim every number: Int {
+    if inquiry.goal(number) is some(goal) and goal.index() == index {
+      result.is_no_worse_than(goal.hit)
     }
+  }
+
+  spec clauses = inquiry.scorer.clauses
+  district = inquiry.root.districts[index]
+  var total = 0.0
+  for nth, part in @parts {
+    invariant every number: Int {
+      if inquiry.goal(number) is some(goal) and goal.index() == index {
+        is_over_clauses(total, clauses[..nth], goal)
+      }
+    }
+
+    best = part.best_in(district, index, none, at_least: part.rare)
+    prove every number: Int {
+      if inquiry.goal(number) is some(goal) and goal.index() == index {
+        is_over_clauses(total + best, clauses[..nth + 1], goal)
+      }
+    } by {
+      a_part_is_no_lower(inquiry, number, nth, part, index, none, total, best)
+    }
+
+    total += best
+  }
+
+  inquiry.best_hit_in(index, none, total)
+}
+
+// Returns the most that one of its leads adds to a score in a branch, or `at_least` if that's more.
+inline fn Part.best_in(self, district: District, index: Int, leaf: Int?, at_least: F64) -> F64 {
+  proved require 0.0 <= at_least <= 2e40
+  claim result >= at_least and is_over_leads(result, @leads, district, index, leaf)
+
+  var best = at_least
+  for done, lead in @leads {
+    invariant best >= at_least and is_over_leads(best, @leads[..done], district, index, leaf)
 
     top = lead.top_in(district, index, leaf)
     proof a_bound_is_in_range(lead, top)
@@ -161,14 +188,4 @@ inline fn Part.best_in(self, district: District, index: Int, leaf: Int?, with_ra
   }
 
   best
-}
-
-pub spec fn is_asked_about(
-  inquiry: Inquiry,
-  goal: Goal,
-  index: Int,
-  leaf: Int?,
-  with_rare: Bool,
-) -> Bool {
-  goal.is_in(index, leaf) and (with_rare or inquiry.has_no_rare_term(goal))
 }

@@ -71,10 +71,9 @@ internal fn Inquiry.new(root: Root, store: Store, take scorer: Scorer) -> Inquir
   }
 }
 
-// Returns a hit that's no worse than that of any item in a district, or in one of its
-// leaves, that has no rare term. It goes
-// through the same operations as a score, in the same order, and each keeps the order of its
-// arguments as it rounds. So it needs no margin for error.
+// Returns a hit that's no worse than that of any item in a district, or in one of its leaves, that
+// has no rare term. It goes through the same operations as a score, in the same order, and each
+// keeps the order of its arguments as it rounds. So it needs no margin for error.
 pub inline fn Inquiry.bound_for(self, index: Int, leaf: Int?) -> Hit {
   claim every number: Int {
     if @goal(number) is some(goal) and goal.is_in(index, leaf) and @has_no_rare_term(goal) {

@@ -20,17 +20,19 @@ spec fn Part.is_for(self, root: Root, clause: Clause) -> Bool {
     and every choice in clause.choices { is_over_postings(@rare, root, choice) }
 }
 
-spec fn Part.is_no_more_than(
-  self,
+spec fn is_over_leads(
   best: F64,
+  leads: [Lead],
   district: District,
   index: Int,
   leaf: Int?,
-  with_rare: Bool,
 ) -> Bool {
   0.0 <= best <= 2e40
-    and (best >= @rare or not with_rare)
-    and every lead in @leads { best >= lead.bound(lead.top_of(district, index, leaf)) }
+    and every lead in leads { best >= lead.bound(lead.top_of(district, index, leaf)) }
+}
+
+spec fn is_over_clauses(total: F64, clauses: [Clause], goal: Goal) -> Bool {
+  0.0 <= sum_of_best(clauses, goal.entry.weights) <= total <= 1e59
 }
 
 spec fn are_no_heavier(postings: [Posting], heaviest: Weight) -> Bool {
@@ -97,7 +99,6 @@ proof fn a_part_is_no_lower(
   part: Part,
   index: Int,
   leaf: Int?,
-  with_rare: Bool,
   total: F64,
   best: F64,
 ) {
@@ -105,17 +106,19 @@ proof fn a_part_is_no_lower(
 
   require 0 <= nth < clauses.size, 0 <= index < inquiry.root.districts.size
   require part.is_for(inquiry.root, clauses[nth])
-  require part.is_no_more_than(best, inquiry.root.districts[index], index, leaf, with_rare)
+  require is_over_leads(best, part.leads, inquiry.root.districts[index], index, leaf)
 
   claim if inquiry.goal(number) is some(goal)
-      and is_asked_about(inquiry, goal, index, leaf, with_rare)
-      and 0.0 <= sum_of_best(clauses[..nth], goal.entry.weights) <= total <= 1e59 {
-    0.0 <= sum_of_best(clauses[..nth + 1], goal.entry.weights) <= total + best <= 1e59
+      and goal.is_in(index, leaf)
+      and (best >= part.rare or inquiry.has_no_rare_term(goal))
+      and is_over_clauses(total, clauses[..nth], goal) {
+    is_over_clauses(total + best, clauses[..nth + 1], goal)
   }
 
   goal = inquiry.goal(number) else return
   earlier = sum_of_best(clauses[..nth], goal.entry.weights)
-  if not (is_asked_about(inquiry, goal, index, leaf, with_rare)
+  if not (goal.is_in(index, leaf)
+      and (best >= part.rare or inquiry.has_no_rare_term(goal))
       and 0.0 <= earlier <= total <= 1e59) {
     return
   }
@@ -124,7 +127,7 @@ proof fn a_part_is_no_lower(
   prove every at, choice in clause.choices {
     if choice.weight_in(goal.entry.weights) is some(weight) { choice.weight * weight <= best }
   } by {
-    a_choice_is_no_more(inquiry, number, clause, at, part, leaf, with_rare, best)
+    a_choice_is_no_more(inquiry, number, clause, at, part, leaf, best)
   }
 
   the_best_is_the_largest(clause.choices, goal.entry.weights)
@@ -138,7 +141,6 @@ proof fn a_choice_is_no_more(
   at: Int,
   part: Part,
   leaf: Int?,
-  with_rare: Bool,
   best: F64,
 ) {
   spec choice = clause.choices[at]
@@ -148,14 +150,9 @@ proof fn a_choice_is_no_more(
     part.is_for(inquiry.root, clause)
   require inquiry.goal(number) is some(goal)
     and goal.slot != nowhere
-    and is_asked_about(inquiry, goal, goal.index(), leaf, with_rare)
-    and part.is_no_more_than(
-      best,
-      inquiry.root.districts[goal.index()],
-      goal.index(),
-      leaf,
-      with_rare,
-    )
+    and goal.is_in(goal.index(), leaf)
+    and (best >= part.rare or inquiry.has_no_rare_term(goal))
+    and is_over_leads(best, part.leads, inquiry.root.districts[goal.index()], goal.index(), leaf)
 
   claim if inquiry.goal(number) is some(goal)
       and choice.weight_in(goal.entry.weights) is some(weight) {

@@ -13,7 +13,7 @@ inline fn Survey.take_rare_items(self, edit shortlist: Shortlist, index: Int) {
   claim @has_visited(shortlist, old shortlist, Group.rare(index), 0, capacity)
 
   if @cap is some(cap)
-      and not cap.may_beat(shortlist.best.floor, @inquiry, index, none, with_rare: true) {
+      and not cap.bound_with_rare_terms(@inquiry, index).ranks_above(shortlist.best.floor) {
     return
   }
 
@@ -94,7 +94,7 @@ inline fn Survey.is_worth_opening(self, floor: Hit, estimate: F32, index: Int, l
   }
 
   if @cap is some(cap) {
-    return cap.may_beat(floor, @inquiry, index, leaf, with_rare: false)
+    return cap.bound_for(@inquiry, index, leaf).ranks_above(floor)
   }
 
   @inquiry.estimator.is_well_above(estimate, floor.score)
