@@ -256,7 +256,7 @@ pub spec fn is_hit_for(hit: Hit, item: Item, query: Query) -> Bool {
 }
 
 // Of two items with the same words and weights, in any order, the nearer gets the hit that ranks
-// higher.
+// higher. Only the limit or an excluded word can make one a match and not the other.
 pub proof fn the_nearer_ranks_higher(query: Query, a: Item, near: Hit, b: Item, far: Hit) {
   require is_in_range(query), are_valid(a.terms), are_valid(b.terms)
   require every term in query.terms { weigh_alike(a, b, term.words()) }
@@ -266,7 +266,14 @@ pub proof fn the_nearer_ranks_higher(query: Query, a: Item, near: Hit, b: Item, 
     is_match(a, query)
   }
 
-  claim if near.distance < far.distance { near.ranks_above(far) and not far.ranks_above(near) }
+  claim if is_within_the_limit(a, query) == is_within_the_limit(b, query)
+      and has_no_excluded_word(a, query) == has_no_excluded_word(b, query) {
+    is_match(a, query) == is_match(b, query)
+  }
+
+  claim if near.distance < far.distance {
+    near.score >= far.score and near.ranks_above(far) and not far.ranks_above(near)
+  }
 
   equal_weights_score_alike(a, b, query.terms)
   if near.distance < far.distance { the_nearer_scores_no_less(query, a, near, query, b, far) }

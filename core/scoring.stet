@@ -312,25 +312,6 @@ pub spec fn weighted_sum(terms: [Wanted], weights: Weights) -> F64 {
   }
 }
 
-// Of two items with the same terms and weights, the nearer ranks higher.
-pub proof fn nearer_ranks_higher(scorer: Scorer, a: Entry, b: Entry) {
-  require a.weights == b.weights
-  claim if scorer.reaches(Area.at(a.position)) == scorer.reaches(Area.at(b.position)) {
-    (scorer.hit(a) is none) == (scorer.hit(b) is none)
-  }
-
-  claim if scorer.hit(a) is some(near)
-      and scorer.hit(b) is some(far)
-      and near.distance < far.distance {
-    near.score >= far.score and near.ranks_above(far) and not far.ranks_above(near)
-  }
-
-  if scorer.hit(a) is some(near) and scorer.hit(b) is some(far) and near.distance < far.distance {
-    equal_weights_sum_alike(scorer.clauses, a.weights, b.weights)
-    better_parts_score_no_less(scorer, far.text_score, near.text_score, near.distance, far.distance)
-  }
-}
-
 // Whatever is nearer and has no less text score, scores no less.
 pub proof fn better_parts_score_no_less(
   scorer: Scorer,

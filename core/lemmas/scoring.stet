@@ -139,34 +139,6 @@ pub proof fn the_best_is_the_largest(choices: [Choice], weights: Weights) {
   if last.weight_in(weights) is some(weight) { product_rises(last.weight, weight, weight) }
 }
 
-proof fn equal_weights_sum_alike(clauses: [Clause], a: Weights, b: Weights) {
-  require a == b
-  claim 0.0 <= sum_of_best(clauses, a) <= 1e59
-    and sum_of_best(clauses, a) == sum_of_best(clauses, b)
-  claim preferred_met(clauses, a) == preferred_met(clauses, b)
-
-  last = clauses.last() else return
-  earlier = clauses[..clauses.size - 1]
-  equal_weights_sum_alike(earlier, a, b)
-  equal_weights_multiply_alike(last.choices, a, b)
-  (one, other) = (best_product(last.choices, a), best_product(last.choices, b))
-  more_sums_to_more(sum_of_best(earlier, a), sum_of_best(earlier, b), one, other)
-  more_sums_to_more(sum_of_best(earlier, b), sum_of_best(earlier, a), other, one)
-}
-
-proof fn equal_weights_multiply_alike(choices: [Choice], a: Weights, b: Weights) {
-  require a == b
-  claim 0.0 <= best_product(choices, a) <= 2e40
-    and best_product(choices, a) == best_product(choices, b)
-
-  last = choices.last() else return
-  equal_weights_multiply_alike(choices[..choices.size - 1], a, b)
-  if last.weight_in(a) is some(one) and last.weight_in(b) is some(other) {
-    product_rises(last.weight, one, other)
-    product_rises(last.weight, other, one)
-  }
-}
-
 pub proof fn sum_rises(sum: F64, more: F64, factor: Weight, low: Weight, high: Weight) {
   require 0.0 <= sum <= more <= 1e59, low <= high
   claim 0.0 <= sum <= sum + factor * low <= more + factor * high <= 1e59
