@@ -2,7 +2,6 @@
 
 part lemmas/inquiry
 
-import ./concordance { Concordance }
 import ./district { capacity, leaf_size, nobody }
 import ./entry { Entry, Weights }
 import ./estimate { Estimator, a_distance_score_is_close, no_distance_score_is_better }
@@ -17,6 +16,7 @@ import ./scoring {
   is_among, sum_rises, weighted_sum,
 }
 import ./store { Number, Store }
+import ./text_scorer { TextScorer }
 
 // Asking this many leads about an item takes no longer than finding out how long the item is.
 const few_leads = 128
@@ -36,15 +36,14 @@ pub type Inquiry {
   pub readonly ungraded: List<Lead>,
   // How many of the leads an item has, on average.
   leads_per_item: Int,
-  // Only a long query has one.
-  concordance: Concordance?,
+  text_scorer: TextScorer,
 }
   claim @root.is_valid() and are_stored(@root.entries, @store)
   claim identical(@estimator, Estimator.new(@scorer))
   claim are_for(@leads, @root, @scorer.terms)
   claim identical(@graded, @leads.filter(lead => lead.is_graded()))
   claim identical(@ungraded, @leads.filter(lead => not lead.is_graded()))
-  claim if @concordance is some(concordance) { concordance.is_for(@scorer.clauses) }
+  claim @text_scorer.is_for(@scorer)
 
 internal fn Inquiry.new(root: Root, store: Store, take scorer: Scorer) -> Inquiry {
   proved require root.is_valid() and are_stored(root.entries, store)
@@ -57,17 +56,16 @@ internal fn Inquiry.new(root: Root, store: Store, take scorer: Scorer) -> Inquir
 
   graded = leads.filter(lead => lead.is_graded())
   ungraded = leads.filter(lead => not lead.is_graded())
-  concordance = Concordance.of(scorer)
   Inquiry {
     root,
     store,
     estimator: Estimator.new(scorer),
+    text_scorer: TextScorer.new(scorer),
     scorer,
     leads,
     graded,
     ungraded,
     leads_per_item: leads.sum(lead => lead.item_count(root)) / max(root.slots.size, 1),
-    concordance,
   }
 }
 
@@ -146,11 +144,8 @@ pub inline fn Inquiry.estimate_text(self, number: Number) -> F32 {
     goal.is_met(result, points(goal.hit.text_score, goal.scale()) - 6 * rounding)
   }
 
-  // With lists, a sum of all the words would be too high, and slower than the exact score.
-  if @scorer.has_lists { return F32.infinity() }
-
-  // Nor is it worth going through a query that the exact score won't.
-  if @concordance_for(number) is not none { return F32.infinity() }
+  // This adds up every word, which is only worth it if the exact score would have to.
+  if not @text_scorer.adds_every_word(@store.terms_of(number).size) { return F32.infinity() }
 
   var text = 0.0
   for at, wanted in @scorer.terms {
@@ -189,15 +184,7 @@ internal inline fn Inquiry.hit_of(self, number: Number, position: Position) -> H
 
   weights = Weights { terms: @store.terms_of(number), values: @store.weights_of(number) }
   entry = Entry { id: @store.id_of(number), position, weights }
-  concordance = @concordance_for(number) else return @scorer.hit(entry)
-  if @scorer.excludes(weights) { return none }
-  @scorer.hit_with(entry, try concordance.text_score(@scorer.clauses, @scorer.minimum, weights))
-}
-
-// Returns none if it's quicker to go through the query's terms than through the item's.
-inline fn Inquiry.concordance_for(self, number: Number) -> read Concordance? {
-  concordance = try @concordance
-  if concordance.is_quicker_for(@store.terms_of(number).size) { concordance } else { none }
+  @scorer.hit_with(entry, try @text_scorer.score(@scorer, weights))
 }
 
 pub spec fn Inquiry.has_clause(self, clause: Clause) -> Bool {

@@ -89,69 +89,19 @@ pub fn Hit.ranks_above(self, other: Hit) -> Bool {
   @id < other.id
 }
 
-// Returns none if the item isn't a result.
-pub fn Scorer.hit(self, entry: Entry) -> Hit? {
-  claim never panics
-  claim terminates
-  claim (result is not none) == @accepts(entry)
-  claim if result is some(hit) {
-    hit.id == entry.id
-      and identical(hit.score, hit.text_score + hit.distance_score)
-      and identical(hit.text_score, sum_of_best(@clauses, entry.weights))
-      and hit.distance == entry.position.straight_line_to(@origin)
-      and identical(hit.distance_score, @distance_score(hit.distance))
-  }
-
-  claim if result is some(hit) {
-    hit.is_ordered() and 0.0 <= hit.text_score <= 1e59 and 0.0 <= hit.distance_score <= 2e20
-  }
-
-  claim identical(
-    result,
-    if @accepts_words(entry.weights) {
-      @hit_with(entry, sum_of_best(@clauses, entry.weights))
-    } else {
-      none
-    },
-  )
-
-  // This is why a search may estimate it by its words alone.
-  claim if result is some(hit) {
-    has_required(@terms, entry.weights)
-      and hit.text_score <= weighted_sum(@terms, entry.weights) <= 1e59
-  }
-
-  proof {
-    geometry.distance_to_a_point(entry.position, @origin)
-    the_terms_allow_for_their_clauses(@clauses, entry.weights)
-  }
-
-  if @excludes(entry.weights) { return none }
-
-  // Most queries are of single words, which the simpler loop scores in half the time.
-  text_score = try if @has_lists or @minimum > 0 {
-    text_score_by_clauses(@clauses, @minimum, entry.weights)
-  } else {
-    proof single_choices_score_as_their_terms(@clauses, entry.weights)
-    text_score_of(@terms, entry.weights)
-  }
-
-  @hit_with(entry, text_score)
-}
-
-pub inline fn Scorer.excludes(self, weights: Weights) -> Bool {
-  not @excluded.is_empty() and weights.terms.any(term => @excluded.has(term))
-}
-
 // Adds an item's distance score to its text score. Returns none if it's beyond the limit.
 pub inline fn Scorer.hit_with(self, entry: Entry, text_score: F64) -> Hit? {
+  claim never panics
+  claim terminates
+  claim if @accepts_words(entry.weights)
+      and identical(text_score, sum_of_best(@clauses, entry.weights)) {
+    identical(result, @hit(entry))
+  }
+
+  proof geometry.distance_to_a_point(entry.position, @origin)
   distance = Area.at(entry.position).distance_from(@origin)
   if @distance_limit is some(limit) and distance > limit { return none }
   distance_score = @distance_score(distance)
-  proof if 0.0 <= text_score <= 1e59 {
-    a_score_is_in_range(text_score, @distance_weight, @closeness(distance))
-  }
-
   Hit { id: entry.id, score: text_score + distance_score, text_score, distance_score, distance }
 }
 
@@ -168,58 +118,6 @@ pub inline fn Scorer.closeness(self, distance: Distance) -> Closeness {
 pub inline fn Scorer.reaches(self, area: Area) -> Bool {
   limit = @distance_limit else return true
   area.distance_from(@origin) <= limit
-}
-
-// Returns none if a required term is missing.
-fn text_score_of(terms: [Wanted], weights: Weights) -> F64? {
-  claim never panics
-  claim terminates
-  claim (result is not none) == has_required(terms, weights)
-  claim if result is some(sum) { identical(sum, weighted_sum(terms, weights)) }
-
-  var total = 0.0
-  for wanted in terms {
-    if wanted.weight_in(weights) is some(weight) {
-      total += wanted.weight * weight
-    } else if wanted.is_required {
-      return none
-    }
-  }
-
-  total
-}
-
-// Returns none if a required clause isn't met, or too few of the others are.
-fn text_score_by_clauses(clauses: [Clause], minimum: Int, weights: Weights) -> F64? {
-  claim never panics
-  claim terminates
-  claim (result is not none)
-    == (meets_required(clauses, weights) and preferred_met(clauses, weights) >= minimum)
-  claim if result is some(sum) { identical(sum, sum_of_best(clauses, weights)) }
-
-  var total = 0.0, met_count = 0
-  for clause in clauses {
-    (is_met, best) = clause.judged_by(weights)
-    if clause.is_required and not is_met { return none }
-    total += best
-    if is_met and not clause.is_required { met_count += 1 }
-  }
-
-  if met_count >= minimum { total } else { none }
-}
-
-// Says whether the clause is met, and what it adds to the text score.
-inline fn Clause.judged_by(self, weights: Weights) -> (Bool, F64) {
-  claim result.0 == @is_met_by(weights) and identical(result.1, best_product(@choices, weights))
-
-  var is_met = false, best = 0.0
-  for choice in @choices {
-    if choice.weight_in(weights) is some(weight) {
-      (is_met, best) = (true, max(best, choice.weight * weight))
-    }
-  }
-
-  (is_met, best)
 }
 
 pub fn Choice.weight_in(self, weights: Weights) -> Weight? { try weights.get(try @term) }
@@ -251,6 +149,48 @@ pub spec fn is_among(hit: Hit, hits: [Hit]) -> Bool {
 
 // It has no NaN that would keep it from being ranked.
 pub spec fn Hit.is_ordered(self) -> Bool { 0.0 <= @score <= 2e59 and @distance >= 0.0 }
+
+// The hit that a search has to give for an item, or none if the item isn't a result.
+pub spec fn Scorer.hit(self, entry: Entry) -> Hit? {
+  opaque
+
+  claim (result is not none) == @accepts(entry)
+  claim if result is some(hit) {
+    hit.id == entry.id
+      and identical(hit.score, hit.text_score + hit.distance_score)
+      and identical(hit.text_score, sum_of_best(@clauses, entry.weights))
+      and hit.distance == entry.position.straight_line_to(@origin)
+      and @distance_score(hit.distance) returns _
+      and identical(hit.distance_score, @distance_score(hit.distance))
+  }
+
+  claim if result is some(hit) {
+    hit.is_ordered() and 0.0 <= hit.text_score <= 1e59 and 0.0 <= hit.distance_score <= 2e20
+  }
+
+  // This is why a search may estimate it by its words alone.
+  claim if result is some(hit) {
+    has_required(@terms, entry.weights)
+      and hit.text_score <= weighted_sum(@terms, entry.weights) <= 1e59
+  }
+
+  proof {
+    geometry.distance_to_a_point(entry.position, @origin)
+    the_terms_allow_for_their_clauses(@clauses, entry.weights)
+  }
+
+  if not @accepts(entry) { return none }
+
+  text_score = sum_of_best(@clauses, entry.weights)
+  distance = Area.at(entry.position).distance_from(@origin)
+  proof {
+    falloff.a_closeness_always_returns(@falloff, distance_beyond(@walking_radius, distance))
+    a_score_is_in_range(text_score, @distance_weight, @closeness(distance))
+  }
+
+  distance_score = @distance_score(distance)
+  Hit { id: entry.id, score: text_score + distance_score, text_score, distance_score, distance }
+}
 
 pub spec fn Scorer.accepts(self, entry: Entry) -> Bool {
   @accepts_words(entry.weights)
@@ -331,14 +271,4 @@ pub proof fn better_parts_score_no_less(
     distance_beyond(radius, far),
   )
   sum_rises(text, more_text, scorer.distance_weight, scorer.closeness(far), scorer.closeness(near))
-}
-
-pub proof fn a_hit_always_returns(scorer: Scorer, entry: Entry) {
-  claim scorer.hit(entry) returns _
-
-  falloff.a_closeness_always_returns(
-    scorer.falloff,
-    distance_beyond(scorer.walking_radius, Area.at(entry.position).distance_from(scorer.origin)),
-  )
-  unfold Scorer.hit
 }

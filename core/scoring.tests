@@ -1,3 +1,5 @@
+import ./text_scorer { TextScorer }
+
 const late: TermId = 0
 const bakery: TermId = 1
 
@@ -17,7 +19,9 @@ fn late_bakery() -> Scorer {
 fn rated(id: Int, x: F64, y: F64, terms: [(TermId, Weight)]) -> Hit? {
   (ids, values) = (terms.map(term => term.0), terms.map(term => term.1))
   weights = Weights { terms: ids, values }
-  late_bakery().hit(Entry { id, position: Position { x, y }, weights })
+  scorer = late_bakery()
+  text_score = try TextScorer.new(scorer).score(scorer, weights)
+  scorer.hit_with(Entry { id, position: Position { x, y }, weights }, text_score)
 }
 
 test "a score is the sum of a text part and a distance part" {

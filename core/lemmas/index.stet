@@ -239,6 +239,5 @@ proof fn a_goal_is_its_item(
 
   entry = inquiry.root.entries[number] else return
   item = items.get(entry.id) else return
-  scoring.a_hit_always_returns(inquiry.scorer, entry)
   an_entry_scores_as_its_item(entry, item, inquiry.scorer, query, words)
 }

@@ -38,26 +38,28 @@ pub proof fn every_choice_is_a_term(clauses: [Clause], nth: Int, at: Int) {
   if nth < earlier.size { every_choice_is_a_term(earlier, nth, at) }
 }
 
-proof fn single_choices_score_as_their_terms(clauses: [Clause], weights: Weights) {
-  spec sum = sum_of_best(clauses, weights)
+pub proof fn a_single_choice_adds_its_product(clauses: [Clause], nth: Int, weights: Weights) {
+  spec earlier = sum_of_best(clauses[..nth], weights)
+  spec choice = clauses[nth].choices[0]
 
-  require every clause in clauses { clause.choices.size == 1 }
+  require 0 <= nth < clauses.size, clauses[nth].choices.size == 1
 
-  claim identical(sum, weighted_sum(terms_in(clauses), weights))
-  claim is_a_sum(sum)
-  claim meets_required(clauses, weights) == has_required(terms_in(clauses), weights)
+  claim identical(
+    sum_of_best(clauses[..nth + 1], weights),
+    if choice.weight_in(weights) is some(weight) {
+      earlier + choice.weight * weight
+    } else {
+      earlier
+    },
+  )
 
-  last = clauses.last() else return
-  earlier = clauses[..clauses.size - 1]
-  single_choices_score_as_their_terms(earlier, weights)
-  choice = last.choices[0]
-  prove identical(terms_in(clauses), terms_in(earlier) + [last.wanted_for(choice)])
+  a_sum_is_never_minus_zero(clauses[..nth], weights)
   if choice.weight_in(weights) is some(weight) {
     product_rises(choice.weight, weight, weight)
-    prove identical(best_product(last.choices, weights), max(0.0, choice.weight * weight))
-    a_zero_adds_nothing(sum_of_best(earlier, weights), choice.weight * weight)
+    prove identical(best_product(clauses[nth].choices, weights), max(0.0, choice.weight * weight))
+    a_zero_adds_nothing(earlier, choice.weight * weight)
   } else {
-    a_zero_adds_nothing(sum_of_best(earlier, weights), 0.0)
+    a_zero_adds_nothing(earlier, 0.0)
   }
 }
 
