@@ -14,6 +14,7 @@ import ./scoring {
   Choice, Clause, Hit, best_product, more_sums_to_more, product_rises, sum_of_best,
   the_best_is_the_largest, unmet_clauses_add_nothing,
 }
+import ./wanted { Wanted }
 
 pub type Cap {
   // One for each clause, in the query's order.
@@ -37,7 +38,7 @@ internal fn Cap.of(root: Root, inquiry: Inquiry) -> Cap? {
   proved require identical(root, inquiry.root)
   claim if result is some(cap) { cap.is_for(inquiry) }
 
-  if not inquiry.scorer.has_lists { return none }
+  if not inquiry.scorer.has_lists() { return none }
 
   var parts = List<Part>()
   for clause in inquiry.scorer.clauses { parts.push(part_for(root, clause)) }

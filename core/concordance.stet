@@ -33,7 +33,7 @@ pub spec fn Concordance.is_for(self, clauses: [Clause]) -> Bool {
 pub fn Concordance.of(scorer: Scorer) -> Concordance? {
   claim if result is some(concordance) { concordance.is_for(scorer.clauses) }
 
-  query_size = max(scorer.terms.size, scorer.clauses.size)
+  query_size = max(scorer.clauses.sum(clause => clause.choices.size), scorer.clauses.size)
   if query_size < long_query { return none }
 
   required_count = scorer.clauses.count(clause => clause.is_required)

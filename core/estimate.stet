@@ -38,7 +38,7 @@ pub type Estimator {
   leeway: F64,
 }
 
-pub fn Estimator.new(scorer: Scorer) -> Estimator {
+pub fn Estimator.new(scorer: Scorer, word_count: Size) -> Estimator {
   claim never panics
 
   half = scorer.falloff.half_distance
@@ -47,7 +47,7 @@ pub fn Estimator.new(scorer: Scorer) -> Estimator {
     walking_radius: scorer.walking_radius,
     per_squared_half: 1.0 / (half * half),
     distance_weight: factor_of(scorer.distance_weight * falloff_margin),
-    leeway: max(1.0 - 4.0 * F64(F32.epsilon()) * F64(scorer.terms.size + 4), 0.0),
+    leeway: max(1.0 - 4.0 * F64(F32.epsilon()) * F64(word_count + 4), 0.0),
   }
 }
 
@@ -117,9 +117,17 @@ pub spec fn Estimator.at_square(self, square: F64) -> F32 {
   along(@curve, lesser(F32(beyond * @per_squared_half), 1e30)) * @distance_weight
 }
 
-pub proof fn a_distance_score_is_close(scorer: Scorer, square: F64, distance: Distance) {
+pub proof fn a_distance_score_is_close(
+  scorer: Scorer,
+  word_count: Size,
+  square: F64,
+  distance: Distance,
+) {
   require is_no_further(square, distance)
-  claim is_close(Estimator.new(scorer).at_square(square), scorer.distance_score(distance))
+  claim is_close(
+    Estimator.new(scorer, word_count).at_square(square),
+    scorer.distance_score(distance),
+  )
 
   (radius, half) = (scorer.walking_radius, scorer.falloff.half_distance)
   beyond = distance_beyond(radius, distance)
@@ -135,8 +143,11 @@ pub proof fn a_distance_score_is_close(scorer: Scorer, square: F64, distance: Di
   )
 }
 
-pub proof fn no_distance_score_is_better(scorer: Scorer, distance: Distance) {
-  claim is_close(Estimator.new(scorer).best_distance_score(), scorer.distance_score(distance))
+pub proof fn no_distance_score_is_better(scorer: Scorer, word_count: Size, distance: Distance) {
+  claim is_close(
+    Estimator.new(scorer, word_count).best_distance_score(),
+    scorer.distance_score(distance),
+  )
 
   the_whole_weight_is_enough(scorer.distance_weight, scorer.closeness(distance))
 }
@@ -151,39 +162,44 @@ pub proof fn a_product_is_close(wanted: Weight, ceiling: F32, weight: Weight) {
   a_product_rounds_once(factor_of(wanted), ceiling)
 }
 
-// What a search's estimates of an item are sure to be worth, however many terms the query has.
-pub spec fn least_points(scorer: Scorer) -> Int {
-  whole - (7 * rounding + 3) * scorer.terms.size - 21 * rounding
+// What a search's estimates of an item are sure to be worth, however many words the query has.
+pub spec fn least_points(word_count: Int) -> Int {
+  whole - (7 * rounding + 3) * word_count - 21 * rounding
 }
 
 // An estimate that's worth that much reaches the threshold of any floor that the item could beat.
-pub proof fn a_threshold_leaves_room(scorer: Scorer, floor: F64, score: Scale, estimate: F32) {
-  require -1.0 <= floor <= score, is_worth(estimate, least_points(scorer), score)
-  claim estimate >= Estimator.new(scorer).threshold_for(floor)
+pub proof fn a_threshold_leaves_room(
+  scorer: Scorer,
+  word_count: Size,
+  floor: F64,
+  score: Scale,
+  estimate: F32,
+) {
+  require -1.0 <= floor <= score, is_worth(estimate, least_points(word_count), score)
+  claim estimate >= Estimator.new(scorer, word_count).threshold_for(floor)
 
-  estimator = Estimator.new(scorer)
-  size = scorer.terms.size
+  estimator = Estimator.new(scorer, word_count)
   prove 0.0 <= estimator.leeway <= 1.0
   if floor * estimator.leeway >= least_trusted {
     prove 0.0 <= floor and estimator.leeway > 0.0
-    prove size < 1 << 21
+    prove word_count < 1 << 21
     threshold = estimator.threshold_for(floor)
     prove 0.0 <= threshold <= 2e38
-    prove estimator.leeway <= 1.0 - F64(size + 4) / 2_097_152.0 + 1e-15
+    prove estimator.leeway <= 1.0 - F64(word_count + 4) / 2_097_152.0 + 1e-15
     prove F64(threshold) <= score * (estimator.leeway + 6.1e-8)
-    few_points_are_under(F64(threshold), score, 524_288 * (size + 4) - 2 * rounding)
+    few_points_are_under(F64(threshold), score, 524_288 * (word_count + 4) - 2 * rounding)
     if estimate < threshold { a_higher_estimate_is_worth_more(estimate, threshold, score) }
   }
 }
 
 // No estimate is trusted to rule out a score that's too small to be a scale.
-pub proof fn a_tiny_floor_has_no_threshold(scorer: Scorer, floor: F64) {
+pub proof fn a_tiny_floor_has_no_threshold(scorer: Scorer, word_count: Size, floor: F64) {
   require -1.0 <= floor < 1e-30
-  claim Estimator.new(scorer).threshold_for(floor) == -1.0
+  claim Estimator.new(scorer, word_count).threshold_for(floor) == -1.0
 }
 
-// Nor is any trusted at all in a query of two million terms.
-pub proof fn a_huge_query_has_no_threshold(scorer: Scorer, floor: F64) {
-  require -1.0 <= floor <= 2e59, scorer.terms.size >= 1 << 21
-  claim Estimator.new(scorer).threshold_for(floor) == -1.0
+// Nor is any trusted at all in a query of two million words.
+pub proof fn a_huge_query_has_no_threshold(scorer: Scorer, word_count: Size, floor: F64) {
+  require -1.0 <= floor <= 2e59, word_count >= 1 << 21
+  claim Estimator.new(scorer, word_count).threshold_for(floor) == -1.0
 }

@@ -10,7 +10,8 @@ import ./points {
   more_is_worth_more, points, rounding, the_ends_of_the_scale, whole,
 }
 import ./root { Root, Slot, column_for, district_of, place_of }
-import ./scoring { Hit, Scorer, Wanted, a_weighted_sum_is_bounded, weighted_sum }
+import ./scoring { Hit, Scorer }
+import ./wanted { Wanted, a_weighted_sum_is_bounded, has_required, weighted_sum }
 
 // An item that's a result, with its hit and its slot.
 pub spec data Goal { entry: Entry, hit: Hit, slot: Slot }
@@ -32,6 +33,12 @@ pub spec fn Goal.is_in(self, index: Int, leaf: Int?) -> Bool {
   @index() == index and if leaf is some(at) { @place() / leaf_size == at }
 }
 
+// It has each of the words that's required, and they add up to at least its text score.
+pub spec fn Goal.is_covered_by(self, words: [Wanted]) -> Bool {
+  has_required(words, @entry.weights)
+    and @hit.text_score <= weighted_sum(words, @entry.weights) <= 1e59
+}
+
 pub spec fn Goal.scale(self) -> Scale {
   opaque
   if @hit.score > 1e-30 { min(@hit.score, 2e59) } else { 1e-30 }
@@ -41,7 +48,7 @@ pub spec fn Goal.is_met(self, estimate: F32, needed: Int) -> Bool {
   is_worth(estimate, needed, @scale())
 }
 
-// What a term is sure to add to an estimate: its part of the score, less the rounding of its
+// What a word is sure to add to an estimate: its part of the score, less the rounding of its
 // product and of the sum that takes it in.
 pub spec fn Goal.points_for(self, wanted: Wanted) -> Int {
   opaque
@@ -57,23 +64,23 @@ pub spec fn Goal.points_for(self, wanted: Wanted) -> Int {
 
 pub spec fn Goal.lacks(self, wanted: Wanted) -> Bool { wanted.weight_in(@entry.weights) is none }
 
-pub spec fn Goal.points_in(self, terms: [Wanted]) -> Int {
-  terms.sum(wanted => @points_for(wanted))
+pub spec fn Goal.points_in(self, words: [Wanted]) -> Int {
+  words.sum(wanted => @points_for(wanted))
 }
 
 // The same for the distance score.
 pub spec fn Goal.nearness(self) -> Int { points(@hit.distance_score, @scale()) - 6 * rounding }
 
 // What any estimate of the whole score is sure to be worth.
-pub spec fn Goal.needed(self, scorer: Scorer) -> Int {
-  text = min(@points_in(scorer.terms), points(@hit.text_score, @scale()) - 6 * rounding)
+pub spec fn Goal.needed(self, words: [Wanted]) -> Int {
+  text = min(@points_in(words), points(@hit.text_score, @scale()) - 6 * rounding)
   min(text + @nearness(), whole) - 8 * rounding
 }
 
 // No estimate that's worth what the item needs is under the threshold.
-pub spec fn Goal.reaches(self, threshold: F32, scorer: Scorer) -> Bool {
+pub spec fn Goal.reaches(self, threshold: F32, words: [Wanted]) -> Bool {
   every estimate: F32 {
-    if @is_met(estimate, @needed(scorer)) { estimate >= threshold }
+    if @is_met(estimate, @needed(words)) { estimate >= threshold }
   }
 }
 
@@ -85,7 +92,7 @@ pub spec fn is_rare(root: Root, wanted: Wanted) -> Bool {
   wanted.term is some(term) and column_for(root.columns, term) == 0
 }
 
-pub proof fn a_close_part_is_worth_its_term(goal: Goal, wanted: Wanted, estimate: F32) {
+pub proof fn a_close_part_is_worth_its_word(goal: Goal, wanted: Wanted, estimate: F32) {
   require estimate >= 0.0
   require if wanted.weight_in(goal.entry.weights) is some(weight) {
     is_close(estimate, wanted.weight * weight)
@@ -100,46 +107,49 @@ pub proof fn a_close_part_is_worth_its_term(goal: Goal, wanted: Wanted, estimate
 }
 
 // This is why a search may rule out what's under the threshold.
-pub proof fn what_beats_the_floor_reaches_its_threshold(goal: Goal, scorer: Scorer, floor: F64) {
-  require identical(scorer.hit(goal.entry), some(goal.hit)), -1.0 <= floor <= goal.hit.score
-  claim goal.reaches(Estimator.new(scorer).threshold_for(floor), scorer)
+pub proof fn what_beats_the_floor_reaches_its_threshold(
+  goal: Goal,
+  scorer: Scorer,
+  words: [Wanted],
+  floor: F64,
+) {
+  require identical(scorer.hit(goal.entry), some(goal.hit)), goal.is_covered_by(words)
+  require words.size <= Size.largest(), -1.0 <= floor <= goal.hit.score
+  claim goal.reaches(Estimator.new(scorer, words.size).threshold_for(floor), words)
 
   if goal.hit.score < 1e-30 {
-    a_tiny_floor_has_no_threshold(scorer, floor)
+    a_tiny_floor_has_no_threshold(scorer, words.size, floor)
   } else {
-    a_goal_needs_nearly_the_whole(goal, scorer)
+    a_goal_needs_nearly_the_whole(goal, scorer, words)
     prove every estimate: F32 {
-      if goal.is_met(estimate, goal.needed(scorer)) {
-        estimate >= Estimator.new(scorer).threshold_for(floor)
+      if goal.is_met(estimate, goal.needed(words)) {
+        estimate >= Estimator.new(scorer, words.size).threshold_for(floor)
       }
     } by {
-      a_threshold_leaves_room(scorer, floor, goal.scale(), estimate)
+      a_threshold_leaves_room(scorer, words.size, floor, goal.scale(), estimate)
     }
   }
 }
 
-proof fn a_goal_needs_nearly_the_whole(goal: Goal, scorer: Scorer) {
-  require identical(scorer.hit(goal.entry), some(goal.hit)), goal.scale() == goal.hit.score
-  claim goal.needed(scorer) >= least_points(scorer)
+proof fn a_goal_needs_nearly_the_whole(goal: Goal, scorer: Scorer, words: [Wanted]) {
+  require identical(scorer.hit(goal.entry), some(goal.hit)), goal.is_covered_by(words)
+  require goal.scale() == goal.hit.score
+  claim goal.needed(words) >= least_points(words.size)
 
-  the_terms_make_up_the_text_score(goal, scorer.terms)
-  more_is_worth_more(
-    goal.hit.text_score,
-    weighted_sum(scorer.terms, goal.entry.weights),
-    goal.scale(),
-  )
+  the_words_make_up_the_text_score(goal, words)
+  more_is_worth_more(goal.hit.text_score, weighted_sum(words, goal.entry.weights), goal.scale())
   an_exact_sum_gains_little(goal.hit.text_score, goal.hit.distance_score, goal.scale())
 }
 
-proof fn the_terms_make_up_the_text_score(goal: Goal, terms: [Wanted]) {
-  claim goal.points_in(terms)
-    >= points(weighted_sum(terms, goal.entry.weights), goal.scale())
-      - (7 * rounding + 3) * terms.size
+proof fn the_words_make_up_the_text_score(goal: Goal, words: [Wanted]) {
+  claim goal.points_in(words)
+    >= points(weighted_sum(words, goal.entry.weights), goal.scale())
+      - (7 * rounding + 3) * words.size
 
   the_ends_of_the_scale(goal.scale())
-  last = terms.last() else return
-  earlier = terms[..terms.size - 1]
-  the_terms_make_up_the_text_score(goal, earlier)
+  last = words.last() else return
+  earlier = words[..words.size - 1]
+  the_words_make_up_the_text_score(goal, earlier)
   a_weighted_sum_is_bounded(earlier, goal.entry.weights)
   if last.weight_in(goal.entry.weights) is some(weight) {
     prove 0.0 <= last.weight * weight <= 2e40

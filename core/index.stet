@@ -216,18 +216,16 @@ fn scorer_for(query: Query, known: Vocabulary) -> Scorer fails Problem {
   claim if succeeds { is_for(result, query, known.words) }
 
   excluded = terms_for(query.excluded, known)
-  var scorer = Scorer.new(
-    checked_position(query.near),
-    query.terms.map(term => clause_for(term, excluded, known)),
-    checked_falloff(query.falloff),
-    Weight.of(query.distance_weight) else fail :bad_distance_weight,
-  )
-  scorer.distance_limit = checked_limit(query.distance_limit)
-  scorer.excluded = excluded
-  if query.minimum < 0 { fail :bad_minimum }
-  scorer.minimum = query.minimum
-  scorer.walking_radius = checked_radius(query.walking_radius)
-  scorer
+  Scorer {
+    origin: checked_position(query.near),
+    clauses: query.terms.map(term => clause_for(term, excluded, known)),
+    falloff: checked_falloff(query.falloff),
+    distance_weight: Weight.of(query.distance_weight) else fail :bad_distance_weight,
+    distance_limit: checked_limit(query.distance_limit),
+    excluded,
+    minimum: if query.minimum >= 0 { query.minimum } else { fail :bad_minimum },
+    walking_radius: checked_radius(query.walking_radius),
+  }
 }
 
 // A word that no item has is left out.
@@ -257,7 +255,7 @@ fn clause_for(term: QueryTerm, excluded: Set<TermId>, known: Vocabulary) -> Clau
     [choice_for(term.word, term.weight, excluded, known)]
   }
 
-  Clause.new(choices, term.is_required)
+  Clause { choices, is_required: term.is_required }
 }
 
 // No result has an excluded word, so it's left without an id, and draws no search to its items.

@@ -12,11 +12,14 @@ import ./level { Level }
 import ./points { a_close_estimate_loses_little, is_close, points, rounding, whole }
 import ./root { Root, are_stored, has_posting, nowhere }
 import ./scoring {
-  Clause, Hit, Scorer, Wanted, are_in_order, better_parts_score_no_less, every_choice_is_a_term,
-  is_among, sum_rises, weighted_sum,
+  Clause, Hit, Scorer, are_in_order, better_parts_score_no_less, is_among, sum_rises,
 }
 import ./store { Number, Store }
 import ./text_scorer { TextScorer }
+import ./wanted {
+  Wanted, all_words, every_choice_is_wanted, the_words_allow_for_their_clauses, weighted_sum,
+  words_in,
+}
 
 // Asking this many leads about an item takes no longer than finding out how long the item is.
 const few_leads = 128
@@ -28,6 +31,8 @@ pub type Inquiry {
   pub readonly root: read Root,
   pub readonly store: read Store,
   pub readonly scorer: Scorer,
+  // What the estimates go by. A score goes by the scorer's clauses.
+  pub readonly words: List<Wanted>,
   pub readonly estimator: Estimator,
   // The common terms. An exact bound has to add them in this order, which is the query's.
   pub readonly leads: List<Lead>,
@@ -39,8 +44,9 @@ pub type Inquiry {
   text_scorer: TextScorer,
 }
   claim @root.is_valid() and are_stored(@root.entries, @store)
-  claim identical(@estimator, Estimator.new(@scorer))
-  claim are_for(@leads, @root, @scorer.terms)
+  claim identical(@words, words_in(@scorer.clauses))
+  claim identical(@estimator, Estimator.new(@scorer, @words.size))
+  claim are_for(@leads, @root, @words)
   claim identical(@graded, @leads.filter(lead => lead.is_graded()))
   claim identical(@ungraded, @leads.filter(lead => not lead.is_graded()))
   claim @text_scorer.is_for(@scorer)
@@ -49,8 +55,9 @@ internal fn Inquiry.new(root: Root, store: Store, take scorer: Scorer) -> Inquir
   proved require root.is_valid() and are_stored(root.entries, store)
   claim identical(result.root, root) and identical(result.scorer, scorer)
 
+  words = all_words(scorer.clauses)
   var leads = List<Lead>()
-  for wanted in scorer.terms {
+  for wanted in words {
     if Lead.of(root, wanted) is some(lead) { leads.push(lead) }
   }
 
@@ -59,9 +66,10 @@ internal fn Inquiry.new(root: Root, store: Store, take scorer: Scorer) -> Inquir
   Inquiry {
     root,
     store,
-    estimator: Estimator.new(scorer),
+    estimator: Estimator.new(scorer, words.size),
     text_scorer: TextScorer.new(scorer),
     scorer,
+    words,
     leads,
     graded,
     ungraded,
@@ -148,28 +156,22 @@ pub inline fn Inquiry.estimate_text(self, number: Number) -> F32 {
   if not @text_scorer.adds_every_word(@store.terms_of(number).size) { return F32.infinity() }
 
   var text = 0.0
-  for at, wanted in @scorer.terms {
+  for at, wanted in @words {
     invariant if @goal(number) is some(goal) {
-      0.0 <= weighted_sum(@scorer.terms[..at], goal.entry.weights) <= text <= 1e59
+      0.0 <= weighted_sum(@words[..at], goal.entry.weights) <= text <= 1e59
     }
 
     proof if @goal(number) is some(goal) {
       weight = wanted.weight_in(goal.entry.weights) else 0.0
-      prove identical(@scorer.terms[..at + 1][..at], @scorer.terms[..at])
-      sum_rises(
-        weighted_sum(@scorer.terms[..at], goal.entry.weights),
-        text,
-        wanted.weight,
-        weight,
-        weight,
-      )
+      prove identical(@words[..at + 1][..at], @words[..at])
+      sum_rises(weighted_sum(@words[..at], goal.entry.weights), text, wanted.weight, weight, weight)
     }
 
     if wanted.term is some(term) { text += wanted.weight * @store.weight_or_zero(number, term) }
   }
 
   proof if @goal(number) is some(goal) {
-    prove identical(@scorer.terms[..@scorer.terms.size], @scorer.terms)
+    prove identical(@words[..@words.size], @words)
     a_narrowed_sum_is_close(text, goal.hit.text_score)
     a_close_estimate_loses_little(F32(text), goal.hit.text_score, goal.scale())
   }
@@ -238,7 +240,7 @@ pub proof fn a_square_is_near_enough(inquiry: Inquiry, number: Int, square: F64)
     an_equal_distance_will_do(square, straight, goal.hit.distance)
   }
 
-  a_distance_score_is_close(inquiry.scorer, square, goal.hit.distance)
+  a_distance_score_is_close(inquiry.scorer, inquiry.words.size, square, goal.hit.distance)
   a_close_estimate_loses_little(
     inquiry.estimator.at_square(square),
     goal.hit.distance_score,
@@ -264,7 +266,7 @@ pub proof fn the_best_nearness_is_enough(inquiry: Inquiry, number: Int) {
   }
 
   goal = inquiry.goal(number) else return
-  no_distance_score_is_better(inquiry.scorer, goal.hit.distance)
+  no_distance_score_is_better(inquiry.scorer, inquiry.words.size, goal.hit.distance)
   a_close_estimate_loses_little(
     inquiry.estimator.best_distance_score(),
     goal.hit.distance_score,
@@ -283,10 +285,13 @@ pub spec fn Inquiry.goal(self, number: Int) -> Goal? {
       and goal.slot == @root.slots[number]
       and goal.hit.is_ordered()
       and goal.hit.id == goal.entry.id
+      and goal.is_covered_by(@words)
       and (goal.index() < @root.districts.size) == (goal.slot != nowhere)
   }
 
-  goal_for(@root, @scorer, number)
+  goal = try goal_for(@root, @scorer, number)
+  proof the_words_allow_for_their_clauses(@scorer.clauses, goal.entry.weights)
+  goal
 }
 
 // It's `nobody` if the place is empty.
@@ -312,12 +317,10 @@ pub spec fn Inquiry.number_at(self, index: Int, place: Int) -> Number {
   }
 }
 
-pub spec fn Inquiry.rare_terms(self) -> [Wanted] {
-  @scorer.terms.filter(wanted => is_rare(@root, wanted))
-}
+pub spec fn Inquiry.rare_words(self) -> [Wanted] { @words.filter(wanted => is_rare(@root, wanted)) }
 
 pub spec fn Inquiry.has_no_rare_term(self, goal: Goal) -> Bool {
-  every wanted in @scorer.terms {
+  every wanted in @words {
     if is_rare(@root, wanted) { goal.lacks(wanted) }
   }
 }
@@ -325,17 +328,17 @@ pub spec fn Inquiry.has_no_rare_term(self, goal: Goal) -> Bool {
 pub spec fn Inquiry.rare_points(self, goal: Goal) -> Int {
   opaque
 
-  claim result == goal.points_in(@rare_terms())
+  claim result == goal.points_in(@rare_words())
 
-  goal.points_in(@rare_terms())
+  goal.points_in(@rare_words())
 }
 
 pub spec fn Inquiry.needs(self, goal: Goal) -> Int {
   opaque
 
-  claim result == goal.needed(@scorer)
+  claim result == goal.needed(@words)
 
-  goal.needed(@scorer)
+  goal.needed(@words)
 }
 
 // An estimate of the whole score is put together from these parts, with room for a few more sums.
@@ -346,8 +349,8 @@ pub proof fn the_parts_are_enough(inquiry: Inquiry, goal: Goal) {
   claim common == points_of(inquiry.graded, goal) + points_of(inquiry.ungraded, goal)
   claim if inquiry.has_no_rare_term(goal) { inquiry.rare_points(goal) <= 0 }
 
-  each_term_counts_once(inquiry.root, inquiry.scorer.terms, goal)
-  leads_count_as_their_terms(inquiry.leads, goal)
+  each_word_counts_once(inquiry.root, inquiry.words, goal)
+  leads_count_as_their_words(inquiry.leads, goal)
 }
 
 // The item is where its slot says, and all that's above it covers it.
@@ -388,9 +391,9 @@ pub proof fn a_choice_is_summarized(
   claim if inquiry.goal(number) is some(goal)
       and goal.slot != nowhere
       and choice.weight_in(goal.entry.weights) is some(weight) {
-    if is_common(inquiry.root, clause.wanted_for(choice)) {
+    if is_common(inquiry.root, Wanted.of(clause, choice)) {
       any lead in leads {
-        identical(lead.wanted, clause.wanted_for(choice))
+        identical(lead.wanted, Wanted.of(clause, choice))
           and lead.serves(goal, inquiry.root.districts[goal.index()])
       }
     } else {
@@ -403,10 +406,10 @@ pub proof fn a_choice_is_summarized(
   term = choice.term else return
   if goal.slot == nowhere { return }
   nth = inquiry.scorer.clauses.find_where(each => identical(each, clause)) else return
-  every_choice_is_a_term(inquiry.scorer.clauses, nth, at)
+  every_choice_is_wanted(inquiry.scorer.clauses, nth, at)
   prove inquiry.root.summarizes(number, term)
   lead = leads.first_where(
-    each => identical(each.wanted, clause.wanted_for(choice)) and each.is_in(inquiry.root)
+    each => identical(each.wanted, Wanted.of(clause, choice)) and each.is_in(inquiry.root)
   ) else return
   a_lead_serves_every_goal(lead, inquiry.root, inquiry.scorer, number)
 }

@@ -5,12 +5,13 @@ part lemmas/lead
 import ./district { Column, District, Place, leaf_size }
 import ./entry { Weight }
 import ./estimate { a_product_is_close, factor_of, nothing }
-import ./goal { Goal, a_close_part_is_worth_its_term, goal_for, is_common }
+import ./goal { Goal, a_close_part_is_worth_its_word, goal_for, is_common }
 import ./grades { Grade, Grades, graded_columns, is_fair, part_of_heaviest }
 import ./level { Level, ceiling_of, level_of, reaches }
 import ./points { rounding }
 import ./root { Root, column_for, nowhere }
-import ./scoring { Clause, Scorer, Wanted }
+import ./scoring { Clause, Scorer }
+import ./wanted { Wanted, the_words_allow_for_their_clauses, words_in }
 
 // A sixteenth of this still has an F32's full precision.
 const least_ceiling: F32 = 1e-36
@@ -56,7 +57,7 @@ pub fn leads_of(root: Root, clause: Clause) -> List<Lead> {
   from root
   claim are_leads_of(result, root, clause)
 
-  clause.choices.filter_map(choice => Lead.of(root, clause.wanted_for(choice)))
+  clause.choices.filter_map(choice => Lead.of(root, Wanted.of(clause, choice)))
 }
 
 pub inline fn Lead.column_in(self, district: District) -> read Column {
@@ -152,7 +153,7 @@ pub spec fn Lead.serves(self, goal: Goal, district: District) -> Bool {
 pub proof fn a_lead_serves_every_goal(lead: Lead, root: Root, scorer: Scorer, number: Int) {
   require root.is_valid(),
     lead.is_in(root),
-    any wanted in scorer.terms { identical(wanted, lead.wanted) }
+    any wanted in words_in(scorer.clauses) { identical(wanted, lead.wanted) }
   claim if goal_for(root, scorer, number) is some(goal) and goal.index() < root.districts.size {
     lead.serves(goal, root.districts[goal.index()])
   }
@@ -160,6 +161,7 @@ pub proof fn a_lead_serves_every_goal(lead: Lead, root: Root, scorer: Scorer, nu
   goal = goal_for(root, scorer, number) else return
   if goal.index() >= root.districts.size { return }
   term = lead.wanted.term else return
+  the_words_allow_for_their_clauses(scorer.clauses, goal.entry.weights)
   prove goal.slot != nowhere and root.summarizes(number, term)
   (district, place) = (root.districts[goal.index()], goal.place())
   a_level_allows_for(lead, goal, lead.district_tops.get(goal.index()) else 0)

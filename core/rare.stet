@@ -4,15 +4,15 @@ part lemmas/rare
 
 import ./entry { Weight }
 import ./estimate { a_product_is_close, factor_of, greater, nothing, row_size }
-import ./goal { Goal, a_close_part_is_worth_its_term, is_rare }
+import ./goal { Goal, a_close_part_is_worth_its_word, is_rare }
 import ./inquiry { Inquiry }
 import ./level { ceiling_of, ceilings_rise, reaches }
 import ./points {
   a_higher_estimate_is_worth_more, a_sum_loses_little, every_sum_loses_little, rounding,
 }
 import ./root { Posting, Root, are_in_order, district_of, has_posting, nowhere, place_of }
-import ./scoring { Wanted }
 import ./store { Number }
+import ./wanted { Wanted }
 
 const lookahead = 24
 
@@ -79,32 +79,32 @@ inline fn matches_for(inquiry: Inquiry) -> (List<Match>, Bool) {
   claim are_ascending(result.0)
   claim every number: Int {
     if inquiry.goal(number) is some(goal) and goal.slot != nowhere {
-      account_for(result.0, result.1, number, goal, inquiry.rare_terms())
+      account_for(result.0, result.1, number, goal, inquiry.rare_words())
     }
   }
 
   // The required terms go first, so that each other list only has to be searched for their items.
   root = inquiry.root
-  var terms =
-    inquiry.scorer.terms.filter(wanted => wanted.term is some(term) and root.column_of(term) == 0)
-  for wanted in terms { postings_for(wanted, root).prefetch(0) }
-  prove identical(terms, inquiry.rare_terms())
-  terms.sort_by(wanted => (not wanted.is_required, postings_for(wanted, root).size))
-  proof permutation_has_same_items(terms, inquiry.rare_terms())
+  var words =
+    inquiry.words.filter(wanted => wanted.term is some(term) and root.column_of(term) == 0)
+  for wanted in words { postings_for(wanted, root).prefetch(0) }
+  prove identical(words, inquiry.rare_words())
+  words.sort_by(wanted => (not wanted.is_required, postings_for(wanted, root).size))
+  proof permutation_has_same_items(words, inquiry.rare_words())
 
-  is_any_required = terms.first() is some(first) and first.is_required
-  united_count = if is_any_required { 1 } else { terms.size }
-  var matches = having_any(inquiry, terms[..united_count])
-  for at in united_count..terms.size {
+  is_any_required = words.first() is some(first) and first.is_required
+  united_count = if is_any_required { 1 } else { words.size }
+  var matches = having_any(inquiry, words[..united_count])
+  for at in united_count..words.size {
     invariant are_ascending(matches)
     invariant every number: Int {
       if inquiry.goal(number) is some(goal) and goal.slot != nowhere {
-        account_for(matches, is_any_required, number, goal, terms[..at])
+        account_for(matches, is_any_required, number, goal, words[..at])
       }
     }
 
     spec before = matches
-    wanted = terms[at]
+    wanted = words[at]
     postings = postings_for(wanted, root)
     if wanted.is_required or postings.size * steps_per_search >= matches.size {
       add_to_matches(edit matches, postings, wanted)
@@ -114,23 +114,23 @@ inline fn matches_for(inquiry: Inquiry) -> (List<Match>, Bool) {
 
     prove every number: Int {
       if inquiry.goal(number) is some(goal) and goal.slot != nowhere {
-        account_for(matches, is_any_required, number, goal, terms[..at] + [wanted])
+        account_for(matches, is_any_required, number, goal, words[..at] + [wanted])
       }
     } by {
-      another_term_is_accounted_for(inquiry, number, terms[..at], wanted, postings, before, matches)
+      another_word_is_accounted_for(inquiry, number, words[..at], wanted, postings, before, matches)
     }
 
-    prove identical(terms[..at] + [wanted], terms[..at + 1])
+    prove identical(words[..at] + [wanted], words[..at + 1])
   }
 
-  prove identical(terms[..terms.size], terms)
+  prove identical(words[..words.size], words)
   prove every number: Int {
     if inquiry.goal(number) is some(goal) {
-      goal.points_in(terms) == goal.points_in(inquiry.rare_terms())
+      goal.points_in(words) == goal.points_in(inquiry.rare_words())
     }
   } by {
     if inquiry.goal(number) is some(goal) {
-      any_order_has_the_same_points(goal, terms, inquiry.rare_terms())
+      any_order_has_the_same_points(goal, words, inquiry.rare_words())
     }
   }
 
@@ -140,29 +140,29 @@ inline fn matches_for(inquiry: Inquiry) -> (List<Match>, Bool) {
 // Returns the items that have any of some rare terms. Merging by halves copies each posting a few
 // times, where merging a term at a time would copy it once for each later term.
 // allow(deep-input): each level halves the terms.
-fn having_any(inquiry: Inquiry, terms: [Wanted]) -> List<Match> {
-  proved require every wanted in terms { is_rare(inquiry.root, wanted) }
-  decreases terms.size
+fn having_any(inquiry: Inquiry, words: [Wanted]) -> List<Match> {
+  proved require every wanted in words { is_rare(inquiry.root, wanted) }
+  decreases words.size
   claim are_ascending(result)
   claim every number: Int {
     if inquiry.goal(number) is some(goal) and goal.slot != nowhere {
-      add_up(result, number, goal, terms)
+      add_up(result, number, goal, words)
     }
   }
 
-  if terms.is_empty() { return [] }
-  if terms.size == 1 { return having(inquiry, terms[0]) }
+  if words.is_empty() { return [] }
+  if words.size == 1 { return having(inquiry, words[0]) }
 
-  half = terms.size / 2
-  (left, right) = (having_any(inquiry, terms[..half]), having_any(inquiry, terms[half..]))
+  half = words.size / 2
+  (left, right) = (having_any(inquiry, words[..half]), having_any(inquiry, words[half..]))
   all = united(left, right)
   prove every number: Int {
     if inquiry.goal(number) is some(goal) and goal.slot != nowhere {
-      add_up(all, number, goal, terms[..half] + terms[half..])
+      add_up(all, number, goal, words[..half] + words[half..])
     }
   } by {
     if inquiry.goal(number) is some(goal) and goal.slot != nowhere {
-      the_halves_add_up(goal, number, left, terms[..half], right, terms[half..], all)
+      the_halves_add_up(goal, number, left, words[..half], right, words[half..], all)
     }
   }
 

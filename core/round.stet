@@ -40,9 +40,7 @@ pub simd fn Survey.best_after(self, after: Hit?, count: Size) -> (List<Hit>, Int
   require count > 0
   claim @inquiry.has_next(result.0, after, count)
 
-  if @inquiry.scorer.terms.any(wanted => wanted.is_required and wanted.term is none) {
-    return ([], 0)
-  }
+  if @inquiry.words.any(wanted => wanted.is_required and wanted.term is none) { return ([], 0) }
 
   // The best district usually gives a floor that spares most of the others from being sorted.
   var shortlist = Shortlist.new(@inquiry, after, count), sifted = Sifted {}
@@ -188,11 +186,11 @@ inline fn Survey.groups_in_order(self, threshold: F32) -> List<Rank> {
       if @inquiry.goal(number) is some(goal)
           and goal.slot != nowhere
           and goal.index() / row_size == at
-          and goal.reaches(threshold, @inquiry.scorer) {
+          and goal.reaches(threshold, @inquiry.words) {
         k = goal.index() % row_size
         estimate = if @rare.has(number) { with_rare[k] } else { row[k] }
         estimate >= least
-          and goal.is_met(estimate, goal.needed(@inquiry.scorer))
+          and goal.is_met(estimate, goal.needed(@inquiry.words))
           and (@rare.has(number) or not @needs_a_rare_term)
       }
     } by {

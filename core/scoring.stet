@@ -1,4 +1,7 @@
-// Scores an item for a query.
+// A checked query, and the hit that it gives an item. text_scorer.stet works out the text's part.
+//
+// From here inward, a "term" is only ever a word's id, and what a caller calls a query's term is a
+// clause.
 
 part lemmas/scoring
 
@@ -6,67 +9,26 @@ import ./falloff { Closeness, Falloff }
 import ./entry { Entry, TermId, Weight, Weights }
 import ./geometry { Area, Distance, Position, distance_beyond }
 
-// One of a query's words. Its id is none if no item has the word.
-pub data Wanted { term: TermId?, weight: Weight, is_required: Bool }
-
-// One of a query's terms, which any one of its choices meets.
-pub type Clause { pub readonly choices: List<Choice>, pub readonly is_required: Bool }
-
+// One of a clause's words. Its id is none if no result can have the word.
 pub data Choice { term: TermId?, weight: Weight }
 
-pub fn Clause.new(take choices: List<Choice>, is_required: Bool) -> Clause {
-  claim identical(result.choices, choices) and result.is_required == is_required
-
-  Clause { choices, is_required }
-}
+// What a QueryTerm becomes. Any one of its choices meets it.
+pub data Clause { choices: List<Choice>, is_required: Bool }
 
 // A query that has been checked, and whose words have been looked up.
-pub type Scorer {
-  pub origin: Position,
-  pub readonly clauses: List<Clause>,
-  // Every clause's choices, one after another. Estimates add all of these up, which is never less
-  // than adding each clause's best.
-  pub readonly terms: List<Wanted>,
-  // Some clause has several choices, or none.
-  pub readonly has_lists: Bool,
-  pub falloff: Falloff,
-  pub distance_weight: Weight,
-  pub distance_limit: Distance? = none,
-  pub excluded: Set<TermId> = Set(),
-  pub minimum: Int = 0,
-  pub walking_radius: Distance = 0.0,
-}
-  claim identical(@terms, terms_in(@clauses))
-  claim @has_lists or every clause in @clauses { clause.choices.size == 1 }
-
-pub fn Scorer.new(
+pub data Scorer {
   origin: Position,
-  take clauses: List<Clause>,
+  clauses: List<Clause>,
   falloff: Falloff,
   distance_weight: Weight,
-) -> Scorer {
-  claim identical(result.origin, origin) and identical(result.clauses, clauses)
-  claim identical(result.falloff, falloff) and identical(result.distance_weight, distance_weight)
-
-  var terms = List<Wanted>()
-  terms.reserve(clauses.size)
-  for done, clause in clauses {
-    for at, choice in clause.choices {
-      invariant identical(terms, terms_in(clauses[..done]) + clause.terms()[..at])
-
-      terms.push(clause.wanted_for(choice))
-    }
-  }
-
-  has_lists = clauses.any(clause => clause.choices.size != 1)
-  Scorer { origin, clauses, terms, has_lists, falloff, distance_weight }
+  distance_limit: Distance? = none,
+  excluded: Set<TermId> = Set(),
+  minimum: Int = 0,
+  walking_radius: Distance = 0.0,
 }
 
-// A word is only required if nothing else can meet its clause.
-pub inline fn Clause.wanted_for(self, choice: Choice) -> Wanted {
-  is_required = @is_required and @choices.size == 1
-  Wanted { term: choice.term, weight: choice.weight, is_required }
-}
+// Says whether some clause has several choices, or none.
+pub fn Scorer.has_lists(self) -> Bool { @clauses.any(clause => clause.choices.size != 1) }
 
 // How well an item matches a query.
 pub data Hit {
@@ -122,8 +84,6 @@ pub inline fn Scorer.reaches(self, area: Area) -> Bool {
 
 pub fn Choice.weight_in(self, weights: Weights) -> Weight? { try weights.get(try @term) }
 
-pub fn Wanted.weight_in(self, weights: Weights) -> Weight? { try weights.get(try @term) }
-
 // The order of results, as the claims state it.
 pub spec fn Hit.is_no_worse_than(self, other: Hit) -> Bool {
   @score > other.score
@@ -168,15 +128,9 @@ pub spec fn Scorer.hit(self, entry: Entry) -> Hit? {
     hit.is_ordered() and 0.0 <= hit.text_score <= 1e59 and 0.0 <= hit.distance_score <= 2e20
   }
 
-  // This is why a search may estimate it by its words alone.
-  claim if result is some(hit) {
-    has_required(@terms, entry.weights)
-      and hit.text_score <= weighted_sum(@terms, entry.weights) <= 1e59
-  }
-
   proof {
     geometry.distance_to_a_point(entry.position, @origin)
-    the_terms_allow_for_their_clauses(@clauses, entry.weights)
+    a_sum_of_best_is_bounded(@clauses, entry.weights)
   }
 
   if not @accepts(entry) { return none }
@@ -227,29 +181,6 @@ pub spec fn best_product(choices: [Choice], weights: Weights) -> F64 {
 pub spec fn sum_of_best(clauses: [Clause], weights: Weights) -> F64 {
   last = clauses.last() else return 0.0
   sum_of_best(clauses[..clauses.size - 1], weights) + best_product(last.choices, weights)
-}
-
-pub spec fn Clause.terms(self) -> [Wanted] { @choices.map(choice => @wanted_for(choice)) }
-
-pub spec fn terms_in(clauses: [Clause]) -> [Wanted] {
-  last = clauses.last() else return []
-  terms_in(clauses[..clauses.size - 1]) + last.terms()
-}
-
-pub spec fn has_required(terms: [Wanted], weights: Weights) -> Bool {
-  every wanted in terms {
-    if wanted.is_required { wanted.term is some(term) and weights.has(term) }
-  }
-}
-
-pub spec fn weighted_sum(terms: [Wanted], weights: Weights) -> F64 {
-  last = terms.last() else return 0.0
-  earlier = weighted_sum(terms[..terms.size - 1], weights)
-  if last.term is some(term) and weights.get(term) is some(weight) {
-    earlier + last.weight * weight
-  } else {
-    earlier
-  }
 }
 
 // Whatever is nearer and has no less text score, scores no less.

@@ -5,15 +5,15 @@ const bakery: TermId = 1
 
 // Looks for a bakery, which should preferably be open late.
 fn late_bakery() -> Scorer {
-  Scorer.new(
-    Position { x: 0.0, y: 0.0 },
-    [
-      Clause.new([Choice { term: late, weight: 2.0 }], is_required: false),
-      Clause.new([Choice { term: bakery, weight: 1.0 }], is_required: true),
+  Scorer {
+    origin: Position { x: 0.0, y: 0.0 },
+    clauses: [
+      Clause { choices: [Choice { term: late, weight: 2.0 }], is_required: false },
+      Clause { choices: [Choice { term: bakery, weight: 1.0 }], is_required: true },
     ],
-    Falloff { curve: :linear, half_distance: 10.0 },
+    falloff: Falloff { curve: :linear, half_distance: 10.0 },
     distance_weight: 4.0,
-  )
+  }
 }
 
 fn rated(id: Int, x: F64, y: F64, terms: [(TermId, Weight)]) -> Hit? {

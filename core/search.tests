@@ -23,12 +23,12 @@ fn town(spacing: F64, weight: Weight = 1.0) -> (Root, Store) {
 }
 
 fn from_the_corner(term: TermId, is_required: Bool) -> Scorer {
-  Scorer.new(
-    Position { x: 0.0, y: 0.0 },
-    [Clause.new([Choice { term, weight: 1.0 }], is_required)],
-    Falloff { curve: :reciprocal, half_distance: 5.0 },
+  Scorer {
+    origin: Position { x: 0.0, y: 0.0 },
+    clauses: [Clause { choices: [Choice { term, weight: 1.0 }], is_required }],
+    falloff: Falloff { curve: :reciprocal, half_distance: 5.0 },
     distance_weight: 1.0,
-  )
+  }
 }
 
 fn ids(hits: [Hit]) -> List<Int> { hits.map(hit => hit.id) }

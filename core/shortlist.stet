@@ -262,7 +262,7 @@ fn Shortlist.probe(edit self, inquiry: Inquiry) {
       the_ends_of_the_scale(goal.scale())
       the_parts_are_enough(inquiry, goal)
       a_sum_loses_little(ungraded, each.rest, goal.scale())
-      prove goal.is_met(ungraded + each.rest, goal.needed(inquiry.scorer))
+      prove goal.is_met(ungraded + each.rest, goal.needed(inquiry.words))
       prove @rules_out(inquiry, inquiry.number_at(each.district, each.place))
         or ungraded + each.rest >= @best.threshold
     }
@@ -390,7 +390,7 @@ inline fn sift_by_grades(inquiry: Inquiry, row: [Candidate], threshold: F32) -> 
     (number != nobody or not has_bit(result.0, k))
       and if inquiry.goal(number) is some(goal) {
         goal.is_met(result.1[k], goal.nearness())
-          and (has_bit(result.0, k) or not goal.reaches(threshold, inquiry.scorer))
+          and (has_bit(result.0, k) or not goal.reaches(threshold, inquiry.words))
       }
   }
 
@@ -491,7 +491,7 @@ inline fn Shortlist.score_one(edit self, inquiry: Inquiry, at: Int) {
   proof if inquiry.goal(number) is some(goal) {
     a_threshold_is_safe(self, inquiry)
     a_sum_loses_little(text, nearness, goal.scale())
-    prove goal.is_met(text + nearness, goal.needed(inquiry.scorer))
+    prove goal.is_met(text + nearness, goal.needed(inquiry.words))
     prove @rules_out(inquiry, number) or text + nearness >= @best.threshold
   }
 
@@ -505,18 +505,20 @@ inline fn Shortlist.score_one(edit self, inquiry: Inquiry, at: Int) {
 // Whatever isn't ruled out has estimates that reach the threshold.
 pub proof fn a_threshold_is_safe(shortlist: Shortlist, inquiry: Inquiry) {
   require identical(shortlist.best.estimator, inquiry.estimator)
-  claim shortlist.best.threshold <= 0.0 or inquiry.scorer.terms.size < 1 << 21
+  claim shortlist.best.threshold <= 0.0 or inquiry.words.size < 1 << 21
   claim every number: Int {
     if inquiry.goal(number) is some(goal) {
-      shortlist.rules_out(inquiry, number) or goal.reaches(shortlist.best.threshold, inquiry.scorer)
+      shortlist.rules_out(inquiry, number) or goal.reaches(shortlist.best.threshold, inquiry.words)
     }
   } by {
     if inquiry.goal(number) is some(goal) and not shortlist.rules_out(inquiry, number) {
-      what_beats_the_floor_reaches_its_threshold(goal, inquiry.scorer, shortlist.best.floor.score)
+      what_beats_the_floor_reaches_its_threshold(
+        goal, inquiry.scorer, inquiry.words, shortlist.best.floor.score,
+      )
     }
   }
 
-  if inquiry.scorer.terms.size >= 1 << 21 {
-    a_huge_query_has_no_threshold(inquiry.scorer, shortlist.best.floor.score)
+  if inquiry.words.size >= 1 << 21 {
+    a_huge_query_has_no_threshold(inquiry.scorer, inquiry.words.size, shortlist.best.floor.score)
   }
 }

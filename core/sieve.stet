@@ -44,7 +44,7 @@ internal inline fn Sifted.sift(
         and goal.index() == index
         and inquiry.has_no_rare_term(goal)
         and goal.is_met(nearness, goal.nearness())
-        and goal.reaches(threshold, inquiry.scorer) {
+        and goal.reaches(threshold, inquiry.words) {
       @keeps(goal.place())
         and goal.is_met(@text_estimates[goal.place() / leaf_size], points_of(inquiry.leads, goal))
     }
@@ -57,7 +57,7 @@ internal inline fn Sifted.sift(
         and goal.index() == index
         and inquiry.has_no_rare_term(goal)
         and goal.is_met(nearness, goal.nearness())
-        and goal.reaches(threshold, inquiry.scorer) {
+        and goal.reaches(threshold, inquiry.words) {
       passes(inquiry.leads, inquiry.root.districts[index], goal.place(), nearness, threshold)
         and goal.is_met(
           total_of(

@@ -30,7 +30,7 @@ pub spec fn TextScorer.is_for(self, scorer: Scorer) -> Bool {
 pub fn TextScorer.new(scorer: Scorer) -> TextScorer {
   claim result.is_for(scorer)
 
-  TextScorer { has_lists: scorer.has_lists, concordance: Concordance.of(scorer) }
+  TextScorer { has_lists: scorer.has_lists(), concordance: Concordance.of(scorer) }
 }
 
 // Returns none if the item's words keep it from being a result.

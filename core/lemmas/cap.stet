@@ -162,14 +162,14 @@ proof fn a_choice_is_no_more(
   goal = inquiry.goal(number) else return
   weight = choice.weight_in(goal.entry.weights) else return
   a_choice_is_summarized(inquiry, number, clause, at, part.leads)
-  if not is_common(inquiry.root, clause.wanted_for(choice)) {
+  if not is_common(inquiry.root, Wanted.of(clause, choice)) {
     a_posting_bounds_its_product(inquiry.root, choice, number, weight, part.rare, best)
     return
   }
 
   district = inquiry.root.districts[goal.index()]
   lead = part.leads.first_where(
-    each => identical(each.wanted, clause.wanted_for(choice)) and each.serves(goal, district)
+    each => identical(each.wanted, Wanted.of(clause, choice)) and each.serves(goal, district)
   ) else return
   top = lead.top_of(district, goal.index(), leaf)
   a_lead_bounds_its_product(lead, choice, top, weight, best)

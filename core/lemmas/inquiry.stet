@@ -1,12 +1,12 @@
 part of inquiry
 
 // There's a lead for each of the common terms, in their order.
-spec fn are_for(leads: [Lead], root: Root, terms: [Wanted]) -> Bool {
-  identical(terms_of(leads), terms.filter(wanted => is_common(root, wanted)))
+spec fn are_for(leads: [Lead], root: Root, words: [Wanted]) -> Bool {
+  identical(words_of(leads), words.filter(wanted => is_common(root, wanted)))
     and every lead in leads { lead.is_in(root) }
 }
 
-spec fn terms_of(leads: [Lead]) -> [Wanted] { leads.map(lead => lead.wanted) }
+spec fn words_of(leads: [Lead]) -> [Wanted] { leads.map(lead => lead.wanted) }
 
 proof fn a_goal_is_housed(inquiry: Inquiry, number: Int) {
   claim if inquiry.goal(number) is some(goal) and goal.slot != nowhere {
@@ -18,26 +18,26 @@ proof fn a_goal_is_housed(inquiry: Inquiry, number: Int) {
   prove every at, lead in inquiry.leads {
     lead.serves(goal, inquiry.root.districts[goal.index()])
   } by {
-    prove identical(terms_of(inquiry.leads)[at], lead.wanted)
+    prove identical(words_of(inquiry.leads)[at], lead.wanted)
     a_lead_serves_every_goal(lead, inquiry.root, inquiry.scorer, number)
   }
 }
 
-proof fn each_term_counts_once(root: Root, terms: [Wanted], goal: Goal) {
-  spec rare = terms.filter(wanted => is_rare(root, wanted))
-  claim goal.points_in(terms)
-    <= goal.points_in(terms.filter(wanted => is_common(root, wanted))) + goal.points_in(rare)
-  claim if every wanted in terms {
+proof fn each_word_counts_once(root: Root, words: [Wanted], goal: Goal) {
+  spec rare = words.filter(wanted => is_rare(root, wanted))
+  claim goal.points_in(words)
+    <= goal.points_in(words.filter(wanted => is_common(root, wanted))) + goal.points_in(rare)
+  claim if every wanted in words {
     if is_rare(root, wanted) { goal.lacks(wanted) }
   } {
     goal.points_in(rare) <= 0
   }
 
-  if terms.size > 0 { each_term_counts_once(root, terms[..terms.size - 1], goal) }
+  if words.size > 0 { each_word_counts_once(root, words[..words.size - 1], goal) }
 }
 
-proof fn leads_count_as_their_terms(leads: [Lead], goal: Goal) {
-  claim points_of(leads, goal) == goal.points_in(terms_of(leads))
+proof fn leads_count_as_their_words(leads: [Lead], goal: Goal) {
+  claim points_of(leads, goal) == goal.points_in(words_of(leads))
 }
 
 // The bound of the first `count` leads, at these levels.
@@ -57,16 +57,16 @@ proof fn a_text_bound_is_no_lower(leads: [Lead], tops: [Level], count: Int, goal
   require every at, lead in leads { lead.allows_for(goal, tops[at]) }
   decreases count
   claim 0.0
-    <= weighted_sum(terms_of(leads)[..count], goal.entry.weights)
+    <= weighted_sum(words_of(leads)[..count], goal.entry.weights)
     <= text_bound(leads, tops, count)
     <= 1e59
 
   if count == 0 { return }
   a_text_bound_is_no_lower(leads, tops, count - 1, goal)
   lead = leads[count - 1]
-  prove identical(terms_of(leads)[..count][..count - 1], terms_of(leads)[..count - 1])
+  prove identical(words_of(leads)[..count][..count - 1], words_of(leads)[..count - 1])
   sum_rises(
-    weighted_sum(terms_of(leads)[..count - 1], goal.entry.weights),
+    weighted_sum(words_of(leads)[..count - 1], goal.entry.weights),
     text_bound(leads, tops, count - 1),
     lead.wanted.weight,
     lead.wanted.weight_in(goal.entry.weights) else 0.0,
@@ -74,18 +74,18 @@ proof fn a_text_bound_is_no_lower(leads: [Lead], tops: [Level], count: Int, goal
   )
 }
 
-proof fn only_the_common_terms_count(root: Root, terms: [Wanted], goal: Goal) {
-  spec common = terms.filter(wanted => is_common(root, wanted))
+proof fn only_the_common_words_count(root: Root, words: [Wanted], goal: Goal) {
+  spec common = words.filter(wanted => is_common(root, wanted))
 
-  require every wanted in terms {
+  require every wanted in words {
     if is_rare(root, wanted) { goal.lacks(wanted) }
   }
 
-  claim identical(weighted_sum(terms, goal.entry.weights), weighted_sum(common, goal.entry.weights))
+  claim identical(weighted_sum(words, goal.entry.weights), weighted_sum(common, goal.entry.weights))
 
-  last = terms.last() else return
-  earlier = terms[..terms.size - 1]
-  only_the_common_terms_count(root, earlier, goal)
+  last = words.last() else return
+  earlier = words[..words.size - 1]
+  only_the_common_words_count(root, earlier, goal)
   prove identical(
     earlier.filter(wanted => is_common(root, wanted)),
     common[..common.size - Int(is_common(root, last))],
@@ -106,9 +106,9 @@ proof fn a_bound_is_no_lower(inquiry: Inquiry, number: Int, tops: [Level]) {
     return
   }
 
-  only_the_common_terms_count(inquiry.root, inquiry.scorer.terms, goal)
+  only_the_common_words_count(inquiry.root, inquiry.words, goal)
   a_text_bound_is_no_lower(inquiry.leads, tops, tops.size, goal)
-  prove identical(terms_of(inquiry.leads)[..tops.size], terms_of(inquiry.leads))
+  prove identical(words_of(inquiry.leads)[..tops.size], words_of(inquiry.leads))
 }
 
 proof fn an_area_scores_no_less(inquiry: Inquiry, number: Int, area: Area, text: F64) {

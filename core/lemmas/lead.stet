@@ -10,9 +10,9 @@ pub spec fn Lead.is_in(self, root: Root) -> Bool {
 
 pub spec fn are_leads_of(leads: [Lead], root: Root, clause: Clause) -> Bool {
   every choice in clause.choices {
-    if is_common(root, clause.wanted_for(choice)) {
+    if is_common(root, Wanted.of(clause, choice)) {
       any lead in leads {
-        identical(lead.wanted, clause.wanted_for(choice)) and lead.is_in(root)
+        identical(lead.wanted, Wanted.of(clause, choice)) and lead.is_in(root)
       }
     }
   }
@@ -32,7 +32,7 @@ proof fn a_level_allows_for(lead: Lead, goal: Goal, top: Level) {
     ceiling_of(top),
     lead.wanted.weight_in(goal.entry.weights) else 0.0,
   )
-  a_close_part_is_worth_its_term(goal, lead.wanted, lead.estimate(top))
+  a_close_part_is_worth_its_word(goal, lead.wanted, lead.estimate(top))
 }
 
 proof fn a_grade_allows_for(lead: Lead, goal: Goal, grade: Grade) {
@@ -45,7 +45,7 @@ proof fn a_grade_allows_for(lead: Lead, goal: Goal, grade: Grade) {
   weight = lead.wanted.weight_in(goal.entry.weights) else 0.0
   a_part_of_the_ceiling(lead.ceiling, lead.heaviest, grade, weight)
   a_product_is_close(lead.weight, lead.ceiling * part_of_heaviest(grade), weight)
-  a_close_part_is_worth_its_term(goal, lead.wanted, lead.estimate_by_grade(grade))
+  a_close_part_is_worth_its_word(goal, lead.wanted, lead.estimate_by_grade(grade))
 }
 
 proof fn a_part_of_the_ceiling(ceiling: F32, heaviest: Weight, grade: Grade, weight: Weight) {

@@ -30,7 +30,7 @@ proof fn a_link_is_high_enough(survey: Survey, at: Int, index: Int) {
     rest = survey.estimates[index / row_size][index % row_size]
     goal.is_met(link.estimate, inquiry.rare_points(goal))
       and goal.is_met(survey.nearness[index / row_size][index % row_size], goal.nearness())
-      and goal.is_met(link.estimate + rest, goal.needed(inquiry.scorer))
+      and goal.is_met(link.estimate + rest, goal.needed(inquiry.words))
   }
 
   goal = inquiry.goal(number) else return
@@ -123,7 +123,7 @@ spec fn Survey.is_leaf_ranked(
         and goal.is_met(sifted.text_estimates[leaf], points_of(@inquiry.leads, goal)) {
       rank != 0
         and goal.is_met(nearness, goal.nearness())
-        and goal.is_met(estimate_of(rank), goal.needed(@inquiry.scorer))
+        and goal.is_met(estimate_of(rank), goal.needed(@inquiry.words))
     }
   }
 }
@@ -160,7 +160,7 @@ proof fn a_leaf_is_ranked(
         and inquiry.goal(number) is some(goal)
         and goal.place() / leaf_size == leaf
         and goal.is_met(sifted.text_estimates[leaf], points_of(inquiry.leads, goal)) {
-      goal.is_met(estimate, goal.needed(inquiry.scorer))
+      goal.is_met(estimate, goal.needed(inquiry.words))
     }
   } by {
     if inquiry.goal(number) is some(goal) {

@@ -82,20 +82,20 @@ spec fn account_for(
   is_any_required: Bool,
   number: Int,
   goal: Goal,
-  terms: [Wanted],
+  words: [Wanted],
 ) -> Bool {
   (every each in matches {
-    if each.number == number { goal.is_met(each.estimate, goal.points_in(terms)) }
+    if each.number == number { goal.is_met(each.estimate, goal.points_in(words)) }
   })
     and (has_match(matches, number)
-      or (not is_any_required and every wanted in terms { goal.lacks(wanted) }))
+      or (not is_any_required and every wanted in words { goal.lacks(wanted) }))
 }
 
 // The same where none is required, with a rounding to spare for the sum that takes the match in.
-spec fn add_up(matches: [Match], number: Int, goal: Goal, terms: [Wanted]) -> Bool {
+spec fn add_up(matches: [Match], number: Int, goal: Goal, words: [Wanted]) -> Bool {
   (every each in matches {
-    if each.number == number { goal.is_met(each.estimate, goal.points_in(terms) + rounding) }
-  }) and (has_match(matches, number) or every wanted in terms { goal.lacks(wanted) })
+    if each.number == number { goal.is_met(each.estimate, goal.points_in(words) + rounding) }
+  }) and (has_match(matches, number) or every wanted in words { goal.lacks(wanted) })
 }
 
 proof fn one_term_adds_up(
@@ -125,34 +125,34 @@ proof fn one_term_adds_up(
   weight = wanted.weight_in(goal.entry.weights) else return
   at = postings.find_where(each => each.number() == number and reaches(each.level, weight))
     else return
-  a_posting_is_worth_its_term(goal, wanted, postings[at], weight)
+  a_posting_is_worth_its_word(goal, wanted, postings[at], weight)
 }
 
-proof fn a_posting_is_worth_its_term(goal: Goal, wanted: Wanted, posting: Posting, weight: Weight) {
+proof fn a_posting_is_worth_its_word(goal: Goal, wanted: Wanted, posting: Posting, weight: Weight) {
   require identical(wanted.weight_in(goal.entry.weights), some(weight)),
     reaches(posting.level, weight)
   claim goal.is_met(estimate_for(posting, wanted.weight), goal.points_for(wanted) + rounding)
 
   a_product_is_close(wanted.weight, ceiling_of(posting.level), weight)
-  a_close_part_is_worth_its_term(goal, wanted, estimate_for(posting, wanted.weight))
+  a_close_part_is_worth_its_word(goal, wanted, estimate_for(posting, wanted.weight))
 }
 
 proof fn the_halves_add_up(
   goal: Goal,
   number: Int,
   left: [Match],
-  left_terms: [Wanted],
+  left_words: [Wanted],
   right: [Match],
-  right_terms: [Wanted],
+  right_words: [Wanted],
   all: [Match],
 ) {
-  require add_up(left, number, goal, left_terms), add_up(right, number, goal, right_terms)
+  require add_up(left, number, goal, left_words), add_up(right, number, goal, right_words)
   require every each in all { unites(each, left, right) }
   require every our in left { has_match(all, our.number) }
   require every their in right { has_match(all, their.number) }
-  claim add_up(all, number, goal, left_terms + right_terms)
+  claim add_up(all, number, goal, left_words + right_words)
 
-  (ours, theirs) = (goal.points_in(left_terms), goal.points_in(right_terms))
+  (ours, theirs) = (goal.points_in(left_words), goal.points_in(right_words))
 
   // A half that has no match for the item owes it no points.
   prove (has_match(left, number) or ours <= 0) and (has_match(right, number) or theirs <= 0)
@@ -202,17 +202,16 @@ proof fn a_united_estimate_is_enough(
   }
 }
 
-proof fn another_term_is_accounted_for(
+proof fn another_word_is_accounted_for(
   inquiry: Inquiry,
   number: Int,
-  terms: [Wanted],
+  words: [Wanted],
   wanted: Wanted,
   postings: [Posting],
   before: [Match],
   after: [Match],
 ) {
-  require is_rare(inquiry.root, wanted),
-    any each in inquiry.scorer.terms { identical(each, wanted) }
+  require is_rare(inquiry.root, wanted), any each in inquiry.words { identical(each, wanted) }
   require wanted.term is some(term)
     and term < inquiry.root.postings.size
     and postings == inquiry.root.postings[term]
@@ -225,21 +224,21 @@ proof fn another_term_is_accounted_for(
 
   claim if inquiry.goal(number) is some(goal)
       and goal.slot != nowhere
-      and account_for(before, true, number, goal, terms) {
-    account_for(after, true, number, goal, terms + [wanted])
+      and account_for(before, true, number, goal, words) {
+    account_for(after, true, number, goal, words + [wanted])
   }
 
   goal = inquiry.goal(number) else return
-  if goal.slot == nowhere or not account_for(before, true, number, goal, terms) { return }
+  if goal.slot == nowhere or not account_for(before, true, number, goal, words) { return }
 
   term = wanted.term else return
   prove inquiry.root.summarizes(number, term)
   prove every each in after {
     if each.number == number {
-      goal.is_met(each.estimate, goal.points_in(terms) + goal.points_for(wanted))
+      goal.is_met(each.estimate, goal.points_in(words) + goal.points_for(wanted))
     }
   } by {
-    a_merged_estimate_is_enough(goal, each, before, postings, wanted, goal.points_in(terms))
+    a_merged_estimate_is_enough(goal, each, before, postings, wanted, goal.points_in(words))
   }
 }
 
@@ -270,16 +269,16 @@ proof fn a_merged_estimate_is_enough(
     each => each.number() == merged.number and reaches(each.level, weight)
   ) else return
   part = estimate_for(their, wanted.weight)
-  a_posting_is_worth_its_term(goal, wanted, their, weight)
+  a_posting_is_worth_its_word(goal, wanted, their, weight)
   if our is some(found) {
     a_sum_loses_little(found.estimate, part, goal.scale())
     a_higher_estimate_is_worth_more(found.estimate + part, merged.estimate, goal.scale())
   }
 }
 
-proof fn any_order_has_the_same_points(goal: Goal, terms: [Wanted], others: [Wanted]) {
-  require is_permutation(terms, others)
-  claim goal.points_in(terms) == goal.points_in(others)
+proof fn any_order_has_the_same_points(goal: Goal, words: [Wanted], others: [Wanted]) {
+  require is_permutation(words, others)
+  claim goal.points_in(words) == goal.points_in(others)
 }
 
 // Each district's chain has just its own links, and its best estimate is no less than theirs.

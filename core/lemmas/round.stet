@@ -61,7 +61,7 @@ spec fn Survey.has_visited(
 spec fn Survey.is_ranked(self, number: Int, rank: Rank) -> Bool {
   @group_of(number) == group_in(rank)
     and @inquiry.goal(number) is some(goal)
-    and goal.is_met(estimate_of(rank), goal.needed(@inquiry.scorer))
+    and goal.is_met(estimate_of(rank), goal.needed(@inquiry.words))
 }
 
 // Each item in the first rows of districts that could reach the threshold has its group's rank
@@ -71,7 +71,7 @@ spec fn Survey.has_ranked(self, order: [Rank], threshold: F32, row_count: Int) -
     if @inquiry.goal(number) is some(goal)
         and goal.slot != nowhere
         and goal.index() / row_size < row_count
-        and goal.reaches(threshold, @inquiry.scorer) {
+        and goal.reaches(threshold, @inquiry.words) {
       any rank in order { @is_ranked(number, rank) }
     }
   }
@@ -109,7 +109,7 @@ proof fn a_group_is_high_enough(survey: Survey, number: Int) {
     with_rare = estimate + survey.rare.best_estimates[goal.index()]
     goal.is_met(
       if survey.rare.has(number) { with_rare } else { estimate },
-      goal.needed(survey.inquiry.scorer),
+      goal.needed(survey.inquiry.words),
     )
   }
 

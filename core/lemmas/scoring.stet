@@ -1,41 +1,14 @@
 part of scoring
 
-pub proof fn a_weighted_sum_is_bounded(terms: [Wanted], weights: Weights) {
-  claim 0.0 <= weighted_sum(terms, weights) <= 1e59
-
-  last = terms.last() else return
-  earlier = terms[..terms.size - 1]
-  a_weighted_sum_is_bounded(earlier, weights)
-  if last.weight_in(weights) is some(weight) {
-    sum = weighted_sum(earlier, weights)
-    sum_rises(sum, sum, last.weight, weight, weight)
-  }
-}
-
-proof fn the_terms_allow_for_their_clauses(clauses: [Clause], weights: Weights) {
-  claim 0.0 <= sum_of_best(clauses, weights) <= weighted_sum(terms_in(clauses), weights) <= 1e59
-  claim if meets_required(clauses, weights) { has_required(terms_in(clauses), weights) }
+proof fn a_sum_of_best_is_bounded(clauses: [Clause], weights: Weights) {
+  claim 0.0 <= sum_of_best(clauses, weights) <= 1e59
 
   last = clauses.last() else return
   earlier = clauses[..clauses.size - 1]
-  the_terms_allow_for_their_clauses(earlier, weights)
-  a_sum_is_no_less_than_its_best(
-    sum_of_best(earlier, weights),
-    terms_in(earlier),
-    last,
-    last.choices.size,
-    weights,
-  )
-}
-
-pub proof fn every_choice_is_a_term(clauses: [Clause], nth: Int, at: Int) {
-  require 0 <= nth < clauses.size, 0 <= at < clauses[nth].choices.size
-  claim any wanted in terms_in(clauses) {
-    identical(wanted, clauses[nth].wanted_for(clauses[nth].choices[at]))
-  }
-
-  earlier = clauses[..clauses.size - 1]
-  if nth < earlier.size { every_choice_is_a_term(earlier, nth, at) }
+  a_sum_of_best_is_bounded(earlier, weights)
+  the_best_is_the_largest(last.choices, weights)
+  (sum, best) = (sum_of_best(earlier, weights), best_product(last.choices, weights))
+  more_sums_to_more(sum, sum, best, best)
 }
 
 pub proof fn a_single_choice_adds_its_product(clauses: [Clause], nth: Int, weights: Weights) {
@@ -93,42 +66,10 @@ proof fn a_sum_is_never_minus_zero(clauses: [Clause], weights: Weights) {
   the_best_is_the_largest(last.choices, weights)
 }
 
-proof fn a_sum_is_no_less_than_its_best(
-  sum: F64,
-  earlier: [Wanted],
-  clause: Clause,
-  count: Int,
-  weights: Weights,
-) {
-  spec best = best_product(clause.choices[..count], weights)
-
-  require 0 <= count <= clause.choices.size, 0.0 <= sum <= weighted_sum(earlier, weights) <= 1e59
-  decreases count
-
-  claim sum <= sum + best <= weighted_sum(earlier + clause.terms()[..count], weights) <= 1e59
-
-  if count == 0 { return }
-  a_sum_is_no_less_than_its_best(sum, earlier, clause, count - 1, weights)
-  before = earlier + clause.terms()[..count - 1]
-  prove identical((earlier + clause.terms()[..count])[..before.size], before)
-  prove identical(clause.choices[..count][..count - 1], clause.choices[..count - 1])
-  choice = clause.choices[count - 1]
-  if choice.weight_in(weights) is some(weight) {
-    sum_rises(sum, weighted_sum(before, weights), choice.weight, weight, weight)
-    sum_rises(
-      weighted_sum(before, weights),
-      weighted_sum(before, weights),
-      choice.weight,
-      weight,
-      weight,
-    )
-  }
-}
-
 pub proof fn the_best_is_the_largest(choices: [Choice], weights: Weights) {
   spec best = best_product(choices, weights)
 
-  claim is_a_sum(best) and every choice in choices {
+  claim is_a_sum(best) and best <= 2e40 and every choice in choices {
     if choice.weight_in(weights) is some(weight) { choice.weight * weight <= best }
   }
 

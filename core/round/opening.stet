@@ -308,7 +308,7 @@ inline fn Survey.take_items(
       prove goal.is_met(texts[lane], points_of(@inquiry.leads, goal))
         and goal.is_met(nearness, goal.nearness())
       a_sum_loses_little(texts[lane], nearness, goal.scale())
-      prove goal.is_met(texts[lane] + nearness, goal.needed(@inquiry.scorer))
+      prove goal.is_met(texts[lane] + nearness, goal.needed(@inquiry.words))
       prove texts[lane] + nearness >= threshold and has_bit(sifted.lanes[leaf], lane)
     }
   }
