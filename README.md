@@ -180,7 +180,7 @@ they allow for rounding. `stet doc FILE --code` prints a file without its proofs
 
 ## What's proved
 These hold for every index and query. The claims are on the calls in core/index.stet and
-core/search.stet, and their words are defined in nearby.stet.
+core/search.stet, and their words are defined in rules/definitions.stet.
 - `put` and `remove` change just the item with that id, even when they rebuild the index. `remove`
   returns the item exactly as it was put, and `has` and `size` are right.
 - An item or a query is refused exactly when a number is out of range, an item repeats a word, or a
