@@ -56,7 +56,9 @@ pub type Root {
   router: Router,
   // The district that each of the arrivals will join.
   homes: List<Int>,
-  scratch: List<Mention>,
+  // These are only kept so that settling the arrivals needn't allocate.
+  common_mentions: List<CommonMention> = [],
+  rare_mentions: List<RareMention> = [],
 }
 
 pub fn district_of(slot: Slot) -> Int { Int(slot) / capacity }
@@ -101,7 +103,6 @@ pub fn Root.new() -> Root {
     commons: [Common { term: 0, count: 0, heaviest: 0.0, district_tops: List.filled(row_size, 0) }],
     router: Router.new(),
     homes: [],
-    scratch: [],
   }
 }
 
@@ -189,32 +190,28 @@ internal fn Root.settle_arrivals(edit self, store: Store) {
   district_count = @districts.size
   spec first_new = @first_waiting()
   mention_count = @admit_arrivals(store)
-  var mentions = @scratch.take()
-  mentions.grow_to(mention_count + 1, Mention { key: 0, item: 0, weight: 0.0 })
-  spare = @gather(store, edit mentions[..=mention_count])
+  var common = @common_mentions.take(), rare = @rare_mentions.take()
+  common.grow_to(mention_count, CommonMention { column: 0, slot: 0, weight: 0.0 })
+  rare.grow_to(mention_count, RareMention { term: 0, number: 0, weight: 0.0 })
+  (common_count, rare_count) =
+    @gather(store, edit common[..mention_count], edit rare[..mention_count])
 
   prove every number in 0..@slots.size {
     every term: TermId {
       @summarizes(number, term)
-        or @is_mentioned(
-          Number(number),
-          term,
-          mentions[..spare],
-          mentions[spare + 1..=mention_count],
-        )
+        or @is_mentioned(Number(number), term, common[..common_count], rare[..rare_count])
     }
   }
 
-  @add_to_columns(mentions[..spare])
+  @add_to_columns(common[..common_count])
   prove every number in 0..@slots.size {
     every term: TermId {
-      @summarizes(number, term) or any mention in mentions[spare + 1..=mention_count] {
-        mention.key == term and mention.item == number
-      }
+      @summarizes(number, term)
+        or any mention in rare[..rare_count] { mention.term == term and mention.number == number }
     }
   }
 
-  now_common = @add_postings(mentions[spare + 1..=mention_count], proof_only(first_new))
+  now_common = @add_postings(rare[..rare_count], proof_only(first_new))
 
   // Each of the arrivals' terms was in one of the two lists, so now the summaries lack nothing.
   prove every number in 0..@slots.size {
@@ -230,6 +227,6 @@ internal fn Root.settle_arrivals(edit self, store: Store) {
     if @column_of(term) == 0 { @make_common(store, term) }
   }
 
-  @scratch = mentions
+  (@common_mentions, @rare_mentions) = (common, rare)
   if @districts.size > district_count { @drop_thin_columns() }
 }

@@ -138,11 +138,11 @@ spec fn term_count(members: [Member], entries: [Entry?]) -> Int {
 }
 
 // It doesn't understate the weight of the item in its slot.
-spec fn Root.is_for_a_column(self, mention: Mention) -> Bool {
-  mention.key != 0 and mention.item != nowhere and every number, slot in @slots {
+spec fn Root.is_for_a_column(self, mention: CommonMention) -> Bool {
+  mention.column != 0 and mention.slot != nowhere and every number, slot in @slots {
     every term: TermId {
-      if slot == mention.item
-          and column_for(@columns, term) == mention.key
+      if slot == mention.slot
+          and column_for(@columns, term) == mention.column
           and weight_of(@entries, number, term) is some(weight) {
         weight <= mention.weight
       }
@@ -160,17 +160,17 @@ spec fn Root.has_in_column(self, column: u32, slot: Slot) -> Bool {
   }
 }
 
-// They're new items' rare terms, each once, with the newest item first.
-spec fn Root.are_for_postings(self, mentions: [Mention], first_new: Int) -> Bool {
+// They're new items' rare terms, each once, with the oldest item first.
+spec fn Root.are_for_postings(self, mentions: [RareMention], first_new: Int) -> Bool {
   (every mention in mentions {
-    first_new <= mention.item < @slots.size
-      and @slots[mention.item] != nowhere
-      and column_for(@columns, mention.key) == 0
-      and identical(weight_of(@entries, mention.item, mention.key), some(mention.weight))
+    first_new <= mention.number < @slots.size
+      and @slots[mention.number] != nowhere
+      and column_for(@columns, mention.term) == 0
+      and identical(weight_of(@entries, mention.number, mention.term), some(mention.weight))
   })
     and every a in 0..mentions.size {
       every b in 0..a {
-        if mentions[a].key == mentions[b].key { mentions[a].item < mentions[b].item }
+        if mentions[a].term == mentions[b].term { mentions[b].number < mentions[a].number }
       }
     }
 }
@@ -179,16 +179,16 @@ spec fn Root.is_mentioned(
   self,
   number: Number,
   term: TermId,
-  common: [Mention],
-  rare: [Mention],
+  common: [CommonMention],
+  rare: [RareMention],
 ) -> Bool {
   column = column_for(@columns, term)
   weight_of(@entries, number, term) is none
     or if column == 0 {
-      any mention in rare { mention.key == term and mention.item == number }
+      any mention in rare { mention.term == term and mention.number == number }
     } else {
       number < @slots.size
-        and any mention in common { mention.key == column and mention.item == @slots[number] }
+        and any mention in common { mention.column == column and mention.slot == @slots[number] }
     }
 }
 

@@ -17,9 +17,9 @@ pub type Posting { low: u16, high: u16, pub readonly level: Level }
 // whole rows.
 pub data Common { term: TermId, count: Size, heaviest: Weight, district_tops: List<Level> }
 
-// One term of an arriving item. For a common term, `key` is its column and `item` is a slot. For a
-// rare one, they're its id and a number.
-data Mention { key: u32, item: u32, weight: Weight }
+// One of an arriving item's terms, on its way to a column or to a list of postings.
+data CommonMention { column: u32, slot: Slot, weight: Weight }
+data RareMention { term: TermId, number: Number, weight: Weight }
 
 fn Posting.new(number: Number, level: Level) -> Posting {
   claim result.number() == number and result.level == level
@@ -51,81 +51,83 @@ pub fn Root.postings_of(self, term: TermId?) -> [Posting] {
   if term is some(id) { @postings[id] } else { [] }
 }
 
-// Puts the arrivals' common terms at the front of the list, and their rare ones at its back. Each
-// is written to both ends, to save a branch, so there's a spare place between them, which it
-// returns.
-inline fn Root.gather(self, store: Store, edit mentions: [Mention]) -> Size {
+// Lists the arrivals' common terms and their rare ones, and returns how many there are of each.
+// Every term is written to both lists, to save a branch, so each has to have room for them all.
+inline fn Root.gather(
+  self,
+  store: Store,
+  edit common: [CommonMention],
+  edit rare: [RareMention],
+) -> (Size, Size) {
   proved require @is_in_order() and are_stored(@entries, store) and @has_admitted(@arrivals)
-  proved require mentions.size == term_count(@arrivals, @entries) + 1
-  claim result < mentions.size
-  claim every mention in mentions[..result] { @is_for_a_column(mention) }
-  claim @are_for_postings(mentions[result + 1..], @first_waiting())
+  proved require common.size == rare.size == term_count(@arrivals, @entries)
+  claim result.0 <= common.size and result.1 <= rare.size
+  claim every mention in common[..result.0] { @is_for_a_column(mention) }
+  claim @are_for_postings(rare[..result.1], @first_waiting())
   claim every member in @arrivals {
     every term: TermId {
-      @is_mentioned(member.number, term, mentions[..result], mentions[result + 1..])
+      @is_mentioned(member.number, term, common[..result.0], rare[..result.1])
     }
   }
 
-  var front = 0, back = mentions.size - 1
+  var common_count = 0, rare_count = 0
   for nth, member in @arrivals {
-    invariant 0 <= front <= back < mentions.size
-      and back - front == term_count(@arrivals[nth..], @entries)
-
+    invariant 0 <= common_count <= common.size and 0 <= rare_count <= rare.size
     invariant every earlier in @arrivals[..nth] {
       every term: TermId {
-        @is_mentioned(earlier.number, term, mentions[..front], mentions[back + 1..])
+        @is_mentioned(earlier.number, term, common[..common_count], rare[..rare_count])
       }
     }
 
     slot = @slots[member.number]
     (terms, weights) = (store.terms_of(member.number), store.weights_of(member.number))
     for at, term in terms {
-      invariant back - front == terms.size - at + term_count(@arrivals[nth + 1..], @entries)
-      invariant every mention in mentions[..front] { @is_for_a_column(mention) }
-      invariant @are_for_postings(mentions[back + 1..], @first_waiting())
-      invariant every mention in mentions[back + 1..] {
-        mention.item < member.number
-          or (mention.item == member.number and terms[..at].has(mention.key))
+      invariant 0 <= common_count <= common.size and 0 <= rare_count <= rare.size
+      invariant every mention in common[..common_count] { @is_for_a_column(mention) }
+      invariant @are_for_postings(rare[..rare_count], @first_waiting())
+      invariant every mention in rare[..rare_count] {
+        mention.number < member.number
+          or (mention.number == member.number and terms[..at].has(mention.term))
       }
 
       invariant every earlier in @arrivals[..nth] {
         every other: TermId {
-          @is_mentioned(earlier.number, other, mentions[..front], mentions[back + 1..])
+          @is_mentioned(earlier.number, other, common[..common_count], rare[..rare_count])
         }
       }
 
       invariant every other in terms[..at] {
-        @is_mentioned(member.number, other, mentions[..front], mentions[back + 1..])
+        @is_mentioned(member.number, other, common[..common_count], rare[..rare_count])
       }
 
       prove identical(weight_of(@entries, member.number, term), some(weights[at]))
       column = @column_of(term)
-      mentions[front] = Mention { key: column, item: slot, weight: weights[at] }
-      mentions[back] = Mention { key: term, item: member.number, weight: weights[at] }
+      common[common_count] = CommonMention { column, slot, weight: weights[at] }
+      rare[rare_count] = RareMention { term, number: member.number, weight: weights[at] }
       @postings.prefetch(term)
-      front += Int(column != 0)
-      back -= Int(column == 0)
+      common_count += Int(column != 0)
+      rare_count += Int(column == 0)
     }
   }
 
-  front
+  (common_count, rare_count)
 }
 
-fn Root.add_to_columns(edit self, mentions: [Mention]) {
+fn Root.add_to_columns(edit self, mentions: [CommonMention]) {
   proved require @is_in_order() and every mention in mentions { @is_for_a_column(mention) }
   claim @is_in_order() and @keeps_summaries_of(old self)
-  claim every mention in mentions { @has_in_column(mention.key, mention.item) }
+  claim every mention in mentions { @has_in_column(mention.column, mention.slot) }
 
   for at, mention in mentions {
     later = mentions[min(at + lookahead, mentions.size - 1)]
-    @districts[district_of(later.item)].columns[later.key].prefetch(place_of(later.item))
-    @commons[later.key].district_tops.prefetch(district_of(later.item))
-    @add_to_column(mention.key, mention.item, mention.weight)
+    @districts[district_of(later.slot)].columns[later.column].prefetch(place_of(later.slot))
+    @commons[later.column].district_tops.prefetch(district_of(later.slot))
+    @add_to_column(mention.column, mention.slot, mention.weight)
   }
 }
 
 inline fn Root.add_to_column(edit self, column: u32, slot: Slot, weight: Weight) {
-  proved require @is_in_order() and @is_for_a_column(Mention { key: column, item: slot, weight })
+  proved require @is_in_order() and @is_for_a_column(CommonMention { column, slot, weight })
   claim @is_in_order() and @keeps_summaries_of(old self) and @has_in_column(column, slot)
 
   level = level_of(weight)
@@ -146,31 +148,34 @@ inline fn Root.add_to_column(edit self, column: u32, slot: Slot, weight: Weight)
   prove have_the_same_places(old @districts, @districts)
 }
 
-// Takes the mentions with the newest first, and returns the terms that have become common. One
-// may be there more than once.
-fn Root.add_postings(edit self, mentions: [Mention], first_new: ProofOnly<Int>) -> List<TermId> {
+// Returns the terms that have become common. One may be there more than once.
+fn Root.add_postings(
+  edit self,
+  mentions: [RareMention],
+  first_new: ProofOnly<Int>,
+) -> List<TermId> {
   proved require @is_in_order() and are_below(@postings, first_new) and first_new <= @slots.size
   proved require @are_for_postings(mentions, first_new)
   claim @is_in_order() and are_below(@postings, @slots.size) and @keeps_summaries_of(old self)
-  claim every mention in mentions { @summarizes(mention.item, mention.key) }
+  claim every mention in mentions { @summarizes(mention.number, mention.term) }
 
-  common_count = @common_count()
+  threshold = @common_threshold()
   var now_common = List<TermId>()
-  for at, mention in reverse mentions {
+  for at, mention in mentions {
     invariant are_orderly(@postings, @columns) and are_below(@postings, @slots.size)
     invariant @postings.size == old @postings.size
       and every term, list in @postings { (old @postings)[term].is_prefix_of(list) }
-    invariant every later in mentions[..at] {
-      later.key >= @postings.size
-        or every posting in @postings[later.key] { posting.number() < later.item }
+    invariant every later in mentions[at..] {
+      later.term >= @postings.size
+        or every posting in @postings[later.term] { posting.number() < later.number }
     }
 
-    later = mentions[max(at - lookahead, 0)].key
+    later = mentions[min(at + lookahead, mentions.size - 1)].term
     @postings[later].prefetch(@postings[later].size)
-    edit postings = @postings[mention.key]
+    edit postings = @postings[mention.term]
     grow_gently(edit postings)
-    postings.push(Posting.new(mention.item, level_of(mention.weight)))
-    if postings.size >= common_count { now_common.push(mention.key) }
+    postings.push(Posting.new(mention.number, level_of(mention.weight)))
+    if postings.size >= threshold { now_common.push(mention.term) }
   }
 
   now_common
@@ -182,7 +187,8 @@ inline fn grow_gently(edit postings: List<Posting>) {
   if postings.size & (step - 1) == 0 { postings.reserve_exact(step) }
 }
 
-fn Root.common_count(self) -> Size { max(@slots.size / common_share, least_common) }
+// A term becomes common once this many items have it.
+fn Root.common_threshold(self) -> Size { max(@slots.size / common_share, least_common) }
 
 // Thousands of terms can become common at once, and the districts should only move once for them.
 fn Root.reserve_columns(edit self, more: Size) {
@@ -251,7 +257,7 @@ fn Root.drop_thin_columns(edit self) {
   claim @is_settled()
 
   for column in reverse 1..@commons.size {
-    if @commons[column].count < @common_count() / 2 { @make_rare(column) }
+    if @commons[column].count < @common_threshold() / 2 { @make_rare(column) }
   }
 }
 
