@@ -7,6 +7,7 @@ import sorted/numbers { sort_u64s }
 import ./entry { Weight }
 import ./geometry { Area, Axis, Position }
 import ./grades { Grades, graded_columns, top_grade }
+import ./growth { growth_step_for }
 import ./level { Level, a_higher_level_reaches, reaches }
 import ./store { Number }
 
@@ -15,7 +16,7 @@ pub const leaf_count = 64
 pub const capacity = leaf_size * leaf_count
 
 // A district makes room for this many members at a time.
-pub const growth_step = 256
+pub const members_step = 256
 
 // An item's place in its district. Its leaf is `place / leaf_size`, and the remainder is its lane.
 pub type Place = Int where 0 <= it < capacity
@@ -187,7 +188,7 @@ internal inline fn District.add(edit self, member: Member, id: Int) -> Place {
   place = Place(@members.size)
   if place % leaf_size == 0 { @extents.push(Extent.empty()) }
   @extents[place / leaf_size].include(member.position, id)
-  if place % growth_step == 0 { @members.reserve_exact(growth_step) }
+  if place % members_step == 0 { @members.reserve_exact(members_step) }
   @members.push(member)
   place
 }
@@ -197,13 +198,11 @@ pub fn District.remove(edit self, place: Place) {
   @removed += 1
 }
 
-// The room grows by a share of its size, so that no column is copied more than a few times.
 pub fn District.reserve_columns(edit self, more: Size) {
   claim identical(self, old self)
 
   size = @columns.size + more
-  step = max(1 << u64(size / 4).bit_width(), 8)
-  @columns.reserve_exact(size.round_up(step) - @columns.size)
+  @columns.reserve_exact(size.round_up(growth_step_for(size)) - @columns.size)
 }
 
 pub inline fn District.add_column(edit self) { @columns.push(Column {}) }

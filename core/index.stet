@@ -73,7 +73,7 @@ pub fn Index.put(edit self, item: Item) fails Problem {
   home = @root.home_for(position)
   @receive(item.terms)
   @add(item.id, position, home, proof_only(item))
-  if @store.is_wasteful() { @compact() }
+  if @store.is_wasteful() { @rebuild() }
 }
 
 // Puts an item's terms in `incoming`, with an id for each word.
@@ -112,12 +112,12 @@ pub fn Index.remove(edit self, id: Int) -> Item? {
   prove identical(terms, @items[id].terms)
   @store.remove(number)
   @items = proof_only(@items.without(id))
-  if @store.is_wasteful() { @compact() }
+  if @store.is_wasteful() { @rebuild() }
   Item { id, position: Point { x: position.x, y: position.y }, terms }
 }
 
 // Builds the index again, without the words, postings and room that removed items have left.
-fn Index.compact(edit self) {
+fn Index.rebuild(edit self) {
   claim every id: Int { identical(@items.get(id), (old @items).get(id)) }
 
   spec (items, entries) = (@items, @root.entries)

@@ -7,13 +7,14 @@
 part root/placement, root/summaries, lemmas/placement, lemmas/summaries
 
 import ./district as branches {
-  Column, District, Extent, Member, Place, arrange_in_leaves, bits_of, capacity, growth_step,
-  has_nobody_twice, is_among, leaf_size, nobody, sort_lengthwise,
+  Column, District, Extent, Member, Place, arrange_in_leaves, bits_of, capacity, has_nobody_twice,
+  is_among, leaf_size, members_step, nobody, sort_lengthwise,
 }
 import ./entry { Entry, TermId, Weight, Weights }
 import ./estimate { row_size }
 import ./geometry { Position }
 import ./grades { a_grade_stays_fair, grade_of, graded_columns, is_fair, the_top_grade_is_fair }
+import ./growth { growth_step_for }
 import ./level { Level, a_higher_level_reaches, ceiling_of, level_of, reaches }
 import ./router { Router }
 import ./store { Number, Store, Stored }
@@ -142,7 +143,7 @@ internal fn Root.remove(edit self, store: Store, number: Number) -> Position {
   edit district = @districts[district_of(slot)]
   position = district.members[place_of(slot)].position
   district.remove(place_of(slot))
-  if district.is_mostly_removed() { @rebuild(store, district_of(slot)) }
+  if district.is_mostly_removed() { @repack_district(store, district_of(slot)) }
   position
 }
 

@@ -46,13 +46,13 @@ inline fn Root.admit(edit self, store: Store, member: Member, home: Int) {
   @extents[home].include(member.position, id)
 }
 
-// Builds a full district again, as two unless many of its items have been removed. The router has
-// to send `inside` to it.
+// Splits a full district in two, or just repacks it if many of its items have been removed. The
+// router has to send `inside` to it.
 fn Root.make_room(edit self, store: Store, full: Int, inside: Position) {
   proved require @is_in_order() and are_stored(@entries, store)
   claim @is_in_order() and have_the_same_items(old @slots, @slots) and @keeps_summaries_of(old self)
 
-  if @districts[full].size() <= capacity * 3 / 4 { return @rebuild(store, full) }
+  if @districts[full].size() <= capacity * 3 / 4 { return @repack_district(store, full) }
   if @districts.size == most_districts { panic("the index has no room for another district") }
 
   var members = @members_of(full)
@@ -92,7 +92,8 @@ fn Root.split(edit self, store: Store, full: Int, members: [Member], half: Size)
   proof moving_keeps_summaries(old self, self)
 }
 
-fn Root.rebuild(edit self, store: Store, index: Int) {
+// Closes the gaps that removed items have left in a district, and makes its leaves compact again.
+fn Root.repack_district(edit self, store: Store, index: Int) {
   proved require @is_in_order() and are_stored(@entries, store)
   claim @is_in_order() and have_the_same_items(old @slots, @slots) and @keeps_summaries_of(old self)
 
@@ -131,7 +132,7 @@ fn Root.build(edit self, store: Store, index: Int, members: [Member]) {
   for member in members { store.prefetch_record(member.number) }
 
   var district = District.new(@commons.size), extent = Extent.empty()
-  district.members.reserve_exact((members.size + 1).round_up(growth_step))
+  district.members.reserve_exact((members.size + 1).round_up(members_step))
   for at, member in members {
     invariant identical(district.members, members[..at]) and @slots.size == old @slots.size
     invariant is_occupied_rightly(district, extent, index, @entries, @slots)

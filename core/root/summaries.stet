@@ -181,9 +181,9 @@ fn Root.add_postings(
   now_common
 }
 
-// Makes room for a push. A list grows by at most a half at a time, where `push` would double it.
+// Makes room for a push.
 inline fn grow_gently(edit postings: List<Posting>) {
-  step = max(1 << u64(postings.size / 4).bit_width(), 8)
+  step = growth_step_for(postings.size)
   if postings.size & (step - 1) == 0 { postings.reserve_exact(step) }
 }
 
