@@ -28,6 +28,9 @@ const falloff_margin = 1.0001
 // Below this, an F32 may have lost its precision, so no estimate is trusted.
 const least_trusted = 1e-30
 
+// With this many words, the allowance for their rounding is the whole score, and leaves no leeway.
+pub const huge_query = 1 << 21
+
 // A query's numbers, as estimates need them.
 pub type Estimator {
   curve: Curve,
@@ -182,10 +185,10 @@ pub proof fn a_threshold_leaves_room(
   prove 0.0 <= estimator.leeway <= 1.0
   if floor * estimator.leeway >= least_trusted {
     prove 0.0 <= floor and estimator.leeway > 0.0
-    prove word_count < 1 << 21
+    prove word_count < huge_query
     threshold = estimator.threshold_for(floor)
     prove 0.0 <= threshold <= 2e38
-    prove estimator.leeway <= 1.0 - F64(word_count + 4) / 2_097_152.0 + 1e-15
+    prove estimator.leeway <= 1.0 - F64(word_count + 4) / F64(huge_query) + 1e-15
     prove F64(threshold) <= score * (estimator.leeway + 6.1e-8)
     few_points_are_under(F64(threshold), score, 524_288 * (word_count + 4) - 2 * rounding)
     if estimate < threshold { a_higher_estimate_is_worth_more(estimate, threshold, score) }
@@ -198,8 +201,8 @@ pub proof fn a_tiny_floor_has_no_threshold(scorer: Scorer, word_count: Size, flo
   claim Estimator.new(scorer, word_count).threshold_for(floor) == -1.0
 }
 
-// Nor is any trusted at all in a query of two million words.
+// Nor is any trusted at all in a huge query.
 pub proof fn a_huge_query_has_no_threshold(scorer: Scorer, word_count: Size, floor: F64) {
-  require -1.0 <= floor <= 2e59, word_count >= 1 << 21
+  require -1.0 <= floor <= 2e59, word_count >= huge_query
   claim Estimator.new(scorer, word_count).threshold_for(floor) == -1.0
 }

@@ -9,6 +9,13 @@ import ./store { Store }
 
 const first_round_size = 10
 
+// A later round finds this many hits for each of the first ten that have been found, so that one
+// more round takes a caller from ten to a hundred.
+const early_growth = 9
+
+// It finds this many for each of the others. A larger round would waste more if the caller stopped.
+const late_growth = 3
+
 // The results of a search, best first. This borrows the index, so the index can't change while
 // it's in use.
 pub type Results {
@@ -113,10 +120,15 @@ fn Results.find_more(edit self, at_least: Size) {
 
   if @is_exhausted { return }
 
-  count = max(at_least, min(9 * @found_in_all, 3 * @found_in_all + 60))
+  count = max(at_least, round_size_after(@found_in_all))
   (hits, scored) = @survey.best_after(@hits.last(), count)
   (@taken, @is_exhausted) = (0, hits.size < count)
   @found_in_all += hits.size
   @items_scored += scored
   @hits = hits
+}
+
+fn round_size_after(found: Size) -> Int {
+  early = min(found, first_round_size)
+  early_growth * early + late_growth * (found - early)
 }

@@ -76,3 +76,7 @@ test "each hit was scored, and reading every result scores each item only a few 
 
   expect given == 3600 and results.items_scored <= 4 * 3600
 }
+
+test "a round takes the first few results to ten times as many, and later ones to about four times" {
+  expect [0, 1, 10, 11, 100].map(found => round_size_after(found)) == [0, 9, 90, 93, 360]
+}

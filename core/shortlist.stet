@@ -6,7 +6,7 @@ part lemmas/shortlist
 import masks
 import ./best { Best }
 import ./district { Place, bits_of, leaf_size, nobody }
-import ./estimate { Row, a_huge_query_has_no_threshold, lesser, row_size }
+import ./estimate { Row, a_huge_query_has_no_threshold, huge_query, lesser, row_size }
 import ./geometry { Area, Position, a_position_is_no_further }
 import ./goal { what_beats_the_floor_reaches_its_threshold }
 import ./inquiry {
@@ -505,7 +505,7 @@ inline fn Shortlist.score_one(edit self, inquiry: Inquiry, at: Int) {
 // Whatever isn't ruled out has estimates that reach the threshold.
 pub proof fn a_threshold_is_safe(shortlist: Shortlist, inquiry: Inquiry) {
   require identical(shortlist.best.estimator, inquiry.estimator)
-  claim shortlist.best.threshold <= 0.0 or inquiry.words.size < 1 << 21
+  claim shortlist.best.threshold <= 0.0 or inquiry.words.size < huge_query
   claim every number: Int {
     if inquiry.goal(number) is some(goal) {
       shortlist.rules_out(inquiry, number) or goal.reaches(shortlist.best.threshold, inquiry.words)
@@ -518,7 +518,7 @@ pub proof fn a_threshold_is_safe(shortlist: Shortlist, inquiry: Inquiry) {
     }
   }
 
-  if inquiry.words.size >= 1 << 21 {
+  if inquiry.words.size >= huge_query {
     a_huge_query_has_no_threshold(inquiry.scorer, inquiry.words.size, shortlist.best.floor.score)
   }
 }

@@ -4,7 +4,7 @@ part lemmas/sieve
 
 import masks
 import ./district { District, Lanes, Place, capacity, leaf_count, leaf_size }
-import ./estimate { Row, greater, lesser, row_size }
+import ./estimate { Row, greater, huge_query, lesser, row_size }
 import ./goal { Goal }
 import ./inquiry { Inquiry, every_goal_is_housed, the_parts_are_enough }
 import ./lead { Lead, points_of }
@@ -38,7 +38,7 @@ internal inline fn Sifted.sift(
   nearness: F32,
   threshold: F32,
 ) {
-  proved require threshold <= 0.0 or inquiry.leads.size < 1 << 21
+  proved require threshold <= 0.0 or inquiry.leads.size < huge_query
   claim every number: Int {
     if inquiry.goal(number) is some(goal)
         and goal.index() == index

@@ -247,7 +247,7 @@ proof fn a_goal_passes(
 ) {
   spec needed = min(points_of(leads, goal) + goal.nearness(), whole) - 8 * rounding
 
-  require threshold <= 0.0 or leads.size < 1 << 21
+  require threshold <= 0.0 or leads.size < huge_query
   require every lead in leads { lead.serves(goal, district) },
     goal.is_met(nearness, goal.nearness())
   require every estimate: F32 {
@@ -367,7 +367,7 @@ proof fn a_missing_term_is_not_needed(
   spec leaf = goal.place() / leaf_size
   spec needed = min(points_of(leads, goal) + goal.nearness(), whole) - 8 * rounding
 
-  require threshold <= 0.0 or leads.size < 1 << 21, 0 <= at < leads.size
+  require threshold <= 0.0 or leads.size < huge_query, 0 <= at < leads.size
   require serve(leads, district, goal), goal.is_met(nearness, goal.nearness())
   require every estimate: F32 {
     if goal.is_met(estimate, needed) { estimate >= threshold }
@@ -429,7 +429,7 @@ const padding = 2.5e-38
 // Each sum may round the total down and the rest up.
 spec fn keeps_most(total: F32, rest: F32, part: F32, count: Int) -> Bool {
   opaque
-  0 <= count <= 1 << 21
+  0 <= count <= huge_query
     and F64(total) + padding >= (F64(rest) + F64(part) + padding) * (1.0 - F64(count) * 1.2e-7)
 }
 
@@ -442,7 +442,7 @@ proof fn a_total_loses_little(
 ) {
   spec total = total_of(leads, district, leaf, count)
 
-  require 0 <= missing < count < 1 << 21, total <= F32.max_value()
+  require 0 <= missing < count < huge_query, total <= F32.max_value()
   decreases count
 
   claim keeps_most(
@@ -478,13 +478,13 @@ proof fn one_sum_keeps_most(rest: F32, part: F32, count: Int) {
   require is_finite_part(rest),
     is_finite_part(part),
     is_finite_part(rest + part),
-    1 <= count < 1 << 21
+    1 <= count < huge_query
   claim keeps_most(rest + part, rest, part, count)
 }
 
 proof fn another_sum_keeps_most(total: F32, rest: F32, missing: F32, part: F32, count: Int) {
   require is_finite_part(total), is_finite_part(rest), is_finite_part(missing), is_finite_part(part)
-  require is_finite_part(total + part), is_finite_part(rest + part), 0 <= count < 1 << 21
+  require is_finite_part(total + part), is_finite_part(rest + part), 0 <= count < huge_query
   require keeps_most(total, rest, missing, count)
   claim keeps_most(total + part, rest + part, missing, count + 1)
 
@@ -555,7 +555,7 @@ proof fn the_slack_makes_up(total: F32, rest: F32, part: F32, count: Size) {
   spec grown = total * slack_for(count)
 
   require is_finite_part(total), is_finite_part(rest), is_finite_part(part), is_finite_part(grown)
-  require 1 <= count < 1 << 21, keeps_most(total, rest, part, count), grown - part >= 0.0
+  require 1 <= count < huge_query, keeps_most(total, rest, part, count), grown - part >= 0.0
 
   claim is_close(grown - part, F64(rest))
 
