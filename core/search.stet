@@ -36,8 +36,10 @@ pub type Results {
   // them.
   claim @survey.inquiry.has_next(@hits[@taken..], @latest, @hits.size - @taken + Int(@is_exhausted))
 
-// The hit is a result that hasn't been returned yet.
+// The hit is a result that hasn't been returned yet. It's opaque so that a caller's proofs don't
+// get lost in the search's workings.
 pub spec fn Results.has_left(self, hit: Hit) -> Bool {
+  opaque
   @survey.inquiry.is_result(hit) and hit.is_after(@latest)
 }
 

@@ -452,6 +452,13 @@ inline fn Candidate.weighed(self, inquiry: Inquiry) -> (F64, F32, Bool) {
       is_possible and goal.is_met(text, earlier + points_of(inquiry.graded[..done], goal))
     }
 
+    // Without these, the proof is at the limit of the search that a user's program makes.
+    proof if inquiry.goal(number) is some(goal) {
+      prove goal.index() == @district and goal.place() == @place and inquiry.houses(number, goal)
+      prove any each in inquiry.leads { identical(each, lead) }
+      prove lead.is_graded() and lead.serves(goal, inquiry.root.districts[@district])
+    }
+
     grade = lead.grade_in(member.grades)
     text += lead.estimate_by_grade(grade)
     is_possible &= (grade != 0) | (not lead.is_required)
