@@ -3,11 +3,9 @@
 // the machine's speed.
 
 import nearby { Index, Item, Point, Query, preferred }
-
-const tries = 3
-
-data TooSlow {}
-data WrongAnswer {}
+import ./helpers/failure { Failure }
+import ./helpers/places { spot }
+import ./helpers/timing { check_ratio, timed }
 
 // A heaped chain is all at one end of a line, and its shops arrive from the other end.
 type Layout = spread | heaped
@@ -17,12 +15,8 @@ data Load { shop_count: Size, chain_count: Size, word_count: Size, layout: Layou
 // An index, and how long its changes have taken.
 type Run { load: Load, index: Index = Index.new(), total: Duration = 0s, longest: Duration = 0s }
 
-fn spot(n: Int) -> Point { Point { x: F64(n % 1000), y: F64(n / 1000) } }
-
-fn Run.timed<E>(edit self, change: fn(edit Index) fails E) fails E {
-  start = Clock.monotonic()
-  change(edit @index)
-  taken = Clock.monotonic() - start
+fn Run.apply<E>(edit self, change: fn(edit Index) fails E) fails E {
+  taken = timed(() => change(edit @index))
   @total += taken
   @longest = max(@longest, taken)
 }
@@ -36,7 +30,7 @@ fn Run.put_shops(edit self, from: Int, to: Int) {
       :heaped => Point { x: F64(@load.shop_count - id), y: 0.0 }
     }
 
-    @timed(index => index.put(shop))
+    @apply(index => index.put(shop))
   }
 }
 
@@ -47,7 +41,7 @@ fn Run.put_chain(edit self, from: Int, to: Int) {
   for n in from..to {
     branch.id = shop_count + n
     if layout is :spread { branch.position = spot(shop_count / chain_count * n) }
-    @timed(index => index.put(branch))
+    @apply(index => index.put(branch))
   }
 }
 
@@ -66,18 +60,6 @@ fn Load.stored(self, order: Order) -> Run {
   run
 }
 
-// Other work on the machine only ever adds time, so a ratio that's too high gets more tries.
-fn check_ratio<E>(title: Str, most: Int, measure: fn() -> (Duration, Duration) fails E)
-    fails E | TooSlow {
-  for _ in 0..tries {
-    (time, yardstick) = measure()
-    Console.print("{title}: {time.ms()} ms, against {yardstick.ms()}")
-    if time <= yardstick * most { return }
-  }
-
-  fail TooSlow {}
-}
-
 fn large_load(word_count: Size) -> Load {
   Load { shop_count: 1_000_000, chain_count: 8000, word_count }
 }
@@ -87,13 +69,13 @@ fn check_large_index(index: Index) {
     index.search(Query { near: spot(0), terms: [preferred("w0")], falloff: :linear(500.0) })
 
   for (id, nearness) in [(1_000_000, 1.0), (1_000_008, 0.999), (1_000_016, 0.998)] {
-    hit = results.next() else fail WrongAnswer {}
+    hit = results.next() else fail Failure.wrong_answer("the top three")
     if hit.id != id or hit.text_score != 1.0 or (hit.distance_score - nearness).abs() > 1e-12 {
-      fail WrongAnswer {}
+      fail Failure.wrong_answer("the top three")
     }
   }
 
-  if index.size() != 1_008_000 { fail WrongAnswer {} }
+  if index.size() != 1_008_000 { fail Failure.wrong_answer("the size") }
 }
 
 fn time_to_store(order: Order) -> Duration {
@@ -119,7 +101,7 @@ fn Load.time_every_change(self) -> (Duration, Duration) {
     quickest = min(quickest, run.total)
     run.put_chain(0, @chain_count)
     for n in 0..@chain_count {
-      run.timed(index => { _ = index.remove(@shop_count + n) })
+      run.apply(index => { _ = index.remove(@shop_count + n) })
     }
 
     longest = max(longest, run.longest)

@@ -6,6 +6,7 @@
 
 import nearby { Falloff, Hit, Index, Item, Point, Query, QueryTerm }
 import random
+import ./helpers/timing { timed }
 
 const region_width = 300_000.0
 const town_count = 300
@@ -122,12 +123,6 @@ fn search(index: Index, query: Query, reads_on: Bool, edit digest: Digest) -> In
   results.items_scored
 }
 
-fn timed<E>(edit total: Duration, work: fn() fails E) fails E {
-  start = Clock.monotonic()
-  work()
-  total += Clock.monotonic() - start
-}
-
 fn main() {
   puts = Env.args().first()?.to_int() else 1_000_000
   searches = max(puts / 50, 1)
@@ -135,14 +130,14 @@ fn main() {
   var putting = 0s, changing = 0s, searching = 0s
   for done in 0..puts by batch_size {
     items = List.filled_by(min(batch_size, puts - done), _ => world.new_item())
-    timed(edit putting, () => for item in items { index.put(item) })
+    putting += timed(() => for item in items { index.put(item) })
   }
 
   for number in 0..searches {
     changes = List.filled_by(changes_per_search, _ => world.some_change())
-    timed(edit changing, () => for change in changes { apply(edit index, change, edit digest) })
+    changing += timed(() => for change in changes { apply(edit index, change, edit digest) })
     query = world.some_query()
-    timed(edit searching, () => {
+    searching += timed(() => {
       scored += search(index, query, number % 10 == 9, edit digest)
     })
   }

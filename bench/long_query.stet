@@ -6,6 +6,8 @@ import nearby {
   required_any,
 }
 import random
+import ./helpers/failure { Failure }
+import ./helpers/timing { timed }
 
 const item_count = 200_000
 const rare_word_count = 20_000
@@ -16,8 +18,6 @@ const many = 16_000
 // If the time grew with the square of the query's size, a word would cost 16 times as much.
 // Half of that leaves room for a busy machine.
 const most_growth = 8.0
-
-data TooSlow {}
 
 type Kind =
   | rare
@@ -84,13 +84,14 @@ fn micros_per_word(index: Index, kind: Kind, size: Size) -> F64 {
   query = kind.query(size)
   var best = F64.infinity()
   for _ in 0..3 {
-    start = Clock.monotonic()
-    for _ in 0..many / size {
-      var results = index.search(query)
-      _ = results.top(10)
-    }
+    time = timed(
+      () => for _ in 0..many / size {
+        var results = index.search(query)
+        _ = results.top(10)
+      }
+    )
 
-    best = min(best, F64((Clock.monotonic() - start).micros()))
+    best = min(best, F64(time.micros()))
   }
 
   best / F64(many)
@@ -105,5 +106,5 @@ fn main() {
     is_too_slow |= long > short * most_growth
   }
 
-  if is_too_slow { fail TooSlow {} }
+  if is_too_slow { fail Failure.too_slow("a long query") }
 }

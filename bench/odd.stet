@@ -3,6 +3,7 @@
 
 import nearby { Falloff, Index, Item, Point, Query, preferred, required }
 import random
+import ./helpers/timing { timed }
 
 const item_count = 200_000
 const search_count = 300
@@ -75,10 +76,11 @@ fn digest_of(index: Index, queries: [Query], count: Size) -> u64 {
   digest
 }
 
-fn timed<E>(title: Str, count: Int, work: fn() -> u64 fails E) fails E {
-  start = Clock.monotonic()
-  digest = work()
-  each_time = F64((Clock.monotonic() - start).micros()) / F64(count)
+// Prints the time for each of `count` steps, and the digest that the work returns.
+fn report<E>(title: Str, count: Int, work: fn() -> u64 fails E) fails E {
+  var digest: u64 = 0
+  time = timed(() => { digest = work() })
+  each_time = F64(time.micros()) / F64(count)
   Console.print("{title.pad_end(30)} {each_time.to_fixed(2).pad_start(10)} us  {digest.hex(16)}")
 }
 
@@ -97,20 +99,20 @@ fn time_shape(shape: Shape, edit rng: random.Rng) {
   items = List.filled_by(count, id => some_item(shape, id, edit rng))
   queries = List.filled_by(search_count, _ => some_query(shape, edit rng))
   var index = Index.new()
-  timed("{shape.name}: put", count, () => put_all(edit index, items))
-  timed("{shape.name}: search", search_count, () => digest_of(index, queries, 10))
+  report("{shape.name}: put", count, () => put_all(edit index, items))
+  report("{shape.name}: search", search_count, () => digest_of(index, queries, 10))
   if shape is not :scattered { return }
 
-  timed("read every result", 5, () => digest_of(index, queries[..5], count))
-  timed("replace everything", count, () => put_all(edit index, items))
-  timed("remove everything", count, () => u64(items.count(item => index.remove(item.id) == item)))
+  report("read every result", 5, () => digest_of(index, queries[..5], count))
+  report("replace everything", count, () => put_all(edit index, items))
+  report("remove everything", count, () => u64(items.count(item => index.remove(item.id) == item)))
 }
 
 fn main() {
   var rng = random.new(1)
   items = List.filled_by(5, id => some_item(:scattered, id, edit rng))
   queries = [some_query(:scattered, edit rng)]
-  timed("five puts and a search", 10_000, () => {
+  report("five puts and a search", 10_000, () => {
     var digest: u64 = 0
     for _ in 0..10_000 {
       var index = Index.new()

@@ -5,14 +5,11 @@ import nearby {
   Hit, Index, Item, Point, Query, QueryTerm, alternative, preferred, preferred_any, required,
   required_any,
 }
+import ./helpers/failure { Failure }
+import ./helpers/places { spot }
+import ./helpers/timing { check_ratio, timed }
 
 const word_count = 10_000
-const tries = 3
-
-data TooSlow {}
-data WrongAnswer {}
-
-fn spot(n: Int) -> Point { Point { x: F64(n % 1000), y: F64(n / 1000) } }
 
 fn query_for(take terms: List<QueryTerm>) -> Query {
   Query { near: spot(500_500), terms, falloff: :linear(100.0) }
@@ -29,56 +26,56 @@ fn Reading.first(self, count: Size, index: Index, query: Query) -> List<Hit> {
   hits
 }
 
-data Timed { index: Index, limit: Duration }
+// A search of its index may take `ratio` times as long as the yardstick, which is the time that it
+// took to store the items and read them back by distance.
+data Load { index: Index, yardstick: Duration, ratio: Int }
 
-// A search may take `ratio` times as long as storing the items and reading them back by distance.
-fn Timed.new(count: Size, ratio: Int, item_for: fn(Int) -> Item) -> Timed {
-  start = Clock.monotonic()
+fn Load.new(count: Size, ratio: Int, item_for: fn(Int) -> Item) -> Load {
   var index = Index.new()
-  for id in 0..count { index.put(item_for(id)) }
-  _ = Reading.one_at_a_time.first(count, index, query_for([]))
-  Timed { index, limit: (Clock.monotonic() - start) * ratio }
+  yardstick = timed(() => {
+    for id in 0..count { index.put(item_for(id)) }
+    _ = Reading.one_at_a_time.first(count, index, query_for([]))
+  })
+
+  Load { index, yardstick, ratio }
 }
 
-// Other work on the machine only ever adds time, so a search that's too slow gets more tries.
-fn Timed.first(self, count: Size, reading: Reading, title: Str, query: Query) -> List<Hit> {
-  for _ in 0..tries {
-    start = Clock.monotonic()
-    hits = reading.first(count, @index, query)
-    time = Clock.monotonic() - start
-    Console.print("{title}, {reading.name}: {time.ms()} ms, of {@limit.ms()} allowed")
-    if time <= @limit { return hits }
-  }
+fn Load.first(self, count: Size, reading: Reading, title: Str, query: Query) -> List<Hit> {
+  var hits = List<Hit>()
+  check_ratio("{title}, {reading.name}", @ratio, () => {
+    time = timed(() => { hits = reading.first(count, @index, query) })
+    (time, @yardstick)
+  })
 
-  fail TooSlow {}
+  hits
 }
 
-fn a_million(weight_for: fn(Int) -> F64) -> Timed {
-  Timed.new(1_000_000, 5, id => {
+fn a_million(weight_for: fn(Int) -> F64) -> Load {
+  Load.new(1_000_000, 5, id => {
     Item { id, position: spot(id), terms: [("w{id % word_count}", weight_for(id))] }
   })
 }
 
 fn check_a_tie() {
-  timed = a_million(_ => 1.0)
+  load = a_million(_ => 1.0)
   query = Query { ..Form.single.query(Words.rare.list()), walking_radius: 1000.0 }
   ids = [500500, 499500, 500499, 500501, 501500, 499499, 499501, 501499, 501501, 498500, 500498]
   for reading in Reading.all {
-    hits = timed.first(ids.size, reading, "a tie", query)
+    hits = load.first(ids.size, reading, "a tie", query)
     if hits.map(hit => (hit.id, hit.text_score, hit.distance_score))
         != ids.map(id => (id, 1.0, 1.0)) {
-      fail WrongAnswer {}
+      fail Failure.wrong_answer("a tie")
     }
   }
 }
 
 fn check_every_result() {
-  timed = a_million(id => F64(id % 997 + 1) / 1024.0)
+  load = a_million(id => F64(id % 997 + 1) / 1024.0)
   query = Query { ..Form.single.query(Words.rare.list()), minimum: 1 }
   for reading in Reading.all {
-    hits = timed.first(2_000_000, reading, "every result", query)
+    hits = load.first(2_000_000, reading, "every result", query)
     if hits.size != 1_000_000 or hits[..3].map(hit => hit.id) != [498499, 498498, 497501] {
-      fail WrongAnswer {}
+      fail Failure.wrong_answer("every result")
     }
   }
 }
@@ -91,9 +88,9 @@ const chain_word_count = 2000
 const hub_count = 1500
 
 // Each shop has one rare word, and the chain's items all have the same long list.
-fn shops_and_chain() -> Timed {
+fn shops_and_chain() -> Load {
   chain = List.filled_by(chain_word_count, n => ("chain{n}", 1.0))
-  Timed.new(shop_count + chain_count, 2, id => {
+  Load.new(shop_count + chain_count, 2, id => {
     if id >= shop_count {
       return Item { id, position: spot(id * 125 % shop_count), terms: chain }
     }
@@ -133,24 +130,24 @@ fn Form.query(self, words: [Text]) -> Query {
 }
 
 fn check_every_kind() {
-  timed = shops_and_chain()
+  load = shops_and_chain()
   for words in Words.all {
     for form in Form.all {
       query = form.query(words.list())
-      _ = timed.first(timed.index.size(), :together, "{words.name} {form.name}", query)
+      _ = load.first(load.index.size(), :together, "{words.name} {form.name}", query)
     }
   }
 }
 
 // Thousands of items have the required word, and just one has each of the others.
 fn check_words_of_their_own() {
-  timed = Timed.new(1_000_000, 2, id => {
+  load = Load.new(1_000_000, 2, id => {
     kind = if id > 20_000 and id % 130 == 0 { "hub" } else { "shop" }
     Item { id, position: spot(id), terms: [("w{id}", 1.0), (kind, 1.0)] }
   })
 
   query = Form.one_required.query(List.filled_by(400_000, n => "w{n}"))
-  _ = timed.first(10, :together, "words of their own", query)
+  _ = load.first(10, :together, "words of their own", query)
 }
 
 fn main() {

@@ -34,6 +34,10 @@ expect_release_to_print "2: 1.90 + 0.29" "1: 0.80 + 0.87"
 
 # Whichever calls a program makes, it has none of the package's claims to prove. It would if any
 # `pub` function in core/ had a `proved require`, even an unused one, so make those `internal`.
+mkdir src/helpers
+for helper in "$package"/bench/helpers/*.stet; do
+  as_a_user_writes_it "$helper" > "src/helpers/${helper##*/}"
+done
 for program in "$package"/demo/*.stet "$package"/bench/*.stet; do
   echo "== $program"
   as_a_user_writes_it "$program" > src/main.stet
