@@ -1,8 +1,9 @@
 // Compares the index with a plain Map of items, each of which is scored for every query.
 
-import nearby { Falloff, Hit, Index, Item, Point, Query, QueryTerm, alternative }
+import nearby { Falloff, Hit, Index, Item, Point, Query, QueryTerm }
 import random
 import ./plain
+import ./queries { Mix, Source }
 
 type Model = Map<Int, Item>
 
@@ -68,71 +69,53 @@ fn check_search(index: Index, model: Model, query: Query) {
 // The coarse scale makes ties common, and the wild one makes sums round away their smaller part.
 type Scale = coarse | fine | wild
 
-fn some_size(scale: Scale, edit rng: random.Rng) -> F64 {
-  match scale {
-    :coarse => F64(rng.below(4))
-    :fine => rng.float() * 4.0
-    :wild => rng.float() * 10.0.powi(rng.between(-19, 19))
+type Dice { scale: Scale, rng: random.Rng }
+
+fn Dice.some_size(edit self) -> F64 {
+  match @scale {
+    :coarse => F64(@rng.below(4))
+    :fine => @rng.float() * 4.0
+    :wild => @rng.float() * 10.0.powi(@rng.between(-19, 19))
   }
 }
 
-fn some_point(scale: Scale, edit rng: random.Rng) -> Point {
-  [x, y] = [some_size(scale, edit rng), some_size(scale, edit rng)]
-  Point { x: if rng.chance(0.5) { x } else { -x }, y: if rng.chance(0.5) { y } else { -y } }
+fn Dice.some_point(edit self) -> Point {
+  [x, y] = [@some_size(), @some_size()]
+  Point { x: if @rng.chance(0.5) { x } else { -x }, y: if @rng.chance(0.5) { y } else { -y } }
 }
 
-// A few words are common, and the rest are rare enough to drop out of the index and come back.
-fn some_word(edit rng: random.Rng) -> Text { "w{rng.below(if rng.chance(0.8) { 4 } else { 150 })}" }
-
-fn some_item(id: Int, scale: Scale, edit rng: random.Rng) -> Item {
+fn Dice.some_item(edit self, id: Int) -> Item {
   var terms = Map<Text, F64>()
-  for _ in 0..rng.below(4) { terms.put(some_word(edit rng), some_size(scale, edit rng)) }
-  Item { id, position: some_point(scale, edit rng), terms: terms.into_list() }
+  for _ in 0..@rng.below(4) { terms.put(@some_word(), @some_size()) }
+  Item { id, position: @some_point(), terms: terms.into_list() }
 }
 
-fn some_query(scale: Scale, edit rng: random.Rng) -> Query {
-  terms = List.filled_by(rng.below(4), _ => QueryTerm {
-    word: some_word(edit rng),
-    weight: some_size(scale, edit rng),
-    is_required: rng.chance(0.25),
-  })
+Dice is Source {
+  fn chance(edit self, share: F64) -> Bool { @rng.chance(share) }
+  fn below(edit self, count: Int) -> Int { @rng.below(count) }
 
-  half = some_size(scale, edit rng) + 1e-20
-  falloffs: [Falloff; 4] = [:linear(half), :reciprocal(half), :exponential(half), :gaussian(half)]
-  Query {
-    near: some_point(scale, edit rng),
-    terms,
-    falloff: falloffs[rng.below(4)],
-    distance_weight: some_size(scale, edit rng),
-  }
+  // A few words are common, and the rest are rare enough to drop out of the index and come back.
+  fn some_word(edit self) -> Text { "w{@rng.below(if @rng.chance(0.8) { 4 } else { 150 })}" }
+
+  fn some_query_weight(edit self) -> F64 { @some_size() }
+  fn some_origin(edit self) -> Point { @some_point() }
+  fn some_half_distance(edit self) -> F64 { @some_size() + 1e-20 }
+  fn some_distance_weight(edit self) -> F64 { @some_size() }
+  fn some_limit(edit self, _origin: Point) -> F64? { 2.0 * @some_size() }
+  fn some_radius(edit self, _origin: Point) -> F64 { @some_size() }
 }
 
-// The same, but with any mix of alternatives, a limit, excluded words and a minimum.
-fn some_strict_query(scale: Scale, edit rng: random.Rng) -> Query {
-  var query = some_query(scale, edit rng)
-  for edit term in query.terms {
-    if rng.chance(0.3) { continue }
-    (term.word, term.weight) = ("", 1.0)
-    term.alternatives = List.filled_by(
-      rng.below(5),
-      _ => alternative(some_word(edit rng), some_size(scale, edit rng)),
-    )
-  }
-
-  if rng.chance(0.6) { query.distance_limit = 2.0 * some_size(scale, edit rng) }
-  query.excluded = List.filled_by(rng.below(3), _ => some_word(edit rng))
-  query.minimum = rng.below(3)
-  query
-}
-
-fn check_walking(index: Index, model: Model, scale: Scale, edit rng: random.Rng) {
-  query = if rng.chance(0.5) {
-    some_query(scale, edit rng)
-  } else {
-    some_strict_query(scale, edit rng)
-  }
-
-  check_search(index, model, Query { ..query, walking_radius: some_size(scale, edit rng) })
+const mix = Mix {
+  most_terms: 3,
+  required_share: 0.25,
+  plain_share: 0.3,
+  required_list_share: 0.25,
+  list_sizes: [0, 1, 2, 3, 4],
+  limit_share: 0.6,
+  exclusion_share: 2.0 / 3.0,
+  most_excluded: 2,
+  minimum_share: 2.0 / 3.0,
+  minimums: [1, 2],
 }
 
 // Each step makes up to 255 changes, so that a few steps give a tree of several levels.
@@ -140,15 +123,15 @@ type Step = put(u8) | remove(u8) | clear_the_west
 type Steps = List<Step> where it.size <= 10
 
 fn check_steps(steps: [Step], scale: Scale, seed: Int) {
-  var rng = random.new(seed), index = Index.new(), model = Model()
+  var dice = Dice { scale, rng: random.new(seed) }, index = Index.new(), model = Model()
   for step in steps {
     match step {
       :put(count) => for _ in 0..count {
-        item = some_item(rng.between(-600, 600), scale, edit rng)
+        item = dice.some_item(dice.rng.between(-600, 600))
         index.put(item)
         model[item.id] = item
       }
-      :remove(count) => for id in rng.sample(model.keys() + [9999], count) {
+      :remove(count) => for id in dice.rng.sample(model.keys() + [9999], count) {
         expect index.remove(id) == model.swap_remove(id)
       }
       :clear_the_west => for item in model.values().filter(item => item.position.x < 0.0) {
@@ -157,12 +140,10 @@ fn check_steps(steps: [Step], scale: Scale, seed: Int) {
     }
 
     expect index.size() == model.size
-    for _ in 0..2 { check_search(index, model, some_query(scale, edit rng)) }
-    for _ in 0..2 {
-      check_search(index, model, some_strict_query(scale, edit rng))
-    }
+    for _ in 0..2 { check_search(index, model, mix.some_query(edit dice)) }
+    for _ in 0..2 { check_search(index, model, mix.some_strict_query(edit dice)) }
 
-    check_walking(index, model, scale, edit rng)
+    check_search(index, model, mix.some_walking_query(edit dice))
   }
 }
 

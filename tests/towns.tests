@@ -2,11 +2,10 @@
 // that a fast search could get wrong. It reads only the first results, since that's when a search
 // skips the most.
 
-import nearby {
-  Falloff, Hit, Index, Item, Point, Query, QueryTerm, alternative, preferred, required,
-}
+import nearby { Hit, Index, Item, Point, Query, preferred, required }
 import random
 import ./plain
+import ./queries { Mix, Source, falloffs }
 
 type Layout = towns | along_a_line | one_spot | small_grid | spreading_out | closing_in
 
@@ -42,12 +41,6 @@ fn World.some_weight(edit self) -> F64 {
   }
 }
 
-// The nth word is used about 1/n as often as the first. Some words are long.
-fn World.some_word(edit self) -> Text {
-  rank = 2000.0.pow(@rng.float()).to_int_clamped()
-  if rank % 7 == 0 { "a rather long word {rank}" } else { "w{rank}" }
-}
-
 fn World.put(edit self, edit index: Index, id: Int, most_words: Int = 6) {
   var terms = Map<Text, F64>()
   for _ in 0..@rng.below(most_words + 1) { terms.put(@some_word(), @some_weight()) }
@@ -56,63 +49,60 @@ fn World.put(edit self, edit index: Index, id: Int, most_words: Int = 6) {
   @items[id] = item
 }
 
-fn World.some_query(edit self) -> Query {
-  terms = List.filled_by(@rng.below(6), _ => QueryTerm {
-    word: @some_word(),
-    weight: if @rng.chance(0.5) { 1.0 } else { @some_weight() },
-    is_required: @rng.chance(0.2),
-  })
-
-  half = 0.1 * 1000.0.pow(@rng.float())
-  falloffs: [Falloff; 4] = [:linear(half), :reciprocal(half), :exponential(half), :gaussian(half)]
-  at = @rng.below(@items.size + 1)
-  Query {
-    near: if at < @items.size { @items.value_at(at).position } else { @some_point() },
-    terms,
-    falloff: falloffs[@rng.below(4)],
-    distance_weight: if @rng.chance(0.6) { 1.0 } else { @some_weight() },
-  }
-}
-
-// The same, but it also says what counts as a match.
-fn World.some_strict_query(edit self) -> Query {
-  var query = @some_query()
-  for edit term in query.terms {
-    if @rng.chance(0.5) { continue }
-    (term.word, term.weight, term.is_required) = ("", 1.0, @rng.chance(0.3))
-    term.alternatives = List.filled_by([0, 1, 2, 2, 2, 3, 3, 5, 12, 40][@rng.below(10)], _ => {
-      alternative(@some_word(), if @rng.chance(0.5) { 1.0 } else { @some_weight() })
-    })
-  }
-
-  // The limit is some item's very distance, or just short of it.
-  if @rng.chance(0.4) and not @items.is_empty() {
-    other = @items.value_at(@rng.below(@items.size))
-    distance = plain.search([other], Query { ..query, terms: [] })[0].distance
-    query.distance_limit = min(distance * [1.0, 1.0 - 2e-16, 0.1][@rng.below(3)], 1e20)
-  }
-
-  if @rng.chance(0.4) {
-    query.excluded = List.filled_by(1 + @rng.below(3), _ => @some_word())
-  }
-
-  if @rng.chance(0.5) { query.minimum = [1, 1, 1, 2, 2, 3, 4][@rng.below(7)] }
-
-  query
-}
-
-// Either kind, with a walking radius that's some item's very distance, or short of it.
-fn World.some_walking_query(edit self) -> Query {
-  query = if @rng.chance(0.5) { @some_query() } else { @some_strict_query() }
-  if @items.is_empty() { return query }
+// Returns some item's very distance times one of the factors, or none if there's no item.
+fn World.some_distance(edit self, near: Point, factors: [F64]) -> F64? {
+  if @items.is_empty() { return none }
 
   other = @items.value_at(@rng.below(@items.size))
-  distance =
-    plain.search([other], Query { near: query.near, terms: [], falloff: query.falloff })[0].distance
-  Query {
-    ..query,
-    walking_radius: min(distance * [1.0, 1.0 - 2e-16, 0.1, 0.01][@rng.below(4)], 1e20),
+  distance = plain.search([other], Query { near, terms: [], falloff: :linear(1.0) })[0].distance
+  min(distance * factors[@rng.below(factors.size)], 1e20)
+}
+
+World is Source {
+  fn chance(edit self, share: F64) -> Bool { @rng.chance(share) }
+  fn below(edit self, count: Int) -> Int { @rng.below(count) }
+
+  // The nth word is used about 1/n as often as the first. Some words are long.
+  fn some_word(edit self) -> Text {
+    rank = 2000.0.pow(@rng.float()).to_int_clamped()
+    if rank % 7 == 0 { "a rather long word {rank}" } else { "w{rank}" }
   }
+
+  fn some_query_weight(edit self) -> F64 {
+    if @rng.chance(0.5) { 1.0 } else { @some_weight() }
+  }
+
+  fn some_origin(edit self) -> Point {
+    at = @rng.below(@items.size + 1)
+    if at < @items.size { @items.value_at(at).position } else { @some_point() }
+  }
+
+  fn some_half_distance(edit self) -> F64 { 0.1 * 1000.0.pow(@rng.float()) }
+
+  fn some_distance_weight(edit self) -> F64 {
+    if @rng.chance(0.6) { 1.0 } else { @some_weight() }
+  }
+
+  fn some_limit(edit self, origin: Point) -> F64? {
+    @some_distance(origin, [1.0, 1.0 - 2e-16, 0.1])
+  }
+
+  fn some_radius(edit self, origin: Point) -> F64 {
+    @some_distance(origin, [1.0, 1.0 - 2e-16, 0.1, 0.01]) else 0.0
+  }
+}
+
+const mix = Mix {
+  most_terms: 5,
+  required_share: 0.2,
+  plain_share: 0.5,
+  required_list_share: 0.3,
+  list_sizes: [0, 1, 2, 2, 2, 3, 3, 5, 12, 40],
+  limit_share: 0.4,
+  exclusion_share: 0.4,
+  most_excluded: 3,
+  minimum_share: 0.5,
+  minimums: [1, 1, 1, 2, 2, 3, 4],
 }
 
 // Reads the results in pieces of several sizes, and then one at a time.
@@ -129,9 +119,9 @@ fn World.check_searches(edit self, index: Index, count: Int) {
   items = @items.values()
   for at in 0..3 * count {
     query = match at / count {
-      0 => @some_query()
-      1 => @some_strict_query()
-      else => @some_walking_query()
+      0 => mix.some_query(edit self)
+      1 => mix.some_strict_query(edit self)
+      else => mix.some_walking_query(edit self)
     }
 
     expect first_hits(index, query, @rng.below(12)) == plain.search(items, query).first_items(120)
@@ -207,8 +197,7 @@ test "the first results are the plain search's, where the falloff is in the radi
   })
 
   for item in items { index.put(item) }
-  falloffs: [Falloff; 4] = [:linear(half), :reciprocal(half), :exponential(half), :gaussian(half)]
-  for falloff in falloffs {
+  for falloff in falloffs(half) {
     query = Query {
       near: Point { x: 0.0, y: 0.0 },
       terms: [preferred("shop")],
@@ -232,7 +221,7 @@ test "the first results are the plain search's, after the common words have beco
   for id in 70..22_000 { world.put(edit index, id) }
   world.check_searches(index, 20)
   query = Query {
-    ..world.some_query(),
+    ..mix.some_query(edit world),
     terms: [required("w1999"), preferred("w1980"), preferred("w1")],
   }
 
