@@ -50,13 +50,24 @@ test "a refused item leaves the one that it would have replaced" {
   expect index.remove(1) == bakery(1, 5.0)
 }
 
-test "a word is forgotten with the last item that has it" {
+test "an index forgets its words when it becomes empty" {
   var index = Index.new()
   for id in [1, 2] { index.put(bakery(id, 5.0)) }
   _ = index.remove(1)
   expect index.vocabulary.find("late") is not none
   _ = index.remove(2)
   expect index.vocabulary.find("late") is none
+}
+
+test "a word outlasts its last item until a rebuild, but finds nothing" {
+  var index = Index.new()
+  index.put(bakery(1, 5.0))
+  index.put(Item { id: 2, position: here, terms: [("cafe", 1.0)] })
+  _ = index.remove(2)
+  expect index.vocabulary.find("cafe") is not none
+  expect ids_for(index, query_for([required("cafe")])) == []
+  index.rebuild()
+  expect index.vocabulary.find("cafe") is none and index.vocabulary.find("late") is not none
 }
 
 test "the words of removed items don't pile up" {

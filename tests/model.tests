@@ -118,7 +118,8 @@ const mix = Mix {
   minimums: [1, 2],
 }
 
-// Each step makes up to 255 changes, so that a few steps give a tree of several levels.
+// Each step makes up to 255 changes, so that a few steps fill many leaves. The ids all fit in one
+// district, and towns.tests has indexes of several.
 type Step = put(u8) | remove(u8) | clear_the_west
 type Steps = List<Step> where it.size <= 10
 
@@ -152,7 +153,7 @@ test "results match scoring every item, after any changes" (steps: Steps, scale:
   check_steps(steps, scale, seed)
 }
 
-test "results match scoring every item, as a deep tree grows and is emptied" {
+test "results match scoring every item, as one district grows and is emptied" {
   grow = List.filled(8, Step.put(255))
   shrink = List.filled(5, Step.remove(255))
   check_steps(grow + [Step.clear_the_west] + grow + shrink, each(Scale.all), each(0..3))
