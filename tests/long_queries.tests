@@ -14,15 +14,14 @@ const crumb = 0.99 / 16_777_216.0
 test "crumbs that an estimate rounds away still decide the order" {
   set_time_limit(120s)
   (item_count, word_count) = (each(40, 400), each(30, 300))
-  var rng = random.new(1), index = Index.new(), items = List<Item>()
-  for id in 0..item_count {
+  var rng = random.new(1)
+  items = List.filled_by(item_count, id => {
     crumbs = List.filled_by(word_count, n => ("w{n}", crumb * (0.9 + 0.1 * rng.float())))
     position = Point { x: rng.float(), y: rng.float() }
 
     // The first word is in fewer items, so that its postings are added up first.
-    items.push(Item { id, position, terms: if id == 0 { crumbs } else { [("big", 1.0)] + crumbs } })
-    index.put(items[id])
-  }
+    Item { id, position, terms: if id == 0 { crumbs } else { [("big", 1.0)] + crumbs } }
+  })
 
   query = Query {
     near: Point { x: 0.0, y: 0.0 },
@@ -31,19 +30,18 @@ test "crumbs that an estimate rounds away still decide the order" {
     distance_weight: 0.0,
   }
 
-  check_first_hits(index, items, query)
+  check_first_hits(items, query)
 }
 
 test "the first results are the plain search's, for long queries" (seed: Int, size: u8) {
   set_time_limit(120s)
-  var rng = random.new(seed), index = Index.new(), items = List<Item>()
-  for id in 0..200 {
+  var rng = random.new(seed)
+  items = List.filled_by(200, id => {
     var terms = Map<Text, F64>()
     for _ in 0..40 { terms.put(some_word(edit rng), some_weight(edit rng)) }
     position = Point { x: rng.normal(), y: rng.normal() }
-    items.push(Item { id, position, terms: terms.into_list() })
-    index.put(items[id])
-  }
+    Item { id, position, terms: terms.into_list() }
+  })
 
   terms = List.filled_by(size, _ => QueryTerm {
     word: some_word(edit rng),
@@ -51,7 +49,7 @@ test "the first results are the plain search's, for long queries" (seed: Int, si
     is_required: rng.chance(0.005),
   })
 
-  check_first_hits(index, items, Query { near: items[0].position, terms, falloff: :gaussian(1.0) })
+  check_first_hits(items, Query { near: items[0].position, terms, falloff: :gaussian(1.0) })
 }
 
 // A third of the items share many words, which makes those common. The rest have just a few.
@@ -81,9 +79,9 @@ fn some_term(edit rng: random.Rng, list_share: F64) -> QueryTerm {
 test "every result is the plain search's, for a long query of any kind" {
   set_time_limit(120s)
   (size, list_share) = (each(16, 130, 400), each(0.0, 0.3))
-  var rng = random.new(each(0..4)), index = Index.new()
+  var rng = random.new(each(0..4))
   items = short_and_long_items(edit rng)
-  for item in items { index.put(item) }
+  var index = index_of(items)
   for id in 200..240 { _ = index.remove(id) }
 
   var terms = List.filled_by(size, _ => some_term(edit rng, list_share))
@@ -101,24 +99,29 @@ test "every result is the plain search's, for a long query of any kind" {
 
 test "the first results are the plain search's, if far more items have the required word" {
   set_time_limit(120s)
-  var rng = random.new(each(0..5)), index = Index.new()
+  var rng = random.new(each(0..5))
   items = List.filled_by(200, id => {
     kind = if id % 4 == 0 { "hub" } else { "shop" }
     terms: List<(Text, F64)> = [(kind, 1.0), ("w{rng.below(150)}", rng.float())]
     Item { id, position: Point { x: rng.normal(), y: rng.normal() }, terms }
   })
 
-  for item in items { index.put(item) }
   terms = [required("hub")] + List.filled_by(200, _ => preferred("w{rng.below(150)}", rng.float()))
-  check_first_hits(index, items, Query { near: items[0].position, terms, falloff: :gaussian(1.0) })
+  check_first_hits(items, Query { near: items[0].position, terms, falloff: :gaussian(1.0) })
 }
 
 fn some_word(edit rng: random.Rng) -> Text { "w{300.0.pow(rng.float()).floor()}" }
 
 fn some_weight(edit rng: random.Rng) -> F64 { [1.0, crumb, rng.float()][rng.below(3)] }
 
-fn check_first_hits(index: Index, items: [Item], query: Query) {
-  all = plain.search(items, query)
+fn index_of(items: [Item]) -> Index {
+  var index = Index.new()
+  for item in items { index.put(item) }
+  index
+}
+
+fn check_first_hits(items: [Item], query: Query) {
+  (index, all) = (index_of(items), plain.search(items, query))
   for count in [1, 3, 10] {
     var results = index.search(query)
     expect results.top(count) == all.first_items(count)
