@@ -9,29 +9,6 @@ readme_example > src/main.stet
 stet prove --time-limit 15
 expect_release_to_print "2: 1.90 + 0.29" "1: 0.80 + 0.87" "2 is 900 away" "3 is 500 away"
 
-new_program plain
-cat > src/main.stet <<'END'
-import local/nearby { Index, Item, Point, Query, preferred, required }
-
-fn main() {
-  var index = Index.new()
-  index.put(Item { id: 1, position: Point { x: 60.0, y: 80.0 }, terms: [("bakery", 0.8)] })
-  index.put(Item { id: 2, position: Point { x: 900.0, y: 0.0 }, terms: [("bakery", 1.0), ("late", 0.9)] })
-
-  var results = index.search(Query {
-    near: Point { x: 0.0, y: 0.0 },
-    terms: [preferred("late"), required("bakery")],
-    falloff: :exponential(500.0),
-  })
-
-  for hit in results.top(10) {
-    Console.print("{hit.id}: {hit.text_score.to_fixed(2)} + {hit.distance_score.to_fixed(2)}")
-  }
-}
-END
-stet prove --time-limit 15
-expect_release_to_print "2: 1.90 + 0.29" "1: 0.80 + 0.87"
-
 # Whichever calls a program makes, it has none of the package's claims to prove. It would if any
 # `pub` function in core/ had a `proved require`, even an unused one, so make those `internal`.
 mkdir src/helpers
