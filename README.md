@@ -1,10 +1,19 @@
 # nearby
-A Stet package that ranks items by a blend of word relevance and distance, so that a search for
-"late bakery" can weigh a good match across town against a fair one next door. It keeps the items in
-a wide spatial tree whose branches summarize their vocabulary, and skips each branch that can't hold
-the next results.
+nearby is a Stet package for searching places by their words and their distance together. A search
+for "late bakery" can weigh a good match across town against a fair one next door.
 
-Add it to your project with `stet add PATH_TO_THIS_FOLDER local/nearby`.
+You store items in an index, which is kept in memory, and a search gives them back one at a time,
+best first. You get just what scoring and sorting every item would give, but sooner, because the
+search skips the areas that can't hold the next results.
+
+## Storing and searching
+Add the package to your project with `stet add PATH_TO_THIS_FOLDER local/nearby`.
+
+An item has an id that you choose, a position in the plane, and a list of terms. Each of those is a
+word, and a weight that says how well the word describes the item. A query has a position, the terms
+that it prefers or requires, and a falloff, which says how fast a score fades with distance.
+
+This program stores three shops and searches them twice.
 
 ```stet
 import local/nearby { Index, Item, Point, Query, alternative, preferred, required, required_any }
@@ -38,8 +47,15 @@ fn main() {
   for hit in matches.top(10) { Console.print("{hit.id} is {hit.distance} away") }
 }
 ```
-That prints `2: 1.90 + 0.29` and `1: 0.80 + 0.87`, and then `2 is 900 away` and `3 is 500 away`.
-demo/main.stet is a longer example, which `stet run demo/main.stet` builds and runs.
+It prints these lines. The first two give each hit's text score and distance score.
+
+    2: 1.90 + 0.29
+    1: 0.80 + 0.87
+    2 is 900 away
+    3 is 500 away
+
+demo/main.stet is a longer example, which `stet run demo/main.stet` builds and runs. nearby.stet has
+the types that you give an index, and these are its calls:
 
 | Call | What it does |
 |-|-|
@@ -50,6 +66,112 @@ demo/main.stet is a longer example, which `stet run demo/main.stet` builds and r
 | `results.next()`, `for hit in take results` | Return one result at a time, best first. |
 | `results.top(n)` | Returns the next `n` results, or as many as there are. |
 | `results.items_scored` | Says how many times the search has scored an item so far. |
+
+## What counts as a match
+An item meets a query's term if it has the word. A `preferred` term only adds to the scores of the
+items that meet it, while a `required` one also rules out the rest. Every item that meets all the
+required terms is a result, unless the query says more. Each of these is optional, and they work in
+any mix.
+
+| In a query | What it does |
+|-|-|
+| `distance_limit: 2000.0` | Strikes out the items whose `distance` is greater, whatever the falloff. |
+| `excluded: ["chain"]` | Strikes out the items that have any of the words, even one that's required. |
+| `minimum: 2` | Strikes out the items that meet fewer of the preferred terms. A list is one term. |
+| `preferred_any(list)`, `required_any(list)` | Make a term that any `alternative(word, weight)` in the list meets. |
+
+An item that has a word at weight 0 still has it. An empty list is never met. A list's words and
+weights belong on its alternatives, so `search` fails with a `Problem` if such a term's own `word`
+isn't empty, or its own `weight` isn't 1.
+
+## Scores
+Each result is a `Hit`, which has the item's `id`, its `distance` from the query, and three scores:
+
+    score          = text_score + distance_score
+    text_score     = the sum, over the query's terms, of the query's weight * the item's weight
+    distance_score = the query's distance_weight * the falloff at max(distance - walking_radius, 0)
+
+A query's weights are 1 unless you give others, as in `preferred("late", 2.0)`. A list of
+alternatives adds only the largest of its words' products. Equal scores go to the nearer item, and
+then to the smaller id.
+
+A falloff is given the distance at which it has fallen from 1 to a half. At `r` times that distance,
+it has fallen to this:
+
+| `:linear` | `:reciprocal` | `:exponential` | `:gaussian` |
+|-|-|-|-|
+| 1 - r/2, down to 0 | 1 / (1 + r) | 2^-r | 2^-(r²) |
+
+With `walking_radius: 300.0` in a query, every item that's up to 300 away gets the whole distance
+weight, and the falloff starts at that edge. So a falloff of 500 has halved at 800. The radius is 0
+unless you give one. It strikes nothing out and changes no text score. A hit's `distance`, the
+distance limit and ties all go by the true distance, and the radius may be greater than the limit.
+
+## Limits
+Words are compared exactly, so split your text, fold its case and normalize its accents first.
+Distances are straight lines, so project latitudes and longitudes first.
+
+These ranges keep every score from overflowing:
+
+| Number | Range |
+|-|-|
+| A coordinate | -1e20 to 1e20 |
+| A weight, a distance limit or a walking radius | 0 to 1e20 |
+| A falloff's distance | 1e-20 to 1e20 |
+
+`put` and `search` fail with a `Problem` on any other number, or on a negative minimum. `put` also
+fails if an item repeats a word.
+
+## What's proved
+Stet proves these rules for every index and query. The claims are on the calls in core/index.stet and
+core/search.stet, and their words are defined in rules/definitions.stet.
+- `put` and `remove` change just the item with that id, even when they rebuild the index. `remove`
+  returns the item exactly as it was put, and `has` and `size` are right.
+- An item or a query is refused exactly when a number is out of range, an item repeats a word, or a
+  term has a word or a weight of its own beside a list. A refused item changes nothing.
+- A search's results are exactly the items that meet every required term and the minimum, have no
+  excluded word and are within the limit, each once.
+- `next` and `top`, in any mix, hand the results out best first, with ties broken as above, and only
+  run short when there are no more. So skipping a branch never hides anything better.
+- A hit's scores follow the three formulas under "Scores". Its `distance` is what Pythagoras's
+  formula gives, and is only 0 for an item that's exactly at the query's position.
+- The linear and reciprocal falloffs follow their formulas. All four falloffs are from 0 to 1, and
+  never rise with distance.
+- Of two items with the same terms and weights, the nearer ranks higher.
+- A limit, an excluded word or a minimum only strikes out results, and the rest keep their scores
+  and their order.
+- An item within the walking radius, or on its edge, gets exactly the whole distance weight.
+- A larger walking radius never lowers a score. It doesn't change which items are results, their
+  text scores or their distances.
+- Adding a word to a list of alternatives never loses a result or lowers its score.
+- `search`, `next` and `top` never loop forever.
+
+rules/laws.stet has the laws that your own proofs can cite. proved.stet draws out what all this means
+over several calls, such as that a removed item is never found.
+
+**The rules are about the floating-point numbers that hits report, which are rounded.** So
+"nearer", the limit and the radius all go by a hit's `distance`. Two distances that agree to 15
+digits may tie, and an item that's truly on the edge may be rounded past it: from x = 0.1, an item
+at x = 0.4 is beyond a limit of 0.3.
+
+**The proofs cover the calls that return, and don't rule out a panic.** Bounds and overflows are
+checked as the code runs, so a bug there would panic, and not give a wrong answer. An index also
+panics when it runs out of places for its items, which takes some two billion of them. `top` takes a
+`Size`, so your program panics if it passes a count that's negative or over 2^56.
+
+## What's only tested
+- No call panics, and `put` and `remove` end. Generated changes and queries are compared with a plain
+  version that scores and sorts every item (tests/plain.tests), and test/day.sh and test/matching.sh
+  run a million items.
+- A `distance` is within 15 digits of the true one, at every scale (tests/distances.tests).
+- The exponential and Gaussian falloffs follow their formulas, to within 1e-12, and to four digits
+  down to 1e-30. From there to 1e-307 they're up to 2.5 times too high.
+- A refusal gives the right `Problem`.
+- A search skips as much as it should, and `items_scored` counts what it scores.
+- For the loads that are tried, no single change stalls, and a search's time grows in proportion to
+  its query.
+- A new program can add the package, and be proved and released. test/importer.sh tries programs
+  that have no claims, and slow/importer_claims.sh tries ones that have.
 
 ## Proving and releasing your program
 A program with no claims of its own is proved in about a second, since it needs none of the
@@ -71,47 +193,6 @@ can't drop them without proving less for you.
 
 Moving the claim to another module doesn't help. `stet prove deps`, which proves all of the
 package's claims, takes a little longer.
-
-## What counts as a match
-Every item that meets all the required terms is a result, unless the query says more. Each of these
-is optional, and they work in any mix.
-
-| In a query | What it does |
-|-|-|
-| `distance_limit: 2000.0` | Strikes out the items whose `distance` is greater, whatever the falloff. |
-| `excluded: ["chain"]` | Strikes out the items that have any of the words, even one that's required. |
-| `minimum: 2` | Strikes out the items that meet fewer of the preferred terms. A list is one term. |
-| `preferred_any(list)`, `required_any(list)` | Make a term that any `alternative(word, weight)` in the list meets. |
-
-An item that has a word at weight 0 still has it. An empty list is never met. A list's words and
-weights belong on its alternatives, so `search` fails with a `Problem` if such a term's own `word`
-isn't empty, or its own `weight` isn't 1.
-
-## Scores
-    score          = text_score + distance_score
-    text_score     = the sum, over the query's terms, of the query's weight * the item's weight
-    distance_score = the query's distance_weight * the falloff at max(distance - walking_radius, 0)
-
-A query's weights are 1 unless you give others, as in `preferred("late", 2.0)`. A list of
-alternatives adds only the largest of its words' products. Equal scores go to the nearer item, and
-then to the smaller id.
-
-A falloff is given the distance at which it has fallen from 1 to a half. At `r` times that distance:
-
-| `:linear` | `:reciprocal` | `:exponential` | `:gaussian` |
-|-|-|-|-|
-| 1 - r/2, down to 0 | 1 / (1 + r) | 2^-r | 2^-(r²) |
-
-With `walking_radius: 300.0` in a query, every item that's up to 300 away gets the whole distance
-weight, and the falloff starts at that edge. So a falloff of 500 has halved at 800. The radius is 0
-unless you give one. It strikes nothing out and changes no text score. A hit's `distance`, the
-distance limit and ties all go by the true distance, and the radius may be greater than the limit.
-
-Words are compared exactly, so fold their case and split your text first. Distances are straight
-lines, so project latitudes and longitudes first. So that no score overflows, coordinates are from
--1e20 to 1e20, weights, a distance limit and a walking radius from 0 to 1e20, and a falloff's
-distance from 1e-20 to 1e20. `put` and `search` fail with a `Problem` on any other number, or a
-negative minimum, and `put` also does if an item repeats a word.
 
 ## Speed
 bench/day.stet puts a million items of 3 to 20 words in 300 towns, and then mixes 20,000 searches
@@ -162,69 +243,41 @@ Some loads are slower:
   distance weight of 0.
 
 ## How it works
-The tree has three levels: a root, districts of up to 2,048 items, and leaves of 32. Each district
-and leaf knows its area, and the summaries of their vocabulary are kept by word, so that a search
-reads only its own words'. In core/:
+You only need this section to change the package. Its files are in core/, unless it says otherwise.
 
-| To | Read |
-|-|-|
-| Check an item or a query, and keep the parts in step | index |
-| Turn words into numbers, and keep each item's weights | vocabulary, store |
-| Place an item, and keep the summaries | root, router, district, level, grades |
-| Bound the branches for a query, and open the best | round, inquiry, lead, rare, sieve, estimate, rank |
-| Bound a list by its best word, and count the terms that an item meets | cap, quota |
-| Score the items that are left, and hand out the hits | shortlist, best, scoring, concordance, falloff, search |
+**Storing.** index.stet checks each item and query. vocabulary.stet gives each word a number, which
+core/ calls a *term*, and store.stet keeps each item's terms and weights. The items are placed in a
+tree of three levels. The *root* (root.stet) has *districts* of up to 2,048 items (district.stet),
+and a district has *leaves* of 32. Each district and leaf knows the area that its items lie in.
 
-The proofs' longer parts are in core/lemmas/, and core/points.stet and core/goal.stet explain how
+The summaries of their words are kept by term, so that a search reads only its own
+(root/summaries.stet). A *common* term has a *column* in every district, which says which items have
+it, and its top weight in each leaf. A *rare* term just has a *posting* for each item that has it.
+
+**Scoring.** In a checked query (scoring.stet), each `QueryTerm` becomes a *clause*, whose words
+are its *choices*. text_scorer.stet works out an item's exact text score. For a long query it uses a
+*concordance*, which lists the clauses that each word is in.
+
+**Searching.** A search works in *rounds*, each of which finds the next few results (search.stet and
+round.stet). The worst of the hits that a round is keeping is its *floor* (best.stet). It looks at
+the most promising items first, and skips whatever can't beat the floor. It goes by these:
+- An *inquiry* is a query together with the index that it's put to (inquiry.stet).
+- An *estimate* is a quick guess at the best score in a branch, which is never too low
+  (estimate.stet). It adds up all of the query's words, whatever their clauses (wanted.stet).
+- A *lead* is a common word of the query, with the place of its summaries (lead.stet).
+- A *group* is either the items of a district that have a rare word of the query, or the rest of them
+  (group.stet and rare.stet).
+- A *cap* is a closer bound for a query with alternatives, which counts only the best word of each
+  clause (cap.stet).
+- A *quota* counts the clauses that an item meets, to rule out those that miss a required list or
+  the minimum (quota.stet).
+- The *sieve* rules out most of a district's items by its columns alone (sieve.stet).
+- The *shortlist* holds the items that are left until they're scored (shortlist.stet).
+
+**Proving.** The proofs' longer parts are in core/lemmas/, and points.stet and goal.stet explain how
 they allow for rounding. `stet doc FILE --code` prints a file without its proofs.
 
-## What's proved
-These hold for every index and query. The claims are on the calls in core/index.stet and
-core/search.stet, and their words are defined in rules/definitions.stet.
-- `put` and `remove` change just the item with that id, even when they rebuild the index. `remove`
-  returns the item exactly as it was put, and `has` and `size` are right.
-- An item or a query is refused exactly when a number is out of range, an item repeats a word, or a
-  term has a word or a weight of its own beside a list. A refused item changes nothing.
-- A search's results are exactly the items that meet every required term and the minimum, have no
-  excluded word and are within the limit, each once.
-- `next` and `top`, in any mix, hand the results out best first, with ties broken as above, and only
-  run short when there are no more. So skipping a branch never hides anything better.
-- A hit's scores follow the three formulas under "Scores". Its `distance` is what Pythagoras's
-  formula gives, and is only 0 for an item that's exactly at the query's position.
-- The linear and reciprocal falloffs follow their formulas. All four falloffs are from 0 to 1, and
-  never rise with distance.
-- Of two items with the same terms and weights, the nearer ranks higher.
-- A limit, an excluded word or a minimum only strikes out results, and the rest keep their scores
-  and their order.
-- An item within the walking radius, or on its edge, gets exactly the whole distance weight.
-- A larger walking radius never lowers a score. It doesn't change which items are results, their
-  text scores or their distances.
-- Adding a word to a list of alternatives never loses a result or lowers its score.
-- `search`, `next` and `top` never loop forever.
-
-proved.stet draws out what that means over several calls, such as that a removed item is never found.
-
-**The rules are about the floating-point numbers that hits report, which are rounded.** So
-"nearer", the limit and the radius all go by a hit's `distance`. Two distances that agree to 15
-digits may tie, and an item that's truly on the edge may be rounded past it: from x = 0.1, an item
-at x = 0.4 is beyond a limit of 0.3.
-
-**The proofs cover the calls that return, and don't rule out a panic.** Bounds and overflows are
-checked as the code runs, so a bug there would panic, and not give a wrong answer. An index also
-panics when it runs out of places for its items, which takes some two billion of them. `top` takes a
-`Size`, so your program panics if it passes a count that's negative or over 2^56.
-
-These are only tested:
-- that no call panics, and that `put` and `remove` end. Generated changes and queries are compared
-  with a plain version that scores and sorts every item (tests/plain.tests), and test/day.sh and
-  test/matching.sh run a million items;
-- that a `distance` is within 15 digits of the true one, at every scale (tests/distances.tests);
-- that the exponential and Gaussian falloffs follow their formulas, to within 1e-12, and to four
-  digits down to 1e-30. From there to 1e-307 they're up to 2.5 times too high;
-- which `Problem` a refusal gives;
-- that a search skips as much as it should, and what `items_scored` says;
-- how long a single change takes, and how a search's time grows with its query, for some loads;
-- that a new program can add the package, and be proved and released. test/importer.sh tries programs
-  that have no claims. slow/importer_claims.sh tries ones that have, and takes too long for the gate,
-  so run it after you change a claim, a proof or the code under one. The gate only checks that no
-  proof is at the limit of the usual search (test/saved_proofs.sh).
+After you change a claim, a proof or the code under one, run `sh slow/importer_claims.sh` from the
+package's top. It checks that a user's program can still find the proofs, and takes several minutes.
+`stet test --scripts` only checks that no proof is at the limit of the usual search
+(test/saved_proofs.sh).
