@@ -180,9 +180,7 @@ inline fn Part.best_in(self, district: District, index: Int, leaf: Int?, at_leas
   claim result >= at_least and is_over_leads(result, @leads, district, index, leaf)
 
   var best = at_least
-  for done, lead in @leads {
-    invariant best >= at_least and is_over_leads(best, @leads[..done], district, index, leaf)
-
+  for lead in @leads {
     top = lead.top_in(district, index, leaf)
     proof a_bound_is_in_range(lead, top)
     best = max(best, lead.bound(top))

@@ -111,8 +111,6 @@ fn score_by_single_words(clauses: [Clause], minimum: Int, weights: Weights) -> F
 
   var total = 0.0, met_count = 0
   for done, clause in clauses {
-    invariant identical(total, sum_of_best(clauses[..done], weights))
-
     proof a_single_choice_adds_its_product(clauses, done, weights)
     choice = clause.choices[0]
     if choice.weight_in(weights) is some(weight) {

@@ -7,8 +7,6 @@ proof fn a_sum_of_best_is_bounded(clauses: [Clause], weights: Weights) {
   earlier = clauses[..clauses.size - 1]
   a_sum_of_best_is_bounded(earlier, weights)
   the_best_is_the_largest(last.choices, weights)
-  (sum, best) = (sum_of_best(earlier, weights), best_product(last.choices, weights))
-  more_sums_to_more(sum, sum, best, best)
 }
 
 pub proof fn a_single_choice_adds_its_product(clauses: [Clause], nth: Int, weights: Weights) {
@@ -29,7 +27,6 @@ pub proof fn a_single_choice_adds_its_product(clauses: [Clause], nth: Int, weigh
   a_sum_is_never_minus_zero(clauses[..nth], weights)
   if choice.weight_in(weights) is some(weight) {
     product_rises(choice.weight, weight, weight)
-    prove identical(best_product(clauses[nth].choices, weights), max(0.0, choice.weight * weight))
     a_zero_adds_nothing(earlier, choice.weight * weight)
   } else {
     a_zero_adds_nothing(earlier, 0.0)

@@ -72,7 +72,6 @@ inline fn Root.gather(
 
   var common_count = 0, rare_count = 0
   for nth, member in @arrivals {
-    invariant 0 <= common_count <= common.size and 0 <= rare_count <= rare.size
     invariant every earlier in @arrivals[..nth] {
       every term: TermId {
         @is_mentioned(earlier.number, term, common[..common_count], rare[..rare_count])
@@ -82,7 +81,6 @@ inline fn Root.gather(
     slot = @slots[member.number]
     (terms, weights) = (store.terms_of(member.number), store.weights_of(member.number))
     for at, term in terms {
-      invariant 0 <= common_count <= common.size and 0 <= rare_count <= rare.size
       invariant every mention in common[..common_count] { @is_for_a_column(mention) }
       invariant @are_for_postings(rare[..rare_count], @first_waiting())
       invariant every mention in rare[..rare_count] {
