@@ -43,7 +43,7 @@ proof fn a_link_is_high_enough(survey: Survey, at: Int, index: Int) {
 }
 
 proof fn a_plain_group_has_no_rare_term(survey: Survey, index: Int) {
-  require index >= 0
+  require 0 <= index < survey.inquiry.root.districts.size
   claim every number: Int {
     if survey.group_of(number) == Group.plain(index) and survey.inquiry.goal(number) is some(goal) {
       goal.index() == index
@@ -97,6 +97,8 @@ spec fn Survey.is_near_enough(
   start: Int,
   end: Int,
 ) -> Bool {
+  require 0 <= index < @inquiry.root.districts.size
+
   every number: Int {
     if @is_in(number, Group.plain(index), start, end) and @inquiry.goal(number) is some(goal) {
       shortlist.rules_out(@inquiry, number) or goal.is_met(nearness, goal.nearness())
@@ -113,7 +115,7 @@ spec fn Survey.is_leaf_ranked(
   rank: Rank,
   nearness: F32,
 ) -> Bool {
-  require 0 <= leaf < leaf_count
+  require 0 <= leaf < leaf_count, 0 <= index < @inquiry.root.districts.size
 
   if not has_bit(sifted.leaves, leaf) { return rank == 0 }
   (rank == 0 or index_of(rank) == leaf) and every number: Int {
@@ -139,7 +141,7 @@ proof fn a_leaf_is_ranked(
   spec inquiry = survey.inquiry
   spec estimate = sifted.text_estimates[leaf] + nearness
 
-  require 0 <= leaf < leaf_count, index >= 0
+  require 0 <= leaf < leaf_count, 0 <= index < inquiry.root.districts.size
   require if has_bit(sifted.leaves, leaf) and nearness >= 0.0 {
     index_of(rank) == leaf
       and if estimate >= 0.0 { rank != 0 and identical(estimate_of(rank), estimate) }
